@@ -1,0 +1,93 @@
+// Decides what each request for a change counts as. Only the facts about a request are stored. Its
+// round and its verdict are worked out from them, so a corrected answer corrects all that follows.
+import json { Json }
+import ./stage { Stage }
+
+pub type Asker = client | agency
+pub type Cause = feedback | mistake | new_scope
+
+// What an account manager is asked when work comes back.
+pub data Answers { asker: Asker, cause: Cause, name: Text = "", note: Text }
+
+pub data Request {
+  answers: Answers,
+  version: Size,  // The delivered version that it's about, or 0 if there hadn't been one.
+  reopened: List<Stage> = [],  // The approvals that it goes back on.
+}
+
+pub Request is Json
+
+// Who pays for an hour: the contract's fee, the agency, or the client on a change order.
+pub table Class | title: Str {
+  included      | "Included"
+  absorbed      | "Absorbed"
+  billable      | "Billable"
+}
+
+pub type Verdict =
+  | own_fix
+  | own_idea
+  | before_delivery
+  | included_round(Size)
+  | extra_round(Size)
+  | reopened
+  | new_scope
+
+pub table Verdict.class(self) -> Class {
+  :before_delivery or :included_round(_)     => :included
+  :own_fix or :own_idea                      => :absorbed
+  :extra_round(_) or :reopened or :new_scope => :billable
+}
+
+pub fn Verdict.round(self) -> Size? {
+  match self {
+    :included_round(number) | :extra_round(number) => number
+    else => none
+  }
+}
+
+// Only the client's own feedback, on delivered work that they hadn't approved, is part of a round.
+pub fn Request.is_in_a_round(self) -> Bool {
+  @answers.asker == :client
+    and @answers.cause == :feedback
+    and @version > 0
+    and @reopened.is_empty()
+}
+
+// Returns the version that each round is about, in the order that the rounds were opened.
+pub fn rounds(requests: [Request]) -> List<Size> {
+  // There's exactly one round for each version that has feedback, and there are no others.
+  claim every later in 0..result.size {
+    every earlier in 0..later { result[earlier] != result[later] }
+  }
+
+  claim every request in requests {
+    if request.is_in_a_round() { result.has(request.version) }
+  }
+
+  claim every version in result {
+    any request in requests { request.is_in_a_round() and request.version == version }
+  }
+
+  var versions = List<Size>()
+  for request in requests {
+    if request.is_in_a_round() and not versions.has(request.version) {
+      versions.push(request.version)
+    }
+  }
+
+  versions
+}
+
+// Judges a request, given those that came before it and how many rounds the contract includes.
+pub fn judge(request: Request, earlier: [Request], included_rounds: Size) -> Verdict {
+  if request.answers.cause == :mistake { return :own_fix }
+  if request.answers.asker == :agency { return :own_idea }
+  if request.answers.cause == :new_scope { return :new_scope }
+  if not request.reopened.is_empty() { return :reopened }
+  if request.version == 0 { return :before_delivery }
+
+  opened = rounds(earlier)
+  number = (opened.find(request.version) else opened.size) + 1
+  if number <= included_rounds { :included_round(number) } else { :extra_round(number) }
+}
