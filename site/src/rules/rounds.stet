@@ -54,6 +54,17 @@ pub fn Request.is_in_a_round(self) -> Bool {
     and @reopened.is_empty()
 }
 
+// The rounds, as they build up one request at a time.
+pub spec fn rounds_of(requests: [Request]) -> [Size] {
+  last = requests.last() else return []
+  before = rounds_of(requests[..requests.size - 1])
+  if last.is_in_a_round() and not before.has(last.version) {
+    before + [last.version]
+  } else {
+    before
+  }
+}
+
 // Returns the version that each round is about, in the order that the rounds were opened.
 pub fn rounds(requests: [Request]) -> List<Size> {
   // There's exactly one round for each version that has feedback, and there are no others.
@@ -69,6 +80,8 @@ pub fn rounds(requests: [Request]) -> List<Size> {
     any request in requests { request.is_in_a_round() and request.version == version }
   }
 
+  claim result == rounds_of(requests)
+
   var versions = List<Size>()
   for request in requests {
     if request.is_in_a_round() and not versions.has(request.version) {
@@ -81,6 +94,24 @@ pub fn rounds(requests: [Request]) -> List<Size> {
 
 // Judges a request, given those that came before it and how many rounds the contract includes.
 pub fn judge(request: Request, earlier: [Request], included_rounds: Size) -> Verdict {
+  spec answers = request.answers
+
+  // The agency pays for its own mistakes and its own ideas, and for nothing else.
+  claim (result.class() == :absorbed) == (answers.cause == :mistake or answers.asker == :agency)
+  claim (result.round() is not none)
+    == (answers.asker == :client
+      and answers.cause == :feedback
+      and request.version > 0
+      and request.reopened.is_empty())
+
+  // A client is charged only for new scope, for going back on an approval, or for a round too many.
+  claim (result.class() == :billable)
+    == (answers.asker == :client
+      and answers.cause != :mistake
+      and (answers.cause == :new_scope
+        or not request.reopened.is_empty()
+        or (result.round() else 0) > included_rounds))
+
   if request.answers.cause == :mistake { return :own_fix }
   if request.answers.asker == :agency { return :own_idea }
   if request.answers.cause == :new_scope { return :new_scope }

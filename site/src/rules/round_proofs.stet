@@ -1,0 +1,48 @@
+// The brief's two rules about rounds, proved for every history of requests.
+import ./rounds { Request, judge, rounds_of }
+
+// Wherever a mistake's fix comes in a history, the rounds are just as they'd be without it.
+pub proof fn a_fix_uses_no_round(before: [Request], fix: Request, after: [Request]) {
+  require fix.answers.cause == :mistake
+  claim rounds_of(before + [fix] + after) == rounds_of(before + after)
+
+  if after.size > 0 { a_fix_uses_no_round(before, fix, after[..after.size - 1]) }
+}
+
+// A request's round number is its version's place among the rounds of the whole history.
+pub proof fn rounds_are_numbered_in_order(requests: [Request], at: Size, included_rounds: Size) {
+  require at < requests.size and requests[at].is_in_a_round()
+  claim judge(requests[at], requests[..at], included_rounds).round() is some(number)
+    and 1 <= number <= rounds_of(requests).size
+    and rounds_of(requests)[number - 1] == requests[at].version
+
+  if at < requests.size - 1 {
+    rounds_are_numbered_in_order(requests[..requests.size - 1], at, included_rounds)
+  }
+}
+
+proof fn no_version_has_two_rounds(requests: [Request]) {
+  claim every later in 0..rounds_of(requests).size {
+    every earlier in 0..later { rounds_of(requests)[earlier] != rounds_of(requests)[later] }
+  }
+
+  if requests.size > 0 { no_version_has_two_rounds(requests[..requests.size - 1]) }
+}
+
+// Two pieces of feedback are in the same round exactly when they're about the same version.
+pub proof fn one_version_is_one_round(
+  requests: [Request],
+  a: Size,
+  b: Size,
+  included_rounds: Size,
+) {
+  require a < requests.size and requests[a].is_in_a_round()
+  require b < requests.size and requests[b].is_in_a_round()
+  claim (judge(requests[a], requests[..a], included_rounds)
+      == judge(requests[b], requests[..b], included_rounds))
+    == (requests[a].version == requests[b].version)
+
+  rounds_are_numbered_in_order(requests, a, included_rounds)
+  rounds_are_numbered_in_order(requests, b, included_rounds)
+  no_version_has_two_rounds(requests)
+}
