@@ -1,0 +1,159 @@
+// One card on the board, with all that has happened to it.
+import json { Json }
+import time { Date }
+import ./refusal { Refusal }
+import ./rounds { Answers, Request, Verdict, judge }
+import ./stage { Stage }
+
+pub type Event =
+  | started
+  | advanced
+  | signed_off(Stage)
+  | delivered(version: Size)
+  | approved(version: Size)
+  | requested(index: Size)
+
+// One line of a history. `stage` is where the card was afterward.
+pub data Step { date: Date, event: Event, stage: Stage }
+
+// Where a card is sent back from and to, and the version that's being talked about. The two stages
+// are the same for a request that comes in while the card stays where it is.
+pub data Setback { from: Stage, to: Stage, version: Size }
+
+pub type Deliverable {
+  pub readonly key id: Int,
+  pub title: Text,
+  pub readonly stage: Stage,
+  pub readonly version: Size = 0,           // How many versions have been delivered.
+  pub readonly approved_version: Size = 0,  // The latest one that was approved, or 0.
+  pub readonly signed_off: List<Stage> = [],
+  pub readonly requests: List<Request> = [],
+  pub readonly steps: List<Step>,
+}
+  claim @approved_version <= @version
+  claim if not @stage.is_before(:review) { @version > 0 }
+  claim if @stage == :approved { @approved_version == @version }
+  claim every request in @requests { request.version <= @version }
+  claim every step in @steps {
+    if step.event is :requested(index) { index < @requests.size }
+  }
+
+pub Deliverable is Json
+
+pub fn Deliverable.new(id: Int, title: Str, today: Date) -> Deliverable {
+  Deliverable {
+    id,
+    title,
+    stage: :brief,
+    steps: [Step { date: today, event: :started, stage: :brief }],
+  }
+}
+
+// Moves the card forward. A version is delivered whenever it reaches or passes client review.
+pub fn Deliverable.advance(edit self, to: Stage, today: Date) {
+  spec is_delivery = (old @stage).is_before(:review) and not to.is_before(:review)
+  claim succeeds == (old @stage).is_before(to)
+  claim if fails { identical(self, old self) } else { @stage == to }
+  claim @version == old @version + (if is_delivery { 1 } else { 0 })
+  claim identical(@requests, old @requests) and @id == old @id
+
+  if not @stage.is_before(to) { fail Refusal.moved }
+  if to.is_before(:review) {
+    @steps.push(Step { date: today, event: :advanced, stage: to })
+  } else if @stage.is_before(:review) {
+    @version += 1
+    @steps.push(Step { date: today, event: :delivered(@version), stage: :review })
+  }
+
+  if to == :approved {
+    @approved_version = @version
+    @steps.push(Step { date: today, event: :approved(@version), stage: to })
+  }
+
+  @stage = to
+}
+
+// A client can sign off the brief and the concept, once the card has got that far.
+pub fn Deliverable.can_sign_off(self, stage: Stage) -> Bool {
+  stage is :brief | :concept and not @stage.is_before(stage) and not @signed_off.has(stage)
+}
+
+// Records a sign-off. If the card is still in that stage, it moves on to the next.
+pub fn Deliverable.sign_off(edit self, stage: Stage, today: Date) {
+  claim if fails { identical(self, old self) } else { @signed_off == old @signed_off + [stage] }
+  claim identical(@requests, old @requests) and @id == old @id
+
+  if @signed_off.has(stage) { fail Refusal.already_signed }
+  if not @can_sign_off(stage) { fail Refusal.moved }
+  if @stage == stage {
+    @stage = if stage == :brief { :concept } else { :production }
+  }
+
+  @signed_off.push(stage)
+  @steps.push(Step { date: today, event: :signed_off(stage), stage: @stage })
+}
+
+// Returns the approvals that a setback would go back on. A version that was once approved stays
+// approved, so further requests about it don't slip back into the included rounds.
+pub fn Deliverable.reopens(self, setback: Setback) -> List<Stage> {
+  claim every stage: Stage {
+    result.has(stage)
+      == ((@signed_off.has(stage) and Int(stage) >= Int(setback.to))
+        or (stage == :approved and 1 <= setback.version <= @approved_version))
+  }
+
+  var stages = @signed_off.filter(stage => not stage.is_before(setback.to))
+  if 1 <= setback.version <= @approved_version { stages.push(:approved) }
+  stages
+}
+
+// Returns the request that a setback would record.
+pub fn Deliverable.request_for(self, setback: Setback, answers: Answers) -> Request {
+  Request { answers, version: setback.version, reopened: @reopens(setback) }
+}
+
+fn Deliverable.allows(self, setback: Setback) -> Bool {
+  setback.from == @stage
+    and not @stage.is_before(setback.to)
+    and setback.to != :approved
+    and min(@version, 1) <= setback.version <= @version
+}
+
+// This is the only way for a card to go backward, so none does without saying what changed and who
+// asked.
+pub fn Deliverable.send_back(edit self, setback: Setback, answers: Answers, today: Date) {
+  claim succeeds == (old self).allows(setback)
+  claim if fails {
+    identical(self, old self)
+  } else {
+    @stage == setback.to and @requests == old @requests + [(old self).request_for(setback, answers)]
+  }
+
+  // Approved work never leaves its column unnoticed.
+  claim if succeeds and old @stage == :approved {
+    @requests[@requests.size - 1].reopened.has(:approved)
+  }
+
+  claim @id == old @id
+
+  if not @allows(setback) { fail Refusal.moved }
+  request = @request_for(setback, answers)
+  @steps.push(Step { date: today, event: :requested(@requests.size), stage: setback.to })
+  @requests.push(request)
+  @signed_off.retain(stage => stage.is_before(setback.to))
+  @stage = setback.to
+}
+
+// Corrects what was said about a request. What it was about, and what it reopened, stay the same.
+pub fn Deliverable.correct(edit self, index: Size, answers: Answers) {
+  if index >= @requests.size { fail Refusal.gone }
+  @requests[index].answers = answers
+}
+
+pub fn Deliverable.verdict(self, index: Size, included_rounds: Size) -> Verdict {
+  require index < @requests.size
+
+  judge(@requests[index], @requests[..index], included_rounds)
+}
+
+pub fn Deliverable.rounds_used(self) -> Size { rounds.rounds(@requests).size }

@@ -1,0 +1,76 @@
+import ./examples { day, feedback, mistake }
+
+fn poster_in(stage: Stage) -> Deliverable {
+  var poster = Deliverable(1, "Poster", day(1))
+  poster.advance(stage, day(2))
+  poster
+}
+
+fn Deliverable.back_to(edit self, to: Stage, answers: Answers) -> Verdict {
+  @send_back(Setback { from: @stage, to, version: @version }, answers, day(3))
+  @verdict(@requests.size - 1, 2)
+}
+
+test "each trip to client review delivers a version" {
+  var poster = poster_in(:review)
+  expect poster.back_to(:production, feedback) == :included_round(1)
+  expect poster.back_to(:concept, feedback) == :included_round(1)
+  poster.advance(:review, day(4))
+  expect poster.version == 2
+  expect poster.back_to(:review, feedback) == :included_round(2)
+  expect poster.rounds_used() == 2
+}
+
+test "skipping client review still delivers the version that's approved" {
+  expect poster_in(:approved).steps.map(it => it.event) == [:started, :delivered(1), :approved(1)]
+}
+
+test "going back into client review doesn't deliver anything" {
+  var poster = poster_in(:approved)
+  expect poster.back_to(:review, mistake) == :own_fix
+  poster.advance(:approved, day(4))
+  expect poster.version == 1
+}
+
+test "a sign-off is reopened only by going back to its stage or before it" {
+  var poster = poster_in(:concept)
+  poster.sign_off(:concept, day(2))
+  poster.sign_off(:brief, day(2))
+  expect poster.stage == :production
+  poster.advance(:review, day(2))
+  expect poster.back_to(:production, feedback) == :included_round(1)
+  expect poster.back_to(:concept, feedback) == :reopened
+  expect poster.requests[1].reopened == [:concept]
+  expect poster.signed_off == [:brief]
+}
+
+test "all feedback on an approved version is extra, but the next version has its rounds" {
+  var poster = poster_in(:approved)
+  expect poster.back_to(:production, mistake) == :own_fix
+  expect poster.back_to(:production, feedback) == :reopened
+  poster.advance(:review, day(4))
+  expect poster.back_to(:production, feedback) == :included_round(1)
+}
+
+test "finding that a request was a mistake gives the round back" {
+  var poster = poster_in(:review)
+  _ = poster.back_to(:production, feedback)
+  poster.advance(:review, day(4))
+  expect poster.back_to(:production, feedback) == :included_round(2)
+  poster.correct(0, mistake)
+  expect poster.verdict(1, 2) == :included_round(1)
+}
+
+test "moves that make no sense are refused" {
+  var poster = poster_in(:review)
+  expect poster.advance(:concept, day(3)) fails Refusal.moved
+  expect poster.sign_off(:production, day(3)) fails Refusal.moved
+  for setback in [
+    Setback { from: :approved, to: :brief, version: 1 },
+    Setback { from: :review, to: :approved, version: 1 },
+    Setback { from: :review, to: :brief, version: 0 },
+    Setback { from: :review, to: :brief, version: 2 },
+  ] {
+    expect poster.send_back(setback, feedback, day(3)) fails Refusal.moved
+  }
+}
