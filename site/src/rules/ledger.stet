@@ -1,0 +1,64 @@
+// A contract's hours and change orders. The claims here are what stop an hour being billed twice.
+import json { Json }
+import ./order { Entry, Order, Status }
+import ./refusal { Refusal }
+
+pub type Ledger {
+  pub readonly entries: Map<Int, Entry> = Map(),
+  pub readonly orders: List<Order> = [],
+  next_id: Int = 1,
+}
+  // No entry is on two orders, unless one of them is void.
+  claim every i, order in @orders {
+    every j, other in @orders {
+      i == j or every id in order.entries.keys() { not (order.bills(id) and other.bills(id)) }
+    }
+  }
+  // What an order bills is in the log, just as it was billed.
+  claim every order in @orders {
+    every id in order.entries.keys() {
+      if order.bills(id) { @entries.get(id) == order.entries.get(id) }
+    }
+  }
+  claim every id in @entries.keys() { id < @next_id }
+
+pub Ledger is Json
+
+pub fn Ledger.new() -> Ledger { Ledger {} }
+
+pub fn Ledger.is_billed(self, id: Int) -> Bool { @orders.any(order => order.bills(id)) }
+
+pub fn Ledger.log(edit self, entry: Entry) {
+  claim @entries.size == old @entries.size + 1
+  claim every id, other in old @entries { @entries.get(id) == other }
+
+  @entries[@next_id] = entry
+  @next_id += 1
+}
+
+pub fn Ledger.remove(edit self, id: Int) {
+  if not @entries.has(id) { fail Refusal.gone }
+  if @is_billed(id) { fail Refusal.already_billed }
+  _ = @entries.swap_remove(id)
+}
+
+pub fn Ledger.set_waived(edit self, id: Int, is_waived: Bool) {
+  entry = @entries.get(id) else fail Refusal.gone
+  if @is_billed(id) { fail Refusal.already_billed }
+  @entries[id] = Entry { ..entry, is_waived }
+}
+
+pub fn Ledger.issue(edit self, order: Order) {
+  claim if fails { identical(self, old self) } else { @orders == old @orders + [order] }
+
+  if order.entries.any((id, _) => @is_billed(id)) { fail Refusal.already_billed }
+  if order.entries.any((id, entry) => @entries.get(id) != entry) { fail Refusal.gone }
+  @orders.push(order)
+}
+
+// A void order stays void, since its hours may be on another one by now.
+pub fn Ledger.set_status(edit self, index: Size, status: Status) {
+  if index >= @orders.size { fail Refusal.gone }
+  if @orders[index].status == :void { fail Refusal.void }
+  @orders[index].status = status
+}

@@ -1,0 +1,51 @@
+// Logged hours, and the change orders that bill them.
+import json { Json }
+import time { Date }
+import ./deliverable { Deliverable }
+import ./terms { Hours, LoggedHours, Money, Terms }
+
+// What hours were spent on: one of a deliverable's requests, or else the work that was first
+// agreed.
+pub data Work { deliverable: Int, request: Size? = none }
+
+pub data Entry {
+  work: Work,
+  date: Date,
+  hours: LoggedHours,
+  note: Text = "",
+  is_waived: Bool = false,
+}
+
+pub table Status | title: Str {
+  issued         | "Issued"
+  accepted       | "Accepted"
+  void           | "Void"
+}
+
+// An order has its own copies of all that it shows, so it reads the same whatever happens later.
+pub data Order {
+  date: Date,
+  terms: Terms,
+  entries: Map<Int, Entry>,
+  deliverables: List<Deliverable>,
+  status: Status = :issued,
+}
+
+pub Order is Json
+
+pub fn Order.bills(self, entry_id: Int) -> Bool { @status != :void and @entries.has(entry_id) }
+
+// Returns the hours on each of the order's lines. There's a line for each piece of work.
+pub fn Order.lines(self) -> Map<Work, Hours> {
+  claim result.values().sum() == @entries.values().sum(entry => entry.hours)
+  claim every _, entry in @entries { result.has(entry.work) }
+
+  var lines = Map<Work, Hours>()
+  for _, entry in @entries { lines.get_or_insert(entry.work, 0) += entry.hours }
+  lines
+}
+
+pub fn Order.hours(self) -> Hours { @lines().values().sum() }
+
+// Each line is rounded by itself, so the total is just what a reader gets by adding them up.
+pub fn Order.total(self) -> Money { @lines().values().sum(hours => @terms.price(hours)) }
