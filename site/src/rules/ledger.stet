@@ -9,6 +9,7 @@ pub type Ledger {
   next_id: Int = 1,
 }
   // No entry is on two orders, unless one of them is void.
+  // allow(slow-guard): a contract has tens of change orders at most.
   claim every i, order in @orders {
     every j, other in @orders {
       i == j or every id in order.entries.keys() { not (order.bills(id) and other.bills(id)) }

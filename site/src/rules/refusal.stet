@@ -5,4 +5,9 @@ pub table Refusal | reason: Str {
   already_signed  | "That stage has already been signed off."
   already_billed  | "Those hours are already on a change order."
   void            | "That change order is void."
+  would_unbill    | "That would make hours on a change order no longer billable. Void the order first."
+  currency_is_set | "The currency can't change once a change order has been issued."
+  has_hours       | "It has logged hours, so it has to stay on the record."
+  draft_changed   | "The draft has changed since you read it. Read it again before you issue it."
+  nothing_to_bill | "There are no extra hours to bill."
 }

@@ -28,8 +28,8 @@ pub type Verdict =
   | own_fix
   | own_idea
   | before_delivery
-  | included_round(Size)
-  | extra_round(Size)
+  | included_round(Int)
+  | extra_round(Int)
   | reopened
   | new_scope
 
@@ -39,7 +39,7 @@ pub table Verdict.class(self) -> Class {
   :extra_round(_) or :reopened or :new_scope => :billable
 }
 
-pub fn Verdict.round(self) -> Size? {
+pub fn Verdict.round(self) -> Int? {
   match self {
     :included_round(number) | :extra_round(number) => number
     else => none

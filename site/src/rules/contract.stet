@@ -1,0 +1,147 @@
+// One client's contract: its terms, its board and its ledger.
+import json { Json }
+import time { Date }
+import ./deliverable { Deliverable }
+import ./ledger { Ledger }
+import ./order { Entry, Order, Status, Work }
+import ./refusal { Refusal }
+import ./rounds { Class }
+import ./terms { Terms }
+
+pub type Contract {
+  pub readonly terms: Terms,
+  pub readonly deliverables: List<Deliverable> = [],
+  pub readonly ledger: Ledger = Ledger(),
+  next_id: Int = 1,
+}
+  claim is_sound(@terms, @deliverables, @ledger)
+
+pub Contract is Json
+
+// Every logged hour has a class, and every billed hour is billable.
+fn is_sound(terms: Terms, deliverables: [Deliverable], ledger: Ledger) -> Bool {
+  ledger.entries.keys().all(id => {
+    class = classify(ledger.entries.get(id) else return false, terms, deliverables)
+    class is not none and (class == :billable or not ledger.is_billed(id))
+  })
+}
+
+// An hour has the class of the work that it was spent on, unless the agency has waived the charge.
+// Returns none if there's no such work.
+fn classify(entry: Entry, terms: Terms, deliverables: [Deliverable]) -> Class? {
+  deliverable = try deliverables.first_where(it => it.id == entry.work.deliverable)
+  index = entry.work.request else return :included
+  if index >= deliverable.requests.size { return none }
+  class = deliverable.verdict(index, terms.included_rounds).class()
+  if class == :billable and entry.is_waived { :absorbed } else { class }
+}
+
+pub fn Contract.new(terms: Terms) -> Contract { Contract { terms } }
+
+pub fn Contract.deliverable(self, id: Int) -> read Deliverable? {
+  @deliverables.first_where(it => it.id == id)
+}
+
+pub fn Contract.class_of(self, entry: Entry) -> Class? {
+  // The client never pays extra for the work that was first agreed, for the agency's mistakes or
+  // ideas, or for hours that were waived.
+  claim if result == :billable {
+    not entry.is_waived
+      and entry.work.request is some(index)
+      and @deliverable(entry.work.deliverable) is some(deliverable)
+      and deliverable.requests[index].answers.cause != :mistake
+      and deliverable.requests[index].answers.asker == :client
+  }
+
+  classify(entry, @terms, @deliverables)
+}
+
+// Every change that could reclassify an hour comes through here, and is made whole or not at all.
+fn Contract.become(
+  edit self,
+  take terms: Terms,
+  take deliverables: List<Deliverable>,
+  take ledger: Ledger,
+  otherwise: Refusal,
+) {
+  if not is_sound(terms, deliverables, ledger) { fail otherwise }
+  self = Contract { terms, deliverables, ledger, next_id: @next_id }
+}
+
+pub fn Contract.set_terms(edit self, terms: Terms) {
+  if terms.currency != @terms.currency and @ledger.orders.any(it => it.status != :void) {
+    fail Refusal.currency_is_set
+  }
+
+  @become(terms, @deliverables, @ledger, :would_unbill)
+}
+
+// Returns the new deliverable's id.
+pub fn Contract.add(edit self, title: Str, today: Date) -> Int {
+  id = @next_id
+  @become(@terms, @deliverables + [Deliverable(id, title, today)], @ledger, :gone)
+  @next_id += 1
+  id
+}
+
+pub fn Contract.change(edit self, id: Int, make_change: fn(edit Deliverable) fails Refusal) {
+  var deliverables = copy @deliverables
+  at = deliverables.find_where(it => it.id == id) else fail Refusal.gone
+  make_change(edit deliverables[at])
+  @become(@terms, deliverables, @ledger, :would_unbill)
+}
+
+// Puts a card just before another one, or else last.
+pub fn Contract.place(edit self, id: Int, before: Int?) {
+  var deliverables = copy @deliverables
+  card = deliverables.remove(deliverables.find_where(it => it.id == id) else fail Refusal.gone)
+  deliverables.insert(deliverables.find_where(it => it.id == before) else deliverables.size, card)
+  @become(@terms, deliverables, @ledger, :gone)
+}
+
+pub fn Contract.remove(edit self, id: Int) {
+  @become(@terms, @deliverables.filter(it => it.id != id), @ledger, :has_hours)
+}
+
+fn Contract.change_ledger(edit self, make_change: fn(edit Ledger) fails Refusal) {
+  var ledger = copy @ledger
+  make_change(edit ledger)
+  @become(@terms, @deliverables, ledger, :gone)
+}
+
+pub fn Contract.log(edit self, entry: Entry) { @change_ledger(ledger => ledger.log(entry)) }
+
+pub fn Contract.remove_entry(edit self, id: Int) { @change_ledger(ledger => ledger.remove(id)) }
+
+// Waives the hours on some work that haven't been billed, or takes that back.
+pub fn Contract.set_waived(edit self, work: Work, is_waived: Bool) {
+  ids = @ledger.entries.filter((id, it) => it.work == work and not @ledger.is_billed(id)).keys()
+  @change_ledger(ledger => for id in ids { ledger.set_waived(id, is_waived) })
+}
+
+// Returns the next change order, which has all the billable hours that no other order has.
+pub fn Contract.draft(self, today: Date) -> Order {
+  claim every id, entry in @ledger.entries {
+    result.entries.has(id) == (@class_of(entry) == :billable and not @ledger.is_billed(id))
+  }
+
+  claim every id, entry in result.entries { @ledger.entries.get(id) == entry }
+
+  entries = @ledger.entries.filter(
+    (id, entry) => @class_of(entry) == :billable and not @ledger.is_billed(id)
+  )
+  deliverables =
+    @deliverables.filter(it => entries.any((_, entry) => entry.work.deliverable == it.id))
+  Order { date: today, terms: @terms, entries, deliverables }
+}
+
+// Issues the draft that someone has read, unless it has changed since.
+pub fn Contract.issue(edit self, seen: Order) {
+  if seen.entries.is_empty() { fail Refusal.nothing_to_bill }
+  if seen != @draft(seen.date) { fail Refusal.draft_changed }
+  @change_ledger(ledger => ledger.issue(seen))
+}
+
+pub fn Contract.set_status(edit self, index: Size, status: Status) {
+  @change_ledger(ledger => ledger.set_status(index, status))
+}
