@@ -1,6 +1,7 @@
 // One card on the board, with all that has happened to it.
 import json { Json }
 import time { Date }
+import ./order { Work }
 import ./refusal { Refusal }
 import ./rounds { Answers, Request, Verdict, judge }
 import ./stage { Stage }
@@ -157,3 +158,8 @@ pub fn Deliverable.verdict(self, index: Size, included_rounds: Size) -> Verdict 
 }
 
 pub fn Deliverable.rounds_used(self) -> Size { rounds.rounds(@requests).size }
+
+// New hours most likely belong to the latest request, if there's been one.
+pub fn Deliverable.current_work(self) -> Work {
+  Work { deliverable: @id, request: if @requests.is_empty() { none } else { @requests.size - 1 } }
+}

@@ -1,0 +1,12 @@
+import ./rules/examples { day }
+import ./rules/figures { Tally }
+
+test "the sample's figures are those worked out by hand" {
+  contract = sample_contract(day(8))
+  expect figures.contract_tally(contract)
+    == Tally { included: 108.5, absorbed: 9.5, billable: 18.5 }
+  expect figures.deliverable_tally(contract, 2)
+    == Tally { included: 43, absorbed: 2.5, billable: 6.5 }
+  expect figures.billed(contract) == 560
+  expect contract.draft(day(8)).total() == 2030
+}
