@@ -163,3 +163,23 @@ pub fn Deliverable.rounds_used(self) -> Size { rounds.rounds(@requests).size }
 pub fn Deliverable.current_work(self) -> Work {
   Work { deliverable: @id, request: if @requests.is_empty() { none } else { @requests.size - 1 } }
 }
+
+// Returns the latest request, while the card is still being reworked for it.
+pub fn Deliverable.open_request(self) -> Size? {
+  for step in reverse @steps {
+    match step.event {
+      :requested(index) => return index
+      :delivered(_) | :approved(_) => return none
+      else => {}
+    }
+  }
+
+  none
+}
+
+// Whether ordinary feedback from the client would be billable, if it came now.
+pub fn Deliverable.would_be_extra(self, included_rounds: Size) -> Bool {
+  setback = Setback { from: @stage, to: @stage, version: @version }
+  request = @request_for(setback, Answers { asker: :client, cause: :feedback, note: "" })
+  judge(request, @requests, included_rounds).class() == :billable
+}

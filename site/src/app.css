@@ -1,0 +1,19 @@
+.top-bar {
+  display: flex;
+  flex-wrap: wrap;
+  align-items: center;
+  gap: 0 1.5rem;
+  min-height: 3.25rem;
+  padding-inline: var(--gutter);
+  border-bottom: 1px solid var(--border);
+  background: var(--card);
+}
+.logo { display: flex; align-items: center; gap: 0.5rem; font: 600 1.15rem var(--font-heading); }
+.logo :global(svg) { width: 1.3rem; height: 1.3rem; color: var(--billable); }
+
+main { display: grid; grid-template-columns: minmax(0, 1fr); gap: 1rem; padding: 1.25rem var(--gutter) 2rem; }
+
+@media print {
+  .top-bar { display: none; }
+  main { display: block; padding: 0; }
+}

@@ -1,0 +1,39 @@
+import icons { Icon }
+import ../rules/contract { Contract }
+import ../rules/deliverable { Deliverable }
+import ../rules/figures
+import ../words
+import ./marks { HoursBar, RoundDots, Stamp }
+
+pub view Card(card: Deliverable, contract: Contract) {
+  live included = contract.terms.included_rounds
+  live tally = figures.deliverable_tally(contract, card.id)
+
+  <article class="deliverable" aria-label={card.title}>
+    <header>
+      <h3>{card.title}</h3>
+      if card.version > 0 { <span class="version">"v{card.version}"</span> }
+    </header>
+    if card.open_request() is some(index) {
+      request = card.requests[index]
+      verdict = card.verdict(index, @included)
+      <div class="request {verdict.class().name}">
+        <Stamp verdict={verdict}/>
+        <p>{request.answers.note}</p>
+        if not request.reopened.is_empty() {
+          <p class="reopened"><Icon name={icons.lock_open}/>"Reopened {words.reopened(request)}"</p>
+        }
+      </div>
+    }
+    if card.stage == :review and card.would_be_extra(@included) {
+      <p class="warning-line billable">
+        <Icon name={icons.triangle_alert}/>"Feedback now is extra"
+      </p>
+    }
+    <footer>
+      <RoundDots used={card.rounds_used()} included={@included}/>
+      <span class="logged">{words.hours(@tally.total())}</span>
+    </footer>
+    <HoursBar tally={@tally}/>
+  </article>
+}

@@ -1,0 +1,46 @@
+// The open contract's terms, and where its hours have gone.
+import ../desk
+import ../rules/contract { Contract }
+import ../rules/figures
+import ../rules/rounds { Class }
+import ../words
+import ./marks { HoursBar }
+
+pub view Summary(contract: Contract) {
+  live terms = contract.terms
+  live tally = figures.contract_tally(contract)
+  live to_bill = contract.draft(desk.date).total()
+
+  <section class="summary" aria-label="Contract">
+    <hgroup>
+      <h1>{@terms.project}</h1>
+      <p class="terms">
+        <strong>{@terms.client}</strong>
+        " · {@terms.included_rounds.with_noun("round", "rounds")} per deliverable"
+        " · then {words.money(@terms.rate, @terms)} an hour"
+      </p>
+    </hgroup>
+    <div class="hours">
+      <dl>
+        for class in Class.all {
+          <div class={class.name}>
+            <dt>{class.title}</dt>
+            <dd class="figure">{words.hours(@tally.of(class))}</dd>
+            <dd class="aside">
+              match class {
+                :included => "covered by the fee"
+                :absorbed => "{words.money(@terms.price(@tally.absorbed), @terms)} on us"
+                :billable => "{words.money(figures.billed(contract), @terms)} billed so far"
+              }
+            </dd>
+          </div>
+        }
+      </dl>
+      <HoursBar tally={@tally}/>
+    </div>
+    <div class="to-bill billable">
+      <span>"Not yet billed"</span>
+      <strong>{words.money(@to_bill, @terms)}</strong>
+    </div>
+  </section>
+}
