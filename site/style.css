@@ -23,3 +23,10 @@ body { overflow-wrap: break-word; }
 .included, .absorbed, .billable { --wash: color-mix(in srgb, var(--fill) 10%, var(--card)); }
 
 @media print { html, body { background: none; } }
+
+dialog.question { width: min(40rem, 100vw - 1.5rem); max-width: none; }
+dialog.question form { gap: 0.85rem; }
+dialog h2 { font: 600 1.5rem/1.2 var(--font-heading); overflow-wrap: anywhere; }
+
+/* A row of fields that share the width, and wrap on a phone. */
+.fields { display: grid; grid-template-columns: repeat(auto-fit, minmax(8.5rem, 1fr)); align-items: start; gap: 0.5rem; }

@@ -2,7 +2,10 @@
 import locale
 import storage
 import time { Date }
+import widgets/toasts
 import ./rules/agency { Account, Agency }
+import ./rules/contract { Contract }
+import ./rules/refusal { Refusal }
 import ./sample { sample_contract }
 
 pub fn today() -> Date { locale.local_date(Clock.now()) else time.date(Clock.now()) }
@@ -24,3 +27,14 @@ var first_visit = Agency {
 live saved = storage.slot("agency", @first_visit)
 
 pub live account = @saved.value.accounts.first()
+
+// Changes the open contract and saves it. If the rules refuse, this says why and returns false.
+pub fn change(make_change: pure fn(edit Contract) fails Refusal) -> ignorable Bool {
+  id = @account?.id else return false
+  @saved.change(agency => agency.change(id, make_change)) catch refusal {
+    toasts.show(refusal.reason, kind: :warning)
+    return false
+  }
+
+  true
+}

@@ -1,7 +1,8 @@
 // How hours, money and verdicts are put into words.
 import locale
 import time { Date }
-import ./rules/rounds { Request, Verdict }
+import ./rules/rounds { Request, Verdict, rounds }
+import ./rules/stage { Stage }
 import ./rules/terms { Hours, Money, Terms }
 
 pub fn hours(amount: Hours) -> Text { "{locale.number(amount, max_decimals: 2)} h" }
@@ -23,10 +24,30 @@ pub fn verdict_title(verdict: Verdict) -> Text {
 }
 
 // Names the approvals that a request went back on, as in "the signed-off concept".
-pub fn reopened(request: Request) -> Text {
-  locale.list(request.reopened.map(stage => if stage == :approved {
+pub fn reopened(stages: [Stage]) -> Text {
+  locale.list(stages.map(stage => if stage == :approved {
     "the approved work"
   } else {
     "the signed-off {stage.name}"
   }))
+}
+
+// Says why a request has its verdict, given the requests that came before it.
+pub fn explanation(verdict: Verdict, request: Request, earlier: [Request], terms: Terms) -> Text {
+  billed = "It's billable at {money(terms.rate, terms)} an hour."
+  joins = if rounds(earlier).has(request.version) {
+    "This joins the round that v{request.version} already has, so it doesn't use another."
+  } else {
+    "This is the first feedback on v{request.version}, so it opens a round."
+  }
+
+  match verdict {
+    :own_fix => "We absorb the hours, and the client keeps their rounds."
+    :own_idea => "The client didn't ask for this, so we absorb the hours and no round is used."
+    :before_delivery => "Nothing has been delivered yet, so it's included and no round is used."
+    :included_round(number) => "{joins} It's {number} of the {terms.included_rounds} included."
+    :extra_round(_) => "{joins} The contract includes {terms.included_rounds}. {billed}"
+    :reopened => "The client is changing what they approved. {billed} No round is used."
+    :new_scope => "It's outside the brief. {billed} No round is used."
+  }
 }

@@ -13,9 +13,12 @@
   background: var(--tray);
 }
 .stage > header { display: flex; align-items: baseline; gap: 0.5rem; padding: 0.1rem 0.25rem; }
-h2 { margin: 0; font-size: 1.05rem; font-weight: 600; }
+h2 { margin: 0; font: 600 1.15rem var(--font-heading); }
 .count { color: var(--muted-foreground); font-size: 0.8rem; }
 
 .cards { flex: 1; }
 .cards :global(.sortable-row) { position: relative; padding: 0.65rem 0.7rem 0.7rem; box-shadow: 0 1px 2px #0000000f; }
 .cards :global(.sortable-handle) { position: absolute; z-index: 1; top: 0.3rem; right: 0.15rem; }
+
+.drop-hint { margin-left: auto; color: var(--tone, var(--muted-foreground)); font-size: 0.78rem; font-weight: 700; }
+.stage:has(.drop-hint.billable) { outline: 2px dashed var(--billable); outline-offset: -2px; }

@@ -21,7 +21,9 @@ pub view Card(card: Deliverable, contract: Contract) {
         <Stamp verdict={verdict}/>
         <p>{request.answers.note}</p>
         if not request.reopened.is_empty() {
-          <p class="reopened"><Icon name={icons.lock_open}/>"Reopened {words.reopened(request)}"</p>
+          <p class="reopened">
+            <Icon name={icons.lock_open}/>"Reopened {words.reopened(request.reopened)}"
+          </p>
         }
       </div>
     }
