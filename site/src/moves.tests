@@ -77,8 +77,11 @@ test "hours that can't be read stop the move" {
   tab = open_tab("/")
   drag_to(tab, "Coffee bags", "production")
   answer(tab, "The client", "Feedback")
-  tab.type("Hours spent so far", each("lots", "0", "-2", "1001"))
-  tab.click("Send back")
+  for hours in ["lots", "0", "-2", "1001"] {
+    tab.type("Hours spent so far", hours)
+    tab.click("Send back")
+  }
+
   tab.click("Cancel")
   expect titles_in(tab, "review").has("Coffee bags")
 }

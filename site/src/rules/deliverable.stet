@@ -183,3 +183,7 @@ pub fn Deliverable.would_be_extra(self, included_rounds: Size) -> Bool {
   request = @request_for(setback, Answers { asker: :client, cause: :feedback, note: "" })
   judge(request, @requests, included_rounds).class() == :billable
 }
+
+pub fn Deliverable.stage_before(self, step: Size) -> Stage {
+  if step == 0 { :brief } else { @steps[step - 1].stage }
+}

@@ -4,6 +4,7 @@ import ../moves
 import ../rules/contract { Contract }
 import ../rules/deliverable { Deliverable }
 import ../rules/stage { Stage }
+import ./arrows { Arrows }
 import ./card { Card }
 
 // A card that's being sent back waits in its new column until the question has been answered.
@@ -23,6 +24,7 @@ pub view Board(contract: Contract) {
   }
 
   <div class="board">
+    <Arrows contract={contract}/>
     <div class="stages">
       for at, stage in Stage.all key stage {
         <section class="stage stage-{stage.name}">
