@@ -1,15 +1,51 @@
 import icons { Icon }
+import widgets/shortcuts
 import widgets/toasts
+import widgets/tooltips
 import ./desk
 import ./dialogs
 import ./views/board { Board }
 import ./views/send_back { SendBackDialog }
 import ./views/summary { Summary }
 
+type Command = undo | redo
+
 view Page() {
-  <div class="page">
+  var listener = shortcuts.Listener()
+  live commands = [
+    shortcuts.Command { id: Command.undo, label: "Undo", keys: "mod+z" },
+    shortcuts.Command { id: Command.redo, label: "Redo", keys: "mod+shift+z" },
+  ]
+
+  <div
+    class="page"
+    on.keydown={match @listener.press(event, @commands) else return {
+      :undo => desk.undo_change()
+      :redo => desk.redo_change()
+    }}
+  >
     <header class="top-bar">
       <span class="logo"><Icon name={icons.iteration_cw}/>"Revision Rounds"</span>
+      <div class="tools">
+        <button
+          class="ghost icon"
+          aria-label="Undo"
+          data-tip="Undo"
+          disabled={not desk.can_undo}
+          on.click={desk.undo_change()}
+        >
+          <Icon name={icons.undo_2}/>
+        </button>
+        <button
+          class="ghost icon"
+          aria-label="Redo"
+          data-tip="Redo"
+          disabled={not desk.can_redo}
+          on.click={desk.redo_change()}
+        >
+          <Icon name={icons.redo_2}/>
+        </button>
+      </div>
     </header>
     <main>
       if desk.account is some(account) {
@@ -27,5 +63,6 @@ view Page() {
       }
     </main>
     <toasts.ToastList/>
+    <tooltips.Tooltips/>
   </div>
 }

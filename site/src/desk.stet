@@ -2,6 +2,7 @@
 import locale
 import storage
 import time { Date }
+import extra/undo
 import widgets/toasts
 import ./rules/agency { Account, Agency }
 import ./rules/contract { Contract }
@@ -24,17 +25,40 @@ var first_visit = Agency {
   accounts: [Account { id: 1, contract: sample_contract(today()), is_sample: true }],
 }
 
-live saved = storage.slot("agency", @first_visit)
+var history = undo.History<Agency>.new(max_steps: 100)
+
+// Undoing past another tab's change would erase it.
+live saved = storage.slot("agency", @first_visit, on.outside_change: @history.clear())
+
+pub live can_undo = @history.can_undo()
+pub live can_redo = @history.can_redo()
 
 pub live account = @saved.value.accounts.first()
 
-// Changes the open contract and saves it. If the rules refuse, this says why and returns false.
-pub fn change(make_change: pure fn(edit Contract) fails Refusal) -> ignorable Bool {
-  id = @account?.id else return false
-  @saved.change(agency => agency.change(id, make_change)) catch refusal {
+// Makes a change and saves it. If the rules refuse, this says why and returns false.
+fn change_agency(make_change: pure fn(edit Agency) fails Refusal) -> ignorable Bool {
+  before = copy @saved.value
+  @saved.change(make_change) catch refusal {
     toasts.show(refusal.reason, kind: :warning)
     return false
   }
 
+  if @saved.value != before { @history.record(before) }
   true
+}
+
+// Does the same for the open contract.
+pub fn change(make_change: pure fn(edit Contract) fails Refusal) -> ignorable Bool {
+  id = @account?.id else return false
+  change_agency(agency => agency.change(id, make_change))
+}
+
+pub fn undo_change() {
+  var agency = copy @saved.value
+  if @history.undo(edit agency) { @saved.set(agency) }
+}
+
+pub fn redo_change() {
+  var agency = copy @saved.value
+  if @history.redo(edit agency) { @saved.set(agency) }
 }

@@ -22,3 +22,6 @@ h2 { margin: 0; font: 600 1.15rem var(--font-heading); }
 
 .drop-hint { margin-left: auto; color: var(--tone, var(--muted-foreground)); font-size: 0.78rem; font-weight: 700; }
 .stage:has(.drop-hint.billable) { outline: 2px dashed var(--billable); outline-offset: -2px; }
+
+.new-card { display: flex; flex-direction: row; gap: 0.3rem; }
+.new-card input { flex: 1; min-width: 0; border-style: dashed; }

@@ -1,4 +1,6 @@
+import icons { Icon }
 import extra/sortable
+import ../desk
 import ../dialogs
 import ../moves
 import ../rules/contract { Contract }
@@ -37,6 +39,7 @@ pub view Board(contract: Contract) {
               </span>
             }
           </header>
+          if stage == :brief { <NewCard/> }
           <sortable.Column board={@board} index={at} label={stage.title} class="cards">
             view row(card) { <Card card={card} contract={contract}/> }
           </sortable.Column>
@@ -44,4 +47,21 @@ pub view Board(contract: Contract) {
       }
     </div>
   </div>
+}
+
+view NewCard() {
+  var title = ""
+
+  fn add() {
+    (name, today) = (copy @title.trim(), desk.today())
+    if name.is_empty() { return }
+    if desk.change(contract => _ = contract.add(name, today)) { @title = "" }
+  }
+
+  <form class="new-card" on.submit={add()}>
+    <input aria-label="New deliverable" placeholder="New deliverable" value={edit @title}/>
+    <button class="icon" aria-label="Add" disabled={@title.is_blank()}>
+      <Icon name={icons.plus}/>
+    </button>
+  </form>
 }
