@@ -26,6 +26,7 @@ body { overflow-wrap: break-word; }
 
 dialog.question { width: min(40rem, 100vw - 1.5rem); max-width: none; }
 dialog.question form { gap: 0.85rem; }
+dialog.card-sheet { width: min(64rem, 100vw); max-width: none; }
 dialog h2 { font: 600 1.5rem/1.2 var(--font-heading); overflow-wrap: anywhere; }
 
 /* A row of fields that share the width, and wrap on a phone. */

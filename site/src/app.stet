@@ -6,6 +6,7 @@ import ./desk
 import ./dialogs
 import ./views/board { Board }
 import ./views/send_back { SendBackDialog }
+import ./views/sheet { CardSheet }
 import ./views/summary { Summary }
 
 type Command = undo | redo
@@ -51,6 +52,9 @@ view Page() {
       if desk.account is some(account) {
         <Summary contract={account.contract}/>
         <Board contract={account.contract}/>
+        if dialogs.opened_card is some(id) and account.contract.deliverable(id) is some(card) {
+          <CardSheet key={id} card={card} contract={account.contract}/>
+        }
         if dialogs.question is some(question)
             and account.contract.deliverable(question.card) is some(card) {
           <SendBackDialog

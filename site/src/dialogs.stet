@@ -10,3 +10,10 @@ pub var question: Question? = none
 pub fn ask(asked: Question) { @question = asked }
 
 pub fn close_question() { @question = none }
+
+// The card whose sheet is open.
+pub var opened_card: Int? = none
+
+pub fn open_card(id: Int) { @opened_card = id }
+
+pub fn close_card() { @opened_card = none }

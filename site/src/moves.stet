@@ -20,3 +20,14 @@ pub fn move(card: Deliverable, to: Stage, before: Int? = none) {
   version = desk.account?.contract.deliverable(id)?.version else return
   toasts.show("{title} v{version} {if to == :review { "delivered" } else { "approved" }}.")
 }
+
+pub fn sign_off(id: Int, stage: Stage) {
+  today = desk.today()
+  desk.change(contract => contract.change(id, card => card.sign_off(stage, today)))
+}
+
+// Asks about a change without a drag. Delivered work most often goes back to production.
+pub fn record_change(card: Deliverable) {
+  to = if Stage.production.is_before(card.stage) { Stage.production } else { card.stage }
+  dialogs.ask(Question { card: card.id, from: card.stage, to })
+}

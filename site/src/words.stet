@@ -1,7 +1,8 @@
 // How hours, money and verdicts are put into words.
 import locale
 import time { Date }
-import ./rules/rounds { Request, Verdict, rounds }
+import ./rules/deliverable { Deliverable }
+import ./rules/rounds { Answers, Request, Verdict, rounds }
 import ./rules/stage { Stage }
 import ./rules/terms { Hours, Money, Terms }
 
@@ -49,5 +50,28 @@ pub fn explanation(verdict: Verdict, request: Request, earlier: [Request], terms
     :extra_round(_) => "{joins} The contract includes {terms.included_rounds}. {billed}"
     :reopened => "The client is changing what they approved. {billed} No round is used."
     :new_scope => "It's outside the brief. {billed} No round is used."
+  }
+}
+
+pub fn asker(answers: Answers, terms: Terms) -> Text {
+  side = if answers.asker == :client { terms.client } else { terms.agency }
+  if answers.name.is_empty() { side } else { "{answers.name}, {side}" }
+}
+
+// Tells one step of a card's history.
+pub fn step(card: Deliverable, at: Size, terms: Terms) -> Text {
+  (from, to) = (card.stage_before(at), card.steps[at].stage)
+  match card.steps[at].event {
+    :started => "Briefed"
+    :advanced => "Moved to {to.title}"
+    :signed_off(stage) => "{stage.title} signed off"
+    :delivered(version) => "v{version} delivered"
+    :approved(version) => "v{version} approved"
+    :requested(index) => {
+      request = card.requests[index]
+      move = if from == to { "Asked" } else { "Sent back to {to.title}" }
+      about = if request.version > 0 { " on v{request.version}" } else { "" }
+      "{move}{about} by {asker(request.answers, terms)}"
+    }
   }
 }

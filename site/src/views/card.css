@@ -3,6 +3,8 @@ header, footer { display: flex; align-items: baseline; justify-content: space-be
 header { justify-content: start; padding-right: 1.4rem; }
 h3 { min-width: 0; margin: 0; font: 600 0.95rem/1.3 var(--font-sans); }
 p { margin: 0; }
+.open { min-height: 0; padding: 0; font: inherit; text-align: start; overflow-wrap: anywhere; }
+.deliverable:hover .open { text-decoration: underline; }
 footer { align-items: center; color: var(--muted-foreground); font-size: 0.78rem; }
 .logged { white-space: nowrap; }
 .version { color: var(--muted-foreground); font-size: 0.78rem; font-weight: 600; }

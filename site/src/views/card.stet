@@ -1,4 +1,5 @@
 import icons { Icon }
+import ../dialogs
 import ../rules/contract { Contract }
 import ../rules/deliverable { Deliverable }
 import ../rules/figures
@@ -9,9 +10,9 @@ pub view Card(card: Deliverable, contract: Contract) {
   live included = contract.terms.included_rounds
   live tally = figures.deliverable_tally(contract, card.id)
 
-  <article class="deliverable" aria-label={card.title}>
+  <article class="deliverable" aria-label={card.title} on.click={dialogs.open_card(card.id)}>
     <header>
-      <h3>{card.title}</h3>
+      <h3><button class="plain open" aria-label="Open {card.title}">{card.title}</button></h3>
       if card.version > 0 { <span class="version">"v{card.version}"</span> }
     </header>
     if card.open_request() is some(index) {

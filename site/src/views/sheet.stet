@@ -1,0 +1,77 @@
+// Everything about one card.
+import icons { Icon }
+import widgets/dialog
+import ../desk
+import ../dialogs
+import ../moves
+import ../rules/contract { Contract }
+import ../rules/deliverable { Deliverable }
+import ../rules/stage { Stage }
+import ./history { History }
+
+pub view CardSheet(card: Deliverable, contract: Contract) {
+  fn rename(typed: Str) {
+    (id, title) = (card.id, copy typed.trim())
+    if not title.is_empty() {
+      desk.change(it => it.change(id, renamed => renamed.title = copy title))
+    }
+  }
+
+  fn delete() {
+    id = card.id
+    if desk.change(it => it.remove(id)) { dialogs.close_card() }
+  }
+
+  <dialog.Sheet
+    side={:right}
+    class="card-sheet"
+    aria-label={card.title}
+    on.close={dialogs.close_card()}
+  >
+    <header>
+      <input class="title" aria-label="Title" value={card.title} on.change={rename(value)}/>
+      <button class="ghost icon" aria-label="Delete this deliverable" on.click={delete()}>
+        <Icon name={icons.trash_2}/>
+      </button>
+      <button class="ghost icon" aria-label="Close" autofocus on.click={dialogs.close_card()}>
+        <Icon name={icons.x}/>
+      </button>
+    </header>
+    <Actions card={card}/>
+    <div class="halves">
+      <section>
+        <h3>"History"</h3>
+        <History card={card} terms={contract.terms}/>
+      </section>
+    </div>
+  </dialog.Sheet>
+}
+
+// Each step puts the next one's button under the pointer, so a double click's second half is
+// ignored.
+view Actions(card: Deliverable) {
+  <div class="actions">
+    <p class="where">
+      "In " <strong>{card.stage.title}</strong>
+      if card.version > 0 { ", v{card.version} delivered" }
+    </p>
+    <button on.click={moves.record_change(card)}>
+      <Icon name={icons.corner_up_left}/>"Record a change"
+    </button>
+    for stage in Stage.all if card.can_sign_off(stage) {
+      <button on.click={if event.click_count < 2 { moves.sign_off(card.id, stage) }}>
+        <Icon name={icons.lock}/>"Sign off {stage.name}"
+      </button>
+    }
+    if Stage.all.get(Int(card.stage) + 1) is some(next) {
+      <button class="primary" on.click={if event.click_count < 2 { moves.move(card, next) }}>
+        match next {
+          :review => "Deliver v{card.version + 1}"
+          :approved => "Approve v{card.version}"
+          else => "Move to {next.title}"
+        }
+        <Icon name={icons.arrow_right}/>
+      </button>
+    }
+  </div>
+}
