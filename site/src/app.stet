@@ -8,6 +8,7 @@ import ./views/board { Board }
 import ./views/send_back { SendBackDialog }
 import ./views/sheet { CardSheet }
 import ./views/summary { Summary }
+import ./views/undo_buttons { UndoButtons }
 
 type Command = undo | redo
 
@@ -27,26 +28,7 @@ view Page() {
   >
     <header class="top-bar">
       <span class="logo"><Icon name={icons.iteration_cw}/>"Revision Rounds"</span>
-      <div class="tools">
-        <button
-          class="ghost icon"
-          aria-label="Undo"
-          data-tip="Undo"
-          disabled={not desk.can_undo}
-          on.click={desk.undo_change()}
-        >
-          <Icon name={icons.undo_2}/>
-        </button>
-        <button
-          class="ghost icon"
-          aria-label="Redo"
-          data-tip="Redo"
-          disabled={not desk.can_redo}
-          on.click={desk.redo_change()}
-        >
-          <Icon name={icons.redo_2}/>
-        </button>
-      </div>
+      <div class="tools"><UndoButtons/></div>
     </header>
     <main>
       if desk.account is some(account) {

@@ -187,3 +187,13 @@ pub fn Deliverable.would_be_extra(self, included_rounds: Size) -> Bool {
 pub fn Deliverable.stage_before(self, step: Size) -> Stage {
   if step == 0 { :brief } else { @steps[step - 1].stage }
 }
+
+// Gathers the requests that have the same verdict, so that each round's feedback is together.
+pub fn Deliverable.grouped(self, included_rounds: Size) -> Map<Verdict, List<Size>> {
+  var groups = Map<Verdict, List<Size>>()
+  for index in 0..@requests.size {
+    groups.get_or_insert(@verdict(index, included_rounds), []).push(index)
+  }
+
+  groups
+}

@@ -50,3 +50,10 @@ pub fn deliverable_tally(contract: Contract, id: Int) -> Tally {
 pub fn billed(contract: Contract) -> Money {
   contract.ledger.orders.filter(order => order.status != :void).sum(order => order.total())
 }
+
+pub fn requests_tally(contract: Contract, id: Int, requests: [Size]) -> Tally {
+  tally(
+    contract,
+    work => work.deliverable == id and work.request is some(index) and requests.has(index),
+  )
+}

@@ -8,10 +8,26 @@ import ./marks { Stamp }
 
 // Answers that are still being filled in. Neither choice has a default, since a wrong guess would
 // cost somebody money.
-pub data Form { asker: Asker? = none, cause: Cause? = none, name: Text = "", note: Text = "" }
+pub data Form {
+  asker: Asker? = none,
+  cause: Cause? = none,
+  name: Text = "",
+  note: Text = "",
+  was_submitted: Bool = false,
+}
+
+pub fn Form.of(answers: Answers) -> Form {
+  Form { asker: answers.asker, cause: answers.cause, name: answers.name, note: answers.note }
+}
 
 pub fn Form.answers(self) -> Answers? {
   Answers { asker: try @asker, cause: try @cause, name: @name.trim(), note: @note.trim() }
+}
+
+// Returns the answers if they're complete. The browser's own check lets a note of only spaces by.
+pub fn Form.submit(edit self) -> Answers? {
+  @was_submitted = true
+  if @note.is_blank() { none } else { @answers() }
 }
 
 table asker_label(asker: Asker) -> Str {
@@ -28,8 +44,17 @@ table cause_label(cause: Cause) -> (Str, Str) {
 pub view AnswerFields(edit entered: Form) {
   <label>
     "What changed?"
-    <textarea required autofocus rows="2" value={edit @entered.note}></textarea>
+    <textarea
+      required
+      autofocus
+      rows="2"
+      placeholder="The client may read this on a change order."
+      value={edit @entered.note}
+    ></textarea>
   </label>
+  if @entered.was_submitted and @entered.note.is_blank() {
+    <p class="danger" role="alert">"Say what changed."</p>
+  }
   <fieldset class="choices">
     <legend>"Who asked?"</legend>
     for asker in Asker.all {

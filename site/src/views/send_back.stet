@@ -34,15 +34,13 @@ pub view SendBackDialog(question: Question, card: Deliverable, terms: Terms) {
   var to = question.to
   var version = card.version
   var hours: LoggedHours? = none
-  var lacks_note = false
 
   live setback = Setback { from: question.from, to: @to, version: @version }
   live is_staying = @to == question.from
 
   fn submit() {
-    answers = @entered.answers() else return
-    @lacks_note = answers.note.is_empty()
-    if not @lacks_note { record(question, @setback, answers, @hours) }
+    answers = @entered.submit() else return
+    record(question, @setback, answers, @hours)
   }
 
   <dialog.AlertDialog
@@ -87,7 +85,6 @@ pub view SendBackDialog(question: Question, card: Deliverable, terms: Terms) {
         earlier={card.requests}
         terms={terms}
       />
-      if @lacks_note { <p class="danger" role="alert">"Say what changed."</p> }
       <footer>
         <button type="button" on.click={dialogs.close_question()}>"Cancel"</button>
         <button class="primary">

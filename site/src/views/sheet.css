@@ -19,3 +19,4 @@ header { display: flex; align-items: center; gap: 0.25rem; }
 .halves { display: grid; grid-template-columns: repeat(auto-fit, minmax(min(24rem, 100%), 1fr)); align-items: start; gap: 1.5rem 2.5rem; }
 section { display: grid; grid-template-columns: minmax(0, 1fr); gap: 0.6rem; }
 h3 { margin: 0; font: 600 1.2rem var(--font-heading); }
+section > header { justify-content: space-between; }

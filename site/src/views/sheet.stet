@@ -8,6 +8,9 @@ import ../rules/contract { Contract }
 import ../rules/deliverable { Deliverable }
 import ../rules/stage { Stage }
 import ./history { History }
+import ./marks { RoundDots }
+import ./requests { Requests }
+import ./undo_buttons { UndoButtons }
 
 pub view CardSheet(card: Deliverable, contract: Contract) {
   fn rename(typed: Str) {
@@ -30,6 +33,7 @@ pub view CardSheet(card: Deliverable, contract: Contract) {
   >
     <header>
       <input class="title" aria-label="Title" value={card.title} on.change={rename(value)}/>
+      <UndoButtons/>
       <button class="ghost icon" aria-label="Delete this deliverable" on.click={delete()}>
         <Icon name={icons.trash_2}/>
       </button>
@@ -39,6 +43,13 @@ pub view CardSheet(card: Deliverable, contract: Contract) {
     </header>
     <Actions card={card}/>
     <div class="halves">
+      <section>
+        <header>
+          <h3>"Rounds"</h3>
+          <RoundDots used={card.rounds_used()} included={contract.terms.included_rounds}/>
+        </header>
+        <Requests card={card} contract={contract}/>
+      </section>
       <section>
         <h3>"History"</h3>
         <History card={card} terms={contract.terms}/>
