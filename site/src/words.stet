@@ -75,3 +75,11 @@ pub fn step(card: Deliverable, at: Size, terms: Terms) -> Text {
     }
   }
 }
+
+// Names what some hours were spent on: one of the card's requests, or else its first agreed work.
+pub fn work(card: Deliverable, request: Size?, terms: Terms) -> Text {
+  index = request else return "Agreed work"
+  "{verdict_title(card.verdict(index, terms.included_rounds))}: {card.requests[index].answers.note}"
+}
+
+pub fn order_number(index: Size) -> Text { "CO-{(index + 1).zero_pad(3)}" }

@@ -20,3 +20,4 @@ header { display: flex; align-items: center; gap: 0.25rem; }
 section { display: grid; grid-template-columns: minmax(0, 1fr); gap: 0.6rem; }
 h3 { margin: 0; font: 600 1.2rem var(--font-heading); }
 section > header { justify-content: space-between; }
+.apart { margin-top: 0.75rem; }

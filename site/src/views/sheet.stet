@@ -6,13 +6,18 @@ import ../dialogs
 import ../moves
 import ../rules/contract { Contract }
 import ../rules/deliverable { Deliverable }
+import ../rules/figures
 import ../rules/stage { Stage }
+import ../words
 import ./history { History }
-import ./marks { RoundDots }
+import ./log_form { LogForm }
+import ./marks { HoursBar, RoundDots }
 import ./requests { Requests }
 import ./undo_buttons { UndoButtons }
 
 pub view CardSheet(card: Deliverable, contract: Contract) {
+  live tally = figures.deliverable_tally(contract, card.id)
+
   fn rename(typed: Str) {
     (id, title) = (card.id, copy typed.trim())
     if not title.is_empty() {
@@ -49,6 +54,9 @@ pub view CardSheet(card: Deliverable, contract: Contract) {
           <RoundDots used={card.rounds_used()} included={contract.terms.included_rounds}/>
         </header>
         <Requests card={card} contract={contract}/>
+        <header class="apart"><h3>"Hours"</h3><span class="all-hours">{words.hours(@tally.total())}</span></header>
+        <HoursBar tally={@tally}/>
+        <LogForm key={card.id} card={card} contract={contract}/>
       </section>
       <section>
         <h3>"History"</h3>

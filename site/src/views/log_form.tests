@@ -1,0 +1,40 @@
+import test_tabs { BrowserTab, css, open_tab }
+import ../steps { answer, figures }
+
+with test_tabs
+
+fn log(tab: BrowserTab, hours: Str) {
+  tab.type("Hours", hours)
+  tab.click("Log hours")
+}
+
+test "hours go to the latest request, unless other work is chosen" {
+  tab = open_tab("/")
+  tab.click("Open Launch film")
+  log(tab, "0.25")
+  expect tab.is_visible("Logged 0.25 h as billable.")
+  tab.type("Spent on", "Our fix: The end card has the wrong date")
+  log(tab, "1")
+  tab.type("Spent on", "Agreed work")
+  log(tab, "4")
+  expect figures(tab) == ["112.5 h", "10.5 h", "18.75 h", "$2,065.00"]
+  expect tab.texts(css(".all-hours")) == ["57.25 h"]
+}
+
+test "after a fix is recorded, new hours go to it and not to the billable round before it" {
+  tab = open_tab("/")
+  tab.click("Open Launch film")
+  tab.click("Record a change")
+  answer(tab, "Our team", "Our mistake")
+  tab.click("Record it")
+  log(tab, "2")
+  expect tab.is_visible("Logged 2 h as absorbed.")
+}
+
+test "a second press doesn't log the hours again" {
+  tab = open_tab("/")
+  tab.click("Open Launch film")
+  log(tab, "1")
+  tab.click("Log hours")
+  expect tab.texts(css(".all-hours")) == ["53 h"]
+}
