@@ -1,10 +1,13 @@
 import icons { Icon }
 import widgets/shortcuts
+import widgets/tabs
 import widgets/toasts
 import widgets/tooltips
 import ./desk
 import ./dialogs
+import ./screens { Screen }
 import ./views/board { Board }
+import ./views/hours { HoursScreen }
 import ./views/send_back { SendBackDialog }
 import ./views/sheet { CardSheet }
 import ./views/summary { Summary }
@@ -28,12 +31,27 @@ view Page() {
   >
     <header class="top-bar">
       <span class="logo"><Icon name={icons.iteration_cw}/>"Revision Rounds"</span>
+      <tabs.Tabs
+        id="screens"
+        class="screens"
+        aria-label="Screens"
+        items={Screen.all}
+        selected={screens.current}
+        on.select={screens.show(value)}
+      >
+        view label(screen) { {screen.title} }
+      </tabs.Tabs>
       <div class="tools"><UndoButtons/></div>
     </header>
     <main>
       if desk.account is some(account) {
         <Summary contract={account.contract}/>
-        <Board contract={account.contract}/>
+        <tabs.Panel id="screens" class="screen">
+          match screens.current {
+            :board => <Board contract={account.contract}/>
+            :hours => <HoursScreen contract={account.contract}/>
+          }
+        </tabs.Panel>
         if dialogs.opened_card is some(id) and account.contract.deliverable(id) is some(card) {
           <CardSheet key={id} card={card} contract={account.contract}/>
         }

@@ -63,3 +63,6 @@ pub fn Ledger.set_status(edit self, index: Size, status: Status) {
   if @orders[index].status == :void { fail Refusal.void }
   @orders[index].status = status
 }
+
+// Returns the position of the order that bills an entry, if any does.
+pub fn Ledger.order_of(self, id: Int) -> Size? { @orders.find_where(order => order.bills(id)) }

@@ -16,8 +16,10 @@ header { display: flex; align-items: center; gap: 0.25rem; }
 .where { margin: 0 auto 0 0; color: var(--muted-foreground); }
 .where strong { color: var(--foreground); }
 
-.halves { display: grid; grid-template-columns: repeat(auto-fit, minmax(min(24rem, 100%), 1fr)); align-items: start; gap: 1.5rem 2.5rem; }
+.halves { display: grid; grid-template-columns: minmax(0, 4fr) minmax(0, 5fr); align-items: start; gap: 1.5rem 2.5rem; }
 section { display: grid; grid-template-columns: minmax(0, 1fr); gap: 0.6rem; }
 h3 { margin: 0; font: 600 1.2rem var(--font-heading); }
 section > header { justify-content: space-between; }
 .apart { margin-top: 0.75rem; }
+
+@media (max-width: 860px) { .halves { grid-template-columns: minmax(0, 1fr); } }

@@ -54,7 +54,9 @@ pub view CardSheet(card: Deliverable, contract: Contract) {
           <RoundDots used={card.rounds_used()} included={contract.terms.included_rounds}/>
         </header>
         <Requests card={card} contract={contract}/>
-        <header class="apart"><h3>"Hours"</h3><span class="all-hours">{words.hours(@tally.total())}</span></header>
+        <header class="apart">
+          <h3>"Hours"</h3><span class="all-hours">{words.hours(@tally.total())}</span>
+        </header>
         <HoursBar tally={@tally}/>
         <LogForm key={card.id} card={card} contract={contract}/>
       </section>
@@ -66,8 +68,6 @@ pub view CardSheet(card: Deliverable, contract: Contract) {
   </dialog.Sheet>
 }
 
-// Each step puts the next one's button under the pointer, so a double click's second half is
-// ignored.
 view Actions(card: Deliverable) {
   <div class="actions">
     <p class="where">
@@ -78,10 +78,11 @@ view Actions(card: Deliverable) {
       <Icon name={icons.corner_up_left}/>"Record a change"
     </button>
     for stage in Stage.all if card.can_sign_off(stage) {
-      <button on.click={if event.click_count < 2 { moves.sign_off(card.id, stage) }}>
+      <button on.click={moves.sign_off(card.id, stage)}>
         <Icon name={icons.lock}/>"Sign off {stage.name}"
       </button>
     }
+    // A double click must not approve the version that its first half delivered.
     if Stage.all.get(Int(card.stage) + 1) is some(next) {
       <button class="primary" on.click={if event.click_count < 2 { moves.move(card, next) }}>
         match next {

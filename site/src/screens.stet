@@ -1,0 +1,9 @@
+// Which screen is showing.
+pub table Screen | title: Str {
+  board          | "Board"
+  hours          | "Hours"
+}
+
+pub var current = Screen.board
+
+pub fn show(screen: Screen) { @current = screen }

@@ -1,0 +1,39 @@
+import test_tabs { BrowserTab, css, in_row, open_tab, role }
+import ../steps { figures }
+
+with test_tabs
+
+fn open_hours() -> BrowserTab {
+  tab = open_tab("/")
+  tab.click(role(:tab, "Hours"))
+  tab
+}
+
+test "deliverables are ranked by their hours, on one scale" {
+  tab = open_hours()
+  expect tab.texts(css(".by-deliverable .amount"))
+    == ["52 h", "23 h", "19 h", "18 h", "13 h", "11.5 h", "0 h"]
+  expect tab.attribute(css("[aria-label='Log hours on Social teasers'] .scale"), "style")
+    == "width: 25%;"
+}
+
+test "every entry is listed with its class, and a search has its own total and CSV" {
+  tab = open_hours()
+  expect tab.count(css("tbody tr")) == 17 and tab.texts(css(".listed")) == ["136.5 h listed"]
+  tab.type(css("input[type=search]"), "logo refresh")
+  expect tab.texts(css("tbody .class-name")) == ["Billable", "Included"]
+  expect tab.texts(css(".listed")) == ["18 h listed"]
+  tab.click("CSV")
+  lines = tab.downloads()[0].text().lines()
+  expect lines.size == 3
+  expect lines[1].ends_with(
+    "Logo refresh,New scope: Add a round version for the cup lids,Drew the lid mark,Billable,CO-001,4.00"
+  )
+}
+
+test "hours can be removed until they're billed" {
+  tab = open_hours()
+  tab.double_click(in_row("New wireframes", "Remove these hours"))
+  expect figures(tab) == ["108.5 h", "9.5 h", "15.5 h", "$1,610.00"]
+  expect tab.count(in_row("Drew the lid mark", "Remove these hours")) == 0
+}
