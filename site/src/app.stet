@@ -8,6 +8,7 @@ import ./dialogs
 import ./screens { Screen }
 import ./views/board { Board }
 import ./views/hours { HoursScreen }
+import ./views/orders { OrdersScreen }
 import ./views/send_back { SendBackDialog }
 import ./views/sheet { CardSheet }
 import ./views/summary { Summary }
@@ -50,6 +51,7 @@ view Page() {
           match screens.current {
             :board => <Board contract={account.contract}/>
             :hours => <HoursScreen contract={account.contract}/>
+            :orders => <OrdersScreen contract={account.contract}/>
           }
         </tabs.Panel>
         if dialogs.opened_card is some(id) and account.contract.deliverable(id) is some(card) {

@@ -2,6 +2,7 @@
 pub table Screen | title: Str {
   board          | "Board"
   hours          | "Hours"
+  orders         | "Change orders"
 }
 
 pub var current = Screen.board

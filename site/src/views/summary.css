@@ -20,6 +20,8 @@ dd { margin: 0; }
 .to-bill {
   display: grid;
   justify-items: start;
+  gap: 0;
+  height: auto;
   padding: 0.65rem 1.1rem;
   border: 1px solid color-mix(in srgb, var(--fill) 35%, transparent);
   border-radius: var(--radius);
@@ -28,6 +30,8 @@ dd { margin: 0; }
   font-size: 0.8rem;
   font-weight: 700;
 }
+.to-bill:hover { border-color: var(--fill); }
+.settled { --fill: var(--muted-foreground); --tone: var(--muted-foreground); }
 .to-bill strong { font: 600 1.7rem/1.2 var(--font-heading); }
 
 @media (max-width: 1000px) {

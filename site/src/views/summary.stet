@@ -3,6 +3,7 @@ import ../desk
 import ../rules/contract { Contract }
 import ../rules/figures
 import ../rules/rounds { Class }
+import ../screens
 import ../words
 import ./marks { HoursBar }
 
@@ -38,9 +39,14 @@ pub view Summary(contract: Contract) {
       </dl>
       <HoursBar tally={@tally}/>
     </div>
-    <div class="to-bill billable">
-      <span>"Not yet billed"</span>
+    <button
+      class="plain to-bill billable"
+      aria-label="See the draft change order, for {words.money(@to_bill, @terms)}"
+      class.settled={@to_bill == 0}
+      on.click={screens.show(:orders)}
+    >
+      <span>"Not yet billed →"</span>
       <strong>{words.money(@to_bill, @terms)}</strong>
-    </div>
+    </button>
   </section>
 }
