@@ -6,6 +6,7 @@ import extra/undo
 import widgets/toasts
 import ./rules/agency { Account, Agency }
 import ./rules/contract { Contract }
+import ./rules/order { Order }
 import ./rules/refusal { Refusal }
 import ./sample { sample_contract }
 
@@ -61,4 +62,12 @@ pub fn undo_change() {
 pub fn redo_change() {
   var agency = copy @saved.value
   if @history.redo(edit agency) { @saved.set(agency) }
+}
+
+// Issuing can't be undone. The client may have the order by then, and its hours would be offered
+// for billing again with nothing to show that they had been.
+pub fn issue(draft: Order) -> Bool {
+  is_issued = change(contract => contract.issue(draft))
+  if is_issued { @history.clear() }
+  is_issued
 }

@@ -2,6 +2,7 @@
 import fields
 import locale
 import ./rules/deliverable { Deliverable }
+import ./rules/ledger { Ledger }
 import ./rules/order { Order, Work }
 import ./rules/terms { Hours, Money }
 import ./words
@@ -17,6 +18,23 @@ pub data Line {
 }
 
 pub Line is fields.Fields
+
+// An order with what its place in the ledger adds. A draft has the place after the last order.
+pub data Filed { order: Order, number: Text, status: Text, replaces: Text? }
+
+pub fn file(order: Order, position: Size, ledger: Ledger) -> Filed {
+  voided = ledger.replaced_by(order, position).map(words.order_number)
+  Filed {
+    order,
+    number: words.order_number(position),
+    status: if position < ledger.orders.size { order.status.title } else { "Draft" },
+    replaces: if voided.is_empty() {
+      none
+    } else {
+      "This replaces {locale.list(voided)}, now void."
+    },
+  }
+}
 
 pub fn opening(order: Order) -> Text {
   terms = order.terms
@@ -66,10 +84,13 @@ fn logged(order: Order, work: Work) -> List<Text> {
 }
 
 // The same order as plain text, to paste into an email.
-pub fn plain(order: Order, heading: Str) -> Text {
+pub fn plain(filed: Filed) -> Text {
+  order = filed.order
   terms = order.terms
-  var text = "{heading}\n{terms.project}, for {terms.client}, from {terms.agency}\n"
+  var text = "Change order {filed.number} ({filed.status.lower_ascii()})\n"
+  text.add("{terms.project}, for {terms.client}, from {terms.agency}\n")
   text.add("{locale.date(order.date, :long)}\n\n{opening(order)}\n")
+  if filed.replaces is some(note) { text.add("{note}\n") }
   for line in lines(order) {
     text.add("\n{line.deliverable}: {line.change}\n  {line.reason}\n")
     text.add("  {words.hours(line.hours)}, {words.money(line.amount, terms)}\n")

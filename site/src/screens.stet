@@ -7,4 +7,9 @@ pub table Screen | title: Str {
 
 pub var current = Screen.board
 
-pub fn show(screen: Screen) { @current = screen }
+// The position of the change order that's showing, or none for the draft.
+pub var chosen_order: Size? = none
+
+pub fn show(screen: Screen) { (@current, @chosen_order) = (screen, none) }
+
+pub fn choose_order(position: Size?) { @chosen_order = position }

@@ -1,6 +1,6 @@
 // The sums that the page shows.
 import ./contract { Contract }
-import ./order { Work }
+import ./order { Entry, Work }
 import ./rounds { Class }
 import ./terms { Hours, Money }
 
@@ -56,4 +56,31 @@ pub fn requests_tally(contract: Contract, id: Int, requests: [Size]) -> Tally {
     contract,
     work => work.deliverable == id and work.request is some(index) and requests.has(index),
   )
+}
+
+// Returns the extra work that has no hours yet, and so can't be on an order.
+pub fn unlogged(contract: Contract) -> List<Work> {
+  logged = Set.of(contract.ledger.entries.values().map(entry => entry.work))
+  var found = List<Work>()
+  for card in contract.deliverables {
+    for index in 0..card.requests.size {
+      work = Work { deliverable: card.id, request: index }
+      is_extra = card.verdict(index, contract.terms.included_rounds).class() == :billable
+      if is_extra and not logged.has(work) { found.push(work) }
+    }
+  }
+
+  found
+}
+
+// Returns the hours that would be billable if the agency hadn't waived them.
+pub fn waived(contract: Contract) -> Map<Work, Hours> {
+  var found = Map<Work, Hours>()
+  for _, entry in contract.ledger.entries {
+    if entry.is_waived and contract.class_of(Entry { ..entry, is_waived: false }) == :billable {
+      found.get_or_insert(entry.work, 0) += entry.hours
+    }
+  }
+
+  found
 }

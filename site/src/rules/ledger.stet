@@ -66,3 +66,13 @@ pub fn Ledger.set_status(edit self, index: Size, status: Status) {
 
 // Returns the position of the order that bills an entry, if any does.
 pub fn Ledger.order_of(self, id: Int) -> Size? { @orders.find_where(order => order.bills(id)) }
+
+// Returns the positions of the earlier orders that had some of the same hours, and were voided.
+pub fn Ledger.replaced_by(self, order: Order, position: Size) -> List<Size> {
+  var found = List<Size>()
+  for at, earlier in @orders {
+    if at < position and earlier.entries.any((id, _) => order.entries.has(id)) { found.push(at) }
+  }
+
+  found
+}

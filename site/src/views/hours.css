@@ -1,5 +1,5 @@
 .hours-screen { display: flex; flex-wrap: wrap; align-items: start; gap: 1rem; }
-section { --background: var(--card); padding: 1rem; border: 1px solid var(--border); border-radius: calc(var(--radius) + 4px); background: var(--card); }
+section { padding: 1rem; border: 1px solid var(--border); border-radius: calc(var(--radius) + 4px); background: var(--card); }
 
 .by-deliverable { --bar-height: 10px; display: grid; flex: 1 1 16rem; gap: 0.2rem; min-width: 0; }
 h2 { margin: 0 0 0.3rem; font: 600 1.15rem var(--font-heading); }
@@ -11,6 +11,8 @@ h2 { margin: 0 0 0.3rem; font: 600 1.15rem var(--font-heading); }
 p { margin: 0.3rem 0 0; font-size: 0.8rem; }
 
 .timesheet { flex: 99 1 48rem; min-width: 0; }
+.timesheet :global(tr:not(:hover)) { --row-background: var(--card); }
+.timesheet :global(th) { background: var(--card); }
 .listed { align-self: center; }
 .work { overflow-wrap: anywhere; }
 .work small { display: block; color: var(--muted-foreground); }

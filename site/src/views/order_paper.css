@@ -1,5 +1,4 @@
 .paper {
-  --background: var(--card);
   padding: clamp(1rem, 4vw, 3rem);
   border: 1px solid var(--border);
   border-radius: 3px;
@@ -14,13 +13,17 @@ h2 { margin: 0; font: 600 clamp(1.4rem, 4vw, 2.1rem) var(--font-heading); }
 h3 { margin: 2.5rem 0 0; font: 600 1.4rem var(--font-heading); break-after: avoid; }
 h4 { margin: 1.25rem 0 0.5rem; padding-top: 0.75rem; border-top: 1px solid var(--border); font-size: 1rem; break-after: avoid; }
 .seal { flex: none; padding: 0.15em 0.6em; border: 4px double; border-radius: 6px; color: var(--billable); font-size: 1.1rem; font-weight: 700; letter-spacing: 0.1em; text-transform: uppercase; rotate: -6deg; }
+.accepted { color: var(--included); }
 
 dl { display: flex; flex-wrap: wrap; gap: 0.5rem 3rem; margin: 1rem 0; }
 dl div { display: block; }
 dt { color: var(--muted-foreground); font-size: 0.75rem; }
 dd { margin: 0; font-weight: 600; }
+.replaces { margin-top: 0.5rem; font-weight: 600; }
 
 .lines { margin-top: 1rem; }
+.lines :global(tr) { --row-background: var(--card); }
+.lines :global(th) { background: var(--card); }
 .lines :global(td) { padding-block: 0.6rem; vertical-align: top; }
 .change, .charge { display: grid; gap: 0.15rem; }
 .change small { color: var(--muted-foreground); }

@@ -1,20 +1,22 @@
 // A change order, as the client sees it.
 import locale
 import extra/data_table
-import ../order_text { Line }
+import ../order_text { Filed, Line }
 import ../rules/order { Order }
 import ../words
 import ./history { History }
 
 // `line_buttons` is drawn under each line's amount.
-pub view OrderPaper(order: Order, number: Str, status: Str, line_buttons: view(Line)) {
-  <article class="paper" aria-label="Change order {number}">
+pub view OrderPaper(filed: Filed, line_buttons: view(Line)) {
+  order = filed.order
+
+  <article class="paper" aria-label="Change order {filed.number}">
     <header>
       <hgroup>
         <p class="agency">{order.terms.agency}</p>
-        <h2>"Change order {number}"</h2>
+        <h2>"Change order {filed.number}"</h2>
       </hgroup>
-      <span class="seal">{status}</span>
+      <span class="seal" class.accepted={order.status == :accepted}>{filed.status}</span>
     </header>
     <dl>
       <div><dt>"Client"</dt><dd>{order.terms.client}</dd></div>
@@ -22,6 +24,7 @@ pub view OrderPaper(order: Order, number: Str, status: Str, line_buttons: view(L
       <div><dt>"Date"</dt><dd>{locale.date(order.date, :long)}</dd></div>
     </dl>
     <p>{order_text.opening(order)}</p>
+    if filed.replaces is some(note) { <p class="replaces">{note}</p> }
     <Lines order={order} line_buttons={line_buttons}/>
     <p class="total">
       <span>"Total for {words.hours(order.hours())}"</span>
@@ -44,8 +47,8 @@ pub view OrderPaper(order: Order, number: Str, status: Str, line_buttons: view(L
 view Lines(order: Order, line_buttons: view(Line)) {
   live columns = [
     data_table.column("change", "Change", sortable: false, cell_class: "wrap"),
-    data_table.column("hours", "Hours", sortable: false),
-    data_table.column("amount", "Amount", sortable: false),
+    data_table.column("hours", "Hours", sortable: false, width: 100),
+    data_table.column("amount", "Amount", sortable: false, width: 140),
   ]
   live table = data_table.table(
     order_text.lines(order),

@@ -1,49 +1,121 @@
-// The screen with the draft change order.
+// The screen with the draft change order, and those that have been issued.
 import icons { Icon }
+import widgets/dialog
 import widgets/toasts
 import ../desk
-import ../order_text
+import ../order_text { Filed }
 import ../rules/contract { Contract }
-import ../rules/order { Order }
+import ../rules/order { Status }
+import ../screens
 import ../words
+import ./order_list { OrderList, Reminders, set_waived }
 import ./order_paper { OrderPaper }
 
-action copy_text(text: Text) {
-  skip if running
-
-  if await Clipboard.write(text) {
-    toasts.show("Copied, ready to paste into an email.")
-  } else {
-    toasts.show("This browser wouldn't copy it.", kind: :error)
-  }
-}
-
 pub view OrdersScreen(contract: Contract) {
-  live draft = contract.draft(desk.date)
+  live ledger = contract.ledger
+  live draft = order_text.file(contract.draft(desk.date), @ledger.orders.size, @ledger)
 
   <div class="orders-screen">
+    <aside>
+      <OrderList draft={@draft.order} orders={@ledger.orders}/>
+      <Reminders contract={contract}/>
+    </aside>
     <div class="shown">
-      <Draft draft={@draft} number={words.order_number(contract.ledger.orders.size)}/>
+      if screens.chosen_order is some(position) and @ledger.orders.get(position) is some(order) {
+        <Issued
+          key={position}
+          filed={order_text.file(order, position, @ledger)}
+          position={position}
+        />
+      } else if @draft.order.entries.is_empty() {
+        <div class="empty">
+          <Icon name={icons.receipt_text}/>
+          <h2>"Nothing to bill"</h2>
+          <p>
+            "Hours that you log on extra rounds, new scope or reopened approvals are drafted here."
+          </p>
+        </div>
+      } else {
+        <Draft filed={@draft} on.issue={issue()}/>
+      }
     </div>
   </div>
-}
 
-view Draft(draft: Order, number: Str) {
-  if draft.entries.is_empty() {
-    <div class="empty">
-      <Icon name={icons.receipt_text}/>
-      <h2>"Nothing to bill"</h2>
-      <p>"Hours that you log on extra rounds, new scope or reopened approvals are drafted here."</p>
-    </div>
-  } else {
-    <div class="toolbar"><ShareButtons order={draft} heading="Change order {number} (draft)"/></div>
-    <OrderPaper order={draft} number={number} status="Draft"/>
+  action issue() {
+    skip if running
+
+    (seen, position) = (copy @draft, @ledger.orders.size)
+    total = words.money(seen.order.total(), seen.order.terms)
+    is_sure = await dialog.confirm(
+      "Issue {seen.number} for {total}?",
+      detail: "Its hours are locked to it, and can't be billed again. You can void it later, but not undo it.",
+      accept: "Issue it",
+    )
+
+    if is_sure and desk.issue(seen.order) { screens.choose_order(position) }
   }
 }
 
-view ShareButtons(order: Order, heading: Str) {
+view Draft(filed: Filed, on.issue) {
+  <div class="toolbar">
+    <ShareButtons filed={filed}/>
+    <button class="primary" on.click={on.issue()}>"Issue {filed.number}"</button>
+  </div>
+  <OrderPaper filed={filed}>
+    view line_buttons(line) {
+      <button
+        class="link waive"
+        aria-label="Waive: {line.change}"
+        on.click={set_waived(line.work, true)}
+      >
+        "Waive"
+      </button>
+    }
+  </OrderPaper>
+}
+
+view Issued(filed: Filed, position: Size) {
+  fn set_status(status: Status) {
+    at = position
+    desk.change(contract => contract.set_status(at, status))
+  }
+
+  action void() {
+    skip if running
+
+    is_sure = await dialog.confirm(
+      "Void {filed.number}?",
+      detail: "Its hours go back into the draft. Tell the client that it's withdrawn, and credit anything they've paid on it.",
+      accept: "Void it",
+      is_destructive: true,
+    )
+
+    if is_sure { set_status(:void) }
+  }
+
+  <div class="toolbar">
+    <ShareButtons filed={filed}/>
+    if filed.order.status != :void { <button on.click={void()}>"Void"</button> }
+    if filed.order.status == :issued {
+      <button class="primary" on.click={set_status(:accepted)}>"Mark as accepted"</button>
+    }
+  </div>
+  <OrderPaper filed={filed}/>
+}
+
+view ShareButtons(filed: Filed) {
+  action copy_text() {
+    skip if running
+
+    if await Clipboard.write(order_text.plain(filed)) {
+      toasts.show("Copied, ready to paste into an email.")
+    } else {
+      toasts.show("This browser wouldn't copy it.", kind: :error)
+    }
+  }
+
   <button class="ghost" on.click={Window.print()}><Icon name={icons.printer}/>"Print"</button>
-  <button class="ghost" on.click={copy_text(order_text.plain(order, heading))}>
+  <button class="ghost copy" on.click={copy_text()}>
     <Icon name={icons.clipboard_copy}/>"Copy as text"
   </button>
 }

@@ -1,4 +1,5 @@
 import test_tabs { BrowserTab, css, open_tab, role }
+import ../steps { answer, figures }
 
 with test_tabs
 
@@ -38,4 +39,71 @@ test "a printout has the order, and none of the agency's own figures" {
   tab.set_printing(true)
   expect tab.is_visible("Change order CO-002")
   expect not tab.is_visible("Absorbed") and not tab.is_visible("Print")
+}
+
+fn issue(tab: BrowserTab, number: Str) {
+  tab.click("Issue {number}")
+  tab.click("Issue it")
+}
+
+test "issued hours leave the draft for good, and later ones start the next order" {
+  tab = open_orders()
+  issue(tab, "CO-002")
+  expect tab.texts(css(".seal")) == ["Issued"] and tab.is_disabled("Undo")
+  expect tab.texts(css(".order .sum")) == ["$0.00", "$2,030.00", "$560.00"]
+  expect tab.is_visible("$2,590.00 billed so far")
+  tab.click("Mark as accepted")
+  expect tab.texts(css(".order .state")) == ["Not yet billed", "Accepted", "Accepted"]
+  tab.click(role(:tab, "Board"))
+  tab.click("Open Launch film")
+  tab.type("Hours", "1")
+  tab.click("Log hours")
+  tab.reload()
+  tab.click(css(".to-bill"))
+  expect tab.texts(css(".paper h2, .line-hours")) == ["Change order CO-003", "1 h"]
+}
+
+test "two tabs that issue the same draft bill it once" {
+  (first, second) = (open_orders(), open_orders())
+  first.click("Issue CO-002")
+  issue(second, "CO-002")
+  first.click("Issue it")
+  expect first.has_text(css(".toasts"), "The draft has changed")
+  expect first.texts(css(".order .sum")) == ["$0.00", "$2,030.00", "$560.00"]
+}
+
+test "a void order's hours return to the draft, which says what it replaces" {
+  tab = open_orders()
+  expect tab.count(css(".replaces")) == 0
+  tab.click("Show CO-001")
+  tab.click(role(:button, "Void"))
+  tab.click("Void it")
+  expect tab.is_visible("$0.00 billed so far")
+  tab.click("Show Draft")
+  expect tab.texts(css(".total strong, .replaces"))
+    == ["This replaces CO-001, now void.", "$2,590.00"]
+}
+
+test "waived hours are absorbed, until they're put back" {
+  tab = open_orders()
+  tab.click("Waive: Change the green to navy on all three")
+  expect figures(tab) == ["108.5 h", "14.5 h", "13.5 h", "$1,330.00"]
+  expect tab.texts(css(".paper h4")) == ["Launch film", "Landing page"]
+  tab.click("Bill 5 h")
+  expect figures(tab) == ["108.5 h", "9.5 h", "18.5 h", "$2,030.00"]
+}
+
+test "extra work isn't forgotten for having no hours" {
+  tab = open_tab("/")
+  tab.click("Open Window posters")
+  tab.click("Record a change")
+  answer(tab, "The client", "New scope")
+  tab.click("Send back")
+  tab.click("Close")
+  tab.click(css(".to-bill"))
+  expect tab.texts(css(".unlogged small")) == ["New scope: Try it in blue"]
+  tab.click("Add hours")
+  tab.type("Hours", "2")
+  tab.click("Log hours")
+  expect tab.count(css(".unlogged")) == 0 and figures(tab)[3] == "$2,310.00"
 }
