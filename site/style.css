@@ -31,3 +31,7 @@ dialog h2 { font: 600 1.5rem/1.2 var(--font-heading); overflow-wrap: anywhere; }
 
 /* A row of fields that share the width, and wrap on a phone. */
 .fields { display: grid; grid-template-columns: repeat(auto-fit, minmax(8.5rem, 1fr)); align-items: start; gap: 0.5rem; }
+
+/* This menu opens from inside a heading, and would inherit its type. */
+.contract-menu { min-width: 18rem; max-width: min(28rem, 95vw); font: 400 0.875rem/1.4 var(--font-sans); letter-spacing: 0; }
+.contract-menu [role="menuitemradio"] { height: auto; }

@@ -6,13 +6,16 @@ import widgets/toasts
 import widgets/tooltips
 import ./desk
 import ./dialogs
+import ./rules/contract { Contract }
 import ./screens { Screen }
 import ./views/board { Board }
+import ./views/contracts { NoContracts, SampleBanner }
 import ./views/hours { HoursScreen }
 import ./views/orders { OrdersScreen }
 import ./views/send_back { SendBackDialog }
 import ./views/sheet { CardSheet }
 import ./views/summary { Summary }
+import ./views/terms_dialog { TermsDialog }
 import ./views/undo_buttons { UndoButtons }
 
 type Command = undo | redo
@@ -33,44 +36,48 @@ view Page() {
   >
     <header class="top-bar">
       <span class="logo"><Icon name={icons.iteration_cw}/>"Revision Rounds"</span>
-      <tabs.Tabs
-        id="screens"
-        class="screens"
-        aria-label="Screens"
-        items={Screen.all}
-        selected={screens.current}
-        on.select={screens.show(value)}
-      >
-        view label(screen) { {screen.title} }
-      </tabs.Tabs>
+      if desk.account is not none {
+        <tabs.Tabs
+          id="screens"
+          class="screens"
+          aria-label="Screens"
+          items={Screen.all}
+          selected={screens.current}
+          on.select={screens.show(value)}
+        >
+          view label(screen) { {screen.title} }
+        </tabs.Tabs>
+      }
       <div class="tools"><UndoButtons/></div>
     </header>
+    if desk.account?.is_sample else false { <SampleBanner/> }
     <main>
       if desk.account is some(account) {
-        <Summary contract={account.contract}/>
-        <tabs.Panel id="screens" class="screen">
-          match screens.current {
-            :board => <Board contract={account.contract}/>
-            :hours => <HoursScreen contract={account.contract}/>
-            :orders => <OrdersScreen contract={account.contract}/>
-          }
-        </tabs.Panel>
-        if dialogs.opened_card is some(id) and account.contract.deliverable(id) is some(card) {
-          <CardSheet key={id} card={card} contract={account.contract}/>
-        }
-        if dialogs.question is some(question)
-            and account.contract.deliverable(question.card) is some(card) {
-          <SendBackDialog
-            key={card.id}
-            question={question}
-            card={card}
-            terms={account.contract.terms}
-          />
-        }
+        <Workspace key={account.id} contract={account.contract}/>
+      } else {
+        <NoContracts/>
       }
     </main>
+    if dialogs.terms_purpose is some(purpose) { <TermsDialog key={purpose} purpose={purpose}/> }
     <dialog.ConfirmDialog/>
     <toasts.ToastList/>
     <tooltips.Tooltips/>
   </div>
+}
+
+view Workspace(contract: Contract) {
+  <Summary contract={contract}/>
+  <tabs.Panel id="screens" class="screen">
+    match screens.current {
+      :board => <Board contract={contract}/>
+      :hours => <HoursScreen contract={contract}/>
+      :orders => <OrdersScreen contract={contract}/>
+    }
+  </tabs.Panel>
+  if dialogs.opened_card is some(id) and contract.deliverable(id) is some(card) {
+    <CardSheet key={id} card={card} contract={contract}/>
+  }
+  if dialogs.question is some(question) and contract.deliverable(question.card) is some(card) {
+    <SendBackDialog key={card.id} question={question} card={card} terms={contract.terms}/>
+  }
 }

@@ -8,6 +8,7 @@ import ./rules/agency { Account, Agency }
 import ./rules/contract { Contract }
 import ./rules/order { Order }
 import ./rules/refusal { Refusal }
+import ./rules/terms { Terms }
 import ./sample { sample_contract }
 
 pub fn today() -> Date { locale.local_date(Clock.now()) else time.date(Clock.now()) }
@@ -34,7 +35,17 @@ live saved = storage.slot("agency", @first_visit, on.outside_change: @history.cl
 pub live can_undo = @history.can_undo()
 pub live can_redo = @history.can_redo()
 
-pub live account = @saved.value.accounts.first()
+// Each tab has its own contract open. A new tab begins with the newest, and then keeps to it.
+live chosen = storage.slot("open-contract", 0, area: :tab)
+
+pub live accounts = @saved.value.accounts
+
+pub live account =
+  @accounts.get(@accounts.find_where(it => it.id == @chosen.value) else @accounts.size - 1)
+
+task keep_to_the_first_contract {
+  if @chosen.value == 0 and @account is some(shown) { @chosen.set(shown.id) }
+}
 
 // Makes a change and saves it. If the rules refuse, this says why and returns false.
 fn change_agency(make_change: pure fn(edit Agency) fails Refusal) -> ignorable Bool {
@@ -70,4 +81,21 @@ pub fn issue(draft: Order) -> Bool {
   is_issued = change(contract => contract.issue(draft))
   if is_issued { @history.clear() }
   is_issued
+}
+
+// Undo starts afresh, so that it never changes a contract that isn't showing.
+pub fn open_contract(id: Int) {
+  if @account?.id != id { @history.clear() }
+  @chosen.set(id)
+}
+
+pub fn add_contract(terms: Terms) {
+  change_agency(agency => agency.add(terms))
+  @history.clear()
+  @chosen.set(@accounts.last()?.id else 0)
+}
+
+pub fn delete_contract(id: Int) {
+  @chosen.set(id)  // If this is undone, the contract comes back open.
+  change_agency(agency => agency.accounts.retain(it => it.id != id))
 }

@@ -2,12 +2,18 @@
 import json { Json }
 import ./contract { Contract }
 import ./refusal { Refusal }
+import ./terms { Terms }
 
 pub data Account { key id: Int, contract: Contract, is_sample: Bool = false }
 
 pub data Agency { accounts: List<Account> }
 
 pub Agency is Json
+
+pub fn Agency.add(edit self, terms: Terms) {
+  id = (@accounts.map(it => it.id).max() else 0) + 1
+  @accounts.push(Account { id, contract: Contract(terms) })
+}
 
 pub fn Agency.change(edit self, id: Int, make_change: fn(edit Contract) fails Refusal) {
   at = @accounts.find_where(it => it.id == id) else fail Refusal.gone

@@ -1,10 +1,12 @@
 // The open contract's terms, and where its hours have gone.
 import ../desk
+import ../dialogs
 import ../rules/contract { Contract }
 import ../rules/figures
 import ../rules/rounds { Class }
 import ../screens
 import ../words
+import ./contracts { ContractMenu }
 import ./marks { HoursBar }
 
 pub view Summary(contract: Contract) {
@@ -14,11 +16,14 @@ pub view Summary(contract: Contract) {
 
   <section class="summary" aria-label="Contract">
     <hgroup>
-      <h1>{@terms.project}</h1>
+      <h1><ContractMenu terms={@terms}/></h1>
       <p class="terms">
         <strong>{@terms.client}</strong>
         " · {@terms.included_rounds.with_noun("round", "rounds")} per deliverable"
-        " · then {words.money(@terms.rate, @terms)} an hour"
+        " · then {words.money(@terms.rate, @terms)} an hour "
+        <button class="link" aria-label="Edit the terms" on.click={dialogs.open_terms(:amend)}>
+          "Edit"
+        </button>
       </p>
     </hgroup>
     <div class="hours">

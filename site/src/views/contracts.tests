@@ -1,0 +1,86 @@
+import test_tabs { BrowserTab, css, open_tab, role }
+import ../steps { answer, figures, titles_in }
+
+with test_tabs
+
+fn start_own(tab: BrowserTab) {
+  tab.click("Start your own")
+  for (field, text) in [
+    ("Project", "Atlas"),
+    ("Client", "Map Museum"),
+    ("Your agency", "Northlight"),
+    ("Rounds per deliverable", "0"),
+    ("Rate for an extra hour", "99.5"),
+    ("Currency", "EUR"),
+  ] {
+    tab.type(field, text)
+  }
+
+  tab.click("Save")
+}
+
+test "a new contract starts empty, goes by its own terms, and leaves the other alone" {
+  tab = open_tab("/")
+  start_own(tab)
+  expect figures(tab) == ["0 h", "0 h", "0 h", "€0.00"]
+  tab.type("New deliverable", "Catalog")
+  for step in [
+    "Add", "Open Catalog", "Move to Concept", "Move to Production", "Deliver v1", "Record a change",
+  ] {
+    tab.click(step)
+  }
+
+  answer(tab, "The client", "Feedback")
+  tab.type("Hours spent so far", "2")
+  tab.click("Send back")
+  tab.reload()
+  expect figures(tab) == ["0 h", "0 h", "2 h", "€199.00"]
+  tab.click(css(".switcher"))
+  expect tab.texts(css(".owed")) == ["$2,030.00 to bill", "€199.00 to bill"]
+  tab.click("Spring launch")
+  expect figures(tab)[3] == "$2,030.00"
+}
+
+test "new terms class past hours again, and leave issued orders as they were" {
+  tab = open_tab("/")
+  tab.click("Edit the terms")
+  tab.type("Rounds per deliverable", "3")
+  tab.type("Rate for an extra hour", "100")
+  tab.click("Save")
+  expect figures(tab) == ["115 h", "9.5 h", "12 h", "$800.00"]
+  expect tab.is_visible("$560.00 billed so far")
+}
+
+test "terms that are blank or out of range aren't saved" {
+  tab = open_tab("/")
+  tab.click("Edit the terms")
+  (field, text) =
+    each(("Client", " "), ("Rounds per deliverable", "-1"), ("Rate for an extra hour", ""))
+  tab.type(field, text)
+  tab.click("Save")
+  tab.click("Cancel")
+  expect tab.is_disabled("Undo")
+}
+
+test "deleting the last contract leaves a way to start, and can be undone" {
+  tab = open_tab("/")
+  for step in [css(".switcher"), "Delete this contract", "Delete it"] { tab.click(step) }
+  expect tab.is_visible("No contracts yet")
+  tab.click("Undo")
+  expect titles_in(tab, "brief") == ["Welcome emails"]
+}
+
+test "a sheet whose card is undone doesn't open again for the next card" {
+  tab = open_tab("/")
+  tab.type("New deliverable", "Cups")
+  for step in ["Add", "Open Cups", css(".card-sheet [aria-label=Undo]")] { tab.click(step) }
+  tab.type("New deliverable", "Lids")
+  tab.click("Add")
+  expect tab.count(css(".card-sheet")) == 0
+}
+
+test "a tab keeps its contract when another tab starts a new one" {
+  (first, second) = (open_tab("/"), open_tab("/"))
+  start_own(second)
+  expect first.texts(css(".switcher")) == ["Spring launch"]
+}
