@@ -8,6 +8,7 @@ import ./desk
 import ./dialogs
 import ./rules/contract { Contract }
 import ./screens { Screen }
+import ./views/backup { BackupMenu, UnreadableAlert }
 import ./views/board { Board }
 import ./views/contracts { NoContracts, SampleBanner }
 import ./views/hours { HoursScreen }
@@ -48,10 +49,11 @@ view Page() {
           view label(screen) { {screen.title} }
         </tabs.Tabs>
       }
-      <div class="tools"><UndoButtons/></div>
+      <div class="tools"><UndoButtons/><BackupMenu/></div>
     </header>
     if desk.account?.is_sample else false { <SampleBanner/> }
     <main>
+      <UnreadableAlert/>
       if desk.account is some(account) {
         <Workspace key={account.id} contract={account.contract}/>
       } else {

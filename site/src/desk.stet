@@ -38,7 +38,9 @@ pub live can_redo = @history.can_redo()
 // Each tab has its own contract open. A new tab begins with the newest, and then keeps to it.
 live chosen = storage.slot("open-contract", 0, area: :tab)
 
-pub live accounts = @saved.value.accounts
+pub live agency = @saved.value
+pub live is_unreadable = @saved.is_unreadable
+pub live accounts = @agency.accounts
 
 pub live account =
   @accounts.get(@accounts.find_where(it => it.id == @chosen.value) else @accounts.size - 1)
@@ -62,17 +64,17 @@ fn change_agency(make_change: pure fn(edit Agency) fails Refusal) -> ignorable B
 // Does the same for the open contract.
 pub fn change(make_change: pure fn(edit Contract) fails Refusal) -> ignorable Bool {
   id = @account?.id else return false
-  change_agency(agency => agency.change(id, make_change))
+  change_agency(it => it.change(id, make_change))
 }
 
 pub fn undo_change() {
-  var agency = copy @saved.value
-  if @history.undo(edit agency) { @saved.set(agency) }
+  var shown = copy @agency
+  if @history.undo(edit shown) { @saved.set(shown) }
 }
 
 pub fn redo_change() {
-  var agency = copy @saved.value
-  if @history.redo(edit agency) { @saved.set(agency) }
+  var shown = copy @agency
+  if @history.redo(edit shown) { @saved.set(shown) }
 }
 
 // Issuing can't be undone. The client may have the order by then, and its hours would be offered
@@ -90,12 +92,14 @@ pub fn open_contract(id: Int) {
 }
 
 pub fn add_contract(terms: Terms) {
-  change_agency(agency => agency.add(terms))
+  change_agency(it => it.add(terms))
   @history.clear()
   @chosen.set(@accounts.last()?.id else 0)
 }
 
 pub fn delete_contract(id: Int) {
   @chosen.set(id)  // If this is undone, the contract comes back open.
-  change_agency(agency => agency.accounts.retain(it => it.id != id))
+  change_agency(it => it.accounts.retain(other => other.id != id))
 }
+
+pub fn restore(backup: Agency) { change_agency(it => it = copy backup) }

@@ -1,6 +1,7 @@
 // All that the page saves.
 import json { Json }
 import ./contract { Contract }
+import ./order { Order }
 import ./refusal { Refusal }
 import ./terms { Terms }
 
@@ -21,5 +22,26 @@ pub fn Agency.change(edit self, id: Int, make_change: fn(edit Contract) fails Re
   // A change may have several parts, so it's made on a copy in case a later one is refused.
   var contract = copy @accounts[at].contract
   make_change(edit contract)
+
+  // Someone who gives the sample a client of their own has made it a real contract.
+  if contract.terms.client != @accounts[at].contract.terms.client {
+    @accounts[at].is_sample = false
+  }
+
   @accounts[at].contract = contract
+}
+
+// Counts the change orders that stand here but not in `other`. If that took this one's place, their
+// hours could be billed again.
+pub fn Agency.orders_missing_from(self, other: Agency) -> Int {
+  kept =
+    other.accounts.flat_map(it => it.contract.ledger.orders.filter(order => order.status != :void))
+  @accounts
+    .filter(it => not it.is_sample)
+    .sum(
+      it => it.contract.ledger.orders.count(
+        order => order.status != :void
+          and not kept.any(same => Order { ..same, status: order.status } == order)
+      )
+    )
 }

@@ -1,0 +1,63 @@
+// The contracts are kept only in this browser, so a file is the way to keep them safe or move them.
+import browser
+import icons { Icon }
+import json
+import uploads
+import widgets/dialog
+import widgets/menus
+import widgets/toasts
+import ../desk
+import ../rules/agency { Agency }
+
+fn download() {
+  Files.download(File([json.encode(desk.agency)], "revision-rounds-{desk.today()}.json"))
+}
+
+fn warning(backup: Agency) -> Text {
+  missing = desk.agency.orders_missing_from(backup)
+  replaces = "It replaces every contract in this browser."
+  if missing == 0 { return replaces }
+  "{replaces} It lacks {missing.with_noun("change order", "change orders")} that you've issued, whose hours it may offer for billing again."
+}
+
+action restore(file: File) {
+  skip if running
+
+  backup = json.try_decode<Agency>(await Files.read_text(file) else "") else {
+    toasts.show("That isn't a backup of this board, so nothing was changed.", kind: :error)
+    return
+  }
+
+  is_sure = await dialog.confirm(
+    "Restore this backup?",
+    detail: warning(backup),
+    accept: "Restore it",
+    is_destructive: true,
+  )
+  if is_sure { desk.restore(backup) }
+}
+
+pub view BackupMenu() {
+  <menus.Popover class="ghost icon" aria-label="Backups" data-tip="Backups" popup_label="Backups">
+    view label() { <Icon name={icons.hard_drive_download}/> }
+    <div class="stack">
+      <p>"Your contracts are saved in this browser only, and nothing is sent anywhere."</p>
+      <button on.click={download()}><Icon name={icons.download}/>"Download a backup"</button>
+      <uploads.FileButton
+        accept=".json"
+        multiple={false}
+        on.files={for file in value { restore(file) }}
+      >
+        <Icon name={icons.upload}/>"Restore a backup"
+      </uploads.FileButton>
+    </div>
+  </menus.Popover>
+}
+
+pub view UnreadableAlert() {
+  if desk.is_unreadable {
+    <p class="alert danger" role="alert">
+      "What this browser had saved can't be read, so this is the sample. Restore a backup to carry on."
+    </p>
+  }
+}
