@@ -1,6 +1,7 @@
 @import "stet/look";
 
-@palette { color: #c2362b; gray: warm; buttons: ink }
+/* The page's own color is a quiet blue, so that red can always mean billable. */
+@palette { color: #2f5590; gray: warm; buttons: ink }
 
 :root {
   --font-heading: "Iowan Old Style", "Palatino Linotype", Palatino, Charter, "Liberation Serif", serif;
@@ -28,6 +29,7 @@ dialog.question { width: min(40rem, 100vw - 1.5rem); max-width: none; }
 dialog.question form { gap: 0.85rem; }
 dialog.card-sheet { width: min(64rem, 100vw); max-width: none; }
 dialog h2 { font: 600 1.5rem/1.2 var(--font-heading); overflow-wrap: anywhere; }
+dialog.question h2 { margin-bottom: 0.4rem; }
 
 /* A row of fields that share the width, and wrap on a phone. */
 .fields { display: grid; grid-template-columns: repeat(auto-fit, minmax(8.5rem, 1fr)); align-items: start; gap: 0.5rem; }

@@ -17,6 +17,11 @@
 
 main { display: grid; grid-template-columns: minmax(0, 1fr); gap: 1rem; padding: 1.25rem var(--gutter) 2rem; }
 
+@media (max-width: 640px) {
+  .top-bar { padding-top: 0.4rem; }
+  .screens { order: 1; width: 100%; }
+}
+
 @media print {
   .top-bar { display: none; }
   main { display: block; padding: 0; }

@@ -1,4 +1,4 @@
-import test_tabs { css, open_tab }
+import test_tabs { css, open_tab, role }
 
 with test_tabs
 
@@ -22,4 +22,23 @@ test "a card shows its rounds, its hours and why it came back" {
   expect tab.texts(css(".deliverable .reopened")) == ["Reopened the signed-off concept"]
   expect tab.count(css(".warning-line")) == 1
   expect tab.has_text(css("[aria-label='Window posters']"), "Feedback now is extra")
+}
+
+test "a stage is signed off from its card, which then moves on" {
+  tab = open_tab("/")
+  tab.click("Sign off the concept of Landing page")
+  expect tab.texts(css(".stage-production [aria-label='Landing page'] .signed"))
+    == ["Signed off: brief, concept"]
+  expect tab.count(css(".card-sheet")) == 0
+}
+
+test "every screen fits a phone, even with a long word in a title" {
+  tab = open_tab("/")
+  tab.resize(360, 740)
+  tab.type("New deliverable", "W".repeat(80))
+  tab.click("Add")
+  for screen in ["Board", "Hours", "Change orders"] {
+    tab.click(role(:tab, screen))
+    expect not tab.overflows_horizontally(css("html"))
+  }
 }

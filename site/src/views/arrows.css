@@ -51,3 +51,5 @@ ul { margin: 0; padding: 0; list-style: none; }
   white-space: nowrap;
   translate: -50% -50%;
 }
+/* The middle of this one is over a column, where other arrows come down. */
+.two-long .label { left: 21%; }

@@ -27,6 +27,7 @@ view Arrow(flow: Backflow) {
 
   <li
     class="arrow to-{@route.to.name} {@mostly.name}"
+    class.two-long={@route.length() == 2}
     class.unlogged={flow.tally.total() == 0}
     style.--to="{Int(@route.to)}"
     style.--length="{@route.length()}"

@@ -21,11 +21,13 @@ footer { align-items: center; color: var(--muted-foreground); font-size: 0.78rem
 }
 .request p { display: -webkit-box; overflow: hidden; -webkit-box-orient: vertical; -webkit-line-clamp: 3; }
 
-.request .reopened, .warning-line {
+.request .reopened, .warning-line, .signed {
   display: flex;
   gap: 0.35em;
   color: var(--tone);
   font-size: 0.75rem;
   font-weight: 600;
 }
+.signed { color: var(--muted-foreground); font-weight: 400; }
+.sign-off { justify-self: start; }
 p :global(svg) { flex: none; width: 1.1em; height: 1.3em; }

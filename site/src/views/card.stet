@@ -1,8 +1,10 @@
 import icons { Icon }
 import ../dialogs
+import ../moves
 import ../rules/contract { Contract }
 import ../rules/deliverable { Deliverable }
 import ../rules/figures
+import ../rules/stage { Stage }
 import ../words
 import ./marks { HoursBar, RoundDots, Stamp }
 
@@ -33,10 +35,32 @@ pub view Card(card: Deliverable, contract: Contract) {
         <Icon name={icons.triangle_alert}/>"Feedback now is extra"
       </p>
     }
+    <SignOffs card={card}/>
     <footer>
       <RoundDots used={card.rounds_used()} included={@included}/>
       <span class="logged">{words.hours(@tally.total())}</span>
     </footer>
     <HoursBar tally={@tally}/>
   </article>
+}
+
+// Shows what a backward move could reopen, and offers to sign off the stage that the card is in.
+view SignOffs(card: Deliverable) {
+  live signed = Stage.all.filter(stage => card.signed_off.has(stage)).map(stage => "{stage.name}")
+
+  if not @signed.is_empty() and card.stage != :approved {
+    <p class="signed"><Icon name={icons.lock}/>"Signed off: {@signed.join(", ")}"</p>
+  }
+  if card.can_sign_off(card.stage) {
+    <button
+      class="small sign-off"
+      aria-label="Sign off the {card.stage.name} of {card.title}"
+      on.click={
+        event.stop_propagation()
+        moves.sign_off(card.id, card.stage)
+      }
+    >
+      <Icon name={icons.signature}/>"Sign off {card.stage.name}"
+    </button>
+  }
 }

@@ -26,7 +26,7 @@ dd { margin: 0; font-weight: 600; }
 .lines :global(th) { background: var(--card); }
 .lines :global(td) { padding-block: 0.6rem; vertical-align: top; }
 .change, .charge { display: grid; gap: 0.15rem; }
-.change small { color: var(--muted-foreground); }
+.change small { color: var(--muted-foreground); font-weight: 400; }
 .reason { font-weight: 400; }
 .charge { justify-items: end; }
 .total { display: flex; align-items: baseline; justify-content: space-between; gap: 1rem; margin: 0; padding-top: 0.75rem; border-top: 2px solid var(--foreground); }
@@ -34,6 +34,8 @@ dd { margin: 0; font-weight: 600; }
 
 .signatures { display: grid; grid-template-columns: 2fr 1fr; gap: 2rem; margin-top: 3rem; break-inside: avoid; }
 .signatures p { margin: 0; padding-top: 0.3rem; border-top: 1px solid var(--muted-foreground); color: var(--muted-foreground); font-size: 0.78rem; }
+
+@media screen and (max-width: 640px) { .charge { justify-items: start; } }
 
 @media print {
   .paper { padding: 0 0.5rem; border: 0; box-shadow: none; }
