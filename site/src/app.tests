@@ -42,3 +42,8 @@ test "every screen fits a phone, even with a long word in a title" {
     expect not tab.overflows_horizontally(css("html"))
   }
 }
+
+test "clicking and typing at random never breaks the page" {
+  set_time_limit(2m)
+  open_tab("/").run_random_steps(80)
+}

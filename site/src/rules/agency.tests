@@ -1,0 +1,122 @@
+// Plays random weeks of work against a plain model, which keeps its own count as it goes.
+import json
+import ./deliverable { Setback }
+import ./examples { day, one_round }
+import ./figures
+import ./order { Entry, Work }
+import ./rounds { Answers, Asker, Cause, Class }
+import ./stage { Stage }
+
+type Action =
+  | advance(Stage)
+  | deliver
+  | sign_off(Stage)
+  | send_back(Stage, Asker, Cause)
+  | feedback
+  | log
+  | issue
+  | void_latest
+
+type Model {
+  stage: Int = 0,
+  signed: Set<Int> = Set(),
+  is_delivered: Bool = false,
+  is_approved: Bool = false,  // This and the next are about the latest version.
+  has_round: Bool = false,
+  rounds: Int = 0,
+  working_as: Class = :included,
+  classes: List<Class> = [],
+  unbilled: Int = 0,
+  orders: List<Int> = [],
+}
+
+fn Model.advance(edit self, to: Int) {
+  if to <= @stage { return }
+  if @stage < 3 <= to {
+    (@is_delivered, @is_approved, @has_round) = (true, false, false)
+  }
+
+  if to == 4 { @is_approved = true }
+  @stage = to
+}
+
+fn Model.send_back(edit self, to: Int, asker: Asker, cause: Cause) {
+  if to > @stage or to == 4 { return }
+  var reopens = @is_approved
+  for stage in to..2 {
+    if @signed.has(stage) { reopens = true }
+    _ = @signed.swap_remove(stage)
+  }
+
+  @stage = to
+  if asker == :agency or cause == :mistake {
+    @working_as = :absorbed
+  } else if cause == :new_scope or reopens {
+    @working_as = :billable
+  } else if not @is_delivered {
+    @working_as = :included
+  } else {
+    if not @has_round { @rounds += 1 }
+    @has_round = true
+    @working_as = if @rounds > 1 { :billable } else { :included }
+  }
+}
+
+fn Model.play(edit self, step: Action) {
+  match step {
+    :advance(to) => @advance(Int(to))
+    :deliver => @advance(3)
+    :sign_off(stage) => if Int(stage) < 2 and Int(stage) <= @stage {
+      _ = @signed.add(Int(stage))
+      if Int(stage) == @stage { @stage += 1 }
+    }
+    :send_back(to, asker, cause) => @send_back(Int(to), asker, cause)
+    :feedback => @send_back(2, :client, :feedback)
+    :log => {
+      @classes.push(@working_as)
+      if @working_as == :billable { @unbilled += 1 }
+    }
+    :issue => if @unbilled > 0 { @orders.push(replace(edit @unbilled, 0)) }
+    :void_latest => if not @orders.is_empty() {
+      @unbilled += replace(edit @orders[@orders.size - 1], 0)
+    }
+  }
+}
+
+fn play(edit contract: Contract, step: Action) fails Refusal {
+  match step {
+    :advance(to) => contract.change(1, card => card.advance(to, day(1)))
+    :deliver => play(edit contract, :advance(:review))
+    :sign_off(stage) => contract.change(1, card => card.sign_off(stage, day(1)))
+    :send_back(to, asker, cause) => contract.change(1, card => {
+      setback = Setback { from: card.stage, to, version: card.version }
+      card.send_back(setback, Answers { asker, cause, note: "A change" }, day(1))
+    })
+    :feedback => play(edit contract, :send_back(:production, :client, :feedback))
+    :log =>
+      contract.log(Entry { work: contract.deliverables[0].current_work(), date: day(1), hours: 1 })
+    :issue => contract.issue(contract.draft(day(1)))
+    :void_latest => contract.set_status(max(contract.ledger.orders.size, 1) - 1, :void)
+  }
+}
+
+test "rounds, classes and orders match the model, and survive being saved" (steps: List<Action>) {
+  var agency = Agency { accounts: [] }, model = Model {}
+  agency.add(one_round)
+  agency.change(1, contract => _ = contract.add("Poster", day(1)))
+  for step in steps {
+    // An hour is logged after every step, so that each verdict shows in the classes.
+    for played in [step, :log] {
+      model.play(played)
+      agency.change(1, contract => play(edit contract, played)) catch _ {}
+    }
+  }
+
+  contract = agency.accounts[0].contract
+  expect Int(contract.deliverables[0].stage) == model.stage
+  expect contract.deliverables[0].rounds_used() == model.rounds
+  expect contract.ledger.entries.values().filter_map(it => contract.class_of(it)) == model.classes
+  expect contract.draft(day(1)).hours().units == model.unbilled * 100
+  expect figures.billed(contract).units == model.orders.sum() * 112_50
+  expect json.try_decode<Agency>(json.encode(agency)) == agency
+}
