@@ -1,6 +1,7 @@
 // The screen that lists every logged hour with its class.
 import browser
 import icons { Icon }
+import locale
 import extra/data_table { DataTable }
 import ../desk
 import ../dialogs
@@ -78,7 +79,7 @@ view Cell(row: Row, field: Str, is_billed: Bool) {
   }
 
   match field {
-    "date" => "{words.day(row.date)}"
+    "date" => "{locale.date(row.date)}"
     "deliverable" => "{row.deliverable}"
     "work" => <div class="work">{row.work}<small>{row.note}</small></div>
     "class" => <span class="class-name {row.class.name}">{row.class.title}</span>

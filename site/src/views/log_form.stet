@@ -4,6 +4,7 @@ import ../desk
 import ../rules/contract { Contract }
 import ../rules/deliverable { Deliverable }
 import ../rules/order { Entry, Work }
+import ../rules/rounds { Class }
 import ../rules/terms { LoggedHours }
 import ../words
 
@@ -12,6 +13,12 @@ pub view LogForm(card: Deliverable, contract: Contract) {
   var hours: LoggedHours? = none
   var date: Date? = desk.date
   var note = ""
+
+  live class = if @request is some(index) and index < card.requests.size {
+    card.verdict(index, contract.terms.included_rounds).class()
+  } else {
+    Class.included
+  }
 
   // The form offers the latest request, whenever one is recorded or undone.
   task follow_the_latest_request {
@@ -30,8 +37,7 @@ pub view LogForm(card: Deliverable, contract: Contract) {
 
     if not desk.change(it => it.log(entry)) { return }
     (@hours, @note) = (none, "")
-    class = contract.class_of(entry) else return
-    toasts.show("Logged {words.hours(entry.hours)} as {class.name}.")
+    toasts.show("Logged {words.hours(entry.hours)} as {@class.name}.")
   }
 
   <form on.submit={log()}>
@@ -44,6 +50,7 @@ pub view LogForm(card: Deliverable, contract: Contract) {
         }
       </select>
     </label>
+    <p class="counts-as {@class.name}">"These hours will be " <strong>{@class.name}</strong>"."</p>
     <div class="fields">
       <label>"Hours" <input required inputmode="decimal" value={edit @hours}/></label>
       <label>"Date" <input required type="date" value={edit @date}/></label>

@@ -11,11 +11,13 @@ fn log(tab: BrowserTab, hours: Str) {
 test "hours go to the latest request, unless other work is chosen" {
   tab = open_tab("/")
   tab.click("Open Launch film")
+  expect tab.texts(css(".counts-as")) == ["These hours will be billable."]
   log(tab, "0.25")
   expect tab.is_visible("Logged 0.25 h as billable.")
   tab.type("Spent on", "Our fix: The end card has the wrong date")
   log(tab, "1")
   tab.type("Spent on", "Agreed work")
+  expect tab.texts(css(".counts-as")) == ["These hours will be included."]
   log(tab, "4")
   expect figures(tab) == ["112.5 h", "10.5 h", "18.75 h", "$2,065.00"]
   expect tab.texts(css(".all-hours")) == ["57.25 h"]
