@@ -53,6 +53,14 @@ pub fn Contract.class_of(self, entry: Entry) -> Class? {
       and deliverable.requests[index].answers.asker == :client
   }
 
+  // Nor does the agency lose any hours that it's entitled to charge for.
+  claim if not entry.is_waived
+      and entry.work.request is some(index)
+      and @deliverable(entry.work.deliverable) is some(deliverable)
+      and index < deliverable.requests.size {
+    result == deliverable.verdict(index, @terms.included_rounds).class()
+  }
+
   classify(entry, @terms, @deliverables)
 }
 

@@ -22,6 +22,15 @@ pub type Ledger {
     }
   }
   claim every id in @entries.keys() { id < @next_id }
+  // An order is never dropped or rewritten, which would hide what it billed, and a void one stays
+  // so.
+  claim every method {
+    every at, was in old @orders {
+      at < @orders.size
+        and @orders[at] == Order { ..was, status: @orders[at].status }
+        and (was.status != :void or @orders[at].status == :void)
+    }
+  }
 
 pub Ledger is Json
 
@@ -50,6 +59,10 @@ pub fn Ledger.set_waived(edit self, id: Int, is_waived: Bool) {
 }
 
 pub fn Ledger.issue(edit self, order: Order) {
+  claim succeeds == every id, entry in order.entries {
+    not (old self).is_billed(id) and (old @entries).get(id) == entry
+  }
+
   claim if fails { identical(self, old self) } else { @orders == old @orders + [order] }
 
   if order.entries.any((id, _) => @is_billed(id)) { fail Refusal.already_billed }

@@ -39,9 +39,20 @@ pub fn Order.bills(self, entry_id: Int) -> Bool { @status != :void and @entries.
 pub fn Order.lines(self) -> Map<Work, Hours> {
   claim result.values().sum() == @entries.values().sum(entry => entry.hours)
   claim every _, entry in @entries { result.has(entry.work) }
+  claim every work, hours in result {
+    hours == @entries.values().filter(entry => entry.work == work).sum(entry => entry.hours)
+  }
 
   var lines = Map<Work, Hours>()
-  for _, entry in @entries { lines.get_or_insert(entry.work, 0) += entry.hours }
+  entries = @entries.values()
+  for at, entry in entries {
+    invariant every work: Work {
+      (lines.get(work) else 0) == entries[..at].filter(it => it.work == work).sum(it => it.hours)
+    }
+
+    lines.get_or_insert(entry.work, 0) += entry.hours
+  }
+
   lines
 }
 
