@@ -23,7 +23,10 @@ body { overflow-wrap: break-word; }
 .billable { --fill: var(--billable); --tone: light-dark(#b02a1c, #ff9385); }
 .included, .absorbed, .billable { --wash: color-mix(in srgb, var(--fill) 10%, var(--card)); }
 
-@media print { html, body { background: none; } }
+@media print {
+  :root { color-scheme: light; }
+  html, body { background: none; }
+}
 
 dialog.question { width: min(40rem, 100vw - 1.5rem); max-width: none; }
 dialog.question form { gap: 0.85rem; }

@@ -1,4 +1,4 @@
-.backflow { --rise: 1.6rem; position: relative; height: calc(var(--levels) * var(--rise) + 1.3rem); }
+.backflow { --rise: 1.8rem; position: relative; height: calc(var(--levels) * var(--rise) + 1.3rem); }
 ul { margin: 0; padding: 0; list-style: none; }
 
 .caption { position: absolute; bottom: 0.55rem; left: 0.4rem; max-width: 11rem; margin: 0; color: var(--muted-foreground); font-size: 0.8rem; line-height: 1.3; }
