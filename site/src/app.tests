@@ -47,3 +47,12 @@ test "clicking and typing at random never breaks the page" {
   set_time_limit(2m)
   open_tab("/").run_random_steps(80)
 }
+
+test "each part of the hours bar is as wide as its share" {
+  tab = open_tab("/")
+  widths = ["included", "absorbed", "billable"].map(
+    class => tab.bounding_box(css(".summary .hours-bar .{class}")).width
+  )
+  hours = widths.map(width => (width / widths.sum() * 136.5).to_fixed(1))
+  expect hours == ["108.5", "9.5", "18.5"]
+}

@@ -95,3 +95,16 @@ test "an answer is refused if another tab has moved the card meanwhile" {
   expect first.is_visible("That card isn't where it was, so nothing was changed.")
   expect titles_in(second, "approved").has("Coffee bags")
 }
+
+test "the keys move a card too, and it stays at the place where it was put" {
+  tab = open_tab("/")
+  tab.focus("Move Launch film")
+  for key in ["space", "right", "space"] { tab.press(key) }
+  expect titles_in(tab, "review") == ["Launch film", "Coffee bags", "Window posters"]
+  tab.focus("Move Logo refresh")
+  for key in ["space", "left", "down", "space"] { tab.press(key) }
+  answer(tab, "Our team", "Our mistake")
+  tab.click("Send back")
+  expect titles_in(tab, "review")
+    == ["Launch film", "Logo refresh", "Coffee bags", "Window posters"]
+}

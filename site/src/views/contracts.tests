@@ -84,3 +84,13 @@ test "a tab keeps its contract when another tab starts a new one" {
   start_own(second)
   expect first.texts(css(".switcher")) == ["Spring launch"]
 }
+
+test "Undo never reaches a contract that isn't showing" {
+  tab = open_tab("/")
+  start_own(tab)
+  tab.type("New deliverable", "Catalog")
+  tab.click("Add")
+  expect not tab.is_disabled("Undo")
+  for step in [css(".switcher"), "Spring launch"] { tab.click(step) }
+  expect tab.is_disabled("Undo")
+}

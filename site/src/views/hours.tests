@@ -37,3 +37,22 @@ test "hours can be removed until they're billed" {
   expect figures(tab) == ["108.5 h", "9.5 h", "15.5 h", "$1,610.00"]
   expect tab.count(in_row("Drew the lid mark", "Remove these hours")) == 0
 }
+
+test "each hour says where its billing stands" {
+  tab = open_tab("/")
+  for step in [
+    css(".to-bill"),
+    "Waive: Change the green to navy on all three",
+    role(:tab, "Hours"),
+  ] {
+    tab.click(step)
+  }
+
+  for (note, billing) in [
+    ("New colors and print proofs", "Waived"),
+    ("New wireframes", "Not yet billed"),
+    ("Drew the lid mark", "CO-001"),
+  ] {
+    expect tab.texts(in_row(note, css("td"))).has(billing)
+  }
+}

@@ -107,3 +107,16 @@ test "extra work isn't forgotten for having no hours" {
   tab.click("Log hours")
   expect tab.count(css(".unlogged")) == 0 and figures(tab)[3] == "$2,310.00"
 }
+
+test "a line lists its own hours, on the days that they were logged for" {
+  tab = open_tab("/")
+  tab.click("Open Coffee bags")
+  for (field, text) in [("Hours", "1.25"), ("Date", "2020-05-04"), ("Note", "Press check")] {
+    tab.type(field, text)
+  }
+
+  for step in ["Log hours", "Close", css(".to-bill")] { tab.click(step) }
+  logged = tab.texts(css(".change small"))
+  expect logged.size == 4 and logged[1] == "May 4, 1.25 h: Press check"
+  expect tab.texts(css(".charge .amount")) == ["$910.00", "$875.00", "$420.00"]
+}
