@@ -110,6 +110,9 @@ pub fn Deliverable.reopens(self, setback: Setback) -> List<Stage> {
 
 // Returns the request that a setback would record.
 pub fn Deliverable.request_for(self, setback: Setback, answers: Answers) -> Request {
+  claim result.answers == answers and result.version == setback.version
+  claim result.reopened == @reopens(setback)
+
   Request { answers, version: setback.version, reopened: @reopens(setback) }
 }
 

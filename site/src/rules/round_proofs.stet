@@ -42,7 +42,8 @@ pub proof fn one_version_is_one_round(
       == judge(requests[b], requests[..b], included_rounds))
     == (requests[a].version == requests[b].version)
 
+  // Each one's number is its version's place in the same list, where no version is repeated.
   rounds_are_numbered_in_order(requests, a, included_rounds)
-  rounds_are_numbered_in_order(requests, b, included_rounds)
+  rounds_are_numbered_in_order(requests, b, included_rounds)  // The same goes for the second.
   no_version_has_two_rounds(requests)
 }
