@@ -94,3 +94,15 @@ test "Undo never reaches a contract that isn't showing" {
   for step in [css(".switcher"), "Spring launch"] { tab.click(step) }
   expect tab.is_disabled("Undo")
 }
+
+test "another contract's orders open at its draft" {
+  tab = open_tab("/")
+  start_own(tab)
+  for step in [
+    css(".switcher"), "Spring launch", css(".to-bill"), "Show CO-001", css(".switcher"), "Atlas",
+  ] {
+    tab.click(step)
+  }
+
+  expect tab.attribute("Show Draft", "aria-current") == "true"
+}
