@@ -1,0 +1,127 @@
+// A slow, plain model of one contract, written from README.md. It calls none of the real rules.
+// Stages are numbered from 0 for the brief, and hours and money are in hundredths.
+import ./order { Status }
+import ./rounds { Asker, Cause, Class, Verdict }
+
+pub data Ask { asker: Asker, cause: Cause, to: Int, version: Int }
+
+pub type Happening = signed(Int) | approved(Int) | asked(Ask)
+
+pub data Card { id: Int, stage: Int = 0, version: Int = 0, past: List<Happening> = [] }
+
+pub data Logged { id: Int, card: Int, request: Size?, hours: Int, is_waived: Bool = false }
+
+pub data Bill { ids: List<Int>, amounts: List<Int>, status: Status = :issued }
+
+pub data Model {
+  included: Int,
+  rate: Int,
+  cards: List<Card> = [],
+  logged: List<Logged> = [],
+  bills: List<Bill> = [],
+  cards_made: Int = 0,
+  entries_made: Int = 0,
+}
+
+// What a card's past comes to. `rounds` has the version that each one is about.
+pub data Reading { verdicts: List<Verdict> = [], rounds: List<Int> = [], signed: Set<Int> = Set() }
+
+pub fn Card.read(self, included: Int) -> Reading {
+  var reading = Reading {}, approved = 0
+  for happening in @past {
+    match happening {
+      :signed(stage) => _ = reading.signed.add(stage)
+      :approved(version) => approved = version
+      :asked(ask) => {
+        var reopens = 1 <= ask.version <= approved
+        for stage in ask.to..2 {
+          if reading.signed.has(stage) { reopens = true }
+          _ = reading.signed.swap_remove(stage)
+        }
+
+        verdict = reading.judge(ask, reopens, included)
+        reading.verdicts.push(verdict)
+      }
+    }
+  }
+
+  reading
+}
+
+fn Reading.judge(edit self, ask: Ask, reopens: Bool, included: Int) -> Verdict {
+  if ask.cause == :mistake { return :own_fix }
+  if ask.asker == :agency { return :own_idea }
+  if ask.cause == :new_scope { return :new_scope }
+  if reopens { return :reopened }
+  if ask.version == 0 { return :before_delivery }
+  if not @rounds.has(ask.version) { @rounds.push(ask.version) }
+  number = 1 + (@rounds.find(ask.version) else panic("it was just added"))
+  if number > included { :extra_round(number) } else { :included_round(number) }
+}
+
+// Each change returns false if it's refused.
+pub fn Card.advance(edit self, to: Int) -> Bool {
+  if to <= @stage { return false }
+  if @stage < 3 <= to { @version += 1 }
+  if to == 4 { @past.push(:approved(@version)) }
+  @stage = to
+  true
+}
+
+pub fn Card.sign_off(edit self, stage: Int) -> Bool {
+  if stage > min(@stage, 1) or @read(0).signed.has(stage) { return false }
+  if stage == @stage { @stage += 1 }
+  @past.push(:signed(stage))
+  true
+}
+
+pub fn Card.send_back(edit self, ask: Ask) -> Bool {
+  if ask.to > min(@stage, 3) { return false }
+  @stage = ask.to
+  @past.push(:asked(ask))
+  true
+}
+
+pub fn Card.correct(edit self, request: Int, asker: Asker, cause: Cause) -> Bool {
+  var seen = 0
+  for edit happening in @past {
+    :asked(ask) = copy happening else continue
+    if seen == request { happening = :asked(Ask { ..ask, asker, cause }) }
+    seen += 1
+  }
+
+  request < seen
+}
+
+pub fn Card.requests(self) -> Size { @past.count(it => it is :asked(_)) }
+
+pub fn Model.class_of(self, entry: Logged) -> Class {
+  request = entry.request else return :included
+  card = @cards.first_where(it => it.id == entry.card) else panic("a card with hours is kept")
+  match card.read(@included).verdicts[request] {
+    :own_fix | :own_idea => :absorbed
+    :new_scope | :reopened | :extra_round(_) => if entry.is_waived { :absorbed } else { :billable }
+    else => :included
+  }
+}
+
+pub fn Model.is_billed(self, id: Int) -> Bool {
+  @bills.any(bill => bill.status != :void and bill.ids.has(id))
+}
+
+pub fn Model.bills_only_extra_work(self) -> Bool {
+  @logged.all(it => not @is_billed(it.id) or @class_of(it) == :billable)
+}
+
+pub fn Model.draft(self) -> Bill {
+  due = @logged.filter(it => @class_of(it) == :billable and not @is_billed(it.id))
+  var amounts = List<Int>()
+  for card in @cards {
+    for request in 0..card.requests() {
+      hours = due.filter(it => it.card == card.id and it.request == request).sum(it => it.hours)
+      if hours > 0 { amounts.push((hours * @rate + 50) / 100) }
+    }
+  }
+
+  Bill { ids: due.map(it => it.id), amounts }
+}
