@@ -29,6 +29,7 @@ The first row that fits decides.
 | The client asked for something outside the brief | New scope | billable |
 | The client went back on a sign-off or an approved version | After approval | billable |
 | The client gave feedback before anything was delivered | Early feedback | included |
+| The client gave the first feedback on a stage whose sign-off our fix had cleared | After our fix | included |
 | The client gave feedback on a delivered version | That version's round | included while the contract's rounds last, and then billable |
 
 The brief left some things open, and these are the choices made here.

@@ -17,6 +17,7 @@ pub fn verdict_title(verdict: Verdict) -> Text {
     :own_fix => "Our fix"
     :own_idea => "Our idea"
     :before_delivery => "Early feedback"
+    :after_our_fix => "After our fix"
     :included_round(number) => "Round {number}"
     :extra_round(number) => "Extra round {number}"
     :reopened => "After approval"
@@ -46,6 +47,8 @@ pub fn explanation(verdict: Verdict, request: Request, earlier: [Request], terms
     :own_fix => "We absorb the hours, and the client keeps their rounds."
     :own_idea => "The client didn't ask for this, so we absorb the hours and no round is used."
     :before_delivery => "Nothing has been delivered yet, so it's included and no round is used."
+    :after_our_fix =>
+      "Our fix reopened what the client had signed off, so this is included and no round is used."
     :included_round(number) => "{joins} It's {number} of the {terms.included_rounds} included."
     :extra_round(_) => "{joins} The contract includes {terms.included_rounds}. {billed}"
     :reopened => "The client is changing what they approved. {billed} No round is used."

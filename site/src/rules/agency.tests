@@ -20,6 +20,7 @@ type Action =
 type Model {
   stage: Int = 0,
   signed: Set<Int> = Set(),
+  signed_but_for_fixes: Set<Int> = Set(),
   is_delivered: Bool = false,
   is_approved: Bool = false,  // This and the next are about the latest version.
   has_round: Bool = false,
@@ -42,10 +43,12 @@ fn Model.advance(edit self, to: Int) {
 
 fn Model.send_back(edit self, to: Int, asker: Asker, cause: Cause) {
   if to > @stage or to == 4 { return }
-  var reopens = @is_approved
+  var reopens = @is_approved, would_reopen = false
   for stage in to..2 {
     if @signed.has(stage) { reopens = true }
+    if @signed_but_for_fixes.has(stage) { would_reopen = true }
     _ = @signed.swap_remove(stage)
+    if cause != :mistake { _ = @signed_but_for_fixes.swap_remove(stage) }
   }
 
   @stage = to
@@ -53,7 +56,7 @@ fn Model.send_back(edit self, to: Int, asker: Asker, cause: Cause) {
     @working_as = :absorbed
   } else if cause == :new_scope or reopens {
     @working_as = :billable
-  } else if not @is_delivered {
+  } else if not @is_delivered or would_reopen {
     @working_as = :included
   } else {
     if not @has_round { @rounds += 1 }
@@ -68,6 +71,7 @@ fn Model.play(edit self, step: Action) {
     :deliver => @advance(3)
     :sign_off(stage) => if Int(stage) < 2 and Int(stage) <= @stage {
       _ = @signed.add(Int(stage))
+      _ = @signed_but_for_fixes.add(Int(stage))
       if Int(stage) == @stage { @stage += 1 }
     }
     :send_back(to, asker, cause) => @send_back(Int(to), asker, cause)

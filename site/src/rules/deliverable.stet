@@ -110,10 +110,10 @@ pub fn Deliverable.reopens(self, setback: Setback) -> List<Stage> {
 
 // Returns the request that a setback would record.
 pub fn Deliverable.request_for(self, setback: Setback, answers: Answers) -> Request {
-  claim result.answers == answers and result.version == setback.version
+  claim result.answers == answers and result.version == setback.version and result.to == setback.to
   claim result.reopened == @reopens(setback)
 
-  Request { answers, version: setback.version, reopened: @reopens(setback) }
+  Request { answers, version: setback.version, reopened: @reopens(setback), to: setback.to }
 }
 
 fn Deliverable.allows(self, setback: Setback) -> Bool {

@@ -1,3 +1,4 @@
+import json
 import ./examples { day, feedback, mistake }
 
 fn poster_in(stage: Stage) -> Deliverable {
@@ -59,6 +60,45 @@ test "finding that a request was a mistake gives the round back" {
   expect poster.back_to(:production, feedback) == :included_round(2)
   poster.correct(0, mistake)
   expect poster.verdict(1, 2) == :included_round(1)
+}
+
+// The concept is signed off, v1 is delivered, and the card goes back to the concept.
+fn sent_back_to_the_concept(answers: Answers) -> Deliverable {
+  var poster = poster_in(:concept)
+  poster.sign_off(:concept, day(2))
+  poster.advance(:review, day(2))
+  _ = poster.back_to(:concept, answers)
+  poster
+}
+
+test "feedback on a stage that our fix reopened uses no round, as it wouldn't have without the fix" {
+  var poster = sent_back_to_the_concept(mistake)
+  expect poster.back_to(:concept, feedback) == :after_our_fix
+  expect poster.rounds_used() == 0
+
+  // That feedback would have cleared the sign-off by itself, so the next is ordinary.
+  expect poster.back_to(:concept, feedback) == :included_round(1)
+}
+
+test "a stage that's signed off again after our fix is reopened like any other" {
+  var poster = sent_back_to_the_concept(mistake)
+  poster.sign_off(:concept, day(4))
+  expect poster.back_to(:production, feedback) == :included_round(1)
+  expect poster.back_to(:concept, feedback) == :reopened
+}
+
+test "a request that turns out to be our fix gives back the round that followed from it" {
+  var poster = sent_back_to_the_concept(feedback)
+  expect poster.back_to(:concept, feedback) == :included_round(1)
+  poster.correct(0, mistake)
+  expect poster.verdict(1, 2) == :after_our_fix and poster.rounds_used() == 0
+}
+
+test "requests that were saved without their stage keep their verdicts, which may have been billed" {
+  var poster = sent_back_to_the_concept(mistake)
+  _ = poster.back_to(:concept, feedback)
+  saved = json.encode(poster).replace(`,"to":"concept"`, "")
+  expect json.decode<Deliverable>(saved).verdict(1, 0) == :extra_round(1)
 }
 
 test "moves that make no sense are refused" {

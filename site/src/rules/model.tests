@@ -28,18 +28,24 @@ pub data Reading { verdicts: List<Verdict> = [], rounds: List<Int> = [], signed:
 
 pub fn Card.read(self, included: Int) -> Reading {
   var reading = Reading {}, approved = 0
+  var signed_but_for_fixes = Set<Int>()
   for happening in @past {
     match happening {
-      :signed(stage) => _ = reading.signed.add(stage)
+      :signed(stage) => {
+        _ = reading.signed.add(stage)
+        _ = signed_but_for_fixes.add(stage)
+      }
       :approved(version) => approved = version
       :asked(ask) => {
-        var reopens = 1 <= ask.version <= approved
+        var reopens = 1 <= ask.version <= approved, would_reopen = false
         for stage in ask.to..2 {
           if reading.signed.has(stage) { reopens = true }
+          if signed_but_for_fixes.has(stage) { would_reopen = true }
           _ = reading.signed.swap_remove(stage)
+          if ask.cause != :mistake { _ = signed_but_for_fixes.swap_remove(stage) }
         }
 
-        verdict = reading.judge(ask, reopens, included)
+        verdict = reading.judge(ask, reopens, would_reopen, included)
         reading.verdicts.push(verdict)
       }
     }
@@ -48,12 +54,13 @@ pub fn Card.read(self, included: Int) -> Reading {
   reading
 }
 
-fn Reading.judge(edit self, ask: Ask, reopens: Bool, included: Int) -> Verdict {
+fn Reading.judge(edit self, ask: Ask, reopens: Bool, would_reopen: Bool, included: Int) -> Verdict {
   if ask.cause == :mistake { return :own_fix }
   if ask.asker == :agency { return :own_idea }
   if ask.cause == :new_scope { return :new_scope }
   if reopens { return :reopened }
   if ask.version == 0 { return :before_delivery }
+  if would_reopen { return :after_our_fix }
   if not @rounds.has(ask.version) { @rounds.push(ask.version) }
   number = 1 + (@rounds.find(ask.version) else panic("it was just added"))
   if number > included { :extra_round(number) } else { :included_round(number) }

@@ -1,17 +1,23 @@
 // The brief's two rules about rounds, proved for every history of requests.
-import ./rounds { Request, judge, rounds_of }
+import ./rounds { Request, is_open_for_a_fix, judge, rounds_of }
+import ./stage { Stage }
 
-// Wherever a mistake's fix comes in a history, the rounds are just as they'd be without it.
+// A fix that clears no sign-off leaves the rounds just as they'd be without it, in any list of
+// requests at all. One that does clear a sign-off also changes what later requests reopen.
 pub proof fn a_fix_uses_no_round(before: [Request], fix: Request, after: [Request]) {
   require fix.answers.cause == :mistake
+  require not fix.reopened.has(:brief) and not fix.reopened.has(:concept)
   claim rounds_of(before + [fix] + after) == rounds_of(before + after)
+  claim every stage in [Stage.brief, :concept] {
+    is_open_for_a_fix(stage, before + [fix] + after) == is_open_for_a_fix(stage, before + after)
+  }
 
   if after.size > 0 { a_fix_uses_no_round(before, fix, after[..after.size - 1]) }
 }
 
 // A request's round number is its version's place among the rounds of the whole history.
 pub proof fn rounds_are_numbered_in_order(requests: [Request], at: Size, included_rounds: Size) {
-  require at < requests.size and requests[at].is_in_a_round()
+  require at < requests.size and requests[at].is_in_a_round(requests[..at])
   claim judge(requests[at], requests[..at], included_rounds).round() is some(number)
     and 1 <= number <= rounds_of(requests).size
     and rounds_of(requests)[number - 1] == requests[at].version
@@ -36,8 +42,8 @@ pub proof fn one_version_is_one_round(
   b: Size,
   included_rounds: Size,
 ) {
-  require a < requests.size and requests[a].is_in_a_round()
-  require b < requests.size and requests[b].is_in_a_round()
+  require a < requests.size and requests[a].is_in_a_round(requests[..a])
+  require b < requests.size and requests[b].is_in_a_round(requests[..b])
   claim (judge(requests[a], requests[..a], included_rounds)
       == judge(requests[b], requests[..b], included_rounds))
     == (requests[a].version == requests[b].version)

@@ -13,6 +13,8 @@ pub data Request {
   answers: Answers,
   version: Size,  // The delivered version that it's about, or 0 if there hadn't been one.
   reopened: List<Stage> = [],  // The approvals that it goes back on.
+  // Where it sent the card. Requests that were saved without this keep the verdicts that they had.
+  to: Stage = :production,
 }
 
 pub Request is Json
@@ -28,15 +30,16 @@ pub type Verdict =
   | own_fix
   | own_idea
   | before_delivery
+  | after_our_fix
   | included_round(Int)
   | extra_round(Int)
   | reopened
   | new_scope
 
 pub table Verdict.class(self) -> Class {
-  :before_delivery or :included_round(_)     => :included
-  :own_fix or :own_idea                      => :absorbed
-  :extra_round(_) or :reopened or :new_scope => :billable
+  :before_delivery or :after_our_fix or :included_round(_) => :included
+  :own_fix or :own_idea                                    => :absorbed
+  :extra_round(_) or :reopened or :new_scope               => :billable
 }
 
 pub fn Verdict.round(self) -> Int? {
@@ -46,19 +49,66 @@ pub fn Verdict.round(self) -> Int? {
   }
 }
 
+// Whether a fix has cleared a stage's sign-off, and nothing but fixes has gone back to it since.
+pub spec fn is_open_for_a_fix(stage: Stage, requests: [Request]) -> Bool {
+  last = requests.last() else return false
+  was_open = is_open_for_a_fix(stage, requests[..requests.size - 1])
+  if last.answers.cause == :mistake {
+    was_open or last.reopened.has(stage)
+  } else {
+    was_open and stage.is_before(last.to)
+  }
+}
+
+fn was_cleared_by_a_fix(stage: Stage, requests: [Request]) -> Bool {
+  claim result == is_open_for_a_fix(stage, requests)
+
+  for at, request in reverse requests {
+    invariant is_open_for_a_fix(stage, requests) == is_open_for_a_fix(stage, requests[..at])
+
+    if request.answers.cause == :mistake {
+      if request.reopened.has(stage) { return true }
+    } else if not stage.is_before(request.to) {
+      return false
+    }
+  }
+
+  false
+}
+
+// Whether this goes back to a stage that would still be signed off, but for the agency's own fix.
+// It would have used no round then, so it mustn't use one now.
+pub fn Request.follows_a_fix(self, earlier: [Request]) -> Bool {
+  (@to == :brief and was_cleared_by_a_fix(:brief, earlier))
+    or (@to.is_before(:production) and was_cleared_by_a_fix(:concept, earlier))
+}
+
 // Only the client's own feedback, on delivered work that they hadn't approved, is part of a round.
-pub fn Request.is_in_a_round(self) -> Bool {
+pub spec fn counts_toward_rounds(request: Request, earlier: [Request]) -> Bool {
+  request.answers.asker == :client
+    and request.answers.cause == :feedback
+    and request.version > 0
+    and request.reopened.is_empty()
+    and not (request.to == :brief and is_open_for_a_fix(:brief, earlier))
+    and not (request.to is :brief | :concept and is_open_for_a_fix(:concept, earlier))
+}
+
+pub fn Request.is_in_a_round(self, earlier: [Request]) -> Bool {
+  claim result == counts_toward_rounds(self, earlier)
+
   @answers.asker == :client
     and @answers.cause == :feedback
     and @version > 0
     and @reopened.is_empty()
+    and not @follows_a_fix(earlier)
 }
 
 // The rounds, as they build up one request at a time.
 pub spec fn rounds_of(requests: [Request]) -> [Size] {
   last = requests.last() else return []
-  before = rounds_of(requests[..requests.size - 1])
-  if last.is_in_a_round() and not before.has(last.version) {
+  earlier = requests[..requests.size - 1]
+  before = rounds_of(earlier)
+  if counts_toward_rounds(last, earlier) and not before.has(last.version) {
     before + [last.version]
   } else {
     before
@@ -72,19 +122,21 @@ pub fn rounds(requests: [Request]) -> List<Size> {
     every earlier in 0..later { result[earlier] != result[later] }
   }
 
-  claim every request in requests {
-    if request.is_in_a_round() { result.has(request.version) }
+  claim every at, request in requests {
+    if request.is_in_a_round(requests[..at]) { result.has(request.version) }
   }
 
   claim every version in result {
-    any request in requests { request.is_in_a_round() and request.version == version }
+    any at, request in requests {
+      request.is_in_a_round(requests[..at]) and request.version == version
+    }
   }
 
   claim result == rounds_of(requests)
 
   var versions = List<Size>()
-  for request in requests {
-    if request.is_in_a_round() and not versions.has(request.version) {
+  for at, request in requests {
+    if request.is_in_a_round(requests[..at]) and not versions.has(request.version) {
       versions.push(request.version)
     }
   }
@@ -102,7 +154,8 @@ pub fn judge(request: Request, earlier: [Request], included_rounds: Size) -> Ver
     == (answers.asker == :client
       and answers.cause == :feedback
       and request.version > 0
-      and request.reopened.is_empty())
+      and request.reopened.is_empty()
+      and not request.follows_a_fix(earlier))
 
   // A client is charged only for new scope, for going back on an approval, or for a round too many.
   claim (result.class() == :billable)
@@ -117,6 +170,7 @@ pub fn judge(request: Request, earlier: [Request], included_rounds: Size) -> Ver
   if request.answers.cause == :new_scope { return :new_scope }
   if not request.reopened.is_empty() { return :reopened }
   if request.version == 0 { return :before_delivery }
+  if request.follows_a_fix(earlier) { return :after_our_fix }
 
   opened = rounds(earlier)
   number = (opened.find(request.version) else opened.size) + 1

@@ -35,6 +35,23 @@ test "a card can go all the way, and back past a sign-off, without a drag" {
   expect tab.is_visible("Sign off concept")
 }
 
+test "feedback on a concept that our own fix reopened costs no round and no money" {
+  tab = open_tab("/")
+  tab.click("Open Welcome emails")
+  for step in ["Move to Concept", "Sign off concept", "Deliver v1", "Record a change"] {
+    tab.click(step)
+  }
+
+  answer(tab, "The client", "Our mistake")
+  tab.type("Goes to", "Concept")
+  for step in ["Send back", "Record a change"] { tab.click(step) }
+  answer(tab, "The client", "Feedback")
+  expect tab.texts(css(".verdict h3, .verdict .stamp")) == ["Included", "After our fix"]
+  tab.click("Record it")
+  expect tab.texts(css(".group .stamp")) == ["Our fix", "After our fix"]
+  expect tab.texts(css(".card-sheet .rounds")) == ["0 of 2 rounds"]
+}
+
 test "more feedback on the same version stays in the same round" {
   tab = open_tab("/")
   tab.click("Open Launch film")
