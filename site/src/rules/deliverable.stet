@@ -1,6 +1,7 @@
 // One card on the board, with all that has happened to it.
 import json { Json }
 import time { Date }
+import ./history
 import ./order { Work }
 import ./refusal { Refusal }
 import ./rounds { Answers, Request, Verdict, judge }
@@ -23,7 +24,7 @@ pub data Setback { from: Stage, to: Stage, version: Size }
 
 pub type Deliverable {
   pub readonly key id: Int,
-  pub title: Text,
+  pub readonly title: Text,
   pub readonly stage: Stage,
   pub readonly version: Size = 0,           // How many versions have been delivered.
   pub readonly approved_version: Size = 0,  // The latest one that was approved, or 0.
@@ -38,10 +39,25 @@ pub type Deliverable {
   claim every step in @steps {
     if step.event is :requested(index) { index < @requests.size }
   }
+  claim every pub method {
+    if (old self).follows_from_its_steps() { @follows_from_its_steps() }
+  }
 
 pub Deliverable is Json
 
+// True of every card that's made here, however it's been moved and corrected. It isn't asked of a
+// saved one, whose requests may be from before they had a stage.
+pub spec fn Deliverable.follows_from_its_steps(self) -> Bool {
+  history.is_recorded(@steps, @requests)
+    and @approved_version == history.approved_in(@steps)
+    and every stage: Stage {
+      @signed_off.has(stage) == (stage is :brief | :concept and history.is_signed_in(@steps, stage))
+    }
+}
+
 pub fn Deliverable.new(id: Int, title: Str, today: Date) -> Deliverable {
+  claim result.follows_from_its_steps()
+
   Deliverable {
     id,
     title,
@@ -49,6 +65,8 @@ pub fn Deliverable.new(id: Int, title: Str, today: Date) -> Deliverable {
     steps: [Step { date: today, event: :started, stage: :brief }],
   }
 }
+
+pub fn Deliverable.rename(edit self, title: Str) { @title = title }
 
 // Moves the card forward. A version is delivered whenever it reaches or passes client review.
 pub fn Deliverable.advance(edit self, to: Stage, today: Date) {
@@ -152,6 +170,9 @@ pub fn Deliverable.send_back(edit self, setback: Setback, answers: Answers, toda
 pub fn Deliverable.correct(edit self, index: Size, answers: Answers) {
   if index >= @requests.size { fail Refusal.gone }
   @requests[index].answers = answers
+  prove if (old self).follows_from_its_steps() { history.is_recorded(@steps, @requests) } by {
+    history.answers_are_no_part_of_the_record(@steps, old @requests, @requests)
+  }
 }
 
 pub fn Deliverable.verdict(self, index: Size, included_rounds: Size) -> Verdict {
@@ -160,7 +181,16 @@ pub fn Deliverable.verdict(self, index: Size, included_rounds: Size) -> Verdict 
   judge(@requests[index], @requests[..index], included_rounds)
 }
 
-pub fn Deliverable.rounds_used(self) -> Size { rounds.rounds(@requests).size }
+pub fn Deliverable.rounds_used(self) -> Size {
+  // The card counts just the rounds that it would have if its fixes had never happened.
+  claim if @follows_from_its_steps() {
+    result == history.rounds_in(history.without_fixes(@steps, @requests), @requests).size
+  } by {
+    history.fixes_change_no_round(@steps, @requests)
+  }
+
+  rounds.rounds(@requests).size
+}
 
 // New hours most likely belong to the latest request, if there's been one.
 pub fn Deliverable.current_work(self) -> Work {

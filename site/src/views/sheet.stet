@@ -21,7 +21,7 @@ pub view CardSheet(card: Deliverable, contract: Contract) {
   fn rename(typed: Str) {
     (id, title) = (card.id, copy typed.trim())
     if not title.is_empty() {
-      desk.change(it => it.change(id, renamed => renamed.title = copy title))
+      desk.change(it => it.change(id, renamed => renamed.rename(title)))
     }
   }
 

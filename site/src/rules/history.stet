@@ -1,0 +1,107 @@
+// What a card's history says by itself, and the proof that its rounds owe nothing to any fix in it.
+// None of this runs.
+import ./deliverable { Step }
+import ./rounds { Request, is_open_for_a_fix, rounds_of }
+import ./stage { Stage }
+
+// Whether a stage has been signed off, and nothing has gone back to it since.
+pub spec fn is_signed_in(steps: [Step], stage: Stage) -> Bool {
+  last = steps.last() else return false
+  was_signed = is_signed_in(steps[..steps.size - 1], stage)
+  match last.event {
+    :signed_off(signed) => was_signed or signed == stage
+    :requested(_) => was_signed and Int(stage) < Int(last.stage)
+    else => was_signed
+  }
+}
+
+// The latest version that was approved, or 0.
+pub spec fn approved_in(steps: [Step]) -> Int {
+  last = steps.last() else return 0
+  if last.event is :approved(version) { version } else { approved_in(steps[..steps.size - 1]) }
+}
+
+// Whether going back to `to` about `version`, after these steps, goes back on a stage's approval.
+pub spec fn reopens_in(steps: [Step], to: Stage, version: Int, stage: Stage) -> Bool {
+  match stage {
+    :brief | :concept => is_signed_in(steps, stage) and Int(stage) >= Int(to)
+    :approved => 1 <= version <= approved_in(steps)
+    else => false
+  }
+}
+
+// The steps name each request once and in order, and each records just what it went back on.
+pub spec fn is_recorded(steps: [Step], requests: [Request]) -> Bool {
+  last = steps.last() else return requests.size == 0
+  before = steps[..steps.size - 1]
+  :requested(index) = last.event else return is_recorded(before, requests)
+  request = requests.last() else return false
+  index == requests.size - 1
+    and request.to == last.stage
+    and is_recorded(before, requests[..index])
+    and every stage: Stage {
+      request.reopened.has(stage) == reopens_in(before, last.stage, request.version, stage)
+    }
+}
+
+// The history with every one of the agency's fixes struck out.
+pub spec fn without_fixes(steps: [Step], requests: [Request]) -> [Step] {
+  last = steps.last() else return []
+  before = without_fixes(steps[..steps.size - 1], requests)
+  is_fix = last.event is :requested(index) and requests.get(index)?.answers.cause == :mistake
+  if is_fix { before } else { before + [last] }
+}
+
+// The version that each round is about. This works out from the steps what each request reopens,
+// and doesn't read what the request says of that.
+pub spec fn rounds_in(steps: [Step], requests: [Request]) -> [Size] {
+  last = steps.last() else return []
+  before = steps[..steps.size - 1]
+  opened = rounds_in(before, requests)
+  :requested(index) = last.event else return opened
+  request = requests.get(index) else return opened
+  opens_one = request.answers.asker == :client
+    and request.answers.cause == :feedback
+    and request.version > 0
+    and not opened.has(request.version)
+    and every stage: Stage { not reopens_in(before, last.stage, request.version, stage) }
+  if opens_one { opened + [request.version] } else { opened }
+}
+
+// A card's rounds are just those of its history without the fixes.
+pub proof fn fixes_change_no_round(steps: [Step], requests: [Request]) {
+  require is_recorded(steps, requests)
+  claim rounds_of(requests) == rounds_in(without_fixes(steps, requests), requests)
+
+  holds_so_far(steps, requests, requests.size)
+}
+
+proof fn holds_so_far(steps: [Step], requests: [Request], count: Size) {
+  require count <= requests.size and is_recorded(steps, requests[..count])
+
+  spec struck = without_fixes(steps, requests)
+  claim rounds_of(requests[..count]) == rounds_in(struck, requests)
+  claim approved_in(struck) == approved_in(steps)
+  claim every stage in [Stage.brief, :concept] {
+    is_signed_in(struck, stage)
+      == (is_signed_in(steps, stage) or is_open_for_a_fix(stage, requests[..count]))
+  }
+
+  last = steps.last() else return
+  holds_so_far(
+    steps[..steps.size - 1],
+    requests,
+    if last.event is :requested(_) { count - 1 } else { count },
+  )
+}
+
+// What a request reopened doesn't depend on anyone's answers, so correcting those keeps the record.
+pub proof fn answers_are_no_part_of_the_record(steps: [Step], was: [Request], now: [Request]) {
+  require is_recorded(steps, was) and now.size == was.size
+  require every at, request in was { now[at] == Request { ..request, answers: now[at].answers } }
+  claim is_recorded(steps, now)
+
+  last = steps.last() else return
+  count = if last.event is :requested(_) { was.size - 1 } else { was.size }
+  answers_are_no_part_of_the_record(steps[..steps.size - 1], was[..count], now[..count])
+}
