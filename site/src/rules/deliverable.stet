@@ -4,6 +4,7 @@ import time { Date }
 import ./history
 import ./order { Work }
 import ./refusal { Refusal }
+import ./round_proofs
 import ./rounds { Answers, Request, Verdict, judge }
 import ./stage { Stage }
 
@@ -168,6 +169,14 @@ pub fn Deliverable.send_back(edit self, setback: Setback, answers: Answers, toda
 
 // Corrects what was said about a request. What it was about, and what it reopened, stay the same.
 pub fn Deliverable.correct(edit self, index: Size, answers: Answers) {
+  claim succeeds == (index < old @requests.size)
+  claim if fails { identical(self, old self) } else { @requests[index].answers == answers }
+  claim identical(self, Deliverable { ..old self, requests: @requests })
+  claim @requests.size == old @requests.size
+  claim every at, was in old @requests {
+    @requests[at] == if at == index { Request { ..was, answers } } else { was }
+  }
+
   if index >= @requests.size { fail Refusal.gone }
   @requests[index].answers = answers
   prove if (old self).follows_from_its_steps() { history.is_recorded(@steps, @requests) } by {
@@ -177,11 +186,29 @@ pub fn Deliverable.correct(edit self, index: Size, answers: Answers) {
 
 pub fn Deliverable.verdict(self, index: Size, included_rounds: Size) -> Verdict {
   require index < @requests.size
+  spec answers = @requests[index].answers
+
+  // Whenever it was recorded or corrected, a fix is in no round and is never charged for.
+  claim (result == :own_fix) == (answers.cause == :mistake)
+
+  // The number on a request is one of the rounds that the card counts.
+  claim if result.round() is some(number) {
+    1 <= number <= @rounds_used() and (result.class() == :billable) == (number > included_rounds)
+  } by {
+    round_proofs.rounds_are_numbered_in_order(@requests, index, included_rounds)
+  }
 
   judge(@requests[index], @requests[..index], included_rounds)
 }
 
 pub fn Deliverable.rounds_used(self) -> Size {
+  claim result == rounds.rounds_of(@requests).size
+
+  // A client never uses more rounds than they've had versions to look at.
+  claim result <= @version by {
+    pigeonhole_in_range(rounds.rounds(@requests), version => version, 1, @version + 1)
+  }
+
   // The card counts just the rounds that it would have if its fixes had never happened.
   claim if @follows_from_its_steps() {
     result == history.rounds_in(history.without_fixes(@steps, @requests), @requests).size
@@ -223,8 +250,31 @@ pub fn Deliverable.stage_before(self, step: Size) -> Stage {
 
 // Gathers the requests that have the same verdict, so that each round's feedback is together.
 pub fn Deliverable.grouped(self, included_rounds: Size) -> Map<Verdict, List<Size>> {
+  // Each request is listed once, under its own verdict, and no group is empty.
+  claim every index in 0..@requests.size {
+    result.get(@verdict(index, included_rounds)) is some(group) and group.has(index)
+  }
+
+  claim every verdict, group in result {
+    not group.is_empty()
+      and (every index in group {
+        index < @requests.size and @verdict(index, included_rounds) == verdict
+      })
+      and every at in 1..group.size { group[at - 1] < group[at] }
+  }
+
   var groups = Map<Verdict, List<Size>>()
   for index in 0..@requests.size {
+    invariant every done in 0..index {
+      groups.get(@verdict(done, included_rounds)) is some(group) and group.has(done)
+    }
+
+    invariant every verdict, group in groups {
+      not group.is_empty()
+        and (every done in group { done < index and @verdict(done, included_rounds) == verdict })
+        and every at in 1..group.size { group[at - 1] < group[at] }
+    }
+
     groups.get_or_insert(@verdict(index, included_rounds), []).push(index)
   }
 

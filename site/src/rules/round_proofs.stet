@@ -53,3 +53,16 @@ pub proof fn one_version_is_one_round(
   rounds_are_numbered_in_order(requests, b, included_rounds)  // The same goes for the second.
   no_version_has_two_rounds(requests)
 }
+
+// A card never counts a round that none of its requests is shown in.
+pub proof fn every_round_has_feedback(requests: [Request], number: Size, included_rounds: Size) {
+  require 1 <= number <= rounds_of(requests).size
+  claim any at, request in requests {
+    judge(request, requests[..at], included_rounds).round() == number
+  }
+
+  earlier = requests[..requests.size - 1]
+  if number <= rounds_of(earlier).size {
+    every_round_has_feedback(earlier, number, included_rounds)
+  }
+}
