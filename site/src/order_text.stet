@@ -44,25 +44,59 @@ pub fn opening(order: Order) -> Text {
 
 // Returns the order's lines, with each deliverable's together.
 pub fn lines(order: Order) -> List<Line> {
-  hours_on = order.lines()
-  var found = List<Line>()
-  for card in order.deliverables {
-    for index, request in card.requests {
-      work = Work { deliverable: card.id, request: index }
-      hours = hours_on.get(work) else continue
-      found.push(Line {
-        work,
-        deliverable: card.title,
-        change: request.answers.note,
-        reason: reason(card, index, order),
-        logged: logged(order, work),
-        hours,
-        amount: order.terms.price(hours),
-      })
-    }
+  // A client who adds up the lines gets the order's total.
+  claim result.sum(line => line.hours) == order.hours()
+  claim if order.total() returns total { result.sum(line => line.amount.units) == total.units }
+
+  // Each piece of work has one line, which has just its own hours, at the order's own rate.
+  claim every _, entry in order.entries { result.any(line => line.work == entry.work) }
+  claim result.all_distinct(line => line.work)
+  claim every line in result {
+    order.lines().get(line.work) == line.hours
+      and line.amount.units == order.terms.cents_for(line.hours)
   }
 
+  claim every line in result { names_its_work(line, order) }
+
+  hours_on = order.lines()
+  var found = List<Line>()
+  for work, hours in hours_on { found.push(line_for(work, hours, order)) }
+  prove found.map(line => line.hours) == hours_on.values()
+  prove found.sum(line => line.amount.units)
+    == hours_on.values().sum(hours => order.terms.cents_for(hours))
+  found.sort_by(
+    line => (
+      order.deliverables.find_where(it => it.id == line.work.deliverable) else 0,
+      line.work.request else 0,
+    )
+  )
   found
+}
+
+spec fn names_its_work(line: Line, order: Order) -> Bool {
+  card = order.deliverables.first_where(it => it.id == line.work.deliverable) else return false
+  index = line.work.request else return false
+  request = card.requests.get(index) else return false
+  line.deliverable == card.title and line.change == request.answers.note
+}
+
+fn line_for(work: Work, hours: Hours, order: Order) -> Line {
+  claim result.work == work and result.hours == hours
+  claim if hours >= 0 { result.amount.units == order.terms.cents_for(hours) }
+  claim names_its_work(result, order)
+
+  card = order.deliverables.first_where(it => it.id == work.deliverable)
+    else panic("a contract's orders have the history of all their work")
+  index = work.request else panic("the work that was first agreed is never billed")
+  Line {
+    work,
+    deliverable: card.title,
+    change: card.requests[index].answers.note,
+    reason: reason(card, index, order),
+    logged: logged(order, work),
+    hours,
+    amount: order.terms.price(hours),
+  }
 }
 
 fn reason(card: Deliverable, index: Size, order: Order) -> Text {

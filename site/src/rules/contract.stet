@@ -15,6 +15,7 @@ pub type Contract {
   next_id: Int = 1,
 }
   claim is_sound(@terms, @deliverables, @ledger)
+  claim every order in @ledger.orders { order.is_justified() }
 
 pub Contract is Json
 
@@ -72,6 +73,8 @@ fn Contract.become(
   take ledger: Ledger,
   otherwise: Refusal,
 ) {
+  proved require every order in ledger.orders { order.is_justified() }
+
   if not is_sound(terms, deliverables, ledger) { fail otherwise }
   self = Contract { terms, deliverables, ledger, next_id: @next_id }
 }
@@ -134,20 +137,38 @@ pub fn Contract.draft(self, today: Date) -> Order {
   }
 
   claim every id, entry in result.entries { @ledger.entries.get(id) == entry }
+  claim result.is_justified() and result.terms == @terms and result.status == :issued
 
   entries = @ledger.entries.filter(
     (id, entry) => @class_of(entry) == :billable and not @ledger.is_billed(id)
   )
-  deliverables =
-    @deliverables.filter(it => entries.any((_, entry) => entry.work.deliverable == it.id))
+  ids = entries.values().map(entry => entry.work.deliverable)
+  deliverables = @deliverables.filter(it => ids.has(it.id))
+  prove every id in ids {
+    deliverables.first_where(it => it.id == id) == @deliverable(id)
+  } by {
+    finds_the_same_card(@deliverables, ids, id)
+  }
+
   Order { date: today, terms: @terms, entries, deliverables }
+}
+
+proof fn finds_the_same_card(cards: [Deliverable], ids: [Int], id: Int) {
+  require ids.has(id)
+  claim identical(
+    cards.filter(it => ids.has(it.id)).first_where(it => it.id == id),
+    cards.first_where(it => it.id == id),
+  )
+
+  if cards.size > 0 { finds_the_same_card(cards[..cards.size - 1], ids, id) }
 }
 
 // Issues the draft that someone has read, unless it has changed since.
 pub fn Contract.issue(edit self, seen: Order) {
   if seen.entries.is_empty() { fail Refusal.nothing_to_bill }
-  if seen != @draft(seen.date) { fail Refusal.draft_changed }
-  @change_ledger(ledger => ledger.issue(seen))
+  draft = @draft(seen.date)
+  if seen != draft { fail Refusal.draft_changed }
+  @change_ledger(ledger => ledger.issue(draft))
 }
 
 pub fn Contract.set_status(edit self, index: Size, status: Status) {

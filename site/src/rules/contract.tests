@@ -96,6 +96,18 @@ test "a card is placed before another, or last" {
   expect contract.deliverables.map(it => it.title) == ["C", "B", "A"]
 }
 
+test "saved text isn't read if an order's own history doesn't bear out its charges" {
+  var contract = overrun()
+  contract.issue(contract.draft(day(4)))
+  contract.set_terms(Terms { ..one_round, included_rounds: 0 })
+
+  // Only the order's own copy of the terms says one round now.
+  saved = json.encode(contract)
+  expect json.try_decode<Contract>(saved) == contract
+  expect json.try_decode<Contract>(saved.replace(`"included_rounds":1`, `"included_rounds":2`))
+    is none
+}
+
 test "saved text that bills an hour twice, or bills an included one, isn't read" {
   var contract = overrun()
   contract.issue(contract.draft(day(4)))

@@ -1,6 +1,7 @@
 // Plays every kind of change to a contract against a plain model, and compares the two after each.
 // agency.tests plays longer histories of fewer kinds.
 import json
+import messages
 import ../order_text
 import ./agency { Agency }
 import ./contract { Contract }
@@ -13,6 +14,8 @@ import ./refusal { Refusal }
 import ./rounds { Answers, Asker, Cause, Class, Verdict }
 import ./stage { Stage }
 import ./terms { LoggedHours, Rate, Terms }
+
+with Intl = messages.English {}
 
 // A Pick counts back from the latest version, request, entry or order.
 type Pick = Size where it <= 3

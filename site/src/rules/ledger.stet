@@ -63,7 +63,11 @@ pub fn Ledger.issue(edit self, order: Order) {
     not (old self).is_billed(id) and (old @entries).get(id) == entry
   }
 
-  claim if fails { identical(self, old self) } else { @orders == old @orders + [order] }
+  claim if fails {
+    identical(self, old self)
+  } else {
+    identical(@orders[..], old @orders + [order])
+  }
 
   if order.entries.any((id, _) => @is_billed(id)) { fail Refusal.already_billed }
   if order.entries.any((id, entry) => @entries.get(id) != entry) { fail Refusal.gone }

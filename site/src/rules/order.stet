@@ -35,10 +35,20 @@ pub Order is Json
 
 pub fn Order.bills(self, entry_id: Int) -> Bool { @status != :void and @entries.has(entry_id) }
 
+// Whether the order's own history has this work, and shows it to be beyond the order's own terms.
+pub fn Order.justifies(self, work: Work) -> Bool {
+  card = @deliverables.first_where(it => it.id == work.deliverable) else return false
+  index = work.request else return false
+  index < card.requests.size and card.verdict(index, @terms.included_rounds).class() == :billable
+}
+
+pub fn Order.is_justified(self) -> Bool { @entries.values().all(entry => @justifies(entry.work)) }
+
 // Returns the hours on each of the order's lines. There's a line for each piece of work.
 pub fn Order.lines(self) -> Map<Work, Hours> {
   claim result.values().sum() == @entries.values().sum(entry => entry.hours)
   claim every _, entry in @entries { result.has(entry.work) }
+  claim every work, hours in result { hours > 0 and @entries.any((_, entry) => entry.work == work) }
   claim every work, hours in result {
     hours == @entries.values().filter(entry => entry.work == work).sum(entry => entry.hours)
   }
@@ -56,7 +66,15 @@ pub fn Order.lines(self) -> Map<Work, Hours> {
   lines
 }
 
-pub fn Order.hours(self) -> Hours { @lines().values().sum() }
+pub fn Order.hours(self) -> Hours {
+  claim result == @entries.values().sum(entry => entry.hours)
+
+  @lines().values().sum()
+}
 
 // Each line is rounded by itself, so the total is just what a reader gets by adding them up.
-pub fn Order.total(self) -> Money { @lines().values().sum(hours => @terms.price(hours)) }
+pub fn Order.total(self) -> Money {
+  claim result.units == @lines().values().sum(hours => @terms.cents_for(hours))
+
+  @lines().values().sum(hours => @terms.price(hours))
+}

@@ -29,8 +29,13 @@ pub data Terms {
 
 pub Terms is Json
 
+// What some extra hours cost in cents, with half a cent rounded up.
+pub spec fn Terms.cents_for(self, hours: Hours) -> Int { (@rate.units * hours.units + 50) / 100 }
+
 // Returns what some extra hours cost, to the nearest cent.
 pub fn Terms.price(self, hours: Hours) -> Money {
+  claim if hours >= 0 { result.units == @cents_for(hours) }
+
   rate: Money = @rate
   rate.mul(hours, :half_up) else panic("no contract has that many hours")
 }

@@ -63,6 +63,23 @@ test "issued hours leave the draft for good, and later ones start the next order
   expect tab.texts(css(".paper h2, .line-hours")) == ["Change order CO-003", "1 h"]
 }
 
+test "an issued order reads the same after its card is renamed and the terms change" {
+  tab = open_tab("/")
+  tab.click("Open Logo refresh")
+  tab.type("Title", "Cup lids")
+  tab.press("enter")
+  for step in ["Close", "Edit the terms"] { tab.click(step) }
+  tab.type("Rate for an extra hour", "200")
+  for step in ["Save", css(".to-bill"), "Show CO-001"] { tab.click(step) }
+  expect tab.texts(css(".change strong, .reason, .line-hours, .charge .amount, .total strong")) == [
+    "Logo refresh: Add a round version for the cup lids",
+    "Not in the brief. Asked for by Maya, Harbor Coffee.",
+    "4 h",
+    "$560.00",
+    "$560.00",
+  ]
+}
+
 test "two tabs that issue the same draft bill it once" {
   (first, second) = (open_orders(), open_orders())
   first.click("Issue CO-002")
