@@ -6,7 +6,6 @@ import extra/undo
 import widgets/toasts
 import ./rules/agency { Account, Agency }
 import ./rules/contract { Contract }
-import ./rules/order { Order }
 import ./rules/refusal { Refusal }
 import ./rules/terms { Terms }
 import ./sample { sample_contract }
@@ -23,9 +22,8 @@ task follow_the_date {
   }
 }
 
-var first_visit = Agency {
-  accounts: [Account { id: 1, contract: sample_contract(today()), is_sample: true }],
-}
+var first_visit =
+  Agency(accounts: [Account { id: 1, contract: sample_contract(today()), is_sample: true }])
 
 var history = undo.History<Agency>.new(max_steps: 100)
 
@@ -49,22 +47,32 @@ task keep_to_the_first_contract {
   if @chosen.value == 0 and @account is some(shown) { @chosen.set(shown.id) }
 }
 
-// Makes a change and saves it. If the rules refuse, this says why and returns false.
-fn change_agency(make_change: pure fn(edit Agency) fails Refusal) -> ignorable Bool {
-  before = copy @saved.value
-  @saved.change(make_change) catch refusal {
+// Makes a change, saves it, and returns what was there before. If it's refused, this says why.
+fn save(make_change: pure fn(edit Agency) fails Refusal) -> Agency? {
+  before = @saved.change(it => {
+    was = copy it
+    make_change(edit it)
+    was
+  }) catch refusal {
     toasts.show(refusal.reason, kind: :warning)
-    return false
+    return none
   }
 
-  if @saved.value != before { @history.record(before) }
-  true
+  before
 }
 
-// Does the same for the open contract.
+fn remember(before: Agency) {
+  if @saved.value != before { @history.record(before) }
+}
+
+// Changes the open contract, or else says why not and returns false.
 pub fn change(make_change: pure fn(edit Contract) fails Refusal) -> ignorable Bool {
   id = @account?.id else return false
-  change_agency(it => it.change(id, make_change))
+  before = save(it => it.change(id, make_change)) else return false
+
+  // Issuing or voiding an order can't be undone, since the client may have been told by then.
+  if before.keeps_orders_of(@saved.value) { remember(before) } else { @history.clear() }
+  true
 }
 
 pub fn undo_change() {
@@ -77,14 +85,6 @@ pub fn redo_change() {
   if @history.redo(edit shown) { @saved.set(shown) }
 }
 
-// Issuing can't be undone. The client may have the order by then, and its hours would be offered
-// for billing again with nothing to show that they had been.
-pub fn issue(draft: Order) -> Bool {
-  is_issued = change(contract => contract.issue(draft))
-  if is_issued { @history.clear() }
-  is_issued
-}
-
 // Undo starts afresh, so that it never changes a contract that isn't showing.
 pub fn open_contract(id: Int) {
   if @account?.id != id { @history.clear() }
@@ -92,14 +92,14 @@ pub fn open_contract(id: Int) {
 }
 
 pub fn add_contract(terms: Terms) {
-  change_agency(it => it.add(terms))
+  if save(it => it.add(terms)) is none { return }
   @history.clear()
   @chosen.set(@accounts.last()?.id else 0)
 }
 
 pub fn delete_contract(id: Int) {
   @chosen.set(id)  // If this is undone, the contract comes back open.
-  change_agency(it => it.accounts.retain(other => other.id != id))
+  remember(save(it => it.delete(id)) else return)
 }
 
-pub fn restore(backup: Agency) { change_agency(it => it = copy backup) }
+pub fn restore(backup: Agency) { remember(save(it => it = copy backup) else return) }

@@ -7,9 +7,20 @@ import ./terms { Terms }
 
 pub data Account { key id: Int, contract: Contract, is_sample: Bool = false }
 
-pub data Agency { accounts: List<Account> }
+pub type Agency { pub readonly accounts: List<Account> }
+  // No other change drops or rewrites an order, or brings back a void one.
+  claim every method except [delete] { @keeps_orders_of(old self) }
 
 pub Agency is Json
+
+pub fn Agency.new(accounts: List<Account> = []) -> Agency { Agency { accounts } }
+
+pub fn Agency.keeps_orders_of(self, other: Agency) -> Bool {
+  other.accounts.all(
+    was => was.contract.ledger.orders.is_empty()
+      or @accounts.any(it => it.id == was.id and it.contract.keeps_orders_of(was.contract))
+  )
+}
 
 pub fn Agency.add(edit self, terms: Terms) {
   id = (@accounts.map(it => it.id).max() else 0) + 1
@@ -29,6 +40,12 @@ pub fn Agency.change(edit self, id: Int, make_change: fn(edit Contract) fails Re
   }
 
   @accounts[at].contract = contract
+}
+
+pub fn Agency.delete(edit self, id: Int) {
+  claim identical(@accounts, (old @accounts).filter(it => it.id != id))
+
+  @accounts.retain(it => it.id != id)
 }
 
 // Counts the change orders that stand here but not in `other`. If that took this one's place, their

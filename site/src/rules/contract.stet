@@ -16,6 +16,7 @@ pub type Contract {
 }
   claim is_sound(@terms, @deliverables, @ledger)
   claim every order in @ledger.orders { order.is_justified() }
+  claim every pub method { @keeps_orders_of(old self) }
 
 pub Contract is Json
 
@@ -38,6 +39,25 @@ fn classify(entry: Entry, terms: Terms, deliverables: [Deliverable]) -> Class? {
 }
 
 pub fn Contract.new(terms: Terms) -> Contract { Contract { terms } }
+
+// Whether this has that order, under the same number.
+pub fn Contract.has_order(self, position: Size, order: Order) -> Bool {
+  @ledger.orders.get(position) is some(own) and own.is_same_as(order)
+}
+
+// Whether all of the other's orders are here as they were written, and its void ones are void.
+pub fn Contract.keeps_orders_of(self, other: Contract) -> Bool {
+  claim result == every at, order in other.ledger.orders {
+    @has_order(at, order) and (order.status != :void or @ledger.orders[at].status == :void)
+  }
+
+  for at, order in other.ledger.orders {
+    if not @has_order(at, order) { return false }
+    if order.status == :void and @ledger.orders[at].status != :void { return false }
+  }
+
+  true
+}
 
 pub fn Contract.deliverable(self, id: Int) -> read Deliverable? {
   @deliverables.first_where(it => it.id == id)

@@ -212,7 +212,7 @@ fn expect_same_money(contract: Contract, model: Model) {
 
 test "every kind of change does just what the model does" (first: Spells, then: Spells) {
   set_time_limit(2m)
-  var agency = Agency { accounts: [] }
+  var agency = Agency()
   var model = Model { included: 1, rate: 112_50 }
   agency.add(one_round)
   for step in (first + then).flat_map(it => it.actions()) {

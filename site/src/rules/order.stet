@@ -35,6 +35,16 @@ pub Order is Json
 
 pub fn Order.bills(self, entry_id: Int) -> Bool { @status != :void and @entries.has(entry_id) }
 
+// Whether the two are one order, whose status may have changed.
+pub fn Order.is_same_as(self, other: Order) -> Bool {
+  claim result == (Order { ..self, status: other.status } == other)
+
+  @date == other.date
+    and @terms == other.terms
+    and @entries == other.entries
+    and @deliverables == other.deliverables
+}
+
 // Whether the order's own history has this work, and shows it to be beyond the order's own terms.
 pub fn Order.justifies(self, work: Work) -> Bool {
   card = @deliverables.first_where(it => it.id == work.deliverable) else return false

@@ -52,7 +52,7 @@ pub view OrdersScreen(contract: Contract) {
       accept: "Issue it",
     )
 
-    if is_sure and desk.issue(seen.order) { screens.choose_order(position) }
+    if is_sure and desk.change(it => it.issue(seen.order)) { screens.choose_order(position) }
   }
 }
 
@@ -85,7 +85,7 @@ view Issued(filed: Filed, position: Size) {
 
     is_sure = await dialog.confirm(
       "Void {filed.number}?",
-      detail: "Its hours go back into the draft. Tell the client that it's withdrawn, and credit anything they've paid on it.",
+      detail: "Its hours go back into the draft. Tell the client that it's withdrawn, and credit anything they've paid on it. This can't be undone.",
       accept: "Void it",
       is_destructive: true,
     )

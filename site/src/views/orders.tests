@@ -101,6 +101,17 @@ test "a void order's hours return to the draft, which says what it replaces" {
     == ["This replaces CO-001, now void.", "$2,590.00"]
 }
 
+test "voiding can't be undone, but accepting can" {
+  tab = open_orders()
+  issue(tab, "CO-002")
+  for step in ["Mark as accepted", "Undo"] { tab.click(step) }
+  expect tab.texts(css(".order .state")) == ["Not yet billed", "Issued", "Accepted"]
+  for step in ["Redo", "Show CO-001", role(:button, "Void"), "Void it"] { tab.click(step) }
+  expect tab.is_disabled("Undo") and tab.is_disabled("Redo")
+  tab.press("control+z")
+  expect tab.texts(css(".order .state")) == ["Not yet billed", "Accepted", "Void"]
+}
+
 test "waived hours are absorbed, until they're put back" {
   tab = open_orders()
   tab.click("Waive: Change the green to navy on all three")
