@@ -6,6 +6,7 @@ import widgets/toasts
 import widgets/tooltips
 import ./desk
 import ./dialogs
+import ./rules/agency
 import ./rules/contract { Contract }
 import ./screens { Screen }
 import ./views/backup { BackupMenu, UnreadableAlert }
@@ -19,6 +20,13 @@ import ./views/summary { Summary }
 import ./views/terms_dialog { TermsDialog }
 import ./views/undo_buttons { UndoButtons }
 
+// The saved contracts change only by way of desk.save. They lose an order only after a yes.
+claim never uses Storage.set except [desk.save, desk.choose]
+claim never uses agency.Agency.replace except [desk.replace]
+claim never uses agency.Agency.delete except [desk.delete_contract]
+claim before desk.replace(_, may_forget) { may_forget == 0 or dialog.confirm returned true }
+claim before desk.delete_contract(_) { dialog.confirm returned true }
+
 type Command = undo | redo
 
 view Page() {
@@ -31,8 +39,8 @@ view Page() {
   <div
     class="page"
     on.keydown={match @listener.press(event, @commands) else return {
-      :undo => desk.undo_change()
-      :redo => desk.redo_change()
+      :undo => desk.retrace(:undo)
+      :redo => desk.retrace(:redo)
     }}
   >
     <header class="top-bar">

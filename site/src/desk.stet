@@ -3,12 +3,14 @@ import locale
 import storage
 import time { Date }
 import extra/undo
+import widgets/dialog
 import widgets/toasts
 import ./rules/agency { Account, Agency }
 import ./rules/contract { Contract }
 import ./rules/refusal { Refusal }
 import ./rules/terms { Terms }
 import ./sample { sample_contract }
+import ./words
 
 pub fn today() -> Date { locale.local_date(Clock.now()) else time.date(Clock.now()) }
 
@@ -43,8 +45,10 @@ pub live accounts = @agency.accounts
 pub live account =
   @accounts.get(@accounts.find_where(it => it.id == @chosen.value) else @accounts.size - 1)
 
+fn choose(id: Int) { @chosen.set(id) }
+
 task keep_to_the_first_contract {
-  if @chosen.value == 0 and @account is some(shown) { @chosen.set(shown.id) }
+  if @chosen.value == 0 and @account is some(shown) { choose(shown.id) }
 }
 
 // Makes a change, saves it, and returns what was there before. If it's refused, this says why.
@@ -75,31 +79,61 @@ pub fn change(make_change: pure fn(edit Contract) fails Refusal) -> ignorable Bo
   true
 }
 
-pub fn undo_change() {
-  var shown = copy @agency
-  if @history.undo(edit shown) { @saved.set(shown) }
+// This is the only way to put other contracts in the place of these.
+fn replace(other: Agency, may_forget: Size) -> Agency? { save(it => it.replace(other, may_forget)) }
+
+pub type Way = undo | redo
+
+fn travel(way: Way, edit shown: Agency) -> ignorable Bool {
+  if way == :undo { @history.undo(edit shown) } else { @history.redo(edit shown) }
 }
 
-pub fn redo_change() {
+// Returns what Undo or Redo would lead to, and leaves the history as it was.
+fn next_step(way: Way) -> Agency? {
   var shown = copy @agency
-  if @history.redo(edit shown) { @saved.set(shown) }
+  if not travel(way, edit shown) { return none }
+  next = copy shown
+  travel(if way == :undo { :redo } else { :undo }, edit shown)
+  next
+}
+
+// A step can lose orders only if it's to or from a restored backup or a deleted contract.
+pub action retrace(way: Way) {
+  skip if running
+
+  next = next_step(way) else return
+  missing = @agency.orders_missing_from(next)
+  if missing > 0 {
+    is_sure = await dialog.confirm(
+      if way == :undo { "Undo this?" } else { "Redo this?" },
+      detail: "That forgets {words.forgotten(missing)}.",
+      accept: "Go ahead",
+      is_destructive: true,
+    )
+    if not is_sure or next_step(way) != next { return }
+  }
+
+  var left = replace(next, missing) else return
+  travel(way, edit left)
 }
 
 // Undo starts afresh, so that it never changes a contract that isn't showing.
 pub fn open_contract(id: Int) {
   if @account?.id != id { @history.clear() }
-  @chosen.set(id)
+  choose(id)
 }
 
 pub fn add_contract(terms: Terms) {
   if save(it => it.add(terms)) is none { return }
   @history.clear()
-  @chosen.set(@accounts.last()?.id else 0)
+  choose(@accounts.last()?.id else 0)
 }
 
 pub fn delete_contract(id: Int) {
-  @chosen.set(id)  // If this is undone, the contract comes back open.
+  choose(id)  // If this is undone, the contract comes back open.
   remember(save(it => it.delete(id)) else return)
 }
 
-pub fn restore(backup: Agency) { remember(save(it => it = copy backup) else return) }
+pub fn restore(backup: Agency, may_forget: Size) {
+  remember(replace(backup, may_forget) else return)
+}

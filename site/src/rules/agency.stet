@@ -1,7 +1,7 @@
 // All that the page saves.
 import json { Json }
 import ./contract { Contract }
-import ./order { Order }
+import ./order { Order, Status }
 import ./refusal { Refusal }
 import ./terms { Terms }
 
@@ -9,7 +9,7 @@ pub data Account { key id: Int, contract: Contract, is_sample: Bool = false }
 
 pub type Agency { pub readonly accounts: List<Account> }
   // No other change drops or rewrites an order, or brings back a void one.
-  claim every method except [delete] { @keeps_orders_of(old self) }
+  claim every method except [delete, replace] { @keeps_orders_of(old self) }
 
 pub Agency is Json
 
@@ -48,17 +48,122 @@ pub fn Agency.delete(edit self, id: Int) {
   @accounts.retain(it => it.id != id)
 }
 
-// Counts the change orders that stand here but not in `other`. If that took this one's place, their
-// hours could be billed again.
-pub fn Agency.orders_missing_from(self, other: Agency) -> Int {
-  kept =
-    other.accounts.flat_map(it => it.contract.ledger.orders.filter(order => order.status != :void))
-  @accounts
-    .filter(it => not it.is_sample)
-    .sum(
-      it => it.contract.ledger.orders.count(
-        order => order.status != :void
-          and not kept.any(same => Order { ..same, status: order.status } == order)
-      )
+fn Agency.has_order(self, id: Int, position: Size, order: Order) -> Bool {
+  @accounts.any(it => it.id == id and it.contract.has_order(position, order))
+}
+
+fn Agency.has_voided(self, id: Int, position: Size, order: Order) -> Bool {
+  @accounts.any(
+    it => it.id == id
+      and it.contract.has_order(position, order)
+      and it.contract.ledger.orders[position].status == :void
+  )
+}
+
+// Whether the other has every order that's been issued here. Nobody issued the sample's first.
+spec fn Agency.is_covered_by(self, other: Agency) -> Bool {
+  every account in @accounts {
+    every at, order in account.contract.ledger.orders {
+      (account.is_sample and at == 0) or other.has_order(account.id, at, order)
+    }
+  }
+}
+
+// Counts the change orders that were issued here but aren't in `other`. If that took this one's
+// place, their hours could be billed again.
+pub fn Agency.orders_missing_from(self, other: Agency) -> Size {
+  claim (result == 0) == @is_covered_by(other)
+
+  var missing: Size = 0
+  for account in @accounts {
+    for at, order in account.contract.ledger.orders {
+      if account.is_sample and at == 0 { continue }
+      if not other.has_order(account.id, at, order) { missing += 1 }
+    }
+  }
+
+  missing
+}
+
+// Puts a backup, or a step of Undo or Redo, in this one's place. What's void here stays void.
+// `may_forget` is how many orders someone has agreed to lose.
+pub fn Agency.replace(edit self, other: Agency, may_forget: Size) {
+  claim if fails {
+    identical(self, old self)
+  } else {
+    (old self).orders_missing_from(other) <= may_forget
+  }
+
+  claim if succeeds and may_forget == 0 { (old self).is_covered_by(self) }
+  claim if succeeds {
+    @accounts.size == other.accounts.size
+      and every at, account in @accounts { is_with_voids(account, other.accounts[at], old self) }
+  }
+
+  if @orders_missing_from(other) > may_forget { fail Refusal.more_orders }
+  var accounts = List<Account>()
+  for account in other.accounts { accounts.push(with_voids(account, self)) }
+  @accounts = accounts
+  prove every account in old @accounts {
+    every at, order in account.contract.ledger.orders {
+      if other.has_order(account.id, at, order) { @has_order(account.id, at, order) }
+    }
+  } by {
+    voids_lose_no_order(self, other, old self, account.id, at, order)
+  }
+}
+
+proof fn voids_lose_no_order(
+  now: Agency,
+  was: Agency,
+  voider: Agency,
+  id: Int,
+  position: Size,
+  order: Order,
+) {
+  require now.accounts.size == was.accounts.size
+  require every at, account in now.accounts { is_with_voids(account, was.accounts[at], voider) }
+  claim if was.has_order(id, position, order) { now.has_order(id, position, order) }
+
+  if was.accounts.find_where(it => it.id == id and it.contract.has_order(position, order))
+      is some(at) {
+    prove now.accounts[at].contract.has_order(
+      position,
+      was.accounts[at].contract.ledger.orders[position],
     )
+    prove now.accounts[at].contract.has_order(position, order)
+  }
+}
+
+// Whether `now` is just `was`, but with each order void that `agency` has voided.
+spec fn is_with_voids(now: Account, was: Account, agency: Agency) -> Bool {
+  (now.id, now.is_sample) == (was.id, was.is_sample)
+    and now.contract.differs_only_in_statuses(was.contract)
+    and every at, order in was.contract.ledger.orders {
+      now.contract.ledger.orders[at].status
+        == if agency.has_voided(was.id, at, order) { Status.void } else { order.status }
+    }
+}
+
+fn with_voids(account: Account, agency: Agency) -> Account {
+  claim if succeeds { is_with_voids(result, account, agency) }
+
+  var contract = copy account.contract
+  for at, order in account.contract.ledger.orders {
+    invariant contract.differs_only_in_statuses(account.contract)
+    invariant every position, was in account.contract.ledger.orders {
+      contract.ledger.orders[position].status
+        == if position < at and agency.has_voided(account.id, position, was) {
+          Status.void
+        } else {
+          was.status
+        }
+    }
+
+    if order.status != :void and agency.has_voided(account.id, at, order) {
+      contract.set_status(at, :void)
+    }
+  }
+
+  Account { ..account, contract }
 }

@@ -191,6 +191,19 @@ pub fn Contract.issue(edit self, seen: Order) {
   @change_ledger(ledger => ledger.issue(draft))
 }
 
+pub spec fn Contract.differs_only_in_statuses(self, other: Contract) -> Bool {
+  @terms == other.terms
+    and @deliverables == other.deliverables
+    and @ledger.entries == other.ledger.entries
+    and @ledger.orders.size == other.ledger.orders.size
+    and every at, order in other.ledger.orders { @has_order(at, order) }
+}
+
 pub fn Contract.set_status(edit self, index: Size, status: Status) {
+  claim @differs_only_in_statuses(old self)
+  claim every at, was in old @ledger.orders {
+    @ledger.orders[at].status == if succeeds and at == index { status } else { was.status }
+  }
+
   @change_ledger(ledger => ledger.set_status(index, status))
 }

@@ -9,5 +9,6 @@ pub table Refusal | reason: Str {
   currency_is_set | "The currency can't change once a change order has been issued."
   has_hours       | "It has logged hours, so it has to stay on the record."
   draft_changed   | "The draft has changed since you read it. Read it again before you issue it."
+  more_orders     | "Another change order has been issued since you were asked, so nothing was changed."
   nothing_to_bill | "There are no extra hours to bill."
 }

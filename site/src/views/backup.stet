@@ -8,16 +8,16 @@ import widgets/menus
 import widgets/toasts
 import ../desk
 import ../rules/agency { Agency }
+import ../words
 
 fn download() {
   Files.download(File([json.encode(desk.agency)], "revision-rounds-{desk.today()}.json"))
 }
 
-fn warning(backup: Agency) -> Text {
-  missing = desk.agency.orders_missing_from(backup)
+fn warning(missing: Size) -> Text {
   replaces = "It replaces every contract in this browser."
   if missing == 0 { return replaces }
-  "{replaces} It lacks {missing.with_noun("change order", "change orders")} that you've issued, whose hours it may offer for billing again."
+  "{replaces} It lacks {words.forgotten(missing)}."
 }
 
 action restore(file: File) {
@@ -28,13 +28,14 @@ action restore(file: File) {
     return
   }
 
+  missing = desk.agency.orders_missing_from(backup)
   is_sure = await dialog.confirm(
     "Restore this backup?",
-    detail: warning(backup),
+    detail: warning(missing),
     accept: "Restore it",
     is_destructive: true,
   )
-  if is_sure { desk.restore(backup) }
+  if is_sure { desk.restore(backup, missing) }
 }
 
 pub view BackupMenu() {

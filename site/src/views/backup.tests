@@ -1,4 +1,4 @@
-import test_tabs { BrowserTab, css, open_tab }
+import test_tabs { BrowserTab, css, open_tab, role }
 import ../steps { figures, titles_in }
 
 with test_tabs
@@ -42,6 +42,77 @@ test "restoring warns of the orders that it would forget" {
   for step in [css(".to-bill"), "Issue CO-002", "Issue it"] { tab.click(step) }
   choose(tab, backup)
   expect tab.has_text(css("dialog.confirm"), "It lacks 1 change order that you've issued")
+}
+
+fn click_all(tab: BrowserTab, steps: [Str]) {
+  for step in steps { tab.click(step) }
+}
+
+fn states(tab: BrowserTab) -> List<Text> { tab.texts(css(".order .state"))[1..] }
+
+test "a void order stays void through a restore, and through its Undo and Redo" {
+  tab = open_tab("/")
+  tab.type("New deliverable", "Cups")
+  tab.click("Add")
+  backup = back_up(tab)
+  click_all(tab, ["Undo", css(".to-bill"), "Show CO-001", role(:button, "Void"), "Void it"])
+  choose(tab, backup)
+  expect not tab.has_text(css("dialog.confirm"), "It lacks")
+  tab.click("Restore it")
+  for step in ["Undo", "Redo"] {
+    expect states(tab) == ["Void"]
+    tab.click(step)
+  }
+
+  tab.reload()
+  expect titles_in(tab, "brief") == ["Welcome emails", "Cups"]
+  expect figures(tab)[3] == "$2,590.00"
+}
+
+test "an order isn't mistaken for the void one that it replaced, though they read the same" {
+  tab = open_tab("/")
+  click_all(tab, [css(".to-bill"), "Issue CO-002", "Issue it"])
+  backup = back_up(tab)
+  click_all(tab, [role(:button, "Void"), "Void it", "Show Draft", "Issue CO-003", "Issue it"])
+  choose(tab, backup)
+  expect tab.has_text(css("dialog.confirm"), "It lacks 1 change order")
+}
+
+test "a restore is refused if another tab issues an order while it's asking" {
+  (first, second) = (open_tab("/"), open_tab("/"))
+  choose(first, back_up(first))
+  click_all(second, [css(".to-bill"), "Issue CO-002", "Issue it"])
+  first.click("Restore it")
+  expect first.has_text(css(".toasts"), "Another change order has been issued")
+  expect states(second) == ["Issued", "Accepted"]
+}
+
+test "Undo brings back the orders that a restore forgot, and Redo asks before it forgets them" {
+  tab = open_tab("/")
+  backup = back_up(tab)
+  click_all(tab, [css(".to-bill"), "Issue CO-002", "Issue it"])
+  choose(tab, backup)
+  tab.click("Restore it")
+  expect states(tab) == ["Accepted"]
+  click_all(tab, ["Undo", "Redo"])
+  expect tab.has_text(css("dialog.confirm"), "That forgets 1 change order")
+  tab.click("Cancel")
+  expect states(tab) == ["Issued", "Accepted"]
+  click_all(tab, ["Redo", "Go ahead"])
+  expect states(tab) == ["Accepted"] and not tab.is_disabled("Undo")
+}
+
+test "undoing a restore asks before it forgets the backup's orders, and never erases newer work" {
+  laptop = open_tab("/", browser: "laptop")
+  click_all(laptop, [css(".to-bill"), "Issue CO-002", "Issue it"])
+  (first, second) = (open_tab("/"), open_tab("/"))
+  choose(first, back_up(laptop))
+  click_all(first, ["Restore it", "Undo"])
+  expect first.has_text(css("dialog.confirm"), "That forgets 1 change order")
+  second.type("New deliverable", "Cups")
+  second.click("Add")
+  first.click("Go ahead")
+  expect titles_in(first, "brief") == ["Welcome emails", "Cups"] and figures(first)[3] == "$0.00"
 }
 
 test "saved text that can't be read is reported, and is kept" {

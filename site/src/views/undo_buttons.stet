@@ -7,7 +7,7 @@ pub view UndoButtons() {
     aria-label="Undo"
     data-tip="Undo"
     disabled={not desk.can_undo}
-    on.click={desk.undo_change()}
+    on.click={desk.retrace(:undo)}
   >
     <Icon name={icons.undo_2}/>
   </button>
@@ -16,7 +16,7 @@ pub view UndoButtons() {
     aria-label="Redo"
     data-tip="Redo"
     disabled={not desk.can_redo}
-    on.click={desk.redo_change()}
+    on.click={desk.retrace(:redo)}
   >
     <Icon name={icons.redo_2}/>
   </button>
