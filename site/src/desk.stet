@@ -62,6 +62,14 @@ fn save(make_change: pure fn(edit Agency) fails Refusal) -> Agency? {
     return none
   }
 
+  // Other unsaved work stays on the page, to go with the next save. But nobody may see an order as
+  // issued or void, and tell the client so, if a reload would take that back.
+  if @saved.has_failed and not before.keeps_orders_of(@saved.value) {
+    @saved.change(it => it = copy before)  // `set` would erase what another tab has saved.
+    toasts.show(Refusal.not_saved.reason, kind: :error)
+    return none
+  }
+
   before
 }
 

@@ -1,4 +1,4 @@
-import test_tabs { BrowserTab, open_tab }
+import test_tabs { BrowserTab, css, open_tab, role }
 import ./steps { answer, drag_to, figures, titles_in }
 
 with test_tabs
@@ -38,4 +38,21 @@ test "two tabs keep each other's work, and neither can undo the other's" {
   expect first.is_disabled("Undo")
   second.click("Undo")
   expect titles_in(first, "brief") == ["Welcome emails", "Menu boards"]
+}
+
+test "work that can't be saved stays on the page with a warning, and goes with the next save" {
+  tab = open_tab("/")
+  warning = "Your changes couldn't be saved on this device."
+  tab.set_storage_full(true)
+  add(tab, "Cups")
+
+  // Refusing an order doesn't take the unsaved work with it.
+  for step in [css(".to-bill"), "Issue CO-002", "Issue it", role(:tab, "Board")] { tab.click(step) }
+  expect titles_in(tab, "brief") == ["Welcome emails", "Cups"] and tab.screen().contains(warning)
+  tab.set_storage_full(false)
+  add(tab, "Lids")
+  expect not tab.screen().contains(warning)
+  tab.reload()
+  expect titles_in(tab, "brief") == ["Welcome emails", "Cups", "Lids"]
+  expect figures(tab)[3] == "$2,030.00"
 }

@@ -10,5 +10,6 @@ pub table Refusal | reason: Str {
   has_hours       | "It has logged hours, so it has to stay on the record."
   draft_changed   | "The draft has changed since you read it. Read it again before you issue it."
   more_orders     | "Another change order has been issued since you were asked, so nothing was changed."
+  not_saved       | "This browser couldn't save that, so no change order was issued, voided or restored. If another tab has saved since, reload this one."
   nothing_to_bill | "There are no extra hours to bill."
 }

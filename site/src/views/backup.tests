@@ -115,6 +115,17 @@ test "undoing a restore asks before it forgets the backup's orders, and never er
   expect titles_in(first, "brief") == ["Welcome emails", "Cups"] and figures(first)[3] == "$0.00"
 }
 
+test "a backup's orders aren't shown if they can't be saved" {
+  laptop = open_tab("/", browser: "laptop")
+  click_all(laptop, [css(".to-bill"), "Issue CO-002", "Issue it"])
+  tab = open_tab("/")
+  tab.set_storage_full(true)
+  choose(tab, back_up(laptop))
+  tab.click("Restore it")
+  expect tab.has_text(css(".toasts"), "couldn't save that")
+  expect figures(tab)[3] == "$2,030.00" and tab.is_disabled("Undo")
+}
+
 test "saved text that can't be read is reported, and is kept" {
   tab = open_tab("/")
   tab.store(:local, "agency", "damaged")

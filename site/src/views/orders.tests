@@ -112,6 +112,47 @@ test "voiding can't be undone, but accepting can" {
   expect tab.texts(css(".order .state")) == ["Not yet billed", "Accepted", "Void"]
 }
 
+test "an order that can't be saved isn't issued, and can be once there's room" {
+  tab = open_orders()
+  if each(false, true) { tab.click("Waive: Change the green to navy on all three") }
+  before = tab.texts(css(".order .sum"))
+  tab.set_storage_full(true)
+  issue(tab, "CO-002")
+  expect tab.has_text(css(".toasts"), "no change order was issued")
+  expect tab.texts(css(".seal")) == ["Draft"] and tab.texts(css(".order .sum")) == before
+  tab.set_storage_full(false)
+  issue(tab, "CO-002")
+  tab.reload()
+  tab.click(css(".to-bill"))
+  expect tab.texts(css(".order .sum")) == ["$0.00", before[0], "$560.00"]
+}
+
+test "an order isn't shown as void if that can't be saved" {
+  tab = open_orders()
+  tab.set_storage_full(true)
+  for step in ["Show CO-001", role(:button, "Void"), "Void it"] { tab.click(step) }
+  expect tab.texts(css(".seal")) == ["Accepted"] and figures(tab)[3] == "$2,030.00"
+}
+
+test "a tab whose order wasn't saved doesn't erase or repeat the one that another tab issues" {
+  (first, second) = (open_orders(), open_orders())
+  first.set_storage_full(true)
+  issue(first, "CO-002")
+  first.set_storage_full(false)
+  issue(second, "CO-002")
+
+  // A slot whose save failed doesn't hear of other tabs, so this one still offers the draft.
+  issue(first, "CO-002")
+  expect first.texts(css(".seal")) == ["Draft"]
+  first.click(role(:tab, "Board"))
+  first.click("Sign off the concept of Landing page")
+  for tab in [first, second] {
+    tab.reload()
+    tab.click(css(".to-bill"))
+    expect tab.texts(css(".order .sum")) == ["$0.00", "$2,030.00", "$560.00"]
+  }
+}
+
 test "waived hours are absorbed, until they're put back" {
   tab = open_orders()
   tab.click("Waive: Change the green to navy on all three")
