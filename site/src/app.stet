@@ -22,6 +22,14 @@ import ./views/undo_buttons { UndoButtons }
 
 // The saved contracts change only by way of desk.save. They lose an order only after a yes.
 claim never uses Storage.set except [desk.save, desk.choose]
+
+claim never uses desk.save except [
+  desk.change,
+  desk.add_contract,
+  desk.delete_contract,
+  desk.replace,
+]
+
 claim never uses agency.Agency.replace except [desk.replace]
 claim never uses agency.Agency.delete except [desk.delete_contract]
 claim before desk.replace(_, may_forget) { may_forget == 0 or dialog.confirm returned true }

@@ -18,8 +18,26 @@ pub fn Tally.total(self) -> Hours { @included + @absorbed + @billable }
 
 // Adds up, class by class, the hours on whatever work `is_wanted` picks.
 pub fn tally(contract: Contract, is_wanted: fn(Work) -> Bool) -> Tally {
+  claim every class: Class {
+    result.of(class)
+      == contract.ledger.entries.values()
+        .filter(it => is_wanted(it.work) and contract.class_of(it) == class)
+        .sum(it => it.hours)
+  }
+
   var sums = Tally {}
+  spec entries = contract.ledger.entries.values()
+  spec var at = 0
   for _, entry in contract.ledger.entries {
+    invariant at == entries.size - _rest.size()
+    invariant every class: Class {
+      sums.of(class)
+        == entries[..at]
+          .filter(it => is_wanted(it.work) and contract.class_of(it) == class)
+          .sum(it => it.hours)
+    }
+
+    spec at += 1
     if not is_wanted(entry.work) { continue }
     match contract.class_of(entry) else panic("every logged hour has a class") {
       :included => sums.included += entry.hours
@@ -44,6 +62,13 @@ pub fn contract_tally(contract: Contract) -> Tally {
 }
 
 pub fn deliverable_tally(contract: Contract, id: Int) -> Tally {
+  claim every class: Class {
+    result.of(class)
+      == contract.ledger.entries.values()
+        .filter(it => it.work.deliverable == id and contract.class_of(it) == class)
+        .sum(it => it.hours)
+  }
+
   tally(contract, work => work.deliverable == id)
 }
 

@@ -31,6 +31,12 @@ pub type Ledger {
         and (was.status != :void or @orders[at].status == :void)
     }
   }
+  // Hours leave the log only by being removed, and nothing about them changes but their waiver.
+  claim every method except [remove] {
+    every id, was in old @entries {
+      @entries.get(id) is some(now) and now == Entry { ..was, is_waived: now.is_waived }
+    }
+  }
 
 pub Ledger is Json
 
@@ -47,6 +53,11 @@ pub fn Ledger.log(edit self, entry: Entry) {
 }
 
 pub fn Ledger.remove(edit self, id: Int) {
+  claim succeeds == ((old @entries).has(id) and not (old self).is_billed(id))
+  claim every other: Int {
+    @entries.get(other) == if succeeds and other == id { none } else { (old @entries).get(other) }
+  }
+
   if not @entries.has(id) { fail Refusal.gone }
   if @is_billed(id) { fail Refusal.already_billed }
   _ = @entries.swap_remove(id)
