@@ -7,6 +7,11 @@ It's a web page with no server, written in Stet. Stet's pages are experimental, 
     stet run --watch    # serves it at http://127.0.0.1:8080 (needs Node 22.15 or later)
     stet release        # writes the site to site/dist
 
+## Questions for the owner
+
+- **Who pays for feedback on a stage that our own fix reopened?** Without the fix it would be After approval, and use no round, so it uses none here. It's included, and not billed, since the client is answering our rework, and a card that's back in Concept can't take feedback anywhere later. That covers one request for each sign-off, and ends if the stage is signed off again. To bill it, move `after_our_fix` to the billable row of `Verdict.class`, and change its claims and wording to match.
+- **Should feedback on the version that delivers a fix open a round?** It does, like feedback on any new version, even if the version before it was approved.
+
 ## Using it
 
 A first visit opens a sample contract. Choose **Start your own** for a real one, and use the project's title to switch between them.
@@ -39,27 +44,34 @@ The brief left some things open, and these are the choices made here.
 - Late feedback can name an earlier version, and joins that version's round.
 - Correcting an answer or the terms classes past hours again, and can give a round back. That's refused if it would make billed hours free, until their order is voided.
 - Waiving absorbs the hours that are on a line now. Later hours on the same change are billable.
-- An issued order keeps its own rate and history, and each line is rounded to the cent. It can be voided but not undone. Its hours then return to the draft, which names the order that it replaces.
-- Undo starts afresh when you issue an order, open another contract, reload, or change something in another tab.
+- An issued order keeps its own rate and history, and each line is rounded to the cent. It can be voided, and neither issuing nor voiding can be undone. Its hours then return to the draft, which names the order that it replaces.
+- A void order stays void when you restore a backup from before it was voided.
+- Restoring a backup asks first, and says how many of your orders it lacks. Undo and Redo ask too if they'd lose any, as they can after a restore or a deleted contract. The order that the sample comes with isn't counted.
+- If the browser can't save, an order isn't issued, voided or restored. Other work stays on the page with a warning, and goes with the next save. If another tab saves first, that work can't be saved, and this tab has to be reloaded.
+- Undo starts afresh when you issue or void an order, open another contract, reload, or change something in another tab.
 
 ## The rules, and how they're kept
 
-The rules are in site/src/rules, which has no vars or views. These are **proved**, for every history:
+The rules are in site/src/rules, which has no vars or views. These are **proved**, for calls that return, and each says where its proof stops.
 
-- **Fixing the agency's own mistake never uses a client's round.** A deliverable's rounds are just what they'd be without the fix, and its hours are never billable.
-- **All feedback on one delivered version is one round.** Two pieces of feedback that count toward rounds are in the same one exactly when they're about the same version.
-- **Every logged hour has one class,** and the included, absorbed and billable totals add up to all the hours logged. A request is billable exactly when the table above says so.
-- **No hour is billed twice.** In a contract's ledger, no entry is on two orders unless one is void. No order is ever dropped or rewritten, and a void one stays void. A draft has exactly the billable hours that aren't billed, and each line's hours are those of its own entries.
+- **Fixing the agency's own mistake never uses a client's round.** A fix is in no round, and its hours are never billable. A card's rounds are just those of its history with every fix struck out, and with what each request reopens worked out again. That holds after any correction too. The versions stay as they were delivered. This is proved of cards that are made and changed by today's code, and isn't checked of saved ones. Requests that were saved before After our fix existed keep the verdicts that they had.
+- **All feedback on one delivered version is one round.** Two pieces of feedback that count toward rounds are in the same one exactly when they're about the same version. The rounds that a card counts are just those that its requests are in, and are never more than its versions. Its groups have each request once, under its own verdict.
+- **A correction changes just that request's answers.**
+- **Every logged hour has one class,** and a contract's and a card's totals for each class are the sums of their entries. A request is billable exactly when the table above says so. The ledger changes nothing about an entry but its waiver, and removes only the unbilled one that it's asked to. The hours on an arrow or a group are only tested.
+- **No hour is billed twice.** In a contract's ledger, no entry is on two orders unless one is void. A draft has exactly the billable hours that aren't billed.
+- **An order is never dropped or rewritten, and a void one stays void,** by any change but deleting its contract, Undo, Redo or a restore. The last three put back just what they're given, except that an order that's void here stays void. They lose no order unless they're told that they may, apart from the one that the sample comes with. How many they'd lose is only tested. Nothing is remembered of an order once it's been lost.
+- **The page loses an order of yours only after a yes in a dialog.** That covers every handler, given that four short functions in desk.stet, which alone may save the contracts, call the rules. That they do, and what the dialog says, are only tested.
+- **An order's lines add up to its total.** Each piece of work has one line, with its own card's title, its own note and just its own hours, at the order's rate and rounded to the cent. The order's own history and terms show each of them to be billable. The reason and the dates on a line, and how it's drawn or copied, are only tested.
 - **A reopening is noticed.** Sending a card back records each sign-off and approval that it goes back on.
 
-That every billed hour is still billable, and that every hour belongs to some work, is **checked on every change**, and a change that breaks either is refused. Saved text and backups get that check too, and the one for hours that are on two orders.
+That every billed hour is still billable, and that every hour belongs to some work, is **checked on every change**, and a change that breaks either is refused. Saved text and backups get that check too, and those for hours that are on two orders, and for an order whose history doesn't bear it out.
 
-The rest is **only tested**: prices and their rounding, that fair changes are accepted, saving, Undo, two tabs at once, and all that the page draws and says. Random histories are compared with a plain model, and page tests read back the figures, lists and drawings.
+The rest is **only tested**: that a contract accepts fair changes and restores, waiving, saving and saves that fail, when Undo starts afresh, two tabs at once, and all that the page draws and says. Random histories of several cards, with late feedback, corrections, new terms, waivers and removed hours, are compared with a plain model after every step. Page tests read back the figures, lists and drawings.
 
     stet prove --thorough
     stet test --thorough --scripts
 
-The page can't know if the same afternoon is typed in twice, or billed from another browser. Restoring an old backup forgets the orders issued since, and warns you if there are any. If two tabs save within a few milliseconds of each other, one change can be lost.
+The page can't know if the same afternoon is typed in twice, or billed from another browser. Restoring an old backup forgets the orders issued since, if you go on past its warning, and their hours can then be billed again. If two tabs save within a few milliseconds of each other, one change can be lost.
 
 ## Stet's parts
 
