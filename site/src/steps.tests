@@ -19,3 +19,39 @@ pub fn titles_in(tab: BrowserTab, stage: Str) -> List<Text> { tab.texts(css(".st
 pub fn figures(tab: BrowserTab) -> List<Text> {
   tab.texts(css(".summary .figure, .to-bill strong"))
 }
+
+pub fn click_all(tab: BrowserTab, steps: [Str]) {
+  for step in steps { tab.click(step) }
+}
+
+pub fn back_up(tab: BrowserTab) -> Text {
+  click_all(tab, ["Backups", "Download a backup"])
+  tab.press("escape")
+  tab.downloads().last()?.text() else panic("that button downloads a file")
+}
+
+// Chooses a backup to restore, and leaves the question open.
+pub fn choose(tab: BrowserTab, text: Str) {
+  tab.add_file("backup.json", "application/json", text.bytes)
+  tab.click("Backups")
+  tab.type(css("input[type=file]"), "backup.json")
+}
+
+pub fn start_contract(tab: BrowserTab, name: Str) {
+  click_all(tab, [css(".switcher"), "New contract"])
+  for field in ["Project", "Client", "Your agency"] { tab.type(field, name) }
+  tab.click("Save")
+}
+
+pub fn delete_contract(tab: BrowserTab) {
+  click_all(tab, [css(".switcher"), "Delete this contract", "Delete it"])
+}
+
+// Adds a card with two hours of new scope, and issues the draft.
+pub fn bill_new_scope(tab: BrowserTab, number: Str) {
+  tab.type("New deliverable", "Catalog")
+  click_all(tab, ["Add", "Open Catalog", "Record a change"])
+  answer(tab, "The client", "New scope")
+  tab.type("Hours spent so far", "2")
+  click_all(tab, ["Record it", "Close", css(".to-bill"), "Issue {number}", "Issue it"])
+}

@@ -1,19 +1,7 @@
 import test_tabs { BrowserTab, css, open_tab, role }
-import ../steps { figures, titles_in }
+import ../steps { back_up, choose, click_all, figures, titles_in }
 
 with test_tabs
-
-fn back_up(tab: BrowserTab) -> Text {
-  for step in ["Backups", "Download a backup"] { tab.click(step) }
-  tab.press("escape")
-  tab.downloads()[0].text()
-}
-
-fn choose(tab: BrowserTab, text: Str) {
-  tab.add_file("backup.json", "application/json", text.bytes)
-  tab.click("Backups")
-  tab.type(css("input[type=file]"), "backup.json")
-}
 
 test "a backup carries the board to another browser" {
   tab = open_tab("/")
@@ -42,10 +30,6 @@ test "restoring warns of the orders that it would forget" {
   for step in [css(".to-bill"), "Issue CO-002", "Issue it"] { tab.click(step) }
   choose(tab, backup)
   expect tab.has_text(css("dialog.confirm"), "It lacks 1 change order that you've issued")
-}
-
-fn click_all(tab: BrowserTab, steps: [Str]) {
-  for step in steps { tab.click(step) }
 }
 
 fn states(tab: BrowserTab) -> List<Text> { tab.texts(css(".order .state"))[1..] }
