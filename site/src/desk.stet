@@ -137,9 +137,9 @@ pub fn add_contract(terms: Terms) {
   choose(@accounts.last()?.id else 0)
 }
 
-pub fn delete_contract(id: Int) {
-  choose(id)  // If this is undone, the contract comes back open.
-  remember(save(it => it.delete(id)) else return)
+pub fn delete_contract(seen: Account) {
+  remember(save(it => it.delete(seen)) else return)
+  choose(seen.id)  // If this is undone, the contract comes back open.
 }
 
 pub fn restore(backup: Agency, may_forget: Size) {

@@ -1,5 +1,7 @@
 // What a person does on the page, for the page tests to share.
+import json
 import test_tabs { BrowserTab, css }
+import ./rules/agency { Account, Agency }
 
 pub fn card(title: Str) -> Text { css(".deliverable[aria-label='{title}']") }
 
@@ -47,11 +49,11 @@ pub fn delete_contract(tab: BrowserTab) {
   click_all(tab, [css(".switcher"), "Delete this contract", "Delete it"])
 }
 
-// Adds a card with two hours of new scope, and issues the draft.
-pub fn bill_new_scope(tab: BrowserTab, number: Str) {
-  tab.type("New deliverable", "Catalog")
-  click_all(tab, ["Add", "Open Catalog", "Record a change"])
-  answer(tab, "The client", "New scope")
-  tab.type("Hours spent so far", "2")
-  click_all(tab, ["Record it", "Close", css(".to-bill"), "Issue {number}", "Issue it"])
+// The tab hears this as it would another tab's save.
+pub fn save_elsewhere(tab: BrowserTab, accounts: List<Account>) {
+  tab.store(:local, "agency", json.encode(Agency(accounts: accounts)))
+}
+
+pub fn saved_accounts(tab: BrowserTab) -> List<Account> {
+  json.decode<Agency>(tab.stored(:local, "agency") else "").accounts
 }

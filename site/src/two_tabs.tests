@@ -1,24 +1,37 @@
 // One tab has a question or a form open, while another changes what it's about.
 import test_tabs { BrowserTab, css, open_tab, role }
-import ./steps { back_up, bill_new_scope, choose, click_all, delete_contract, start_contract }
+import ./rules/agency { Account }
+import ./rules/examples { day }
+import ./rules/terms { Terms }
+import ./sample { sample_contract }
+import ./steps { click_all, delete_contract, save_elsewhere, saved_accounts, start_contract }
 
 with test_tabs
 
-// The tab is left at the new contract's first change order.
-fn start_and_bill(tab: BrowserTab, name: Str) {
-  start_contract(tab, name)
-  bill_new_scope(tab, "CO-001")
+// Each has a CO-001, whose dates depend on `today`.
+fn account(id: Int, project: Str, today: Int) -> Account {
+  var contract = sample_contract(day(today))
+  contract.set_terms(Terms { ..contract.terms, project })
+  Account { id, contract }
 }
+
+fn spring() -> Account { account(2, "Spring launch", 1) }
 
 fn open_atlas() -> BrowserTab {
   tab = open_tab("/")
-  start_and_bill(tab, "Atlas")
+  save_elsewhere(tab, [spring(), account(3, "Atlas", 2)])
   tab
 }
 
+fn ask_to_void(tab: BrowserTab) {
+  click_all(tab, [css(".to-bill"), "Show CO-001", role(:button, "Void")])
+}
+
+fn ask_to_delete(tab: BrowserTab) { click_all(tab, [css(".switcher"), "Delete this contract"]) }
+
 test "voiding an order whose contract has been deleted doesn't void another client's" {
   first = open_atlas()
-  first.click(role(:button, "Void"))
+  ask_to_void(first)
   delete_contract(open_tab("/"))
   first.click("Void it")
   expect first.texts(css(".switcher, .order .state"))
@@ -27,7 +40,7 @@ test "voiding an order whose contract has been deleted doesn't void another clie
 
 test "deleting a contract that has already gone doesn't delete the one that was started next" {
   first = open_atlas()
-  click_all(first, [css(".switcher"), "Delete this contract"])
+  ask_to_delete(first)
   second = open_tab("/")
   delete_contract(second)
   start_contract(second, "Globe")
@@ -35,37 +48,32 @@ test "deleting a contract that has already gone doesn't delete the one that was 
   expect second.texts(css(".switcher")) == ["Globe"]
 }
 
-type Removal = deleted | started_again | restored_over
-
-// Takes Atlas away, and leaves another contract with a CO-001 of its own where it was.
-fn remove_atlas(removal: Removal) {
-  tab = open_tab("/")
-  match removal {
-    :deleted => delete_contract(tab)
-    :started_again => {
-      delete_contract(tab)
-      start_and_bill(tab, "Globe")
-    }
-    :restored_over => {
-      laptop = open_tab("/", browser: "laptop")
-      start_and_bill(laptop, "Globe")
-      choose(tab, back_up(laptop))
-      tab.click("Restore it")
-    }
-  }
-}
-
 test "a yes changes nothing once what it was asked about has gone" {
   set_time_limit(2m)
-  (steps, yes) = each<(List<Text>, Text)>(
-    ([role(:button, "Void")], "Void it"),
-    ([css(".switcher"), "Delete this contract"], "Delete it"),
-    ([role(:button, "Void"), "Void it", "Show Draft", "Issue CO-002"], "Issue it"),
-  )
   tab = open_atlas()
-  click_all(tab, steps)
-  remove_atlas(each(Removal.deleted, :started_again, :restored_over))
-  before = back_up(open_tab("/"))
+  yes = each("Void it", "Delete it", "Issue it")
+  match yes {
+    "Void it" => ask_to_void(tab)
+    "Delete it" => ask_to_delete(tab)
+    else => click_all(tab, [css(".to-bill"), "Issue CO-002"])
+  }
+
+  // Atlas is deleted, or its id goes to a new contract, or another Atlas is restored over it.
+  var left: List<Account> = [spring()]
+  successor = each("", "Globe", "Atlas")
+  if successor != "" { left.push(account(3, successor, 3)) }
+  save_elsewhere(tab, left)
   tab.click(yes)
-  expect back_up(open_tab("/")) == before
+  expect saved_accounts(tab) == left
+}
+
+test "a contract isn't deleted if another tab has added to it since the question was asked" {
+  first = open_atlas()
+  ask_to_delete(first)
+  second = open_tab("/")
+  second.type("New deliverable", "Cups")
+  second.click("Add")
+  first.click("Delete it")
+  expect first.has_text(css(".toasts"), "Another tab has changed that")
+  expect first.texts(css(".switcher")) == ["Atlas"]
 }

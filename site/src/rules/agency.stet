@@ -42,10 +42,17 @@ pub fn Agency.change(edit self, id: Int, make_change: fn(edit Contract) fails Re
   @accounts[at].contract = contract
 }
 
-pub fn Agency.delete(edit self, id: Int) {
-  claim identical(@accounts, (old @accounts).filter(it => it.id != id))
+// Deletes the contract that someone was asked about, unless it has changed since.
+pub fn Agency.delete(edit self, seen: Account) {
+  claim succeeds == (old @accounts).has(seen)
+  claim if fails {
+    identical(self, old self)
+  } else {
+    identical(@accounts, (old @accounts).filter(it => it.id != seen.id))
+  }
 
-  @accounts.retain(it => it.id != id)
+  if not @accounts.has(seen) { fail Refusal.outdated }
+  @accounts.retain(it => it.id != seen.id)
 }
 
 fn Agency.has_order(self, id: Int, position: Size, order: Order) -> Bool {

@@ -207,3 +207,13 @@ pub fn Contract.set_status(edit self, index: Size, status: Status) {
 
   @change_ledger(ledger => ledger.set_status(index, status))
 }
+
+// Changes the status of the order that someone has read, and of no other that has its number.
+pub fn Contract.mark(edit self, position: Size, seen: Order, status: Status) {
+  claim if succeeds {
+    (old self).has_order(position, seen) and @ledger.orders[position].status == status
+  }
+
+  if not @has_order(position, seen) { fail Refusal.outdated }
+  @set_status(position, status)
+}

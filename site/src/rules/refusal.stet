@@ -2,6 +2,7 @@
 pub table Refusal | reason: Str {
   gone            | "That's no longer on the board."
   moved           | "That card isn't where it was, so nothing was changed."
+  outdated        | "Another tab has changed that since you opened this, so nothing was changed here. Open it again to see how it stands."
   already_signed  | "That stage has already been signed off."
   already_billed  | "Those hours are already on a change order."
   void            | "That change order is void."

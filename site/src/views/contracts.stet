@@ -18,7 +18,7 @@ action delete_contract() {
     is_destructive: true,
   )
 
-  if is_sure { desk.delete_contract(account.id) }
+  if is_sure { desk.delete_contract(account) }
 }
 
 pub view ContractMenu(terms: Terms) {

@@ -5,7 +5,7 @@ import widgets/toasts
 import ../desk
 import ../order_text { Filed }
 import ../rules/contract { Contract }
-import ../rules/order { Status }
+import ../rules/order { Order, Status }
 import ../screens
 import ../words
 import ./order_list { OrderList, Reminders, set_waived }
@@ -74,15 +74,15 @@ view Draft(filed: Filed, on.issue) {
   </OrderPaper>
 }
 
-view Issued(filed: Filed, position: Size) {
-  fn set_status(status: Status) {
-    at = position
-    desk.change(contract => contract.set_status(at, status))
-  }
+fn mark(position: Size, seen: Order, status: Status) {
+  desk.change(contract => contract.mark(position, seen, status))
+}
 
+view Issued(filed: Filed, position: Size) {
   action void() {
     skip if running
 
+    (at, seen) = (position, copy filed.order)
     is_sure = await dialog.confirm(
       "Void {filed.number}?",
       detail: "Its hours go back into the draft. Tell the client that it's withdrawn, and credit anything they've paid on it. This can't be undone.",
@@ -90,14 +90,16 @@ view Issued(filed: Filed, position: Size) {
       is_destructive: true,
     )
 
-    if is_sure { set_status(:void) }
+    if is_sure { mark(at, seen, :void) }
   }
 
   <div class="toolbar">
     <ShareButtons filed={filed}/>
     if filed.order.status != :void { <button on.click={void()}>"Void"</button> }
     if filed.order.status == :issued {
-      <button class="primary" on.click={set_status(:accepted)}>"Mark as accepted"</button>
+      <button class="primary" on.click={mark(position, filed.order, :accepted)}>
+        "Mark as accepted"
+      </button>
     }
   </div>
   <OrderPaper filed={filed}/>
