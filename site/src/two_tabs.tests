@@ -4,7 +4,9 @@ import ./rules/agency { Account }
 import ./rules/examples { day }
 import ./rules/terms { Terms }
 import ./sample { sample_contract }
-import ./steps { click_all, delete_contract, save_elsewhere, saved_accounts, start_contract }
+import ./steps {
+  answer, click_all, delete_contract, save_elsewhere, saved_accounts, start_contract,
+}
 
 with test_tabs
 
@@ -76,4 +78,28 @@ test "a contract isn't deleted if another tab has added to it since the question
   first.click("Delete it")
   expect first.has_text(css(".toasts"), "Another tab has changed that")
   expect first.texts(css(".switcher")) == ["Atlas"]
+}
+
+test "a correction that was left open doesn't take back a mistake that another tab has admitted" {
+  (first, second) = (open_tab("/"), open_tab("/"))
+  for tab in [first, second] {
+    click_all(tab, ["Open Launch film", "Correct: Make the grade warmer"])
+  }
+
+  click_all(second, ["Our mistake", "Save"])
+  first.type("Their name", "Maya Lin")
+  first.click("Save")
+  expect second.texts(css(".group .stamp")) == ["Round 1", "Round 2", "Our fix"]
+}
+
+test "hours that were typed against our fix aren't billed because another tab records new scope" {
+  (first, second) = (open_tab("/"), open_tab("/"))
+  first.click("Open Launch film")
+  first.type("Spent on", "Our fix: The end card has the wrong date")
+  first.type("Hours", "3")
+  click_all(second, ["Open Launch film", "Record a change"])
+  answer(second, "The client", "New scope")
+  second.click("Record it")
+  first.click("Log hours")
+  expect first.is_visible("Logged 3 h as absorbed.")
 }
