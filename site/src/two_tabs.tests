@@ -1,7 +1,10 @@
 // One tab has a question or a form open, while another changes what it's about.
 import test_tabs { BrowserTab, css, open_tab, role }
 import ./rules/agency { Account }
-import ./rules/examples { day }
+import ./rules/contract { Contract }
+import ./rules/deliverable { Setback }
+import ./rules/examples { day, mistake, new_scope }
+import ./rules/order { Work }
 import ./rules/terms { Terms }
 import ./sample { sample_contract }
 import ./steps {
@@ -102,4 +105,62 @@ test "hours that were typed against our fix aren't billed because another tab re
   second.click("Record it")
   first.click("Log hours")
   expect first.is_visible("Logged 3 h as absorbed.")
+}
+
+type Form = terms | correction | hours
+
+const film = 2
+
+// Does what another tab could do with the same form, or with the button beside it.
+fn use_elsewhere(edit contract: Contract, form: Form) {
+  setback = Setback { from: :production, to: :production, version: 4 }
+  match form {
+    :terms => contract.set_terms(Terms { ..contract.terms, included_rounds: 3, rate: 100 })
+    :correction => contract.change(film, card => card.correct(3, mistake))
+    :hours => contract.change(film, card => card.send_back(setback, new_scope, day(2)))
+  }
+}
+
+// Fills in a form, and returns the button that sends it.
+fn fill_in(tab: BrowserTab, form: Form) -> Text {
+  match form {
+    :terms => {
+      tab.click("Edit the terms")
+      tab.type("Project", "Globe")
+    }
+    :correction => {
+      click_all(tab, ["Open Launch film", "Correct: Make the grade warmer"])
+      tab.type("Their name", "Maya Lin")
+    }
+    :hours => {
+      tab.click("Open Launch film")
+      tab.type("Hours", "3")
+    }
+  }
+
+  if form == :hours { "Log hours" } else { "Save" }
+}
+
+test "a form saves what was entered or says why not, and keeps all that another tab saved" {
+  set_time_limit(2m)
+  (form, other) = (each(Form.terms, :correction, :hours), each(Form.terms, :correction, :hours))
+  tab = open_atlas()
+  button = fill_in(tab, form)
+  var theirs = account(3, "Atlas", 2).contract
+  use_elsewhere(edit theirs, other)
+  save_elsewhere(tab, [Account { id: 3, contract: theirs }])
+  tab.click(button)
+
+  is_refused = form == other and form != :hours
+  expect tab.screen().contains("Another tab has changed that") == is_refused
+  var terms = copy theirs.terms, requests = copy theirs.deliverables[1].requests
+  if form == :terms and not is_refused { terms.project = "Globe" }
+  if form == :correction and not is_refused { requests[3].answers.name = "Maya Lin" }
+  var logged = theirs.ledger.entries.values().map(it => it.work)
+  if form == :hours { logged.push(Work { deliverable: film, request: 4 }) }
+
+  saved = saved_accounts(tab)[0].contract
+  expect saved.terms == terms
+  expect saved.deliverables[1].requests == requests
+  expect saved.ledger.entries.values().map(it => it.work) == logged
 }
