@@ -29,8 +29,15 @@ var first_visit =
 
 var history = undo.History<Agency>.new(max_steps: 100)
 
-// Undoing past another tab's change would erase it.
-live saved = storage.slot("agency", @first_visit, on.outside_change: @history.clear())
+live saved = storage.slot("agency", @first_visit, on.outside_change: hear_another_tab())
+
+// Whether the latest change was another tab's.
+pub var was_changed_elsewhere = false
+
+fn hear_another_tab() {
+  @was_changed_elsewhere = true
+  @history.clear()  // Undoing past its change would erase it.
+}
 
 pub live can_undo = @history.can_undo()
 pub live can_redo = @history.can_redo()
@@ -61,6 +68,8 @@ fn save(make_change: pure fn(edit Agency) fails Refusal) -> Agency? {
     toasts.show(refusal.reason, kind: :warning)
     return none
   }
+
+  @was_changed_elsewhere = false
 
   // Other unsaved work stays on the page, to go with the next save. But nobody may see an order as
   // issued or void, and tell the client so, if a reload would take that back.

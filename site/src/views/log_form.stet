@@ -20,11 +20,13 @@ pub view LogForm(card: Deliverable, contract: Contract) {
     Class.included
   }
 
-  // The form offers the latest request, whenever one is recorded or undone.
+  // The form offers the latest request, whenever one is recorded or undone here. Another tab's
+  // mustn't change who pays for the hours that are being typed.
   task follow_the_latest_request {
     restart on card.requests.size
 
-    @request = card.current_work().request
+    is_gone = @request is some(index) and index >= card.requests.size
+    if is_gone or not desk.was_changed_elsewhere { @request = card.current_work().request }
   }
 
   fn log() {

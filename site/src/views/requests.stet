@@ -5,7 +5,8 @@ import ../desk
 import ../rules/contract { Contract }
 import ../rules/deliverable { Deliverable }
 import ../rules/figures
-import ../rules/rounds { Request }
+import ../rules/refusal { Refusal }
+import ../rules/rounds { Answers, Request }
 import ../rules/terms { Terms }
 import ../words
 import ./answers { AnswerFields, Form, VerdictPreview }
@@ -64,13 +65,20 @@ pub view Requests(card: Deliverable, contract: Contract) {
   }
 }
 
+fn correct(id: Int, index: Size, seen: Request, answers: Answers) -> Bool {
+  desk.change(contract => contract.change(id, card => {
+    if card.requests.get(index) != seen { fail Refusal.outdated }
+    card.correct(index, answers)
+  }))
+}
+
 view CorrectionDialog(card: Deliverable, index: Size, terms: Terms, on.close) {
-  var entered = Form.of(card.requests[index].answers)
+  var opened_with = card.requests[index]
+  var entered = Form.of(@opened_with.answers)
 
   fn submit() {
     answers = @entered.submit() else return
-    (id, at) = (card.id, index)
-    if desk.change(contract => contract.change(id, it => it.correct(at, answers))) { on.close() }
+    if correct(card.id, index, @opened_with, answers) { on.close() }
   }
 
   <dialog.AlertDialog class="question" aria-label="Correct a change" on.close={on.close()}>

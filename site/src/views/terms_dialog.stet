@@ -1,6 +1,7 @@
 import widgets/dialog
 import ../desk
 import ../dialogs { TermsPurpose }
+import ../rules/refusal { Refusal }
 import ../rules/terms { Currency, Rate, RoundCount, Terms }
 import ../screens
 
@@ -12,8 +13,16 @@ fn starting_terms(purpose: TermsPurpose) -> Terms {
   Terms { ..latest.contract.terms, client: "", project: "" }
 }
 
+fn amend(seen: Terms, entered: Terms) -> Bool {
+  desk.change(contract => {
+    if contract.terms != seen { fail Refusal.outdated }
+    contract.set_terms(entered)
+  })
+}
+
 pub view TermsDialog(purpose: TermsPurpose) {
-  var terms = starting_terms(purpose)
+  var opened_with = starting_terms(purpose)
+  var terms = @opened_with
   var included_rounds: RoundCount? = @terms.included_rounds
   var rate: Rate? = @terms.rate
 
@@ -30,7 +39,7 @@ pub view TermsDialog(purpose: TermsPurpose) {
     if purpose == :add {
       desk.add_contract(entered)
       screens.show(:board)
-    } else if not desk.change(contract => contract.set_terms(entered)) {
+    } else if not amend(@opened_with, entered) {
       return
     }
 
