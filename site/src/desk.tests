@@ -1,5 +1,5 @@
 import test_tabs { BrowserTab, css, open_tab, role }
-import ./steps { answer, drag_to, figures, titles_in }
+import ./steps { answer, click_all, drag_to, figures, titles_in }
 
 with test_tabs
 
@@ -55,4 +55,16 @@ test "work that can't be saved stays on the page with a warning, and goes with t
   tab.reload()
   expect titles_in(tab, "brief") == ["Welcome emails", "Cups", "Lids"]
   expect figures(tab)[3] == "$2,030.00"
+}
+
+test "an order stays issued if the browser is killed just afterward" {
+  tab = open_tab("/")
+  add(tab, "Cups")
+  on_disk = tab.stored(:local, "agency")
+  click_all(tab, [css(".to-bill"), "Issue CO-002", "Issue it"])
+
+  // A browser can take a minute to write this area to the disk, so a crash sets it back.
+  tab.store(:local, "agency", on_disk)
+  tab.reload()
+  expect figures(tab)[3] == "$0.00"
 }
