@@ -21,7 +21,7 @@ import ./views/terms_dialog { TermsDialog }
 import ./views/undo_buttons { UndoButtons }
 
 // The saved contracts change only by way of desk.save. They lose an order only after a yes.
-claim never uses Storage.set except [desk.save, desk.choose]
+claim never uses Storage.set except [desk.save, desk.choose, desk.settle_area]
 
 claim never uses desk.save except [
   desk.change,

@@ -1,5 +1,6 @@
 // The page's state: the saved contracts, and which of them is open.
 import locale
+import page
 import storage
 import time { Date }
 import extra/undo
@@ -29,7 +30,23 @@ var first_visit =
 
 var history = undo.History<Agency>.new(max_steps: 100)
 
-live saved = storage.slot("agency", @first_visit, on.outside_change: hear_another_tab())
+const storage_key = "agency"
+
+// Only the unsent area outlasts a crash. Earlier builds saved in the local one, so this moves what
+// they left, and returns where the contracts are. They stay there if there's no room for the copy.
+fn settle_area() -> page.StorageArea {
+  if Storage.get(:unsent, storage_key) is none and Storage.get(:local, storage_key) is some(text) {
+    if not Storage.set(:unsent, storage_key, text) { return :local }
+    _ = Storage.set(:local, storage_key, none)
+  }
+
+  :unsent
+}
+
+var area = settle_area()
+
+live saved =
+  storage.slot(storage_key, @first_visit, area: @area, on.outside_change: hear_another_tab())
 
 // Whether the latest change was another tab's.
 pub var was_changed_elsewhere = false

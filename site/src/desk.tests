@@ -68,3 +68,17 @@ test "an order stays issued if the browser is killed just afterward" {
   tab.reload()
   expect figures(tab)[3] == "$0.00"
 }
+
+test "what an earlier build saved is kept, and is moved once there's room" {
+  laptop = open_tab("/", browser: "laptop")
+  add(laptop, "Cups")
+  tab = open_tab("/")
+  tab.store(:local, "agency", laptop.stored(:unsent, "agency"))
+  tab.set_storage_full(each(false, true))
+  tab.reload()
+  tab.set_storage_full(false)
+  add(tab, "Lids")
+  tab.reload()
+  expect titles_in(tab, "brief") == ["Welcome emails", "Cups", "Lids"]
+  expect tab.stored(:local, "agency") is none
+}

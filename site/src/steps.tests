@@ -51,9 +51,9 @@ pub fn delete_contract(tab: BrowserTab) {
 
 // The tab hears this as it would another tab's save.
 pub fn save_elsewhere(tab: BrowserTab, accounts: List<Account>) {
-  tab.store(:local, "agency", json.encode(Agency(accounts: accounts)))
+  tab.store(:unsent, "agency", json.encode(Agency(accounts: accounts)))
 }
 
 pub fn saved_accounts(tab: BrowserTab) -> List<Account> {
-  json.decode<Agency>(tab.stored(:local, "agency") else "").accounts
+  json.decode<Agency>(tab.stored(:unsent, "agency") else "").accounts
 }

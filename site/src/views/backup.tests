@@ -112,9 +112,9 @@ test "a backup's orders aren't shown if they can't be saved" {
 
 test "saved text that can't be read is reported, and is kept" {
   tab = open_tab("/")
-  tab.store(:local, "agency", "damaged")
+  tab.store(:unsent, "agency", "damaged")
   expect tab.has_text(css(".alert"), "can't be read")
   tab.type("New deliverable", "Cups")
   tab.click("Add")
-  expect tab.stored(:local, "agency.unread") == "damaged"
+  expect tab.stored(:unsent, "agency.unread") == "damaged"
 }
