@@ -1,5 +1,5 @@
 import test_tabs { BrowserTab, css, open_tab, role }
-import ../steps { back_up, choose, click_all, figures, titles_in }
+import ../steps { back_up, choose, click_all, figures, start_contract, titles_in }
 
 with test_tabs
 
@@ -19,6 +19,18 @@ test "a file that isn't a backup, or that breaks the rules, changes nothing" {
   choose(tab, each("\{}", "hello", back_up(tab).replace(`"new_scope"`, `"mistake"`)))
   expect tab.has_text(css(".toasts"), "That isn't a backup of this board")
   expect figures(tab)[3] == "$2,030.00"
+}
+
+test "a backup is refused if two cards or two contracts have one id, or soon would" {
+  tab = open_tab("/")
+  start_contract(tab, "Atlas")
+  (whole, damaged) = each(
+    (`"id":7,"title"`, `"id":6,"title"`),
+    (`"next_id":8`, `"next_id":2`),
+    (`"id":2,"contract"`, `"id":1,"contract"`),
+  )
+  choose(tab, back_up(tab).replace(whole, damaged))
+  expect tab.has_text(css(".toasts"), "That isn't a backup of this board")
 }
 
 test "restoring warns of the orders that it would forget" {
