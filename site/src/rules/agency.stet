@@ -8,12 +8,27 @@ import ./terms { Terms }
 pub data Account { key id: Int, contract: Contract, is_sample: Bool = false }
 
 pub type Agency { pub readonly accounts: List<Account> }
+  claim have_their_own_ids(@accounts)
   // No other change drops or rewrites an order, or brings back a void one.
   claim every method except [delete, replace] { @keeps_orders_of(old self) }
 
 pub Agency is Json
 
-pub fn Agency.new(accounts: List<Account> = []) -> Agency { Agency { accounts } }
+fn have_their_own_ids(accounts: [Account]) -> Bool {
+  claim result == accounts.all_distinct(it => it.id)
+
+  for at, account in accounts {
+    if accounts[..at].any(it => it.id == account.id) { return false }
+  }
+
+  true
+}
+
+pub fn Agency.new(accounts: List<Account> = []) -> Agency {
+  require have_their_own_ids(accounts)
+
+  Agency { accounts }
+}
 
 pub fn Agency.keeps_orders_of(self, other: Agency) -> Bool {
   other.accounts.all(

@@ -14,6 +14,12 @@ pub type Contract {
   pub readonly ledger: Ledger = Ledger(),
   next_id: Int = 1,
 }
+  // An id names one card, so hours can't belong to two.
+  // allow(slow-guard): a board has hundreds of cards at most.
+  claim every later, card in @deliverables {
+    every earlier in 0..later { @deliverables[earlier].id != card.id }
+  }
+  claim every card in @deliverables { card.id < @next_id }
   claim is_sound(@terms, @deliverables, @ledger)
   claim every order in @ledger.orders { order.is_justified() }
   claim every pub method { @keeps_orders_of(old self) }
@@ -93,6 +99,8 @@ fn Contract.become(
   take ledger: Ledger,
   otherwise: Refusal,
 ) {
+  proved require deliverables.all_distinct(it => it.id)
+  proved require every card in deliverables { card.id < @next_id }
   proved require every order in ledger.orders { order.is_justified() }
 
   if not is_sound(terms, deliverables, ledger) { fail otherwise }
@@ -110,8 +118,8 @@ pub fn Contract.set_terms(edit self, terms: Terms) {
 // Returns the new deliverable's id.
 pub fn Contract.add(edit self, title: Str, today: Date) -> Int {
   id = @next_id
-  @become(@terms, @deliverables + [Deliverable(id, title, today)], @ledger, :gone)
   @next_id += 1
+  @become(@terms, @deliverables + [Deliverable(id, title, today)], @ledger, :gone)
   id
 }
 
