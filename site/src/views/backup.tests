@@ -46,6 +46,15 @@ test "restoring warns of the orders that it would forget" {
 
 fn states(tab: BrowserTab) -> List<Text> { tab.texts(css(".order .state"))[1..] }
 
+test "restoring a backup from before an order doesn't offer its hours again" {
+  tab = open_tab("/")
+  backup = back_up(tab)
+  click_all(tab, [css(".to-bill"), "Issue CO-002", "Issue it"])
+  choose(tab, backup)
+  tab.click("Restore it")
+  expect figures(tab)[3] == "$0.00" and states(tab) == ["Issued", "Accepted"]
+}
+
 test "a void order stays void through a restore, and through its Undo and Redo" {
   tab = open_tab("/")
   tab.type("New deliverable", "Cups")
