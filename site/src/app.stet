@@ -28,11 +28,15 @@ claim never uses desk.save except [
   desk.add_contract,
   desk.delete_contract,
   desk.replace,
+  desk.restore,
 ]
 
-claim never uses agency.Agency.replace except [desk.replace]
+claim never uses agency.Agency.replace except [desk.replace, agency.Agency.restore]
+claim never uses agency.Agency.restore except [desk.restore]
+claim never uses desk.replace except [desk.retrace]
 claim never uses agency.Agency.delete except [desk.delete_contract]
 claim before desk.replace(_, may_forget) { may_forget == 0 or dialog.confirm returned true }
+claim before desk.restore(_, _) { dialog.confirm returned true }
 claim before desk.delete_contract(_) { dialog.confirm returned true }
 
 type Command = undo | redo

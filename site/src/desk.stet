@@ -113,7 +113,7 @@ pub fn change(make_change: pure fn(edit Contract) fails Refusal) -> ignorable Bo
   true
 }
 
-// This is the only way to put other contracts in the place of these.
+// Puts a step of Undo or Redo in the place of these contracts.
 fn replace(other: Agency, may_forget: Size) -> Agency? { save(it => it.replace(other, may_forget)) }
 
 pub type Way = undo | redo
@@ -168,6 +168,6 @@ pub fn delete_contract(seen: Account) {
   choose(seen.id)  // If this is undone, the contract comes back open.
 }
 
-pub fn restore(backup: Agency, may_forget: Size) {
-  remember(replace(backup, may_forget) else return)
+pub fn restore(backup: Agency, may_lack: Size) {
+  remember(save(it => it.restore(backup, may_lack)) else return)
 }

@@ -10,7 +10,7 @@ pub data Account { key id: Int, contract: Contract, is_sample: Bool = false }
 pub type Agency { pub readonly accounts: List<Account> }
   claim have_their_own_ids(@accounts)
   // No other change drops or rewrites an order, or brings back a void one.
-  claim every method except [delete, replace] { @keeps_orders_of(old self) }
+  claim every method except [delete, replace, restore] { @keeps_orders_of(old self) }
 
 pub Agency is Json
 
@@ -133,6 +133,20 @@ pub fn Agency.replace(edit self, other: Agency, may_forget: Size) {
   } by {
     voids_lose_no_order(self, other, old self, account.id, at, order)
   }
+}
+
+// Puts a backup in this one's place.
+pub fn Agency.restore(edit self, backup: Agency, may_lack: Size) {
+  // No order is lost while its hours are left behind to be billed again.
+  claim if succeeds {
+    every was in old @accounts {
+      every now in @accounts {
+        now.id != was.id or not now.contract.could_repeat_an_order_of(was.contract)
+      }
+    }
+  }
+
+  @replace(backup, may_lack)
 }
 
 proof fn voids_lose_no_order(
