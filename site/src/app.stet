@@ -31,7 +31,7 @@ claim never uses desk.save except [
   desk.restore,
 ]
 
-claim never uses agency.Agency.replace except [desk.replace, agency.Agency.restore]
+claim never uses agency.Agency.replace except [desk.replace]
 claim never uses agency.Agency.restore except [desk.restore]
 claim never uses desk.replace except [desk.retrace]
 claim never uses agency.Agency.delete except [desk.delete_contract]

@@ -140,7 +140,7 @@ pub action retrace(way: Way) {
   if missing > 0 {
     is_sure = await dialog.confirm(
       if way == :undo { "Undo this?" } else { "Redo this?" },
-      detail: "That forgets {words.forgotten(missing)}.",
+      detail: "That forgets {words.issued_orders(missing)}, whose hours may be offered for billing again.",
       accept: "Go ahead",
       is_destructive: true,
     )

@@ -135,7 +135,8 @@ pub fn Agency.replace(edit self, other: Agency, may_forget: Size) {
   }
 }
 
-// Puts a backup in this one's place.
+// Puts a backup in this one's place, but for each contract whose hours it would unbill.
+// `may_lack` is how many orders someone has been told that it lacks.
 pub fn Agency.restore(edit self, backup: Agency, may_lack: Size) {
   // No order is lost while its hours are left behind to be billed again.
   claim if succeeds {
@@ -146,7 +147,62 @@ pub fn Agency.restore(edit self, backup: Agency, may_lack: Size) {
     }
   }
 
-  @replace(backup, may_lack)
+  claim if succeeds {
+    @accounts.size == backup.accounts.size
+      and every at, now in @accounts { is_restored(now, backup.accounts[at], old self) }
+  }
+
+  claim if fails {
+    identical(self, old self)
+  } else {
+    (old self).orders_missing_from(backup) <= may_lack
+  }
+
+  if @orders_missing_from(backup) > may_lack { fail Refusal.more_orders }
+  self = @after_restoring(backup)
+}
+
+// Whether `now` is the backup's contract, or else the one that was here, which has more orders.
+spec fn is_restored(now: Account, saved: Account, here: Agency) -> Bool {
+  is_with_voids(now, saved, here)
+    or (now.id == saved.id and here.accounts.has(now) and lacks_an_order(saved, now))
+}
+
+spec fn lacks_an_order(account: Account, other: Account) -> Bool {
+  any at, order in other.contract.ledger.orders { not account.contract.has_order(at, order) }
+}
+
+pub fn Agency.after_restoring(self, backup: Agency) -> Agency {
+  var accounts = List<Account>()
+  for count, account in backup.accounts {
+    invariant accounts.size == count
+    invariant every at, now in accounts {
+      is_restored(now, backup.accounts[at], self) and every was in @accounts {
+        now.id != was.id or not now.contract.could_repeat_an_order_of(was.contract)
+      }
+    }
+
+    accounts.push(@restored_account(account))
+  }
+
+  Agency { accounts }
+}
+
+fn Agency.restored_account(self, saved: Account) -> Account {
+  claim if succeeds {
+    is_restored(result, saved, self) and every was in @accounts {
+      result.id != was.id or not result.contract.could_repeat_an_order_of(was.contract)
+    }
+  }
+
+  // The voids come first, since they can free hours that a later order here has billed.
+  restored = with_voids(saved, self)
+  own = @accounts.first_where(it => it.id == saved.id) else return restored
+  prove every at, order in own.contract.ledger.orders {
+    if saved.contract.has_order(at, order) { restored.contract.has_order(at, order) }
+  }
+
+  if own.contract.has_billed_past(restored.contract) { own } else { restored }
 }
 
 proof fn voids_lose_no_order(

@@ -76,6 +76,18 @@ pub spec fn Contract.could_repeat_an_order_of(self, other: Contract) -> Bool {
   }
 }
 
+// Whether the other is too old to take this one's place.
+pub fn Contract.has_billed_past(self, other: Contract) -> Bool {
+  claim result == other.could_repeat_an_order_of(self)
+
+  for at, order in @ledger.orders {
+    if other.has_order(at, order) { continue }
+    if order.entries.any((id, entry) => other.ledger.has_unbilled(id, entry)) { return true }
+  }
+
+  false
+}
+
 pub fn Contract.deliverable(self, id: Int) -> read Deliverable? {
   @deliverables.first_where(it => it.id == id)
 }

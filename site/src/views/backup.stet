@@ -2,6 +2,7 @@
 import browser
 import icons { Icon }
 import json
+import locale
 import uploads
 import widgets/dialog
 import widgets/menus
@@ -14,10 +15,23 @@ fn download() {
   Files.download(File([json.encode(desk.agency)], "revision-rounds-{desk.today()}.json"))
 }
 
-fn warning(missing: Size) -> Text {
-  replaces = "It replaces every contract in this browser."
-  if missing == 0 { return replaces }
-  "{replaces} It lacks {words.forgotten(missing)}."
+fn warning(here: Agency, backup: Agency, missing: Size) -> Text {
+  replaces = "It replaces every contract in this browser"
+  if missing == 0 { return "{replaces}." }
+
+  after = here.after_restoring(backup) catch _ { panic("an order can always be voided") }
+  kept = after.accounts
+    .filter(it => Agency(accounts: [it]).orders_missing_from(backup) > 0)
+    .map(it => it.contract.terms.project)
+  exceptions = if kept.is_empty() {
+    ""
+  } else {
+    " except {locale.list(kept)}, whose hours would be billed twice"
+  }
+
+  lost = here.orders_missing_from(after)
+  outcome = if lost == 0 { "No order" } else { lost.with_noun("order", "orders") }
+  "It lacks {words.issued_orders(missing)}. {replaces}{exceptions}. {outcome} will be forgotten."
 }
 
 action restore(file: File) {
@@ -31,7 +45,7 @@ action restore(file: File) {
   missing = desk.agency.orders_missing_from(backup)
   is_sure = await dialog.confirm(
     "Restore this backup?",
-    detail: warning(missing),
+    detail: warning(desk.agency, backup, missing),
     accept: "Restore it",
     is_destructive: true,
   )

@@ -1,5 +1,7 @@
 import test_tabs { BrowserTab, css, open_tab, role }
-import ../steps { back_up, choose, click_all, figures, start_contract, titles_in }
+import ../steps {
+  back_up, choose, click_all, delete_contract, figures, saved_accounts, start_contract, titles_in,
+}
 
 with test_tabs
 
@@ -55,6 +57,23 @@ test "restoring a backup from before an order doesn't offer its hours again" {
   expect figures(tab)[3] == "$0.00" and states(tab) == ["Issued", "Accepted"]
 }
 
+test "a backup brings back a deleted contract, and says which one it leaves alone" {
+  tab = open_tab("/")
+  start_contract(tab, "Atlas")
+  backup = back_up(tab)
+  delete_contract(tab)
+  click_all(tab, [css(".to-bill"), "Issue CO-002", "Issue it"])
+  choose(tab, backup)
+  expect tab.has_text(
+    css("dialog.confirm"),
+    "except Spring launch, whose hours would be billed twice. No order will be forgotten.",
+  )
+  tab.click("Restore it")
+  expect saved_accounts(tab)
+      .map(it => "{it.contract.terms.project}: {it.contract.ledger.orders.size}")
+    == ["Spring launch: 2", "Atlas: 0"]
+}
+
 test "a void order stays void through a restore, and through its Undo and Redo" {
   tab = open_tab("/")
   tab.type("New deliverable", "Cups")
@@ -81,6 +100,8 @@ test "an order isn't mistaken for the void one that it replaced, though they rea
   click_all(tab, [role(:button, "Void"), "Void it", "Show Draft", "Issue CO-003", "Issue it"])
   choose(tab, backup)
   expect tab.has_text(css("dialog.confirm"), "It lacks 1 change order")
+  tab.click("Restore it")
+  expect states(tab) == ["Issued", "Void", "Accepted"] and figures(tab)[3] == "$0.00"
 }
 
 test "a restore is refused if another tab issues an order while it's asking" {
@@ -94,17 +115,23 @@ test "a restore is refused if another tab issues an order while it's asking" {
 
 test "Undo brings back the orders that a restore forgot, and Redo asks before it forgets them" {
   tab = open_tab("/")
+  click_all(tab, [css(".to-bill"), "Issue CO-002", "Issue it", role(:tab, "Board")])
   backup = back_up(tab)
-  click_all(tab, [css(".to-bill"), "Issue CO-002", "Issue it"])
+
+  // The backup has neither this hour nor its order, so the two go together.
+  tab.click("Open Launch film")
+  tab.type("Hours", "1")
+  click_all(tab, ["Log hours", "Close", css(".to-bill"), "Issue CO-003", "Issue it"])
   choose(tab, backup)
+  expect tab.has_text(css("dialog.confirm"), "in this browser. 1 order will be forgotten.")
   tab.click("Restore it")
-  expect states(tab) == ["Accepted"]
+  expect states(tab) == ["Issued", "Accepted"] and figures(tab)[3] == "$0.00"
   click_all(tab, ["Undo", "Redo"])
   expect tab.has_text(css("dialog.confirm"), "That forgets 1 change order")
   tab.click("Cancel")
-  expect states(tab) == ["Issued", "Accepted"]
+  expect states(tab) == ["Issued", "Issued", "Accepted"]
   click_all(tab, ["Redo", "Go ahead"])
-  expect states(tab) == ["Accepted"] and not tab.is_disabled("Undo")
+  expect states(tab) == ["Issued", "Accepted"] and not tab.is_disabled("Undo")
 }
 
 test "undoing a restore asks before it forgets the backup's orders, and never erases newer work" {
