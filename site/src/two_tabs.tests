@@ -164,3 +164,13 @@ test "a form saves what was entered or says why not, and keeps all that another 
   expect saved.deliverables[1].requests == requests
   expect saved.ledger.entries.values().map(it => it.work) == logged
 }
+
+test "a tab that has deleted a contract doesn't jump to the next one that's started" {
+  tab = open_atlas()
+  delete_contract(tab)
+  click_all(tab, ["Open Launch film", "Record a change"])
+  tab.type("What changed?", "A long note")
+  save_elsewhere(tab, [spring(), account(3, "Globe", 3)])
+  expect tab.texts(css(".switcher")) == ["Spring launch"]
+  expect tab.value("What changed?") == "A long note"
+}
