@@ -3,7 +3,7 @@ import test_tabs { BrowserTab, css, open_tab, role }
 import ./rules/agency { Account }
 import ./rules/contract { Contract }
 import ./rules/deliverable { Setback }
-import ./rules/examples { day, mistake, new_scope }
+import ./rules/examples { day, mistake, new_scope, one_round }
 import ./rules/order { Work }
 import ./rules/terms { Terms }
 import ./sample { sample_contract }
@@ -173,4 +173,25 @@ test "a tab that has deleted a contract doesn't jump to the next one that's star
   save_elsewhere(tab, [spring(), account(3, "Globe", 3)])
   expect tab.texts(css(".switcher")) == ["Spring launch"]
   expect tab.value("What changed?") == "A long note"
+}
+
+type ContractId = Int where 2 <= it <= 4
+type Toggles = List<ContractId> where it.size <= 6
+
+test "a tab keeps to the contract that it shows, as others come and go" (toggles: Toggles) {
+  tab = open_tab("/")
+  var accounts = List<Account>()
+  for id in toggles {
+    shown = tab.texts(css(".switcher"))
+    if accounts.any(it => it.id == id) {
+      accounts.retain(it => it.id != id)
+    } else {
+      accounts.push(Account { id, contract: Contract(Terms { ..one_round, project: "Job {id}" }) })
+    }
+
+    save_elsewhere(tab, accounts)
+    if accounts.any(it => shown.has(it.contract.terms.project)) {
+      expect tab.texts(css(".switcher")) == shown
+    }
+  }
 }
