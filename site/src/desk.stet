@@ -54,6 +54,7 @@ pub var was_changed_elsewhere = false
 fn hear_another_tab() {
   @was_changed_elsewhere = true
   @history.clear()  // Undoing past its change would erase it.
+  choose(@last_shown)
 }
 
 pub live can_undo = @history.can_undo()
@@ -71,8 +72,14 @@ pub live account =
 
 fn choose(id: Int) { @chosen.set(id) }
 
-task keep_to_the_first_contract {
-  if @chosen.value == 0 and @account is some(shown) { choose(shown.id) }
+// A contract that has gone stays chosen while Undo can bring it back, so this may be another.
+var last_shown = 0
+
+task keep_to_the_shown_contract {
+  restart on @account?.id
+
+  @last_shown = @account?.id else 0
+  if @chosen.value == 0 { choose(@last_shown) }
 }
 
 // Makes a change, saves it, and returns what was there before. If it's refused, this says why.
