@@ -111,6 +111,17 @@ pub fn Contract.class_of(self, entry: Entry) -> Class? {
     result == deliverable.verdict(index, @terms.included_rounds).class()
   }
 
+  // The fee covers the work that was first agreed, and the agency absorbs a charge that it waives.
+  claim if @deliverable(entry.work.deliverable) is some(deliverable) {
+    match entry.work.request {
+      none => result == :included
+      some(index) => if entry.is_waived and index < deliverable.requests.size {
+        class = deliverable.verdict(index, @terms.included_rounds).class()
+        result == if class == :included { Class.included } else { :absorbed }
+      }
+    }
+  }
+
   classify(entry, @terms, @deliverables)
 }
 
@@ -188,6 +199,10 @@ pub fn Contract.draft(self, today: Date) -> Order {
   }
 
   claim every id, entry in result.entries { @ledger.entries.get(id) == entry }
+  claim every order in @ledger.orders {
+    order.status == :void or every id in order.entries.keys() { not result.entries.has(id) }
+  }
+
   claim result.is_justified() and result.terms == @terms and result.status == :issued
 
   entries = @ledger.entries.filter(
@@ -216,6 +231,12 @@ proof fn finds_the_same_card(cards: [Deliverable], ids: [Int], id: Int) {
 
 // Issues the draft that someone has read, unless it has changed since.
 pub fn Contract.issue(edit self, seen: Order) {
+  claim if fails {
+    identical(self, old self)
+  } else {
+    @ledger.orders == old @ledger.orders + [seen]
+  }
+
   if seen.entries.is_empty() { fail Refusal.nothing_to_bill }
   draft = @draft(seen.date)
   if seen != draft { fail Refusal.draft_changed }

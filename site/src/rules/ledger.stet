@@ -51,7 +51,7 @@ pub fn Ledger.has_unbilled(self, id: Int, entry: Entry) -> Bool {
 }
 
 pub fn Ledger.log(edit self, entry: Entry) {
-  claim @entries.size == old @entries.size + 1
+  claim @entries.size == old @entries.size + 1 and @entries.get(old @next_id) == entry
   claim every id, other in old @entries { @entries.get(id) == other }
 
   @entries[@next_id] = entry
