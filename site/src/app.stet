@@ -20,7 +20,8 @@ import ./views/summary { Summary }
 import ./views/terms_dialog { TermsDialog }
 import ./views/undo_buttons { UndoButtons }
 
-// The saved contracts change only by way of desk.save. They lose an order only after a yes.
+// Once they're in their area, the saved contracts change only by way of desk.save. They lose an
+// order only after a yes.
 claim never uses Storage.set except [desk.save, desk.choose, desk.settle_area]
 
 claim never uses desk.save except [
