@@ -182,6 +182,7 @@ pub fn Deliverable.correct(edit self, index: Size, answers: Answers) {
 
   // The card is now just as if these had been the answers from the start.
   prove if (old self).follows_from_its_steps() { history.is_recorded(@steps, @requests) } by {
+    // No step reads a request's answers.
     history.answers_are_no_part_of_the_record(@steps, old @requests, @requests)
   }
 }
