@@ -45,6 +45,25 @@ pub fn start_contract(tab: BrowserTab, name: Str) {
   tab.click("Save")
 }
 
+// Starts a contract with 2 rounds at $100 an hour, and opens its one card.
+pub fn start_poster(tab: BrowserTab, project: Str = "Atlas") {
+  click_all(tab, [css(".switcher"), "New contract"])
+  for field in ["Project", "Client", "Your agency"] { tab.type(field, project) }
+  tab.type("Rate for an extra hour", "100")
+  tab.click("Save")
+  tab.type("New deliverable", "Poster")
+  click_all(tab, ["Add", "Open Poster"])
+}
+
+// Records what the client asked for on the open card. `to` is a choice under "Goes to".
+pub fn record(tab: BrowserTab, cause: Str, to: Str, hours: Str = "") {
+  tab.click("Record a change")
+  answer(tab, "The client", cause)
+  tab.type("Goes to", to)
+  if hours != "" { tab.type("Hours spent so far", hours) }
+  tab.click(if to.starts_with("Stays") { "Record it" } else { "Send back" })
+}
+
 pub fn delete_contract(tab: BrowserTab) {
   click_all(tab, [css(".switcher"), "Delete this contract", "Delete it"])
 }

@@ -1,5 +1,5 @@
 import test_tabs { BrowserTab, css, open_tab }
-import ../steps { answer, figures }
+import ../steps { answer, click_all, figures, record, start_poster }
 
 with test_tabs
 
@@ -39,4 +39,17 @@ test "a second press doesn't log the hours again" {
   log(tab, "1")
   tab.click("Log hours")
   expect tab.texts(css(".all-hours")) == ["53 h"]
+}
+
+test "agreed work isn't billed because there was once some new scope" {
+  tab = open_tab("/")
+  start_poster(tab)
+  tab.click("Move to Concept")
+  record(tab, "New scope", "Stays in Concept")
+  click_all(tab, ["Move to Production", "Close", "Open Poster"])
+  log(tab, "4")
+  expect figures(tab) == ["0 h", "0 h", "0 h", "$0.00"] and tab.value("Spent on") == ""
+  tab.type("Spent on", "Agreed work")
+  tab.click("Log hours")
+  expect figures(tab) == ["4 h", "0 h", "0 h", "$0.00"]
 }
