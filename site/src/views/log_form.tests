@@ -1,5 +1,8 @@
 import test_tabs { BrowserTab, css, open_tab }
-import ../steps { answer, click_all, figures, record, start_poster }
+import ../rules/deliverable { Setback }
+import ../rules/examples { day, new_scope }
+import ../rules/order { Work }
+import ../steps { answer, click_all, figures, record, save_elsewhere, saved_accounts, start_poster }
 
 with test_tabs
 
@@ -52,4 +55,59 @@ test "agreed work isn't billed because there was once some new scope" {
   tab.type("Spent on", "Agreed work")
   tab.click("Log hours")
   expect figures(tab) == ["4 h", "0 h", "0 h", "$0.00"]
+}
+
+type Move = open_again | record_here | record_elsewhere | choose_agreed | undo | redo
+type Moves = List<Move> where it.size <= 5
+
+const emails = 7
+
+fn record_elsewhere(tab: BrowserTab) {
+  var accounts = saved_accounts(tab)
+  setback = Setback { from: :concept, to: :concept, version: 0 }
+  accounts[0].contract.change(emails, card => card.send_back(setback, new_scope, day(2)))
+  save_elsewhere(tab, accounts)
+}
+
+test "hours go only to work that was chosen or recorded since the card was opened" (moves: Moves) {
+  set_time_limit(2m)
+  tab = open_tab("/")
+  click_all(tab, ["Open Welcome emails", "Move to Concept"])
+  agreed = Work { deliverable: emails }
+  var chosen: Work? = none, requests: Size = 0, undoable = 0, redoable = 0
+  for move in moves {
+    match move {
+      :open_again => {
+        click_all(tab, ["Close", "Open Welcome emails"])
+        chosen = none
+      }
+      :record_here => {
+        record(tab, "New scope", "Stays in Concept")
+        chosen = Work { ..agreed, request: requests }
+        (requests, undoable, redoable) = (requests + 1, undoable + 1, 0)
+      }
+      :record_elsewhere => {
+        record_elsewhere(tab)
+        (requests, undoable, redoable) = (requests + 1, 0, 0)
+      }
+      :choose_agreed => if requests > 0 {
+        tab.type("Spent on", "Agreed work")
+        chosen = agreed
+      }
+      :undo => if undoable > 0 {
+        tab.click(css(".card-sheet [aria-label=Undo]"))
+        (requests, undoable, redoable) = (requests - 1, undoable - 1, redoable + 1)
+        if chosen?.request == requests { chosen = none }
+      }
+      :redo => if redoable > 0 {
+        tab.click(css(".card-sheet [aria-label=Redo]"))
+        (requests, undoable, redoable) = (requests + 1, undoable + 1, redoable - 1)
+      }
+    }
+  }
+
+  log(tab, "1")
+  logged = saved_accounts(tab)[0].contract.ledger.entries.values().map(it => it.work)
+  expect logged.first_where(it => it.deliverable == emails)
+    == if requests == 0 { agreed } else { chosen }
 }
