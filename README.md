@@ -13,14 +13,13 @@ It's a web page with no server, written in Stet. Stet's pages are experimental, 
 - **Who pays for feedback on a stage that our own fix reopened?** Without the fix it would be After approval, and use no round, so it uses none here. It's included, and not billed, since the client is answering our rework, and a card that's back in Concept can't take feedback anywhere later. That covers one request for each sign-off, and ends if the stage is signed off again. Otherwise it waits, so feedback several versions later is free even when the rounds have run out. To bill it, move `after_our_fix` to the billable row of `Verdict.class`, and change its claims and wording to match.
 - **Should feedback on the version that delivers a fix open a round?** It does, like feedback on any new version, even if the version before it was approved. So a client who sends some feedback before our fix is delivered, and the rest after, uses two rounds.
 - **Should late feedback on v1 be billed once v3 is approved?** It is, as After approval, since it changes approved work. The alternative is that it joins v1's round.
-- **Which work should new hours be offered for?** It's the card's latest request, even after that has been delivered. So after some early new scope, agreed work is logged as billable unless someone changes Spent on. The form does name the class. The alternative is to offer no default.
 
 ## Using it
 
 A first visit opens a sample contract. Choose **Start your own** for a real one, and use the project's title to switch between them.
 
 - **Board.** Drag a card, or focus its handle and use Space and the arrow keys. Reaching Client review delivers a new version. The arrows above the columns show where work has gone back, and the hours logged against those moves.
-- **A card.** Click it to see its rounds and its history, log hours, record more feedback, sign off a stage, or correct an earlier answer.
+- **A card.** Click it to see its rounds and its history, log hours, record more feedback, sign off a stage, or correct an earlier answer. Once it has a request, Spent on is blank each time it's opened, and hours are refused until you choose, or record a change there.
 - **Hours.** Every entry is listed with its class, to filter or to export.
 - **Change orders.** The draft has every billable hour that isn't billed yet, and the history behind it. Waive a line, print it, copy it as text, or issue it.
 

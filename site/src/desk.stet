@@ -48,11 +48,7 @@ var area = settle_area()
 live saved =
   storage.slot(storage_key, @first_visit, area: @area, on.outside_change: hear_another_tab())
 
-// Whether the latest change was another tab's.
-pub var was_changed_elsewhere = false
-
 fn hear_another_tab() {
-  @was_changed_elsewhere = true
   @history.clear()  // Undoing past its change would erase it.
   choose(@last_shown)
 }
@@ -92,8 +88,6 @@ fn save(make_change: pure fn(edit Agency) fails Refusal) -> Agency? {
     toasts.show(refusal.reason, kind: :warning)
     return none
   }
-
-  @was_changed_elsewhere = false
 
   // Other unsaved work stays on the page, to go with the next save. But nobody may see an order as
   // issued or void, and tell the client so, if a reload would take that back.

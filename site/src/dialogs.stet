@@ -1,5 +1,6 @@
 // Which dialogs are open.
 import ./desk
+import ./rules/order { Work }
 import ./rules/stage { Stage }
 
 // A backward move that's waiting to hear what changed and who asked. `before` is the card that it
@@ -15,7 +16,12 @@ pub fn close_question() { @question = none }
 // The card whose sheet is open.
 pub var opened_card: Int? = none
 
-pub fn open_card(id: Int) { @opened_card = id }
+// What that card's hours were said to be spent on, since it was opened.
+pub var chosen_work: Work? = none
+
+pub fn open_card(id: Int) { (@opened_card, @chosen_work) = (id, none) }
+
+pub fn choose_work(work: Work?) { @chosen_work = work }
 
 pub fn close_card() { @opened_card = none }
 

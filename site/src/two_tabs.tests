@@ -134,6 +134,7 @@ fn fill_in(tab: BrowserTab, form: Form) -> Text {
     }
     :hours => {
       tab.click("Open Launch film")
+      tab.type("Spent on", "Extra round 3: Try the shopfront opening after all")
       tab.type("Hours", "3")
     }
   }

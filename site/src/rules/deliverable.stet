@@ -222,7 +222,7 @@ pub fn Deliverable.rounds_used(self) -> Size {
   rounds.rounds(@requests).size
 }
 
-// New hours most likely belong to the latest request, if there's been one.
+// Returns the latest request, or the agreed work if there's been none.
 pub fn Deliverable.current_work(self) -> Work {
   Work { deliverable: @id, request: if @requests.is_empty() { none } else { @requests.size - 1 } }
 }

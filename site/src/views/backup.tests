@@ -120,6 +120,7 @@ test "Undo brings back the orders that a restore forgot, and Redo asks before it
 
   // The backup has neither this hour nor its order, so the two go together.
   tab.click("Open Launch film")
+  tab.type("Spent on", "Extra round 3: Try the shopfront opening after all")
   tab.type("Hours", "1")
   click_all(tab, ["Log hours", "Close", css(".to-bill"), "Issue CO-003", "Issue it"])
   choose(tab, backup)

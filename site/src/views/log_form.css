@@ -1,4 +1,4 @@
 form { grid-template-columns: minmax(0, 1fr); gap: 0.5rem; }
 select { width: 100%; text-overflow: ellipsis; }
 .last { display: grid; grid-template-columns: minmax(0, 1fr) auto; align-items: end; gap: 0.5rem; }
-.counts-as { margin: 0; color: var(--tone); font-size: 0.8rem; }
+.counts-as { margin: 0; color: var(--tone, var(--muted-foreground)); font-size: 0.8rem; }

@@ -1,6 +1,7 @@
 import time { Date }
 import widgets/toasts
 import ../desk
+import ../dialogs
 import ../rules/contract { Contract }
 import ../rules/deliverable { Deliverable }
 import ../rules/order { Entry, Work }
@@ -8,30 +9,39 @@ import ../rules/rounds { Class }
 import ../rules/terms { LoggedHours }
 import ../words
 
+// Returns all that a card's hours can be spent on.
+fn work_on(card: Deliverable) -> List<Work> {
+  requests = List.filled_by(card.requests.size, at => Work { deliverable: card.id, request: at })
+  [Work { deliverable: card.id }] + requests
+}
+
+fn class_of(work: Work, card: Deliverable, contract: Contract) -> Class {
+  card.verdict(work.request else return :included, contract.terms.included_rounds).class()
+}
+
 pub view LogForm(card: Deliverable, contract: Contract) {
-  var request: Size? = card.current_work().request
   var hours: LoggedHours? = none
   var date: Date? = desk.date
   var note = ""
 
-  live class = if @request is some(index) and index < card.requests.size {
-    card.verdict(index, contract.terms.included_rounds).class()
+  // Where there's a choice it has no default, since a wrong guess would cost somebody money.
+  live choices = work_on(card)
+  live choice: Size? = if card.requests.is_empty() {
+    0
   } else {
-    Class.included
+    @choices.find_where(it => it == dialogs.chosen_work)
   }
 
-  // The form offers the latest request, whenever one is recorded or undone here. Another tab's
-  // mustn't change who pays for the hours that are being typed.
-  task follow_the_latest_request {
+  // A request that's undone mustn't leave its place chosen for the next one.
+  task forget_a_request_that_has_gone {
     restart on card.requests.size
 
-    is_gone = @request is some(index) and index >= card.requests.size
-    if is_gone or not desk.was_changed_elsewhere { @request = card.current_work().request }
+    if not @choices.any(it => it == dialogs.chosen_work) { dialogs.choose_work(none) }
   }
 
   fn log() {
     entry = Entry {
-      work: Work { deliverable: card.id, request: @request },
+      work: @choices[@choice else return],
       date: @date else return,
       hours: @hours else return,
       note: @note.trim(),
@@ -39,20 +49,29 @@ pub view LogForm(card: Deliverable, contract: Contract) {
 
     if not desk.change(it => it.log(entry)) { return }
     (@hours, @note) = (none, "")
-    toasts.show("Logged {words.hours(entry.hours)} as {@class.name}.")
+    toasts.show("Logged {words.hours(entry.hours)} as {class_of(entry.work, card, contract).name}.")
   }
 
   <form on.submit={log()}>
     <label>
       "Spent on"
-      <select value={edit @request}>
-        <option value="">{words.work(card, none, contract.terms)}</option>
-        for index in 0..card.requests.size {
-          <option value="{index}">{words.work(card, index, contract.terms)}</option>
+      <select
+        required
+        value={@choice}
+        on.change={dialogs.choose_work(value.map(at => @choices[at]))}
+      >
+        if not card.requests.is_empty() { <option value=""></option> }
+        for at, work in @choices key at {
+          <option value="{at}">{words.work(card, work.request, contract.terms)}</option>
         }
       </select>
     </label>
-    <p class="counts-as {@class.name}">"These hours will be " <strong>{@class.name}</strong>"."</p>
+    if @choice is some(at) {
+      class = class_of(@choices[at], card, contract)
+      <p class="counts-as {class.name}">"These hours will be " <strong>{class.name}</strong>"."</p>
+    } else {
+      <p class="counts-as">"Choose what these hours were spent on."</p>
+    }
     <div class="fields">
       <label>"Hours" <input required inputmode="decimal" value={edit @hours}/></label>
       <label>"Date" <input required type="date" value={edit @date}/></label>

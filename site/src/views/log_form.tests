@@ -1,6 +1,8 @@
 import test_tabs { BrowserTab, css, open_tab }
+import ../rules/agency { Account }
+import ../rules/contract { Contract }
 import ../rules/deliverable { Setback }
-import ../rules/examples { day, new_scope }
+import ../rules/examples { day, new_scope, one_round }
 import ../rules/order { Work }
 import ../steps { answer, click_all, figures, record, save_elsewhere, saved_accounts, start_poster }
 
@@ -11,9 +13,11 @@ fn log(tab: BrowserTab, hours: Str) {
   tab.click("Log hours")
 }
 
-test "hours go to the latest request, unless other work is chosen" {
+test "hours go to the work that's chosen" {
   tab = open_tab("/")
   tab.click("Open Launch film")
+  expect tab.texts(css(".counts-as")) == ["Choose what these hours were spent on."]
+  tab.type("Spent on", "Extra round 3: Try the shopfront opening after all")
   expect tab.texts(css(".counts-as")) == ["These hours will be billable."]
   log(tab, "0.25")
   expect tab.is_visible("Logged 0.25 h as billable.")
@@ -39,6 +43,7 @@ test "after a fix is recorded, new hours go to it and not to the billable round 
 test "a second press doesn't log the hours again" {
   tab = open_tab("/")
   tab.click("Open Launch film")
+  tab.type("Spent on", "Agreed work")
   log(tab, "1")
   tab.click("Log hours")
   expect tab.texts(css(".all-hours")) == ["53 h"]
@@ -60,29 +65,32 @@ test "agreed work isn't billed because there was once some new scope" {
 type Move = open_again | record_here | record_elsewhere | choose_agreed | undo | redo
 type Moves = List<Move> where it.size <= 5
 
-const emails = 7
-
 fn record_elsewhere(tab: BrowserTab) {
   var accounts = saved_accounts(tab)
-  setback = Setback { from: :concept, to: :concept, version: 0 }
-  accounts[0].contract.change(emails, card => card.send_back(setback, new_scope, day(2)))
+  setback = Setback { from: :brief, to: :brief, version: 0 }
+  accounts[0].contract.change(1, card => card.send_back(setback, new_scope, day(2)))
   save_elsewhere(tab, accounts)
 }
 
 test "hours go only to work that was chosen or recorded since the card was opened" (moves: Moves) {
   set_time_limit(2m)
   tab = open_tab("/")
-  click_all(tab, ["Open Welcome emails", "Move to Concept"])
-  agreed = Work { deliverable: emails }
+  var contract = Contract(one_round)
+  agreed = Work { deliverable: contract.add("Poster", day(1)) }
+  save_elsewhere(tab, [Account { id: 2, contract }])
+
+  // A click on a card needs Chromium, where this test takes minutes.
+  tab.press_in("Open Poster", "enter")
   var chosen: Work? = none, requests: Size = 0, undoable = 0, redoable = 0
   for move in moves {
     match move {
       :open_again => {
-        click_all(tab, ["Close", "Open Welcome emails"])
+        tab.click("Close")
+        tab.press_in("Open Poster", "enter")
         chosen = none
       }
       :record_here => {
-        record(tab, "New scope", "Stays in Concept")
+        record(tab, "New scope", "Stays in Brief")
         chosen = Work { ..agreed, request: requests }
         (requests, undoable, redoable) = (requests + 1, undoable + 1, 0)
       }
@@ -108,6 +116,5 @@ test "hours go only to work that was chosen or recorded since the card was opene
 
   log(tab, "1")
   logged = saved_accounts(tab)[0].contract.ledger.entries.values().map(it => it.work)
-  expect logged.first_where(it => it.deliverable == emails)
-    == if requests == 0 { agreed } else { chosen }
+  expect logged.first() == if requests == 0 { agreed } else { chosen }
 }

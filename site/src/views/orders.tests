@@ -56,6 +56,7 @@ test "issued hours leave the draft for good, and later ones start the next order
   expect tab.texts(css(".order .state")) == ["Not yet billed", "Accepted", "Accepted"]
   tab.click(role(:tab, "Board"))
   tab.click("Open Launch film")
+  tab.type("Spent on", "Extra round 3: Try the shopfront opening after all")
   tab.type("Hours", "1")
   tab.click("Log hours")
   tab.reload()
@@ -172,6 +173,7 @@ test "extra work isn't forgotten for having no hours" {
   tab.click(css(".to-bill"))
   expect tab.texts(css(".unlogged small")) == ["New scope: Try it in blue"]
   tab.click("Add hours")
+  tab.type("Spent on", "New scope: Try it in blue")
   tab.type("Hours", "2")
   tab.click("Log hours")
   expect tab.count(css(".unlogged")) == 0 and figures(tab)[3] == "$2,310.00"
@@ -180,6 +182,7 @@ test "extra work isn't forgotten for having no hours" {
 test "a line lists its own hours, on the days that they were logged for" {
   tab = open_tab("/")
   tab.click("Open Coffee bags")
+  tab.type("Spent on", "After approval: Change the green to navy on all three")
   for (field, text) in [("Hours", "1.25"), ("Date", "2020-05-04"), ("Note", "Press check")] {
     tab.type(field, text)
   }

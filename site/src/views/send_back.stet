@@ -25,6 +25,7 @@ fn record(question: Question, setback: Setback, answers: Answers, hours: LoggedH
   dialogs.close_question()
   contract = desk.account?.contract else return
   card = contract.deliverable(question.card) else return
+  dialogs.choose_work(card.current_work())
   verdict = card.verdict(card.requests.size - 1, contract.terms.included_rounds)
   toasts.show("{card.title}: {words.verdict_title(verdict)}, {verdict.class().name}.")
 }
