@@ -1,0 +1,80 @@
+// Each way that an issued order could be forgotten, and its hours billed again.
+import test_tabs { BrowserTab, css, open_tab, role }
+import ./steps { back_up, choose, click_all, delete_contract, record, start_poster }
+
+with test_tabs
+
+fn start_with_new_scope(tab: BrowserTab, project: Str) {
+  start_poster(tab, project)
+  record(tab, "New scope", "Stays in Brief", hours: "5")
+  tab.click("Close")
+}
+
+fn issue(tab: BrowserTab) {
+  click_all(tab, [css(".to-bill"), "Issue CO-001", "Issue it"])
+}
+
+// Returns what the draft and each order of a contract come to.
+fn orders_of(tab: BrowserTab, project: Str) -> List<Text> {
+  click_all(tab, [css(".switcher"), css("[role=menuitemradio][aria-label='{project}']")])
+  tab.click(css(".to-bill"))
+  tab.texts(css(".order .sum, .order .state"))
+}
+
+const billed_once: List<Text> = ["$0.00", "Not yet billed", "$500.00", "Issued"]
+
+test "a contract with an order is archived and not deleted, and a restore leaves it alone" {
+  tab = open_tab("/")
+  start_with_new_scope(tab, "Atlas")
+  backup = back_up(tab)
+  issue(tab)
+  tab.click(css(".switcher"))
+  expect not tab.is_visible("Delete this contract")
+  tab.click("Archive this contract")
+  choose(tab, backup)
+  expect tab.has_text(css("dialog.confirm"), "Atlas stays as it is")
+  click_all(tab, ["Restore it", css(".switcher"), "Bring back Atlas"])
+  expect orders_of(tab, "Atlas") == billed_once
+
+  click_all(tab, [role(:tab, "Board"), "Open Poster"])
+  tab.type("Spent on", "New scope: Try it in blue")
+  tab.type("Hours", "1")
+  click_all(tab, ["Log hours", "Close", css(".to-bill")])
+  expect tab.texts(css(".paper h2, .total strong")) == ["Change order CO-002", "$100.00"]
+}
+
+test "an order outlasts a backup from before its contract, and then one from before the order" {
+  tab = open_tab("/")
+  before_the_contract = back_up(tab)
+  start_with_new_scope(tab, "Atlas")
+  before_the_order = back_up(tab)
+  issue(tab)
+  for backup in [before_the_contract, before_the_order] {
+    choose(tab, backup)
+    tab.click("Restore it")
+    expect orders_of(tab, "Atlas") == billed_once
+  }
+}
+
+test "another browser's contract comes in beside this one's, and its order can't be undone" {
+  (tab, laptop) = (open_tab("/"), open_tab("/", browser: "laptop"))
+  for (browser, project) in [(tab, "Atlas"), (laptop, "Birch")] {
+    start_with_new_scope(browser, project)
+    issue(browser)
+  }
+
+  choose(laptop, back_up(tab))
+  expect laptop.has_text(css("dialog.confirm"), "can't be undone")
+  laptop.click("Restore it")
+  expect laptop.is_disabled("Undo")
+  for project in ["Atlas", "Birch"] {
+    expect orders_of(laptop, project) == billed_once
+    laptop.click("Show CO-001")
+    expect laptop.texts(css(".paper dd"))[..2] == [project, project]
+  }
+
+  click_all(laptop, [css(".switcher"), "Spring launch"])
+  delete_contract(laptop)
+  laptop.click(css(".switcher"))
+  expect laptop.texts(css(".names small")) == ["Atlas", "Birch"]
+}
