@@ -9,6 +9,8 @@ pub data Account { key id: Int, contract: Contract, is_sample: Bool = false }
 
 pub type Agency { pub readonly accounts: List<Account> }
   claim have_their_own_ids(@accounts)
+  // No order that you've issued is ever lost or rewritten, by any change at all.
+  claim every method { (old self).is_covered_by(self) }
   // No other change drops or rewrites an order, or brings back a void one.
   claim every method except [delete, replace, restore] { @keeps_orders_of(old self) }
 
