@@ -28,6 +28,8 @@ claim never uses desk.save except [
   desk.change,
   desk.add_contract,
   desk.delete_contract,
+  desk.archive,
+  desk.bring_back,
   desk.replace,
   desk.restore,
 ]

@@ -63,8 +63,8 @@ pub live agency = @saved.value
 pub live is_unreadable = @saved.is_unreadable
 pub live accounts = @agency.accounts
 
-pub live account =
-  @accounts.get(@accounts.find_where(it => it.id == @chosen.value) else @accounts.size - 1)
+pub live account = @accounts.first_where(it => it.id == @chosen.value and not it.is_archived)
+  else @accounts.last_where(it => not it.is_archived)
 
 fn choose(id: Int) { @chosen.set(id) }
 
@@ -167,6 +167,18 @@ pub fn add_contract(terms: Terms) {
 pub fn delete_contract(seen: Account) {
   remember(save(it => it.delete(seen)) else return)
   choose(seen.id)  // If this is undone, the contract comes back open.
+}
+
+pub fn archive() {
+  id = @account?.id else return
+  remember(save(it => it.set_archived(id, true)) else return)
+  choose(id)  // If this is undone, the contract comes back open.
+}
+
+pub fn bring_back(id: Int) {
+  if save(it => it.set_archived(id, false)) is none { return }
+  @history.clear()
+  choose(id)
 }
 
 pub fn restore(backup: Agency, may_lack: Size) {

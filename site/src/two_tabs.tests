@@ -13,11 +13,11 @@ import ./steps {
 
 with test_tabs
 
-// Each has a CO-001, whose dates depend on `today`.
+// Each has the sample's CO-001, whose dates depend on `today`, and so can still be deleted.
 fn account(id: Int, project: Str, today: Int) -> Account {
   var contract = sample_contract(day(today))
   contract.set_terms(Terms { ..contract.terms, project })
-  Account { id, contract }
+  Account { id, contract, is_sample: true }
 }
 
 fn spring() -> Account { account(2, "Spring launch", 1) }

@@ -5,7 +5,17 @@ import ./order { Order, Status }
 import ./refusal { Refusal }
 import ./terms { Terms }
 
-pub data Account { key id: Int, contract: Contract, is_sample: Bool = false }
+pub data Account {
+  key id: Int,
+  contract: Contract,
+  is_sample: Bool = false,
+  is_archived: Bool = false,
+}
+
+// Whether any order has been issued on it, even a void one. Nobody issued the sample's first.
+pub fn Account.has_orders(self) -> Bool {
+  @contract.ledger.orders.size > if @is_sample { 1 } else { 0 }
+}
 
 pub type Agency { pub readonly accounts: List<Account> }
   claim have_their_own_ids(@accounts)
@@ -45,7 +55,12 @@ pub fn Agency.add(edit self, terms: Terms) {
 }
 
 pub fn Agency.change(edit self, id: Int, make_change: fn(edit Contract) fails Refusal) {
+  claim every at, was in old @accounts {
+    if was.is_archived { @accounts[at] == was }
+  }
+
   at = @accounts.find_where(it => it.id == id) else fail Refusal.gone
+  if @accounts[at].is_archived { fail Refusal.outdated }
 
   // A change may have several parts, so it's made on a copy in case a later one is refused.
   var contract = copy @accounts[at].contract
@@ -59,9 +74,20 @@ pub fn Agency.change(edit self, id: Int, make_change: fn(edit Contract) fails Re
   @accounts[at].contract = contract
 }
 
-// Deletes the contract that someone was asked about, unless it has changed since.
+pub fn Agency.set_archived(edit self, id: Int, is_archived: Bool) {
+  claim succeeds == (old @accounts).any(it => it.id == id)
+  claim @accounts.size == old @accounts.size
+  claim every at, was in old @accounts {
+    @accounts[at] == if was.id == id { Account { ..was, is_archived } } else { was }
+  }
+
+  at = @accounts.find_where(it => it.id == id) else fail Refusal.gone
+  @accounts[at].is_archived = is_archived
+}
+
+// Deletes the contract that someone was asked about, unless it has orders or has changed since.
 pub fn Agency.delete(edit self, seen: Account) {
-  claim succeeds == (old @accounts).has(seen)
+  claim succeeds == ((old @accounts).has(seen) and not seen.has_orders())
   claim if fails {
     identical(self, old self)
   } else {
@@ -69,6 +95,7 @@ pub fn Agency.delete(edit self, seen: Account) {
   }
 
   if not @accounts.has(seen) { fail Refusal.outdated }
+  if seen.has_orders() { fail Refusal.has_orders }
   @accounts.retain(it => it.id != seen.id)
 }
 
@@ -231,7 +258,7 @@ proof fn voids_lose_no_order(
 
 // Whether `now` is just `was`, but with each order void that `agency` has voided.
 spec fn is_with_voids(now: Account, was: Account, agency: Agency) -> Bool {
-  (now.id, now.is_sample) == (was.id, was.is_sample)
+  now == Account { ..was, contract: now.contract }
     and now.contract.differs_only_in_statuses(was.contract)
     and every at, order in was.contract.ledger.orders {
       now.contract.ledger.orders[at].status

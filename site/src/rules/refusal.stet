@@ -9,6 +9,7 @@ pub table Refusal | reason: Str {
   would_unbill    | "That would make hours on a change order no longer billable. Void the order first."
   currency_is_set | "The currency can't change once a change order has been issued."
   has_hours       | "It has logged hours, so it has to stay on the record."
+  has_orders      | "It has a change order, so it has to stay on the record. Archive it instead."
   draft_changed   | "The draft has changed since you read it. Read it again before you issue it."
   more_orders     | "Another change order has been issued since you were asked, so nothing was changed."
   not_saved       | "This browser couldn't save that, so no change order was issued, voided or restored. If another tab has saved since, reload this one."

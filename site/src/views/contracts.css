@@ -4,6 +4,7 @@
 .names { display: grid; flex: 1; text-align: start; white-space: normal; overflow-wrap: anywhere; }
 small { color: var(--muted-foreground); }
 .owed { margin-left: 1rem; white-space: nowrap; }
+.archived > p { margin: 0; padding: 0.25rem 0.5rem; color: var(--muted-foreground); font-size: 0.78rem; }
 
 .banner { margin: 0; padding: 0.35rem var(--gutter); background: var(--tray); font-size: 0.82rem; text-align: center; }
 

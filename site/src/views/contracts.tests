@@ -1,5 +1,5 @@
 import test_tabs { BrowserTab, css, open_tab, role }
-import ../steps { answer, figures, titles_in }
+import ../steps { answer, back_up, choose, click_all, figures, saved_accounts, titles_in }
 
 with test_tabs
 
@@ -105,4 +105,48 @@ test "another contract's orders open at its draft" {
   }
 
   expect tab.attribute("Show Draft", "aria-current") == "true"
+}
+
+fn archive_the_sample(tab: BrowserTab) {
+  click_all(tab, [css(".switcher"), "Archive this contract"])
+}
+
+test "even a void order keeps a contract from being deleted, but the sample's own doesn't" {
+  tab = open_tab("/")
+  click_all(tab, [
+    css(".to-bill"), "Show CO-001", role(:button, "Void"), "Void it", css(".switcher"),
+  ])
+  expect tab.is_visible("Delete this contract") and not tab.is_visible("Archive this contract")
+  tab.press("escape")
+  click_all(tab, ["Show Draft", "Issue CO-002", "Issue it", role(:button, "Void"), "Void it"])
+  tab.click(css(".switcher"))
+  expect tab.is_visible("Archive this contract") and not tab.is_visible("Delete this contract")
+}
+
+test "an archived contract is listed apart, goes into backups, and comes back unchanged" {
+  tab = open_tab("/")
+  click_all(tab, [css(".to-bill"), "Issue CO-002", "Issue it"])
+  before = saved_accounts(tab)[0]
+  start_own(tab)
+  click_all(tab, [css(".switcher"), "Spring launch"])
+  archive_the_sample(tab)
+  expect tab.texts(css(".switcher")) == ["Atlas"]
+
+  laptop = open_tab("/", browser: "laptop")
+  choose(laptop, back_up(tab))
+  click_all(laptop, ["Restore it", css(".switcher")])
+  expect laptop.texts(css("[role=menuitemradio] .names small")) == ["Map Museum"]
+  expect laptop.texts(css(".archived .names small")) == ["Harbor Coffee"]
+  laptop.click("Bring back Spring launch")
+  expect laptop.texts(css(".switcher")) == ["Spring launch"]
+  expect saved_accounts(laptop)[0] == before
+}
+
+test "archiving the last contract leaves a way to bring it back, and can be undone" {
+  tab = open_tab("/")
+  click_all(tab, [css(".to-bill"), "Issue CO-002", "Issue it"])
+  archive_the_sample(tab)
+  expect tab.is_visible("Every contract is archived")
+  tab.click(each("Undo", "Bring back Spring launch"))
+  expect tab.texts(css(".switcher")) == ["Spring launch"] and figures(tab)[3] == "$0.00"
 }
