@@ -20,8 +20,8 @@ import ./views/summary { Summary }
 import ./views/terms_dialog { TermsDialog }
 import ./views/undo_buttons { UndoButtons }
 
-// Once they're in their area, the saved contracts change only by way of desk.save. They lose an
-// order only after a yes.
+// Once they're in their area, the saved contracts change only by way of desk.save. A contract
+// is deleted, or a backup restored, only after a yes.
 claim never uses Storage.set except [desk.save, desk.choose, desk.settle_area]
 
 claim never uses desk.save except [
@@ -30,15 +30,13 @@ claim never uses desk.save except [
   desk.delete_contract,
   desk.archive,
   desk.bring_back,
-  desk.replace,
+  desk.retrace,
   desk.restore,
 ]
 
-claim never uses agency.Agency.replace except [desk.replace]
+claim never uses agency.Agency.replace except [desk.retrace]
 claim never uses agency.Agency.restore except [desk.restore]
-claim never uses desk.replace except [desk.retrace]
 claim never uses agency.Agency.delete except [desk.delete_contract]
-claim before desk.replace(_, may_forget) { may_forget == 0 or dialog.confirm returned true }
 claim before desk.restore(_, _) { dialog.confirm returned true }
 claim before desk.delete_contract(_) { dialog.confirm returned true }
 

@@ -4,9 +4,8 @@ import page
 import storage
 import time { Date }
 import extra/undo
-import widgets/dialog
 import widgets/toasts
-import ./rules/agency { Account, Agency }
+import ./rules/agency { Account, Agency, Outlook }
 import ./rules/contract { Contract }
 import ./rules/refusal { Refusal }
 import ./rules/terms { Terms }
@@ -114,9 +113,6 @@ pub fn change(make_change: pure fn(edit Contract) fails Refusal) -> ignorable Bo
   true
 }
 
-// Puts a step of Undo or Redo in the place of these contracts.
-fn replace(other: Agency, may_forget: Size) -> Agency? { save(it => it.replace(other, may_forget)) }
-
 pub type Way = undo | redo
 
 fn travel(way: Way, edit shown: Agency) -> ignorable Bool {
@@ -132,23 +128,9 @@ fn next_step(way: Way) -> Agency? {
   next
 }
 
-// A step can lose orders only if it's to or from a restored backup or a deleted contract.
-pub action retrace(way: Way) {
-  skip if running
-
+pub fn retrace(way: Way) {
   next = next_step(way) else return
-  missing = @agency.orders_missing_from(next)
-  if missing > 0 {
-    is_sure = await dialog.confirm(
-      if way == :undo { "Undo this?" } else { "Redo this?" },
-      detail: "That forgets {words.issued_orders(missing)}, whose hours may be offered for billing again.",
-      accept: "Go ahead",
-      is_destructive: true,
-    )
-    if not is_sure or next_step(way) != next { return }
-  }
-
-  var left = replace(next, missing) else return
+  var left = save(it => it.replace(next)) else return
   travel(way, edit left)
 }
 
@@ -159,9 +141,10 @@ pub fn open_contract(id: Int) {
 }
 
 pub fn add_contract(terms: Terms) {
-  if save(it => it.add(terms)) is none { return }
+  id = 2 + Random.below(1 << 50)
+  if save(it => it.add(id, terms)) is none { return }
   @history.clear()
-  choose(@accounts.last()?.id else 0)
+  choose(id)
 }
 
 pub fn delete_contract(seen: Account) {
@@ -181,6 +164,9 @@ pub fn bring_back(id: Int) {
   choose(id)
 }
 
-pub fn restore(backup: Agency, may_lack: Size) {
-  remember(save(it => it.restore(backup, may_lack)) else return)
+pub fn restore(backup: Agency, told: Outlook) {
+  before = save(it => it.restore(backup, told)) else return
+
+  // Undoing it would forget the orders that it brought in.
+  if told.brings_orders { @history.clear() } else { remember(before) }
 }

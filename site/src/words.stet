@@ -86,7 +86,3 @@ pub fn work(card: Deliverable, request: Size?, terms: Terms) -> Text {
 }
 
 pub fn order_number(index: Size) -> Text { "CO-{(index + 1).zero_pad(3)}" }
-
-pub fn issued_orders(orders: Size) -> Text {
-  "{orders.with_noun("change order", "change orders")} that you've issued"
-}

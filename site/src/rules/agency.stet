@@ -1,7 +1,7 @@
 // All that the page saves.
 import json { Json }
 import ./contract { Contract }
-import ./order { Order, Status }
+import ./order { Entry, Order, Status }
 import ./refusal { Refusal }
 import ./terms { Terms }
 
@@ -17,11 +17,27 @@ pub fn Account.has_orders(self) -> Bool {
   @contract.ledger.orders.size > if @is_sample { 1 } else { 0 }
 }
 
+// Whether this has every order that's been issued on the other.
+fn Account.has_orders_of(self, other: Account) -> Bool {
+  claim result == every at, order in other.contract.ledger.orders {
+    (other.is_sample and at == 0) or @contract.has_order(at, order)
+  }
+
+  for at, order in other.contract.ledger.orders {
+    if not (other.is_sample and at == 0) and not @contract.has_order(at, order) { return false }
+  }
+
+  true
+}
+
+// Whether the two are one contract, as it was at different times or in different browsers.
+fn Account.is_same_contract(self, other: Account) -> Bool { @id == other.id }
+
 pub type Agency { pub readonly accounts: List<Account> }
   claim have_their_own_ids(@accounts)
   // No order that you've issued is ever lost or rewritten, by any change at all.
   claim every method { (old self).is_covered_by(self) }
-  // No other change drops or rewrites an order, or brings back a void one.
+  // No other change brings back a void order, or drops even the sample's.
   claim every method except [delete, replace, restore] { @keeps_orders_of(old self) }
 
 pub Agency is Json
@@ -49,8 +65,9 @@ pub fn Agency.keeps_orders_of(self, other: Agency) -> Bool {
   )
 }
 
-pub fn Agency.add(edit self, terms: Terms) {
-  id = (@accounts.map(it => it.id).max() else 0) + 1
+// The id has to be drawn at random, so that no other browser gives it to another contract.
+pub fn Agency.add(edit self, id: Int, terms: Terms) {
+  if @accounts.any(it => it.id == id) { fail Refusal.outdated }
   @accounts.push(Account { id, contract: Contract(terms) })
 }
 
@@ -120,38 +137,28 @@ spec fn Agency.is_covered_by(self, other: Agency) -> Bool {
   }
 }
 
-// Counts the change orders that were issued here but aren't in `other`. If that took this one's
-// place, their hours could be billed again.
-pub fn Agency.orders_missing_from(self, other: Agency) -> Size {
-  claim (result == 0) == @is_covered_by(other)
+pub fn Agency.has_orders_of(self, other: Agency) -> Bool {
+  claim result == other.is_covered_by(self)
 
-  var missing: Size = 0
-  for account in @accounts {
+  for account in other.accounts {
     for at, order in account.contract.ledger.orders {
       if account.is_sample and at == 0 { continue }
-      if not other.has_order(account.id, at, order) { missing += 1 }
+      if not @has_order(account.id, at, order) { return false }
     }
   }
 
-  missing
+  true
 }
 
-// Puts a backup, or a step of Undo or Redo, in this one's place. What's void here stays void.
-// `may_forget` is how many orders someone has agreed to lose.
-pub fn Agency.replace(edit self, other: Agency, may_forget: Size) {
-  claim if fails {
-    identical(self, old self)
-  } else {
-    (old self).orders_missing_from(other) <= may_forget
-  }
-
-  claim if succeeds and may_forget == 0 { (old self).is_covered_by(self) }
+// Puts a step of Undo or Redo in this one's place. What's void here stays void.
+pub fn Agency.replace(edit self, other: Agency) {
+  claim if fails { identical(self, old self) }
   claim if succeeds {
     @accounts.size == other.accounts.size
       and every at, account in @accounts { is_with_voids(account, other.accounts[at], old self) }
   }
 
-  if @orders_missing_from(other) > may_forget { fail Refusal.more_orders }
+  if not other.has_orders_of(self) { fail Refusal.more_orders }
   var accounts = List<Account>()
   for account in other.accounts { accounts.push(with_voids(account, self)) }
   @accounts = accounts
@@ -164,74 +171,87 @@ pub fn Agency.replace(edit self, other: Agency, may_forget: Size) {
   }
 }
 
-// Puts a backup in this one's place, but for each contract whose hours it would unbill.
-// `may_lack` is how many orders someone has been told that it lacks.
-pub fn Agency.restore(edit self, backup: Agency, may_lack: Size) {
-  // No order is lost while its hours are left behind to be billed again.
-  claim if succeeds {
-    every was in old @accounts {
-      every now in @accounts {
-        now.id != was.id or not now.contract.could_repeat_an_order_of(was.contract)
-      }
-    }
-  }
-
-  claim if succeeds {
-    @accounts.size == backup.accounts.size
-      and every at, now in @accounts { is_restored(now, backup.accounts[at], old self) }
-  }
-
-  claim if fails {
-    identical(self, old self)
-  } else {
-    (old self).orders_missing_from(backup) <= may_lack
-  }
-
-  if @orders_missing_from(backup) > may_lack { fail Refusal.more_orders }
-  self = @after_restoring(backup)
+// Whether a backup's contract is here with an order that the backup lacks.
+fn Agency.is_ahead_of(self, saved: Account) -> Bool {
+  @accounts.any(own => own.is_same_contract(saved) and not saved.has_orders_of(own))
 }
 
-// Whether `now` is the backup's contract, or else the one that was here, which has more orders.
-spec fn is_restored(now: Account, saved: Account, here: Agency) -> Bool {
-  is_with_voids(now, saved, here)
-    or (now.id == saved.id and here.accounts.has(now) and lacks_an_order(saved, now))
+// Returns the contracts whose orders a backup wouldn't bring back.
+fn Agency.kept_from(self, backup: Agency) -> List<Account> {
+  @accounts.filter(
+    own => own.has_orders()
+      and not backup.accounts.any(saved => own.is_same_contract(saved) and not @is_ahead_of(saved))
+  )
 }
 
-spec fn lacks_an_order(account: Account, other: Account) -> Bool {
-  any at, order in other.contract.ledger.orders { not account.contract.has_order(at, order) }
-}
-
-pub fn Agency.after_restoring(self, backup: Agency) -> Agency {
-  var accounts = List<Account>()
-  for count, account in backup.accounts {
-    invariant accounts.size == count
-    invariant every at, now in accounts {
-      is_restored(now, backup.accounts[at], self) and every was in @accounts {
-        now.id != was.id or not now.contract.could_repeat_an_order_of(was.contract)
-      }
-    }
-
-    accounts.push(@restored_account(account))
+fn Agency.after_restoring(self, backup: Agency) -> Agency {
+  var accounts = @kept_from(backup)
+  for saved in backup.accounts {
+    if not @is_ahead_of(saved) { accounts.push(with_voids(saved, self)) }
   }
 
+  // A contract that stays has its place in the backup's list, if it's there.
+  accounts.sort_by(
+    it => backup.accounts.find_where(saved => it.is_same_contract(saved)) else backup.accounts.size
+  )
   Agency { accounts }
 }
 
-fn Agency.restored_account(self, saved: Account) -> Account {
+// What someone is told before a restore: the projects that stay as they are, and whether it brings
+// in any order.
+pub data Outlook { staying: List<Text>, brings_orders: Bool }
+
+pub fn Agency.outlook(self, backup: Agency) -> Outlook {
+  Outlook {
+    staying: @kept_from(backup).map(it => it.contract.terms.project),
+    brings_orders: not @has_orders_of(@after_restoring(backup)),
+  }
+}
+
+// Puts a backup in this one's place, but for each contract with an order that it lacks.
+pub fn Agency.restore(edit self, backup: Agency, told: Outlook) {
+  claim if fails { identical(self, old self) }
+
+  // A contract with an order that the backup lacks is left just as it is.
+  claim every was in old @accounts {
+    backup.accounts.any(it => it.id == was.id and it.has_orders_of(was))
+      or not was.has_orders()
+      or @accounts.has(was)
+  }
+
+  // Nothing comes in that would offer an order's hours again.
+  claim every now in @accounts {
+    (old @accounts).has(now) or every was in old @accounts { not could_repeat_an_order(now, was) }
+  }
+
+  // The rest of the backup is restored, and nothing else stays.
   claim if succeeds {
-    is_restored(result, saved, self) and every was in @accounts {
-      result.id != was.id or not result.contract.could_repeat_an_order_of(was.contract)
+    every saved in backup.accounts {
+      (old self).is_ahead_of(saved) or any now in @accounts { is_with_voids(now, saved, old self) }
     }
   }
 
-  // The voids come first, since they can free hours that a later order here has billed.
-  restored = with_voids(saved, self)
-  own = @accounts.first_where(it => it.id == saved.id) else return restored
-  prove every at, order in own.contract.ledger.orders {
-    if saved.contract.has_order(at, order) { restored.contract.has_order(at, order) }
+  claim if succeeds {
+    every now in @accounts {
+      (old self).kept_from(backup).has(now)
+        or any saved in backup.accounts { is_with_voids(now, saved, old self) }
+    }
   }
 
-  if own.contract.has_billed_past(restored.contract) { own } else { restored }
+  if @outlook(backup) != told { fail Refusal.more_orders }
+  self = @after_restoring(backup)
+}
+
+// Whether `now` lacks one of the orders that were issued on `was`, and has some of its hours.
+spec fn could_repeat_an_order(now: Account, was: Account) -> Bool {
+  now.id == was.id and any at, order in was.contract.ledger.orders {
+    not (was.is_sample and at == 0)
+      and not now.contract.has_order(at, order)
+      and any id, entry in order.entries {
+        now.contract.ledger.entries.get(id) is some(own)
+          and own == Entry { ..entry, is_waived: own.is_waived }
+      }
+  }
 }
 
 proof fn voids_lose_no_order(

@@ -106,7 +106,7 @@ fn play(edit contract: Contract, step: Action) fails Refusal {
 
 test "rounds, classes and orders match the model, and survive being saved" (steps: List<Action>) {
   var agency = Agency { accounts: [] }, model = Model {}
-  agency.add(one_round)
+  agency.add(1, one_round)
   agency.change(1, contract => _ = contract.add("Poster", day(1)))
   for step in steps {
     // An hour is logged after every step, so that each verdict shows in the classes.

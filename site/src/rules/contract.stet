@@ -65,29 +65,6 @@ pub fn Contract.keeps_orders_of(self, other: Contract) -> Bool {
   true
 }
 
-// Whether this has lost one of the other's orders, and has some of its hours still to bill.
-pub spec fn Contract.could_repeat_an_order_of(self, other: Contract) -> Bool {
-  any at, order in other.ledger.orders {
-    not @has_order(at, order) and any id, entry in order.entries {
-      @ledger.entries.get(id) is some(own)
-        and own == Entry { ..entry, is_waived: own.is_waived }
-        and not @ledger.is_billed(id)
-    }
-  }
-}
-
-// Whether the other is too old to take this one's place.
-pub fn Contract.has_billed_past(self, other: Contract) -> Bool {
-  claim result == other.could_repeat_an_order_of(self)
-
-  for at, order in @ledger.orders {
-    if other.has_order(at, order) { continue }
-    if order.entries.any((id, entry) => other.ledger.has_unbilled(id, entry)) { return true }
-  }
-
-  false
-}
-
 pub fn Contract.deliverable(self, id: Int) -> read Deliverable? {
   @deliverables.first_where(it => it.id == id)
 }

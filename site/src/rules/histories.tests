@@ -214,7 +214,7 @@ test "every kind of change does just what the model does" (first: Spells, then: 
   set_time_limit(2m)
   var agency = Agency()
   var model = Model { included: 1, rate: 112_50 }
-  agency.add(one_round)
+  agency.add(1, one_round)
   for step in (first + then).flat_map(it => it.actions()) {
     if model.cards.is_empty() {
       model.cards_made += 1

@@ -44,12 +44,6 @@ pub fn Ledger.new() -> Ledger { Ledger {} }
 
 pub fn Ledger.is_billed(self, id: Int) -> Bool { @orders.any(order => order.bills(id)) }
 
-// Waived hours count too, since a waiver can be taken back.
-pub fn Ledger.has_unbilled(self, id: Int, entry: Entry) -> Bool {
-  own = @entries.get(id) else return false
-  own == Entry { ..entry, is_waived: own.is_waived } and not @is_billed(id)
-}
-
 pub fn Ledger.log(edit self, entry: Entry) {
   claim @entries.size == old @entries.size + 1 and @entries.get(old @next_id) == entry
   claim every id, other in old @entries { @entries.get(id) == other }

@@ -8,30 +8,27 @@ import widgets/dialog
 import widgets/menus
 import widgets/toasts
 import ../desk
-import ../rules/agency { Agency }
-import ../words
+import ../rules/agency { Agency, Outlook }
 
 fn download() {
   Files.download(File([json.encode(desk.agency)], "revision-rounds-{desk.today()}.json"))
 }
 
-fn warning(here: Agency, backup: Agency, missing: Size) -> Text {
-  replaces = "It replaces every contract in this browser"
-  if missing == 0 { return "{replaces}." }
-
-  after = here.after_restoring(backup) catch _ { panic("an order can always be voided") }
-  kept = after.accounts
-    .filter(it => Agency(accounts: [it]).orders_missing_from(backup) > 0)
-    .map(it => it.contract.terms.project)
-  exceptions = if kept.is_empty() {
-    ""
-  } else {
-    " except {locale.list(kept)}, whose hours would be billed twice"
+fn warning(outlook: Outlook) -> Text {
+  names = locale.list(outlook.staying)
+  others = "It replaces every other contract in this browser."
+  text = match outlook.staying.size {
+    0 => "It replaces every contract in this browser."
+    1 => "{names} stays as it is, since it has a change order that the backup lacks. {others}"
+    else =>
+      "{names} stay as they are, since they have change orders that the backup lacks. {others}"
   }
 
-  lost = here.orders_missing_from(after)
-  outcome = if lost == 0 { "No order" } else { lost.with_noun("order", "orders") }
-  "It lacks {words.issued_orders(missing)}. {replaces}{exceptions}. {outcome} will be forgotten."
+  if outlook.brings_orders {
+    "{text} It brings in a change order, so it can't be undone."
+  } else {
+    text
+  }
 }
 
 action restore(file: File) {
@@ -42,14 +39,14 @@ action restore(file: File) {
     return
   }
 
-  missing = desk.agency.orders_missing_from(backup)
+  outlook = desk.agency.outlook(backup) catch _ { panic("an order can always be voided") }
   is_sure = await dialog.confirm(
     "Restore this backup?",
-    detail: warning(desk.agency, backup, missing),
+    detail: warning(outlook),
     accept: "Restore it",
     is_destructive: true,
   )
-  if is_sure { desk.restore(backup, missing) }
+  if is_sure { desk.restore(backup, outlook) }
 }
 
 pub view BackupMenu() {

@@ -29,13 +29,13 @@ test "a backup is refused if two cards or two contracts have one id, or soon wou
   (whole, damaged) = each(
     (`"id":7,"title"`, `"id":6,"title"`),
     (`"next_id":8`, `"next_id":2`),
-    (`"id":2,"contract"`, `"id":1,"contract"`),
+    ("\"id\":{saved_accounts(tab)[1].id},\"contract\"", `"id":1,"contract"`),
   )
   choose(tab, back_up(tab).replace(whole, damaged))
   expect tab.has_text(css(".toasts"), "That isn't a backup of this board")
 }
 
-test "restoring warns of the orders that it would forget" {
+test "restoring names the contract whose order the backup lacks" {
   tab = open_tab("/")
   tab.click("Edit the terms")
   tab.type("Client", "Map Museum")
@@ -43,7 +43,7 @@ test "restoring warns of the orders that it would forget" {
   backup = back_up(tab)
   for step in [css(".to-bill"), "Issue CO-002", "Issue it"] { tab.click(step) }
   choose(tab, backup)
-  expect tab.has_text(css("dialog.confirm"), "It lacks 1 change order that you've issued")
+  expect tab.has_text(css("dialog.confirm"), "Spring launch stays as it is")
 }
 
 fn states(tab: BrowserTab) -> List<Text> { tab.texts(css(".order .state"))[1..] }
@@ -66,7 +66,7 @@ test "a backup brings back a deleted contract, and says which one it leaves alon
   choose(tab, backup)
   expect tab.has_text(
     css("dialog.confirm"),
-    "except Spring launch, whose hours would be billed twice. No order will be forgotten.",
+    "Spring launch stays as it is, since it has a change order that the backup lacks. It replaces every other contract in this browser.",
   )
   tab.click("Restore it")
   expect saved_accounts(tab)
@@ -81,7 +81,7 @@ test "a void order stays void through a restore, and through its Undo and Redo" 
   backup = back_up(tab)
   click_all(tab, ["Undo", css(".to-bill"), "Show CO-001", role(:button, "Void"), "Void it"])
   choose(tab, backup)
-  expect not tab.has_text(css("dialog.confirm"), "It lacks")
+  expect tab.texts(css("dialog.confirm p")) == ["It replaces every contract in this browser."]
   tab.click("Restore it")
   for step in ["Undo", "Redo"] {
     expect states(tab) == ["Void"]
@@ -99,7 +99,7 @@ test "an order isn't mistaken for the void one that it replaced, though they rea
   backup = back_up(tab)
   click_all(tab, [role(:button, "Void"), "Void it", "Show Draft", "Issue CO-003", "Issue it"])
   choose(tab, backup)
-  expect tab.has_text(css("dialog.confirm"), "It lacks 1 change order")
+  expect tab.has_text(css("dialog.confirm"), "Spring launch stays as it is")
   tab.click("Restore it")
   expect states(tab) == ["Issued", "Void", "Accepted"] and figures(tab)[3] == "$0.00"
 }
@@ -113,39 +113,38 @@ test "a restore is refused if another tab issues an order while it's asking" {
   expect states(second) == ["Issued", "Accepted"]
 }
 
-test "Undo brings back the orders that a restore forgot, and Redo asks before it forgets them" {
+test "an order stays through a restore, its Undo and its Redo, though the backup lacks its hours" {
   tab = open_tab("/")
   click_all(tab, [css(".to-bill"), "Issue CO-002", "Issue it", role(:tab, "Board")])
   backup = back_up(tab)
 
-  // The backup has neither this hour nor its order, so the two go together.
   tab.click("Open Launch film")
   tab.type("Spent on", "Extra round 3: Try the shopfront opening after all")
   tab.type("Hours", "1")
   click_all(tab, ["Log hours", "Close", css(".to-bill"), "Issue CO-003", "Issue it"])
+  start_contract(tab, "Atlas")
+  click_all(tab, [css(".switcher"), "Spring launch", css(".to-bill")])
   choose(tab, backup)
-  expect tab.has_text(css("dialog.confirm"), "in this browser. 1 order will be forgotten.")
-  tab.click("Restore it")
-  expect states(tab) == ["Issued", "Accepted"] and figures(tab)[3] == "$0.00"
-  click_all(tab, ["Undo", "Redo"])
-  expect tab.has_text(css("dialog.confirm"), "That forgets 1 change order")
-  tab.click("Cancel")
-  expect states(tab) == ["Issued", "Issued", "Accepted"]
-  click_all(tab, ["Redo", "Go ahead"])
-  expect states(tab) == ["Issued", "Accepted"] and not tab.is_disabled("Undo")
+  for (step, contracts) in [("Restore it", 1), ("Undo", 2), ("Redo", 1)] {
+    tab.click(step)
+    expect states(tab) == ["Issued", "Issued", "Accepted"] and figures(tab)[3] == "$0.00"
+    expect saved_accounts(tab).size == contracts
+  }
 }
 
-test "undoing a restore asks before it forgets the backup's orders, and never erases newer work" {
+test "a restore that brings in an order can't be undone, and nor can what came before it" {
   laptop = open_tab("/", browser: "laptop")
   click_all(laptop, [css(".to-bill"), "Issue CO-002", "Issue it"])
-  (first, second) = (open_tab("/"), open_tab("/"))
-  choose(first, back_up(laptop))
-  click_all(first, ["Restore it", "Undo"])
-  expect first.has_text(css("dialog.confirm"), "That forgets 1 change order")
-  second.type("New deliverable", "Cups")
-  second.click("Add")
-  first.click("Go ahead")
-  expect titles_in(first, "brief") == ["Welcome emails", "Cups"] and figures(first)[3] == "$0.00"
+  tab = open_tab("/")
+  tab.type("New deliverable", "Cups")
+  tab.click("Add")
+  choose(tab, back_up(laptop))
+  expect tab.texts(css("dialog.confirm p")) == [
+    "It replaces every contract in this browser. It brings in a change order, so it can't be undone.",
+  ]
+  tab.click("Restore it")
+  tab.press("control+z")
+  expect tab.is_disabled("Undo") and figures(tab)[3] == "$0.00"
 }
 
 test "a backup's orders aren't shown if they can't be saved" {
