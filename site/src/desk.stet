@@ -5,7 +5,7 @@ import storage
 import time { Date }
 import extra/undo
 import widgets/toasts
-import ./rules/agency { Account, Agency, Outlook }
+import ./rules/agency { Account, Agency, Outlook, first_random_id }
 import ./rules/contract { Contract }
 import ./rules/refusal { Refusal }
 import ./rules/terms { Terms }
@@ -141,7 +141,7 @@ pub fn open_contract(id: Int) {
 }
 
 pub fn add_contract(terms: Terms) {
-  id = 2 + Random.below(1 << 50)
+  id = first_random_id + Random.below(1 << 50)
   if save(it => it.add(id, terms)) is none { return }
   @history.clear()
   choose(id)

@@ -5,12 +5,19 @@ import ./order { Entry, Order, Status }
 import ./refusal { Refusal }
 import ./terms { Terms }
 
+// A new contract's id is random, and is at least this. Earlier builds counted up from 1 in each
+// browser, and the sample's id is 1 in all of them.
+pub const first_random_id = 1_000_000
+
 pub data Account {
   key id: Int,
   contract: Contract,
   is_sample: Bool = false,
   is_archived: Bool = false,
+  former_id: Int? = none,  // The id that it began with, if a restore had to give it another.
 }
+
+fn Account.first_id(self) -> Int { @former_id else @id }
 
 // Whether any order has been issued on it, even a void one. Nobody issued the sample's first.
 pub fn Account.has_orders(self) -> Bool {
@@ -31,7 +38,10 @@ fn Account.has_orders_of(self, other: Account) -> Bool {
 }
 
 // Whether the two are one contract, as it was at different times or in different browsers.
-fn Account.is_same_contract(self, other: Account) -> Bool { @id == other.id }
+fn Account.is_same_contract(self, other: Account) -> Bool {
+  @first_id() == other.first_id()
+    and (@first_id() >= first_random_id or @contract.resembles(other.contract))
+}
 
 pub type Agency { pub readonly accounts: List<Account> }
   claim have_their_own_ids(@accounts)
@@ -61,7 +71,7 @@ pub fn Agency.new(accounts: List<Account> = []) -> Agency {
 pub fn Agency.keeps_orders_of(self, other: Agency) -> Bool {
   other.accounts.all(
     was => was.contract.ledger.orders.is_empty()
-      or @accounts.any(it => it.id == was.id and it.contract.keeps_orders_of(was.contract))
+      or @accounts.any(it => it.first_id() == was.first_id() and it.contract.keeps_orders_of(was.contract))
   )
 }
 
@@ -116,13 +126,13 @@ pub fn Agency.delete(edit self, seen: Account) {
   @accounts.retain(it => it.id != seen.id)
 }
 
-fn Agency.has_order(self, id: Int, position: Size, order: Order) -> Bool {
-  @accounts.any(it => it.id == id and it.contract.has_order(position, order))
+fn Agency.has_order(self, first_id: Int, position: Size, order: Order) -> Bool {
+  @accounts.any(it => it.first_id() == first_id and it.contract.has_order(position, order))
 }
 
-fn Agency.has_voided(self, id: Int, position: Size, order: Order) -> Bool {
+fn Agency.has_voided(self, first_id: Int, position: Size, order: Order) -> Bool {
   @accounts.any(
-    it => it.id == id
+    it => it.first_id() == first_id
       and it.contract.has_order(position, order)
       and it.contract.ledger.orders[position].status == :void
   )
@@ -132,7 +142,7 @@ fn Agency.has_voided(self, id: Int, position: Size, order: Order) -> Bool {
 spec fn Agency.is_covered_by(self, other: Agency) -> Bool {
   every account in @accounts {
     every at, order in account.contract.ledger.orders {
-      (account.is_sample and at == 0) or other.has_order(account.id, at, order)
+      (account.is_sample and at == 0) or other.has_order(account.first_id(), at, order)
     }
   }
 }
@@ -143,7 +153,7 @@ pub fn Agency.has_orders_of(self, other: Agency) -> Bool {
   for account in other.accounts {
     for at, order in account.contract.ledger.orders {
       if account.is_sample and at == 0 { continue }
-      if not @has_order(account.id, at, order) { return false }
+      if not @has_order(account.first_id(), at, order) { return false }
     }
   }
 
@@ -155,7 +165,9 @@ pub fn Agency.replace(edit self, other: Agency) {
   claim if fails { identical(self, old self) }
   claim if succeeds {
     @accounts.size == other.accounts.size
-      and every at, account in @accounts { is_with_voids(account, other.accounts[at], old self) }
+      and every at, account in @accounts {
+        account.id == other.accounts[at].id and is_with_voids(account, other.accounts[at], old self)
+      }
   }
 
   if not other.has_orders_of(self) { fail Refusal.more_orders }
@@ -164,10 +176,10 @@ pub fn Agency.replace(edit self, other: Agency) {
   @accounts = accounts
   prove every account in old @accounts {
     every at, order in account.contract.ledger.orders {
-      if other.has_order(account.id, at, order) { @has_order(account.id, at, order) }
+      if other.has_order(account.first_id(), at, order) { @has_order(account.first_id(), at, order) }
     }
   } by {
-    voids_lose_no_order(self, other, old self, account.id, at, order)
+    voids_lose_no_order(self, other, old self, account.first_id(), at, order)
   }
 }
 
@@ -184,10 +196,19 @@ fn Agency.kept_from(self, backup: Agency) -> List<Account> {
   )
 }
 
+fn highest_id(accounts: [Account]) -> Int { accounts.map(it => it.id).max() else 0 }
+
 fn Agency.after_restoring(self, backup: Agency) -> Agency {
   var accounts = @kept_from(backup)
   for saved in backup.accounts {
-    if not @is_ahead_of(saved) { accounts.push(with_voids(saved, self)) }
+    if @is_ahead_of(saved) { continue }
+    var restored = with_voids(saved, self)
+    if accounts.any(it => it.id == saved.id) {
+      restored.former_id = saved.first_id()
+      restored.id = max(highest_id(accounts), highest_id(backup.accounts)) + 1
+    }
+
+    accounts.push(restored)
   }
 
   // A contract that stays has its place in the backup's list, if it's there.
@@ -214,7 +235,7 @@ pub fn Agency.restore(edit self, backup: Agency, told: Outlook) {
 
   // A contract with an order that the backup lacks is left just as it is.
   claim every was in old @accounts {
-    backup.accounts.any(it => it.id == was.id and it.has_orders_of(was))
+    backup.accounts.any(it => it.first_id() == was.first_id() and it.has_orders_of(was))
       or not was.has_orders()
       or @accounts.has(was)
   }
@@ -244,7 +265,7 @@ pub fn Agency.restore(edit self, backup: Agency, told: Outlook) {
 
 // Whether `now` lacks one of the orders that were issued on `was`, and has some of its hours.
 spec fn could_repeat_an_order(now: Account, was: Account) -> Bool {
-  now.id == was.id and any at, order in was.contract.ledger.orders {
+  now.first_id() == was.first_id() and any at, order in was.contract.ledger.orders {
     not (was.is_sample and at == 0)
       and not now.contract.has_order(at, order)
       and any id, entry in order.entries {
@@ -258,15 +279,15 @@ proof fn voids_lose_no_order(
   now: Agency,
   was: Agency,
   voider: Agency,
-  id: Int,
+  first_id: Int,
   position: Size,
   order: Order,
 ) {
   require now.accounts.size == was.accounts.size
   require every at, account in now.accounts { is_with_voids(account, was.accounts[at], voider) }
-  claim if was.has_order(id, position, order) { now.has_order(id, position, order) }
+  claim if was.has_order(first_id, position, order) { now.has_order(first_id, position, order) }
 
-  if was.accounts.find_where(it => it.id == id and it.contract.has_order(position, order))
+  if was.accounts.find_where(it => it.first_id() == first_id and it.contract.has_order(position, order))
       is some(at) {
     prove now.accounts[at].contract.has_order(
       position,
@@ -278,30 +299,30 @@ proof fn voids_lose_no_order(
 
 // Whether `now` is just `was`, but with each order void that `agency` has voided.
 spec fn is_with_voids(now: Account, was: Account, agency: Agency) -> Bool {
-  now == Account { ..was, contract: now.contract }
+  (now.first_id(), now.is_sample, now.is_archived) == (was.first_id(), was.is_sample, was.is_archived)
     and now.contract.differs_only_in_statuses(was.contract)
     and every at, order in was.contract.ledger.orders {
       now.contract.ledger.orders[at].status
-        == if agency.has_voided(was.id, at, order) { Status.void } else { order.status }
+        == if agency.has_voided(was.first_id(), at, order) { Status.void } else { order.status }
     }
 }
 
 fn with_voids(account: Account, agency: Agency) -> Account {
-  claim if succeeds { is_with_voids(result, account, agency) }
+  claim if succeeds { result.id == account.id and is_with_voids(result, account, agency) }
 
   var contract = copy account.contract
   for at, order in account.contract.ledger.orders {
     invariant contract.differs_only_in_statuses(account.contract)
     invariant every position, was in account.contract.ledger.orders {
       contract.ledger.orders[position].status
-        == if position < at and agency.has_voided(account.id, position, was) {
+        == if position < at and agency.has_voided(account.first_id(), position, was) {
           Status.void
         } else {
           was.status
         }
     }
 
-    if order.status != :void and agency.has_voided(account.id, at, order) {
+    if order.status != :void and agency.has_voided(account.first_id(), at, order) {
       contract.set_status(at, :void)
     }
   }

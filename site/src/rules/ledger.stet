@@ -44,6 +44,11 @@ pub fn Ledger.new() -> Ledger { Ledger {} }
 
 pub fn Ledger.is_billed(self, id: Int) -> Bool { @orders.any(order => order.bills(id)) }
 
+// Waived hours count too, since a waiver can be taken back.
+pub fn Ledger.has_entry(self, id: Int, entry: Entry) -> Bool {
+  @entries.get(id) is some(own) and own == Entry { ..entry, is_waived: own.is_waived }
+}
+
 pub fn Ledger.log(edit self, entry: Entry) {
   claim @entries.size == old @entries.size + 1 and @entries.get(old @next_id) == entry
   claim every id, other in old @entries { @entries.get(id) == other }
