@@ -22,7 +22,8 @@ type Model {
   signed: Set<Int> = Set(),
   signed_but_for_fixes: Set<Int> = Set(),
   is_delivered: Bool = false,
-  is_approved: Bool = false,  // This and the next are about the latest version.
+  has_only_fixes: Bool = false,
+  is_approved: Bool = false,  // This and the next are about the latest version but for fixes.
   has_round: Bool = false,
   rounds: Int = 0,
   working_as: Class = :included,
@@ -34,7 +35,8 @@ type Model {
 fn Model.advance(edit self, to: Int) {
   if to <= @stage { return }
   if @stage < 3 <= to {
-    (@is_delivered, @is_approved, @has_round) = (true, false, false)
+    if not @has_only_fixes { (@is_approved, @has_round) = (false, false) }
+    (@is_delivered, @has_only_fixes) = (true, true)
   }
 
   if to == 4 { @is_approved = true }
@@ -52,6 +54,7 @@ fn Model.send_back(edit self, to: Int, asker: Asker, cause: Cause) {
   }
 
   @stage = to
+  if to < 3 and cause != :mistake { @has_only_fixes = false }
   if asker == :agency or cause == :mistake {
     @working_as = :absorbed
   } else if cause == :new_scope or reopens {

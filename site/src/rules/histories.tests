@@ -43,6 +43,7 @@ type Spell =
   | late_feedback(version: Pick, LoggedHours)
   | back(Stage, Asker, Cause, LoggedHours)
   | signed_and_fixed(Stage)
+  | fix_delivered(Stage)
 
 type Spells = List<Spell> where it.size <= 25
 
@@ -65,6 +66,7 @@ fn Spell.actions(self) -> List<Action> {
       :advance(:review),
       :send_back(to, :client, :mistake, 0),
     ]
+    :fix_delivered(to) => [:send_back(to, :agency, :mistake, 0), :advance(:review)]
   }
 }
 

@@ -5,7 +5,7 @@ import ./rounds { Asker, Cause, Class, Verdict }
 
 pub data Ask { asker: Asker, cause: Cause, to: Int, version: Int }
 
-pub type Happening = signed(Int) | approved(Int) | asked(Ask)
+pub type Happening = signed(Int) | delivered | approved(Int) | asked(Ask)
 
 pub data Card { id: Int, stage: Int = 0, version: Int = 0, past: List<Happening> = [] }
 
@@ -29,14 +29,21 @@ pub data Reading { verdicts: List<Verdict> = [], rounds: List<Int> = [], signed:
 pub fn Card.read(self, included: Int) -> Reading {
   var reading = Reading {}, approved = 0
   var signed_but_for_fixes = Set<Int>()
+  var judged_as: List<Int> = [0], has_only_fixes = false
   for happening in @past {
     match happening {
       :signed(stage) => {
         _ = reading.signed.add(stage)
         _ = signed_but_for_fixes.add(stage)
       }
+      :delivered => {
+        judged_as.push(if has_only_fixes { judged_as[judged_as.size - 1] } else { judged_as.size })
+        has_only_fixes = true
+      }
       :approved(version) => approved = version
-      :asked(ask) => {
+      :asked(asked) => {
+        ask = Ask { ..asked, version: judged_as[asked.version] }
+        if ask.to < 3 and ask.cause != :mistake { has_only_fixes = false }
         var reopens = 1 <= ask.version <= approved, would_reopen = false
         for stage in ask.to..2 {
           if reading.signed.has(stage) { reopens = true }
@@ -69,7 +76,11 @@ fn Reading.judge(edit self, ask: Ask, reopens: Bool, would_reopen: Bool, include
 // Each change returns false if it's refused.
 pub fn Card.advance(edit self, to: Int) -> Bool {
   if to <= @stage { return false }
-  if @stage < 3 <= to { @version += 1 }
+  if @stage < 3 <= to {
+    @version += 1
+    @past.push(:delivered)
+  }
+
   if to == 4 { @past.push(:approved(@version)) }
   @stage = to
   true
