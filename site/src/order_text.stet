@@ -103,7 +103,7 @@ fn reason(card: Deliverable, index: Size, order: Order) -> Text {
   request = card.requests[index]
   why = match card.verdict(index, order.terms.included_rounds) {
     :extra_round(number) => "Round {number} of feedback, on v{request.version}"
-    :reopened => "Changes {words.reopened(request.reopened)}"
+    :reopened => "Changes {words.reopened(card.approvals_changed_by(index))}"
     else => "Not in the brief"
   }
 

@@ -1,6 +1,6 @@
 // What feedback counts as after one of our fixes, or after other feedback, as the page shows it.
 import test_tabs { BrowserTab, css, open_tab }
-import ./steps { click_all, figures, record, start_poster }
+import ./steps { answer, click_all, figures, record, start_poster }
 
 with test_tabs
 
@@ -16,6 +16,21 @@ fn stamps(tab: BrowserTab) -> List<Text> { tab.texts(css(".history .stamp")) }
 // Returns the rounds that the open card has used, and the money that's not yet billed.
 fn cost(tab: BrowserTab) -> List<Text> { tab.texts(css(".card-sheet .rounds")) + [figures(tab)[3]] }
 
+// Returns what the dialog would say of more feedback.
+fn preview(tab: BrowserTab, version: Str = "") -> Text {
+  tab.click("Record a change")
+  answer(tab, "The client", "Feedback")
+  if version != "" { tab.type("About version", version) }
+  said = tab.texts(css(".verdict p")).join("")
+  tab.click("Cancel")
+  said
+}
+
+fn reasons(tab: BrowserTab) -> List<Text> {
+  click_all(tab, ["Close", css(".to-bill")])
+  tab.texts(css(".reason"))
+}
+
 test "feedback on a version that only delivers our fix is in the round of the one before" {
   tab = with_v1_delivered()
   record(tab, "Feedback", "Production")
@@ -26,6 +41,7 @@ test "feedback on a version that only delivers our fix is in the round of the on
   record(tab, "Feedback", "Production", hours: "3")
   expect stamps(tab) == ["Round 1", "Round 2", "Our fix", "Round 2"]
   expect cost(tab) == ["2 of 2 rounds", "$0.00"]
+  expect tab.texts(css(".group .about")) == ["on v1", "on v2 and v3", "no round used"]
 
   click_all(tab, [css(".group.absorbed button"), "Feedback", "Save"])
   expect stamps(tab) == ["Round 1", "Round 2", "Round 2", "Extra round 3"]
@@ -43,4 +59,19 @@ test "an approved version stays approved through versions that only deliver our 
   record(tab, "Feedback", "Production", hours: "2")
   expect stamps(tab) == ["Our fix", "Our fix", "After approval"]
   expect cost(tab) == ["0 of 2 rounds", "$200.00"]
+  expect preview(tab)
+    == "v2 and v3 only deliver our fixes, so they count as one version with v1. The client is changing what they approved. It's billable at $100.00 an hour. No round is used."
+  expect reasons(tab) == ["Changes the approved work. Asked for by Atlas."]
+}
+
+test "the dialog says why two versions count as one, whichever has feedback first" {
+  tab = with_v1_delivered()
+  record(tab, "Our mistake", "Production")
+  tab.click("Deliver v2")
+  why = "v2 only delivers our fix, so it counts as one version with v1."
+  expect preview(tab)
+    == "{why} This is the first feedback on v2, so it opens a round. It's 1 of the 2 included."
+  record(tab, "Feedback", "Stays in Client review")
+  expect preview(tab, version: "v1")
+    == "{why} This joins the round that v2 already has, so it doesn't use another. It's 1 of the 2 included."
 }

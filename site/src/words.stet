@@ -2,7 +2,7 @@
 import locale
 import time { Date }
 import ./rules/deliverable { Deliverable }
-import ./rules/rounds { Answers, Request, Verdict, rounds }
+import ./rules/rounds { Answers, Case, Verdict, rounds }
 import ./rules/stage { Stage }
 import ./rules/terms { Hours, Money, Terms }
 
@@ -34,14 +34,36 @@ pub fn reopened(stages: [Stage]) -> Text {
   }))
 }
 
-// Says why a request has its verdict, given the requests that came before it.
-pub fn explanation(verdict: Verdict, request: Request, earlier: [Request], terms: Terms) -> Text {
-  billed = "It's billable at {money(terms.rate, terms)} an hour."
-  joins = if rounds(earlier).has(request.version) {
-    "This joins the round that v{request.version} already has, so it doesn't use another."
-  } else {
-    "This is the first feedback on v{request.version}, so it opens a round."
+// Says why the versions from `first` to `last` count as one, if there are several.
+fn one_version(first: Size, last: Size) -> Text {
+  fixes = locale.list(List.filled_by(last - first, at => "v{first + 1 + at}"))
+  match last - first {
+    0 => ""
+    1 => "{fixes} only delivers our fix, so it counts as one version with v{first}. "
+    else => "{fixes} only deliver our fixes, so they count as one version with v{first}. "
   }
+}
+
+// Says which round some feedback is in, and why.
+fn round_for(case: Case, earlier: [Case]) -> Text {
+  opened = rounds(earlier)
+  at = case.round_among(opened) else {
+    why = if case.is_old { "" } else { one_version(case.counts_as, case.version) }
+    return "{why}This is the first feedback on v{case.version}, so it opens a round."
+  }
+
+  version = opened[at].version
+  is_apart = case.is_old
+    or (version == case.version and opened.count(it => it.counts_as == case.counts_as) > 1)
+  why = if is_apart { "" } else { one_version(case.counts_as, max(version, case.version)) }
+  "{why}This joins the round that v{version} already has, so it doesn't use another."
+}
+
+// Says why a request has its verdict, given the requests that came before it.
+pub fn explanation(verdict: Verdict, case: Case, earlier: [Case], terms: Terms) -> Text {
+  billed = "It's billable at {money(terms.rate, terms)} an hour."
+  joins = round_for(case, earlier)
+  as_approved = if case.counts_as_approved { one_version(case.counts_as, case.version) } else { "" }
 
   match verdict {
     :own_fix => "We absorb the hours, and the client keeps their rounds."
@@ -51,7 +73,8 @@ pub fn explanation(verdict: Verdict, request: Request, earlier: [Request], terms
       "Our fix reopened what the client had signed off, so this is included and no round is used."
     :included_round(number) => "{joins} It's {number} of the {terms.included_rounds} included."
     :extra_round(_) => "{joins} The contract includes {terms.included_rounds}. {billed}"
-    :reopened => "The client is changing what they approved. {billed} No round is used."
+    :reopened =>
+      "{as_approved}The client is changing what they approved. {billed} No round is used."
     :new_scope => "It's outside the brief. {billed} No round is used."
   }
 }

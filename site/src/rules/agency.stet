@@ -71,7 +71,9 @@ pub fn Agency.new(accounts: List<Account> = []) -> Agency {
 pub fn Agency.keeps_orders_of(self, other: Agency) -> Bool {
   other.accounts.all(
     was => was.contract.ledger.orders.is_empty()
-      or @accounts.any(it => it.first_id() == was.first_id() and it.contract.keeps_orders_of(was.contract))
+      or @accounts.any(
+        it => it.first_id() == was.first_id() and it.contract.keeps_orders_of(was.contract)
+      )
   )
 }
 
@@ -164,10 +166,9 @@ pub fn Agency.has_orders_of(self, other: Agency) -> Bool {
 pub fn Agency.replace(edit self, other: Agency) {
   claim if fails { identical(self, old self) }
   claim if succeeds {
-    @accounts.size == other.accounts.size
-      and every at, account in @accounts {
-        account.id == other.accounts[at].id and is_with_voids(account, other.accounts[at], old self)
-      }
+    @accounts.size == other.accounts.size and every at, account in @accounts {
+      account.id == other.accounts[at].id and is_with_voids(account, other.accounts[at], old self)
+    }
   }
 
   if not other.has_orders_of(self) { fail Refusal.more_orders }
@@ -176,7 +177,9 @@ pub fn Agency.replace(edit self, other: Agency) {
   @accounts = accounts
   prove every account in old @accounts {
     every at, order in account.contract.ledger.orders {
-      if other.has_order(account.first_id(), at, order) { @has_order(account.first_id(), at, order) }
+      if other.has_order(account.first_id(), at, order) {
+        @has_order(account.first_id(), at, order)
+      }
     }
   } by {
     voids_lose_no_order(self, other, old self, account.first_id(), at, order)
@@ -287,8 +290,9 @@ proof fn voids_lose_no_order(
   require every at, account in now.accounts { is_with_voids(account, was.accounts[at], voider) }
   claim if was.has_order(first_id, position, order) { now.has_order(first_id, position, order) }
 
-  if was.accounts.find_where(it => it.first_id() == first_id and it.contract.has_order(position, order))
-      is some(at) {
+  if was.accounts.find_where(
+    it => it.first_id() == first_id and it.contract.has_order(position, order)
+  ) is some(at) {
     prove now.accounts[at].contract.has_order(
       position,
       was.accounts[at].contract.ledger.orders[position],
@@ -299,7 +303,8 @@ proof fn voids_lose_no_order(
 
 // Whether `now` is just `was`, but with each order void that `agency` has voided.
 spec fn is_with_voids(now: Account, was: Account, agency: Agency) -> Bool {
-  (now.first_id(), now.is_sample, now.is_archived) == (was.first_id(), was.is_sample, was.is_archived)
+  (now.first_id(), now.is_sample, now.is_archived)
+      == (was.first_id(), was.is_sample, was.is_archived)
     and now.contract.differs_only_in_statuses(was.contract)
     and every at, order in was.contract.ledger.orders {
       now.contract.ledger.orders[at].status
@@ -308,7 +313,9 @@ spec fn is_with_voids(now: Account, was: Account, agency: Agency) -> Bool {
 }
 
 fn with_voids(account: Account, agency: Agency) -> Account {
-  claim if succeeds { result.id == account.id and is_with_voids(result, account, agency) }
+  claim if succeeds {
+    result.id == account.id and is_with_voids(result, account, agency)
+  }
 
   var contract = copy account.contract
   for at, order in account.contract.ledger.orders {

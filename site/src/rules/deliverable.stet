@@ -1,11 +1,12 @@
 // One card on the board, with all that has happened to it.
 import json { Json }
 import time { Date }
+import ./cases { case_for, cases_of, fix_versions }
 import ./history
 import ./order { Work }
 import ./refusal { Refusal }
 import ./round_proofs
-import ./rounds { Answers, Request, Verdict, judge }
+import ./rounds { Answers, Case, Request, Verdict, judge }
 import ./stage { Stage }
 
 pub type Event =
@@ -37,6 +38,10 @@ pub type Deliverable {
   claim if not @stage.is_before(:review) { @version > 0 }
   claim if @stage == :approved { @approved_version == @version }
   claim every request in @requests { request.version <= @version }
+  // allow(slow-guard): a card has tens of requests at most.
+  claim every later, request in @requests {
+    every earlier in 0..later { @requests[earlier].is_old or not request.is_old }
+  }
   claim every step in @steps {
     if step.event is :requested(index) { index < @requests.size }
   }
@@ -47,9 +52,10 @@ pub type Deliverable {
 pub Deliverable is Json
 
 // True of every card that's made here, however it's been moved and corrected. It isn't asked of a
-// saved one, whose requests may be from before they had a stage.
+// saved one, whose requests may be from before today's rules.
 pub spec fn Deliverable.follows_from_its_steps(self) -> Bool {
   history.is_recorded(@steps, @requests)
+    and @requests.all(it => not it.is_old)
     and @approved_version == history.approved_in(@steps)
     and every stage: Stage {
       @signed_off.has(stage) == (stage is :brief | :concept and history.is_signed_in(@steps, stage))
@@ -130,9 +136,20 @@ pub fn Deliverable.reopens(self, setback: Setback) -> List<Stage> {
 // Returns the request that a setback would record.
 pub fn Deliverable.request_for(self, setback: Setback, answers: Answers) -> Request {
   claim result.answers == answers and result.version == setback.version and result.to == setback.to
-  claim result.reopened == @reopens(setback)
+  claim result.reopened == @reopens(setback) and not result.is_old
 
-  Request { answers, version: setback.version, reopened: @reopens(setback), to: setback.to }
+  Request {
+    answers,
+    version: setback.version,
+    reopened: @reopens(setback),
+    to: setback.to,
+    is_old: false,
+  }
+}
+
+// Returns how that request would be judged.
+pub fn Deliverable.case_for(self, setback: Setback, answers: Answers) -> Case {
+  case_for(@request_for(setback, answers), fix_versions(@steps, @requests), @approved_version)
 }
 
 fn Deliverable.allows(self, setback: Setback) -> Bool {
@@ -187,6 +204,8 @@ pub fn Deliverable.correct(edit self, index: Size, answers: Answers) {
   }
 }
 
+pub fn Deliverable.cases(self) -> List<Case> { cases_of(@steps, @requests) }
+
 pub fn Deliverable.verdict(self, index: Size, included_rounds: Size) -> Verdict {
   require index < @requests.size
   spec answers = @requests[index].answers
@@ -198,28 +217,37 @@ pub fn Deliverable.verdict(self, index: Size, included_rounds: Size) -> Verdict 
   claim if result.round() is some(number) {
     1 <= number <= @rounds_used() and (result.class() == :billable) == (number > included_rounds)
   } by {
-    round_proofs.rounds_are_numbered_in_order(@requests, index, included_rounds)
+    round_proofs.rounds_are_numbered_in_order(@cases(), index, included_rounds)
   }
 
-  judge(@requests[index], @requests[..index], included_rounds)
+  cases = @cases()
+  judge(cases[index], cases[..index], included_rounds)
+}
+
+// Returns the approvals that a request is judged to go back on, with those that it reopened first.
+pub fn Deliverable.approvals_changed_by(self, index: Size) -> List<Stage> {
+  case = @cases()[index]
+  case.reopened + Stage.all.filter(it => case.goes_back_on(it) and not case.reopened.has(it))
 }
 
 pub fn Deliverable.rounds_used(self) -> Size {
-  claim result == rounds.rounds_of(@requests).size
+  claim result == rounds.rounds_of(@cases()).size
 
   // A client never uses more rounds than they've had versions to look at.
   claim result <= @version by {
-    pigeonhole_in_range(rounds.rounds(@requests), version => version, 1, @version + 1)
+    pigeonhole_in_range(rounds.rounds(@cases()), round => round.version, 1, @version + 1)
   }
 
-  // The card counts just the rounds that it would have if its fixes had never happened.
+  // The card counts just the rounds that it would have if its fixes had never happened, nor
+  // the versions that only delivered them.
   claim if @follows_from_its_steps() {
-    result == history.rounds_in(history.without_fixes(@steps, @requests), @requests).size
+    struck = history.without_fixes(@steps, @requests)
+    result == history.rounds_in(struck, @requests, history.unasked_versions(struck)).size
   } by {
-    history.fixes_change_no_round(@steps, @requests)
+    history.fixes_change_no_round(@steps, @requests, @cases())
   }
 
-  rounds.rounds(@requests).size
+  rounds.rounds(@cases()).size
 }
 
 // Returns the latest request, or the agreed work if there's been none.
@@ -243,8 +271,8 @@ pub fn Deliverable.open_request(self) -> Size? {
 // Whether ordinary feedback from the client would be billable, if it came now.
 pub fn Deliverable.would_be_extra(self, included_rounds: Size) -> Bool {
   setback = Setback { from: @stage, to: @stage, version: @version }
-  request = @request_for(setback, Answers { asker: :client, cause: :feedback, note: "" })
-  judge(request, @requests, included_rounds).class() == :billable
+  case = @case_for(setback, Answers { asker: :client, cause: :feedback, note: "" })
+  judge(case, @cases(), included_rounds).class() == :billable
 }
 
 pub fn Deliverable.stage_before(self, step: Size) -> Stage {

@@ -97,7 +97,7 @@ test "a request that turns out to be our fix gives back the round that followed 
 test "requests that were saved without their stage keep their verdicts, which may have been billed" {
   var poster = sent_back_to_the_concept(mistake)
   _ = poster.back_to(:concept, feedback)
-  saved = json.encode(poster).replace(`,"to":"concept"`, "")
+  saved = json.encode(poster).replace(`,"to":"concept","is_old":false`, "")
   expect json.decode<Deliverable>(saved).verdict(1, 0) == :extra_round(1)
 }
 

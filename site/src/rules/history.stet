@@ -1,7 +1,8 @@
 // What a card's history says by itself, and the proof that its rounds owe nothing to any fix in it.
 // None of this runs.
+import ./cases { case_for, counts_as }
 import ./deliverable { Step }
-import ./rounds { Request, is_open_for_a_fix, rounds_of }
+import ./rounds { Case, Request, is_open_for_a_fix, rounds_of }
 import ./stage { Stage }
 
 // Whether a stage has been signed off, and nothing has gone back to it since.
@@ -52,47 +53,86 @@ pub spec fn without_fixes(steps: [Step], requests: [Request]) -> [Step] {
   if is_fix { before } else { before + [last] }
 }
 
-// The version that each round is about. This works out from the steps what each request reopens,
-// and doesn't read what the request says of that.
-pub spec fn rounds_in(steps: [Step], requests: [Request]) -> [Size] {
+// Whether a version has been delivered, and nothing has sent the card back to be worked on since.
+pub spec fn is_as_delivered(steps: [Step]) -> Bool {
+  last = steps.last() else return false
+  match last.event {
+    :delivered(_) => true
+    :requested(_) if Int(last.stage) <= Int(Stage.production) => false
+    else => is_as_delivered(steps[..steps.size - 1])
+  }
+}
+
+// The versions that no request led to. Once the fixes are struck out, these only delivered them.
+pub spec fn unasked_versions(steps: [Step]) -> [Size] {
   last = steps.last() else return []
   before = steps[..steps.size - 1]
-  opened = rounds_in(before, requests)
+  if last.event is :delivered(version) and is_as_delivered(before) {
+    unasked_versions(before) + [version]
+  } else {
+    unasked_versions(before)
+  }
+}
+
+// The version that each round is about, had the `unasked` ones never been delivered. This works out
+// from the steps what each request reopens, and doesn't read what the request says of that.
+pub spec fn rounds_in(steps: [Step], requests: [Request], unasked: [Size]) -> [Size] {
+  last = steps.last() else return []
+  before = steps[..steps.size - 1]
+  opened = rounds_in(before, requests, unasked)
   :requested(index) = last.event else return opened
   request = requests.get(index) else return opened
+  version = counts_as(request.version, unasked)
   opens_one = request.answers.asker == :client
     and request.answers.cause == :feedback
-    and request.version > 0
-    and not opened.has(request.version)
-    and every stage: Stage { not reopens_in(before, last.stage, request.version, stage) }
-  if opens_one { opened + [request.version] } else { opened }
+    and version > 0
+    and not opened.has(version)
+    and every stage: Stage { not reopens_in(before, last.stage, version, stage) }
+  if opens_one { opened + [version] } else { opened }
 }
 
-// A card's rounds are just those of its history without the fixes.
-pub proof fn fixes_change_no_round(steps: [Step], requests: [Request]) {
-  require is_recorded(steps, requests)
-  claim rounds_of(requests) == rounds_in(without_fixes(steps, requests), requests)
-
-  holds_so_far(steps, requests, requests.size)
+// The steps that came before a request.
+pub spec fn steps_before(index: Size, steps: [Step]) -> [Step] {
+  last = steps.last() else return []
+  before = steps[..steps.size - 1]
+  if last.event == :requested(index) { before } else { steps_before(index, before) }
 }
 
-proof fn holds_so_far(steps: [Step], requests: [Request], count: Size) {
-  require count <= requests.size and is_recorded(steps, requests[..count])
+// Whether each case is its request, as things stood when that came in.
+pub spec fn are_cases(cases: [Case], steps: [Step], requests: [Request], fixes: [Size]) -> Bool {
+  cases.size <= requests.size and every at, case in cases {
+    case == case_for(requests[at], fixes, approved_in(steps_before(at, steps)))
+  }
+}
+
+// A card's rounds are just those of its history without the fixes, or their versions.
+pub proof fn fixes_change_no_round(steps: [Step], requests: [Request], cases: [Case]) {
+  spec struck = without_fixes(steps, requests)
+
+  require is_recorded(steps, requests) and requests.all(it => not it.is_old)
+  require cases.size == requests.size
+    and are_cases(cases, steps, requests, unasked_versions(struck))
+
+  claim rounds_of(cases).size == rounds_in(struck, requests, unasked_versions(struck)).size
+
+  holds_so_far(steps, requests, cases, unasked_versions(struck))
+}
+
+proof fn holds_so_far(steps: [Step], requests: [Request], cases: [Case], fixes: [Size]) {
+  require are_cases(cases, steps, requests, fixes) and is_recorded(steps, requests[..cases.size])
+  require requests.all(it => not it.is_old)
 
   spec struck = without_fixes(steps, requests)
-  claim rounds_of(requests[..count]) == rounds_in(struck, requests)
+  claim rounds_of(cases).map(it => it.counts_as) == rounds_in(struck, requests, fixes)
+  claim every round in rounds_of(cases) { round.counts_as == counts_as(round.version, fixes) }
   claim approved_in(struck) == approved_in(steps)
   claim every stage in [Stage.brief, :concept] {
-    is_signed_in(struck, stage)
-      == (is_signed_in(steps, stage) or is_open_for_a_fix(stage, requests[..count]))
+    is_signed_in(struck, stage) == (is_signed_in(steps, stage) or is_open_for_a_fix(stage, cases))
   }
 
   last = steps.last() else return
-  holds_so_far(
-    steps[..steps.size - 1],
-    requests,
-    if last.event is :requested(_) { count - 1 } else { count },
-  )
+  count = if last.event is :requested(_) { cases.size - 1 } else { cases.size }
+  holds_so_far(steps[..steps.size - 1], requests, cases[..count], fixes)
 }
 
 // What a request reopened doesn't depend on anyone's answers, so correcting those keeps the record.

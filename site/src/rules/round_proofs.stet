@@ -1,11 +1,12 @@
 // The brief's two rules about rounds, proved for every history of requests.
-import ./rounds { Request, is_open_for_a_fix, judge, rounds_of }
+import ./deliverable { Deliverable }
+import ./rounds { Case, is_open_for_a_fix, judge, rounds_of }
 import ./stage { Stage }
 
 // A fix that clears no sign-off leaves the rounds just as they'd be without it, in any list of
 // requests at all. One that does clear a sign-off also changes what later requests reopen.
-pub proof fn a_fix_uses_no_round(before: [Request], fix: Request, after: [Request]) {
-  require fix.answers.cause == :mistake
+pub proof fn a_fix_uses_no_round(before: [Case], fix: Case, after: [Case]) {
+  require fix.cause == :mistake
   require not fix.reopened.has(:brief) and not fix.reopened.has(:concept)
   claim rounds_of(before + [fix] + after) == rounds_of(before + after)
   claim every stage in [Stage.brief, :concept] {
@@ -15,53 +16,55 @@ pub proof fn a_fix_uses_no_round(before: [Request], fix: Request, after: [Reques
   if after.size > 0 { a_fix_uses_no_round(before, fix, after[..after.size - 1]) }
 }
 
-// A request's round number is its version's place among the rounds of the whole history.
-pub proof fn rounds_are_numbered_in_order(requests: [Request], at: Size, included_rounds: Size) {
-  require at < requests.size and requests[at].is_in_a_round(requests[..at])
-  claim judge(requests[at], requests[..at], included_rounds).round() is some(number)
-    and 1 <= number <= rounds_of(requests).size
-    and rounds_of(requests)[number - 1] == requests[at].version
-
-  if at < requests.size - 1 {
-    rounds_are_numbered_in_order(requests[..requests.size - 1], at, included_rounds)
+// As on any card, the old requests come first, and a version always counts as the same one.
+pub spec fn are_one_cards(cases: [Case]) -> Bool {
+  every later, case in cases {
+    every earlier in 0..later {
+      (cases[earlier].is_old or not case.is_old)
+        and (cases[earlier].version != case.version or cases[earlier].counts_as == case.counts_as)
+    }
   }
 }
 
-proof fn no_version_has_two_rounds(requests: [Request]) {
-  claim every later in 0..rounds_of(requests).size {
-    every earlier in 0..later { rounds_of(requests)[earlier] != rounds_of(requests)[later] }
-  }
+// A request's round number is its round's place among those of the whole history.
+pub proof fn rounds_are_numbered_in_order(cases: [Case], at: Size, included_rounds: Size) {
+  require are_one_cards(cases) and at < cases.size and cases[at].is_in_a_round(cases[..at])
+  claim cases[at].round_among(rounds_of(cases)) is some(place)
+    and judge(cases[at], cases[..at], included_rounds).round() == place + 1
+    and rounds_of(cases)[place].counts_as == cases[at].counts_as
 
-  if requests.size > 0 { no_version_has_two_rounds(requests[..requests.size - 1]) }
+  if at < cases.size - 1 {
+    rounds_are_numbered_in_order(cases[..cases.size - 1], at, included_rounds)
+  }
 }
 
-// Two pieces of feedback are in the same round exactly when they're about the same version.
-pub proof fn one_version_is_one_round(
-  requests: [Request],
-  a: Size,
-  b: Size,
-  included_rounds: Size,
-) {
-  require a < requests.size and requests[a].is_in_a_round(requests[..a])
-  require b < requests.size and requests[b].is_in_a_round(requests[..b])
-  claim (judge(requests[a], requests[..a], included_rounds)
-      == judge(requests[b], requests[..b], included_rounds))
-    == (requests[a].version == requests[b].version)
+// Feedback on one version is in one round, and feedback on versions that don't count as one is in
+// different rounds. Those that do count as one share theirs, unless old feedback has kept them
+// apart.
+pub proof fn one_version_is_one_round(card: Deliverable, a: Size, b: Size, included_rounds: Size) {
+  spec cases = card.cases()
 
-  // Each one's number is its version's place in the same list, where no version is repeated.
-  rounds_are_numbered_in_order(requests, a, included_rounds)
-  rounds_are_numbered_in_order(requests, b, included_rounds)  // The same goes for the second.
-  no_version_has_two_rounds(requests)
+  require a < card.requests.size and card.verdict(a, included_rounds).round() is not none
+  require b < card.requests.size and card.verdict(b, included_rounds).round() is not none
+
+  spec is_one_round = card.verdict(a, included_rounds) == card.verdict(b, included_rounds)
+  claim if card.requests[a].version == card.requests[b].version { is_one_round }
+  claim if is_one_round { cases[a].counts_as == cases[b].counts_as }
+  claim if cases[a].counts_as == cases[b].counts_as and card.requests.all(it => not it.is_old) {
+    is_one_round
+  }
+
+  // Each one's number is its round's place in the same list.
+  rounds_are_numbered_in_order(cases, a, included_rounds)
+  rounds_are_numbered_in_order(cases, b, included_rounds)  // The same goes for the second.
 }
 
 // A card never counts a round that none of its requests is shown in.
-pub proof fn every_round_has_feedback(requests: [Request], number: Size, included_rounds: Size) {
-  require 1 <= number <= rounds_of(requests).size
-  claim any at, request in requests {
-    judge(request, requests[..at], included_rounds).round() == number
-  }
+pub proof fn every_round_has_feedback(cases: [Case], number: Size, included_rounds: Size) {
+  require 1 <= number <= rounds_of(cases).size
+  claim any at, case in cases { judge(case, cases[..at], included_rounds).round() == number }
 
-  earlier = requests[..requests.size - 1]
+  earlier = cases[..cases.size - 1]
   if number <= rounds_of(earlier).size {
     every_round_has_feedback(earlier, number, included_rounds)
   }

@@ -15,9 +15,26 @@ pub data Request {
   reopened: List<Stage> = [],  // The approvals that it goes back on.
   // Where it sent the card. Requests that were saved without this keep the verdicts that they had.
   to: Stage = :production,
+  // So do those that were saved without this, before a fix's version counted as the one before it.
+  is_old: Bool = true,
 }
 
 pub Request is Json
+
+// A request as it's judged, with what the card's history says of it.
+pub data Case {
+  asker: Asker,
+  cause: Cause,
+  version: Size,
+  counts_as: Size,  // An earlier version, if this one and any between them only deliver fixes.
+  to: Stage = :production,
+  reopened: List<Stage> = [],
+  counts_as_approved: Bool = false,
+  is_old: Bool = false,
+}
+
+// `version` is the one whose feedback opened the round.
+pub data Round { version: Size, counts_as: Size }
 
 // Who pays for an hour: the contract's fee, the agency, or the client on a change order.
 pub table Class | title: Str {
@@ -50,25 +67,25 @@ pub fn Verdict.round(self) -> Int? {
 }
 
 // Whether a fix has cleared a stage's sign-off, and nothing but fixes has gone back to it since.
-pub spec fn is_open_for_a_fix(stage: Stage, requests: [Request]) -> Bool {
-  last = requests.last() else return false
-  was_open = is_open_for_a_fix(stage, requests[..requests.size - 1])
-  if last.answers.cause == :mistake {
+pub spec fn is_open_for_a_fix(stage: Stage, cases: [Case]) -> Bool {
+  last = cases.last() else return false
+  was_open = is_open_for_a_fix(stage, cases[..cases.size - 1])
+  if last.cause == :mistake {
     was_open or last.reopened.has(stage)
   } else {
     was_open and stage.is_before(last.to)
   }
 }
 
-fn was_cleared_by_a_fix(stage: Stage, requests: [Request]) -> Bool {
-  claim result == is_open_for_a_fix(stage, requests)
+fn was_cleared_by_a_fix(stage: Stage, cases: [Case]) -> Bool {
+  claim result == is_open_for_a_fix(stage, cases)
 
-  for at, request in reverse requests {
-    invariant is_open_for_a_fix(stage, requests) == is_open_for_a_fix(stage, requests[..at])
+  for at, case in reverse cases {
+    invariant is_open_for_a_fix(stage, cases) == is_open_for_a_fix(stage, cases[..at])
 
-    if request.answers.cause == :mistake {
-      if request.reopened.has(stage) { return true }
-    } else if not stage.is_before(request.to) {
+    if case.cause == :mistake {
+      if case.reopened.has(stage) { return true }
+    } else if not stage.is_before(case.to) {
       return false
     }
   }
@@ -78,101 +95,114 @@ fn was_cleared_by_a_fix(stage: Stage, requests: [Request]) -> Bool {
 
 // Whether this goes back to a stage that would still be signed off, but for the agency's own fix.
 // It would have used no round then, so it mustn't use one now.
-pub fn Request.follows_a_fix(self, earlier: [Request]) -> Bool {
+pub fn Case.follows_a_fix(self, earlier: [Case]) -> Bool {
   (@to == :brief and was_cleared_by_a_fix(:brief, earlier))
     or (@to.is_before(:production) and was_cleared_by_a_fix(:concept, earlier))
 }
 
-// Only the client's own feedback, on delivered work that they hadn't approved, is part of a round.
-pub spec fn counts_toward_rounds(request: Request, earlier: [Request]) -> Bool {
-  request.answers.asker == :client
-    and request.answers.cause == :feedback
-    and request.version > 0
-    and request.reopened.is_empty()
-    and not (request.to == :brief and is_open_for_a_fix(:brief, earlier))
-    and not (request.to is :brief | :concept and is_open_for_a_fix(:concept, earlier))
+// Whether this changes what the client approved at a stage.
+pub fn Case.goes_back_on(self, stage: Stage) -> Bool {
+  @reopened.has(stage) or (stage == :approved and @counts_as_approved)
 }
 
-pub fn Request.is_in_a_round(self, earlier: [Request]) -> Bool {
+fn Case.is_after_approval(self) -> Bool { not @reopened.is_empty() or @counts_as_approved }
+
+// Only the client's own feedback, on delivered work that they hadn't approved, is part of a round.
+pub spec fn counts_toward_rounds(case: Case, earlier: [Case]) -> Bool {
+  case.asker == :client
+    and case.cause == :feedback
+    and case.version > 0
+    and case.reopened.is_empty()
+    and not case.counts_as_approved
+    and not (case.to == :brief and is_open_for_a_fix(:brief, earlier))
+    and not (case.to is :brief | :concept and is_open_for_a_fix(:concept, earlier))
+}
+
+pub fn Case.is_in_a_round(self, earlier: [Case]) -> Bool {
   claim result == counts_toward_rounds(self, earlier)
 
-  @answers.asker == :client
-    and @answers.cause == :feedback
+  @asker == :client
+    and @cause == :feedback
     and @version > 0
-    and @reopened.is_empty()
+    and not @is_after_approval()
     and not @follows_a_fix(earlier)
 }
 
+// Returns the position of the round that this would join. Its own version's comes first, since old
+// feedback may have given a fix's version a round to itself.
+pub fn Case.round_among(self, opened: [Round]) -> Size? {
+  if opened.find_where(it => it.version == @version) is some(own) { return own }
+  if @is_old { none } else { opened.find_where(it => it.counts_as == @counts_as) }
+}
+
 // The rounds, as they build up one request at a time.
-pub spec fn rounds_of(requests: [Request]) -> [Size] {
-  last = requests.last() else return []
-  earlier = requests[..requests.size - 1]
+pub spec fn rounds_of(cases: [Case]) -> [Round] {
+  last = cases.last() else return []
+  earlier = cases[..cases.size - 1]
   before = rounds_of(earlier)
-  if counts_toward_rounds(last, earlier) and not before.has(last.version) {
-    before + [last.version]
+  is_joining = any round in before {
+    round.version == last.version or (not last.is_old and round.counts_as == last.counts_as)
+  }
+
+  if counts_toward_rounds(last, earlier) and not is_joining {
+    before + [Round { version: last.version, counts_as: last.counts_as }]
   } else {
     before
   }
 }
 
-// Returns the version that each round is about, in the order that the rounds were opened.
-pub fn rounds(requests: [Request]) -> List<Size> {
-  // There's exactly one round for each version that has feedback, and there are no others.
+// Returns the rounds, in the order that they were opened.
+pub fn rounds(cases: [Case]) -> List<Round> {
+  // No version has two rounds, all feedback has one, and there are no others.
   claim every later in 0..result.size {
-    every earlier in 0..later { result[earlier] != result[later] }
+    every earlier in 0..later { result[earlier].version != result[later].version }
   }
 
-  claim every at, request in requests {
-    if request.is_in_a_round(requests[..at]) { result.has(request.version) }
+  claim every at, case in cases {
+    if case.is_in_a_round(cases[..at]) { case.round_among(result) is not none }
   }
 
-  claim every version in result {
-    any at, request in requests {
-      request.is_in_a_round(requests[..at]) and request.version == version
+  claim every round in result {
+    any at, case in cases {
+      case.is_in_a_round(cases[..at])
+        and round == Round { version: case.version, counts_as: case.counts_as }
     }
   }
 
-  claim result == rounds_of(requests)
+  claim result == rounds_of(cases)
 
-  var versions = List<Size>()
-  for at, request in requests {
-    if request.is_in_a_round(requests[..at]) and not versions.has(request.version) {
-      versions.push(request.version)
+  var opened = List<Round>()
+  for at, case in cases {
+    if case.is_in_a_round(cases[..at]) and case.round_among(opened) is none {
+      opened.push(Round { version: case.version, counts_as: case.counts_as })
     }
   }
 
-  versions
+  opened
 }
 
 // Judges a request, given those that came before it and how many rounds the contract includes.
-pub fn judge(request: Request, earlier: [Request], included_rounds: Size) -> Verdict {
-  spec answers = request.answers
-
+pub fn judge(case: Case, earlier: [Case], included_rounds: Size) -> Verdict {
   // The agency pays for its own mistakes and its own ideas, and for nothing else.
-  claim (result.class() == :absorbed) == (answers.cause == :mistake or answers.asker == :agency)
-  claim (result.round() is not none)
-    == (answers.asker == :client
-      and answers.cause == :feedback
-      and request.version > 0
-      and request.reopened.is_empty()
-      and not request.follows_a_fix(earlier))
+  claim (result.class() == :absorbed) == (case.cause == :mistake or case.asker == :agency)
+  claim (result.round() is not none) == counts_toward_rounds(case, earlier)
 
   // A client is charged only for new scope, for going back on an approval, or for a round too many.
   claim (result.class() == :billable)
-    == (answers.asker == :client
-      and answers.cause != :mistake
-      and (answers.cause == :new_scope
-        or not request.reopened.is_empty()
+    == (case.asker == :client
+      and case.cause != :mistake
+      and (case.cause == :new_scope
+        or Stage.all.any(stage => case.goes_back_on(stage))
         or (result.round() else 0) > included_rounds))
 
-  if request.answers.cause == :mistake { return :own_fix }
-  if request.answers.asker == :agency { return :own_idea }
-  if request.answers.cause == :new_scope { return :new_scope }
-  if not request.reopened.is_empty() { return :reopened }
-  if request.version == 0 { return :before_delivery }
-  if request.follows_a_fix(earlier) { return :after_our_fix }
+  if case.cause == :mistake { return :own_fix }
+  if case.asker == :agency { return :own_idea }
+  if case.cause == :new_scope { return :new_scope }
+  if case.is_after_approval() { return :reopened }
+  if case.version == 0 { return :before_delivery }
+  if case.follows_a_fix(earlier) { return :after_our_fix }
 
   opened = rounds(earlier)
-  number = (opened.find(request.version) else opened.size) + 1
+  number = (case.round_among(opened) else opened.size) + 1
   if number <= included_rounds { :included_round(number) } else { :extra_round(number) }
 }

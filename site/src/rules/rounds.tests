@@ -1,10 +1,10 @@
-fn request(asker: Asker, cause: Cause, version: Size, reopened: List<Stage> = []) -> Request {
-  Request { answers: Answers { asker, cause, note: "A change" }, version, reopened }
+fn request(asker: Asker, cause: Cause, version: Size, reopened: List<Stage> = []) -> Case {
+  Case { asker, cause, version, counts_as: version, reopened }
 }
 
-fn feedback(version: Size) -> Request { request(:client, :feedback, version) }
+fn feedback(version: Size) -> Case { request(:client, :feedback, version) }
 
-fn verdicts(requests: [Request], included_rounds: Size) -> List<Verdict> {
+fn verdicts(requests: [Case], included_rounds: Size) -> List<Verdict> {
   List.filled_by(requests.size, at => judge(requests[at], requests[..at], included_rounds))
 }
 
@@ -16,7 +16,7 @@ test "rounds are included until the contract's are used up" {
 
 test "feedback on one version is one round, even if some of it comes late" {
   requests = [feedback(1), feedback(1), feedback(2), feedback(1), feedback(2)]
-  expect rounds(requests) == [1, 2]
+  expect rounds(requests).map(it => it.version) == [1, 2]
   expect verdicts(requests, 1) == [
     :included_round(1), :included_round(1), :extra_round(2), :included_round(1), :extra_round(2),
   ]

@@ -1,6 +1,6 @@
 // The questions that every backward move asks, and the verdict that their answers lead to.
 import icons { Icon }
-import ../rules/rounds { Answers, Asker, Cause, Request, judge }
+import ../rules/rounds { Answers, Asker, Case, Cause, judge }
 import ../rules/stage { Stage }
 import ../rules/terms { Terms }
 import ../words
@@ -100,9 +100,9 @@ pub view ReopenedAlert(reopened: [Stage]) {
   }
 }
 
-pub view VerdictPreview(request: Request?, earlier: [Request], terms: Terms) {
+pub view VerdictPreview(case: Case?, earlier: [Case], terms: Terms) {
   <div role="status">
-    if request is some(asked) {
+    if case is some(asked) {
       verdict = judge(asked, earlier, terms.included_rounds)
       <div class="verdict {verdict.class().name}">
         <header><h3>{verdict.class().title}</h3><Stamp verdict={verdict}/></header>

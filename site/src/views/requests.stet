@@ -1,12 +1,13 @@
 // A card's requests, grouped into rounds, and the dialog that corrects one.
 import icons { Icon }
+import locale
 import widgets/dialog
 import ../desk
 import ../rules/contract { Contract }
 import ../rules/deliverable { Deliverable }
 import ../rules/figures
 import ../rules/refusal { Refusal }
-import ../rules/rounds { Answers, Request }
+import ../rules/rounds { Answers, Case, Request }
 import ../rules/terms { Terms }
 import ../words
 import ./answers { AnswerFields, Form, VerdictPreview }
@@ -29,7 +30,8 @@ pub view Requests(card: Deliverable, contract: Contract) {
           if verdict.round() is none {
             "no round used"
           } else {
-            "on v{card.requests[indexes[0]].version}"
+            versions = Set.of(indexes.map(at => card.requests[at].version).sorted())
+            "on {locale.list(versions.map(it => "v{it}"))}"
           }
         </span>
         <strong class="spent">
@@ -75,6 +77,7 @@ fn correct(id: Int, index: Size, seen: Request, answers: Answers) -> Bool {
 view CorrectionDialog(card: Deliverable, index: Size, terms: Terms, on.close) {
   var opened_with = card.requests[index]
   var entered = Form.of(@opened_with.answers)
+  live cases = card.cases()
 
   fn submit() {
     answers = @entered.submit() else return
@@ -87,8 +90,9 @@ view CorrectionDialog(card: Deliverable, index: Size, terms: Terms, on.close) {
       <p class="muted">"Its hours are classed again, and later rounds are renumbered to match."</p>
       <AnswerFields entered={edit @entered}/>
       <VerdictPreview
-        request={@entered.answers().map(answers => Request { ..card.requests[index], answers })}
-        earlier={card.requests[..index]}
+        case={@entered.answers()
+          .map(it => Case { ..@cases[index], asker: it.asker, cause: it.cause })}
+        earlier={@cases[..index]}
         terms={terms}
       />
       <footer>

@@ -82,8 +82,8 @@ pub view SendBackDialog(question: Question, card: Deliverable, terms: Terms) {
         </label>
       </div>
       <VerdictPreview
-        request={@entered.answers().map(answers => card.request_for(@setback, answers))}
-        earlier={card.requests}
+        case={@entered.answers().map(answers => card.case_for(@setback, answers))}
+        earlier={card.cases()}
         terms={terms}
       />
       <footer>

@@ -1,0 +1,76 @@
+// Reads what a card's history says of each of its requests, so that they can be judged.
+import ./deliverable { Step }
+import ./history
+import ./rounds { Case, Request }
+
+// Returns the versions for which nothing but the agency's fixes sent the card back to be worked on.
+pub fn fix_versions(steps: [Step], requests: [Request]) -> List<Size> {
+  require every step in steps {
+    if step.event is :requested(index) { index < requests.size }
+  }
+
+  claim result == history.unasked_versions(history.without_fixes(steps, requests))
+
+  var versions = List<Size>(), has_only_fixes = false
+  for step in steps {
+    match step.event {
+      :delivered(version) => {
+        if has_only_fixes { versions.push(version) }
+        has_only_fixes = true
+      }
+      :requested(index) => if step.stage.is_before(:review)
+          and requests[index].answers.cause != :mistake {
+        has_only_fixes = false
+      }
+      else => {}
+    }
+  }
+
+  versions
+}
+
+// Returns the latest version, up to this one, that did more than deliver a fix.
+pub fn counts_as(version: Size, fixes: [Size]) -> Size {
+  claim min(version, 1) <= result <= version and (result <= 1 or not fixes.has(result))
+  claim every skipped in result + 1..=version { fixes.has(skipped) }
+
+  var first = version
+  while first > 1 and fixes.has(first) { first -= 1 }
+  first
+}
+
+// `approved` is the latest version that had been approved when the request came in.
+pub fn case_for(request: Request, fixes: [Size], approved: Int) -> Case {
+  first = counts_as(request.version, fixes)
+  Case {
+    asker: request.answers.asker,
+    cause: request.answers.cause,
+    version: request.version,
+    counts_as: first,
+    to: request.to,
+    reopened: request.reopened,
+    counts_as_approved: not request.is_old and 1 <= first <= approved,
+    is_old: request.is_old,
+  }
+}
+
+pub fn cases_of(steps: [Step], requests: [Request]) -> List<Case> {
+  require every step in steps {
+    if step.event is :requested(index) { index < requests.size }
+  }
+
+  claim result.size == requests.size
+  claim history.are_cases(result, steps, requests, fix_versions(steps, requests))
+
+  fixes = fix_versions(steps, requests)
+  var approved_by = List.filled(requests.size, 0), approved = 0
+  for step in steps {
+    match step.event {
+      :approved(version) => approved = version
+      :requested(index) => approved_by[index] = approved
+      else => {}
+    }
+  }
+
+  List.filled_by(requests.size, at => case_for(requests[at], fixes, approved_by[at]))
+}
