@@ -1,6 +1,6 @@
 // What feedback counts as after one of our fixes, or after other feedback, as the page shows it.
-import test_tabs { BrowserTab, css, open_tab }
-import ./steps { answer, click_all, figures, record, start_poster }
+import test_tabs { BrowserTab, css, open_tab, role }
+import ./steps { answer, choose, click_all, figures, record, start_poster }
 
 with test_tabs
 
@@ -74,4 +74,28 @@ test "the dialog says why two versions count as one, whichever has feedback firs
   record(tab, "Feedback", "Stays in Client review")
   expect preview(tab, version: "v1")
     == "{why} This joins the round that v2 already has, so it doesn't use another. It's 1 of the 2 included."
+}
+
+// The build before this rule saved the first test's history, and billed its last request.
+const old_backup: [u8] = embed "old_data/extra_round.json"
+
+test "what was saved before keeps its verdicts and its order, and v3 keeps its one round" {
+  tab = open_tab("/")
+  if each(false, true) {
+    choose(tab, old_backup.utf8_lossy())
+    tab.click("Restore it")
+    tab.press("escape")
+  } else {
+    tab.store(:unsent, "agency", old_backup.utf8_lossy())
+    tab.reload()
+  }
+
+  verdicts: List<Text> = ["Round 1", "Round 2", "Our fix", "Extra round 3"]
+  click_all(tab, [css(".to-bill"), "Show CO-001"])
+  expect stamps(tab) == verdicts
+  expect tab.texts(css(".seal, .reason, .total strong"))
+    == ["Issued", "Round 3 of feedback, on v3. Asked for by Acme.", "$300.00"]
+  click_all(tab, [role(:tab, "Board"), "Open Poster"])
+  expect stamps(tab) == verdicts and cost(tab) == ["3 of 2 rounds", "$0.00"]
+  expect preview(tab).starts_with("This joins the round that v3 already has")
 }

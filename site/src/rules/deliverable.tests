@@ -101,6 +101,16 @@ test "requests that were saved without their stage keep their verdicts, which ma
   expect json.decode<Deliverable>(saved).verdict(1, 0) == :extra_round(1)
 }
 
+test "late feedback joins the round that old feedback opened on the version that fixed it" {
+  var poster = poster_in(:review)
+  _ = poster.back_to(:production, mistake)
+  poster.advance(:review, day(4))
+  _ = poster.back_to(:review, feedback)
+  poster = json.decode<Deliverable>(json.encode(poster).replace(`,"is_old":false`, ""))
+  poster.send_back(Setback { from: :review, to: :review, version: 1 }, feedback, day(5))
+  expect poster.verdict(2, 2) == :included_round(1) and poster.rounds_used() == 1
+}
+
 test "moves that make no sense are refused" {
   var poster = poster_in(:review)
   expect poster.advance(:concept, day(3)) fails Refusal.moved

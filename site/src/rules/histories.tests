@@ -96,8 +96,10 @@ fn Model.play(edit self, step: Action) -> Bool {
     }
     :advance(to) => return @cards[0].advance(Int(to))
     :sign_off(stage) => return @cards[0].sign_off(Int(stage))
-    :send_back(to, asker, cause, pick) =>
-      return @cards[0].send_back(Ask { asker, cause, to: Int(to), version: version_of(card, pick) })
+    :send_back(to, asker, cause, pick) => {
+      version = version_of(card, pick)
+      return @cards[0].send_back(Ask { asker, cause, to: Int(to), version, is_old: @is_old })
+    }
     :correct(pick, asker, cause) =>
       return @cards[0].correct(back_from(card.requests(), pick), asker, cause)
     :set_terms(included, rate) => (@included, @rate) = (included, rate.units)
@@ -140,7 +142,10 @@ fn play(edit contract: Contract, step: Action, model: Model) fails Refusal {
     :sign_off(stage) => contract.change(card.id, it => it.sign_off(stage, day(1)))
     :send_back(to, asker, cause, pick) => contract.change(card.id, it => {
       setback = Setback { from: it.stage, to, version: version_of(card, pick) }
-      it.send_back(setback, Answers { asker, cause, note: "A change" }, day(1))
+      answers = Answers { asker, cause, note: "A change" }
+      previewed = it.case_for(setback, answers)
+      it.send_back(setback, answers, day(1))
+      expect it.cases().last() == previewed
     })
     :correct(pick, asker, cause) => contract.change(
       card.id,
@@ -168,6 +173,9 @@ fn step_both(edit agency: Agency, edit model: Model, step: Action) {
   agency.change(1, contract => play(edit contract, step, model)) catch _ { is_accepted = false }
   expect is_accepted == is_allowed
   if is_allowed { model = next }
+  if model.is_old and step is :send_back(_, _, _, _) {
+    agency = json.decode<Agency>(json.encode(agency).replace(`,"is_old":false`, ""))
+  }
 }
 
 fn expect_same_cards(contract: Contract, model: Model) {
@@ -212,12 +220,18 @@ fn expect_same_money(contract: Contract, model: Model) {
     == model.bills.filter(it => it.status != :void).sum(it => it.amounts.sum())
 }
 
-test "every kind of change does just what the model does" (first: Spells, then: Spells) {
+test "every kind of change does just what the model does" (
+  first: Spells,
+  then: Spells,
+  starts_old: Bool,
+) {
   set_time_limit(2m)
   var agency = Agency()
   var model = Model { included: 1, rate: 112_50 }
   agency.add(1, one_round)
-  for step in (first + then).flat_map(it => it.actions()) {
+  old_steps = if starts_old { first.flat_map(it => it.actions()).size } else { 0 }
+  for at, step in (first + then).flat_map(it => it.actions()) {
+    model.is_old = at < old_steps
     if model.cards.is_empty() {
       model.cards_made += 1
       model.cards.push(Card { id: model.cards_made })

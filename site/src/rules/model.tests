@@ -3,7 +3,7 @@
 import ./order { Status }
 import ./rounds { Asker, Cause, Class, Verdict }
 
-pub data Ask { asker: Asker, cause: Cause, to: Int, version: Int }
+pub data Ask { asker: Asker, cause: Cause, to: Int, version: Int, is_old: Bool = false }
 
 pub type Happening = signed(Int) | delivered | approved(Int) | asked(Ask)
 
@@ -21,15 +21,22 @@ pub data Model {
   bills: List<Bill> = [],
   cards_made: Int = 0,
   entries_made: Int = 0,
+  is_old: Bool = false,  // Whether requests are being saved by the build before this one.
 }
 
-// What a card's past comes to. `rounds` has the version that each one is about.
-pub data Reading { verdicts: List<Verdict> = [], rounds: List<Int> = [], signed: Set<Int> = Set() }
+// What a card's past comes to. `rounds` has the version that each one is about, and `judged_as` has
+// the version that each version counts as.
+pub data Reading {
+  verdicts: List<Verdict> = [],
+  rounds: List<Int> = [],
+  signed: Set<Int> = Set(),
+  judged_as: List<Int> = [0],
+}
 
 pub fn Card.read(self, included: Int) -> Reading {
   var reading = Reading {}, approved = 0
   var signed_but_for_fixes = Set<Int>()
-  var judged_as: List<Int> = [0], has_only_fixes = false
+  var has_only_fixes = false
   for happening in @past {
     match happening {
       :signed(stage) => {
@@ -37,14 +44,15 @@ pub fn Card.read(self, included: Int) -> Reading {
         _ = signed_but_for_fixes.add(stage)
       }
       :delivered => {
-        judged_as.push(if has_only_fixes { judged_as[judged_as.size - 1] } else { judged_as.size })
+        version = reading.judged_as.size
+        reading.judged_as.push(if has_only_fixes { reading.judged_as[version - 1] } else { version })
         has_only_fixes = true
       }
       :approved(version) => approved = version
-      :asked(asked) => {
-        ask = Ask { ..asked, version: judged_as[asked.version] }
+      :asked(ask) => {
+        version = if ask.is_old { ask.version } else { reading.judged_as[ask.version] }
         if ask.to < 3 and ask.cause != :mistake { has_only_fixes = false }
-        var reopens = 1 <= ask.version <= approved, would_reopen = false
+        var reopens = 1 <= version <= approved, would_reopen = false
         for stage in ask.to..2 {
           if reading.signed.has(stage) { reopens = true }
           if signed_but_for_fixes.has(stage) { would_reopen = true }
@@ -68,8 +76,10 @@ fn Reading.judge(edit self, ask: Ask, reopens: Bool, would_reopen: Bool, include
   if reopens { return :reopened }
   if ask.version == 0 { return :before_delivery }
   if would_reopen { return :after_our_fix }
-  if not @rounds.has(ask.version) { @rounds.push(ask.version) }
-  number = 1 + (@rounds.find(ask.version) else panic("it was just added"))
+  shared = @rounds.first_where(it => not ask.is_old and @judged_as[it] == @judged_as[ask.version])
+  version = if @rounds.has(ask.version) { ask.version } else { shared else ask.version }
+  if not @rounds.has(version) { @rounds.push(version) }
+  number = 1 + (@rounds.find(version) else panic("it was just added"))
   if number > included { :extra_round(number) } else { :included_round(number) }
 }
 
