@@ -76,6 +76,26 @@ test "the dialog says why two versions count as one, whichever has feedback firs
     == "{why} This joins the round that v2 already has, so it doesn't use another. It's 1 of the 2 included."
 }
 
+test "two notes that go back on one sign-off are judged alike, until the next delivery" {
+  tab = with_v1_delivered()
+  is_fixed = each(false, true)
+  if is_fixed { record(tab, "Our mistake", "Concept") }
+  record(tab, "Feedback", if is_fixed { "Stays in Concept" } else { "Concept" }, hours: "1")
+  record(tab, "Feedback", "Stays in Concept", hours: "1")
+  if is_fixed {
+    expect stamps(tab) == ["Our fix", "After our fix", "After our fix"]
+  } else {
+    expect stamps(tab) == ["After approval", "After approval"]
+  }
+
+  expect cost(tab) == ["0 of 2 rounds", if is_fixed { "$0.00" } else { "$200.00" }]
+  click_all(tab, ["Move to Production", "Deliver v2"])
+  record(tab, "Feedback", "Concept")
+  expect stamps(tab).last() == "Round 1"
+  line = "Changes the signed-off concept. Asked for by Atlas."
+  expect reasons(tab) == List<Text>.filled(if is_fixed { 0 } else { 2 }, line)
+}
+
 // The build before this rule saved the first test's history, and billed its last request.
 const old_backup: [u8] = embed "old_data/extra_round.json"
 
