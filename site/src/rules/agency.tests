@@ -21,6 +21,7 @@ type Model {
   stage: Int = 0,
   signed: Set<Int> = Set(),
   signed_but_for_fixes: Set<Int> = Set(),
+  stands: Map<Int, Class> = Map(),  // What feedback has got from each stage's sign-off.
   is_delivered: Bool = false,
   has_only_fixes: Bool = false,
   is_approved: Bool = false,  // This and the next are about the latest version but for fixes.
@@ -36,7 +37,7 @@ fn Model.advance(edit self, to: Int) {
   if to <= @stage { return }
   if @stage < 3 <= to {
     if not @has_only_fixes { (@is_approved, @has_round) = (false, false) }
-    (@is_delivered, @has_only_fixes) = (true, true)
+    (@is_delivered, @has_only_fixes, @stands) = (true, true, Map())
   }
 
   if to == 4 { @is_approved = true }
@@ -47,8 +48,12 @@ fn Model.send_back(edit self, to: Int, asker: Asker, cause: Cause) {
   if to > @stage or to == 4 { return }
   var reopens = @is_approved, would_reopen = false
   for stage in to..2 {
-    if @signed.has(stage) { reopens = true }
-    if @signed_but_for_fixes.has(stage) { would_reopen = true }
+    if @signed.has(stage) or @stands.get(stage) == :billable { reopens = true }
+    if @signed_but_for_fixes.has(stage) or @stands.has(stage) { would_reopen = true }
+    if asker == :client and cause == :feedback and @signed_but_for_fixes.has(stage) {
+      @stands[stage] = if @signed.has(stage) { :billable } else { :included }
+    }
+
     _ = @signed.swap_remove(stage)
     if cause != :mistake { _ = @signed_but_for_fixes.swap_remove(stage) }
   }
@@ -75,6 +80,7 @@ fn Model.play(edit self, step: Action) {
     :sign_off(stage) => if Int(stage) < 2 and Int(stage) <= @stage {
       _ = @signed.add(Int(stage))
       _ = @signed_but_for_fixes.add(Int(stage))
+      _ = @stands.swap_remove(Int(stage))
       if Int(stage) == @stage { @stage += 1 }
     }
     :send_back(to, asker, cause) => @send_back(Int(to), asker, cause)

@@ -44,6 +44,7 @@ type Spell =
   | back(Stage, Asker, Cause, LoggedHours)
   | signed_and_fixed(Stage)
   | fix_delivered(Stage)
+  | two_notes(Stage, Stage)
 
 type Spells = List<Spell> where it.size <= 25
 
@@ -67,6 +68,11 @@ fn Spell.actions(self) -> List<Action> {
       :send_back(to, :client, :mistake, 0),
     ]
     :fix_delivered(to) => [:send_back(to, :agency, :mistake, 0), :advance(:review)]
+    :two_notes(first, second) => [
+      :send_back(first, :client, :feedback, 0),
+      :advance(second),
+      :send_back(second, :client, :feedback, 0),
+    ]
   }
 }
 

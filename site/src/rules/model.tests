@@ -36,17 +36,20 @@ pub data Reading {
 pub fn Card.read(self, included: Int) -> Reading {
   var reading = Reading {}, approved = 0
   var signed_but_for_fixes = Set<Int>()
+  var stands = Map<Int, Verdict>()  // What feedback has got from each stage's sign-off.
   var has_only_fixes = false
   for happening in @past {
     match happening {
       :signed(stage) => {
         _ = reading.signed.add(stage)
         _ = signed_but_for_fixes.add(stage)
+        _ = stands.swap_remove(stage)
       }
       :delivered => {
         version = reading.judged_as.size
         reading.judged_as.push(if has_only_fixes { reading.judged_as[version - 1] } else { version })
         has_only_fixes = true
+        stands = Map()
       }
       :approved(version) => approved = version
       :asked(ask) => {
@@ -56,6 +59,12 @@ pub fn Card.read(self, included: Int) -> Reading {
         for stage in ask.to..2 {
           if reading.signed.has(stage) { reopens = true }
           if signed_but_for_fixes.has(stage) { would_reopen = true }
+          if not ask.is_old and stands.get(stage) == :reopened { reopens = true }
+          if not ask.is_old and stands.get(stage) == :after_our_fix { would_reopen = true }
+          if ask.asker == :client and ask.cause == :feedback and signed_but_for_fixes.has(stage) {
+            stands[stage] = if reading.signed.has(stage) { :reopened } else { :after_our_fix }
+          }
+
           _ = reading.signed.swap_remove(stage)
           if ask.cause != :mistake { _ = signed_but_for_fixes.swap_remove(stage) }
         }
