@@ -63,7 +63,13 @@ fn round_for(case: Case, earlier: [Case]) -> Text {
 pub fn explanation(verdict: Verdict, case: Case, earlier: [Case], terms: Terms) -> Text {
   billed = "It's billable at {money(terms.rate, terms)} an hour."
   joins = round_for(case, earlier)
-  as_approved = if case.counts_as_approved { one_version(case.counts_as, case.version) } else { "" }
+  as_approved = if case.counts_as_approved {
+    one_version(case.counts_as, case.version)
+  } else if case.reopened.is_empty() {
+    "This follows feedback that went back on a sign-off. "
+  } else {
+    ""
+  }
 
   match verdict {
     :own_fix => "We absorb the hours, and the client keeps their rounds."

@@ -39,8 +39,10 @@ pub fn counts_as(version: Size, fixes: [Size]) -> Size {
   first
 }
 
-// `approved` is the latest version that had been approved when the request came in.
-pub fn case_for(request: Request, fixes: [Size], approved: Int) -> Case {
+// How far a card had got at some moment. `approved` is the latest version that was, or 0.
+pub data Progress { deliveries: Size = 0, approved: Size = 0 }
+
+pub fn case_for(request: Request, fixes: [Size], progress: Progress) -> Case {
   first = counts_as(request.version, fixes)
   Case {
     asker: request.answers.asker,
@@ -49,7 +51,8 @@ pub fn case_for(request: Request, fixes: [Size], approved: Int) -> Case {
     counts_as: first,
     to: request.to,
     reopened: request.reopened,
-    counts_as_approved: not request.is_old and 1 <= first <= approved,
+    counts_as_approved: not request.is_old and 1 <= first <= progress.approved,
+    deliveries: progress.deliveries,
     is_old: request.is_old,
   }
 }
@@ -63,14 +66,15 @@ pub fn cases_of(steps: [Step], requests: [Request]) -> List<Case> {
   claim history.are_cases(result, steps, requests, fix_versions(steps, requests))
 
   fixes = fix_versions(steps, requests)
-  var approved_by = List.filled(requests.size, 0), approved = 0
+  var progress = Progress {}, progress_at = List.filled(requests.size, Progress {})
   for step in steps {
     match step.event {
-      :approved(version) => approved = version
-      :requested(index) => approved_by[index] = approved
+      :delivered(_) => progress.deliveries += 1
+      :approved(version) => progress.approved = version
+      :requested(index) => progress_at[index] = progress
       else => {}
     }
   }
 
-  List.filled_by(requests.size, at => case_for(requests[at], fixes, approved_by[at]))
+  List.filled_by(requests.size, at => case_for(requests[at], fixes, progress_at[at]))
 }

@@ -1,7 +1,7 @@
 // One card on the board, with all that has happened to it.
 import json { Json }
 import time { Date }
-import ./cases { case_for, cases_of, fix_versions }
+import ./cases { Progress, case_for, cases_of, fix_versions }
 import ./history
 import ./order { Work }
 import ./refusal { Refusal }
@@ -149,7 +149,8 @@ pub fn Deliverable.request_for(self, setback: Setback, answers: Answers) -> Requ
 
 // Returns how that request would be judged.
 pub fn Deliverable.case_for(self, setback: Setback, answers: Answers) -> Case {
-  case_for(@request_for(setback, answers), fix_versions(@steps, @requests), @approved_version)
+  progress = Progress { deliveries: @version, approved: @approved_version }
+  case_for(@request_for(setback, answers), fix_versions(@steps, @requests), progress)
 }
 
 fn Deliverable.allows(self, setback: Setback) -> Bool {
@@ -226,8 +227,10 @@ pub fn Deliverable.verdict(self, index: Size, included_rounds: Size) -> Verdict 
 
 // Returns the approvals that a request is judged to go back on, with those that it reopened first.
 pub fn Deliverable.approvals_changed_by(self, index: Size) -> List<Stage> {
-  case = @cases()[index]
-  case.reopened + Stage.all.filter(it => case.goes_back_on(it) and not case.reopened.has(it))
+  cases = @cases()
+  reopened = @requests[index].reopened
+  reopened
+    + Stage.all.filter(it => cases[index].goes_back_on(it, cases[..index]) and not reopened.has(it))
 }
 
 pub fn Deliverable.rounds_used(self) -> Size {

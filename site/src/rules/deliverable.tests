@@ -1,5 +1,5 @@
 import json
-import ./examples { day, feedback, mistake }
+import ./examples { day, feedback, mistake, new_scope }
 
 fn poster_in(stage: Stage) -> Deliverable {
   var poster = Deliverable(1, "Poster", day(1))
@@ -75,8 +75,8 @@ test "feedback on a stage that our fix reopened uses no round, as it wouldn't ha
   var poster = sent_back_to_the_concept(mistake)
   expect poster.back_to(:concept, feedback) == :after_our_fix
   expect poster.rounds_used() == 0
-
-  // That feedback would have cleared the sign-off by itself, so the next is ordinary.
+  expect poster.back_to(:brief, feedback) == :after_our_fix
+  poster.advance(:review, day(4))
   expect poster.back_to(:concept, feedback) == :included_round(1)
 }
 
@@ -88,10 +88,39 @@ test "a stage that's signed off again after our fix is reopened like any other" 
 }
 
 test "a request that turns out to be our fix gives back the round that followed from it" {
-  var poster = sent_back_to_the_concept(feedback)
+  var poster = sent_back_to_the_concept(new_scope)
   expect poster.back_to(:concept, feedback) == :included_round(1)
   poster.correct(0, mistake)
   expect poster.verdict(1, 2) == :after_our_fix and poster.rounds_used() == 0
+}
+
+test "a verdict stands for feedback to that stage or before it, until it's signed off again" {
+  var poster = sent_back_to_the_concept(feedback)
+  expect poster.back_to(:brief, feedback) == :reopened
+  poster.advance(:production, day(4))
+  expect poster.back_to(:production, feedback) == :included_round(1)
+  expect poster.back_to(:concept, feedback) == :reopened
+  poster.sign_off(:concept, day(4))
+  _ = poster.back_to(:concept, mistake)
+  expect poster.back_to(:concept, feedback) == :after_our_fix
+}
+
+test "a note that goes back on another approval is After approval, and leaves our fix to us" {
+  var poster = sent_back_to_the_concept(mistake)
+  poster.sign_off(:brief, day(4))
+  if each(false, true) { expect poster.back_to(:concept, feedback) == :after_our_fix }
+  expect poster.back_to(:brief, feedback) == :reopened
+  expect poster.back_to(:brief, feedback) == :reopened
+  poster.advance(:concept, day(4))
+  expect poster.back_to(:concept, feedback) == :after_our_fix
+}
+
+test "a second note that was saved as a round stays one, and a third is judged with the first" {
+  var poster = sent_back_to_the_concept(feedback)
+  _ = poster.back_to(:concept, feedback)
+  poster = json.decode<Deliverable>(json.encode(poster).replace(`,"is_old":false`, ""))
+  expect poster.back_to(:concept, feedback) == :reopened
+  expect poster.verdict(1, 2) == :included_round(1)
 }
 
 test "requests that were saved without their stage keep their verdicts, which may have been billed" {

@@ -1,8 +1,8 @@
 // What a card's history says by itself, and the proof that its rounds owe nothing to any fix in it.
 // None of this runs.
-import ./cases { case_for, counts_as }
+import ./cases { Progress, case_for, counts_as }
 import ./deliverable { Step }
-import ./rounds { Case, Request, is_open_for_a_fix, rounds_of }
+import ./rounds { Case, Request, is_open_for_a_fix, rounds_of, standing_verdict }
 import ./stage { Stage }
 
 // Whether a stage has been signed off, and nothing has gone back to it since.
@@ -17,7 +17,7 @@ pub spec fn is_signed_in(steps: [Step], stage: Stage) -> Bool {
 }
 
 // The latest version that was approved, or 0.
-pub spec fn approved_in(steps: [Step]) -> Int {
+pub spec fn approved_in(steps: [Step]) -> Size {
   last = steps.last() else return 0
   if last.event is :approved(version) { version } else { approved_in(steps[..steps.size - 1]) }
 }
@@ -74,6 +74,22 @@ pub spec fn unasked_versions(steps: [Step]) -> [Size] {
   }
 }
 
+// Whether the client's feedback has gone back on a sign-off, with no delivery or sign-off since.
+pub spec fn is_disputed_in(steps: [Step], requests: [Request], stage: Stage) -> Bool {
+  last = steps.last() else return false
+  before = steps[..steps.size - 1]
+  was_disputed = is_disputed_in(before, requests, stage)
+  match last.event {
+    :delivered(_) => false
+    :signed_off(signed) => was_disputed and signed != stage
+    :requested(index) => was_disputed
+      or (requests.get(index)?.answers.asker == :client
+        and requests.get(index)?.answers.cause == :feedback
+        and reopens_in(before, last.stage, 0, stage))
+    else => was_disputed
+  }
+}
+
 // The version that each round is about, had the `unasked` ones never been delivered. This works out
 // from the steps what each request reopens, and doesn't read what the request says of that.
 pub spec fn rounds_in(steps: [Step], requests: [Request], unasked: [Size]) -> [Size] {
@@ -87,8 +103,19 @@ pub spec fn rounds_in(steps: [Step], requests: [Request], unasked: [Size]) -> [S
     and request.answers.cause == :feedback
     and version > 0
     and not opened.has(version)
-    and every stage: Stage { not reopens_in(before, last.stage, version, stage) }
+    and every stage: Stage {
+      not reopens_in(before, last.stage, version, stage)
+        and not (Int(stage) >= Int(last.stage) and is_disputed_in(before, requests, stage))
+    }
+
   if opens_one { opened + [version] } else { opened }
+}
+
+pub spec fn progress_in(steps: [Step]) -> Progress {
+  Progress {
+    deliveries: steps.count(it => it.event is :delivered(_)),
+    approved: approved_in(steps),
+  }
 }
 
 // The steps that came before a request.
@@ -101,7 +128,7 @@ pub spec fn steps_before(index: Size, steps: [Step]) -> [Step] {
 // Whether each case is its request, as things stood when that came in.
 pub spec fn are_cases(cases: [Case], steps: [Step], requests: [Request], fixes: [Size]) -> Bool {
   cases.size <= requests.size and every at, case in cases {
-    case == case_for(requests[at], fixes, approved_in(steps_before(at, steps)))
+    case == case_for(requests[at], fixes, progress_in(steps_before(at, steps)))
   }
 }
 
@@ -128,6 +155,13 @@ proof fn holds_so_far(steps: [Step], requests: [Request], cases: [Case], fixes: 
   claim approved_in(struck) == approved_in(steps)
   claim every stage in [Stage.brief, :concept] {
     is_signed_in(struck, stage) == (is_signed_in(steps, stage) or is_open_for_a_fix(stage, cases))
+  }
+
+  spec deliveries = progress_in(steps).deliveries
+  claim every case in cases { case.deliveries <= deliveries }
+  claim every stage in [Stage.brief, :concept] {
+    is_disputed_in(struck, requests, stage)
+      == (not is_signed_in(steps, stage) and standing_verdict(stage, deliveries, cases) is not none)
   }
 
   last = steps.last() else return

@@ -47,7 +47,9 @@ pub fn Card.read(self, included: Int) -> Reading {
       }
       :delivered => {
         version = reading.judged_as.size
-        reading.judged_as.push(if has_only_fixes { reading.judged_as[version - 1] } else { version })
+        reading.judged_as.push(
+          if has_only_fixes { reading.judged_as[version - 1] } else { version }
+        )
         has_only_fixes = true
         stands = Map()
       }

@@ -15,7 +15,8 @@ pub data Request {
   reopened: List<Stage> = [],  // The approvals that it goes back on.
   // Where it sent the card. Requests that were saved without this keep the verdicts that they had.
   to: Stage = :production,
-  // So do those that were saved without this, before a fix's version counted as the one before it.
+  // So do those that were saved without this. They're judged by their own version, even if it only
+  // delivers a fix, and take no verdict from earlier feedback.
   is_old: Bool = true,
 }
 
@@ -30,8 +31,11 @@ pub data Case {
   to: Stage = :production,
   reopened: List<Stage> = [],
   counts_as_approved: Bool = false,
+  deliveries: Size = 0,  // How many there had been when it came in.
   is_old: Bool = false,
 }
+
+pub fn Case.is_client_feedback(self) -> Bool { @asker == :client and @cause == :feedback }
 
 // `version` is the one whose feedback opened the round.
 pub data Round { version: Size, counts_as: Size }
@@ -93,19 +97,85 @@ fn was_cleared_by_a_fix(stage: Stage, cases: [Case]) -> Bool {
   false
 }
 
-// Whether this goes back to a stage that would still be signed off, but for the agency's own fix.
-// It would have used no round then, so it mustn't use one now.
-pub fn Case.follows_a_fix(self, earlier: [Case]) -> Bool {
-  (@to == :brief and was_cleared_by_a_fix(:brief, earlier))
-    or (@to.is_before(:production) and was_cleared_by_a_fix(:concept, earlier))
+// The verdict that the client's feedback has had from a stage's latest sign-off, since the latest
+// of these deliveries. The sign-off has gone by then, but the rest of their feedback is judged
+// alike.
+pub spec fn standing_verdict(stage: Stage, deliveries: Size, cases: [Case]) -> Verdict? {
+  claim result is none | some(:reopened) | some(:after_our_fix)
+
+  last = cases.last() else return none
+  earlier = cases[..cases.size - 1]
+  if last.deliveries != deliveries { return none }
+  if last.reopened.has(stage) {
+    return if last.is_client_feedback() { :reopened } else { none }
+  }
+
+  if last.is_client_feedback()
+      and not stage.is_before(last.to)
+      and is_open_for_a_fix(stage, earlier) {
+    return :after_our_fix
+  }
+
+  standing_verdict(stage, deliveries, earlier)
+}
+
+// Returns the verdict that this takes from earlier feedback, on account of one stage's sign-off.
+fn Case.inherited(self, stage: Stage, earlier: [Case]) -> Verdict? {
+  claim result
+    == if not @is_old and stage is :brief | :concept and Int(@to) <= Int(stage) {
+      standing_verdict(stage, @deliveries, earlier)
+    } else {
+      none
+    }
+
+  if @is_old or stage.is_before(@to) or not stage.is_before(:production) { return none }
+  for at, case in reverse earlier {
+    invariant standing_verdict(stage, @deliveries, earlier)
+      == standing_verdict(stage, @deliveries, earlier[..at])
+
+    if case.deliveries != @deliveries { return none }
+    if case.reopened.has(stage) {
+      return if case.is_client_feedback() { :reopened } else { none }
+    }
+
+    goes_back = case.is_client_feedback() and not stage.is_before(case.to)
+    if goes_back and was_cleared_by_a_fix(stage, earlier[..at]) { return :after_our_fix }
+  }
+
+  none
+}
+
+// Whether this goes back to a stage that would still be signed off, but for the agency's own fix,
+// or follows feedback that did. It would have used no round then, so it mustn't use one now.
+fn Case.follows_a_fix(self, stage: Stage, earlier: [Case]) -> Bool {
+  not stage.is_before(@to)
+    and (was_cleared_by_a_fix(stage, earlier) or @inherited(stage, earlier) == :after_our_fix)
+}
+
+fn Case.is_after_a_fix(self, earlier: [Case]) -> Bool {
+  @follows_a_fix(:brief, earlier) or @follows_a_fix(:concept, earlier)
 }
 
 // Whether this changes what the client approved at a stage.
-pub fn Case.goes_back_on(self, stage: Stage) -> Bool {
-  @reopened.has(stage) or (stage == :approved and @counts_as_approved)
+pub fn Case.goes_back_on(self, stage: Stage, earlier: [Case]) -> Bool {
+  @reopened.has(stage)
+    or (stage == :approved and @counts_as_approved)
+    or @inherited(stage, earlier) == :reopened
 }
 
-fn Case.is_after_approval(self) -> Bool { not @reopened.is_empty() or @counts_as_approved }
+fn Case.is_after_approval(self, earlier: [Case]) -> Bool {
+  not @reopened.is_empty()
+    or @counts_as_approved
+    or @inherited(:brief, earlier) == :reopened
+    or @inherited(:concept, earlier) == :reopened
+}
+
+// Whether a sign-off that has been cleared still keeps this out of the rounds.
+pub spec fn is_held_by(stage: Stage, case: Case, earlier: [Case]) -> Bool {
+  Int(case.to) <= Int(stage)
+    and (is_open_for_a_fix(stage, earlier)
+      or (not case.is_old and standing_verdict(stage, case.deliveries, earlier) is not none))
+}
 
 // Only the client's own feedback, on delivered work that they hadn't approved, is part of a round.
 pub spec fn counts_toward_rounds(case: Case, earlier: [Case]) -> Bool {
@@ -114,18 +184,17 @@ pub spec fn counts_toward_rounds(case: Case, earlier: [Case]) -> Bool {
     and case.version > 0
     and case.reopened.is_empty()
     and not case.counts_as_approved
-    and not (case.to == :brief and is_open_for_a_fix(:brief, earlier))
-    and not (case.to is :brief | :concept and is_open_for_a_fix(:concept, earlier))
+    and not is_held_by(:brief, case, earlier)
+    and not is_held_by(:concept, case, earlier)
 }
 
 pub fn Case.is_in_a_round(self, earlier: [Case]) -> Bool {
   claim result == counts_toward_rounds(self, earlier)
 
-  @asker == :client
-    and @cause == :feedback
+  @is_client_feedback()
     and @version > 0
-    and not @is_after_approval()
-    and not @follows_a_fix(earlier)
+    and not @is_after_approval(earlier)
+    and not @is_after_a_fix(earlier)
 }
 
 // Returns the position of the round that this would join. Its own version's comes first, since old
@@ -192,15 +261,15 @@ pub fn judge(case: Case, earlier: [Case], included_rounds: Size) -> Verdict {
     == (case.asker == :client
       and case.cause != :mistake
       and (case.cause == :new_scope
-        or Stage.all.any(stage => case.goes_back_on(stage))
+        or Stage.all.any(stage => case.goes_back_on(stage, earlier))
         or (result.round() else 0) > included_rounds))
 
   if case.cause == :mistake { return :own_fix }
   if case.asker == :agency { return :own_idea }
   if case.cause == :new_scope { return :new_scope }
-  if case.is_after_approval() { return :reopened }
+  if case.is_after_approval(earlier) { return :reopened }
   if case.version == 0 { return :before_delivery }
-  if case.follows_a_fix(earlier) { return :after_our_fix }
+  if case.is_after_a_fix(earlier) { return :after_our_fix }
 
   opened = rounds(earlier)
   number = (case.round_among(opened) else opened.size) + 1
