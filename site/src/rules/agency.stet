@@ -199,11 +199,32 @@ fn Agency.kept_from(self, backup: Agency) -> List<Account> {
   )
 }
 
+// Whether these are just the contracts that stay, and the rest of the backup's first `count`.
+spec fn is_restored(accounts: [Account], here: Agency, backup: Agency, count: Size) -> Bool {
+  (every own in here.kept_from(backup) { accounts.has(own) })
+    and (every at, saved in backup.accounts {
+      at >= count
+        or here.is_ahead_of(saved)
+        or any now in accounts { is_with_voids(now, saved, here) }
+    })
+    and every now in accounts {
+      here.kept_from(backup).has(now) or any saved in backup.accounts {
+        not here.is_ahead_of(saved) and is_with_voids(now, saved, here)
+      }
+    }
+}
+
 fn highest_id(accounts: [Account]) -> Int { accounts.map(it => it.id).max() else 0 }
 
 fn Agency.after_restoring(self, backup: Agency) -> Agency {
+  claim if succeeds {
+    is_restored(result.accounts, self, backup, backup.accounts.size)
+  }
+
   var accounts = @kept_from(backup)
-  for saved in backup.accounts {
+  for count, saved in backup.accounts {
+    invariant accounts.all_distinct(it => it.id) and is_restored(accounts, self, backup, count)
+
     if @is_ahead_of(saved) { continue }
     var restored = with_voids(saved, self)
     if accounts.any(it => it.id == saved.id) {
@@ -250,26 +271,108 @@ pub fn Agency.restore(edit self, backup: Agency, told: Outlook) {
 
   // The rest of the backup is restored, and nothing else stays.
   claim if succeeds {
-    every saved in backup.accounts {
-      (old self).is_ahead_of(saved) or any now in @accounts { is_with_voids(now, saved, old self) }
-    }
-  }
-
-  claim if succeeds {
-    every now in @accounts {
-      (old self).kept_from(backup).has(now)
-        or any saved in backup.accounts { is_with_voids(now, saved, old self) }
-    }
+    is_restored(@accounts, old self, backup, backup.accounts.size)
   }
 
   if @outlook(backup) != told { fail Refusal.more_orders }
   self = @after_restoring(backup)
+  prove every index, was in old @accounts {
+    every at, order in was.contract.ledger.orders {
+      (was.is_sample and at == 0) or @has_order(was.first_id(), at, order)
+    }
+  } by {
+    restoring_keeps_an_order(self, old self, backup, index, at)
+  }
+
+  prove every position, now in @accounts {
+    every index, was in old @accounts {
+      (old @accounts).has(now) or not could_repeat_an_order(now, was)
+    }
+  } by {
+    restoring_repeats_no_order(self, old self, backup, position, index)
+  }
 }
 
-// Whether `now` lacks one of the orders that were issued on `was`, and has some of its hours.
+proof fn restoring_keeps_an_order(
+  after: Agency,
+  here: Agency,
+  backup: Agency,
+  index: Size,
+  at: Size,
+) {
+  require is_restored(after.accounts, here, backup, backup.accounts.size)
+  require index < here.accounts.size and at < here.accounts[index].contract.ledger.orders.size
+
+  spec was = here.accounts[index]
+  spec order = was.contract.ledger.orders[at]
+  claim (was.is_sample and at == 0) or after.has_order(was.first_id(), at, order)
+
+  if was.is_sample and at == 0 { return }
+  saved = backup.accounts.first_where(
+    it => was.is_same_contract(it) and not here.is_ahead_of(it)
+  ) else {
+    prove here.kept_from(backup).has(was)
+    return
+  }
+
+  prove saved.contract.has_order(at, order)
+  now = after.accounts.first_where(it => is_with_voids(it, saved, here)) else never
+  statuses_lose_no_order(now.contract, saved.contract, at, order)
+}
+
+proof fn restoring_repeats_no_order(
+  after: Agency,
+  here: Agency,
+  backup: Agency,
+  position: Size,
+  index: Size,
+) {
+  require is_restored(after.accounts, here, backup, backup.accounts.size)
+  require position < after.accounts.size and index < here.accounts.size
+
+  spec now = after.accounts[position]
+  spec was = here.accounts[index]
+  claim here.accounts.has(now) or not could_repeat_an_order(now, was)
+
+  saved = backup.accounts.first_where(
+    it => not here.is_ahead_of(it) and is_with_voids(now, it, here)
+  ) else return
+  if was.is_same_contract(saved) {
+    prove saved.has_orders_of(was)
+    prove every at, order in was.contract.ledger.orders {
+      if saved.contract.has_order(at, order) { now.contract.has_order(at, order) }
+    } by {
+      statuses_lose_no_order(now.contract, saved.contract, at, order)
+    }
+  } else if now.first_id() == was.first_id() {
+    // Any hours in common would have shown them to be one contract.
+    prove not was.contract.resembles(saved.contract)
+    prove every at, order in was.contract.ledger.orders {
+      every id, entry in order.entries {
+        order.status == :void or not now.contract.ledger.has_entry(id, entry)
+      }
+    } by {
+      if order.status != :void {
+        prove was.contract.ledger.entries.get(id) == entry
+        prove not saved.contract.ledger.has_entry(id, entry)
+        prove now.contract.ledger.entries.get(id) == saved.contract.ledger.entries.get(id)
+      }
+    }
+  }
+}
+
+proof fn statuses_lose_no_order(now: Contract, was: Contract, at: Size, order: Order) {
+  require now.differs_only_in_statuses(was)
+  claim if was.has_order(at, order) { now.has_order(at, order) }
+
+  if was.has_order(at, order) { prove now.has_order(at, was.ledger.orders[at]) }
+}
+
+// Whether `now` lacks an order that stands on `was`, and has some of its hours.
 spec fn could_repeat_an_order(now: Account, was: Account) -> Bool {
   now.first_id() == was.first_id() and any at, order in was.contract.ledger.orders {
     not (was.is_sample and at == 0)
+      and order.status != :void
       and not now.contract.has_order(at, order)
       and any id, entry in order.entries {
         now.contract.ledger.entries.get(id) is some(own)
@@ -293,11 +396,7 @@ proof fn voids_lose_no_order(
   if was.accounts.find_where(
     it => it.first_id() == first_id and it.contract.has_order(position, order)
   ) is some(at) {
-    prove now.accounts[at].contract.has_order(
-      position,
-      was.accounts[at].contract.ledger.orders[position],
-    )
-    prove now.accounts[at].contract.has_order(position, order)
+    statuses_lose_no_order(now.accounts[at].contract, was.accounts[at].contract, position, order)
   }
 }
 

@@ -12,7 +12,11 @@ pub fn fix_versions(steps: [Step], requests: [Request]) -> List<Size> {
   claim result == history.unasked_versions(history.without_fixes(steps, requests))
 
   var versions = List<Size>(), has_only_fixes = false
-  for step in steps {
+  for at, step in steps {
+    invariant versions == history.unasked_versions(history.without_fixes(steps[..at], requests))
+    invariant has_only_fixes
+      == history.is_as_delivered(history.without_fixes(steps[..at], requests))
+
     match step.event {
       :delivered(version) => {
         if has_only_fixes { versions.push(version) }
@@ -42,6 +46,11 @@ pub fn counts_as(version: Size, fixes: [Size]) -> Size {
 // How far a card had got at some moment. `approved` is the latest version that was, or 0.
 pub data Progress { deliveries: Size = 0, approved: Size = 0 }
 
+spec fn is_progress(progress: Progress, steps: [Step]) -> Bool {
+  progress.deliveries == history.deliveries_in(steps)
+    and progress.approved == history.approved_in(steps)
+}
+
 pub fn case_for(request: Request, fixes: [Size], progress: Progress) -> Case {
   first = counts_as(request.version, fixes)
   Case {
@@ -67,7 +76,12 @@ pub fn cases_of(steps: [Step], requests: [Request]) -> List<Case> {
 
   fixes = fix_versions(steps, requests)
   var progress = Progress {}, progress_at = List.filled(requests.size, Progress {})
-  for step in steps {
+  for at, step in steps {
+    invariant is_progress(progress, steps[..at]) and progress_at.size == requests.size
+    invariant every index, then in progress_at {
+      is_progress(then, history.steps_before(index, steps[..at]))
+    }
+
     match step.event {
       :delivered(_) => progress.deliveries += 1
       :approved(version) => progress.approved = version

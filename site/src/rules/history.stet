@@ -1,6 +1,6 @@
 // What a card's history says by itself, and the proof that its rounds owe nothing to any fix in it.
 // None of this runs.
-import ./cases { Progress, case_for, counts_as }
+import ./cases { counts_as }
 import ./deliverable { Step }
 import ./rounds { Case, Request, is_open_for_a_fix, rounds_of, standing_verdict }
 import ./stage { Stage }
@@ -47,6 +47,8 @@ pub spec fn is_recorded(steps: [Step], requests: [Request]) -> Bool {
 
 // The history with every one of the agency's fixes struck out.
 pub spec fn without_fixes(steps: [Step], requests: [Request]) -> [Step] {
+  claim result.size <= steps.size
+
   last = steps.last() else return []
   before = without_fixes(steps[..steps.size - 1], requests)
   is_fix = last.event is :requested(index) and requests.get(index)?.answers.cause == :mistake
@@ -65,6 +67,8 @@ pub spec fn is_as_delivered(steps: [Step]) -> Bool {
 
 // The versions that no request led to. Once the fixes are struck out, these only delivered them.
 pub spec fn unasked_versions(steps: [Step]) -> [Size] {
+  claim result.size <= steps.size
+
   last = steps.last() else return []
   before = steps[..steps.size - 1]
   if last.event is :delivered(version) and is_as_delivered(before) {
@@ -111,12 +115,7 @@ pub spec fn rounds_in(steps: [Step], requests: [Request], unasked: [Size]) -> [S
   if opens_one { opened + [version] } else { opened }
 }
 
-pub spec fn progress_in(steps: [Step]) -> Progress {
-  Progress {
-    deliveries: steps.count(it => it.event is :delivered(_)),
-    approved: approved_in(steps),
-  }
-}
+pub spec fn deliveries_in(steps: [Step]) -> Int { steps.count(it => it.event is :delivered(_)) }
 
 // The steps that came before a request.
 pub spec fn steps_before(index: Size, steps: [Step]) -> [Step] {
@@ -125,11 +124,20 @@ pub spec fn steps_before(index: Size, steps: [Step]) -> [Step] {
   if last.event == :requested(index) { before } else { steps_before(index, before) }
 }
 
-// Whether each case is its request, as things stood when that came in.
+// Whether a case is this request, as things stood after the steps before it.
+pub spec fn is_case(case: Case, request: Request, before: [Step], fixes: [Size]) -> Bool {
+  (case.asker, case.cause) == (request.answers.asker, request.answers.cause)
+    and (case.version, case.to, case.is_old) == (request.version, request.to, request.is_old)
+    and case.reopened == request.reopened
+    and case.counts_as == counts_as(request.version, fixes)
+    and case.counts_as_approved
+      == (not request.is_old and 1 <= case.counts_as <= approved_in(before))
+    and case.deliveries == deliveries_in(before)
+}
+
 pub spec fn are_cases(cases: [Case], steps: [Step], requests: [Request], fixes: [Size]) -> Bool {
-  cases.size <= requests.size and every at, case in cases {
-    case == case_for(requests[at], fixes, progress_in(steps_before(at, steps)))
-  }
+  cases.size <= requests.size
+    and every at, case in cases { is_case(case, requests[at], steps_before(at, steps), fixes) }
 }
 
 // A card's rounds are just those of its history without the fixes, or their versions.
@@ -157,7 +165,7 @@ proof fn holds_so_far(steps: [Step], requests: [Request], cases: [Case], fixes: 
     is_signed_in(struck, stage) == (is_signed_in(steps, stage) or is_open_for_a_fix(stage, cases))
   }
 
-  spec deliveries = progress_in(steps).deliveries
+  spec deliveries = deliveries_in(steps)
   claim every case in cases { case.deliveries <= deliveries }
   claim every stage in [Stage.brief, :concept] {
     is_disputed_in(struck, requests, stage)

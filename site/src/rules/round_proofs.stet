@@ -1,6 +1,6 @@
 // The brief's two rules about rounds, proved for every history of requests.
 import ./deliverable { Deliverable }
-import ./rounds { Case, is_open_for_a_fix, judge, rounds_of }
+import ./rounds { Case, is_open_for_a_fix, judge, rounds_of, standing_verdict }
 import ./stage { Stage }
 
 // A fix that clears no sign-off leaves the rounds just as they'd be without it, in any list of
@@ -11,6 +11,10 @@ pub proof fn a_fix_uses_no_round(before: [Case], fix: Case, after: [Case]) {
   claim rounds_of(before + [fix] + after) == rounds_of(before + after)
   claim every stage in [Stage.brief, :concept] {
     is_open_for_a_fix(stage, before + [fix] + after) == is_open_for_a_fix(stage, before + after)
+      and every deliveries: Size {
+        standing_verdict(stage, deliveries, before + [fix] + after)
+          == standing_verdict(stage, deliveries, before + after)
+      }
   }
 
   if after.size > 0 { a_fix_uses_no_round(before, fix, after[..after.size - 1]) }
@@ -38,6 +42,13 @@ pub proof fn rounds_are_numbered_in_order(cases: [Case], at: Size, included_roun
   }
 }
 
+proof fn no_version_has_two_rounds(cases: [Case]) {
+  require cases.all(it => not it.is_old)
+  claim rounds_of(cases).all_distinct(it => it.counts_as)
+
+  if cases.size > 0 { no_version_has_two_rounds(cases[..cases.size - 1]) }
+}
+
 // Feedback on one version is in one round, and feedback on versions that don't count as one is in
 // different rounds. Those that do count as one share theirs, unless old feedback has kept them
 // apart.
@@ -57,6 +68,7 @@ pub proof fn one_version_is_one_round(card: Deliverable, a: Size, b: Size, inclu
   // Each one's number is its round's place in the same list.
   rounds_are_numbered_in_order(cases, a, included_rounds)
   rounds_are_numbered_in_order(cases, b, included_rounds)  // The same goes for the second.
+  if card.requests.all(it => not it.is_old) { no_version_has_two_rounds(cases) }
 }
 
 // A card never counts a round that none of its requests is shown in.

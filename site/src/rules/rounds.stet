@@ -105,15 +105,12 @@ pub spec fn standing_verdict(stage: Stage, deliveries: Size, cases: [Case]) -> V
 
   last = cases.last() else return none
   earlier = cases[..cases.size - 1]
-  if last.deliveries != deliveries { return none }
-  if last.reopened.has(stage) {
-    return if last.is_client_feedback() { :reopened } else { none }
-  }
-
-  if last.is_client_feedback()
-      and not stage.is_before(last.to)
-      and is_open_for_a_fix(stage, earlier) {
-    return :after_our_fix
+  if last.is_client_feedback() {
+    if last.deliveries != deliveries { return none }
+    if last.reopened.has(stage) { return :reopened }
+    if Int(last.to) <= Int(stage) and is_open_for_a_fix(stage, earlier) { return :after_our_fix }
+  } else if last.reopened.has(stage) {
+    return none
   }
 
   standing_verdict(stage, deliveries, earlier)
@@ -133,13 +130,15 @@ fn Case.inherited(self, stage: Stage, earlier: [Case]) -> Verdict? {
     invariant standing_verdict(stage, @deliveries, earlier)
       == standing_verdict(stage, @deliveries, earlier[..at])
 
-    if case.deliveries != @deliveries { return none }
-    if case.reopened.has(stage) {
-      return if case.is_client_feedback() { :reopened } else { none }
+    if case.is_client_feedback() {
+      if case.deliveries != @deliveries { return none }
+      if case.reopened.has(stage) { return :reopened }
+      if not stage.is_before(case.to) and was_cleared_by_a_fix(stage, earlier[..at]) {
+        return :after_our_fix
+      }
+    } else if case.reopened.has(stage) {
+      return none  // The stage had been signed off again.
     }
-
-    goes_back = case.is_client_feedback() and not stage.is_before(case.to)
-    if goes_back and was_cleared_by_a_fix(stage, earlier[..at]) { return :after_our_fix }
   }
 
   none
@@ -206,6 +205,8 @@ pub fn Case.round_among(self, opened: [Round]) -> Size? {
 
 // The rounds, as they build up one request at a time.
 pub spec fn rounds_of(cases: [Case]) -> [Round] {
+  claim result.size <= cases.size
+
   last = cases.last() else return []
   earlier = cases[..cases.size - 1]
   before = rounds_of(earlier)
