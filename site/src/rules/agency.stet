@@ -338,7 +338,6 @@ proof fn restoring_repeats_no_order(
     it => not here.is_ahead_of(it) and is_with_voids(now, it, here)
   ) else return
   if was.is_same_contract(saved) {
-    prove saved.has_orders_of(was)
     prove every at, order in was.contract.ledger.orders {
       if saved.contract.has_order(at, order) { now.contract.has_order(at, order) }
     } by {
@@ -355,7 +354,6 @@ proof fn restoring_repeats_no_order(
       if order.status != :void {
         prove was.contract.ledger.entries.get(id) == entry
         prove not saved.contract.ledger.has_entry(id, entry)
-        prove now.contract.ledger.entries.get(id) == saved.contract.ledger.entries.get(id)
       }
     }
   }

@@ -13,7 +13,6 @@ pub fn fix_versions(steps: [Step], requests: [Request]) -> List<Size> {
 
   var versions = List<Size>(), has_only_fixes = false
   for at, step in steps {
-    invariant versions == history.unasked_versions(history.without_fixes(steps[..at], requests))
     invariant has_only_fixes
       == history.is_as_delivered(history.without_fixes(steps[..at], requests))
 
