@@ -1,11 +1,12 @@
 // The contract that a first visit shows. It's played through the same rules as any other.
 import time { Date }
+import ./rules/agency { sample_terms }
 import ./rules/contract { Contract }
 import ./rules/deliverable { Setback }
 import ./rules/order { Entry, Work }
 import ./rules/rounds { Answers, Cause }
 import ./rules/stage { Stage }
-import ./rules/terms { LoggedHours, Terms }
+import ./rules/terms { LoggedHours }
 
 // Tells the story of one card after another. Times are in days before today.
 type Story { contract: Contract, today: Date, id: Int = 0 }
@@ -124,15 +125,7 @@ fn Story.social(edit self) {
 }
 
 pub fn sample_contract(today: Date) -> Contract {
-  terms = Terms {
-    agency: "Halftone Studio",
-    client: "Harbor Coffee",
-    project: "Spring launch",
-    included_rounds: 2,
-    rate: 140,
-  }
-
-  var story = Story { contract: Contract(terms), today }
+  var story = Story { contract: Contract(sample_terms), today }
   {
     story.logo()
     story.film()

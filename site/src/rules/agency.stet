@@ -9,6 +9,14 @@ import ./terms { Terms }
 // browser, and the sample's id is 1 in all of them.
 pub const first_random_id = 1_000_000
 
+pub const sample_terms = Terms {
+  agency: "Halftone Studio",
+  client: "Harbor Coffee",
+  project: "Spring launch",
+  included_rounds: 2,
+  rate: 140,
+}
+
 pub data Account {
   key id: Int,
   contract: Contract,
@@ -19,19 +27,25 @@ pub data Account {
 
 fn Account.first_id(self) -> Int { @former_id else @id }
 
-// Whether any order has been issued on it, even a void one. Nobody issued the sample's first.
+// Whether its first order came with the sample, which may have been given a real client since.
+// Nobody issued that one.
+fn Account.has_sample_order(self) -> Bool {
+  @is_sample or (@first_id() == 1 and @contract.ledger.orders.first()?.terms == sample_terms)
+}
+
+// Whether any order has been issued on it, even a void one.
 pub fn Account.has_orders(self) -> Bool {
-  @contract.ledger.orders.size > if @is_sample { 1 } else { 0 }
+  @contract.ledger.orders.size > if @has_sample_order() { 1 } else { 0 }
 }
 
 // Whether this has every order that's been issued on the other.
 fn Account.has_orders_of(self, other: Account) -> Bool {
   claim result == every at, order in other.contract.ledger.orders {
-    (other.is_sample and at == 0) or @contract.has_order(at, order)
+    (other.has_sample_order() and at == 0) or @contract.has_order(at, order)
   }
 
   for at, order in other.contract.ledger.orders {
-    if not (other.is_sample and at == 0) and not @contract.has_order(at, order) { return false }
+    if not (other.has_sample_order() and at == 0) and not @contract.has_order(at, order) { return false }
   }
 
   true
@@ -144,7 +158,7 @@ fn Agency.has_voided(self, first_id: Int, position: Size, order: Order) -> Bool 
 spec fn Agency.is_covered_by(self, other: Agency) -> Bool {
   every account in @accounts {
     every at, order in account.contract.ledger.orders {
-      (account.is_sample and at == 0) or other.has_order(account.first_id(), at, order)
+      (account.has_sample_order() and at == 0) or other.has_order(account.first_id(), at, order)
     }
   }
 }
@@ -154,7 +168,7 @@ pub fn Agency.has_orders_of(self, other: Agency) -> Bool {
 
   for account in other.accounts {
     for at, order in account.contract.ledger.orders {
-      if account.is_sample and at == 0 { continue }
+      if account.has_sample_order() and at == 0 { continue }
       if not @has_order(account.first_id(), at, order) { return false }
     }
   }
@@ -278,7 +292,7 @@ pub fn Agency.restore(edit self, backup: Agency, told: Outlook) {
   self = @after_restoring(backup)
   prove every index, was in old @accounts {
     every at, order in was.contract.ledger.orders {
-      (was.is_sample and at == 0) or @has_order(was.first_id(), at, order)
+      (was.has_sample_order() and at == 0) or @has_order(was.first_id(), at, order)
     }
   } by {
     restoring_keeps_an_order(self, old self, backup, index, at)
@@ -305,9 +319,9 @@ proof fn restoring_keeps_an_order(
 
   spec was = here.accounts[index]
   spec order = was.contract.ledger.orders[at]
-  claim (was.is_sample and at == 0) or after.has_order(was.first_id(), at, order)
+  claim (was.has_sample_order() and at == 0) or after.has_order(was.first_id(), at, order)
 
-  if was.is_sample and at == 0 { return }
+  if was.has_sample_order() and at == 0 { return }
   saved = backup.accounts.first_where(
     it => was.is_same_contract(it) and not here.is_ahead_of(it)
   ) else {
@@ -369,7 +383,7 @@ proof fn statuses_lose_no_order(now: Contract, was: Contract, at: Size, order: O
 // Whether `now` lacks an order that stands on `was`, and has some of its hours.
 spec fn could_repeat_an_order(now: Account, was: Account) -> Bool {
   now.first_id() == was.first_id() and any at, order in was.contract.ledger.orders {
-    not (was.is_sample and at == 0)
+    not (was.has_sample_order() and at == 0)
       and order.status != :void
       and not now.contract.has_order(at, order)
       and any id, entry in order.entries {

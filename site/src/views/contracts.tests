@@ -1,5 +1,7 @@
 import test_tabs { BrowserTab, css, open_tab, role }
-import ../steps { answer, back_up, choose, click_all, figures, saved_accounts, titles_in }
+import ../steps {
+  answer, back_up, choose, click_all, delete_contract, figures, saved_accounts, titles_in,
+}
 
 with test_tabs
 
@@ -149,4 +151,14 @@ test "archiving the last contract leaves a way to bring it back, and can be undo
   expect tab.is_visible("Every contract is archived")
   tab.click(each("Undo", "Bring back Spring launch"))
   expect tab.texts(css(".switcher")) == ["Spring launch"] and figures(tab)[3] == "$0.00"
+}
+
+test "the sample's own order doesn't count once it has been given a real client, either" {
+  tab = open_tab("/")
+  tab.click("Edit the terms")
+  tab.type("Client", "Map Museum")
+  tab.click("Save")
+  expect tab.count(css(".banner")) == 0
+  delete_contract(tab)
+  expect tab.is_visible("No contracts yet")
 }
