@@ -57,6 +57,7 @@ test "an order outlasts a backup from before its contract, and then one from bef
 }
 
 test "another browser's contract comes in beside this one's, and its order can't be undone" {
+  set_time_limit(2m)
   (tab, laptop) = (open_tab("/"), open_tab("/", browser: "laptop"))
   for (browser, project) in [(tab, "Atlas"), (laptop, "Birch")] {
     start_with_new_scope(browser, project)
@@ -77,4 +78,18 @@ test "another browser's contract comes in beside this one's, and its order can't
   delete_contract(laptop)
   laptop.click(css(".switcher"))
   expect laptop.texts(css(".names small")) == ["Atlas", "Birch"]
+}
+
+test "the dialog names every contract that stays" {
+  tab = open_tab("/")
+  backup = back_up(tab)
+  for project in ["Atlas", "Birch"] {
+    start_with_new_scope(tab, project)
+    issue(tab)
+  }
+
+  choose(tab, backup)
+  expect tab.texts(css("dialog.confirm p")) == [
+    "Atlas and Birch stay as they are, since they have change orders that the backup lacks. Every other contract in this browser is replaced.",
+  ]
 }

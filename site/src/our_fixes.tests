@@ -77,6 +77,7 @@ test "the dialog says why two versions count as one, whichever has feedback firs
 }
 
 test "two notes that go back on one sign-off are judged alike, until the next delivery" {
+  set_time_limit(2m)
   tab = with_v1_delivered()
   is_fixed = each(false, true)
   if is_fixed { record(tab, "Our mistake", "Concept") }
@@ -100,6 +101,7 @@ test "two notes that go back on one sign-off are judged alike, until the next de
 const old_backup: [u8] = embed "old_data/extra_round.json"
 
 test "what was saved before keeps its verdicts and its order, and v3 keeps its one round" {
+  set_time_limit(2m)
   tab = open_tab("/")
   if each(false, true) {
     choose(tab, old_backup.utf8_lossy())

@@ -196,3 +196,13 @@ test "a tab keeps to the contract that it shows, as others come and go" (toggles
     }
   }
 }
+
+test "a yes changes nothing once another tab has archived its contract" {
+  tab = open_atlas()
+  yes = each("Void it", "Delete it")
+  if yes == "Void it" { ask_to_void(tab) } else { ask_to_delete(tab) }
+  left: List<Account> = [spring(), Account { ..account(3, "Atlas", 2), is_archived: true }]
+  save_elsewhere(tab, left)
+  tab.click(yes)
+  expect saved_accounts(tab) == left and tab.texts(css(".switcher")) == ["Spring launch"]
+}

@@ -45,7 +45,9 @@ fn Account.has_orders_of(self, other: Account) -> Bool {
   }
 
   for at, order in other.contract.ledger.orders {
-    if not (other.has_sample_order() and at == 0) and not @contract.has_order(at, order) { return false }
+    if not (other.has_sample_order() and at == 0) and not @contract.has_order(at, order) {
+      return false
+    }
   }
 
   true

@@ -16,7 +16,7 @@ fn download() {
 
 fn warning(outlook: Outlook) -> Text {
   names = locale.list(outlook.staying)
-  others = "It replaces every other contract in this browser."
+  others = "Every other contract in this browser is replaced."
   text = match outlook.staying.size {
     0 => "It replaces every contract in this browser."
     1 => "{names} stays as it is, since it has a change order that the backup lacks. {others}"
@@ -25,7 +25,7 @@ fn warning(outlook: Outlook) -> Text {
   }
 
   if outlook.brings_orders {
-    "{text} It brings in a change order, so it can't be undone."
+    "{text} The backup brings in a change order, so this can't be undone."
   } else {
     text
   }

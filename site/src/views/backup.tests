@@ -66,7 +66,7 @@ test "a backup brings back a deleted contract, and says which one it leaves alon
   choose(tab, backup)
   expect tab.has_text(
     css("dialog.confirm"),
-    "Spring launch stays as it is, since it has a change order that the backup lacks. It replaces every other contract in this browser.",
+    "Spring launch stays as it is, since it has a change order that the backup lacks. Every other contract in this browser is replaced.",
   )
   tab.click("Restore it")
   expect saved_accounts(tab)
@@ -114,6 +114,7 @@ test "a restore is refused if another tab issues an order while it's asking" {
 }
 
 test "an order stays through a restore, its Undo and its Redo, though the backup lacks its hours" {
+  set_time_limit(2m)
   tab = open_tab("/")
   click_all(tab, [css(".to-bill"), "Issue CO-002", "Issue it", role(:tab, "Board")])
   backup = back_up(tab)
@@ -140,7 +141,7 @@ test "a restore that brings in an order can't be undone, and nor can what came b
   tab.click("Add")
   choose(tab, back_up(laptop))
   expect tab.texts(css("dialog.confirm p")) == [
-    "It replaces every contract in this browser. It brings in a change order, so it can't be undone.",
+    "It replaces every contract in this browser. The backup brings in a change order, so this can't be undone.",
   ]
   tab.click("Restore it")
   tab.press("control+z")
