@@ -12,9 +12,9 @@ It's a web page with no server, written in Stet. Stet's pages are experimental, 
 A first visit opens a sample contract. Choose **Start your own** for a real one, and use the project's title to switch between them, or to archive one or bring it back.
 
 - **Board.** Drag a card, or focus its handle and use Space and the arrow keys. Reaching Client review delivers a new version. The arrows above the columns show where work has gone back, and the hours logged against those moves.
-- **A card.** Click it to see its rounds and its history, log hours, record more feedback, sign off a stage, or correct an earlier answer. Once it has a request, Spent on is blank each time it's opened, and hours are refused until you choose, or record a change there.
-- **Hours.** Every entry is listed with its class, to filter or to export.
-- **Change orders.** The draft has every billable hour that isn't billed yet, and the history behind it. Waive a line, print it, copy it as text, or issue it.
+- **A card.** Click it to see its rounds and its history, log hours, send an estimate, record more feedback, sign off a stage, or correct an earlier answer. Once it has a request, Spent on is blank each time it's opened, and hours are refused until you choose, or record a change there.
+- **Hours.** Every entry is listed with its class, to filter or to export. One that's split, such as partly billed and partly held, has a row for each part.
+- **Change orders.** The draft has every billable hour that isn't billed yet or held, and the history behind it. Waive a line, print it, copy it as text, or issue it. Estimates are listed beside the orders.
 
 Contracts are saved in this browser only, in the area that outlasts a crash. The button at the top right downloads a backup. Earlier builds judge every request by their own rules, and may not find or be able to read what this one saves, so keep a backup from before an upgrade.
 
@@ -42,12 +42,33 @@ The brief left some things open, and these are the choices made here.
 - The brief and the concept are approved only when someone signs them off. Going back to that stage, or before it, reopens it and clears the sign-off. A version that was once approved stays approved.
 - Late feedback can name an earlier version, and joins that version's round, unless it or a later one has been approved.
 - Correcting an answer or the terms classes past hours again, and can give a round back. That's refused if it would make billed hours free, until their order is voided.
-- Waiving absorbs the hours that are on a line now. Later hours on the same change are billable.
-- An issued order keeps its own rate and history, and each line is rounded to the cent. It can be voided, and neither issuing nor voiding can be undone. Its hours then return to the draft, which names the order that it replaces.
+- Waiving absorbs the hours that are on a line now, and any that are held behind them. Later hours on the same change are billable.
+- An issued order keeps its own rate and history, and each line is rounded to the cent. It can be voided, and neither issuing nor voiding can be undone. Its hours then return to the draft, as far as any estimate allows, and the draft names the order that it replaces.
 - If the browser can't save, an order isn't issued, voided or restored. Other work stays on the page with a warning, and goes with the next save. If another tab saves first, that work can't be saved, and this tab has to be reloaded. Download a backup first to keep a record of it.
-- Voiding, deleting a contract, correcting an answer and editing the terms are refused if another tab has changed that same thing since you opened it.
+- Voiding, answering an estimate, deleting a contract, correcting an answer and editing the terms are refused if another tab has changed that same thing since you opened it.
 - Saved text that can't be read is reported until the next save. It's then kept in the browser as `agency.unread`, which the page has no way to show.
 - Undo starts afresh when you issue or void an order, restore a backup that brings one in, open or bring back another contract, reload, or change something in another tab.
+
+## Estimates
+
+An estimate quotes hours for one or more of a card's billable requests. Each figure is for that request's whole work, including hours already logged or billed. It's numbered from EST-001 in each contract, is priced at that day's rate, and reads the same whatever changes later.
+
+- **Answers.** A Sent estimate becomes Agreed, with who agreed and when, or Declined, or Withdrawn. A request can be on only one Sent estimate, so to revise a figure, send another. A figure below the hours already billed on that request can't be sent or agreed. Undo takes back sending or answering.
+- **Agreed hours** are those on a request's latest Agreed estimate, or zero if it only has Sent or Declined ones. Its billed hours use them up first, and then its unbilled hours, in the order they were logged. Waived hours use up nothing, and voiding an order frees its room.
+- **Held hours** are those that don't fit, even if that's part of an entry. They're still billable, but are on no order and outside Not yet billed, until there's room. They can be waived by themselves. The form for hours says how many would be held, and never refuses them for that.
+- **Agreed hours are billed at their estimate's rate,** and the order's line names the rate, the estimate and who agreed. The currency can't change while an estimate is Sent or Agreed.
+- **While a request is free,** after a correction or new terms, its estimates have no effect on its hours. They apply again if it becomes billable.
+- An entry that's billed even in part can't be removed, and a card with an estimate can't be deleted.
+
+The ticket left some things open, and these are the choices made here.
+
+- A withdrawn estimate keeps its number and its page, but counts as never sent, so it doesn't stop its card being deleted.
+- "The order they were logged" is the order they were entered in, whatever their dates.
+- A revised estimate's rate applies to all of the request's hours that aren't billed yet. Issued orders keep theirs.
+- A request's **used** hours are those that are billed or in the draft.
+- An estimate for a request that has become free still awaits its answer, and can be given one.
+- Taking a waiver back takes back all that's waived on that request. Removing an entry removes all of its parts.
+- An estimate is saved, undone and restored like any other work, and not kept as an order is. So restoring an older backup loses later estimates and answers, unless the contract stays for an order, and their numbers are used again.
 
 ## No order is forgotten
 
