@@ -34,6 +34,8 @@ dialog.card-sheet { width: min(64rem, 100vw); max-width: none; }
 dialog h2 { font: 600 1.5rem/1.2 var(--font-heading); overflow-wrap: anywhere; }
 dialog.question h2 { margin-bottom: 0.4rem; }
 
+.toast { overflow-wrap: anywhere; }
+
 /* A row of fields that share the width, and wrap on a phone. */
 .fields { display: grid; grid-template-columns: repeat(auto-fit, minmax(8.5rem, 1fr)); align-items: start; gap: 0.5rem; }
 

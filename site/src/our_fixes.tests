@@ -106,7 +106,6 @@ test "what was saved before keeps its verdicts and its order, and v3 keeps its o
   if each(false, true) {
     choose(tab, old_backup.utf8_lossy())
     tab.click("Restore it")
-    tab.press("escape")
   } else {
     tab.store(:unsent, "agency", old_backup.utf8_lossy())
     tab.reload()

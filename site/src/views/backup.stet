@@ -34,6 +34,7 @@ fn warning(outlook: Outlook) -> Text {
 action restore(file: File) {
   skip if running
 
+  menus.close_popover()
   backup = json.try_decode<Agency>(await Files.read_text(file) else "") else {
     toasts.show("That isn't a backup of this board, so nothing was changed.", kind: :error)
     return

@@ -167,3 +167,14 @@ test "saved text that can't be read is reported, and is kept" {
   tab.click("Add")
   expect tab.stored(:unsent, "agency.unread") == "damaged"
 }
+
+test "Backups closes once a file is chosen to restore" {
+  tab = open_tab("/")
+  backup = back_up(tab)
+  tab.click("Backups")
+  expect tab.is_visible("Download a backup")
+  tab.press("escape")
+  choose(tab, backup)
+  tab.click("Restore it")
+  expect not tab.is_visible("Download a backup")
+}

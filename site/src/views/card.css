@@ -18,6 +18,7 @@ footer { align-items: center; color: var(--muted-foreground); font-size: 0.78rem
   background: var(--wash);
   font-size: 0.82rem;
   line-height: 1.35;
+  overflow-wrap: anywhere;
 }
 .request p { display: -webkit-box; overflow: hidden; -webkit-box-orient: vertical; -webkit-line-clamp: 3; }
 

@@ -18,7 +18,7 @@ p { margin: 0; }
 time, .told { padding-block: 0.3rem; }
 time { color: var(--muted-foreground); font-size: 0.75rem; line-height: 1.3rem; white-space: nowrap; }
 .told { line-height: 1.3rem; overflow-wrap: anywhere; }
-.note { font-weight: 600; }
+.note { font-weight: 600; white-space: pre-line; }
 .muted, .reopened { font-size: 0.78rem; }
 .reopened { display: flex; align-items: center; gap: 0.3em; color: var(--tone); font-weight: 600; }
 .reopened :global(svg) { flex: none; width: 1.1em; height: 1.1em; }

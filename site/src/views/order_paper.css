@@ -26,6 +26,7 @@ dd { margin: 0; font-weight: 600; }
 .lines :global(th) { background: var(--card); }
 .lines :global(td) { padding-block: 0.6rem; vertical-align: top; }
 .change, .charge { display: grid; gap: 0.15rem; }
+.change strong { white-space: pre-line; }
 .change small { color: var(--muted-foreground); font-weight: 400; }
 .reason { font-weight: 400; }
 .charge { justify-items: end; }

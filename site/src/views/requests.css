@@ -5,4 +5,5 @@ p { margin: 0; }
 .spent { margin-left: auto; white-space: nowrap; }
 ul { margin: 0.15rem 0 0; padding: 0; list-style: none; }
 li { display: flex; align-items: center; justify-content: space-between; gap: 0.5rem; margin: 0; overflow-wrap: anywhere; }
+li span { white-space: pre-line; }
 li button { flex: none; color: var(--muted-foreground); }
