@@ -3,12 +3,13 @@ import csv
 import fields
 import time { Date }
 import ./rules/contract { Contract }
+import ./rules/parts { parts }
 import ./rules/rounds { Class }
 import ./rules/terms { Hours }
 import ./words
 
 pub data Row {
-  id: Int,
+  id: Int,  // The entry's.
   date: Date,
   deliverable: Text,
   work: Text,
@@ -20,33 +21,30 @@ pub data Row {
 
 pub Row is fields.Fields
 
-// Returns a row for each entry, with the one that was logged last coming first.
+// Returns a row for each part of each entry, with the one that was logged last coming first.
 pub fn rows(contract: Contract) -> List<Row> {
-  contract.ledger.entries.keys().sorted().reversed().filter_map(id => row(contract, id))
+  contract.ledger.entries.keys().sorted().reversed().flat_map(id => rows_for(contract, id))
 }
 
-fn row(contract: Contract, id: Int) -> Row? {
-  entry = try contract.ledger.entries.get(id)
-  card = try contract.deliverable(entry.work.deliverable)
-  class = try contract.class_of(entry)
-  billing = match contract.ledger.order_of(id) {
-    some(index) => words.order_number(index)
-    none if class == :billable => "Not yet billed"
-    none if class == :absorbed and entry.is_waived => "Waived"
-    none => ""
-  }
-
+fn rows_for(contract: Contract, id: Int) -> List<Row> {
+  entry = contract.ledger.entries.get(id) else return []
+  card = contract.deliverable(entry.work.deliverable) else return []
   work = words.work(card, entry.work.request, contract.terms)
-  Row {
+  parts(contract, id).map(part => Row {
     id,
     date: entry.date,
     deliverable: card.title,
     work,
     note: entry.note,
-    class,
-    billing,
-    hours: entry.hours,
-  }
+    class: part.class,
+    billing: match part.place {
+      :free => ""
+      :on_order(position) => words.order_number(position)
+      :in_draft => "Not yet billed"
+      :waived => "Waived"
+    },
+    hours: part.hours,
+  })
 }
 
 pub fn to_csv(listed: [Row]) -> Text {

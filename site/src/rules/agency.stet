@@ -362,15 +362,10 @@ proof fn restoring_repeats_no_order(
   } else if now.first_id() == was.first_id() {
     // Any hours in common would have shown them to be one contract.
     prove not was.contract.resembles(saved.contract)
-    prove every at, order in was.contract.ledger.orders {
-      every id, entry in order.entries {
-        order.status == :void or not now.contract.ledger.has_entry(id, entry)
-      }
+    prove every id, entry in was.contract.ledger.entries {
+      not now.contract.ledger.has_entry(id, entry)
     } by {
-      if order.status != :void {
-        prove was.contract.ledger.entries.get(id) == entry
-        prove not saved.contract.ledger.has_entry(id, entry)
-      }
+      prove not saved.contract.ledger.has_entry(id, entry)
     }
   }
 }
@@ -388,9 +383,9 @@ spec fn could_repeat_an_order(now: Account, was: Account) -> Bool {
     not (was.has_sample_order() and at == 0)
       and order.status != :void
       and not now.contract.has_order(at, order)
-      and any id, entry in order.entries {
-        now.contract.ledger.entries.get(id) is some(own)
-          and own == Entry { ..entry, is_waived: own.is_waived }
+      and any id, _ in order.entries {
+        was.contract.ledger.entries.get(id) is some(entry)
+          and now.contract.ledger.has_entry(id, entry)
       }
   }
 }

@@ -128,7 +128,8 @@ test "rounds, classes and orders match the model, and survive being saved" (step
   contract = agency.accounts[0].contract
   expect Int(contract.deliverables[0].stage) == model.stage
   expect contract.deliverables[0].rounds_used() == model.rounds
-  expect contract.ledger.entries.values().filter_map(it => contract.class_of(it)) == model.classes
+  expect contract.ledger.entries.values().filter_map(it => contract.class_of(it.work))
+    == model.classes
   expect contract.draft(day(1)).hours().units == model.unbilled * 100
   expect figures.billed(contract).units == model.orders.sum() * 112_50
   expect json.try_decode<Agency>(json.encode(agency)) == agency

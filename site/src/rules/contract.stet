@@ -29,19 +29,17 @@ pub Contract is Json
 // Every logged hour has a class, and every billed hour is billable.
 fn is_sound(terms: Terms, deliverables: [Deliverable], ledger: Ledger) -> Bool {
   ledger.entries.keys().all(id => {
-    class = classify(ledger.entries.get(id) else return false, terms, deliverables)
+    class = classify(ledger.entries.get(id)?.work else return false, terms, deliverables)
     class is not none and (class == :billable or not ledger.is_billed(id))
   })
 }
 
-// An hour has the class of the work that it was spent on, unless the agency has waived the charge.
 // Returns none if there's no such work.
-fn classify(entry: Entry, terms: Terms, deliverables: [Deliverable]) -> Class? {
-  deliverable = try deliverables.first_where(it => it.id == entry.work.deliverable)
-  index = entry.work.request else return :included
+fn classify(work: Work, terms: Terms, deliverables: [Deliverable]) -> Class? {
+  deliverable = try deliverables.first_where(it => it.id == work.deliverable)
+  index = work.request else return :included
   if index >= deliverable.requests.size { return none }
-  class = deliverable.verdict(index, terms.included_rounds).class()
-  if class == :billable and entry.is_waived { :absorbed } else { class }
+  deliverable.verdict(index, terms.included_rounds).class()
 }
 
 pub fn Contract.new(terms: Terms) -> Contract { Contract { terms } }
@@ -76,37 +74,29 @@ pub fn Contract.deliverable(self, id: Int) -> read Deliverable? {
   @deliverables.first_where(it => it.id == id)
 }
 
-pub fn Contract.class_of(self, entry: Entry) -> Class? {
-  // The client never pays extra for the work that was first agreed, for the agency's mistakes or
-  // ideas, or for hours that were waived.
+// An hour has the class of the work that it was spent on, unless the agency has waived the charge.
+pub fn Contract.class_of(self, work: Work) -> Class? {
+  // The client never pays extra for the work that was first agreed, or for the agency's mistakes or
+  // ideas.
   claim if result == :billable {
-    not entry.is_waived
-      and entry.work.request is some(index)
-      and @deliverable(entry.work.deliverable) is some(deliverable)
+    work.request is some(index)
+      and @deliverable(work.deliverable) is some(deliverable)
       and deliverable.requests[index].answers.cause != :mistake
       and deliverable.requests[index].answers.asker == :client
   }
 
-  // Nor does the agency lose any hours that it's entitled to charge for.
-  claim if not entry.is_waived
-      and entry.work.request is some(index)
-      and @deliverable(entry.work.deliverable) is some(deliverable)
-      and index < deliverable.requests.size {
-    result == deliverable.verdict(index, @terms.included_rounds).class()
-  }
-
-  // The fee covers the work that was first agreed, and the agency absorbs a charge that it waives.
-  claim if @deliverable(entry.work.deliverable) is some(deliverable) {
-    match entry.work.request {
+  // Nor does the agency lose any hours that it's entitled to charge for. The fee covers the work
+  // that was first agreed.
+  claim if @deliverable(work.deliverable) is some(deliverable) {
+    match work.request {
       none => result == :included
-      some(index) => if entry.is_waived and index < deliverable.requests.size {
-        class = deliverable.verdict(index, @terms.included_rounds).class()
-        result == if class == :included { Class.included } else { :absorbed }
+      some(index) => if index < deliverable.requests.size {
+        result == deliverable.verdict(index, @terms.included_rounds).class()
       }
     }
   }
 
-  classify(entry, @terms, @deliverables)
+  classify(work, @terms, @deliverables)
 }
 
 // Every change that could reclassify an hour comes through here, and is made whole or not at all.
@@ -172,26 +162,22 @@ pub fn Contract.remove_entry(edit self, id: Int) { @change_ledger(ledger => ledg
 
 // Waives the hours on some work that haven't been billed, or takes that back.
 pub fn Contract.set_waived(edit self, work: Work, is_waived: Bool) {
-  ids = @ledger.entries.filter((id, it) => it.work == work and not @ledger.is_billed(id)).keys()
-  @change_ledger(ledger => for id in ids { ledger.set_waived(id, is_waived) })
+  waivers = @ledger.entries
+    .filter((_, it) => it.work == work)
+    .map((id, it) => (id, if is_waived { it.hours - @ledger.billed(id) } else { 0 }))
+  @change_ledger(ledger => for (id, hours) in waivers { ledger.set_waived(id, hours) })
 }
 
 // Returns the next change order, which has all the billable hours that no other order has.
 pub fn Contract.draft(self, today: Date) -> Order {
   claim every id, entry in @ledger.entries {
-    result.entries.has(id) == (@class_of(entry) == :billable and not @ledger.is_billed(id))
+    result.billed(id) == if @class_of(entry.work) == :billable { @ledger.unbilled(id) } else { 0 }
   }
 
-  claim every id, entry in result.entries { @ledger.entries.get(id) == entry }
-  claim every order in @ledger.orders {
-    order.status == :void or every id in order.entries.keys() { not result.entries.has(id) }
-  }
-
+  claim every id, part in result.entries { @ledger.has_part(id, part) }
   claim result.is_justified() and result.terms == @terms and result.status == :issued
 
-  entries = @ledger.entries.filter(
-    (id, entry) => @class_of(entry) == :billable and not @ledger.is_billed(id)
-  )
+  entries = @ledger.due().filter((_, part) => @class_of(part.work) == :billable)
   ids = entries.values().map(entry => entry.work.deliverable)
   deliverables = @deliverables.filter(it => ids.has(it.id))
   prove every id in ids {

@@ -1,6 +1,7 @@
 import json
 import ./deliverable { Setback }
 import ./examples { day, feedback, mistake, one_round }
+import ./parts { parts }
 import ./rounds { Answers }
 
 // Delivers the poster, has it come back, and logs two hours on that.
@@ -31,7 +32,7 @@ fn overrun() -> Contract {
 }
 
 fn Contract.classes(self) -> List<Class> {
-  @ledger.entries.values().filter_map(it => @class_of(it))
+  @ledger.entries.keys().flat_map(id => parts(self, id)).map(it => it.class)
 }
 
 test "each hour has the class of the work that it was spent on" {

@@ -16,13 +16,27 @@ pub fn Tally.of(self, class: Class) -> Hours {
 
 pub fn Tally.total(self) -> Hours { @included + @absorbed + @billable }
 
+// How many of an entry's hours are in a class. The agency absorbs a charge that it waives.
+spec fn hours_in(class: Class, entry: Entry, contract: Contract) -> Hours {
+  if contract.class_of(entry.work) == :billable {
+    match class {
+      :included => 0
+      :absorbed => entry.waived()
+      :billable => entry.hours - entry.waived()
+    }
+  } else if contract.class_of(entry.work) == class {
+    entry.hours
+  } else {
+    0
+  }
+}
+
 // Adds up, class by class, the hours on whatever work `is_wanted` picks.
 pub fn tally(contract: Contract, is_wanted: fn(Work) -> Bool) -> Tally {
   claim every class: Class {
-    result.of(class)
-      == contract.ledger.entries.values()
-        .filter(it => is_wanted(it.work) and contract.class_of(it) == class)
-        .sum(it => it.hours)
+    result.of(class) == contract.ledger.entries.values()
+      .filter(it => is_wanted(it.work))
+      .sum(it => hours_in(class, it, contract))
   }
 
   var sums = Tally {}
@@ -32,17 +46,18 @@ pub fn tally(contract: Contract, is_wanted: fn(Work) -> Bool) -> Tally {
     invariant at == entries.size - _rest.size()
     invariant every class: Class {
       sums.of(class)
-        == entries[..at]
-          .filter(it => is_wanted(it.work) and contract.class_of(it) == class)
-          .sum(it => it.hours)
+        == entries[..at].filter(it => is_wanted(it.work)).sum(it => hours_in(class, it, contract))
     }
 
     spec at += 1
     if not is_wanted(entry.work) { continue }
-    match contract.class_of(entry) else panic("every logged hour has a class") {
+    match contract.class_of(entry.work) else panic("every logged hour has a class") {
       :included => sums.included += entry.hours
       :absorbed => sums.absorbed += entry.hours
-      :billable => sums.billable += entry.hours
+      :billable => {
+        sums.absorbed += entry.waived()
+        sums.billable += entry.hours - entry.waived()
+      }
     }
   }
 
@@ -55,7 +70,7 @@ pub fn contract_tally(contract: Contract) -> Tally {
   // Each hour is counted once, and under its own class.
   claim result.included + result.absorbed + result.billable == entries.sum(it => it.hours)
   claim every class: Class {
-    result.of(class) == entries.filter(it => contract.class_of(it) == class).sum(it => it.hours)
+    result.of(class) == entries.sum(it => hours_in(class, it, contract))
   }
 
   tally(contract, _ => true)
@@ -65,8 +80,8 @@ pub fn deliverable_tally(contract: Contract, id: Int) -> Tally {
   claim every class: Class {
     result.of(class)
       == contract.ledger.entries.values()
-        .filter(it => it.work.deliverable == id and contract.class_of(it) == class)
-        .sum(it => it.hours)
+        .filter(it => it.work.deliverable == id)
+        .sum(it => hours_in(class, it, contract))
   }
 
   tally(contract, work => work.deliverable == id)
@@ -102,8 +117,8 @@ pub fn unlogged(contract: Contract) -> List<Work> {
 pub fn waived(contract: Contract) -> Map<Work, Hours> {
   var found = Map<Work, Hours>()
   for _, entry in contract.ledger.entries {
-    if entry.is_waived and contract.class_of(Entry { ..entry, is_waived: false }) == :billable {
-      found.get_or_insert(entry.work, 0) += entry.hours
+    if entry.waived() > 0 and contract.class_of(entry.work) == :billable {
+      found.get_or_insert(entry.work, 0) += entry.waived()
     }
   }
 

@@ -10,6 +10,7 @@ import ./examples { day, one_round }
 import ./figures
 import ./model { Ask, Bill, Card, Logged, Model }
 import ./order { Entry, Order, Status, Work }
+import ./parts { parts }
 import ./refusal { Refusal }
 import ./rounds { Answers, Asker, Cause, Class, Verdict }
 import ./stage { Stage }
@@ -217,7 +218,7 @@ fn expect_same_money(contract: Contract, model: Model) {
   entries = contract.ledger.entries
   expect entries.keys().sorted() == model.logged.map(it => it.id)
   for logged in model.logged {
-    expect contract.class_of(entries[logged.id]) == model.class_of(logged)
+    expect parts(contract, logged.id).map(it => it.class) == [model.class_of(logged)]
   }
 
   expect bill_of(contract.draft(day(1))) == model.draft()

@@ -2,23 +2,22 @@
 import json { Json }
 import ./order { Entry, Order, Status }
 import ./refusal { Refusal }
+import ./terms { Hours }
 
 pub type Ledger {
   pub readonly entries: Map<Int, Entry> = Map(),
   pub readonly orders: List<Order> = [],
   next_id: Int = 1,
 }
-  // No entry is on two orders, unless one of them is void.
+  // No hour is on two orders unless one of them is void, or is both billed and waived.
   // allow(slow-guard): a contract has tens of change orders at most.
-  claim every i, order in @orders {
-    every j, other in @orders {
-      i == j or every id in order.entries.keys() { not (order.bills(id) and other.bills(id)) }
-    }
+  claim every id, entry in @entries {
+    @orders.sum(order => order.billed(id)) + entry.waived() <= entry.hours
   }
   // What an order bills is in the log, just as it was billed.
   claim every order in @orders {
-    every id in order.entries.keys() {
-      if order.bills(id) { @entries.get(id) == order.entries.get(id) }
+    every id, part in order.entries {
+      order.status == :void or (@entries.get(id) is some(entry) and part == entry.part(part.hours))
     }
   }
   claim every id in @entries.keys() { id < @next_id }
@@ -33,20 +32,40 @@ pub type Ledger {
   }
   // Hours leave the log only by being removed, and nothing about them changes but their waiver.
   claim every method except [remove] {
-    every id, was in old @entries {
-      @entries.get(id) is some(now) and now == Entry { ..was, is_waived: now.is_waived }
-    }
+    every id, was in old @entries { @entries.get(id) is some(now) and now.is_same_as(was) }
   }
 
 pub Ledger is Json
 
 pub fn Ledger.new() -> Ledger { Ledger {} }
 
+// Whether an entry is billed, even in part.
 pub fn Ledger.is_billed(self, id: Int) -> Bool { @orders.any(order => order.bills(id)) }
+
+pub fn Ledger.billed(self, id: Int) -> Hours { @orders.sum(order => order.billed(id)) }
+
+// Returns how much of an entry is neither billed nor waived.
+pub fn Ledger.unbilled(self, id: Int) -> Hours {
+  claim result >= 0
+
+  entry = @entries.get(id) else return 0
+  entry.hours - entry.waived() - @billed(id)
+}
+
+// Returns the part of each entry that the next order can have, if its work is billable.
+pub fn Ledger.due(self) -> Map<Int, Entry> {
+  var due = Map<Int, Entry>()
+  for id, entry in @entries {
+    hours = @unbilled(id)
+    if hours > 0 { due[id] = entry.part(hours) }
+  }
+
+  due
+}
 
 // Waived hours count too, since a waiver can be taken back.
 pub fn Ledger.has_entry(self, id: Int, entry: Entry) -> Bool {
-  @entries.get(id) is some(own) and own == Entry { ..entry, is_waived: own.is_waived }
+  @entries.get(id) is some(own) and own.is_same_as(entry)
 }
 
 pub fn Ledger.log(edit self, entry: Entry) {
@@ -68,15 +87,22 @@ pub fn Ledger.remove(edit self, id: Int) {
   _ = @entries.swap_remove(id)
 }
 
-pub fn Ledger.set_waived(edit self, id: Int, is_waived: Bool) {
+// Sets how much of an entry is waived.
+pub fn Ledger.set_waived(edit self, id: Int, hours: Hours) {
+  require hours >= 0
+
   entry = @entries.get(id) else fail Refusal.gone
-  if @is_billed(id) { fail Refusal.already_billed }
-  @entries[id] = Entry { ..entry, is_waived }
+  if hours > entry.hours - @billed(id) { fail Refusal.already_billed }
+  @entries[id] = entry.with_waived(hours)
+}
+
+pub fn Ledger.has_part(self, id: Int, part: Entry) -> Bool {
+  @entries.get(id) is some(entry) and part == entry.part(part.hours)
 }
 
 pub fn Ledger.issue(edit self, order: Order) {
-  claim succeeds == every id, entry in order.entries {
-    not (old self).is_billed(id) and (old @entries).get(id) == entry
+  claim succeeds == every id, part in order.entries {
+    (old self).has_part(id, part) and part.hours <= (old self).unbilled(id)
   }
 
   claim if fails {
@@ -85,8 +111,8 @@ pub fn Ledger.issue(edit self, order: Order) {
     identical(@orders[..], old @orders + [order])
   }
 
-  if order.entries.any((id, _) => @is_billed(id)) { fail Refusal.already_billed }
-  if order.entries.any((id, entry) => @entries.get(id) != entry) { fail Refusal.gone }
+  if order.entries.any((id, part) => not @has_part(id, part)) { fail Refusal.gone }
+  if order.entries.any((id, part) => part.hours > @unbilled(id)) { fail Refusal.already_billed }
   @orders.push(order)
 }
 
@@ -96,9 +122,6 @@ pub fn Ledger.set_status(edit self, index: Size, status: Status) {
   if @orders[index].status == :void { fail Refusal.void }
   @orders[index].status = status
 }
-
-// Returns the position of the order that bills an entry, if any does.
-pub fn Ledger.order_of(self, id: Int) -> Size? { @orders.find_where(order => order.bills(id)) }
 
 // Returns the positions of the earlier orders that had some of the same hours, and were voided.
 pub fn Ledger.replaced_by(self, order: Order, position: Size) -> List<Size> {

@@ -27,7 +27,7 @@ test "billed hours can't be billed again, removed or waived" {
   ledger.issue(ledger.everything())
   expect ledger.issue(ledger.everything()) fails Refusal.already_billed
   expect ledger.remove(1) fails Refusal.already_billed
-  expect ledger.set_waived(1, true) fails Refusal.already_billed
+  expect ledger.set_waived(1, 2) fails Refusal.already_billed
 }
 
 test "voiding an order frees its hours for good" {
@@ -43,4 +43,21 @@ test "an order can't bill hours that have been removed" {
   order = ledger.everything()
   ledger.remove(1)
   expect ledger.issue(order) fails Refusal.gone
+}
+
+fn Ledger.order_for(self, hours: LoggedHours) -> Order {
+  Order { ..@everything(), entries: Map.of([1], id => (id, @entries[id].part(hours))) }
+}
+
+test "an entry can be billed and waived in parts, but never for more than it has" {
+  var ledger = ledger_of([(0, 4)])
+  ledger.issue(ledger.order_for(1.5))
+  expect ledger.remove(1) fails Refusal.already_billed
+  expect ledger.set_waived(1, 2.51) fails Refusal.already_billed
+  ledger.set_waived(1, 2)
+  expect ledger.issue(ledger.order_for(0.51)) fails Refusal.already_billed
+  ledger.issue(ledger.order_for(0.5))
+  expect ledger.due().is_empty()
+  ledger.set_status(0, :void)
+  expect ledger.due().values().map(it => it.hours) == [1.5]
 }

@@ -14,6 +14,28 @@ pub data Entry {
   hours: LoggedHours,
   note: Text = "",
   is_waived: Bool = false,
+  waived_part: Hours = 0,  // What's waived, if that isn't all of it.
+} where 0 <= waived_part < hours
+
+pub fn Entry.waived(self) -> Hours {
+  if @is_waived { @hours } else { @waived_part }
+}
+
+pub fn Entry.with_waived(self, hours: Hours) -> Entry {
+  require 0 <= hours <= @hours
+  claim result.waived() == hours and result.is_same_as(self)
+
+  Entry { ..self, is_waived: hours == @hours, waived_part: if hours == @hours { 0 } else { hours } }
+}
+
+// Whether the two are one entry, whose waiver may have changed.
+pub fn Entry.is_same_as(self, other: Entry) -> Bool {
+  @work == other.work and @date == other.date and @hours == other.hours and @note == other.note
+}
+
+// Returns some of its hours, as an order has them.
+pub fn Entry.part(self, hours: LoggedHours) -> Entry {
+  Entry { work: @work, date: @date, hours, note: @note }
 }
 
 pub table Status | title: Str {
@@ -26,7 +48,7 @@ pub table Status | title: Str {
 pub data Order {
   date: Date,
   terms: Terms,
-  entries: Map<Int, Entry>,
+  entries: Map<Int, Entry>,  // Each has just the hours that this order bills.
   deliverables: List<Deliverable>,
   status: Status = :issued,
 }
@@ -34,6 +56,10 @@ pub data Order {
 pub Order is Json
 
 pub fn Order.bills(self, entry_id: Int) -> Bool { @status != :void and @entries.has(entry_id) }
+
+pub fn Order.billed(self, entry_id: Int) -> Hours {
+  if @status != :void and @entries.get(entry_id) is some(part) { part.hours } else { 0 }
+}
 
 // Whether the two are one order, whose status may have changed.
 pub fn Order.is_same_as(self, other: Order) -> Bool {

@@ -50,8 +50,12 @@ view Timesheet(contract: Contract) {
     data_table.column("hours", "Hours"),
     data_table.actions_column("Remove"),
   ]
-  live table =
-    data_table.table(timesheet.rows(contract), row => "{row.id}", @columns, default_sort: "-date")
+  live table = data_table.table(
+    timesheet.rows(contract),
+    row => "{row.id} {row.billing}",
+    @columns,
+    default_sort: "-date",
+  )
 
   <section class="timesheet">
     <DataTable table={@table} label="Logged hours" empty="No hours have been logged yet.">
