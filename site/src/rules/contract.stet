@@ -2,11 +2,12 @@
 import json { Json }
 import time { Date }
 import ./deliverable { Deliverable }
+import ./estimate { Estimate, Outcome }
 import ./ledger { Ledger }
 import ./order { Entry, Order, Status, Work }
 import ./refusal { Refusal }
 import ./rounds { Class }
-import ./terms { Terms }
+import ./terms { LoggedHours, Terms }
 
 pub type Contract {
   pub readonly terms: Terms,
@@ -21,6 +22,7 @@ pub type Contract {
   }
   claim every card in @deliverables { card.id < @next_id }
   claim is_sound(@terms, @deliverables, @ledger)
+  claim keeps_to_its_estimates(@terms, @deliverables, @ledger)
   claim every order in @ledger.orders { order.is_justified() }
   claim every pub method { @keeps_orders_of(old self) }
 
@@ -32,6 +34,16 @@ fn is_sound(terms: Terms, deliverables: [Deliverable], ledger: Ledger) -> Bool {
     class = classify(ledger.entries.get(id)?.work else return false, terms, deliverables)
     class is not none and (class == :billable or not ledger.is_billed(id))
   })
+}
+
+// Each estimate is for extra work, on a card that's still here unless it was withdrawn, and one
+// that stands is in the contract's currency.
+fn keeps_to_its_estimates(terms: Terms, deliverables: [Deliverable], ledger: Ledger) -> Bool {
+  ledger.estimates.all(
+    estimate => estimate.is_justified()
+      and (estimate.outcome == :withdrawn or deliverables.any(it => it.id == estimate.card.id))
+      and (not estimate.stands() or estimate.terms.currency == terms.currency)
+  )
 }
 
 // Returns none if there's no such work.
@@ -112,12 +124,17 @@ fn Contract.become(
   proved require every order in ledger.orders { order.is_justified() }
 
   if not is_sound(terms, deliverables, ledger) { fail otherwise }
+  if not keeps_to_its_estimates(terms, deliverables, ledger) { fail Refusal.has_estimate }
   self = Contract { terms, deliverables, ledger, next_id: @next_id }
 }
 
 pub fn Contract.set_terms(edit self, terms: Terms) {
   if terms.currency != @terms.currency and @ledger.orders.any(it => it.status != :void) {
     fail Refusal.currency_is_set
+  }
+
+  if terms.currency != @terms.currency and @ledger.estimates.any(it => it.stands()) {
+    fail Refusal.currency_is_quoted
   }
 
   @become(terms, @deliverables, @ledger, :would_unbill)
@@ -166,6 +183,37 @@ pub fn Contract.set_waived(edit self, work: Work, is_waived: Bool) {
     .filter((_, it) => it.work == work)
     .map((id, it) => (id, if is_waived { it.hours - @ledger.billed(id) } else { 0 }))
   @change_ledger(ledger => for (id, hours) in waivers { ledger.set_waived(id, hours) })
+}
+
+// Sends an estimate for some of a card's requests, at today's rate.
+pub fn Contract.send_estimate(edit self, id: Int, hours: Map<Size, LoggedHours>, today: Date) {
+  claim @has_the_same_work_as(old self)
+  claim if succeeds {
+    @deliverable(id) is some(card)
+      and @ledger.estimates
+        == old @ledger.estimates + [Estimate { date: today, terms: @terms, card, hours }]
+      and every request, _ in hours { @class_of(Work { deliverable: id, request }) == :billable }
+  }
+
+  card = @deliverable(id) else fail Refusal.gone
+  estimate = Estimate { date: today, terms: @terms, card, hours }
+  if hours.is_empty() { fail Refusal.nothing_to_estimate }
+  if not estimate.is_justified() { fail Refusal.not_billable }
+  @change_ledger(ledger => ledger.send(estimate))
+}
+
+pub fn Contract.answer_estimate(edit self, position: Size, seen: Estimate, outcome: Outcome) {
+  claim @has_the_same_work_as(old self)
+
+  @change_ledger(ledger => ledger.answer(position, seen, outcome))
+}
+
+// Verdicts and rounds are worked out from the terms and the cards alone, so these have the same.
+spec fn Contract.has_the_same_work_as(self, other: Contract) -> Bool {
+  @terms == other.terms
+    and @deliverables == other.deliverables
+    and @ledger.entries == other.ledger.entries
+    and @ledger.orders == other.ledger.orders
 }
 
 // Returns the next change order, which has all the billable hours that no other order has.
@@ -217,6 +265,7 @@ pub spec fn Contract.differs_only_in_statuses(self, other: Contract) -> Bool {
   @terms == other.terms
     and @deliverables == other.deliverables
     and @ledger.entries == other.ledger.entries
+    and @ledger.estimates == other.ledger.estimates
     and @ledger.orders.size == other.ledger.orders.size
     and every at, order in other.ledger.orders { @has_order(at, order) }
 }

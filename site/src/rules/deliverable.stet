@@ -225,6 +225,10 @@ pub fn Deliverable.verdict(self, index: Size, included_rounds: Size) -> Verdict 
   judge(cases[index], cases[..index], included_rounds)
 }
 
+pub fn Deliverable.is_billable(self, index: Size, included_rounds: Size) -> Bool {
+  index < @requests.size and @verdict(index, included_rounds).class() == :billable
+}
+
 // Returns the approvals that a request is judged to go back on, with those that it reopened first.
 pub fn Deliverable.approvals_changed_by(self, index: Size) -> List<Stage> {
   cases = @cases()

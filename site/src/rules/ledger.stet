@@ -1,12 +1,15 @@
-// A contract's hours and change orders. The claims here are what stop an hour being billed twice.
+// A contract's hours, estimates and change orders. The claims here are what stop an hour being
+// billed twice.
 import json { Json }
-import ./order { Entry, Order, Status }
+import ./estimate { Estimate, Outcome }
+import ./order { Entry, Order, Status, Work }
 import ./refusal { Refusal }
 import ./terms { Hours }
 
 pub type Ledger {
   pub readonly entries: Map<Int, Entry> = Map(),
   pub readonly orders: List<Order> = [],
+  pub readonly estimates: List<Estimate> = [],
   next_id: Int = 1,
 }
   // No hour is on two orders unless one of them is void, or is both billed and waived.
@@ -21,6 +24,23 @@ pub type Ledger {
     }
   }
   claim every id in @entries.keys() { id < @next_id }
+  // No request is on two estimates that await an answer.
+  // allow(slow-guard): a contract has tens of estimates at most.
+  claim every later, estimate in @estimates {
+    estimate.outcome != :sent or every request in estimate.hours.keys() {
+      every earlier in 0..later {
+        not @estimates[earlier].awaits_answer_on(estimate.work(request))
+      }
+    }
+  }
+  // An estimate keeps its number and its words, and is answered only once.
+  claim every method {
+    every at, was in old @estimates {
+      at < @estimates.size
+        and @estimates[at] == Estimate { ..was, outcome: @estimates[at].outcome }
+        and (was.outcome == :sent or @estimates[at].outcome == was.outcome)
+    }
+  }
   // An order is never dropped or rewritten, which would hide what it billed, and a void one stays
   // so.
   claim every method {
@@ -121,6 +141,54 @@ pub fn Ledger.set_status(edit self, index: Size, status: Status) {
   if index >= @orders.size { fail Refusal.gone }
   if @orders[index].status == :void { fail Refusal.void }
   @orders[index].status = status
+}
+
+pub fn Ledger.billed_on(self, work: Work) -> Hours {
+  @orders.filter(order => order.status != :void).sum(order => order.hours_on(work))
+}
+
+pub fn Ledger.awaits_answer_on(self, work: Work) -> Bool {
+  @estimates.any(estimate => estimate.awaits_answer_on(work))
+}
+
+fn Ledger.has_billed_past(self, estimate: Estimate) -> Bool {
+  estimate.hours.any((request, hours) => @billed_on(estimate.work(request)) > hours)
+}
+
+pub fn Ledger.send(edit self, estimate: Estimate) {
+  require estimate.outcome == :sent
+  claim succeeds == every request, hours in estimate.hours {
+    not (old self).awaits_answer_on(estimate.work(request))
+      and hours >= (old self).billed_on(estimate.work(request))
+  }
+
+  claim if fails { identical(self, old self) } else { @estimates == old @estimates + [estimate] }
+
+  if estimate.hours.any((request, _) => @awaits_answer_on(estimate.work(request))) {
+    fail Refusal.awaits_answer
+  }
+
+  if @has_billed_past(estimate) { fail Refusal.below_billed }
+  @estimates.push(estimate)
+}
+
+// Answers the Sent estimate that someone has read, and no other that has its number.
+pub fn Ledger.answer(edit self, position: Size, seen: Estimate, outcome: Outcome) {
+  claim succeeds
+    == ((old @estimates).get(position) == seen
+      and seen.outcome == :sent
+      and (outcome is not :agreed(_) or every request, hours in seen.hours {
+        hours >= (old self).billed_on(seen.work(request))
+      }))
+
+  claim if fails { identical(self, old self) }
+  claim @estimates.size == old @estimates.size and every at, was in old @estimates {
+    @estimates[at].outcome == if succeeds and at == position { outcome } else { was.outcome }
+  }
+
+  if @estimates.get(position) != seen or seen.outcome != :sent { fail Refusal.outdated }
+  if outcome is :agreed(_) and @has_billed_past(seen) { fail Refusal.below_billed }
+  @estimates[position].outcome = outcome
 }
 
 // Returns the positions of the earlier orders that had some of the same hours, and were voided.

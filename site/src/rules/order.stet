@@ -74,8 +74,7 @@ pub fn Order.is_same_as(self, other: Order) -> Bool {
 // Whether the order's own history has this work, and shows it to be beyond the order's own terms.
 pub fn Order.justifies(self, work: Work) -> Bool {
   card = @deliverables.first_where(it => it.id == work.deliverable) else return false
-  index = work.request else return false
-  index < card.requests.size and card.verdict(index, @terms.included_rounds).class() == :billable
+  card.is_billable(work.request else return false, @terms.included_rounds)
 }
 
 pub fn Order.is_justified(self) -> Bool { @entries.values().all(entry => @justifies(entry.work)) }
@@ -100,6 +99,10 @@ pub fn Order.lines(self) -> Map<Work, Hours> {
   }
 
   lines
+}
+
+pub fn Order.hours_on(self, work: Work) -> Hours {
+  @entries.values().filter(entry => entry.work == work).sum(entry => entry.hours)
 }
 
 pub fn Order.hours(self) -> Hours {

@@ -1,0 +1,51 @@
+// A quote for extra work, and what the client said to it.
+import json { Json }
+import time { Date }
+import ./deliverable { Deliverable }
+import ./order { Work }
+import ./terms { Hours, LoggedHours, Money, Terms }
+
+// Who agreed, and when.
+pub data Consent { name: Text, date: Date }
+
+pub type Outcome = sent | agreed(Consent) | declined | withdrawn
+
+// Like an order, it has its own copies of all that it shows.
+pub data Estimate {
+  date: Date,
+  terms: Terms,
+  card: Deliverable,
+  hours: Map<Size, LoggedHours>,  // For the whole of each request's work.
+  outcome: Outcome = :sent,
+}
+
+pub Estimate is Json
+
+pub fn Estimate.work(self, request: Size) -> Work { Work { deliverable: @card.id, request } }
+
+// Returns its figure for some work. A withdrawn estimate counts as never sent, and so has none.
+pub fn Estimate.figure(self, work: Work) -> LoggedHours? {
+  if @outcome == :withdrawn or work.deliverable != @card.id { return none }
+  @hours.get(try work.request)
+}
+
+pub fn Estimate.awaits_answer_on(self, work: Work) -> Bool {
+  @outcome == :sent and @figure(work) is not none
+}
+
+// Whether its prices are on offer, or have been agreed.
+pub fn Estimate.stands(self) -> Bool { @outcome is :sent | :agreed(_) }
+
+// Whether its own copy of the card has each request, and shows it to be beyond its own terms.
+pub fn Estimate.is_justified(self) -> Bool {
+  @hours.keys().all(index => @card.is_billable(index, @terms.included_rounds))
+}
+
+pub fn Estimate.total_hours(self) -> Hours { @hours.values().sum(hours => Hours(hours)) }
+
+// Each line is rounded by itself, as an order's is.
+pub fn Estimate.total(self) -> Money {
+  claim result.units == @hours.values().sum(hours => @terms.cents_for(hours))
+
+  @hours.values().sum(hours => @terms.price(hours))
+}
