@@ -3,6 +3,7 @@ import csv
 import fields
 import time { Date }
 import ./rules/contract { Contract }
+import ./rules/order { Order }
 import ./rules/parts { parts }
 import ./rules/rounds { Class }
 import ./rules/terms { Hours }
@@ -22,15 +23,16 @@ pub data Row {
 pub Row is fields.Fields
 
 // Returns a row for each part of each entry, with the one that was logged last coming first.
-pub fn rows(contract: Contract) -> List<Row> {
-  contract.ledger.entries.keys().sorted().reversed().flat_map(id => rows_for(contract, id))
+pub fn rows(contract: Contract, today: Date) -> List<Row> {
+  draft = contract.draft(today)
+  contract.ledger.entries.keys().sorted().reversed().flat_map(id => rows_for(contract, draft, id))
 }
 
-fn rows_for(contract: Contract, id: Int) -> List<Row> {
+fn rows_for(contract: Contract, draft: Order, id: Int) -> List<Row> {
   entry = contract.ledger.entries.get(id) else return []
   card = contract.deliverable(entry.work.deliverable) else return []
   work = words.work(card, entry.work.request, contract.terms)
-  parts(contract, id).map(part => Row {
+  parts(contract, draft, id).map(part => Row {
     id,
     date: entry.date,
     deliverable: card.title,
@@ -41,6 +43,7 @@ fn rows_for(contract: Contract, id: Int) -> List<Row> {
       :free => ""
       :on_order(position) => words.order_number(position)
       :in_draft => "Not yet billed"
+      :held => "Held"
       :waived => "Waived"
     },
     hours: part.hours,

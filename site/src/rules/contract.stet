@@ -7,7 +7,7 @@ import ./ledger { Ledger }
 import ./order { Entry, Order, Status, Work }
 import ./refusal { Refusal }
 import ./rounds { Class }
-import ./terms { LoggedHours, Terms }
+import ./terms { Hours, LoggedHours, Terms }
 
 pub type Contract {
   pub readonly terms: Terms,
@@ -185,6 +185,21 @@ pub fn Contract.set_waived(edit self, work: Work, is_waived: Bool) {
   @change_ledger(ledger => for (id, hours) in waivers { ledger.set_waived(id, hours) })
 }
 
+// Returns the billable hours on some work that its agreed hours have no room for.
+pub fn Contract.held_on(self, work: Work) -> Hours {
+  room = @ledger.room(work) else return 0
+  if @class_of(work) == :billable { max(@ledger.unbilled_on(work) - room, 0) } else { 0 }
+}
+
+pub fn Contract.waive_held(edit self, work: Work) {
+  if @class_of(work) != :billable { return }
+  due = @ledger.due()
+  waivers = @ledger.entries
+    .filter((_, it) => it.work == work)
+    .map((id, it) => (id, it.waived() + @ledger.unbilled(id) - (due.get(id)?.hours else 0)))
+  @change_ledger(ledger => for (id, hours) in waivers { ledger.set_waived(id, hours) })
+}
+
 // Sends an estimate for some of a card's requests, at today's rate.
 pub fn Contract.send_estimate(edit self, id: Int, hours: Map<Size, LoggedHours>, today: Date) {
   claim @has_the_same_work_as(old self)
@@ -216,10 +231,10 @@ spec fn Contract.has_the_same_work_as(self, other: Contract) -> Bool {
     and @ledger.orders == other.ledger.orders
 }
 
-// Returns the next change order, which has all the billable hours that no other order has.
+// Returns the next change order, which has all the billable hours that aren't billed or held.
 pub fn Contract.draft(self, today: Date) -> Order {
   claim every id, entry in @ledger.entries {
-    result.billed(id) == if @class_of(entry.work) == :billable { @ledger.unbilled(id) } else { 0 }
+    result.billed(id) == if @class_of(entry.work) == :billable { @ledger.fitting(id) } else { 0 }
   }
 
   claim every id, part in result.entries { @ledger.has_part(id, part) }

@@ -32,7 +32,7 @@ fn overrun() -> Contract {
 }
 
 fn Contract.classes(self) -> List<Class> {
-  @ledger.entries.keys().flat_map(id => parts(self, id)).map(it => it.class)
+  @ledger.entries.keys().flat_map(id => parts(self, @draft(day(4)), id)).map(it => it.class)
 }
 
 test "each hour has the class of the work that it was spent on" {

@@ -3,7 +3,7 @@ import json { Json }
 import time { Date }
 import ./deliverable { Deliverable }
 import ./order { Work }
-import ./terms { Hours, LoggedHours, Money, Terms }
+import ./terms { Hours, LoggedHours, Money, Rate, Terms }
 
 // Who agreed, and when.
 pub data Consent { name: Text, date: Date }
@@ -20,6 +20,9 @@ pub data Estimate {
 }
 
 pub Estimate is Json
+
+// What the client agreed to for some work. `estimate` is that estimate's position.
+pub data Agreement { work: Work, estimate: Size, hours: LoggedHours, rate: Rate, consent: Consent }
 
 pub fn Estimate.work(self, request: Size) -> Work { Work { deliverable: @card.id, request } }
 

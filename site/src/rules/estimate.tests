@@ -107,3 +107,66 @@ test "saved text isn't read if an estimate breaks a rule" {
   )
   expect json.try_decode<Contract>(saved.replace(whole, damaged)) is none
 }
+
+fn agree(edit contract: Contract, hours: LoggedHours) {
+  send(edit contract, [(0, hours)])
+  answer(edit contract, maya)
+}
+
+// Returns the id and the hours of each entry in the draft.
+fn drafted(contract: Contract) -> List<Text> {
+  contract.draft(day(6)).entries.map((id, part) => "{id}: {part.hours}")
+}
+
+test "hours fit in the order they were logged, whatever their dates and whatever was removed" {
+  var contract = atlas()
+  agree(edit contract, 5)
+  for (hours, on) in [(1, 9), (3, 8), (4, 7), (2, 6)] { log(edit contract, Hours(hours), on) }
+  contract.remove_entry(1)
+  expect drafted(contract) == ["2: 3.00", "3: 2.00"] and contract.held_on(first) == 4
+}
+
+test "the latest Agreed estimate counts, even if it's lower, and later answers don't" {
+  var contract = atlas()
+  log(edit contract, 7)
+  agree(edit contract, 8)
+  agree(edit contract, 4)
+  send(edit contract, [(0, 9)])
+  answer(edit contract, each(Outcome.sent, :declined, :withdrawn))
+  expect drafted(contract) == ["1: 4.00"] and contract.held_on(first) == 3
+}
+
+test "hours that were billed before an estimate stay billed, and are held if that's voided" {
+  var contract = atlas()
+  log(edit contract, 3)
+  issue(edit contract)
+  send(edit contract, [(0, 5)])
+  log(edit contract, 1)
+  expect drafted(contract).is_empty() and contract.held_on(first) == 1
+  contract.set_status(0, :void)
+  expect drafted(contract).is_empty() and contract.held_on(first) == 4
+}
+
+test "the rest of a partly billed entry can be waived, and stays so when the order is voided" {
+  var contract = atlas()
+  agree(edit contract, 5)
+  log(edit contract, 7)
+  issue(edit contract)
+  if each(false, true) { contract.waive_held(first) } else { contract.set_waived(first, true) }
+  contract.set_status(0, :void)
+  agree(edit contract, 8)
+  expect drafted(contract) == ["1: 5.00"] and contract.held_on(first) == 0
+  contract.set_waived(first, false)
+  expect drafted(contract) == ["1: 7.00"]
+}
+
+test "nothing is held, or waived as held, while a correction makes the request free" {
+  var contract = atlas()
+  agree(edit contract, 5)
+  log(edit contract, 7)
+  contract.change(1, card => card.correct(0, mistake))
+  contract.waive_held(first)
+  expect contract.held_on(first) == 0
+  contract.change(1, card => card.correct(0, new_scope))
+  expect contract.held_on(first) == 2
+}

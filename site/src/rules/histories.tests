@@ -218,7 +218,8 @@ fn expect_same_money(contract: Contract, model: Model) {
   entries = contract.ledger.entries
   expect entries.keys().sorted() == model.logged.map(it => it.id)
   for logged in model.logged {
-    expect parts(contract, logged.id).map(it => it.class) == [model.class_of(logged)]
+    expect parts(contract, contract.draft(day(1)), logged.id).map(it => it.class)
+      == [model.class_of(logged)]
   }
 
   expect bill_of(contract.draft(day(1))) == model.draft()

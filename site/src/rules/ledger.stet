@@ -1,7 +1,7 @@
 // A contract's hours, estimates and change orders. The claims here are what stop an hour being
 // billed twice.
 import json { Json }
-import ./estimate { Estimate, Outcome }
+import ./estimate { Agreement, Estimate, Outcome }
 import ./order { Entry, Order, Status, Work }
 import ./refusal { Refusal }
 import ./terms { Hours }
@@ -72,11 +72,61 @@ pub fn Ledger.unbilled(self, id: Int) -> Hours {
   entry.hours - entry.waived() - @billed(id)
 }
 
+fn Ledger.unbilled_if(self, id: Int, work: Work) -> Hours {
+  if @entries.get(id)?.work == work { @unbilled(id) } else { 0 }
+}
+
+pub fn Ledger.unbilled_on(self, work: Work) -> Hours {
+  @entries.keys().sum(id => @unbilled_if(id, work))
+}
+
+// Returns what the latest Agreed estimate for some work says of it.
+pub fn Ledger.agreement(self, work: Work) -> Agreement? {
+  for at, estimate in reverse @estimates {
+    if estimate.outcome is :agreed(consent) and estimate.figure(work) is some(hours) {
+      return Agreement { work, estimate: at, hours, rate: estimate.terms.rate, consent }
+    }
+  }
+
+  none
+}
+
+// Returns none if the work has no estimate, and so no limit.
+pub fn Ledger.agreed_hours(self, work: Work) -> Hours? {
+  if not @estimates.any(it => it.figure(work) is not none) { return none }
+  if @agreement(work) is some(agreement) { agreement.hours } else { 0 }
+}
+
+// Returns the agreed hours that no order has used. Orders from before the first estimate may have
+// billed more than is agreed.
+pub fn Ledger.room(self, work: Work) -> Hours? {
+  max((try @agreed_hours(work)) - @billed_on(work), 0)
+}
+
+// How much of an entry fits the room that's left by those that were logged before it.
+pub spec fn Ledger.fitting(self, id: Int) -> Hours {
+  entry = @entries.get(id) else return 0
+  room = @room(entry.work) else return @unbilled(id)
+  earlier = @entries.keys().filter(it => it < id)
+  min(@unbilled(id), max(room - earlier.sum(it => @unbilled_if(it, entry.work)), 0))
+}
+
 // Returns the part of each entry that the next order can have, if its work is billable.
 pub fn Ledger.due(self) -> Map<Int, Entry> {
-  var due = Map<Int, Entry>()
-  for id, entry in @entries {
-    hours = @unbilled(id)
+  claim every id, part in result { @has_part(id, part) }
+  claim every id: Int { (result.get(id)?.hours else 0) == @fitting(id) }
+
+  var due = Map<Int, Entry>(), rooms_left = Map<Work, Hours>()
+
+  // Ids count up as hours are logged, but a removal changes the Map's own order.
+  for id in @entries.keys().sorted() {
+    entry = @entries[id]
+    var hours = @unbilled(id)
+    if (rooms_left.get(entry.work) else @room(entry.work)) is some(room) {
+      hours = min(hours, room)
+      rooms_left[entry.work] = room - hours
+    }
+
     if hours > 0 { due[id] = entry.part(hours) }
   }
 

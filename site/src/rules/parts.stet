@@ -1,15 +1,16 @@
 // Where each hour of an entry stands.
 import ./contract { Contract }
+import ./order { Order }
 import ./rounds { Class }
 import ./terms { Hours }
 
 // `free` is for work that isn't billable.
-pub type Place = free | on_order(position: Size) | in_draft | waived
+pub type Place = free | on_order(position: Size) | in_draft | held | waived
 
 pub data Part { place: Place, class: Class, hours: Hours }
 
-// Splits an entry by where its hours are.
-pub fn parts(contract: Contract, id: Int) -> List<Part> {
+// Splits an entry by where its hours are. `draft` is the contract's.
+pub fn parts(contract: Contract, draft: Order, id: Int) -> List<Part> {
   ledger = contract.ledger
   entry = ledger.entries.get(id) else return []
   class = contract.class_of(entry.work) else panic("every logged hour has a class")
@@ -20,7 +21,8 @@ pub fn parts(contract: Contract, id: Int) -> List<Part> {
     found.push(Part { place: :on_order(at), class, hours: order.billed(id) })
   }
 
-  found.push(Part { place: :in_draft, class, hours: ledger.unbilled(id) })
+  found.push(Part { place: :in_draft, class, hours: draft.billed(id) })
+  found.push(Part { place: :held, class, hours: ledger.unbilled(id) - draft.billed(id) })
   found.push(Part { place: :waived, class: :absorbed, hours: entry.waived() })
   found.filter(it => it.hours > 0)
 }

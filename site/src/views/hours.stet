@@ -51,7 +51,7 @@ view Timesheet(contract: Contract) {
     data_table.actions_column("Remove"),
   ]
   live table = data_table.table(
-    timesheet.rows(contract),
+    timesheet.rows(contract, desk.date),
     row => "{row.id} {row.billing}",
     @columns,
     default_sort: "-date",
