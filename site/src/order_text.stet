@@ -4,7 +4,7 @@ import locale
 import ./rules/deliverable { Deliverable }
 import ./rules/ledger { Ledger }
 import ./rules/order { Order, Work }
-import ./rules/terms { Hours, Money }
+import ./rules/terms { Hours, Money, Terms, cents_for, price }
 import ./words
 
 pub data Line {
@@ -12,7 +12,8 @@ pub data Line {
   deliverable: Text,
   change: Text,
   reason: Text,
-  logged: List<Text>,
+  agreed: Text = "",
+  logged: List<Text> = [],
   hours: Hours,
   amount: Money,
 }
@@ -39,7 +40,8 @@ pub fn file(order: Order, position: Size, ledger: Ledger) -> Filed {
 pub fn opening(order: Order) -> Text {
   terms = order.terms
   included = terms.included_rounds.with_noun("round", "rounds")
-  "Our contract includes {included} of revisions for each deliverable. The changes below go beyond it, and are charged at {words.money(terms.rate, terms)} an hour. All feedback on one version counts as one round, and our own fixes never count."
+  unless = if order.agreements.is_empty() { "" } else { ", unless a line gives an agreed rate" }
+  "Our contract includes {included} of revisions for each deliverable. The changes below go beyond it, and are charged at {words.money(terms.rate, terms)} an hour{unless}. All feedback on one version counts as one round, and our own fixes never count."
 }
 
 // Returns the order's lines, with each deliverable's together.
@@ -48,12 +50,12 @@ pub fn lines(order: Order) -> List<Line> {
   claim result.sum(line => line.hours) == order.hours()
   claim if order.total() returns total { result.sum(line => line.amount.units) == total.units }
 
-  // Each piece of work has one line, which has just its own hours, at the order's own rate.
+  // Each piece of work has one line, which has just its own hours, at the order's rate for it.
   claim every _, entry in order.entries { result.any(line => line.work == entry.work) }
   claim result.all_distinct(line => line.work)
   claim every line in result {
     order.lines().get(line.work) == line.hours
-      and line.amount.units == order.terms.cents_for(line.hours)
+      and line.amount.units == cents_for(line.hours, order.rate(line.work))
   }
 
   claim every line in result { names_its_work(line, order) }
@@ -63,7 +65,7 @@ pub fn lines(order: Order) -> List<Line> {
   for work, hours in hours_on { found.push(line_for(work, hours, order)) }
   prove found.map(line => line.hours) == hours_on.values()
   prove found.sum(line => line.amount.units)
-    == hours_on.values().sum(hours => order.terms.cents_for(hours))
+    == hours_on.keys().sum(work => cents_for(order.hours_on(work), order.rate(work)))
   found.sort_by(
     line => (
       order.deliverables.find_where(it => it.id == line.work.deliverable) else 0,
@@ -82,7 +84,7 @@ spec fn names_its_work(line: Line, order: Order) -> Bool {
 
 fn line_for(work: Work, hours: Hours, order: Order) -> Line {
   claim result.work == work and result.hours == hours
-  claim if hours >= 0 { result.amount.units == order.terms.cents_for(hours) }
+  claim if hours >= 0 { result.amount.units == cents_for(hours, order.rate(work)) }
   claim names_its_work(result, order)
 
   card = order.deliverables.first_where(it => it.id == work.deliverable)
@@ -92,22 +94,29 @@ fn line_for(work: Work, hours: Hours, order: Order) -> Line {
     work,
     deliverable: card.title,
     change: card.requests[index].answers.note,
-    reason: reason(card, index, order),
+    reason: reason(card, index, order.terms),
+    agreed: agreed(order, work),
     logged: logged(order, work),
     hours,
-    amount: order.terms.price(hours),
+    amount: price(hours, order.rate(work)),
   }
 }
 
-fn reason(card: Deliverable, index: Size, order: Order) -> Text {
+fn reason(card: Deliverable, index: Size, terms: Terms) -> Text {
   request = card.requests[index]
-  why = match card.verdict(index, order.terms.included_rounds) {
+  why = match card.verdict(index, terms.included_rounds) {
     :extra_round(number) => "Round {number} of feedback, on v{request.version}"
     :reopened => "Changes {words.reopened(card.approvals_changed_by(index))}"
     else => "Not in the brief"
   }
 
-  "{why}. Asked for by {words.asker(request.answers, order.terms)}."
+  "{why}. Asked for by {words.asker(request.answers, terms)}."
+}
+
+fn agreed(order: Order, work: Work) -> Text {
+  agreement = order.agreement(work) else return ""
+  rate = words.money(agreement.rate, order.terms)
+  "At {rate} an hour, on {words.estimate_number(agreement.estimate)}. {words.consent(agreement.consent)}."
 }
 
 fn logged(order: Order, work: Work) -> List<Text> {
@@ -127,6 +136,7 @@ pub fn plain(filed: Filed) -> Text {
   if filed.replaces is some(note) { text.add("{note}\n") }
   for line in lines(order) {
     text.add("\n{line.deliverable}: {line.change}\n  {line.reason}\n")
+    if not line.agreed.is_empty() { text.add("  {line.agreed}\n") }
     text.add("  {words.hours(line.hours)}, {words.money(line.amount, terms)}\n")
   }
 

@@ -2,6 +2,7 @@
 import locale
 import time { Date }
 import ./rules/deliverable { Deliverable }
+import ./rules/estimate { Consent }
 import ./rules/rounds { Answers, Case, Verdict, rounds }
 import ./rules/stage { Stage }
 import ./rules/terms { Hours, Money, Terms }
@@ -115,3 +116,7 @@ pub fn work(card: Deliverable, request: Size?, terms: Terms) -> Text {
 }
 
 pub fn order_number(index: Size) -> Text { "CO-{(index + 1).zero_pad(3)}" }
+
+pub fn estimate_number(index: Size) -> Text { "EST-{(index + 1).zero_pad(3)}" }
+
+pub fn consent(given: Consent) -> Text { "Agreed by {given.name} on {locale.date(given.date, :long)}" }

@@ -231,6 +231,18 @@ spec fn Contract.has_the_same_work_as(self, other: Contract) -> Bool {
     and @ledger.orders == other.ledger.orders
 }
 
+// Whether an order would take no work with an estimate past its agreed hours, and charges each line
+// the agreed rate if it has an estimate, and else the contract's.
+spec fn Contract.keeps_to_what_was_agreed(self, order: Order) -> Bool {
+  every _, part in order.entries {
+    match @ledger.agreed_hours(part.work) {
+      none => order.rate(part.work) == @terms.rate
+      some(agreed) => @ledger.billed_on(part.work) + order.hours_on(part.work) <= agreed
+        and order.rate(part.work) == @ledger.agreement(part.work)?.rate
+    }
+  }
+}
+
 // Returns the next change order, which has all the billable hours that aren't billed or held.
 pub fn Contract.draft(self, today: Date) -> Order {
   claim every id, entry in @ledger.entries {
@@ -238,6 +250,7 @@ pub fn Contract.draft(self, today: Date) -> Order {
   }
 
   claim every id, part in result.entries { @ledger.has_part(id, part) }
+  claim @keeps_to_what_was_agreed(result)
   claim result.is_justified() and result.terms == @terms and result.status == :issued
 
   entries = @ledger.due().filter((_, part) => @class_of(part.work) == :billable)
@@ -249,7 +262,10 @@ pub fn Contract.draft(self, today: Date) -> Order {
     finds_the_same_card(@deliverables, ids, id)
   }
 
-  Order { date: today, terms: @terms, entries, deliverables }
+  var order = Order { date: today, terms: @terms, entries, deliverables }
+  order.agreements = order.lines().keys().filter_map(work => @ledger.agreement(work))
+  order.beside = @ledger.beside(order.entries)
+  order
 }
 
 proof fn finds_the_same_card(cards: [Deliverable], ids: [Int], id: Int) {
@@ -269,6 +285,8 @@ pub fn Contract.issue(edit self, seen: Order) {
   } else {
     @ledger.orders == old @ledger.orders + [seen]
   }
+
+  claim if succeeds { (old self).keeps_to_what_was_agreed(seen) }
 
   if seen.entries.is_empty() { fail Refusal.nothing_to_bill }
   draft = @draft(seen.date)

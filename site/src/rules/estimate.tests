@@ -170,3 +170,44 @@ test "nothing is held, or waived as held, while a correction makes the request f
   contract.change(1, card => card.correct(0, new_scope))
   expect contract.held_on(first) == 2
 }
+
+test "unbilled hours take the latest agreed rate, and an issued order keeps its own" {
+  var contract = atlas()
+  agree(edit contract, 5)
+  contract.set_terms(Terms { ..contract.terms, rate: 120 })
+  log(edit contract, 7)
+  issue(edit contract)
+  agree(edit contract, 8)
+  contract.set_terms(Terms { ..contract.terms, rate: 150 })
+  expect contract.ledger.orders[0].total() == 500 and contract.draft(day(6)).total() == 240
+}
+
+test "a draft isn't issued if its estimate has been revised since it was read" {
+  var contract = atlas()
+  agree(edit contract, 5)
+  log(edit contract, 2)
+  seen = contract.draft(day(6))
+  agree(edit contract, 6)
+  expect contract.issue(seen) fails Refusal.draft_changed
+}
+
+// Returns the positions that each order, and then the draft, says that it replaces.
+fn replaced(contract: Contract) -> List<List<Size>> {
+  orders = contract.ledger.orders + [contract.draft(day(6))]
+  List.filled_by(orders.size, at => contract.ledger.replaced_by(orders[at], at))
+}
+
+test "an order doesn't replace one that had other hours of the same entry" {
+  var contract = atlas()
+  log(edit contract, 9)
+  for hours in [5, 7] {
+    agree(edit contract, Hours(hours))
+    issue(edit contract)
+  }
+
+  contract.set_status(0, :void)
+  expect replaced(contract) == [[], [], [0]]
+  issue(edit contract)
+  agree(edit contract, 9)
+  expect replaced(contract) == [[], [], [0], []] and drafted(contract) == ["1: 2.00"]
+}

@@ -241,11 +241,31 @@ pub fn Ledger.answer(edit self, position: Size, seen: Estimate, outcome: Outcome
   @estimates[position].outcome = outcome
 }
 
+// Whether a void order had hours of an entry that the orders in its place haven't billed again.
+fn Ledger.has_freed(self, position: Size, id: Int) -> Bool {
+  order = @orders[position]
+  had = order.entries.get(id)?.hours else return false
+  successors = @orders[position + 1..].filter(it => not it.beside.has(position))
+  order.status == :void and had > successors.sum(it => it.billed(id))
+}
+
+// Returns what a new order for these hours would be beside.
+pub fn Ledger.beside(self, parts: Map<Int, Entry>) -> List<Size> {
+  var found = List<Size>()
+  for at, order in @orders {
+    shared = order.entries.keys().filter(id => parts.has(id))
+    if not shared.is_empty() and not shared.any(id => @has_freed(at, id)) { found.push(at) }
+  }
+
+  found
+}
+
 // Returns the positions of the earlier orders that had some of the same hours, and were voided.
 pub fn Ledger.replaced_by(self, order: Order, position: Size) -> List<Size> {
   var found = List<Size>()
   for at, earlier in @orders {
-    if at < position and earlier.entries.any((id, _) => order.entries.has(id)) { found.push(at) }
+    if at >= position or order.beside.has(at) { continue }
+    if earlier.entries.any((id, _) => order.entries.has(id)) { found.push(at) }
   }
 
   found

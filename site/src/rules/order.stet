@@ -2,7 +2,8 @@
 import json { Json }
 import time { Date }
 import ./deliverable { Deliverable }
-import ./terms { Hours, LoggedHours, Money, Terms }
+import ./estimate { Agreement }
+import ./terms { Hours, LoggedHours, Money, Rate, Terms, cents_for, price }
 
 // What hours were spent on: one of a deliverable's requests, or else the work that was first
 // agreed.
@@ -50,6 +51,10 @@ pub data Order {
   terms: Terms,
   entries: Map<Int, Entry>,  // Each has just the hours that this order bills.
   deliverables: List<Deliverable>,
+  agreements: List<Agreement> = [],  // For each line whose work has an estimate.
+  // The positions of earlier orders that had other hours of the same entries. This doesn't replace
+  // those, even once they're void.
+  beside: List<Size> = [],
   status: Status = :issued,
 }
 
@@ -69,6 +74,8 @@ pub fn Order.is_same_as(self, other: Order) -> Bool {
     and @terms == other.terms
     and @entries == other.entries
     and @deliverables == other.deliverables
+    and @agreements == other.agreements
+    and @beside == other.beside
 }
 
 // Whether the order's own history has this work, and shows it to be beyond the order's own terms.
@@ -111,9 +118,15 @@ pub fn Order.hours(self) -> Hours {
   @lines().values().sum()
 }
 
+pub fn Order.agreement(self, work: Work) -> read Agreement? {
+  @agreements.first_where(it => it.work == work)
+}
+
+pub fn Order.rate(self, work: Work) -> Rate { @agreement(work)?.rate else @terms.rate }
+
 // Each line is rounded by itself, so the total is just what a reader gets by adding them up.
 pub fn Order.total(self) -> Money {
-  claim result.units == @lines().values().sum(hours => @terms.cents_for(hours))
+  claim result.units == @lines().keys().sum(work => cents_for(@hours_on(work), @rate(work)))
 
-  @lines().values().sum(hours => @terms.price(hours))
+  @lines().map((work, hours) => price(hours, @rate(work))).sum()
 }

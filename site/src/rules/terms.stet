@@ -30,12 +30,11 @@ pub data Terms {
 pub Terms is Json
 
 // What some extra hours cost in cents, with half a cent rounded up.
-pub spec fn Terms.cents_for(self, hours: Hours) -> Int { (@rate.units * hours.units + 50) / 100 }
+pub spec fn cents_for(hours: Hours, rate: Rate) -> Int { (rate.units * hours.units + 50) / 100 }
 
 // Returns what some extra hours cost, to the nearest cent.
-pub fn Terms.price(self, hours: Hours) -> Money {
-  claim if hours >= 0 { result.units == @cents_for(hours) }
+pub fn price(hours: Hours, rate: Rate) -> Money {
+  claim if hours >= 0 { result.units == cents_for(hours, rate) }
 
-  rate: Money = @rate
-  rate.mul(hours, :half_up) else panic("no contract has that many hours")
+  Money(rate).mul(hours, :half_up) else panic("no contract has that many hours")
 }

@@ -63,6 +63,7 @@ view Lines(order: Order, line_buttons: view(Line)) {
         "change" => <div class="change">
           <strong>"{line.deliverable}: {line.change}"</strong>
           <span class="reason">{line.reason}</span>
+          if not line.agreed.is_empty() { <span class="agreed">{line.agreed}</span> }
           for at, entry in line.logged key at { <small>{entry}</small> }
         </div>
         "hours" => <span class="line-hours">{words.hours(line.hours)}</span>

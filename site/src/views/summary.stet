@@ -4,6 +4,7 @@ import ../dialogs
 import ../rules/contract { Contract }
 import ../rules/figures
 import ../rules/rounds { Class }
+import ../rules/terms { price }
 import ../screens
 import ../words
 import ./contracts { ContractMenu }
@@ -35,7 +36,7 @@ pub view Summary(contract: Contract) {
             <dd class="aside">
               match class {
                 :included => "covered by the fee"
-                :absorbed => "{words.money(@terms.price(@tally.absorbed), @terms)} on us"
+                :absorbed => "{words.money(price(@tally.absorbed, @terms.rate), @terms)} on us"
                 :billable => "{words.money(figures.billed(contract), @terms)} billed so far"
               }
             </dd>
