@@ -6,19 +6,20 @@ import ../order_text
 import ./agency { Agency }
 import ./contract { Contract }
 import ./deliverable { Setback }
+import ./estimate { Consent, Outcome }
 import ./examples { day, one_round }
 import ./figures
-import ./model { Ask, Bill, Card, Logged, Model }
+import ./model { Ask, Bill, Card, Logged, Model, Quote, Reply }
 import ./order { Entry, Order, Status, Work }
 import ./parts { parts }
 import ./refusal { Refusal }
 import ./rounds { Answers, Asker, Cause, Class, Verdict }
 import ./stage { Stage }
-import ./terms { LoggedHours, Rate, Terms }
+import ./terms { Hours, LoggedHours, Rate, Terms }
 
 with Intl = messages.English {}
 
-// A Pick counts back from the latest version, request, entry or order.
+// A Pick counts back from the latest version, request, entry, order or estimate.
 type Pick = Size where it <= 3
 
 type Action =
@@ -35,6 +36,14 @@ type Action =
   | waive(request: Pick, Bool)
   | issue
   | set_status(order: Pick, Status)
+  | estimate(request: Pick, other: Pick, LoggedHours)
+  | answer(estimate: Pick, Reply)
+  | waive_held(request: Pick)
+
+// Hours that are near each other, so that they often tie with an estimate or straddle it.
+type Halves = Int where 1 <= it <= 8
+
+fn halves(count: Halves) -> LoggedHours { Hours.units(count * 50) }
 
 // Single actions seldom get far, so the runs of them that real work is made of are drawn too.
 type Spell =
@@ -46,6 +55,9 @@ type Spell =
   | signed_and_fixed(Stage)
   | fix_delivered(Stage)
   | two_notes(Stage, Stage)
+  | quoted(Halves, Reply, logged: Halves, more: Halves)
+  | billed_and_revised(Halves, Reply, Rate)
+  | overrun_waived(Halves, voids: Bool)
 
 type Spells = List<Spell> where it.size <= 25
 
@@ -74,6 +86,25 @@ fn Spell.actions(self) -> List<Action> {
       :advance(second),
       :send_back(second, :client, :feedback, 0),
     ]
+    :quoted(figure, reply, logged, more) => [
+      :send_back(:brief, :client, :new_scope, 0),
+      :log(0, halves(logged)),
+      :estimate(0, 0, halves(figure)),
+      :answer(0, reply),
+      :log(0, halves(more)),
+    ]
+    :billed_and_revised(figure, reply, rate) => [
+      :issue,
+      :set_terms(1, rate),
+      :estimate(0, 0, halves(figure)),
+      :answer(0, reply),
+    ]
+    :overrun_waived(more, voids) => [
+      :log(0, halves(more)),
+      :issue,
+      :waive_held(0),
+      :set_status(0, if voids { :void } else { :accepted }),
+    ]
   }
 }
 
@@ -82,6 +113,10 @@ fn back_from(count: Int, pick: Pick) -> Size { max(count - 1 - pick, 0) }
 // Picking past the first request gives the work that was first agreed.
 fn work_of(card: Card, pick: Pick) -> Work {
   Work { deliverable: card.id, request: Size.of(card.requests() - 1 - pick) }
+}
+
+fn requests_of(card: Card, picks: [Pick]) -> List<Size> {
+  picks.filter_map(pick => work_of(card, pick).request)
 }
 
 fn version_of(card: Card, pick: Pick) -> Size { max(card.version - pick, min(card.version, 1)) }
@@ -99,6 +134,7 @@ fn Model.play(edit self, step: Action) -> Bool {
     :switch_card => @cards.push(@cards.remove(0))
     :remove_card => {
       if @logged.any(it => it.card == card.id) { return false }
+      if @quotes.any(it => it.card == card.id and it.reply != :withdrawn) { return false }
       _ = @cards.remove(0)
     }
     :advance(to) => return @cards[0].advance(Int(to))
@@ -117,16 +153,49 @@ fn Model.play(edit self, step: Action) -> Bool {
     }
     :remove_entry(pick) => {
       id = @entry_id(pick)
-      if id == 0 or @is_billed(id) { return false }
+      if id == 0 or @billed(id) > 0 { return false }
       @logged.retain(it => it.id != id)
     }
     :waive(pick, is_waived) => for at in 0..@logged.size {
       is_picked = @logged[at].card == card.id and @logged[at].request == work_of(card, pick).request
-      if is_picked and not @is_billed(@logged[at].id) { @logged[at].is_waived = is_waived }
+      unbilled = @logged[at].hours - @billed(@logged[at].id)
+      if is_picked {
+        @logged[at].waived = if is_waived { unbilled } else { 0 }
+      }
+    }
+    :waive_held(pick) => {
+      held = @logged.map(it => @held(it))
+      for at in 0..@logged.size {
+        is_picked =
+          @logged[at].card == card.id and @logged[at].request == work_of(card, pick).request
+        if is_picked { @logged[at].waived += held[at] }
+      }
+    }
+    :estimate(pick, other, hours) => {
+      requests = requests_of(card, [pick, other])
+      if requests.is_empty() { return false }
+      for request in requests {
+        if @class_of(card.id, request) != :billable { return false }
+        if @quotes_on(card.id, request).any(it => it.reply == :sent) { return false }
+        if hours.units < @billed_on(card.id, request) { return false }
+      }
+
+      @quotes.push(Quote {
+        card: card.id,
+        hours: Map.of(requests, it => (it, hours.units)),
+        rate: @rate,
+      })
+    }
+    :answer(pick, reply) => {
+      at = back_from(@quotes.size, pick)
+      quote = copy @quotes.get(at) else return false
+      is_below = quote.hours.any((request, hours) => hours < @billed_on(quote.card, request))
+      if quote.reply != :sent or (reply == :agreed and is_below) { return false }
+      @quotes[at].reply = reply
     }
     :issue => {
       draft = @draft()
-      if draft.ids.is_empty() { return false }
+      if draft.hours.is_empty() { return false }
       @bills.push(draft)
     }
     :set_status(pick, status) => {
@@ -137,6 +206,15 @@ fn Model.play(edit self, step: Action) -> Bool {
   }
 
   true
+}
+
+fn outcome_of(reply: Reply) -> Outcome {
+  match reply {
+    :sent => :sent
+    :agreed => :agreed(Consent { name: "Maya", date: day(1) })
+    :declined => :declined
+    :withdrawn => :withdrawn
+  }
 }
 
 fn play(edit contract: Contract, step: Action, model: Model) fails Refusal {
@@ -169,6 +247,17 @@ fn play(edit contract: Contract, step: Action, model: Model) fails Refusal {
     :waive(pick, is_waived) => contract.set_waived(work_of(card, pick), is_waived)
     :issue => contract.issue(contract.draft(day(1)))
     :set_status(pick, status) => contract.set_status(back_from(model.bills.size, pick), status)
+    :waive_held(pick) => contract.waive_held(work_of(card, pick))
+    :estimate(pick, other, hours) => contract.send_estimate(
+      card.id,
+      Map.of(requests_of(card, [pick, other]), it => (it, hours)),
+      day(1),
+    )
+    :answer(pick, reply) => {
+      at = back_from(model.quotes.size, pick)
+      seen = copy contract.ledger.estimates.get(at) else fail Refusal.gone
+      contract.answer_estimate(at, seen, outcome_of(reply))
+    }
   }
 }
 
@@ -201,8 +290,13 @@ fn expect_same_cards(contract: Contract, model: Model) {
 
     expect listed.sorted_by(it => it.0).map(it => it.1) == reading.verdicts
     for class in Class.all {
-      due = model.logged.filter(it => it.card == card.id and model.class_of(it) == class)
-      expect figures.deliverable_tally(contract, card.id).of(class).units == due.sum(it => it.hours)
+      due = model.logged.filter(it => it.card == card.id).sum(it => model.hours_in(class, it))
+      expect figures.deliverable_tally(contract, card.id).of(class).units == due
+    }
+
+    for request in 0..card.requests.size {
+      expect contract.held_on(Work { deliverable: card.id, request }).units
+        == model.logged_on(card.id, request).sum(it => model.held(it))
     }
   }
 }
@@ -211,18 +305,33 @@ fn expect_same_cards(contract: Contract, model: Model) {
 fn bill_of(order: Order) -> Bill {
   amounts = order_text.lines(order).map(line => line.amount.units)
   expect order.total().units == amounts.sum()
-  Bill { ids: order.entries.keys().sorted(), amounts, status: order.status }
+  Bill {
+    hours: Map.of(order.entries.keys(), id => (id, order.entries[id].hours.units)),
+    amounts,
+    status: order.status,
+  }
 }
 
 fn expect_same_money(contract: Contract, model: Model) {
   entries = contract.ledger.entries
   expect entries.keys().sorted() == model.logged.map(it => it.id)
+  draft = contract.draft(day(1))
   for logged in model.logged {
-    expect parts(contract, contract.draft(day(1)), logged.id).map(it => it.class)
-      == [model.class_of(logged)]
+    split = parts(contract, draft, logged.id)
+    for class in Class.all {
+      expect split.filter(it => it.class == class).sum(it => it.hours.units)
+        == model.hours_in(class, logged)
+    }
+
+    expect split.filter(it => it.place == :held).sum(it => it.hours.units) == model.held(logged)
+    expect split.filter(it => it.place is :on_order(_)).sum(it => it.hours.units)
+      == model.billed(logged.id)
   }
 
-  expect bill_of(contract.draft(day(1))) == model.draft()
+  expect contract.ledger.estimates.map(it => (it.outcome, it.total().units)) == model.quotes.map(
+    it => (outcome_of(it.reply), it.hours.values().sum(hours => (hours * it.rate + 50) / 100))
+  )
+  expect bill_of(draft) == model.draft()
   expect contract.ledger.orders.map(bill_of) == model.bills
   expect figures.billed(contract).units
     == model.bills.filter(it => it.status != :void).sum(it => it.amounts.sum())

@@ -9,9 +9,15 @@ pub type Happening = signed(Int) | delivered | approved(Int) | asked(Ask)
 
 pub data Card { id: Int, stage: Int = 0, version: Int = 0, past: List<Happening> = [] }
 
-pub data Logged { id: Int, card: Int, request: Size?, hours: Int, is_waived: Bool = false }
+pub data Logged { id: Int, card: Int, request: Size?, hours: Int, waived: Int = 0 }
 
-pub data Bill { ids: List<Int>, amounts: List<Int>, status: Status = :issued }
+// `hours` has what it bills of each entry, by the entry's id.
+pub data Bill { hours: Map<Int, Int>, amounts: List<Int>, status: Status = :issued }
+
+pub type Reply = sent | agreed | declined | withdrawn
+
+// An estimate. `hours` has its figure for each request.
+pub data Quote { card: Int, hours: Map<Size, Int>, rate: Int, reply: Reply = :sent }
 
 pub data Model {
   included: Int,
@@ -19,6 +25,7 @@ pub data Model {
   cards: List<Card> = [],
   logged: List<Logged> = [],
   bills: List<Bill> = [],
+  quotes: List<Quote> = [],
   cards_made: Int = 0,
   entries_made: Int = 0,
   is_old: Bool = false,  // Whether requests are being saved by the build before this one.
@@ -134,33 +141,80 @@ pub fn Card.correct(edit self, request: Int, asker: Asker, cause: Cause) -> Bool
 
 pub fn Card.requests(self) -> Size { @past.count(it => it is :asked(_)) }
 
-pub fn Model.class_of(self, entry: Logged) -> Class {
-  request = entry.request else return :included
-  card = @cards.first_where(it => it.id == entry.card) else panic("a card with hours is kept")
+pub fn Model.class_of(self, id: Int, work: Size?) -> Class {
+  request = work else return :included
+  card = @cards.first_where(it => it.id == id) else panic("a card with hours is kept")
   match card.read(@included).verdicts[request] {
     :own_fix | :own_idea => :absorbed
-    :new_scope | :reopened | :extra_round(_) => if entry.is_waived { :absorbed } else { :billable }
+    :new_scope | :reopened | :extra_round(_) => :billable
     else => :included
   }
 }
 
-pub fn Model.is_billed(self, id: Int) -> Bool {
-  @bills.any(bill => bill.status != :void and bill.ids.has(id))
+pub fn Model.billed(self, id: Int) -> Int {
+  @bills.filter(it => it.status != :void).sum(it => it.hours.get(id) else 0)
 }
 
 pub fn Model.bills_only_extra_work(self) -> Bool {
-  @logged.all(it => not @is_billed(it.id) or @class_of(it) == :billable)
+  @logged.all(it => @billed(it.id) == 0 or @class_of(it.card, it.request) == :billable)
+}
+
+pub fn Model.logged_on(self, card: Int, request: Size?) -> List<Logged> {
+  @logged.filter(it => it.card == card and it.request == request)
+}
+
+pub fn Model.billed_on(self, card: Int, request: Size?) -> Int {
+  @logged_on(card, request).sum(it => @billed(it.id))
+}
+
+pub fn Model.quotes_on(self, card: Int, request: Size?) -> List<Quote> {
+  index = request else return []
+  @quotes.filter(it => it.reply != :withdrawn and it.card == card and it.hours.has(index))
+}
+
+// Lines up a request's hours, with the billed ones first, and holds those past the agreed figure.
+pub fn Model.held(self, entry: Logged) -> Int {
+  quotes = @quotes_on(entry.card, entry.request)
+  if quotes.is_empty() or @class_of(entry.card, entry.request) != :billable { return 0 }
+  var agreed = 0
+  for quote in quotes {
+    if quote.reply == :agreed { agreed = quote.hours[entry.request else 0] }
+  }
+
+  var start = @billed_on(entry.card, entry.request), end = start
+  for other in @logged_on(entry.card, entry.request) {
+    if other.id <= entry.id { (start, end) = (end, end + other.hours - other.waived - @billed(other.id)) }
+  }
+
+  max(end, agreed) - max(start, agreed)
+}
+
+pub fn Model.drafted(self, entry: Logged) -> Int {
+  if @class_of(entry.card, entry.request) != :billable { return 0 }
+  entry.hours - entry.waived - @billed(entry.id) - @held(entry)
+}
+
+pub fn Model.hours_in(self, class: Class, entry: Logged) -> Int {
+  own = @class_of(entry.card, entry.request)
+  waived = if own == :billable { entry.waived } else { 0 }
+  (if class == own { entry.hours - waived } else { 0 }) + (if class == :absorbed { waived } else { 0 })
 }
 
 pub fn Model.draft(self) -> Bill {
-  due = @logged.filter(it => @class_of(it) == :billable and not @is_billed(it.id))
-  var amounts = List<Int>()
+  var bill = Bill { hours: Map(), amounts: [] }
   for card in @cards {
     for request in 0..card.requests() {
-      hours = due.filter(it => it.card == card.id and it.request == request).sum(it => it.hours)
-      if hours > 0 { amounts.push((hours * @rate + 50) / 100) }
+      var hours = 0
+      for entry in @logged_on(card.id, request) {
+        part = @drafted(entry)
+        if part > 0 { bill.hours[entry.id] = part }
+        hours += part
+      }
+
+      rate = @quotes_on(card.id, request).last_where(it => it.reply == :agreed)?.rate else @rate
+      if hours > 0 { bill.amounts.push((hours * rate + 50) / 100) }
     }
   }
 
-  Bill { ids: due.map(it => it.id), amounts }
+  bill
 }
