@@ -1,6 +1,7 @@
 // What a change order says to the client.
 import fields
 import locale
+import time { Date }
 import ./rules/deliverable { Deliverable }
 import ./rules/ledger { Ledger }
 import ./rules/order { Order, Work }
@@ -102,7 +103,7 @@ fn line_for(work: Work, hours: Hours, order: Order) -> Line {
   }
 }
 
-fn reason(card: Deliverable, index: Size, terms: Terms) -> Text {
+pub fn reason(card: Deliverable, index: Size, terms: Terms) -> Text {
   request = card.requests[index]
   why = match card.verdict(index, terms.included_rounds) {
     :extra_round(number) => "Round {number} of feedback, on v{request.version}"
@@ -126,21 +127,29 @@ fn logged(order: Order, work: Work) -> List<Text> {
   })
 }
 
-// The same order as plain text, to paste into an email.
-pub fn plain(filed: Filed) -> Text {
-  order = filed.order
-  terms = order.terms
-  var text = "Change order {filed.number} ({filed.status.lower_ascii()})\n"
-  text.add("{terms.project}, for {terms.client}, from {terms.agency}\n")
-  text.add("{locale.date(order.date, :long)}\n\n{opening(order)}\n")
-  if filed.replaces is some(note) { text.add("{note}\n") }
-  for line in lines(order) {
+pub fn plain_heading(terms: Terms, date: Date, paragraph: Str) -> Text {
+  parties = "{terms.project}, for {terms.client}, from {terms.agency}"
+  "{parties}\n{locale.date(date, :long)}\n\n{paragraph}\n"
+}
+
+pub fn plain_lines(listed: [Line], total: Money, terms: Terms) -> Text {
+  var text = ""
+  for line in listed {
     text.add("\n{line.deliverable}: {line.change}\n  {line.reason}\n")
     if not line.agreed.is_empty() { text.add("  {line.agreed}\n") }
     text.add("  {words.hours(line.hours)}, {words.money(line.amount, terms)}\n")
   }
 
-  text.add("\nTotal: {words.hours(order.hours())}, {words.money(order.total(), terms)}\n")
+  "{text}\nTotal: {words.hours(listed.sum(line => line.hours))}, {words.money(total, terms)}\n"
+}
+
+// The same order as plain text, to paste into an email.
+pub fn plain(filed: Filed) -> Text {
+  order = filed.order
+  var text = "Change order {filed.number} ({filed.status.lower_ascii()})\n"
+  text.add(plain_heading(order.terms, order.date, opening(order)))
+  if filed.replaces is some(note) { text.add("{note}\n") }
+  text.add(plain_lines(lines(order), order.total(), order.terms))
   for card in order.deliverables {
     text.add("\nHistory of {card.title}\n{history(card, order)}")
   }

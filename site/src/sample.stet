@@ -3,6 +3,7 @@ import time { Date }
 import ./rules/agency { sample_terms }
 import ./rules/contract { Contract }
 import ./rules/deliverable { Setback }
+import ./rules/estimate { Consent }
 import ./rules/order { Entry, Work }
 import ./rules/rounds { Answers, Cause }
 import ./rules/stage { Stage }
@@ -36,6 +37,15 @@ fn Story.send_back(edit self, days_ago: Int, to: Stage, answers: Answers) {
 fn Story.log(edit self, days_ago: Int, hours: LoggedHours, note: Str) {
   card = @contract.deliverable(@id) else return
   @contract.log(Entry { work: card.current_work(), date: @date(days_ago), hours, note })
+}
+
+// Has the client agree an estimate for the latest request, on the day that it's sent.
+fn Story.agree(edit self, days_ago: Int, hours: LoggedHours, name: Str) {
+  (date, position) = (@date(days_ago), @contract.ledger.estimates.size)
+  request = @contract.deliverable(@id)?.current_work().request else return
+  @contract.send_estimate(@id, Map.of([request], it => (it, hours)), date)
+  sent = copy @contract.ledger.estimates[position]
+  @contract.answer_estimate(position, sent, :agreed(Consent { name, date }))
 }
 
 fn client(name: Str, cause: Cause, note: Str) -> Answers {
@@ -72,6 +82,7 @@ fn Story.film(edit self) {
   @log(11, 5, "Graded it again")
   @advance(9, :review)
   @send_back(3, :production, client("Tom", :feedback, "Try the shopfront opening after all"))
+  @agree(3, 8, "Tom")
   @log(2, 6.5, "Rebuilt the opening")
 }
 

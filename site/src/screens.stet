@@ -9,16 +9,18 @@ pub table Screen | title: Str {
 
 pub var current = Screen.board
 
-// The position of the change order that's showing, or none for the draft.
-pub var chosen_order: Size? = none
+// What the change orders' screen is showing.
+pub type Paper = draft | order(position: Size) | estimate(position: Size)
 
-pub fn show(screen: Screen) { (@current, @chosen_order) = (screen, none) }
+pub var paper = Paper.draft
 
-pub fn choose_order(position: Size?) { @chosen_order = position }
+pub fn show(screen: Screen) { (@current, @paper) = (screen, :draft) }
+
+pub fn choose_paper(chosen: Paper) { @paper = chosen }
 
 // A position means nothing in another contract's list.
 task return_to_the_draft {
   restart on desk.account?.id
 
-  @chosen_order = none
+  @paper = :draft
 }

@@ -2,7 +2,7 @@
 import locale
 import time { Date }
 import ./rules/deliverable { Deliverable }
-import ./rules/estimate { Consent }
+import ./rules/estimate { Consent, Outcome }
 import ./rules/rounds { Answers, Case, Verdict, rounds }
 import ./rules/stage { Stage }
 import ./rules/terms { Hours, Money, Terms }
@@ -120,3 +120,10 @@ pub fn order_number(index: Size) -> Text { "CO-{(index + 1).zero_pad(3)}" }
 pub fn estimate_number(index: Size) -> Text { "EST-{(index + 1).zero_pad(3)}" }
 
 pub fn consent(given: Consent) -> Text { "Agreed by {given.name} on {locale.date(given.date, :long)}" }
+
+pub table outcome_title(outcome: Outcome) -> Str {
+  :sent => "Sent"
+  :agreed(_) => "Agreed"
+  :declined => "Declined"
+  :withdrawn => "Withdrawn"
+}

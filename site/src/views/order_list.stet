@@ -2,9 +2,11 @@
 import ../desk
 import ../dialogs
 import ../rules/contract { Contract }
+import ../rules/estimate { Estimate }
 import ../rules/figures
 import ../rules/order { Order, Work }
-import ../screens
+import ../rules/terms { Hours }
+import ../screens { Paper }
 import ../words
 
 pub fn set_waived(work: Work, is_waived: Bool) {
@@ -13,37 +15,39 @@ pub fn set_waived(work: Work, is_waived: Bool) {
 
 pub view OrderList(draft: Order, orders: [Order]) {
   <nav aria-label="Change orders">
-    <Choice
-      order={draft}
-      title="Draft"
-      status="Not yet billed"
-      is_current={screens.chosen_order is none}
-      on.choose={screens.choose_order(none)}
-    />
+    <OrderChoice order={draft} paper={:draft} title="Draft" status="Not yet billed"/>
     for at in reverse 0..orders.size {
-      <Choice
-        order={orders[at]}
-        title={words.order_number(at)}
-        status={orders[at].status.title}
-        is_current={screens.chosen_order == at}
-        on.choose={screens.choose_order(at)}
-      />
+      <OrderChoice order={orders[at]} paper={:order(at)} title={words.order_number(at)} status={orders[at].status.title}/>
     }
   </nav>
 }
 
-view Choice(order: Order, title: Str, status: Str, is_current: Bool, on.choose) {
+view OrderChoice(order: Order, paper: Paper, title: Str, status: Str) {
+  <Choice class="order" class.void={order.status == :void} paper={paper} title={title} status={status} sum={words.money(order.total(), order.terms)} hours={order.hours()}/>
+}
+
+pub view EstimateList(estimates: [Estimate]) {
+  <nav aria-label="Estimates">
+    <h2>"Estimates"</h2>
+    for at in reverse 0..estimates.size {
+      estimate = estimates[at]
+      <Choice class="estimate" class.void={not estimate.stands()} paper={:estimate(at)} title={words.estimate_number(at)} status="{words.outcome_title(estimate.outcome)} · {estimate.card.title}" sum={words.money(estimate.total(), estimate.terms)} hours={estimate.total_hours()}/>
+    }
+  </nav>
+}
+
+view Choice(paper: Paper, title: Str, status: Str, sum: Str, hours: Hours, ...button) {
   <button
-    class="plain order"
-    class.void={order.status == :void}
+    class="plain filed"
     aria-label="Show {title}"
-    aria-current={if is_current { "true" }}
-    on.click={on.choose()}
+    aria-current={if screens.paper == paper { "true" }}
+    on.click={screens.choose_paper(paper)}
+    ...
   >
     <strong>{title}</strong>
-    <strong class="sum">{words.money(order.total(), order.terms)}</strong>
+    <strong class="sum">{sum}</strong>
     <small class="state">{status}</small>
-    <small>{words.hours(order.hours())}</small>
+    <small>{words.hours(hours)}</small>
   </button>
 }
 

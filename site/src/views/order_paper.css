@@ -33,6 +33,7 @@ dd { margin: 0; font-weight: 600; }
 .total { display: flex; align-items: baseline; justify-content: space-between; gap: 1rem; margin: 0; padding-top: 0.75rem; border-top: 2px solid var(--foreground); }
 .total strong { font: 600 1.7rem var(--font-heading); }
 
+.consent { margin: 2rem 0 0; font-weight: 600; }
 .signatures { display: grid; grid-template-columns: 2fr 1fr; gap: 2rem; margin-top: 3rem; break-inside: avoid; }
 .signatures p { margin: 0; padding-top: 0.3rem; border-top: 1px solid var(--muted-foreground); color: var(--muted-foreground); font-size: 0.78rem; }
 

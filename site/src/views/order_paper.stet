@@ -1,8 +1,11 @@
-// A change order, as the client sees it.
+// A change order or an estimate, as the client sees it.
 import locale
+import time { Date }
 import extra/data_table
+import ../estimate_text
 import ../order_text { Filed, Line }
-import ../rules/order { Order }
+import ../rules/estimate { Estimate }
+import ../rules/terms { Money, Terms }
 import ../words
 import ./history { History }
 
@@ -10,26 +13,10 @@ import ./history { History }
 pub view OrderPaper(filed: Filed, line_buttons: view(Line)) {
   order = filed.order
 
-  <article class="paper" aria-label="Change order {filed.number}">
-    <header>
-      <hgroup>
-        <p class="agency">{order.terms.agency}</p>
-        <h2>"Change order {filed.number}"</h2>
-      </hgroup>
-      <span class="seal" class.accepted={order.status == :accepted}>{filed.status}</span>
-    </header>
-    <dl>
-      <div><dt>"Client"</dt><dd>{order.terms.client}</dd></div>
-      <div><dt>"Project"</dt><dd>{order.terms.project}</dd></div>
-      <div><dt>"Date"</dt><dd>{locale.date(order.date, :long)}</dd></div>
-    </dl>
+  <Paper title="Change order {filed.number}" seal={filed.status} is_accepted={order.status == :accepted} terms={order.terms} date={order.date}>
     <p>{order_text.opening(order)}</p>
     if filed.replaces is some(note) { <p class="replaces">{note}</p> }
-    <Lines order={order} line_buttons={line_buttons}/>
-    <p class="total">
-      <span>"Total for {words.hours(order.hours())}"</span>
-      <strong>{words.money(order.total(), order.terms)}</strong>
-    </p>
+    <Lines lines={order_text.lines(order)} total={order.total()} terms={order.terms} line_buttons={line_buttons}/>
     <div class="signatures">
       <p>"Accepted for {order.terms.client}"</p>
       <p>"Date"</p>
@@ -41,17 +28,50 @@ pub view OrderPaper(filed: Filed, line_buttons: view(Line)) {
         <History card={card} terms={order.terms}/>
       </section>
     }
+  </Paper>
+}
+
+pub view EstimatePaper(estimate: Estimate, position: Size) {
+  <Paper title="Estimate {words.estimate_number(position)}" seal={words.outcome_title(estimate.outcome)} is_accepted={estimate.outcome is :agreed(_)} terms={estimate.terms} date={estimate.date}>
+    <p>{estimate_text.opening(estimate)}</p>
+    <Lines lines={estimate_text.lines(estimate)} total={estimate.total()} terms={estimate.terms}/>
+    if estimate.outcome is :agreed(consent) {
+      <p class="consent">"{words.consent(consent)}."</p>
+    } else if estimate.outcome == :sent {
+      <div class="signatures">
+        <p>"Agreed for {estimate.terms.client}"</p>
+        <p>"Date"</p>
+      </div>
+    }
+  </Paper>
+}
+
+view Paper(title: Str, seal: Str, is_accepted: Bool, terms: Terms, date: Date, children: view()) {
+  <article class="paper" aria-label={title}>
+    <header>
+      <hgroup>
+        <p class="agency">{terms.agency}</p>
+        <h2>{title}</h2>
+      </hgroup>
+      <span class="seal" class.accepted={is_accepted}>{seal}</span>
+    </header>
+    <dl>
+      <div><dt>"Client"</dt><dd>{terms.client}</dd></div>
+      <div><dt>"Project"</dt><dd>{terms.project}</dd></div>
+      <div><dt>"Date"</dt><dd>{locale.date(date, :long)}</dd></div>
+    </dl>
+    children()
   </article>
 }
 
-view Lines(order: Order, line_buttons: view(Line)) {
+view Lines(lines: List<Line>, total: Money, terms: Terms, line_buttons: view(Line)) {
   live columns = [
     data_table.column("change", "Change", sortable: false, cell_class: "wrap"),
     data_table.column("hours", "Hours", sortable: false, width: 100),
     data_table.column("amount", "Amount", sortable: false, width: 140),
   ]
   live table = data_table.table(
-    order_text.lines(order),
+    lines,
     line => "{line.work.deliverable}-{line.work.request else -1}",
     @columns,
     is_paged: false,
@@ -68,10 +88,14 @@ view Lines(order: Order, line_buttons: view(Line)) {
         </div>
         "hours" => <span class="line-hours">{words.hours(line.hours)}</span>
         else => <div class="charge">
-          <span class="amount">{words.money(line.amount, order.terms)}</span>
+          <span class="amount">{words.money(line.amount, terms)}</span>
           line_buttons(line)
         </div>
       }
     }
   </data_table.Table>
+  <p class="total">
+    <span>"Total for {words.hours(lines.sum(line => line.hours))}"</span>
+    <strong>{words.money(total, terms)}</strong>
+  </p>
 }

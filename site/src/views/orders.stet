@@ -1,15 +1,17 @@
-// The screen with the draft change order, and those that have been issued.
+// The screen with the draft change order, those that have been issued, and the estimates.
 import icons { Icon }
 import widgets/dialog
 import widgets/toasts
 import ../desk
+import ../estimate_text
 import ../order_text { Filed }
 import ../rules/contract { Contract }
+import ../rules/estimate { Estimate }
 import ../rules/order { Order, Status }
 import ../screens
 import ../words
-import ./order_list { OrderList, Reminders, set_waived }
-import ./order_paper { OrderPaper }
+import ./order_list { EstimateList, OrderList, Reminders, set_waived }
+import ./order_paper { EstimatePaper, OrderPaper }
 
 pub view OrdersScreen(contract: Contract) {
   live ledger = contract.ledger
@@ -18,15 +20,19 @@ pub view OrdersScreen(contract: Contract) {
   <div class="orders-screen">
     <aside>
       <OrderList draft={@draft.order} orders={@ledger.orders}/>
+      if not @ledger.estimates.is_empty() { <EstimateList estimates={@ledger.estimates}/> }
       <Reminders contract={contract}/>
     </aside>
     <div class="shown">
-      if screens.chosen_order is some(position) and @ledger.orders.get(position) is some(order) {
+      if screens.paper is :order(position) and @ledger.orders.get(position) is some(order) {
         <Issued
           key={position}
           filed={order_text.file(order, position, @ledger)}
           position={position}
         />
+      } else if screens.paper is :estimate(position)
+          and @ledger.estimates.get(position) is some(estimate) {
+        <Quoted key={position} estimate={estimate} position={position}/>
       } else if @draft.order.entries.is_empty() {
         <div class="empty">
           <Icon name={icons.receipt_text}/>
@@ -52,13 +58,15 @@ pub view OrdersScreen(contract: Contract) {
       accept: "Issue it",
     )
 
-    if is_sure and desk.change(it => it.issue(seen.order)) { screens.choose_order(position) }
+    if is_sure and desk.change(it => it.issue(seen.order)) {
+      screens.choose_paper(:order(position))
+    }
   }
 }
 
 view Draft(filed: Filed, on.issue) {
   <div class="toolbar">
-    <ShareButtons filed={filed}/>
+    <ShareButtons on.copy={copy_text(order_text.plain(filed))}/>
     <button class="primary" on.click={on.issue()}>"Issue {filed.number}"</button>
   </div>
   <OrderPaper filed={filed}>
@@ -94,7 +102,7 @@ view Issued(filed: Filed, position: Size) {
   }
 
   <div class="toolbar">
-    <ShareButtons filed={filed}/>
+    <ShareButtons on.copy={copy_text(order_text.plain(filed))}/>
     if filed.order.status != :void { <button on.click={void()}>"Void"</button> }
     if filed.order.status == :issued {
       <button class="primary" on.click={mark(position, filed.order, :accepted)}>
@@ -105,19 +113,26 @@ view Issued(filed: Filed, position: Size) {
   <OrderPaper filed={filed}/>
 }
 
-view ShareButtons(filed: Filed) {
-  action copy_text() {
-    skip if running
+view Quoted(estimate: Estimate, position: Size) {
+  <div class="toolbar">
+    <ShareButtons on.copy={copy_text(estimate_text.plain(estimate, position))}/>
+  </div>
+  <EstimatePaper estimate={estimate} position={position}/>
+}
 
-    if await Clipboard.write(order_text.plain(filed)) {
-      toasts.show("Copied, ready to paste into an email.")
-    } else {
-      toasts.show("This browser wouldn't copy it.", kind: :error)
-    }
+action copy_text(text: Text) {
+  skip if running
+
+  if await Clipboard.write(text) {
+    toasts.show("Copied, ready to paste into an email.")
+  } else {
+    toasts.show("This browser wouldn't copy it.", kind: :error)
   }
+}
 
+view ShareButtons(on.copy) {
   <button class="ghost" on.click={Window.print()}><Icon name={icons.printer}/>"Print"</button>
-  <button class="ghost copy" on.click={copy_text()}>
+  <button class="ghost copy" on.click={on.copy()}>
     <Icon name={icons.clipboard_copy}/>"Copy as text"
   </button>
 }
