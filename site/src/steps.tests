@@ -76,3 +76,22 @@ pub fn save_elsewhere(tab: BrowserTab, accounts: List<Account>) {
 pub fn saved_accounts(tab: BrowserTab) -> List<Account> {
   json.decode<Agency>(tab.stored(:unsent, "agency") else "").accounts
 }
+
+// Starts that contract, and asks for some new scope on its card.
+pub fn start_new_scope(tab: BrowserTab) {
+  start_poster(tab)
+  record(tab, "New scope", "Stays in Brief")
+}
+
+// Fills in an estimate on the open card, with a figure for each request's note, and sends it.
+pub fn send_estimate(tab: BrowserTab, number: Str, quoted: [(Str, Str)]) {
+  tab.click("Send an estimate")
+  for (note, hours) in quoted { tab.type("Hours for: {note}", hours) }
+  tab.click("Send {number}")
+}
+
+pub fn mark_agreed(tab: BrowserTab, number: Str) {
+  tab.click("Mark as agreed: {number}")
+  tab.type("Who agreed?", "Maya")
+  tab.click("Save")
+}

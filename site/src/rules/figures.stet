@@ -124,3 +124,14 @@ pub fn waived(contract: Contract) -> Map<Work, Hours> {
 
   found
 }
+
+// How a request stands against its estimates. Its used hours are billed, or in the draft.
+pub data Usage { agreed: Hours, used: Hours, left: Hours }
+
+// Returns none if the work has no estimate, or is free.
+pub fn usage(contract: Contract, work: Work) -> Usage? {
+  agreed = try contract.ledger.agreed_hours(work)
+  if contract.class_of(work) != :billable { return none }
+  used = contract.ledger.billed_on(work) + contract.ledger.unbilled_on(work) - contract.held_on(work)
+  Usage { agreed, used, left: max(agreed - used, 0) }
+}

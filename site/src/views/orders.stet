@@ -10,6 +10,7 @@ import ../rules/estimate { Estimate }
 import ../rules/order { Order, Status }
 import ../screens
 import ../words
+import ./estimate_answer { AnswerButtons }
 import ./order_list { EstimateList, OrderList, Reminders, set_waived }
 import ./order_paper { EstimatePaper, OrderPaper }
 
@@ -116,6 +117,7 @@ view Issued(filed: Filed, position: Size) {
 view Quoted(estimate: Estimate, position: Size) {
   <div class="toolbar">
     <ShareButtons on.copy={copy_text(estimate_text.plain(estimate, position))}/>
+    if estimate.outcome == :sent { <AnswerButtons estimate={estimate} position={position}/> }
   </div>
   <EstimatePaper estimate={estimate} position={position}/>
 }

@@ -9,6 +9,7 @@ import ../rules/deliverable { Deliverable }
 import ../rules/figures
 import ../rules/stage { Stage }
 import ../words
+import ./estimates { Estimates }
 import ./history { History }
 import ./log_form { LogForm }
 import ./marks { HoursBar, RoundDots }
@@ -54,6 +55,7 @@ pub view CardSheet(card: Deliverable, contract: Contract) {
           <RoundDots used={card.rounds_used()} included={contract.terms.included_rounds}/>
         </header>
         <Requests card={card} contract={contract}/>
+        <Estimates card={card} contract={contract}/>
         <header class="apart">
           <h3>"Hours"</h3><span class="all-hours">{words.hours(@tally.total())}</span>
         </header>
