@@ -17,11 +17,13 @@
 html, body { background: var(--paper); }
 body { overflow-wrap: break-word; }
 
-/* Each class of hours has a fill for shapes, a tone for text and a wash for backgrounds. */
+/* Each class of hours has a fill for shapes, a tone for text and a wash for backgrounds. So do
+   held hours. */
 .included { --fill: var(--included); --tone: light-dark(#17695f, #6fd0c3); }
 .absorbed { --fill: var(--absorbed); --tone: light-dark(#855600, #efc36b); }
 .billable { --fill: var(--billable); --tone: light-dark(#b02a1c, #ff9385); }
-.included, .absorbed, .billable { --wash: color-mix(in srgb, var(--fill) 10%, var(--card)); }
+.held { --fill: light-dark(#7a55b8, #b79af0); --tone: light-dark(#5f3d9c, #c9b2f7); }
+.included, .absorbed, .billable, .held { --wash: color-mix(in srgb, var(--fill) 10%, var(--card)); }
 
 @media print {
   :root { color-scheme: light; }

@@ -18,6 +18,8 @@ pub data Row {
   class: Class,
   billing: Text,
   hours: Hours,
+  is_held: Bool,
+  part_of: Hours?,  // The whole entry's hours, if it has other rows.
 }
 
 pub Row is fields.Fields
@@ -47,6 +49,8 @@ fn rows_for(contract: Contract, draft: Order, id: Int) -> List<Row> {
       :waived => "Waived"
     },
     hours: part.hours,
+    is_held: part.place == :held,
+    part_of: if part.hours < entry.hours { entry.hours } else { none },
   })
 }
 

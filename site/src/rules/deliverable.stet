@@ -257,6 +257,10 @@ pub fn Deliverable.rounds_used(self) -> Size {
   rounds.rounds(@cases()).size
 }
 
+pub fn Deliverable.requested_work(self) -> List<Work> {
+  List.filled_by(@requests.size, at => Work { deliverable: @id, request: at })
+}
+
 // Returns the latest request, or the agreed work if there's been none.
 pub fn Deliverable.current_work(self) -> Work {
   Work { deliverable: @id, request: if @requests.is_empty() { none } else { @requests.size - 1 } }

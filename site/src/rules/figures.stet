@@ -1,5 +1,6 @@
 // The sums that the page shows.
 import ./contract { Contract }
+import ./deliverable { Deliverable }
 import ./order { Entry, Work }
 import ./rounds { Class }
 import ./terms { Hours, Money }
@@ -134,4 +135,24 @@ pub fn usage(contract: Contract, work: Work) -> Usage? {
   if contract.class_of(work) != :billable { return none }
   used = contract.ledger.billed_on(work) + contract.ledger.unbilled_on(work) - contract.held_on(work)
   Usage { agreed, used, left: max(agreed - used, 0) }
+}
+
+// Returns how many of some hours would be held, if they were logged now.
+pub fn would_hold(contract: Contract, work: Work, hours: Hours) -> Hours {
+  max(hours - (usage(contract, work)?.left else return 0), 0)
+}
+
+pub fn held_on_card(contract: Contract, card: Deliverable) -> Hours {
+  card.requested_work().sum(work => contract.held_on(work))
+}
+
+// Returns each piece of work that has held hours, and how many.
+pub fn held(contract: Contract) -> Map<Work, Hours> {
+  var found = Map<Work, Hours>()
+  for work in contract.deliverables.flat_map(card => card.requested_work()) {
+    hours = contract.held_on(work)
+    if hours > 0 { found[work] = hours }
+  }
+
+  found
 }

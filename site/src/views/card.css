@@ -22,7 +22,7 @@ footer { align-items: center; color: var(--muted-foreground); font-size: 0.78rem
 }
 .request p { display: -webkit-box; overflow: hidden; -webkit-box-orient: vertical; -webkit-line-clamp: 3; }
 
-.request .reopened, .warning-line, .signed {
+.request .reopened, .warning-line, .mark, .signed {
   display: flex;
   gap: 0.35em;
   color: var(--tone);

@@ -11,6 +11,7 @@ import ./marks { HoursBar, RoundDots, Stamp }
 pub view Card(card: Deliverable, contract: Contract) {
   live included = contract.terms.included_rounds
   live tally = figures.deliverable_tally(contract, card.id)
+  live held = figures.held_on_card(contract, card)
 
   <article class="deliverable" aria-label={card.title} on.click={dialogs.open_card(card.id)}>
     <header>
@@ -35,6 +36,10 @@ pub view Card(card: Deliverable, contract: Contract) {
         <Icon name={icons.triangle_alert}/>"Feedback now is extra"
       </p>
     }
+    if card.requested_work().any(work => contract.ledger.awaits_answer_on(work)) {
+      <p class="mark held"><Icon name={icons.hourglass}/>"Awaiting an answer"</p>
+    }
+    if @held > 0 { <p class="mark held"><Icon name={icons.circle_pause}/>"{words.hours(@held)} held"</p> }
     <SignOffs card={card}/>
     <footer>
       <RoundDots used={card.rounds_used()} included={@included}/>

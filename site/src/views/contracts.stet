@@ -14,7 +14,7 @@ action delete_contract() {
   account = copy desk.account else return
   is_sure = await dialog.confirm(
     "Delete {account.contract.terms.project}?",
-    detail: "Its deliverables and hours go with it.",
+    detail: "Its deliverables, hours and estimates go with it.",
     accept: "Delete it",
     is_destructive: true,
   )

@@ -9,3 +9,4 @@ p { margin: 0; }
 
 .answering { display: flex; flex-wrap: wrap; gap: 0.4rem; padding: 0.55rem 0.7rem; border-radius: 6px; background: var(--tray); }
 .answering p { width: 100%; font-weight: 600; }
+.held { color: var(--tone); }

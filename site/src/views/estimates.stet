@@ -8,12 +8,12 @@ import ../rules/order { Work }
 import ../screens
 import ../words
 import ./estimate_answer { AnswerButtons }
+import ./order_list { WaiveHeld }
 import ./send_estimate { SendEstimateDialog }
 
 pub view Estimates(card: Deliverable, contract: Contract) {
   var is_sending = false
-  live requests =
-    List.filled_by(card.requests.size, at => Work { deliverable: card.id, request: at })
+  live requests = card.requested_work()
   live estimated = @requests.filter(work => contract.ledger.agreed_hours(work) is not none)
   live can_send = @requests.any(work => contract.class_of(work) == :billable)
 
@@ -77,6 +77,11 @@ view Standing(work: Work, card: Deliverable, contract: Contract) {
         <span><b>{words.hours(usage.agreed)}</b>" agreed"</span>
         <span><b>{words.hours(usage.used)}</b>" used"</span>
         <span><b>{words.hours(usage.left)}</b>" left"</span>
+        held = contract.held_on(work)
+        if held > 0 {
+          <span class="held"><b>{words.hours(held)}</b>" held"</span>
+          <WaiveHeld work={work} label={request.answers.note}/>
+        }
       </p>
     } else {
       <p class="usage muted">"This isn't billable now, so its estimates have no effect."</p>

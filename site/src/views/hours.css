@@ -15,5 +15,5 @@ p { margin: 0.3rem 0 0; font-size: 0.8rem; }
 .timesheet :global(th) { background: var(--card); }
 .listed { align-self: center; }
 .work { overflow-wrap: anywhere; }
-.work small { display: block; color: var(--muted-foreground); }
+.work small, .share small { display: block; color: var(--muted-foreground); }
 .class-name { padding: 0.15em 0.6em; border-radius: 99px; background: var(--wash); color: var(--tone); font-size: 0.8rem; font-weight: 600; }

@@ -65,6 +65,8 @@ view Timesheet(contract: Contract) {
       view buttons() {
         <span class="listed">
           "{words.hours(@table.matching_rows().sum(row => row.hours))} listed"
+          held = @table.matching_rows().filter(row => row.is_held).sum(row => row.hours)
+          if held > 0 { ", {words.hours(held)} held" }
         </span>
         <button
           on.click={Files.download(File([timesheet.to_csv(@table.matching_rows())], "hours.csv"))}
@@ -87,10 +89,19 @@ view Cell(row: Row, field: Str, is_billed: Bool) {
     "deliverable" => "{row.deliverable}"
     "work" => <div class="work">{row.work}<small>{row.note}</small></div>
     "class" => <span class="class-name {row.class.name}">{row.class.title}</span>
-    "billing" => "{row.billing}"
-    "hours" => "{words.hours(row.hours)}"
+    "billing" => <span class.class-name={row.is_held} class.held={row.is_held}>{row.billing}</span>
+    "hours" => <div class="share">
+      {words.hours(row.hours)}
+      if row.part_of is some(whole) { <small>" of {words.hours(whole)}"</small> }
+    </div>
     else => if not is_billed {
-      <button class="ghost icon small" aria-label="Remove these hours" on.click={remove()}>
+      whole = row.part_of.map(it => "Remove all {words.hours(it)} of this entry")
+      <button
+        class="ghost icon small"
+        aria-label={whole else "Remove these hours"}
+        data-tip={whole}
+        on.click={remove()}
+      >
         <Icon name={icons.trash_2}/>
       </button>
     }

@@ -4,15 +4,15 @@ import ../desk
 import ../dialogs
 import ../rules/contract { Contract }
 import ../rules/deliverable { Deliverable }
+import ../rules/figures
 import ../rules/order { Entry, Work }
 import ../rules/rounds { Class }
-import ../rules/terms { LoggedHours }
+import ../rules/terms { Hours, LoggedHours }
 import ../words
 
 // Returns all that a card's hours can be spent on.
 fn work_on(card: Deliverable) -> List<Work> {
-  requests = List.filled_by(card.requests.size, at => Work { deliverable: card.id, request: at })
-  [Work { deliverable: card.id }] + requests
+  [Work { deliverable: card.id }] + card.requested_work()
 }
 
 fn class_of(work: Work, card: Deliverable, contract: Contract) -> Class {
@@ -32,6 +32,12 @@ pub view LogForm(card: Deliverable, contract: Contract) {
     @choices.find_where(it => it == dialogs.chosen_work)
   }
 
+  live would_hold: Hours = if @choice is some(at) and @hours is some(typed) {
+    figures.would_hold(contract, @choices[at], typed)
+  } else {
+    0
+  }
+
   // A request that's undone mustn't leave its place chosen for the next one.
   task forget_a_request_that_has_gone {
     restart on card.requests.size
@@ -47,9 +53,11 @@ pub view LogForm(card: Deliverable, contract: Contract) {
       note: @note.trim(),
     }
 
+    held = figures.would_hold(contract, entry.work, entry.hours)
     if not desk.change(it => it.log(entry)) { return }
     (@hours, @note) = (none, "")
-    toasts.show("Logged {words.hours(entry.hours)} as {class_of(entry.work, card, contract).name}.")
+    logged = "Logged {words.hours(entry.hours)} as {class_of(entry.work, card, contract).name}"
+    toasts.show(if held > 0 { "{logged}, with {words.hours(held)} held." } else { "{logged}." })
   }
 
   <form on.submit={log()}>
@@ -76,6 +84,11 @@ pub view LogForm(card: Deliverable, contract: Contract) {
       <label>"Hours" <input required inputmode="decimal" value={edit @hours}/></label>
       <label>"Date" <input required type="date" value={edit @date}/></label>
     </div>
+    <p class="would-hold held" role="status">
+      if @would_hold > 0 {
+        "{words.hours(@would_hold)} would be held, until the client agrees to more."
+      }
+    </p>
     <div class="last">
       <label>"Note" <input placeholder="Optional" value={edit @note}/></label>
       <button>"Log hours"</button>

@@ -11,3 +11,4 @@ section { display: grid; gap: 0.5rem; padding: 0.7rem 0.8rem; border-radius: var
 h2 { margin: 0; color: var(--tone); font: 700 0.8rem var(--font-sans); }
 p { display: flex; align-items: start; justify-content: space-between; gap: 0.5rem; margin: 0; overflow-wrap: anywhere; }
 p button { flex: none; background: var(--card); }
+p b { margin-left: auto; white-space: nowrap; }

@@ -13,6 +13,15 @@ pub fn set_waived(work: Work, is_waived: Bool) {
   desk.change(contract => contract.set_waived(work, is_waived))
 }
 
+pub view WaiveHeld(work: Work, label: Str) {
+  fn waive() {
+    chosen = work
+    desk.change(contract => contract.waive_held(chosen))
+  }
+
+  <button class="small" aria-label="Waive held hours: {label}" on.click={waive()}>"Waive held"</button>
+}
+
 pub view OrderList(draft: Order, orders: [Order]) {
   <nav aria-label="Change orders">
     <OrderChoice order={draft} paper={:draft} title="Draft" status="Not yet billed"/>
@@ -54,8 +63,22 @@ view Choice(paper: Paper, title: Str, status: Str, sum: Str, hours: Hours, ...bu
 // The extra work that the draft leaves out.
 pub view Reminders(contract: Contract) {
   live unlogged = figures.unlogged(contract)
+  live held = figures.held(contract)
   live waived = figures.waived(contract)
 
+  if not @held.is_empty() {
+    <section class="held">
+      <h2>"Held until the client agrees"</h2>
+      for work, hours in @held {
+        card = contract.deliverable(work.deliverable) else continue
+        <p>
+          <Described work={work} contract={contract}/>
+          <b>{words.hours(hours)}</b>
+          <WaiveHeld work={work} label={words.work(card, work.request, contract.terms)}/>
+        </p>
+      }
+    </section>
+  }
   if not @unlogged.is_empty() {
     <section class="unlogged billable">
       <h2>"Extra, but no hours yet"</h2>
@@ -74,7 +97,9 @@ pub view Reminders(contract: Contract) {
         <p>
           <Described work={work} contract={contract}/>
           <button class="small" on.click={set_waived(work, false)}>
-            "Bill {words.hours(hours)}"
+            // With an estimate, they may be held and not billed.
+            if contract.ledger.agreed_hours(work) is none { "Bill " } else { "Take back " }
+            {words.hours(hours)}
           </button>
         </p>
       }

@@ -7,6 +7,7 @@ import ../estimate_text
 import ../order_text { Filed }
 import ../rules/contract { Contract }
 import ../rules/estimate { Estimate }
+import ../rules/figures
 import ../rules/order { Order, Status }
 import ../screens
 import ../words
@@ -40,6 +41,7 @@ pub view OrdersScreen(contract: Contract) {
           <h2>"Nothing to bill"</h2>
           <p>
             "Hours that you log on extra rounds, new scope or reopened approvals are drafted here."
+            if not figures.held(contract).is_empty() { " Held hours come once the client agrees to them." }
           </p>
         </div>
       } else {
@@ -94,7 +96,7 @@ view Issued(filed: Filed, position: Size) {
     (at, seen) = (position, copy filed.order)
     is_sure = await dialog.confirm(
       "Void {filed.number}?",
-      detail: "Its hours go back into the draft. Tell the client that it's withdrawn, and credit anything they've paid on it. This can't be undone.",
+      detail: "Its hours go back into the draft, as far as any estimate allows. Tell the client that it's withdrawn, and credit anything they've paid on it. This can't be undone.",
       accept: "Void it",
       is_destructive: true,
     )

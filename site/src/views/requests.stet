@@ -6,6 +6,7 @@ import ../desk
 import ../rules/contract { Contract }
 import ../rules/deliverable { Deliverable }
 import ../rules/figures
+import ../rules/order { Work }
 import ../rules/refusal { Refusal }
 import ../rules/rounds { Answers, Case, Request }
 import ../rules/terms { Terms }
@@ -57,11 +58,12 @@ pub view Requests(card: Deliverable, contract: Contract) {
     </div>
   }
   if @correcting is some(index) and index < card.requests.size {
+    agreement = contract.ledger.agreement(Work { deliverable: card.id, request: index })
     <CorrectionDialog
       key={index}
       card={card}
       index={index}
-      terms={contract.terms}
+      terms={Terms { ..contract.terms, rate: agreement?.rate else contract.terms.rate }}
       on.close={@correcting = none}
     />
   }

@@ -16,6 +16,7 @@ dt { color: var(--tone); font-size: 0.8rem; font-weight: 700; }
 dd { margin: 0; }
 .figure { font: 600 1.45rem/1.2 var(--font-heading); }
 .aside { color: var(--muted-foreground); font-size: 0.75rem; }
+.held { color: var(--tone); font-size: 0.75rem; font-weight: 700; }
 
 .to-bill {
   display: grid;

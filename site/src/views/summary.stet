@@ -13,6 +13,7 @@ import ./marks { HoursBar }
 pub view Summary(contract: Contract) {
   live terms = contract.terms
   live tally = figures.contract_tally(contract)
+  live held = figures.held(contract).values().sum()
   live to_bill = contract.draft(desk.date).total()
 
   <section class="summary" aria-label="Contract">
@@ -40,6 +41,7 @@ pub view Summary(contract: Contract) {
                 :billable => "{words.money(figures.billed(contract), @terms)} billed so far"
               }
             </dd>
+            if class == :billable and @held > 0 { <dd class="held">"{words.hours(@held)} held"</dd> }
           </div>
         }
       </dl>

@@ -75,7 +75,7 @@ pub view TermsDialog(purpose: TermsPurpose) {
       </div>
       if purpose == :amend {
         <p class="muted">
-          "New terms apply to all the hours that haven't been billed, including past ones."
+          "New terms apply to all the hours that haven't been billed, including past ones. Estimates keep their own rates."
         </p>
       }
       <footer>
