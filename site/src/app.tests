@@ -10,6 +10,7 @@ test "a first visit shows the sample's cards and figures" {
   expect tab.texts(css(".summary .aside"))
     == ["covered by the fee", "$1,330.00 on us", "$560.00 billed so far"]
   expect tab.texts(css(".to-bill strong")) == ["$2,030.00"]
+  expect tab.count(css(".held")) == 0
 }
 
 test "a card shows its rounds, its hours and why it came back" {

@@ -18,6 +18,7 @@ test "what was saved before estimates has the same figures and orders, and nothi
   }
 
   expect figures(tab) == ["8 h", "1.5 h", "6 h", "$200.00"]
+  expect tab.count(css(".held")) == 0
   tab.click(role(:tab, "Hours"))
   expect tab.texts(css("tbody td:nth-child(5)"))
     == ["Not yet billed", "Waived", "CO-002", "CO-002", ""]
