@@ -119,11 +119,13 @@ pub fn order_number(index: Size) -> Text { "CO-{(index + 1).zero_pad(3)}" }
 
 pub fn estimate_number(index: Size) -> Text { "EST-{(index + 1).zero_pad(3)}" }
 
-pub fn consent(given: Consent) -> Text { "Agreed by {given.name} on {locale.date(given.date, :long)}" }
+pub fn consent(given: Consent) -> Text {
+  "Agreed by {given.name} on {locale.date(given.date, :long)}"
+}
 
 pub table outcome_title(outcome: Outcome) -> Str {
-  :sent => "Sent"
+  :sent      => "Sent"
   :agreed(_) => "Agreed"
-  :declined => "Declined"
+  :declined  => "Declined"
   :withdrawn => "Withdrawn"
 }

@@ -133,7 +133,8 @@ pub data Usage { agreed: Hours, used: Hours, left: Hours }
 pub fn usage(contract: Contract, work: Work) -> Usage? {
   agreed = try contract.ledger.agreed_hours(work)
   if contract.class_of(work) != :billable { return none }
-  used = contract.ledger.billed_on(work) + contract.ledger.unbilled_on(work) - contract.held_on(work)
+  used =
+    contract.ledger.billed_on(work) + contract.ledger.unbilled_on(work) - contract.held_on(work)
   Usage { agreed, used, left: max(agreed - used, 0) }
 }
 

@@ -183,7 +183,9 @@ pub fn Model.held(self, entry: Logged) -> Int {
 
   var start = @billed_on(entry.card, entry.request), end = start
   for other in @logged_on(entry.card, entry.request) {
-    if other.id <= entry.id { (start, end) = (end, end + other.hours - other.waived - @billed(other.id)) }
+    if other.id <= entry.id {
+      (start, end) = (end, end + other.hours - other.waived - @billed(other.id))
+    }
   }
 
   max(end, agreed) - max(start, agreed)
@@ -197,7 +199,8 @@ pub fn Model.drafted(self, entry: Logged) -> Int {
 pub fn Model.hours_in(self, class: Class, entry: Logged) -> Int {
   own = @class_of(entry.card, entry.request)
   waived = if own == :billable { entry.waived } else { 0 }
-  (if class == own { entry.hours - waived } else { 0 }) + (if class == :absorbed { waived } else { 0 })
+  (if class == own { entry.hours - waived } else { 0 })
+    + (if class == :absorbed { waived } else { 0 })
 }
 
 pub fn Model.draft(self) -> Bill {

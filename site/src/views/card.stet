@@ -39,7 +39,9 @@ pub view Card(card: Deliverable, contract: Contract) {
     if card.requested_work().any(work => contract.ledger.awaits_answer_on(work)) {
       <p class="mark held"><Icon name={icons.hourglass}/>"Awaiting an answer"</p>
     }
-    if @held > 0 { <p class="mark held"><Icon name={icons.circle_pause}/>"{words.hours(@held)} held"</p> }
+    if @held > 0 {
+      <p class="mark held"><Icon name={icons.circle_pause}/>"{words.hours(@held)} held"</p>
+    }
     <SignOffs card={card}/>
     <footer>
       <RoundDots used={card.rounds_used()} included={@included}/>

@@ -13,9 +13,15 @@ pub view AnswerButtons(estimate: Estimate, position: Size) {
   var is_agreeing = false
   live number = words.estimate_number(position)
 
-  <button aria-label="Withdraw {@number}" on.click={record(position, estimate, :withdrawn)}>"Withdraw"</button>
-  <button aria-label="Mark as declined: {@number}" on.click={record(position, estimate, :declined)}>"Mark as declined"</button>
-  <button class="primary" aria-label="Mark as agreed: {@number}" on.click={@is_agreeing = true}>"Mark as agreed"</button>
+  <button aria-label="Withdraw {@number}" on.click={record(position, estimate, :withdrawn)}>
+    "Withdraw"
+  </button>
+  <button aria-label="Mark as declined: {@number}" on.click={record(position, estimate, :declined)}>
+    "Mark as declined"
+  </button>
+  <button class="primary" aria-label="Mark as agreed: {@number}" on.click={@is_agreeing = true}>
+    "Mark as agreed"
+  </button>
   if @is_agreeing {
     <AgreeDialog estimate={estimate} position={position} on.close={@is_agreeing = false}/>
   }

@@ -19,20 +19,35 @@ pub view WaiveHeld(work: Work, label: Str) {
     desk.change(contract => contract.waive_held(chosen))
   }
 
-  <button class="small" aria-label="Waive held hours: {label}" on.click={waive()}>"Waive held"</button>
+  <button class="small" aria-label="Waive held hours: {label}" on.click={waive()}>
+    "Waive held"
+  </button>
 }
 
 pub view OrderList(draft: Order, orders: [Order]) {
   <nav aria-label="Change orders">
     <OrderChoice order={draft} paper={:draft} title="Draft" status="Not yet billed"/>
     for at in reverse 0..orders.size {
-      <OrderChoice order={orders[at]} paper={:order(at)} title={words.order_number(at)} status={orders[at].status.title}/>
+      <OrderChoice
+        order={orders[at]}
+        paper={:order(at)}
+        title={words.order_number(at)}
+        status={orders[at].status.title}
+      />
     }
   </nav>
 }
 
 view OrderChoice(order: Order, paper: Paper, title: Str, status: Str) {
-  <Choice class="order" class.void={order.status == :void} paper={paper} title={title} status={status} sum={words.money(order.total(), order.terms)} hours={order.hours()}/>
+  <Choice
+    class="order"
+    class.void={order.status == :void}
+    paper={paper}
+    title={title}
+    status={status}
+    sum={words.money(order.total(), order.terms)}
+    hours={order.hours()}
+  />
 }
 
 pub view EstimateList(estimates: [Estimate]) {
@@ -40,7 +55,15 @@ pub view EstimateList(estimates: [Estimate]) {
     <h2>"Estimates"</h2>
     for at in reverse 0..estimates.size {
       estimate = estimates[at]
-      <Choice class="estimate" class.void={not estimate.stands()} paper={:estimate(at)} title={words.estimate_number(at)} status="{words.outcome_title(estimate.outcome)} · {estimate.card.title}" sum={words.money(estimate.total(), estimate.terms)} hours={estimate.total_hours()}/>
+      <Choice
+        class="estimate"
+        class.void={not estimate.stands()}
+        paper={:estimate(at)}
+        title={words.estimate_number(at)}
+        status="{words.outcome_title(estimate.outcome)} · {estimate.card.title}"
+        sum={words.money(estimate.total(), estimate.terms)}
+        hours={estimate.total_hours()}
+      />
     }
   </nav>
 }

@@ -13,10 +13,21 @@ import ./history { History }
 pub view OrderPaper(filed: Filed, line_buttons: view(Line)) {
   order = filed.order
 
-  <Paper title="Change order {filed.number}" seal={filed.status} is_accepted={order.status == :accepted} terms={order.terms} date={order.date}>
+  <Paper
+    title="Change order {filed.number}"
+    seal={filed.status}
+    is_accepted={order.status == :accepted}
+    terms={order.terms}
+    date={order.date}
+  >
     <p>{order_text.opening(order)}</p>
     if filed.replaces is some(note) { <p class="replaces">{note}</p> }
-    <Lines lines={order_text.lines(order)} total={order.total()} terms={order.terms} line_buttons={line_buttons}/>
+    <Lines
+      lines={order_text.lines(order)}
+      total={order.total()}
+      terms={order.terms}
+      line_buttons={line_buttons}
+    />
     <div class="signatures">
       <p>"Accepted for {order.terms.client}"</p>
       <p>"Date"</p>
@@ -32,7 +43,13 @@ pub view OrderPaper(filed: Filed, line_buttons: view(Line)) {
 }
 
 pub view EstimatePaper(estimate: Estimate, position: Size) {
-  <Paper title="Estimate {words.estimate_number(position)}" seal={words.outcome_title(estimate.outcome)} is_accepted={estimate.outcome is :agreed(_)} terms={estimate.terms} date={estimate.date}>
+  <Paper
+    title="Estimate {words.estimate_number(position)}"
+    seal={words.outcome_title(estimate.outcome)}
+    is_accepted={estimate.outcome is :agreed(_)}
+    terms={estimate.terms}
+    date={estimate.date}
+  >
     <p>{estimate_text.opening(estimate)}</p>
     <Lines lines={estimate_text.lines(estimate)} total={estimate.total()} terms={estimate.terms}/>
     if estimate.outcome is :agreed(consent) {

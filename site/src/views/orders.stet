@@ -41,7 +41,9 @@ pub view OrdersScreen(contract: Contract) {
           <h2>"Nothing to bill"</h2>
           <p>
             "Hours that you log on extra rounds, new scope or reopened approvals are drafted here."
-            if not figures.held(contract).is_empty() { " Held hours come once the client agrees to them." }
+            if not figures.held(contract).is_empty() {
+              " Held hours come once the client agrees to them."
+            }
           </p>
         </div>
       } else {

@@ -23,12 +23,18 @@ fn hint(card: Deliverable, index: Size, contract: Contract) -> Text {
   work = Work { deliverable: card.id, request: index }
   logged = words.hours(figures.requests_tally(contract, card.id, [index]).total())
   so_far = "{logged} logged so far, and {words.hours(contract.ledger.billed_on(work))} billed."
-  if contract.ledger.awaits_answer_on(work) { "{so_far} It already awaits an answer." } else { so_far }
+  if contract.ledger.awaits_answer_on(work) {
+    "{so_far} It already awaits an answer."
+  } else {
+    so_far
+  }
 }
 
 pub view SendEstimateDialog(card: Deliverable, contract: Contract, on.close) {
   var entered = List<LoggedHours?>.filled(card.requests.size, none)
-  live billable = List.filled_by(@entered.size, at => at).filter(at => card.is_billable(at, contract.terms.included_rounds))
+  live billable = List
+    .filled_by(@entered.size, at => at)
+    .filter(at => card.is_billable(at, contract.terms.included_rounds))
   live estimate = Estimate {
     date: desk.date,
     terms: contract.terms,
@@ -44,8 +50,15 @@ pub view SendEstimateDialog(card: Deliverable, contract: Contract, on.close) {
       </p>
       for at in @billable {
         <label class="figure-for">
-          <span>{words.work(card, at, contract.terms)}<small>{hint(card, at, contract)}</small></span>
-          <input inputmode="decimal" aria-label="Hours for: {card.requests[at].answers.note}" placeholder="Hours" value={edit @entered[at]}/>
+          <span>
+            {words.work(card, at, contract.terms)}<small>{hint(card, at, contract)}</small>
+          </span>
+          <input
+            inputmode="decimal"
+            aria-label="Hours for: {card.requests[at].answers.note}"
+            placeholder="Hours"
+            value={edit @entered[at]}
+          />
         </label>
       }
       <p class="quoted" role="status">
@@ -56,7 +69,9 @@ pub view SendEstimateDialog(card: Deliverable, contract: Contract, on.close) {
       </p>
       <footer>
         <button type="button" on.click={on.close()}>"Cancel"</button>
-        <button class="primary">"Send {words.estimate_number(contract.ledger.estimates.size)}"</button>
+        <button class="primary">
+          "Send {words.estimate_number(contract.ledger.estimates.size)}"
+        </button>
       </footer>
     </form>
   </dialog.AlertDialog>

@@ -41,7 +41,9 @@ pub view Summary(contract: Contract) {
                 :billable => "{words.money(figures.billed(contract), @terms)} billed so far"
               }
             </dd>
-            if class == :billable and @held > 0 { <dd class="held">"{words.hours(@held)} held"</dd> }
+            if class == :billable and @held > 0 {
+              <dd class="held">"{words.hours(@held)} held"</dd>
+            }
           </div>
         }
       </dl>
