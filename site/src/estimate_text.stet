@@ -1,7 +1,7 @@
 // What an estimate says to the client.
 import ./order_text { Line }
 import ./rules/estimate { Estimate }
-import ./rules/terms { cents_for, price }
+import ./rules/terms { LoggedHours, cents_for, price }
 import ./words
 
 pub fn opening(estimate: Estimate) -> Text {
@@ -19,14 +19,25 @@ pub fn lines(estimate: Estimate) -> List<Line> {
       and line.amount.units == cents_for(line.hours, estimate.terms.rate)
   }
 
-  estimate.hours.map((index, hours) => Line {
+  var found = List<Line>()
+  for index, hours in estimate.hours { found.push(line_for(index, hours, estimate)) }
+  prove found.map(line => line.amount.units)
+    == estimate.hours.values().map(hours => cents_for(hours, estimate.terms.rate))
+  found
+}
+
+fn line_for(index: Size, hours: LoggedHours, estimate: Estimate) -> Line {
+  claim result.work == estimate.work(index) and result.hours == hours
+  claim result.amount.units == cents_for(hours, estimate.terms.rate)
+
+  Line {
     work: estimate.work(index),
     deliverable: estimate.card.title,
     change: estimate.card.requests[index].answers.note,
     reason: order_text.reason(estimate.card, index, estimate.terms),
     hours,
     amount: price(hours, estimate.terms.rate),
-  })
+  }
 }
 
 // The same estimate as plain text, to paste into an email.

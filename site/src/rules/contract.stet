@@ -25,6 +25,7 @@ pub type Contract {
   claim keeps_to_its_estimates(@terms, @deliverables, @ledger)
   claim every order in @ledger.orders { order.is_justified() }
   claim every pub method { @keeps_orders_of(old self) }
+  claim every pub method except [issue] { @ledger.orders.size == old @ledger.orders.size }
 
 pub Contract is Json
 
@@ -193,7 +194,7 @@ pub fn Contract.held_on(self, work: Work) -> Hours {
 
 pub fn Contract.waive_held(edit self, work: Work) {
   if @class_of(work) != :billable { return }
-  due = @ledger.due()
+  due = @ledger.due(it => it == work)
   waivers = @ledger.entries
     .filter((_, it) => it.work == work)
     .map((id, it) => (id, it.waived() + @ledger.unbilled(id) - (due.get(id)?.hours else 0)))
@@ -234,13 +235,14 @@ spec fn Contract.has_the_same_work_as(self, other: Contract) -> Bool {
 // Whether an order would take no work with an estimate past its agreed hours, and charges each line
 // the agreed rate if it has an estimate, and else the contract's.
 spec fn Contract.keeps_to_what_was_agreed(self, order: Order) -> Bool {
-  every _, part in order.entries {
-    match @ledger.agreed_hours(part.work) {
-      none => order.rate(part.work) == @terms.rate
-      some(agreed) => @ledger.billed_on(part.work) + order.hours_on(part.work) <= agreed
-        and order.rate(part.work) == @ledger.agreement(part.work)?.rate
-    }
-  }
+  every _, part in order.entries { @keeps_to_what_was_agreed_for(part.work, order) }
+}
+
+spec fn Contract.keeps_to_what_was_agreed_for(self, work: Work, order: Order) -> Bool {
+  if @ledger.agreed_hours(work) is none { return order.rate(work) == @terms.rate }
+  agreement = @ledger.agreement(work) else return false
+  @ledger.charged_on(work) + order.hours_on(work) <= agreement.hours
+    and order.rate(work) == agreement.rate
 }
 
 // Returns the next change order, which has all the billable hours that aren't billed or held.
@@ -250,10 +252,21 @@ pub fn Contract.draft(self, today: Date) -> Order {
   }
 
   claim every id, part in result.entries { @ledger.has_part(id, part) }
+
+  // Each unbilled hour of billable work is either in the draft or held.
+  claim every work: Work {
+    result.hours_on(work) + @held_on(work)
+      == if @class_of(work) == :billable { @ledger.unbilled_on(work) } else { 0 }
+  }
+
   claim @keeps_to_what_was_agreed(result)
+  claim every _, part in result.entries {
+    result.agreement(part.work) == @ledger.agreement(part.work)
+  }
+
   claim result.is_justified() and result.terms == @terms and result.status == :issued
 
-  entries = @ledger.due().filter((_, part) => @class_of(part.work) == :billable)
+  entries = @ledger.due(work => @class_of(work) == :billable)
   ids = entries.values().map(entry => entry.work.deliverable)
   deliverables = @deliverables.filter(it => ids.has(it.id))
   prove every id in ids {
@@ -262,9 +275,22 @@ pub fn Contract.draft(self, today: Date) -> Order {
     finds_the_same_card(@deliverables, ids, id)
   }
 
-  var order = Order { date: today, terms: @terms, entries, deliverables }
-  order.agreements = order.lines().keys().filter_map(work => @ledger.agreement(work))
-  order.beside = @ledger.beside(order.entries)
+  agreements = @ledger.agreements_for(entries.values())
+  beside = @ledger.beside(entries)
+  order = Order { date: today, terms: @terms, entries, deliverables, agreements, beside }
+  prove order.is_justified()
+  prove every _, part in order.entries {
+    order.agreement(part.work) == @ledger.agreement(part.work)
+  }
+
+  prove every _, part in order.entries { order.hours_on(part.work) > 0 } by {
+    prove order.entries.values().filter(it => it.work == part.work).has(part)
+  }
+
+  prove every _, part in order.entries {
+    order.hours_on(part.work) == @ledger.fitting_on(part.work)
+  }
+
   order
 }
 
@@ -286,7 +312,9 @@ pub fn Contract.issue(edit self, seen: Order) {
     @ledger.orders == old @ledger.orders + [seen]
   }
 
-  claim if succeeds { (old self).keeps_to_what_was_agreed(seen) }
+  claim if succeeds {
+    (old self).keeps_to_what_was_agreed(@ledger.orders[old @ledger.orders.size])
+  }
 
   if seen.entries.is_empty() { fail Refusal.nothing_to_bill }
   draft = @draft(seen.date)

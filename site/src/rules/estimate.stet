@@ -36,6 +36,15 @@ pub fn Estimate.awaits_answer_on(self, work: Work) -> Bool {
   @outcome == :sent and @figure(work) is not none
 }
 
+pub spec fn Estimate.is_agreed_for(self, work: Work) -> Bool {
+  @outcome is :agreed(_) and @figure(work) is not none
+}
+
+// Whether the two await an answer on the same request.
+pub fn Estimate.clashes_with(self, other: Estimate) -> Bool {
+  @outcome == :sent and @hours.keys().any(request => other.awaits_answer_on(@work(request)))
+}
+
 // Whether its prices are on offer, or have been agreed.
 pub fn Estimate.stands(self) -> Bool { @outcome is :sent | :agreed(_) }
 

@@ -131,6 +131,10 @@ pub data Usage { agreed: Hours, used: Hours, left: Hours }
 
 // Returns none if the work has no estimate, or is free.
 pub fn usage(contract: Contract, work: Work) -> Usage? {
+  claim if result is some(found) {
+    found.left == (contract.ledger.room(work) else 0) - contract.ledger.fitting_on(work)
+  }
+
   agreed = try contract.ledger.agreed_hours(work)
   if contract.class_of(work) != :billable { return none }
   used =

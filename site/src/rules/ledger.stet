@@ -14,24 +14,24 @@ pub type Ledger {
 }
   // No hour is on two orders unless one of them is void, or is both billed and waived.
   // allow(slow-guard): a contract has tens of change orders at most.
-  claim every id, entry in @entries {
-    @orders.sum(order => order.billed(id)) + entry.waived() <= entry.hours
+  claim every id in @entries.keys() {
+    if @entries.get(id) is some(entry) {
+      @orders.sum(order => order.billed(id)) + entry.waived() <= entry.hours
+    }
   }
   // What an order bills is in the log, just as it was billed.
   claim every order in @orders {
-    every id, part in order.entries {
-      order.status == :void or (@entries.get(id) is some(entry) and part == entry.part(part.hours))
+    every id in order.entries.keys() {
+      if order.status != :void and order.entries.get(id) is some(part) {
+        @entries.get(id) is some(entry) and part == entry.part(part.hours)
+      }
     }
   }
   claim every id in @entries.keys() { id < @next_id }
   // No request is on two estimates that await an answer.
   // allow(slow-guard): a contract has tens of estimates at most.
-  claim every later, estimate in @estimates {
-    estimate.outcome != :sent or every request in estimate.hours.keys() {
-      every earlier in 0..later {
-        not @estimates[earlier].awaits_answer_on(estimate.work(request))
-      }
-    }
+  claim every i, estimate in @estimates {
+    every j, other in @estimates { i == j or not estimate.clashes_with(other) }
   }
   // An estimate keeps its number and its words, and is answered only once.
   claim every method {
@@ -82,6 +82,17 @@ pub fn Ledger.unbilled_on(self, work: Work) -> Hours {
 
 // Returns what the latest Agreed estimate for some work says of it.
 pub fn Ledger.agreement(self, work: Work) -> Agreement? {
+  claim (result is none) == @estimates.all(it => not it.is_agreed_for(work))
+  claim if result is some(found) {
+    found.work == work
+      and @estimates.get(found.estimate) is some(estimate)
+      and (estimate.outcome, estimate.terms.rate) == (Outcome.agreed(found.consent), found.rate)
+      and estimate.figure(work) == found.hours
+      and every later in found.estimate + 1..@estimates.size {
+        not @estimates[later].is_agreed_for(work)
+      }
+  }
+
   for at, estimate in reverse @estimates {
     if estimate.outcome is :agreed(consent) and estimate.figure(work) is some(hours) {
       return Agreement { work, estimate: at, hours, rate: estimate.terms.rate, consent }
@@ -91,8 +102,37 @@ pub fn Ledger.agreement(self, work: Work) -> Agreement? {
   none
 }
 
+// Returns the agreement for each piece of work that these hours were spent on, if it has one.
+pub fn Ledger.agreements_for(self, parts: [Entry]) -> List<Agreement> {
+  claim every part in parts {
+    result.first_where(it => it.work == part.work) == @agreement(part.work)
+  }
+
+  var found = List<Agreement>()
+  for at, part in parts {
+    invariant every it in found { @agreement(it.work) == it }
+    invariant every done in parts[..at] {
+      @agreement(done.work) is none or found.any(it => it.work == done.work)
+    }
+
+    if @agreement(part.work) is some(agreement) and not found.has(agreement) {
+      found.push(agreement)
+    }
+  }
+
+  found
+}
+
 // Returns none if the work has no estimate, and so no limit.
 pub fn Ledger.agreed_hours(self, work: Work) -> Hours? {
+  claim (result is none) == every estimate in @estimates {
+    estimate.outcome == :withdrawn
+      or estimate.card.id != work.deliverable
+      or not (work.request is some(index) and estimate.hours.has(index))
+  }
+
+  claim if result is some(hours) { hours == (@agreement(work)?.hours else 0) }
+
   if not @estimates.any(it => it.figure(work) is not none) { return none }
   if @agreement(work) is some(agreement) { agreement.hours } else { 0 }
 }
@@ -100,37 +140,98 @@ pub fn Ledger.agreed_hours(self, work: Work) -> Hours? {
 // Returns the agreed hours that no order has used. Orders from before the first estimate may have
 // billed more than is agreed.
 pub fn Ledger.room(self, work: Work) -> Hours? {
+  claim result == @exact_room(work)
+
   max((try @agreed_hours(work)) - @billed_on(work), 0)
+}
+
+// A proof's sums can't overflow, so it has its own version of `room`.
+spec fn Ledger.exact_room(self, work: Work) -> Hours? {
+  max((try @agreed_hours(work)) - @charged_on(work), 0)
+}
+
+// All the hours on some work that the client has been charged for.
+pub spec fn Ledger.charged_on(self, work: Work) -> Hours {
+  @orders.filter(order => order.status != :void).sum(order => order.hours_on(work))
 }
 
 // How much of an entry fits the room that's left by those that were logged before it.
 pub spec fn Ledger.fitting(self, id: Int) -> Hours {
   entry = @entries.get(id) else return 0
-  room = @room(entry.work) else return @unbilled(id)
+  room = @exact_room(entry.work) else return @unbilled(id)
   earlier = @entries.keys().filter(it => it < id)
   min(@unbilled(id), max(room - earlier.sum(it => @unbilled_if(it, entry.work)), 0))
 }
 
-// Returns the part of each entry that the next order can have, if its work is billable.
-pub fn Ledger.due(self) -> Map<Int, Entry> {
-  claim every id, part in result { @has_part(id, part) }
-  claim every id: Int { (result.get(id)?.hours else 0) == @fitting(id) }
+// How many of some work's hours fit its room.
+pub spec fn Ledger.fitting_on(self, work: Work) -> Hours {
+  unbilled = @entries.keys().sum(id => @unbilled_if(id, work))
+  min(unbilled, @exact_room(work) else unbilled)
+}
+
+// Returns the part of each entry that an order can have, on whatever work `is_wanted` picks.
+pub fn Ledger.due(self, is_wanted: fn(Work) -> Bool) -> Map<Int, Entry> {
+  claim every id, part in result { @has_part(id, part) and is_wanted(part.work) }
+  claim every id, entry in @entries {
+    if is_wanted(entry.work) { (result.get(id)?.hours else 0) == @fitting(id) }
+  }
+
+  claim every work: Work {
+    result.values().filter(it => it.work == work).sum(it => it.hours)
+      == if is_wanted(work) { @fitting_on(work) } else { 0 }
+  }
 
   var due = Map<Int, Entry>(), rooms_left = Map<Work, Hours>()
 
   // Ids count up as hours are logged, but a removal changes the Map's own order.
-  for id in @entries.keys().sorted() {
+  ids = @entries.keys().sorted()
+  for at, id in ids {
+    invariant every done, part in due {
+      @has_part(done, part) and is_wanted(part.work) and ids[..at].has(done)
+    }
+
+    invariant every done in ids[..at] {
+      if is_wanted(@entries[done].work) { (due.get(done)?.hours else 0) == @fitting(done) }
+    }
+
+    invariant every work: Work {
+      asked = if is_wanted(work) { ids[..at].sum(it => @unbilled_if(it, work)) } else { 0 }
+      given = due.values().filter(it => it.work == work).sum(it => it.hours)
+      match @exact_room(work) {
+        none => given == asked and not rooms_left.has(work)
+        some(room) => given == min(asked, room) and (rooms_left.get(work) else room) == room - given
+      }
+    }
+
     entry = @entries[id]
+    proof those_before_come_first(self, ids, at, entry.work)
+    if not is_wanted(entry.work) { continue }
     var hours = @unbilled(id)
     if (rooms_left.get(entry.work) else @room(entry.work)) is some(room) {
       hours = min(hours, room)
       rooms_left[entry.work] = room - hours
     }
 
+    prove hours == @fitting(id) and not due.has(id)
     if hours > 0 { due[id] = entry.part(hours) }
   }
 
+  prove every work: Work { ids.sum(it => @unbilled_if(it, work)) == @unbilled_on(work) }
   due
+}
+
+proof fn those_before_come_first(ledger: Ledger, ids: [Int], at: Size, work: Work) {
+  require ids == ledger.entries.keys().sorted() and at < ids.size
+  claim not ids[..at].has(ids[at])
+  claim ids[..at].sum(it => ledger.unbilled_if(it, work))
+    == ledger.entries.keys().filter(it => it < ids[at]).sum(it => ledger.unbilled_if(it, work))
+
+  prove every earlier in 0..at { ids[earlier] < ids[at] }
+  prove ids[..at].filter(it => it < ids[at]) == ids[..at]
+  prove ids[at..].filter(it => it < ids[at]).is_empty()
+  prove ids == ids[..at] + ids[at..]
+  prove ids.filter(it => it < ids[at]) == ids[..at]
+  prove is_permutation(ids[..at], ledger.entries.keys().filter(it => it < ids[at]))
 }
 
 // Waived hours count too, since a waiver can be taken back.
@@ -194,7 +295,15 @@ pub fn Ledger.set_status(edit self, index: Size, status: Status) {
 }
 
 pub fn Ledger.billed_on(self, work: Work) -> Hours {
-  @orders.filter(order => order.status != :void).sum(order => order.hours_on(work))
+  claim result == @charged_on(work)
+
+  var hours: Hours = 0
+  for order in @orders {
+    if order.status == :void { continue }
+    hours += order.entries.values().filter(part => part.work == work).sum(part => part.hours)
+  }
+
+  hours
 }
 
 pub fn Ledger.awaits_answer_on(self, work: Work) -> Bool {
@@ -251,6 +360,11 @@ fn Ledger.has_freed(self, position: Size, id: Int) -> Bool {
 
 // Returns what a new order for these hours would be beside.
 pub fn Ledger.beside(self, parts: Map<Int, Entry>) -> List<Size> {
+  // So an order never says that it replaces one that stands.
+  claim every at, order in @orders {
+    if order.status != :void and order.entries.keys().any(id => parts.has(id)) { result.has(at) }
+  }
+
   var found = List<Size>()
   for at, order in @orders {
     shared = order.entries.keys().filter(id => parts.has(id))

@@ -57,7 +57,7 @@ test "an entry can be billed and waived in parts, but never for more than it has
   ledger.set_waived(1, 2)
   expect ledger.issue(ledger.order_for(0.51)) fails Refusal.already_billed
   ledger.issue(ledger.order_for(0.5))
-  expect ledger.due().is_empty()
+  expect ledger.due(_ => true).is_empty()
   ledger.set_status(0, :void)
-  expect ledger.due().values().map(it => it.hours) == [1.5]
+  expect ledger.due(_ => true).values().map(it => it.hours) == [1.5]
 }

@@ -108,7 +108,7 @@ pub fn Order.lines(self) -> Map<Work, Hours> {
   lines
 }
 
-pub fn Order.hours_on(self, work: Work) -> Hours {
+pub spec fn Order.hours_on(self, work: Work) -> Hours {
   @entries.values().filter(entry => entry.work == work).sum(entry => entry.hours)
 }
 

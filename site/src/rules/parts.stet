@@ -11,6 +11,19 @@ pub data Part { place: Place, class: Class, hours: Hours }
 
 // Splits an entry by where its hours are. `draft` is the contract's.
 pub fn parts(contract: Contract, draft: Order, id: Int) -> List<Part> {
+  require draft.billed(id) <= contract.ledger.unbilled(id)
+
+  // Every hour is in just one place.
+  claim result.sum(it => it.hours) == (contract.ledger.entries.get(id)?.hours else 0)
+  claim every part in result {
+    part.hours > 0 and match part.place {
+      :on_order(position) => contract.ledger.orders.get(position)?.billed(id) == part.hours
+      :in_draft => part.hours == draft.billed(id)
+      :held => part.hours == contract.ledger.unbilled(id) - draft.billed(id)
+      :free | :waived => part.class != :billable
+    }
+  }
+
   ledger = contract.ledger
   entry = ledger.entries.get(id) else return []
   class = contract.class_of(entry.work) else panic("every logged hour has a class")
