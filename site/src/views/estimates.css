@@ -7,6 +7,6 @@ p { margin: 0; }
 .answer { color: var(--muted-foreground); font-size: 0.8rem; }
 .usage { display: flex; flex-wrap: wrap; align-items: center; gap: 0.2rem 1rem; }
 
-.answering { display: flex; flex-wrap: wrap; gap: 0.4rem; padding: 0.55rem 0.7rem; border-radius: 6px; background: var(--tray); }
+.answering { display: flex; flex-wrap: wrap; gap: 0.4rem; padding: 0.55rem 0.7rem; border: 1px dashed var(--fill); border-radius: 6px; }
 .answering p { width: 100%; font-weight: 600; }
-.held { color: var(--tone); }
+.usage .held { color: var(--tone); }

@@ -35,7 +35,7 @@ pub view Estimates(card: Deliverable, contract: Contract) {
   }
   for at, estimate in contract.ledger.estimates key at {
     if estimate.card.id != card.id or estimate.outcome != :sent { continue }
-    <div class="answering">
+    <div class="answering held">
       <p>
         "{words.estimate_number(at)}, for {words.money(estimate.total(), estimate.terms)}, awaits an answer."
       </p>
