@@ -44,7 +44,6 @@ pub fn tally(contract: Contract, is_wanted: fn(Work) -> Bool) -> Tally {
   spec entries = contract.ledger.entries.values()
   spec var at = 0
   for _, entry in contract.ledger.entries {
-    invariant at == entries.size - _rest.size()
     invariant every class: Class {
       sums.of(class)
         == entries[..at].filter(it => is_wanted(it.work)).sum(it => hours_in(class, it, contract))

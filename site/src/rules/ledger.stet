@@ -226,10 +226,7 @@ proof fn those_before_come_first(ledger: Ledger, ids: [Int], at: Size, work: Wor
   claim ids[..at].sum(it => ledger.unbilled_if(it, work))
     == ledger.entries.keys().filter(it => it < ids[at]).sum(it => ledger.unbilled_if(it, work))
 
-  prove every earlier in 0..at { ids[earlier] < ids[at] }
   prove ids[..at].filter(it => it < ids[at]) == ids[..at]
-  prove ids[at..].filter(it => it < ids[at]).is_empty()
-  prove ids == ids[..at] + ids[at..]
   prove ids.filter(it => it < ids[at]) == ids[..at]
   prove is_permutation(ids[..at], ledger.entries.keys().filter(it => it < ids[at]))
 }
