@@ -251,7 +251,11 @@ pub fn Contract.draft(self, today: Date) -> Order {
     result.billed(id) == if @class_of(entry.work) == :billable { @ledger.fitting(id) } else { 0 }
   }
 
+  // It has no hour that wasn't logged, or that's already billed or waived.
   claim every id, part in result.entries { @ledger.has_part(id, part) }
+  claim every id, entry in @ledger.entries {
+    result.billed(id) + @ledger.billed(id) + entry.waived() <= entry.hours
+  }
 
   // Each unbilled hour of billable work is either in the draft or held.
   claim every work: Work {

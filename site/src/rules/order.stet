@@ -31,12 +31,14 @@ pub fn Entry.with_waived(self, hours: Hours) -> Entry {
 
 // Whether the two are one entry, whose waiver may have changed.
 pub fn Entry.is_same_as(self, other: Entry) -> Bool {
+  claim result == (@part(@hours) == other.part(other.hours))
+
   @work == other.work and @date == other.date and @hours == other.hours and @note == other.note
 }
 
 // Returns some of its hours, as an order has them.
 pub fn Entry.part(self, hours: LoggedHours) -> Entry {
-  Entry { work: @work, date: @date, hours, note: @note }
+  Entry { ..self, hours, is_waived: false, waived_part: 0 }
 }
 
 pub table Status | title: Str {
