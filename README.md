@@ -16,7 +16,7 @@ A first visit opens a sample contract. Choose **Start your own** for a real one,
 - **Hours.** Every entry is listed with its class, to filter or to export. One that's split, such as partly billed and partly held, has a row for each part.
 - **Change orders.** The draft has every billable hour that isn't billed yet or held, and the history behind it. Waive a line, print it, copy it as text, or issue it. Estimates are listed beside the orders.
 
-Contracts are saved in this browser only, in the area that outlasts a crash. The button at the top right downloads a backup. Earlier builds judge every request by their own rules, and may not find or be able to read what this one saves, so keep a backup from before an upgrade.
+Contracts are saved in this browser only, in the area that outlasts a crash. The button at the top right downloads a backup. Earlier builds judge every request by their own rules, and may not find or be able to read what this one saves, so keep a backup from before an upgrade. One from before estimates would drop them, and bill held hours.
 
 ## How a change is judged
 
@@ -51,7 +51,7 @@ The brief left some things open, and these are the choices made here.
 
 ## Estimates
 
-An estimate quotes hours for one or more of a card's billable requests. Each figure is for that request's whole work, including hours already logged or billed. It's numbered from EST-001 in each contract, is priced at that day's rate, and reads the same whatever changes later.
+An estimate quotes hours for one or more of a card's billable requests. Each figure is for that request's whole work, including hours already logged or billed. It's numbered from EST-001 in each contract, is priced at that day's rate, and reads the same whatever changes later. The page sends nothing itself, so print it or copy it for the client.
 
 - **Answers.** A Sent estimate becomes Agreed, with who agreed and when, or Declined, or Withdrawn. A request can be on only one Sent estimate, so to revise a figure, send another. A figure below the hours already billed on that request can't be sent or agreed. Undo takes back sending or answering.
 - **Agreed hours** are those on a request's latest Agreed estimate, or zero if it only has Sent or Declined ones. Its billed hours use them up first, and then its unbilled hours, in the order they were logged. Waived hours use up nothing, and voiding an order frees its room.
@@ -87,18 +87,22 @@ The rules are in site/src/rules, which has no vars or views. These are **proved*
 - **Neither our own fix, nor a version that only delivers it, uses a client's round.** A fix is in no round, and its hours are never billable. A card has just as many rounds as its history would with every fix struck out, with each version that nothing else led to counted as the one before, and with what each request reopens worked out again. That holds after any correction too. The count is proved of cards that are made and changed by today's code, so not of one with a request from an earlier build, and isn't checked of saved ones.
 - **All feedback on one delivered version is at most one round,** on any card. Versions that don't count as one never share a round, and on a card with no request from an earlier build, those that do count as one always do. The rounds that a card counts are just those that its requests are in, and are never more than its versions. Its groups have each request once, under its own verdict.
 - **A correction changes just that request's answers.**
-- **Every logged hour has one class,** and a contract's and a card's totals for each class are the sums of their entries. Agreed work is included, and a waived charge is absorbed. No two cards or contracts have one id. A request is billable exactly when the table and the rules above say so. The ledger changes nothing about an entry but its waiver, and removes only the unbilled one that it's asked to. The hours on an arrow or a group are only tested.
-- **No hour is billed twice in a contract's ledger.** No entry is on two orders unless one is void. A draft has exactly the billable hours that aren't billed, and issuing files just the draft that was read.
+- **Every logged hour has one class,** and a contract's and a card's totals for each class are the sums of their hours. Agreed work is included, and a waived charge is absorbed. No two cards or contracts have one id. A request is billable exactly when the table and the rules above say so. The ledger changes nothing about an entry but its waiver, and removes only the one that it's asked to, if none of it is billed. The hours on an arrow or a group are only tested.
+- **No hour is billed twice in a contract's ledger.** The orders that aren't void, and the waiver, never have more of an entry than was logged. A draft has exactly the billable hours that aren't billed, waived or held, and issuing files just the draft that was read.
+- **Once a request has an estimate, no new order takes it past its agreed hours, or charges it any rate but the agreed one.** Those come from its latest Agreed estimate, and with none it's on no new order. A request with no estimate is charged the contract's rate. This is about the estimates that the contract has when the order is issued, so not one that Undo or a restore has taken away.
+- **Every billable hour is in just one place:** held, in the draft, or on one order that isn't void. The draft takes what fits, in the order it was logged, a request's held hours are the rest, and an entry's parts add up to it. Adding up the held hours for the board and the summary, a card's used hours, and the form's warning are only tested.
+- **An estimate changes no verdict and no count of rounds.** Sending or answering one leaves the terms, the cards, the hours and the orders as they were.
+- **An estimate is only for billable requests, and its words never change.** It's answered once, no request is on two Sent ones, and a figure below the billed hours can't be sent or agreed. Its lines add up to its total, at its own rate. Undo and a restore can take one away, or its answer.
 - **No order of yours is lost or rewritten,** by any change, including deleting, Undo, Redo and a restore. Only its status can change. Undo, Redo and a restore put back just what they're given, except that an order that's void here stays void, and no other change brings back a void one.
 - **A restore leaves a contract just as it is if the backup lacks one of its orders.** It never brings in a contract with the same number that has a standing order's hours without that order. That a contract stays only when it must, and what the dialog says, are only tested.
 - **Archiving changes nothing else,** and an archived contract can't be edited.
 - **The page deletes a contract or restores a backup only after a yes in a dialog.** That covers every handler, and only seven short functions in desk.stet may change the saved contracts. That they call the rules, and that the yes is applied to what it asked about, are only tested. So is moving the contracts out of the local area.
-- **An order's lines add up to its total.** Each piece of work has one line, with its own card's title, its own note and just its own hours, at the order's rate and rounded to the cent. The order's own history and terms show each of them to be billable. The reason and the dates on a line, and how it's drawn or copied, are only tested.
+- **An order's lines add up to its total.** Each piece of work has one line, with its own card's title, its own note and just its own hours, at its agreed rate or else the order's, and rounded to the cent. The order's own history and terms show each of them to be billable. The reason, the dates and the words about an estimate on a line, which void orders it says it replaces, and how it's drawn or copied, are only tested.
 - **A reopening is noticed.** Sending a card back records each sign-off and approval that it goes back on.
 
-That every billed hour is still billable, and that every hour belongs to some work, is **checked on every change**, and a change that breaks either is refused. Saved text and backups get that check too, and those for repeated ids, for hours that are on two orders, and for an order whose history doesn't bear it out.
+That every billed hour is still billable, that every hour belongs to some work, and that an estimate keeps its card and its currency, are **checked on every change**, and a change that breaks one is refused. Saved text and backups get those checks too, and those for repeated ids, for hours that are on two orders, for a request on two Sent estimates, and for an order whose history doesn't bear it out.
 
-The rest is **only tested**: that a contract accepts fair changes and restores, waiving, saving and saves that fail, when Undo starts afresh, which work the form for hours offers, that saved requests keep their verdicts, two tabs at once, and all that the page draws and says. Random histories of several cards, with late feedback, corrections, new terms, waivers and removed hours, are compared with a plain model after every step, and some begin under the earlier rules. Random runs of backups are passed between two browsers. Page tests read back the figures, lists and drawings. They only imitate a crash, and a real one was tried by hand.
+The rest is **only tested**: that a contract accepts fair changes and restores, waiving, saving and saves that fail, when Undo starts afresh, which work the form for hours offers, that saved requests keep their verdicts, two tabs at once, and all that the page draws and says. Random histories of several cards, with late feedback, corrections, new terms, estimates, waivers and removed hours, are compared with a plain model after every step, and some begin under the earlier rules. Random runs of backups are passed between two browsers. Page tests read back the figures, lists and drawings. They only imitate a crash, and a real one was tried by hand.
 
     stet prove --thorough
     stet test --thorough --scripts
