@@ -49,6 +49,17 @@ The brief left some things open, and these are the choices made here.
 - Saved text that can't be read is reported until the next save. It's then kept in the browser as `agency.unread`, which the page has no way to show.
 - Undo starts afresh when you issue or void an order, restore a backup that brings one in, open or bring back another contract, reload, or change something in another tab.
 
+## Our own ideas stay off the order
+
+The history on the draft, and on an order that's issued from it, is for the client. It's the same on the screen, in print and as text, and the draft follows a correction at once.
+
+- An Our idea request that didn't move the card is left out.
+- One that sent the card back keeps its date and its arrow, and says only "Back to Concept for our own work, at no charge", naming the stage that it went to.
+- Every other row stays, in the same order. That includes Our fix, whoever found the mistake.
+- The board, the open card, Hours and its export are ours, and show everything. So does a backup, which has each order's cards in full.
+
+**An order that was issued before this rule still shows our ideas,** since an issued order is never rewritten. To send one without them, void it and issue the draft that replaces it.
+
 ## Estimates
 
 An estimate quotes hours for one or more of a card's billable requests. Each figure is for that request's whole work, including hours already logged or billed. It's numbered from EST-001 in each contract, is priced at that day's rate, and reads the same whatever changes later. The page sends nothing itself, so print it or copy it for the client.
@@ -68,7 +79,7 @@ The ticket left some things open, and these are the choices made here.
 - A request's **used** hours are those that are billed or in the draft.
 - An estimate for a request that has become free still awaits its answer, and can be given one.
 - Taking a waiver back takes back all that's waived on that request. Removing an entry removes all of its parts.
-- An estimate is saved, undone and restored like any other work, and not kept as an order is. So restoring an older backup loses later estimates and answers, unless the contract stays for an order, and their numbers are used again.
+- An estimate is saved, undone and restored like any other work, and not kept as an order is. So restoring an older backup loses later estimates and answers, unless the contract stays for an order, and their numbers are used again. A restore's question always warns of that loss.
 
 ## No order is forgotten
 
