@@ -27,3 +27,40 @@ test "what was saved before estimates has the same figures and orders, and nothi
     == ["$200.00", "Not yet billed", "$400.00", "Issued", "$300.00", "Void"]
   expect tab.texts(css(".replaces")) == ["This replaces CO-001, now void."]
 }
+
+// The build that put our own ideas on orders saved this. Its CO-001 has one that stayed in Brief,
+// and one that reopened the brief.
+const ideas_on_an_order: [u8] = embed "old_data/ideas_on_an_order.json"
+
+test "an order that was issued with our ideas on it reads as it did" {
+  tab = open_tab("/")
+  if each(false, true) {
+    choose(tab, ideas_on_an_order.utf8_lossy())
+    tab.click("Restore it")
+  } else {
+    tab.store(:unsent, "agency", ideas_on_an_order.utf8_lossy())
+  }
+
+  tab.reload()
+  click_all(tab, [css(".to-bill"), "Show CO-001", "Copy as text"])
+  expect tab.texts(css(".paper .told p")) == [
+    "Briefed",
+    "Our idea Their logo is dreadful",
+    "Asked by Dan, Atlas",
+    "Brief signed off",
+    "Our idea Add a mascot",
+    "Sent back to Brief by Jo, Atlas",
+    "Reopened the signed-off brief",
+    "New scope Add a banner",
+    "Asked by Atlas",
+  ]
+  expect (tab.copied() else "").ends_with("""
+    History of Poster
+      Mar 1: Briefed
+      Mar 1: Asked by Dan, Atlas (Our idea: Their logo is dreadful)
+      Mar 1: Brief signed off
+      Mar 1: Sent back to Brief by Jo, Atlas (Our idea: Add a mascot)
+      Mar 1: Asked by Atlas (New scope: Add a banner)
+
+    """)
+}

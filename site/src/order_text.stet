@@ -2,6 +2,7 @@
 import fields
 import locale
 import time { Date }
+import ./history_text
 import ./rules/deliverable { Deliverable }
 import ./rules/ledger { Ledger }
 import ./rules/order { Order, Work }
@@ -151,18 +152,8 @@ pub fn plain(filed: Filed) -> Text {
   if filed.replaces is some(note) { text.add("{note}\n") }
   text.add(plain_lines(lines(order), order.total(), order.terms))
   for card in order.deliverables {
-    text.add("\nHistory of {card.title}\n{history(card, order)}")
-  }
-
-  text
-}
-
-fn history(card: Deliverable, order: Order) -> Text {
-  var text = ""
-  for at, step in card.steps {
-    text.add("  {words.day(step.date)}: {words.step(card, at, order.terms)}")
-    if step.event is :requested(index) { text.add(" ({words.work(card, index, order.terms)})") }
-    text.add("\n")
+    rows = history_text.in_full(card, order.terms)
+    text.add("\nHistory of {card.title}\n{history_text.plain(rows)}")
   }
 
   text

@@ -1,52 +1,44 @@
 // A card's history, drawn like a transit map with a lane for each stage.
 import icons { Icon }
-import ../rules/deliverable { Deliverable }
+import ../history_text { Row }
 import ../rules/stage { Stage }
-import ../rules/terms { Terms }
 import ../words
 import ./marks { Stamp }
 
-pub view History(card: Deliverable, terms: Terms) {
+pub view History(title: Str, rows: [Row]) {
   <div class="history">
     <div class="lanes" aria-hidden="true">
       for stage in Stage.all { <span>{stage.name}</span> }
     </div>
-    <ol aria-label="History of {card.title}">
-      for at in 0..card.steps.size { <Stop card={card} at={at} terms={terms}/> }
+    <ol aria-label="History of {title}">
+      for row in rows { <Stop row={row}/> }
     </ol>
   </div>
 }
 
-view Stop(card: Deliverable, at: Size, terms: Terms) {
-  step = card.steps.get(at) else return
-  from = card.stage_before(at)
-  verdict = if step.event is :requested(index) {
-    card.verdict(index, terms.included_rounds)
-  } else {
-    none
-  }
+view Stop(row: Row) {
+  step = row.step
 
   <li
-    class="stop {verdict?.class().name else "forward"}"
-    class.backward={step.stage.is_before(from)}
+    class="stop {row.class?.name else "forward"}"
+    class.backward={step.stage.is_before(row.from)}
     class.approval={step.event is :signed_off(_) | :approved(_)}
-    style.--from="{Int(from)}"
+    style.--from="{Int(row.from)}"
     style.--to="{Int(step.stage)}"
   >
     <span class="track" aria-hidden="true"><i></i><b></b></span>
     <time>{words.day(step.date)}</time>
     <div class="told">
-      if step.event is :requested(index) and verdict is some(judged) {
-        request = card.requests[index]
-        <p class="note"><Stamp verdict={judged}/>" {request.answers.note}"</p>
-        <p class="what muted">{words.step(card, at, terms)}</p>
-        if not request.reopened.is_empty() {
+      if row.detail is some(detail) {
+        <p class="note"><Stamp verdict={detail.verdict}/>" {detail.note}"</p>
+        <p class="what muted">{row.what}</p>
+        if not detail.reopened.is_empty() {
           <p class="reopened">
-            <Icon name={icons.lock_open}/>"Reopened {words.reopened(request.reopened)}"
+            <Icon name={icons.lock_open}/>"Reopened {words.reopened(detail.reopened)}"
           </p>
         }
       } else {
-        <p class="what">{words.step(card, at, terms)}</p>
+        <p class="what">{row.what}</p>
       }
     </div>
   </li>

@@ -3,6 +3,7 @@ import locale
 import time { Date }
 import extra/data_table
 import ../estimate_text
+import ../history_text
 import ../order_text { Filed, Line }
 import ../rules/estimate { Estimate }
 import ../rules/terms { Money, Terms }
@@ -36,7 +37,7 @@ pub view OrderPaper(filed: Filed, line_buttons: view(Line)) {
     for card in order.deliverables {
       <section>
         <h4>{card.title}</h4>
-        <History card={card} terms={order.terms}/>
+        <History title={card.title} rows={history_text.in_full(card, order.terms)}/>
       </section>
     }
   </Paper>

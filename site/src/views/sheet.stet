@@ -3,6 +3,7 @@ import icons { Icon }
 import widgets/dialog
 import ../desk
 import ../dialogs
+import ../history_text
 import ../moves
 import ../rules/contract { Contract }
 import ../rules/deliverable { Deliverable }
@@ -64,7 +65,7 @@ pub view CardSheet(card: Deliverable, contract: Contract) {
       </section>
       <section>
         <h3>"History"</h3>
-        <History card={card} terms={contract.terms}/>
+        <History title={card.title} rows={history_text.in_full(card, contract.terms)}/>
       </section>
     </div>
   </dialog.Sheet>
