@@ -1,5 +1,6 @@
 // What a card's history says, a row at a time.
 import ./rules/deliverable { Deliverable, Step }
+import ./rules/order { Order }
 import ./rules/rounds { Class, Verdict }
 import ./rules/stage { Stage }
 import ./rules/terms { Terms }
@@ -20,6 +21,19 @@ pub data Detail { verdict: Verdict, note: Text, reopened: List<Stage> }
 
 pub fn in_full(card: Deliverable, terms: Terms) -> List<Row> {
   List.filled_by(card.steps.size, at => full_row(card, at, terms))
+}
+
+// Returns what the client reads of one of an order's cards.
+pub fn on_order(card: Deliverable, order: Order) -> List<Row> {
+  rows = in_full(card, order.terms)
+  if order.shows_our_ideas { rows } else { rows.filter_map(for_client) }
+}
+
+// Our own idea is left out, unless the map needs its arrow.
+fn for_client(row: Row) -> Row? {
+  if row.detail?.verdict != :own_idea { return row }
+  if row.step.stage == row.from { return none }
+  Row { ..row, what: "Back to {row.step.stage.title} for our own work, at no charge", detail: none }
 }
 
 fn full_row(card: Deliverable, at: Size, terms: Terms) -> Row {

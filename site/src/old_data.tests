@@ -64,3 +64,21 @@ test "an order that was issued with our ideas on it reads as it did" {
 
     """)
 }
+
+test "the order that replaces that one leaves our ideas off, and the void one still has them" {
+  tab = open_tab("/")
+  tab.store(:unsent, "agency", ideas_on_an_order.utf8_lossy())
+  click_all(tab, [css(".to-bill"), "Show CO-001", role(:button, "Void"), "Void it"])
+  click_all(tab, ["Show Draft", "Issue CO-002", "Issue it"])
+  tab.reload()
+  click_all(tab, [css(".to-bill"), "Show CO-002"])
+  expect tab.texts(css(".paper .told p")) == [
+    "Briefed",
+    "Brief signed off",
+    "Back to Brief for our own work, at no charge",
+    "New scope Add a banner",
+    "Asked by Atlas",
+  ]
+  tab.click("Show CO-001")
+  expect tab.texts(css(".paper .stamp")) == ["Our idea", "Our idea", "New scope"]
+}

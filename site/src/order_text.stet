@@ -152,7 +152,7 @@ pub fn plain(filed: Filed) -> Text {
   if filed.replaces is some(note) { text.add("{note}\n") }
   text.add(plain_lines(lines(order), order.total(), order.terms))
   for card in order.deliverables {
-    rows = history_text.in_full(card, order.terms)
+    rows = history_text.on_order(card, order)
     text.add("\nHistory of {card.title}\n{history_text.plain(rows)}")
   }
 

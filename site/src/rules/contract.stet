@@ -281,7 +281,7 @@ pub fn Contract.draft(self, today: Date) -> Order {
 
   agreements = @ledger.agreements_for(entries.values())
   beside = @ledger.beside(entries)
-  order = Order { date: today, terms: @terms, entries, deliverables, agreements, beside }
+  order = Order { date: today, terms: @terms, entries, deliverables, agreements, beside, shows_our_ideas: false }
   prove order.is_justified()
   prove every _, part in order.entries {
     order.agreement(part.work) == @ledger.agreement(part.work)

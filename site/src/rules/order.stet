@@ -57,6 +57,8 @@ pub data Order {
   // The positions of earlier orders that had other hours of the same entries. This doesn't replace
   // those, even once they're void.
   beside: List<Size> = [],
+  // Orders that were saved without this showed our own ideas in full, and still read as they did.
+  shows_our_ideas: Bool = true,
   status: Status = :issued,
 }
 
@@ -78,6 +80,7 @@ pub fn Order.is_same_as(self, other: Order) -> Bool {
     and @deliverables == other.deliverables
     and @agreements == other.agreements
     and @beside == other.beside
+    and @shows_our_ideas == other.shows_our_ideas
 }
 
 // Whether the order's own history has this work, and shows it to be beyond the order's own terms.

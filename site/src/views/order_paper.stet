@@ -37,7 +37,7 @@ pub view OrderPaper(filed: Filed, line_buttons: view(Line)) {
     for card in order.deliverables {
       <section>
         <h4>{card.title}</h4>
-        <History title={card.title} rows={history_text.in_full(card, order.terms)}/>
+        <History title={card.title} rows={history_text.on_order(card, order)}/>
       </section>
     }
   </Paper>
