@@ -2,14 +2,15 @@
 // agency.tests plays longer histories of fewer kinds.
 import json
 import messages
+import ../history_text
 import ../order_text
 import ./agency { Agency }
 import ./contract { Contract }
-import ./deliverable { Setback }
+import ./deliverable { Deliverable, Setback }
 import ./estimate { Consent, Outcome }
 import ./examples { day, one_round }
 import ./figures
-import ./model { Ask, Bill, Card, Logged, Model, Quote, Reply }
+import ./model { Ask, Bill, Card, Logged, Model, Quote, Reply, Told }
 import ./order { Entry, Order, Status, Work }
 import ./parts { parts }
 import ./refusal { Refusal }
@@ -301,13 +302,20 @@ fn expect_same_cards(contract: Contract, model: Model) {
   }
 }
 
-// Returns the sums that the client would read on an order.
+fn told_of(card: Deliverable, order: Order) -> List<Told> {
+  history_text.on_order(card, order)
+    .filter(row => row.step.event is :requested(_))
+    .map(row => Told { from: Int(row.from), to: Int(row.step.stage), verdict: row.detail?.verdict })
+}
+
+// Returns the sums and the requests that the client would read on an order.
 fn bill_of(order: Order) -> Bill {
   amounts = order_text.lines(order).map(line => line.amount.units)
   expect order.total().units == amounts.sum()
   Bill {
     hours: Map.of(order.entries.keys(), id => (id, order.entries[id].hours.units)),
     amounts,
+    told: order.deliverables.map(card => told_of(card, order)),
     status: order.status,
   }
 }

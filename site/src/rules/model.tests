@@ -7,12 +7,16 @@ pub data Ask { asker: Asker, cause: Cause, to: Int, version: Int, is_old: Bool =
 
 pub type Happening = signed(Int) | delivered | approved(Int) | asked(Ask)
 
-pub data Card { id: Int, stage: Int = 0, version: Int = 0, past: List<Happening> = [] }
+// `moves` has the stages that each request took it from and to.
+pub data Card { id: Int, stage: Int = 0, version: Int = 0, past: List<Happening> = [], moves: List<(Int, Int)> = [] }
 
 pub data Logged { id: Int, card: Int, request: Size?, hours: Int, waived: Int = 0 }
 
-// `hours` has what it bills of each entry, by the entry's id.
-pub data Bill { hours: Map<Int, Int>, amounts: List<Int>, status: Status = :issued }
+// A request's row in an order's history. One with no verdict has no note or name either.
+pub data Told { from: Int, to: Int, verdict: Verdict? }
+
+// `hours` has what it bills of each entry, by the entry's id, and `told` has a list for each card.
+pub data Bill { hours: Map<Int, Int>, amounts: List<Int>, told: List<List<Told>> = [], status: Status = :issued }
 
 pub type Reply = sent | agreed | declined | withdrawn
 
@@ -123,6 +127,7 @@ pub fn Card.sign_off(edit self, stage: Int) -> Bool {
 
 pub fn Card.send_back(edit self, ask: Ask) -> Bool {
   if ask.to > min(@stage, 3) { return false }
+  @moves.push((@stage, ask.to))
   @stage = ask.to
   @past.push(:asked(ask))
   true
@@ -203,6 +208,20 @@ pub fn Model.hours_in(self, class: Class, entry: Logged) -> Int {
     + (if class == :absorbed { waived } else { 0 })
 }
 
+fn Card.told(self, included: Int) -> List<Told> {
+  var rows = List<Told>()
+  for request, verdict in @read(included).verdicts {
+    (from, to) = @moves[request]
+    if verdict != :own_idea {
+      rows.push(Told { from, to, verdict })
+    } else if to < from {
+      rows.push(Told { from, to, verdict: none })
+    }
+  }
+
+  rows
+}
+
 pub fn Model.draft(self) -> Bill {
   var bill = Bill { hours: Map(), amounts: [] }
   for card in @cards {
@@ -216,6 +235,10 @@ pub fn Model.draft(self) -> Bill {
 
       rate = @quotes_on(card.id, request).last_where(it => it.reply == :agreed)?.rate else @rate
       if hours > 0 { bill.amounts.push((hours * rate + 50) / 100) }
+    }
+
+    if @logged.any(it => it.card == card.id and bill.hours.has(it.id)) {
+      bill.told.push(card.told(@included))
     }
   }
 
