@@ -90,6 +90,6 @@ test "the dialog names every contract that stays" {
 
   choose(tab, backup)
   expect tab.texts(css("dialog.confirm p")) == [
-    "Atlas and Birch stay as they are, since they have change orders that the backup lacks. Every other contract in this browser is replaced.",
+    "Atlas and Birch stay as they are, since they have change orders that the backup lacks. Every other contract in this browser is replaced. A contract that's replaced loses any estimates and answers that the backup lacks.",
   ]
 }

@@ -24,10 +24,11 @@ fn warning(outlook: Outlook) -> Text {
       "{names} stay as they are, since they have change orders that the backup lacks. {others}"
   }
 
+  loses = "A contract that's replaced loses any estimates and answers that the backup lacks."
   if outlook.brings_orders {
-    "{text} The backup brings in a change order, so this can't be undone."
+    "{text} The backup brings in a change order, so this can't be undone. {loses}"
   } else {
-    text
+    "{text} {loses}"
   }
 }
 

@@ -35,6 +35,15 @@ test "a backup is refused if two cards or two contracts have one id, or soon wou
   expect tab.has_text(css(".toasts"), "That isn't a backup of this board")
 }
 
+test "a restore warns of losing estimates, even where there are none" {
+  tab = open_tab("/")
+  delete_contract(tab)
+  choose(tab, back_up(tab))
+  expect tab.texts(css("dialog.confirm p")) == [
+    "It replaces every contract in this browser. A contract that's replaced loses any estimates and answers that the backup lacks.",
+  ]
+}
+
 test "restoring names the contract whose order the backup lacks" {
   tab = open_tab("/")
   tab.click("Edit the terms")
@@ -66,7 +75,7 @@ test "a backup brings back a deleted contract, and says which one it leaves alon
   choose(tab, backup)
   expect tab.has_text(
     css("dialog.confirm"),
-    "Spring launch stays as it is, since it has a change order that the backup lacks. Every other contract in this browser is replaced.",
+    "Spring launch stays as it is, since it has a change order that the backup lacks. Every other contract in this browser is replaced. A contract that's replaced loses any estimates and answers that the backup lacks.",
   )
   tab.click("Restore it")
   expect saved_accounts(tab)
@@ -81,7 +90,9 @@ test "a void order stays void through a restore, and through its Undo and Redo" 
   backup = back_up(tab)
   click_all(tab, ["Undo", css(".to-bill"), "Show CO-001", role(:button, "Void"), "Void it"])
   choose(tab, backup)
-  expect tab.texts(css("dialog.confirm p")) == ["It replaces every contract in this browser."]
+  expect tab.texts(css("dialog.confirm p")) == [
+    "It replaces every contract in this browser. A contract that's replaced loses any estimates and answers that the backup lacks.",
+  ]
   tab.click("Restore it")
   for step in ["Undo", "Redo"] {
     expect states(tab) == ["Void"]
@@ -141,7 +152,7 @@ test "a restore that brings in an order can't be undone, and nor can what came b
   tab.click("Add")
   choose(tab, back_up(laptop))
   expect tab.texts(css("dialog.confirm p")) == [
-    "It replaces every contract in this browser. The backup brings in a change order, so this can't be undone.",
+    "It replaces every contract in this browser. The backup brings in a change order, so this can't be undone. A contract that's replaced loses any estimates and answers that the backup lacks.",
   ]
   tab.click("Restore it")
   tab.press("control+z")
