@@ -45,22 +45,25 @@ pub view LogForm(card: Deliverable, contract: Contract) {
     if not @choices.any(it => it == dialogs.chosen_work) { dialogs.choose_work(none) }
   }
 
-  fn log() {
+  // Returns whether the hours were logged.
+  fn log() -> Bool {
     entry = Entry {
-      work: @choices[@choice else return],
-      date: @date else return,
-      hours: @hours else return,
+      work: @choices[@choice else return false],
+      date: @date else return false,
+      hours: @hours else return false,
       note: @note.trim(),
     }
 
     held = figures.would_hold(contract, entry.work, entry.hours)
-    if not desk.change(it => it.log(entry)) { return }
+    if not desk.change(it => it.log(entry)) { return false }
     (@hours, @note) = (none, "")
     logged = "Logged {words.hours(entry.hours)} as {class_of(entry.work, card, contract).name}"
     toasts.show(if held > 0 { "{logged}, with {words.hours(held)} held." } else { "{logged}." })
+    true
   }
 
-  <form on.submit={log()}>
+  // Until its form is reset, a browser marks the emptied Hours field as refused.
+  <form on.submit={if log() { form.reset() }}>
     <label>
       "Spent on"
       <select

@@ -118,3 +118,40 @@ test "hours go only to work that was chosen or recorded since the card was opene
   logged = saved_accounts(tab)[0].contract.ledger.entries.values().map(it => it.work)
   expect logged.first() == if requests == 0 { agreed } else { chosen }
 }
+
+fn outlined(tab: BrowserTab) -> Int { tab.count(css(":user-invalid")) }
+
+test "the emptied Hours field has no red outline, until empty hours are refused" {
+  tab = open_tab("/")
+  start_poster(tab)
+  log(tab, "2")
+  expect tab.value("Hours") == "" and outlined(tab) == 0
+  tab.click("Log hours")
+  expect outlined(tab) == 1 and tab.texts(css(".all-hours")) == ["2 h"]
+  log(tab, "2")
+  expect outlined(tab) == 0 and tab.texts(css(".all-hours")) == ["4 h"]
+}
+
+test "the work, the date and the focus stay for the next hours" {
+  tab = open_tab("/")
+  start_poster(tab)
+  record(tab, "New scope", "Stays in Brief")
+  if each(false, true) {
+    record(tab, "Feedback", "Stays in Brief")
+    tab.type("Spent on", "New scope: Try it in blue")
+  }
+
+  tab.type("Date", "2020-05-04")
+  tab.type("Note", "Sketches")
+  for hours in ["2", "2", "1"] {
+    tab.type("Hours", hours)
+    tab.press("enter")
+    expect tab.is_focused("Hours") and outlined(tab) == 0
+    expect ["Spent on", "Hours", "Date", "Note"].map(field => tab.value(field))
+      == ["1", "", "2020-05-04", ""]
+  }
+
+  entries = saved_accounts(tab)[1].contract.ledger.entries.values()
+  expect entries.map(it => "{it.date}, {it.work.request else -1}, {it.hours}, {it.note}")
+    == ["2020-05-04, 0, 2.00, Sketches", "2020-05-04, 0, 2.00, ", "2020-05-04, 0, 1.00, "]
+}
