@@ -62,6 +62,11 @@ pub fn lines(order: Order) -> List<Line> {
 
   claim every line in result { names_its_work(line, order) }
 
+  // So no line has a note or a name of our own team's.
+  claim if order.is_justified() {
+    every line in result { is_the_clients(line.work, order) }
+  }
+
   hours_on = order.lines()
   var found = List<Line>()
   for work, hours in hours_on { found.push(line_for(work, hours, order)) }
@@ -82,6 +87,12 @@ spec fn names_its_work(line: Line, order: Order) -> Bool {
   index = line.work.request else return false
   request = card.requests.get(index) else return false
   line.deliverable == card.title and line.change == request.answers.note
+}
+
+spec fn is_the_clients(work: Work, order: Order) -> Bool {
+  card = order.deliverables.first_where(it => it.id == work.deliverable) else return false
+  index = work.request else return false
+  card.requests.get(index)?.answers.asker == :client
 }
 
 fn line_for(work: Work, hours: Hours, order: Order) -> Line {

@@ -269,6 +269,7 @@ pub fn Contract.draft(self, today: Date) -> Order {
   }
 
   claim result.is_justified() and result.terms == @terms and result.status == :issued
+  claim not result.shows_our_ideas
 
   entries = @ledger.due(work => @class_of(work) == :billable)
   ids = entries.values().map(entry => entry.work.deliverable)
@@ -281,7 +282,16 @@ pub fn Contract.draft(self, today: Date) -> Order {
 
   agreements = @ledger.agreements_for(entries.values())
   beside = @ledger.beside(entries)
-  order = Order { date: today, terms: @terms, entries, deliverables, agreements, beside, shows_our_ideas: false }
+  order = Order {
+    date: today,
+    terms: @terms,
+    entries,
+    deliverables,
+    agreements,
+    beside,
+    shows_our_ideas: false,
+  }
+
   prove order.is_justified()
   prove every _, part in order.entries {
     order.agreement(part.work) == @ledger.agreement(part.work)
@@ -319,6 +329,8 @@ pub fn Contract.issue(edit self, seen: Order) {
   claim if succeeds {
     (old self).keeps_to_what_was_agreed(@ledger.orders[old @ledger.orders.size])
   }
+
+  claim if succeeds { not @ledger.orders[old @ledger.orders.size].shows_our_ideas }
 
   if seen.entries.is_empty() { fail Refusal.nothing_to_bill }
   draft = @draft(seen.date)

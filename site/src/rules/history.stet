@@ -187,3 +187,21 @@ pub proof fn answers_are_no_part_of_the_record(steps: [Step], was: [Request], no
   count = if last.event is :requested(_) { was.size - 1 } else { was.size }
   answers_are_no_part_of_the_record(steps[..steps.size - 1], was[..count], now[..count])
 }
+
+pub proof fn strikes_the_same_fixes(steps: [Step], was: [Request], now: [Request]) {
+  require now.size == was.size
+  require every at, request in was { now[at].answers.cause == request.answers.cause }
+  claim without_fixes(steps, now) == without_fixes(steps, was)
+
+  if steps.size > 0 { strikes_the_same_fixes(steps[..steps.size - 1], was, now) }
+}
+
+pub proof fn has_a_step_for(index: Size, steps: [Step], requests: [Request]) {
+  claim if is_recorded(steps, requests) and index < requests.size {
+    steps.any(step => step.event == :requested(index))
+  }
+
+  last = steps.last() else return
+  count = if last.event is :requested(_) { max(requests.size - 1, 0) } else { requests.size }
+  has_a_step_for(index, steps[..steps.size - 1], requests[..count])
+}

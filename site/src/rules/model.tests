@@ -8,7 +8,13 @@ pub data Ask { asker: Asker, cause: Cause, to: Int, version: Int, is_old: Bool =
 pub type Happening = signed(Int) | delivered | approved(Int) | asked(Ask)
 
 // `moves` has the stages that each request took it from and to.
-pub data Card { id: Int, stage: Int = 0, version: Int = 0, past: List<Happening> = [], moves: List<(Int, Int)> = [] }
+pub data Card {
+  id: Int,
+  stage: Int = 0,
+  version: Int = 0,
+  past: List<Happening> = [],
+  moves: List<(Int, Int)> = [],
+}
 
 pub data Logged { id: Int, card: Int, request: Size?, hours: Int, waived: Int = 0 }
 
@@ -16,7 +22,12 @@ pub data Logged { id: Int, card: Int, request: Size?, hours: Int, waived: Int = 
 pub data Told { from: Int, to: Int, verdict: Verdict? }
 
 // `hours` has what it bills of each entry, by the entry's id, and `told` has a list for each card.
-pub data Bill { hours: Map<Int, Int>, amounts: List<Int>, told: List<List<Told>> = [], status: Status = :issued }
+pub data Bill {
+  hours: Map<Int, Int>,
+  amounts: List<Int>,
+  told: List<List<Told>> = [],
+  status: Status = :issued,
+}
 
 pub type Reply = sent | agreed | declined | withdrawn
 
