@@ -53,9 +53,11 @@ spec fn is_our_idea(step: Step, card: Deliverable) -> Bool {
   answers.asker == :agency and answers.cause != :mistake
 }
 
-// Whether each row sets out from where the one before it stopped, so that the map has no gaps.
+// Whether the rows are in order, and each sets out from where the one before it stopped.
 spec fn joins_up(rows: [Row]) -> Bool {
-  every later in 1..rows.size { rows[later].from == rows[later - 1].step.stage }
+  every later in 1..rows.size {
+    rows[later - 1].at < rows[later].at and rows[later].from == rows[later - 1].step.stage
+  }
 }
 
 // Returns what the client reads of one of an order's cards.
@@ -71,15 +73,13 @@ pub fn on_order(card: Deliverable, order: Order) -> List<Row> {
     }
   }
 
-  // Only an idea that didn't move the card is left out, and the rest keep their order.
+  // Only an idea that didn't move the card is left out.
   claim every at, step in card.steps {
     result.any(row => row.at == at)
       == (order.shows_our_ideas
         or not is_our_idea(step, card)
         or step.stage != card.stage_before(at))
   }
-
-  claim every later in 1..result.size { result[later - 1].at < result[later].at }
 
   claim joins_up(result)
 
@@ -138,7 +138,6 @@ pub proof fn our_words_change_nothing(card: Deliverable, reworded: Deliverable, 
   claim on_order(reworded, order) == on_order(card, order)
 
   history.strikes_the_same_fixes(card.steps, card.requests, reworded.requests)
-  prove every index in 0..card.requests.size { reworded.cases()[index] == card.cases()[index] }
   prove reworded.cases() == card.cases()
   spec was = in_full(card, order.terms)
   spec now = in_full(reworded, order.terms)
@@ -161,7 +160,9 @@ proof fn leaving_out_makes_no_gap(rows: [Row]) {
 
   spec kept = rows.filter_map(for_client)
   claim joins_up(kept)
-  claim if kept.last() is some(last) { rows.last()?.step.stage == last.step.stage }
+  claim if kept.last() is some(last) {
+    rows.last() is some(end) and last.at <= end.at and last.step.stage == end.step.stage
+  }
 
   if rows.size > 0 { leaving_out_makes_no_gap(rows[..rows.size - 1]) }
 }

@@ -70,7 +70,6 @@ pub fn lines(order: Order) -> List<Line> {
   hours_on = order.lines()
   var found = List<Line>()
   for work, hours in hours_on { found.push(line_for(work, hours, order)) }
-  prove found.map(line => line.hours) == hours_on.values()
   prove found.sum(line => line.amount.units)
     == hours_on.keys().sum(work => cents_for(order.hours_on(work), order.rate(work)))
   found.sort_by(

@@ -227,7 +227,6 @@ proof fn those_before_come_first(ledger: Ledger, ids: [Int], at: Size, work: Wor
     == ledger.entries.keys().filter(it => it < ids[at]).sum(it => ledger.unbilled_if(it, work))
 
   prove ids[..at].filter(it => it < ids[at]) == ids[..at]
-  prove ids.filter(it => it < ids[at]) == ids[..at]
   prove is_permutation(ids[..at], ledger.entries.keys().filter(it => it < ids[at]))
 }
 
