@@ -16,7 +16,7 @@ A first visit opens a sample contract. Choose **Start your own** for a real one,
 - **Hours.** Every entry is listed with its class, to filter or to export. One that's split, such as partly billed and partly held, has a row for each part.
 - **Change orders.** The draft has every billable hour that isn't billed yet or held, and the history behind it. Waive a line, print it, copy it as text, or issue it. Estimates are listed beside the orders.
 
-Contracts are saved in this browser only, in the area that outlasts a crash. The button at the top right downloads a backup. Earlier builds judge every request by their own rules, and may not find or be able to read what this one saves, so keep a backup from before an upgrade. One from before estimates would drop them, and bill held hours.
+Contracts are saved in this browser only, in the area that outlasts a crash. The button at the top right downloads a backup. Earlier builds judge every request by their own rules, and may not find or be able to read what this one saves, so keep a backup from before an upgrade. One from before estimates would drop them, and bill held hours. One that puts our own ideas on orders would show them on every order, and once it has saved, they'd stay there.
 
 ## How a change is judged
 
@@ -93,7 +93,7 @@ That rule has two limits. Different old contracts that match in this way are tak
 
 ## The rules, and how they're kept
 
-The rules are in site/src/rules, which has no vars or views. These are **proved**, for calls that return, and each says where its proof stops.
+The rules are in site/src/rules, and what an order or a history says is in the files site/src/*_text.stet. Those have no vars or views. These are **proved**, for calls that return, and each says where its proof stops.
 
 - **Neither our own fix, nor a version that only delivers it, uses a client's round.** A fix is in no round, and its hours are never billable. A card has just as many rounds as its history would with every fix struck out, with each version that nothing else led to counted as the one before, and with what each request reopens worked out again. That holds after any correction too. The count is proved of cards that are made and changed by today's code, so not of one with a request from an earlier build, and isn't checked of saved ones.
 - **All feedback on one delivered version is at most one round,** on any card. Versions that don't count as one never share a round, and on a card with no request from an earlier build, those that do count as one always do. The rounds that a card counts are just those that its requests are in, and are never more than its versions. Its groups have each request once, under its own verdict.
@@ -109,6 +109,8 @@ The rules are in site/src/rules, which has no vars or views. These are **proved*
 - **Archiving changes nothing else,** and an archived contract can't be edited.
 - **The page deletes a contract or restores a backup only after a yes in a dialog.** That covers every handler, and only seven short functions in desk.stet may change the saved contracts. That they call the rules, and that the yes is applied to what it asked about, are only tested. So is moving the contracts out of the local area.
 - **An order's lines add up to its total.** Each piece of work has one line, with its own card's title, its own note and just its own hours, at its agreed rate or else the order's, and rounded to the cent. The order's own history and terms show each of them to be billable. The reason, the dates and the words about an estimate on a line, which void orders it says it replaces, and how it's drawn or copied, are only tested.
+- **No order that you issue has the note or the name on one of our own ideas.** Its history's rows are the same whatever those say, and each of its lines is for something that the client asked for. Only an idea that didn't move the card is left out, one that did has just its fixed words, and the other rows are whole, in order, and join up. That's by the answers as they stood when it was issued, and isn't so of an order from an earlier build. That the screen, the print and the copied text show just those rows is only tested.
+- **The open card's history has a row for every step,** with each request's verdict, note and what it reopened. That every request has a step is proved of cards that are made and changed by today's code. The words that say who asked, and drawing the rows, are only tested.
 - **A reopening is noticed.** Sending a card back records each sign-off and approval that it goes back on.
 
 That every billed hour is still billable, that every hour belongs to some work, and that an estimate keeps its card and its currency, are **checked on every change**, and a change that breaks one is refused. Saved text and backups get those checks too, and those for repeated ids, for hours that are on two orders, for a request on two Sent estimates, and for an order whose history doesn't bear it out.
