@@ -93,29 +93,61 @@ That rule has two limits. Different old contracts that match in this way are tak
 
 ## The rules, and how they're kept
 
-The rules are in site/src/rules, and what an order or a history says is in the files site/src/*_text.stet. Those have no vars or views. These are **proved**, for calls that return, and each says where its proof stops.
+The rules are in site/src/rules, and what an order or a history says is in the files site/src/*_text.stet. The rules below are **proved**, for calls that finish. The proofs stop short of the screen: that a button calls the right rule, and all that the page draws, prints or copies, are only tested.
 
-- **Neither our own fix, nor a version that only delivers it, uses a client's round.** A fix is in no round, and its hours are never billable. A card has just as many rounds as its history would with every fix struck out, with each version that nothing else led to counted as the one before, and with what each request reopens worked out again. That holds after any correction too. The count is proved of cards that are made and changed by today's code, so not of one with a request from an earlier build, and isn't checked of saved ones.
-- **All feedback on one delivered version is at most one round,** on any card. Versions that don't count as one never share a round, and on a card with no request from an earlier build, those that do count as one always do. The rounds that a card counts are just those that its requests are in, and are never more than its versions. Its groups have each request once, under its own verdict.
-- **A correction changes just that request's answers.**
-- **Every logged hour has one class,** and a contract's and a card's totals for each class are the sums of their hours. Agreed work is included, and a waived charge is absorbed. No two cards or contracts have one id. A request is billable exactly when the table and the rules above say so. The ledger changes nothing about an entry but its waiver, and removes only the one that it's asked to, if none of it is billed. The hours on an arrow or a group are only tested.
-- **No hour is billed twice in a contract's ledger.** The orders that aren't void, and the waiver, never have more of an entry than was logged. A draft has exactly the billable hours that aren't billed, waived or held, and issuing files just the draft that was read.
-- **Once a request has an estimate, no new order takes it past its agreed hours, or charges it any rate but the agreed one.** Those come from its latest Agreed estimate, and with none it's on no new order. A request with no estimate is charged the contract's rate. This is about the estimates that the contract has when the order is issued, so not one that Undo or a restore has taken away.
-- **Every billable hour is in just one place:** held, in the draft, or on one order that isn't void. The draft takes what fits, in the order it was logged, a request's held hours are the rest, and an entry's parts add up to it. Adding up the held hours for the board and the summary, a card's used hours, and the form's warning are only tested.
-- **An estimate changes no verdict and no count of rounds.** Sending or answering one leaves the terms, the cards, the hours and the orders as they were.
-- **An estimate is only for billable requests, and its words never change.** It's answered once, no request is on two Sent ones, and a figure below the billed hours can't be sent or agreed. Its lines add up to its total, at its own rate. Undo and a restore can take one away, or its answer.
-- **No order of yours is lost or rewritten,** by any change, including deleting, Undo, Redo and a restore. Only its status can change. Undo, Redo and a restore put back just what they're given, except that an order that's void here stays void, and no other change brings back a void one.
-- **A restore leaves a contract just as it is if the backup lacks one of its orders.** It never brings in a contract with the same number that has a standing order's hours without that order. That a contract stays only when it must, and what the dialog says, are only tested.
-- **Archiving changes nothing else,** and an archived contract can't be edited.
-- **The page deletes a contract or restores a backup only after a yes in a dialog.** That covers every handler, and only seven short functions in desk.stet may change the saved contracts. That they call the rules, and that the yes is applied to what it asked about, are only tested. So is moving the contracts out of the local area.
-- **An order's lines add up to its total.** Each piece of work has one line, with its own card's title, its own note and just its own hours, at its agreed rate or else the order's, and rounded to the cent. The order's own history and terms show each of them to be billable. The reason, the dates and the words about an estimate on a line, which void orders it says it replaces, and how it's drawn or copied, are only tested.
-- **No order that you issue has the note or the name on one of our own ideas.** Its history's rows are the same whatever those say, and each of its lines is for something that the client asked for. Only an idea that didn't move the card is left out, one that did has just its fixed words, and the other rows are whole, in order, and join up. That's by the answers as they stood when it was issued, and isn't so of an order from an earlier build. That the screen, the print and the copied text show just those rows is only tested.
-- **The open card's history has a row for every step,** with each request's verdict, note and what it reopened. That every request has a step is proved of cards that are made and changed by today's code. The words that say who asked, and drawing the rows, are only tested.
+**Rounds**
+
+- **Our own fix never uses a round, and is never billable.** A version that only delivers it counts as the one before, so a card has just the rounds that it would have had without its fixes, even after a correction.†
+- **All feedback on one delivered version is at most one round.** Two versions share a round only if they count as one. If they do count as one, they always share it.† A card counts just the rounds that its requests are in, never more than its versions, and lists each request once, under its own verdict.
+- **A request is billable exactly when "How a change is judged" says so.**
 - **A reopening is noticed.** Sending a card back records each sign-off and approval that it goes back on.
+- **A correction edits only that request's answers.** Its verdict, and those of later requests, can change as a result.
+- **The open card's history has a row for every step,** with each request's verdict, note and what it reopened. Every request has a step.†
 
-That every billed hour is still billable, that every hour belongs to some work, and that an estimate keeps its card and its currency, are **checked on every change**, and a change that breaks one is refused. Saved text and backups get those checks too, and those for repeated ids, for hours that are on two orders, for a request on two Sent estimates, and for an order whose history doesn't bear it out.
+† This sentence is proved of cards that today's code has made and changed. It doesn't cover a card with a request from an earlier build, and isn't checked when a saved card is read back.
 
-The rest is **only tested**: that a contract accepts fair changes and restores, waiving, saving and saves that fail, when Undo starts afresh, which work the form for hours offers, that saved requests keep their verdicts, two tabs at once, and all that the page draws and says. Random histories of several cards, with late feedback, corrections, new terms, estimates, waivers and removed hours, are compared with a plain model after every step, and some begin under the earlier rules. Random runs of backups are passed between two browsers. Page tests read back the figures, lists and drawings. They only imitate a crash, and a real one was tried by hand.
+**Hours**
+
+- **Every logged hour has one class,** and a contract's and a card's totals for each class are the sums of their hours. Agreed work is included, and a waived charge is absorbed.
+- **No hour is billed twice in a contract.** Orders that aren't void, and any waiver, never take more of an entry than was logged. The draft has exactly the billable hours that aren't billed, waived or held, and issuing files just the draft that you read.
+- **Every billable hour is in just one place:** held, in the draft, or on one order that isn't void. The draft takes what fits, in the order it was logged, and the rest is held.
+- **Only an entry's waiver can be edited.** Removing an entry removes no other, and is refused if any of it is billed. Undo and a restore can also take away hours that aren't billed.
+
+**Estimates**
+
+These are about the estimates that a contract has at the time. Undo and a restore can take one away, or its answer.
+
+- **Once a request has an estimate, no new order takes it past its agreed hours, or charges any rate but the agreed one.** Both come from its latest Agreed estimate, and until it has one it's on no new order. A request with no estimate, or only withdrawn ones, is charged the contract's rate.
+- **Sending or answering an estimate changes no verdict and no count of rounds.** It leaves the terms, the cards, the logged hours and the orders as they were.
+- **An estimate can be sent only for billable requests, and only its answer ever changes.** It's answered once, no request is on two Sent ones, and a figure below the billed hours can't be sent or agreed. Its lines add up to its total, at its own rate.
+
+**Orders**
+
+- **An order's lines add up to its total.** Each request that it bills has one line, with its card's title, its note and just its own hours, at its agreed rate or else the order's, rounded to the cent.
+- **Each line is billable by the order's own copy of the terms and the card.** That copy includes our ideas, so the history that the client reads may not show why.
+- **No order that you issue shows the note or the name on one of our own ideas.** Its history's rows are the same whatever those say, and each line is for something that the client asked for. An idea that moved the card has just its fixed words, one that didn't is left out, and the other rows are whole, in order, and join up. This goes by the answers when the order was issued, and isn't so of an order from an earlier build. It doesn't cover our other notes: the client reads those on Our fix and on the hours that are billed.
+- **No order that you've issued is lost or rewritten,** even by deleting, Undo, Redo or a restore. Only its status can change. A void one stays void, but Undo or a restore can take Accepted back to Issued.
+
+**Contracts and backups**
+
+- **A restore leaves a contract just as it is if the backup lacks one of its orders.** It never brings in a copy of that contract that has an order's hours without the order, unless that order is void.
+- **Undo and Redo put back just the state that they're given,** apart from void orders, and so does a restore for the contracts that it replaces. That Undo changes only the contract that's showing isn't proved.
+- **Archiving changes nothing else, and an archived contract can't be edited.** A restore can still replace it.
+- **The page deletes a contract or restores a backup only after a yes in a dialog.** Only seven short functions in desk.stet can change the saved contracts. That the yes is applied to what it asked about is only tested.
+- **No two contracts have one id,** and nor do two cards in a contract.
+
+Three rules are **checked on every change**, which is refused if it breaks one: every billed hour is still billable, every hour belongs to some work, and an estimate keeps its card and its currency. Saved text and backups get those checks too, and those for repeated ids, for hours that are on two orders, for a request on two Sent estimates, and for an order whose history doesn't bear it out.
+
+The rest is **only tested**:
+
+- the hours on an arrow or a group of requests, the totals of held and used hours, the money billed so far, and the class on each row of Hours
+- a line's reason, dates and words about its estimate, who a history says asked, and which void orders an order says it replaces
+- that fair changes and restores are accepted, and that a restore keeps a contract only when it must
+- waiving, which work the form for hours offers, and its warning about held hours
+- saving, saves that fail, two tabs at once, and when Undo starts afresh
+- that what earlier builds saved is found, and keeps its verdicts
+
+Random histories of several cards, with late feedback, corrections, new terms, estimates, waivers and removed hours, are compared with a plain model after every step, and some begin under the earlier rules. Random runs of backups are passed between two browsers. Page tests read back the figures, lists and drawings. They only imitate a crash, and a real one was tried by hand.
 
     stet prove --thorough
     stet test --thorough --scripts
