@@ -1,8 +1,8 @@
 // Whole stories of getting the client's go-ahead, from the estimate to the order.
 import test_tabs { BrowserTab, css, open_tab, role }
 import ./steps {
-  answer, back_up, choose, click_all, figures, mark_agreed, record, send_estimate, start_new_scope,
-  start_poster,
+  agree, answer, back_up, choose, click_all, figures, log, mark_agreed, record, send_estimate,
+  set_term, start_new_scope, start_poster, to_card, to_draft,
 }
 
 with test_tabs
@@ -15,31 +15,10 @@ fn open_atlas() -> BrowserTab {
   tab
 }
 
-fn agree(tab: BrowserTab, number: Str, hours: Str) {
-  send_estimate(tab, number, [(note, hours)])
-  mark_agreed(tab, number)
-}
-
-fn log(tab: BrowserTab, hours: Str, work: Str = "New scope: Try it in blue") {
-  tab.type("Spent on", work)
-  tab.type("Hours", hours)
-  tab.click("Log hours")
-}
-
 fn held(tab: BrowserTab) -> Text { tab.texts(css(".summary .held")).first() else "none" }
 
 // Returns what's held, and what's not yet billed.
 fn owed(tab: BrowserTab) -> List<Text> { [held(tab), figures(tab)[3]] }
-
-fn to_draft(tab: BrowserTab) { click_all(tab, ["Close", css(".to-bill")]) }
-
-fn to_card(tab: BrowserTab) { click_all(tab, [role(:tab, "Board"), "Open Poster"]) }
-
-fn set_term(tab: BrowserTab, field: Str, value: Str) {
-  tab.click("Edit the terms")
-  tab.type(field, value)
-  tab.click("Save")
-}
 
 test "hours are held until their estimate is agreed, and again if that's undone" {
   set_time_limit(2m)

@@ -1,6 +1,6 @@
 // What a person does on the page, for the page tests to share.
 import json
-import test_tabs { BrowserTab, css }
+import test_tabs { BrowserTab, css, role }
 import ./rules/agency { Account, Agency }
 
 pub fn card(title: Str) -> Text { css(".deliverable[aria-label='{title}']") }
@@ -93,5 +93,26 @@ pub fn send_estimate(tab: BrowserTab, number: Str, quoted: [(Str, Str)]) {
 pub fn mark_agreed(tab: BrowserTab, number: Str) {
   tab.click("Mark as agreed: {number}")
   tab.type("Who agreed?", "Maya")
+  tab.click("Save")
+}
+
+pub fn agree(tab: BrowserTab, number: Str, hours: Str) {
+  send_estimate(tab, number, [("Try it in blue", hours)])
+  mark_agreed(tab, number)
+}
+
+pub fn log(tab: BrowserTab, hours: Str, work: Str = "New scope: Try it in blue") {
+  tab.type("Spent on", work)
+  tab.type("Hours", hours)
+  tab.click("Log hours")
+}
+
+pub fn to_draft(tab: BrowserTab) { click_all(tab, ["Close", css(".to-bill")]) }
+
+pub fn to_card(tab: BrowserTab) { click_all(tab, [role(:tab, "Board"), "Open Poster"]) }
+
+pub fn set_term(tab: BrowserTab, field: Str, value: Str) {
+  tab.click("Edit the terms")
+  tab.type(field, value)
   tab.click("Save")
 }
