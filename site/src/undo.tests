@@ -1,7 +1,14 @@
 // Undo and Redo, when their steps belong to more than one contract.
 import test_tabs { BrowserTab, css, open_tab }
+import ./rules/agency { Account }
+import ./rules/contract { Contract }
+import ./rules/deliverable { Setback }
+import ./rules/examples { day, new_scope, one_round }
+import ./rules/order { Entry, Work }
+import ./rules/terms { Terms }
 import ./steps {
-  click_all, delete_contract, figures, log, start_contract, start_new_scope, to_card, to_draft,
+  click_all, delete_contract, figures, log, save_elsewhere, saved_accounts, start_contract,
+  start_new_scope, to_card, to_draft,
 }
 
 with test_tabs
@@ -50,4 +57,63 @@ test "Undo shows each deleted contract as it comes back, even if the browser can
   expect shown(tab) == ["Atlas", "0 h", "$0.00"]
   tab.click("Redo")
   expect shown(tab) == ["Atlas", "5 h", "$500.00"]
+}
+
+// One with an order can only be archived, and one without can only be deleted.
+fn job(id: Int, has_order: Bool) -> Account {
+  var contract = Contract(Terms { ..one_round, project: "Job {id}" })
+  card = contract.add("Poster", day(1))
+  setback = Setback { from: :brief, to: :brief, version: 0 }
+  contract.change(card, it => it.send_back(setback, new_scope, day(1)))
+  contract.log(Entry { work: Work { deliverable: card, request: 0 }, date: day(1), hours: 1 })
+  if has_order { contract.issue(contract.draft(day(2))) }
+  Account { id, contract }
+}
+
+type Move = add_card | put_away | choose_again | undo | redo
+type Moves = List<Move> where it.size <= 6
+
+// Presses Undo or Redo, and returns false if it's off.
+fn retrace(tab: BrowserTab, button: Str) -> ignorable Bool {
+  if tab.is_disabled(button) { return false }
+  before = saved_accounts(tab)
+  tab.click(button)
+  for now in saved_accounts(tab) {
+    if before.has(now) or before.has(Account { ..now, is_archived: false }) { continue }
+    expect tab.texts(css(".switcher")) == [now.contract.terms.project]
+  }
+
+  true
+}
+
+test "Undo and Redo show each contract that they change, unless they put it away" (
+  have_orders: (Bool, Bool, Bool),
+  moves: Moves,
+) {
+  set_time_limit(2m)
+  tab = open_tab("/")
+  save_elsewhere(tab, [job(2, have_orders.0), job(3, have_orders.1), job(4, have_orders.2)])
+  for move in moves {
+    project = tab.texts(css(".switcher")).first()
+    match move {
+      :undo => retrace(tab, "Undo")
+      :redo => retrace(tab, "Redo")
+      _ if project is none => continue
+      :add_card => {
+        tab.type("New deliverable", "Cups")
+        tab.press("enter")
+      }
+      :choose_again => click_all(tab, [css(".switcher"), css("[aria-checked=true]")])
+      :put_away => if saved_accounts(tab)
+          .any(it => it.contract.terms.project == project and it.has_orders()) {
+        click_all(tab, [css(".switcher"), "Archive this contract"])
+      } else {
+        delete_contract(tab)
+      }
+    }
+  }
+
+  for button in ["Undo", "Redo"] {
+    while retrace(tab, button) {}
+  }
 }
