@@ -47,6 +47,7 @@ The brief left some things open, and these are the choices made here.
 - If the browser can't save, an order isn't issued, voided or restored. Other work stays on the page with a warning, and goes with the next save. If another tab saves first, that work can't be saved, and this tab has to be reloaded. Download a backup first to keep a record of it.
 - Voiding, answering an estimate, deleting a contract, correcting an answer and editing the terms are refused if another tab has changed that same thing since you opened it.
 - Saved text that can't be read is reported until the next save. It's then kept in the browser as `agency.unread`, which the page has no way to show.
+- A press of Undo or Redo shows the contract that it changes, unless it archives or deletes it. Only a restore can change several, or one that stays archived. Undoing or redoing it shows one that it changed, if any is out of the archive, and keeps to the one that's showing if it can.
 - Undo starts afresh when you issue or void an order, restore a backup that brings one in, open or bring back another contract, reload, or change something in another tab.
 
 ## Our own ideas stay off the order
@@ -131,7 +132,7 @@ These are about the estimates that a contract has at the time. Undo and a restor
 **Contracts and backups**
 
 - **A restore leaves a contract just as it is if the backup lacks one of its orders.** It never brings in a copy of that contract that has an order's hours without the order, unless that order is void.
-- **Undo and Redo put back just the state that they're given,** apart from void orders, and so does a restore for the contracts that it replaces. That Undo changes only the contract that's showing isn't proved.
+- **Undo and Redo put back just the state that they're given,** apart from void orders, and so does a restore for the contracts that it replaces.
 - **Archiving changes nothing else, and an archived contract can't be edited.** A restore can still replace it.
 - **The page deletes a contract or restores a backup only after a yes in a dialog.** Only seven short functions in desk.stet can change the saved contracts. That the yes is applied to what it asked about is only tested.
 - **No two contracts have one id,** and nor do two cards in a contract.
@@ -144,10 +145,10 @@ The rest is **only tested**:
 - a line's reason, dates and words about its estimate, who a history says asked, and which void orders an order says it replaces
 - that fair changes and restores are accepted, and that a restore keeps a contract only when it must
 - waiving, which work the form for hours offers, and its warning about held hours
-- saving, saves that fail, two tabs at once, and when Undo starts afresh
+- saving, saves that fail, two tabs at once, when Undo starts afresh, and that Undo and Redo show the contract that they change
 - that what earlier builds saved is found, and keeps its verdicts
 
-Random histories of several cards, with late feedback, corrections, new terms, estimates, waivers and removed hours, are compared with a plain model after every step, and some begin under the earlier rules. Random runs of backups are passed between two browsers. Page tests read back the figures, lists and drawings. They only imitate a crash, and a real one was tried by hand.
+Random histories of several cards, with late feedback, corrections, new terms, estimates, waivers and removed hours, are compared with a plain model after every step, and some begin under the earlier rules. Random runs of backups are passed between two browsers, and random runs of archiving and deleting are undone and redone on the page. Page tests read back the figures, lists and drawings. They only imitate a crash, and a real one was tried by hand.
 
     stet prove --thorough
     stet test --thorough --scripts

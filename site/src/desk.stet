@@ -131,10 +131,18 @@ fn next_step(way: Way) -> Agency? {
 pub fn retrace(way: Way) {
   next = next_step(way) else return
   var left = save(it => it.replace(next)) else return
+  show_what_changed(left)
   travel(way, edit left)
 }
 
-// Undo starts afresh, so that it never changes a contract that isn't showing.
+// Only a restore changes several at once. The one that's showing then stays, if it's among them.
+fn show_what_changed(before: Agency) {
+  changed = @accounts.filter(it => not it.is_archived and not before.accounts.has(it))
+  if changed.any(it => it.id == @account?.id) { return }
+  choose(changed.first()?.id else return)
+}
+
+// Undo starts afresh, so that it doesn't lead back to the contract that was left.
 pub fn open_contract(id: Int) {
   if @account?.id != id { @history.clear() }
   choose(id)
@@ -149,13 +157,11 @@ pub fn add_contract(terms: Terms) {
 
 pub fn delete_contract(seen: Account) {
   remember(save(it => it.delete(seen)) else return)
-  choose(seen.id)  // If this is undone, the contract comes back open.
 }
 
 pub fn archive() {
   id = @account?.id else return
   remember(save(it => it.set_archived(id, true)) else return)
-  choose(id)  // If this is undone, the contract comes back open.
 }
 
 pub fn bring_back(id: Int) {

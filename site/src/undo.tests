@@ -7,8 +7,8 @@ import ./rules/examples { day, new_scope, one_round }
 import ./rules/order { Entry, Work }
 import ./rules/terms { Terms }
 import ./steps {
-  click_all, delete_contract, figures, log, save_elsewhere, saved_accounts, start_contract,
-  start_new_scope, to_card, to_draft,
+  back_up, choose, click_all, delete_contract, figures, log, save_elsewhere, saved_accounts,
+  start_contract, start_new_scope, to_card, to_draft,
 }
 
 with test_tabs
@@ -115,5 +115,24 @@ test "Undo and Redo show each contract that they change, unless they put it away
 
   for button in ["Undo", "Redo"] {
     while retrace(tab, button) {}
+  }
+}
+
+test "undoing a restore keeps to the contract that's showing, only if it changes that one too" {
+  set_time_limit(2m)
+  tab = open_tab("/")
+  save_elsewhere(tab, [job(2, false), job(3, false), job(4, false)])
+  backup = back_up(tab)
+  var accounts = saved_accounts(tab)
+  changes_the_shown = each(false, true)
+  _ = accounts[0].contract.add("Cups", day(3))
+  if changes_the_shown { _ = accounts[2].contract.add("Cups", day(3)) }
+  save_elsewhere(tab, accounts)
+  choose(tab, backup)
+  tab.click("Restore it")
+  expect tab.texts(css(".switcher")) == ["Job 4"]
+  for button in ["Undo", "Redo"] {
+    tab.click(button)
+    expect tab.texts(css(".switcher")) == [if changes_the_shown { "Job 4" } else { "Job 2" }]
   }
 }

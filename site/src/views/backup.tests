@@ -137,10 +137,15 @@ test "an order stays through a restore, its Undo and its Redo, though the backup
   start_contract(tab, "Atlas")
   click_all(tab, [css(".switcher"), "Spring launch", css(".to-bill")])
   choose(tab, backup)
+  spring = saved_accounts(tab)[0]
   for (step, contracts) in [("Restore it", 1), ("Undo", 2), ("Redo", 1)] {
     tab.click(step)
-    expect states(tab) == ["Issued", "Issued", "Accepted"] and figures(tab)[3] == "$0.00"
-    expect saved_accounts(tab).size == contracts
+    expect saved_accounts(tab).size == contracts and saved_accounts(tab)[0] == spring
+    if step == "Undo" {
+      expect tab.texts(css(".switcher")) == ["Atlas"]
+    } else {
+      expect states(tab) == ["Issued", "Issued", "Accepted"] and figures(tab)[3] == "$0.00"
+    }
   }
 }
 
