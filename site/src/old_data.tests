@@ -1,7 +1,21 @@
-import test_tabs { css, open_tab, role }
+import test_tabs { BrowserTab, css, open_tab, role }
 import ./steps { choose, click_all, figures }
 
 with test_tabs
+
+// Tries it both as a backup and as what this browser had saved.
+fn open_with(saved: [u8]) -> BrowserTab {
+  tab = open_tab("/")
+  if each(false, true) {
+    choose(tab, saved.utf8_lossy())
+    tab.click("Restore it")
+  } else {
+    tab.store(:unsent, "agency", saved.utf8_lossy())
+  }
+
+  tab.reload()
+  tab
+}
 
 // The build before estimates saved this. Its new scope has had 3 hours on an order that was voided,
 // those and 1 more on the next, 1.5 waived, and 2 that aren't billed yet.
@@ -33,15 +47,7 @@ test "what was saved before estimates has the same figures and orders, and nothi
 const ideas_on_an_order: [u8] = embed "old_data/ideas_on_an_order.json"
 
 test "an order that was issued with our ideas on it reads as it did" {
-  tab = open_tab("/")
-  if each(false, true) {
-    choose(tab, ideas_on_an_order.utf8_lossy())
-    tab.click("Restore it")
-  } else {
-    tab.store(:unsent, "agency", ideas_on_an_order.utf8_lossy())
-  }
-
-  tab.reload()
+  tab = open_with(ideas_on_an_order)
   click_all(tab, [css(".to-bill"), "Show CO-001", "Copy as text"])
   expect tab.texts(css(".paper .told p")) == [
     "Briefed",
@@ -81,4 +87,16 @@ test "the order that replaces that one leaves our ideas off, and the void one st
   ]
   tab.click("Show CO-001")
   expect tab.texts(css(".paper .stamp")) == ["Our idea", "Our idea", "New scope"]
+}
+
+// The build that limited only hours saved this. It billed 5 hours at $100 and 3 at $80, though the
+// client had agreed to $640.00 for all 8.
+const past_the_agreed_amount: [u8] = embed "old_data/past_the_agreed_amount.json"
+
+test "orders that were issued past the agreed amount keep their amounts" {
+  tab = open_with(past_the_agreed_amount)
+  click_all(tab, [css(".to-bill"), "Show CO-002"])
+  expect tab.texts(css(".order .sum")) == ["$0.00", "$240.00", "$500.00"]
+  expect tab.texts(css(".limited, .charge .amount")) == ["$240.00"]
+  expect tab.is_visible("$740.00 billed so far")
 }
