@@ -57,7 +57,7 @@ pub fn lines(order: Order) -> List<Line> {
   claim result.all_distinct(line => line.work)
   claim every line in result {
     order.lines().get(line.work) == line.hours
-      and line.amount.units == cents_for(line.hours, order.rate(line.work))
+      and line.amount.units == order.cents_on(line.work)
   }
 
   claim every line in result { names_its_work(line, order) }
@@ -71,7 +71,7 @@ pub fn lines(order: Order) -> List<Line> {
   var found = List<Line>()
   for work, hours in hours_on { found.push(line_for(work, hours, order)) }
   prove found.sum(line => line.amount.units)
-    == hours_on.keys().sum(work => cents_for(order.hours_on(work), order.rate(work)))
+    == hours_on.keys().sum(work => order.cents_on(work))
   found.sort_by(
     line => (
       order.deliverables.find_where(it => it.id == line.work.deliverable) else 0,

@@ -7,7 +7,7 @@ import ./ledger { Ledger }
 import ./order { Entry, Order, Status, Work }
 import ./refusal { Refusal }
 import ./rounds { Class }
-import ./terms { Hours, LoggedHours, Terms }
+import ./terms { Hours, LoggedHours, Terms, cents_for }
 
 pub type Contract {
   pub readonly terms: Terms,
@@ -328,6 +328,15 @@ pub fn Contract.issue(edit self, seen: Order) {
 
   claim if succeeds {
     (old self).keeps_to_what_was_agreed(@ledger.orders[old @ledger.orders.size])
+  }
+
+  // The client never pays more for some work than they agreed. If earlier orders had already gone
+  // past that, this one adds nothing.
+  claim every work: Work {
+    if (old @ledger).agreement(work) is some(agreed) {
+      @ledger.cents_charged_on(work)
+        <= max(cents_for(agreed.hours, agreed.rate), (old @ledger).cents_charged_on(work))
+    }
   }
 
   claim if succeeds { not @ledger.orders[old @ledger.orders.size].shows_our_ideas }

@@ -10,13 +10,13 @@ import ./deliverable { Deliverable, Setback }
 import ./estimate { Consent, Outcome }
 import ./examples { day, one_round }
 import ./figures
-import ./model { Ask, Bill, Card, Logged, Model, Quote, Reply, Told }
+import ./model { Ask, Bill, Card, Charge, Logged, Model, Quote, Reply, Told, cost }
 import ./order { Entry, Order, Status, Work }
 import ./parts { parts }
 import ./refusal { Refusal }
 import ./rounds { Answers, Asker, Cause, Class, Verdict }
 import ./stage { Stage }
-import ./terms { Hours, LoggedHours, Rate, Terms }
+import ./terms { Hours, LoggedHours, Money, Rate, Terms }
 
 with Intl = messages.English {}
 
@@ -44,6 +44,9 @@ type Action =
 // Hours that are near each other, so that they often tie with an estimate or straddle it.
 type Halves = Int where 1 <= it <= 8
 
+// Rates that are near each other, so that a revised amount is often close to what's billed.
+type Dollars = Int where 50 <= it <= 150
+
 fn halves(count: Halves) -> LoggedHours { Hours.units(count * 50) }
 
 // Single actions seldom get far, so the runs of them that real work is made of are drawn too.
@@ -59,6 +62,7 @@ type Spell =
   | quoted(Halves, Reply, logged: Halves, more: Halves)
   | billed_and_revised(Halves, Reply, Rate)
   | overrun_waived(Halves, voids: Bool)
+  | repriced(billed: Halves, added: Halves, Dollars, is_sent_first: Bool)
 
 type Spells = List<Spell> where it.size <= 25
 
@@ -105,6 +109,17 @@ fn Spell.actions(self) -> List<Action> {
       :issue,
       :waive_held(0),
       :set_status(0, if voids { :void } else { :accepted }),
+    ]
+    :repriced(billed, added, dollars, is_sent_first) => [
+      :send_back(:brief, :client, :new_scope, 0),
+      :log(0, halves(billed)),
+      :estimate(0, 0, halves(billed)),
+      :answer(0, :agreed),
+      :set_terms(1, Money.units(dollars * 100 - 1)),
+      if is_sent_first { :estimate(0, 0, halves(billed) + halves(added)) } else { :issue },
+      if is_sent_first { :issue } else { :estimate(0, 0, halves(billed) + halves(added)) },
+      :answer(0, :agreed),
+      :log(0, halves(added)),
     ]
   }
 }
@@ -178,7 +193,7 @@ fn Model.play(edit self, step: Action) -> Bool {
       for request in requests {
         if @class_of(card.id, request) != :billable { return false }
         if @quotes_on(card.id, request).any(it => it.reply == :sent) { return false }
-        if hours.units < @billed_on(card.id, request) { return false }
+        if @is_too_low(card.id, request, hours.units, @rate) { return false }
       }
 
       @quotes.push(Quote {
@@ -190,7 +205,8 @@ fn Model.play(edit self, step: Action) -> Bool {
     :answer(pick, reply) => {
       at = back_from(@quotes.size, pick)
       quote = copy @quotes.get(at) else return false
-      is_below = quote.hours.any((request, hours) => hours < @billed_on(quote.card, request))
+      is_below =
+        quote.hours.any((request, hours) => @is_too_low(quote.card, request, hours, quote.rate))
       if quote.reply != :sent or (reply == :agreed and is_below) { return false }
       @quotes[at].reply = reply
     }
@@ -310,11 +326,17 @@ fn told_of(card: Deliverable, order: Order) -> List<Told> {
 
 // Returns the sums and the requests that the client would read on an order.
 fn bill_of(order: Order) -> Bill {
-  amounts = order_text.lines(order).map(line => line.amount.units)
-  expect order.total().units == amounts.sum()
+  charges = order_text.lines(order).map(line => Charge {
+    card: line.work.deliverable,
+    request: line.work.request,
+    amount: line.amount.units,
+    is_reduced: false,
+  })
+
+  expect order.total().units == charges.sum(it => it.amount)
   Bill {
     hours: Map.of(order.entries.keys(), id => (id, order.entries[id].hours.units)),
-    amounts,
+    charges,
     told: order.deliverables.map(card => told_of(card, order)),
     status: order.status,
   }
@@ -337,12 +359,12 @@ fn expect_same_money(contract: Contract, model: Model) {
   }
 
   expect contract.ledger.estimates.map(it => (it.outcome, it.total().units)) == model.quotes.map(
-    it => (outcome_of(it.reply), it.hours.values().sum(hours => (hours * it.rate + 50) / 100))
+    it => (outcome_of(it.reply), it.hours.values().sum(hours => cost(hours, it.rate)))
   )
   expect bill_of(draft) == model.draft()
   expect contract.ledger.orders.map(bill_of) == model.bills
   expect figures.billed(contract).units
-    == model.bills.filter(it => it.status != :void).sum(it => it.amounts.sum())
+    == model.bills.filter(it => it.status != :void).flat_map(it => it.charges).sum(it => it.amount)
 }
 
 test "every kind of change does just what the model does" (

@@ -155,6 +155,11 @@ pub spec fn Ledger.charged_on(self, work: Work) -> Hours {
   @orders.filter(order => order.status != :void).sum(order => order.hours_on(work))
 }
 
+// And all the money, in cents.
+pub spec fn Ledger.cents_charged_on(self, work: Work) -> Int {
+  @orders.filter(order => order.status != :void).sum(order => order.cents_on(work))
+}
+
 // How much of an entry fits the room that's left by those that were logged before it.
 pub spec fn Ledger.fitting(self, id: Int) -> Hours {
   entry = @entries.get(id) else return 0

@@ -21,10 +21,13 @@ pub data Logged { id: Int, card: Int, request: Size?, hours: Int, waived: Int = 
 // A request's row in an order's history. One with no verdict has no note or name either.
 pub data Told { from: Int, to: Int, verdict: Verdict? }
 
+// A line of an order.
+pub data Charge { card: Int, request: Size?, amount: Int, is_reduced: Bool }
+
 // `hours` has what it bills of each entry, by the entry's id, and `told` has a list for each card.
 pub data Bill {
   hours: Map<Int, Int>,
-  amounts: List<Int>,
+  charges: List<Charge>,
   told: List<List<Told>> = [],
   status: Status = :issued,
 }
@@ -183,6 +186,18 @@ pub fn Model.billed_on(self, card: Int, request: Size?) -> Int {
   @logged_on(card, request).sum(it => @billed(it.id))
 }
 
+pub fn Model.paid_on(self, card: Int, request: Size?) -> Int {
+  charges = @bills.filter(it => it.status != :void).flat_map(it => it.charges)
+  charges.filter(it => it.card == card and it.request == request).sum(it => it.amount)
+}
+
+pub fn cost(hours: Int, rate: Int) -> Int { (hours * rate + 50) / 100 }
+
+// Whether a figure is for fewer hours, or less money, than a request has been billed.
+pub fn Model.is_too_low(self, card: Int, request: Size, hours: Int, rate: Int) -> Bool {
+  hours < @billed_on(card, request) or cost(hours, rate) < @paid_on(card, request)
+}
+
 pub fn Model.quotes_on(self, card: Int, request: Size?) -> List<Quote> {
   index = request else return []
   @quotes.filter(it => it.reply != :withdrawn and it.card == card and it.hours.has(index))
@@ -233,8 +248,18 @@ fn Card.told(self, included: Int) -> List<Told> {
   rows
 }
 
+fn Model.charge(self, card: Int, request: Size, hours: Int) -> Charge {
+  quotes = @quotes_on(card, request)
+  quote = quotes.last_where(it => it.reply == :agreed)
+    else return Charge { card, request, amount: cost(hours, @rate), is_reduced: false }
+  full = cost(hours, quote.rate)
+  excess = @paid_on(card, request) + full - cost(quote.hours[request], quote.rate)
+  amount = full - excess.clamp(0, full)
+  Charge { card, request, amount, is_reduced: amount < full }
+}
+
 pub fn Model.draft(self) -> Bill {
-  var bill = Bill { hours: Map(), amounts: [] }
+  var bill = Bill { hours: Map(), charges: [] }
   for card in @cards {
     for request in 0..card.requests() {
       var hours = 0
@@ -244,8 +269,7 @@ pub fn Model.draft(self) -> Bill {
         hours += part
       }
 
-      rate = @quotes_on(card.id, request).last_where(it => it.reply == :agreed)?.rate else @rate
-      if hours > 0 { bill.amounts.push((hours * rate + 50) / 100) }
+      if hours > 0 { bill.charges.push(@charge(card.id, request, hours)) }
     }
 
     if @logged.any(it => it.card == card.id and bill.hours.has(it.id)) {

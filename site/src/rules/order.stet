@@ -129,9 +129,12 @@ pub fn Order.agreement(self, work: Work) -> read Agreement? {
 
 pub fn Order.rate(self, work: Work) -> Rate { @agreement(work)?.rate else @terms.rate }
 
+// What it charges for some work, in cents. The order's total and its lines are proved to say this.
+pub spec fn Order.cents_on(self, work: Work) -> Int { cents_for(@hours_on(work), @rate(work)) }
+
 // Each line is rounded by itself, so the total is just what a reader gets by adding them up.
 pub fn Order.total(self) -> Money {
-  claim result.units == @lines().keys().sum(work => cents_for(@hours_on(work), @rate(work)))
+  claim result.units == @lines().keys().sum(work => @cents_on(work))
 
   @lines().map((work, hours) => price(hours, @rate(work))).sum()
 }
