@@ -16,7 +16,7 @@ A first visit opens a sample contract. Choose **Start your own** for a real one,
 - **Hours.** Every entry is listed with its class, to filter or to export. One that's split, such as partly billed and partly held, has a row for each part.
 - **Change orders.** The draft has every billable hour that isn't billed yet or held, and the history behind it. Waive a line, print it, copy it as text, or issue it. Estimates are listed beside the orders.
 
-Contracts are saved in this browser only, in the area that outlasts a crash. The button at the top right downloads a backup. Earlier builds judge every request by their own rules, and may not find or be able to read what this one saves, so keep a backup from before an upgrade. One from before estimates would drop them, and bill held hours. One that puts our own ideas on orders would show them on every order, and once it has saved, they'd stay there.
+Contracts are saved in this browser only, in the area that outlasts a crash. The button at the top right downloads a backup. Earlier builds judge every request by their own rules, and may not find or be able to read what this one saves, so keep a backup from before an upgrade. One from before estimates would drop them, and bill held hours. One that puts our own ideas on orders would show them on every order, and once it has saved, they'd stay there. One from before agreed amounts would do the same with a reduced line's full price.
 
 ## How a change is judged
 
@@ -65,10 +65,11 @@ The history on the draft, and on an order that's issued from it, is for the clie
 
 An estimate quotes hours for one or more of a card's billable requests. Each figure is for that request's whole work, including hours already logged or billed. It's numbered from EST-001 in each contract, is priced at that day's rate, and reads the same whatever changes later. The page sends nothing itself, so print it or copy it for the client.
 
-- **Answers.** A Sent estimate becomes Agreed, with who agreed and when, or Declined, or Withdrawn. A request can be on only one Sent estimate, so to revise a figure, send another. A figure below the hours already billed on that request can't be sent or agreed. Undo takes back sending or answering.
+- **Answers.** A Sent estimate becomes Agreed, with who agreed and when, or Declined, or Withdrawn. A request can be on only one Sent estimate, so to revise a figure, send another. It can't be sent or agreed if its hours or its amount for a request are below what's already billed on that request. Undo takes back sending or answering.
 - **Agreed hours** are those on a request's latest Agreed estimate, or zero if it only has Sent or Declined ones. Its billed hours use them up first, and then its unbilled hours, in the order they were logged. Waived hours use up nothing, and voiding an order frees its room.
 - **Held hours** are those that don't fit, even if that's part of an entry. They're still billable, but are on no order and outside Not yet billed, until there's room. They can be waived by themselves. The form for hours says how many would be held, and never refuses them for that.
 - **Agreed hours are billed at their estimate's rate,** and the order's line names the rate, the estimate and who agreed. The currency can't change while an estimate is Sent or Agreed.
+- **The agreed amount** is the one on a request's latest Agreed estimate. Its line in the draft is at most that, less its lines on orders that aren't void, and never below zero. Its hours and rate stay the same, and a line that's reduced says why: "Limited to the $640.00 agreed, less $500.00 already billed."
 - **While a request is free,** after a correction or new terms, its estimates have no effect on its hours. They apply again if it becomes billable.
 - An entry that's billed even in part can't be removed, and a card with an estimate can't be deleted.
 
@@ -77,6 +78,8 @@ The ticket left some things open, and these are the choices made here.
 - A withdrawn estimate keeps its number and its page, but counts as never sent, so it doesn't stop its card being deleted.
 - "The order they were logged" is the order they were entered in, whatever their dates.
 - A revised estimate's rate applies to all of the request's hours that aren't billed yet. Issued orders keep theirs.
+- Voiding an order doesn't change a later one that was reduced because of it. The hours that come back are priced at the agreed rate, so the request can come to less than was agreed.
+- A line that's reduced to nothing is still issued, and its hours count as billed.
 - A request's **used** hours are those that are billed or in the draft.
 - An estimate for a request that has become free still awaits its answer, and can be given one.
 - Taking a waiver back takes back all that's waived on that request. Removing an entry removes all of its parts.
@@ -119,12 +122,13 @@ The rules are in site/src/rules, and what an order or a history says is in the f
 These are about the estimates that a contract has at the time. Undo and a restore can take one away, or its answer.
 
 - **Once a request has an estimate, no new order takes it past its agreed hours, or charges any rate but the agreed one.** Both come from its latest Agreed estimate, and until it has one it's on no new order. A request with no estimate, or only withdrawn ones, is charged the contract's rate.
+- **Once a request has an agreed amount, no new order takes what's billed on it past that amount.** If an earlier build's orders had already gone past it, a new one adds nothing. A line is reduced no more than that needs, and just the lines that are reduced give a reason.
 - **Sending or answering an estimate changes no verdict and no count of rounds.** It leaves the terms, the cards, the logged hours and the orders as they were.
-- **An estimate can be sent only for billable requests, and only its answer ever changes.** It's answered once, no request is on two Sent ones, and a figure below the billed hours can't be sent or agreed. Its lines add up to its total, at its own rate.
+- **An estimate can be sent only for billable requests, and only its answer ever changes.** It's answered once, no request is on two Sent ones, and one for fewer hours or less money than a request has been billed can't be sent or agreed. Its lines add up to its total, at its own rate.
 
 **Orders**
 
-- **An order's lines add up to its total.** Each request that it bills has one line, with its card's title, its note and just its own hours, at its agreed rate or else the order's, rounded to the cent.
+- **An order's lines add up to its total.** Each request that it bills has one line, with its card's title, its note and just its own hours, at its agreed rate or else the order's, rounded to the cent, and limited by any agreed amount.
 - **Each line is billable by the order's own copy of the terms and the card.** That copy includes our ideas, so the history that the client reads may not show why.
 - **No order that you issue shows the note or the name on one of our own ideas.** Its history's rows are the same whatever those say, and each line is for something that the client asked for. An idea that moved the card has just its fixed words, one that didn't is left out, and the other rows are whole, in order, and join up. This goes by the answers when the order was issued, and isn't so of an order from an earlier build. It doesn't cover our other notes: the client reads those on Our fix and on the hours that are billed.
 - **No order that you've issued is lost or rewritten,** even by deleting, Undo, Redo or a restore. Only its status can change. A void one stays void, but Undo or a restore can take Accepted back to Issued.
@@ -142,11 +146,11 @@ Three rules are **checked on every change**, which is refused if it breaks one: 
 The rest is **only tested**:
 
 - the hours on an arrow or a group of requests, the totals of held and used hours, the money billed so far, and the class on each row of Hours
-- a line's reason, dates and words about its estimate, who a history says asked, and which void orders an order says it replaces
+- a line's reason, dates and words about its estimate and its limit, who a history says asked, and which void orders an order says it replaces
 - that fair changes and restores are accepted, and that a restore keeps a contract only when it must
 - waiving, which work the form for hours offers, and its warning about held hours
 - saving, saves that fail, two tabs at once, when Undo starts afresh, and that Undo and Redo show the contract that they change
-- that what earlier builds saved is found, and keeps its verdicts
+- that what earlier builds saved is found, and keeps its verdicts and its orders' amounts
 
 Random histories of several cards, with late feedback, corrections, new terms, estimates, waivers and removed hours, are compared with a plain model after every step, and some begin under the earlier rules. Random runs of backups are passed between two browsers, and random runs of archiving and deleting are undone and redone on the page. Page tests read back the figures, lists and drawings. They only imitate a crash, and a real one was tried by hand.
 

@@ -155,9 +155,7 @@ pub fn add_contract(terms: Terms) {
   choose(id)
 }
 
-pub fn delete_contract(seen: Account) {
-  remember(save(it => it.delete(seen)) else return)
-}
+pub fn delete_contract(seen: Account) { remember(save(it => it.delete(seen)) else return) }
 
 pub fn archive() {
   id = @account?.id else return

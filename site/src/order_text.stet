@@ -15,6 +15,7 @@ pub data Line {
   change: Text,
   reason: Text,
   agreed: Text = "",
+  limited: Text = "",
   logged: List<Text> = [],
   hours: Hours,
   amount: Money,
@@ -52,12 +53,16 @@ pub fn lines(order: Order) -> List<Line> {
   claim result.sum(line => line.hours) == order.hours()
   claim if order.total() returns total { result.sum(line => line.amount.units) == total.units }
 
-  // Each piece of work has one line, which has just its own hours, at the order's rate for it.
+  // Each piece of work has one line, which has just its own hours, and the order's amount for it.
   claim every _, entry in order.entries { result.any(line => line.work == entry.work) }
   claim result.all_distinct(line => line.work)
   claim every line in result {
-    order.lines().get(line.work) == line.hours
-      and line.amount.units == order.cents_on(line.work)
+    order.lines().get(line.work) == line.hours and line.amount.units == order.cents_on(line.work)
+  }
+
+  // Just the lines that are reduced say so.
+  claim every line in result {
+    line.limited.is_empty() == (line.amount.units == cents_for(line.hours, order.rate(line.work)))
   }
 
   claim every line in result { names_its_work(line, order) }
@@ -70,8 +75,7 @@ pub fn lines(order: Order) -> List<Line> {
   hours_on = order.lines()
   var found = List<Line>()
   for work, hours in hours_on { found.push(line_for(work, hours, order)) }
-  prove found.sum(line => line.amount.units)
-    == hours_on.keys().sum(work => order.cents_on(work))
+  prove found.sum(line => line.amount.units) == hours_on.keys().sum(work => order.cents_on(work))
   found.sort_by(
     line => (
       order.deliverables.find_where(it => it.id == line.work.deliverable) else 0,
@@ -96,21 +100,27 @@ spec fn is_the_clients(work: Work, order: Order) -> Bool {
 
 fn line_for(work: Work, hours: Hours, order: Order) -> Line {
   claim result.work == work and result.hours == hours
-  claim if hours >= 0 { result.amount.units == cents_for(hours, order.rate(work)) }
+  claim if hours == order.hours_on(work) {
+    result.amount.units == order.cents_on(work)
+      and result.limited.is_empty() == (result.amount.units == cents_for(hours, order.rate(work)))
+  }
+
   claim names_its_work(result, order)
 
   card = order.deliverables.first_where(it => it.id == work.deliverable)
     else panic("a contract's orders have the history of all their work")
   index = work.request else panic("the work that was first agreed is never billed")
+  amount = order.amount(work, hours)
   Line {
     work,
     deliverable: card.title,
     change: card.requests[index].answers.note,
     reason: reason(card, index, order.terms),
     agreed: agreed(order, work),
+    limited: if amount < price(hours, order.rate(work)) { limited(order, work) } else { "" },
     logged: logged(order, work),
     hours,
-    amount: price(hours, order.rate(work)),
+    amount,
   }
 }
 
@@ -131,6 +141,12 @@ fn agreed(order: Order, work: Work) -> Text {
   "At {rate} an hour, on {words.estimate_number(agreement.estimate)}. {words.consent(agreement.consent)}."
 }
 
+fn limited(order: Order, work: Work) -> Text {
+  agreement = order.agreement(work) else panic("only an agreed amount reduces a line")
+  billed = words.money(order.billed_before(work), order.terms)
+  "Limited to the {words.money(agreement.amount(), order.terms)} agreed, less {billed} already billed."
+}
+
 fn logged(order: Order, work: Work) -> List<Text> {
   order.entries.values().filter(it => it.work == work).sorted_by(it => it.date).map(entry => {
     when = "{words.day(entry.date)}, {words.hours(entry.hours)}"
@@ -148,6 +164,7 @@ pub fn plain_lines(listed: [Line], total: Money, terms: Terms) -> Text {
   for line in listed {
     text.add("\n{line.deliverable}: {line.change}\n  {line.reason}\n")
     if not line.agreed.is_empty() { text.add("  {line.agreed}\n") }
+    if not line.limited.is_empty() { text.add("  {line.limited}\n") }
     text.add("  {words.hours(line.hours)}, {words.money(line.amount, terms)}\n")
   }
 

@@ -268,6 +268,11 @@ pub fn Contract.draft(self, today: Date) -> Order {
     result.agreement(part.work) == @ledger.agreement(part.work)
   }
 
+  // What limits a line is all that's on the orders that stand, and no more.
+  claim every agreed in result.agreements {
+    result.billed_before(agreed.work).units == @ledger.cents_charged_on(agreed.work)
+  }
+
   claim result.is_justified() and result.terms == @terms and result.status == :issued
   claim not result.shows_our_ideas
 
@@ -288,6 +293,7 @@ pub fn Contract.draft(self, today: Date) -> Order {
     entries,
     deliverables,
     agreements,
+    already_billed: @ledger.amounts_billed_under(agreements),
     beside,
     shows_our_ideas: false,
   }
@@ -344,7 +350,37 @@ pub fn Contract.issue(edit self, seen: Order) {
   if seen.entries.is_empty() { fail Refusal.nothing_to_bill }
   draft = @draft(seen.date)
   if seen != draft { fail Refusal.draft_changed }
+  prove every work: Work {
+    if @ledger.agreement(work) is some(agreed) {
+      draft.cents_on(work)
+        <= max(cents_for(agreed.hours, agreed.rate) - @ledger.cents_charged_on(work), 0)
+    }
+  } by {
+    charges_only_what_is_left(draft, @ledger, work)
+  }
+
   @change_ledger(ledger => ledger.issue(draft))
+}
+
+proof fn charges_only_what_is_left(order: Order, ledger: Ledger, work: Work) {
+  require every _, part in order.entries {
+    order.agreement(part.work) == ledger.agreement(part.work)
+  }
+
+  require every agreed in order.agreements {
+    order.billed_before(agreed.work).units == ledger.cents_charged_on(agreed.work)
+  }
+
+  claim if ledger.agreement(work) is some(agreed) {
+    order.cents_on(work)
+      <= max(cents_for(agreed.hours, agreed.rate) - ledger.cents_charged_on(work), 0)
+  }
+
+  if order.entries.values().first_where(it => it.work == work) is some(part) {
+    prove order.agreement(work) == ledger.agreement(work)
+  } else {
+    prove order.hours_on(work) == 0
+  }
 }
 
 pub spec fn Contract.differs_only_in_statuses(self, other: Contract) -> Bool {

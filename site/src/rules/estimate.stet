@@ -24,6 +24,8 @@ pub Estimate is Json
 // What the client agreed to for some work. `estimate` is that estimate's position.
 pub data Agreement { work: Work, estimate: Size, hours: LoggedHours, rate: Rate, consent: Consent }
 
+pub fn Agreement.amount(self) -> Money { price(@hours, @rate) }
+
 pub fn Estimate.work(self, request: Size) -> Work { Work { deliverable: @card.id, request } }
 
 // Returns its figure for some work. A withdrawn estimate counts as never sent, and so has none.

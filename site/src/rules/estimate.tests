@@ -182,6 +182,51 @@ test "unbilled hours take the latest agreed rate, and an issued order keeps its 
   expect contract.ledger.orders[0].total() == 500 and contract.draft(day(6)).total() == 240
 }
 
+fn set_rate(edit contract: Contract, rate: Rate) {
+  contract.set_terms(Terms { ..contract.terms, rate })
+}
+
+test "an amount below what's billed can't be sent or agreed, though another request makes it up" {
+  var contract = atlas()
+  agree(edit contract, 5)
+  log(edit contract, 5)
+  set_rate(edit contract, 62.49)
+  send(edit contract, [(1, 9), (0, 8)])
+  issue(edit contract)
+  expect answer(edit contract, maya) fails Refusal.below_amount
+  answer(edit contract, each(Outcome.declined, :withdrawn))
+  expect send(edit contract, [(1, 9), (0, 8)]) fails Refusal.below_amount
+  contract.set_status(0, :void)
+  agree(edit contract, 8)
+}
+
+test "what was billed before any estimate counts toward the agreed amount, on its own request" {
+  var contract = atlas()
+  log(edit contract, 3)
+  contract.log(Entry { work: Work { ..first, request: 1 }, date: day(5), hours: 9 })
+  issue(edit contract)
+  set_rate(edit contract, 80)
+  agree(edit contract, 4)
+  log(edit contract, 1)
+  expect contract.draft(day(6)).total() == 20
+}
+
+test "nothing more is charged, or credited, where an earlier build went past the agreed amount" {
+  var contract = atlas()
+  agree(edit contract, 5)
+  log(edit contract, 5)
+  issue(edit contract)
+  set_rate(edit contract, 62.50)
+  agree(edit contract, 8)
+  log(edit contract, 3)
+
+  // That build would have let this be agreed.
+  saved = json.encode(contract).replace(`"rate":62.50`, `"rate":60.00`)
+  draft = json.decode<Contract>(saved).draft(day(6))
+  expect draft.agreements.map(it => (it.amount(), draft.billed_before(it.work))) == [(480, 500)]
+  expect draft.hours() == 3 and draft.total() == 0
+}
+
 test "a draft isn't issued if its estimate has been revised since it was read" {
   var contract = atlas()
   agree(edit contract, 5)

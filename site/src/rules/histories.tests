@@ -330,7 +330,7 @@ fn bill_of(order: Order) -> Bill {
     card: line.work.deliverable,
     request: line.work.request,
     amount: line.amount.units,
-    is_reduced: false,
+    is_reduced: not line.limited.is_empty(),
   })
 
   expect order.total().units == charges.sum(it => it.amount)

@@ -4,7 +4,7 @@ import json { Json }
 import ./estimate { Agreement, Estimate, Outcome }
 import ./order { Entry, Order, Status, Work }
 import ./refusal { Refusal }
-import ./terms { Hours }
+import ./terms { Hours, Money, cents_for, price }
 
 pub type Ledger {
   pub readonly entries: Map<Int, Entry> = Map(),
@@ -283,6 +283,12 @@ pub fn Ledger.issue(edit self, order: Order) {
     identical(@orders[..], old @orders + [order])
   }
 
+  claim every work: Work {
+    @cents_charged_on(work)
+      == (old self).cents_charged_on(work)
+        + if succeeds and order.status != :void { order.cents_on(work) } else { 0 }
+  }
+
   if order.entries.any((id, part) => not @has_part(id, part)) { fail Refusal.gone }
   if order.entries.any((id, part) => part.hours > @unbilled(id)) { fail Refusal.already_billed }
   @orders.push(order)
@@ -300,27 +306,59 @@ pub fn Ledger.billed_on(self, work: Work) -> Hours {
 
   var hours: Hours = 0
   for order in @orders {
-    if order.status == :void { continue }
-    hours += order.entries.values().filter(part => part.work == work).sum(part => part.hours)
+    if order.status != :void { hours += order.hours_for(work) }
   }
 
   hours
+}
+
+fn Ledger.amount_billed_on(self, work: Work) -> Money {
+  claim result.units == @cents_charged_on(work)
+
+  var amount: Money = 0
+  for order in @orders {
+    if order.status != :void { amount += order.amount(work, order.hours_for(work)) }
+  }
+
+  amount
+}
+
+pub fn Ledger.amounts_billed_under(self, agreements: [Agreement]) -> Map<Work, Money> {
+  claim every it in agreements { result.get(it.work)?.units == @cents_charged_on(it.work) }
+
+  var amounts = Map<Work, Money>()
+  for it in agreements { amounts[it.work] = @amount_billed_on(it.work) }
+  amounts
 }
 
 pub fn Ledger.awaits_answer_on(self, work: Work) -> Bool {
   @estimates.any(estimate => estimate.awaits_answer_on(work))
 }
 
-fn Ledger.has_billed_past(self, estimate: Estimate) -> Bool {
-  estimate.hours.any((request, hours) => @billed_on(estimate.work(request)) > hours)
+// Whether an estimate has at least the hours, and the money, that are billed on each request.
+spec fn Ledger.is_within(self, estimate: Estimate) -> Bool {
+  every request, hours in estimate.hours {
+    hours >= @charged_on(estimate.work(request))
+      and cents_for(hours, estimate.terms.rate) >= @cents_charged_on(estimate.work(request))
+  }
+}
+
+fn Ledger.refuse_if_billed_past(self, estimate: Estimate) {
+  claim succeeds == @is_within(estimate)
+
+  for request, hours in estimate.hours {
+    work = estimate.work(request)
+    if hours < @billed_on(work) { fail Refusal.below_billed }
+    if price(hours, estimate.terms.rate) < @amount_billed_on(work) { fail Refusal.below_amount }
+  }
 }
 
 pub fn Ledger.send(edit self, estimate: Estimate) {
   require estimate.outcome == :sent
-  claim succeeds == every request, hours in estimate.hours {
-    not (old self).awaits_answer_on(estimate.work(request))
-      and hours >= (old self).billed_on(estimate.work(request))
-  }
+  claim succeeds
+    == ((old self).is_within(estimate) and every request, _ in estimate.hours {
+      not (old self).awaits_answer_on(estimate.work(request))
+    })
 
   claim if fails { identical(self, old self) } else { @estimates == old @estimates + [estimate] }
 
@@ -328,7 +366,7 @@ pub fn Ledger.send(edit self, estimate: Estimate) {
     fail Refusal.awaits_answer
   }
 
-  if @has_billed_past(estimate) { fail Refusal.below_billed }
+  @refuse_if_billed_past(estimate)
   @estimates.push(estimate)
 }
 
@@ -337,9 +375,7 @@ pub fn Ledger.answer(edit self, position: Size, seen: Estimate, outcome: Outcome
   claim succeeds
     == ((old @estimates).get(position) == seen
       and seen.outcome == :sent
-      and (outcome is not :agreed(_) or every request, hours in seen.hours {
-        hours >= (old self).billed_on(seen.work(request))
-      }))
+      and (outcome is not :agreed(_) or (old self).is_within(seen)))
 
   claim if fails { identical(self, old self) }
   claim @estimates.size == old @estimates.size and every at, was in old @estimates {
@@ -347,7 +383,7 @@ pub fn Ledger.answer(edit self, position: Size, seen: Estimate, outcome: Outcome
   }
 
   if @estimates.get(position) != seen or seen.outcome != :sent { fail Refusal.outdated }
-  if outcome is :agreed(_) and @has_billed_past(seen) { fail Refusal.below_billed }
+  if outcome is :agreed(_) { @refuse_if_billed_past(seen) }
   @estimates[position].outcome = outcome
 }
 

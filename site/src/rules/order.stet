@@ -54,6 +54,9 @@ pub data Order {
   entries: Map<Int, Entry>,  // Each has just the hours that this order bills.
   deliverables: List<Deliverable>,
   agreements: List<Agreement> = [],  // For each line whose work has an estimate.
+  // What earlier orders had charged for each of those lines. An order that was saved without this
+  // keeps its amounts, since its own hours were within the agreed ones.
+  already_billed: Map<Work, Money> = Map(),
   // The positions of earlier orders that had other hours of the same entries. This doesn't replace
   // those, even once they're void.
   beside: List<Size> = [],
@@ -79,6 +82,7 @@ pub fn Order.is_same_as(self, other: Order) -> Bool {
     and @entries == other.entries
     and @deliverables == other.deliverables
     and @agreements == other.agreements
+    and @already_billed == other.already_billed
     and @beside == other.beside
     and @shows_our_ideas == other.shows_our_ideas
 }
@@ -117,6 +121,18 @@ pub spec fn Order.hours_on(self, work: Work) -> Hours {
   @entries.values().filter(entry => entry.work == work).sum(entry => entry.hours)
 }
 
+// A proof's sums can't overflow, so the code has its own version of `hours_on`.
+pub fn Order.hours_for(self, work: Work) -> Hours {
+  claim result == @hours_on(work)
+
+  var hours: Hours = 0
+  for _, entry in @entries {
+    if entry.work == work { hours += entry.hours }
+  }
+
+  hours
+}
+
 pub fn Order.hours(self) -> Hours {
   claim result == @entries.values().sum(entry => entry.hours)
 
@@ -129,12 +145,28 @@ pub fn Order.agreement(self, work: Work) -> read Agreement? {
 
 pub fn Order.rate(self, work: Work) -> Rate { @agreement(work)?.rate else @terms.rate }
 
+pub fn Order.billed_before(self, work: Work) -> Money { @already_billed.get(work) else 0 }
+
 // What it charges for some work, in cents. The order's total and its lines are proved to say this.
-pub spec fn Order.cents_on(self, work: Work) -> Int { cents_for(@hours_on(work), @rate(work)) }
+pub spec fn Order.cents_on(self, work: Work) -> Int {
+  in_full = cents_for(@hours_on(work), @rate(work))
+  agreed = @agreement(work) else return in_full
+  left = cents_for(agreed.hours, agreed.rate) - @billed_before(work).units
+  if in_full <= left { in_full } else { max(left, 0) }
+}
+
+// Returns the amount of one of its lines, which is at most what's left of any agreed amount.
+pub fn Order.amount(self, work: Work, hours: Hours) -> Money {
+  claim if hours == @hours_on(work) { result.units == @cents_on(work) }
+
+  in_full = price(hours, @rate(work))
+  agreed = @agreement(work) else return in_full
+  min(in_full, max(agreed.amount() - @billed_before(work), 0))
+}
 
 // Each line is rounded by itself, so the total is just what a reader gets by adding them up.
 pub fn Order.total(self) -> Money {
   claim result.units == @lines().keys().sum(work => @cents_on(work))
 
-  @lines().map((work, hours) => price(hours, @rate(work))).sum()
+  @lines().map((work, hours) => @amount(work, hours)).sum()
 }

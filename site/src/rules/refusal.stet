@@ -19,5 +19,6 @@ pub table Refusal     | reason: Str {
   not_billable        | "Only a billable request can be estimated."
   awaits_answer       | "That request is already on an estimate that awaits an answer. Record the answer, or withdraw it, first."
   below_billed        | "A figure can't be below the hours that are already billed on its request."
+  below_amount        | "An estimate can't be for less than the amount that's already billed on its request."
   nothing_to_bill     | "There are no extra hours to bill."
 }

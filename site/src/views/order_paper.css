@@ -28,7 +28,7 @@ dd { margin: 0; font-weight: 600; }
 .change, .charge { display: grid; gap: 0.15rem; }
 .change strong { white-space: pre-line; }
 .change small { color: var(--muted-foreground); font-weight: 400; }
-.reason, .agreed { font-weight: 400; }
+.reason, .agreed, .limited { font-weight: 400; }
 .charge { justify-items: end; }
 .total { display: flex; align-items: baseline; justify-content: space-between; gap: 1rem; margin: 0; padding-top: 0.75rem; border-top: 2px solid var(--foreground); }
 .total strong { font: 600 1.7rem var(--font-heading); }

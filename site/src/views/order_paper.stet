@@ -102,6 +102,7 @@ view Lines(lines: List<Line>, total: Money, terms: Terms, line_buttons: view(Lin
           <strong>"{line.deliverable}: {line.change}"</strong>
           <span class="reason">{line.reason}</span>
           if not line.agreed.is_empty() { <span class="agreed">{line.agreed}</span> }
+          if not line.limited.is_empty() { <span class="limited">{line.limited}</span> }
           for at, entry in line.logged key at { <small>{entry}</small> }
         </div>
         "hours" => <span class="line-hours">{words.hours(line.hours)}</span>
