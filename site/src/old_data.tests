@@ -100,3 +100,16 @@ test "orders that were issued past the agreed amount keep their amounts" {
   expect tab.texts(css(".limited, .charge .amount")) == ["$240.00"]
   expect tab.is_visible("$740.00 billed so far")
 }
+
+// The build that put our notes on hours under an order's lines saved this.
+const note_on_an_order: [u8] = embed "old_data/note_on_an_order.json"
+
+test "an order that was issued with a note on hours keeps it, and the one in its place has none" {
+  tab = open_with(note_on_an_order)
+  click_all(tab, [css(".to-bill"), "Show CO-001"])
+  expect tab.texts(css(".seal, .change small")) == ["Issued", "Mar 1, 1 h: Client is hopeless"]
+  click_all(tab, [role(:button, "Void"), "Void it"])
+  expect tab.texts(css(".seal, .change small")) == ["Void", "Mar 1, 1 h: Client is hopeless"]
+  tab.click("Show Draft")
+  expect tab.texts(css(".seal, .change small")) == ["Draft", "Mar 1, 1 h"]
+}
