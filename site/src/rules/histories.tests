@@ -10,6 +10,7 @@ import ./deliverable { Deliverable, Setback }
 import ./estimate { Consent, Outcome }
 import ./examples { day, one_round }
 import ./figures
+import ./ledger { Ledger }
 import ./model { Ask, Bill, Card, Charge, Logged, Model, Quote, Reply, Told, cost }
 import ./order { Entry, Order, Status, Work }
 import ./parts { parts }
@@ -259,7 +260,8 @@ fn play(edit contract: Contract, step: Action, model: Model) fails Refusal {
     )
     :set_terms(included_rounds, rate) =>
       contract.set_terms(Terms { ..one_round, included_rounds, rate })
-    :log(pick, hours) => contract.log(Entry { work: work_of(card, pick), date: day(1), hours })
+    :log(pick, hours) =>
+      contract.log(Entry { work: work_of(card, pick), date: day(1), hours, note: "Ours" })
     :remove_entry(pick) => contract.remove_entry(model.entry_id(pick))
     :waive(pick, is_waived) => contract.set_waived(work_of(card, pick), is_waived)
     :issue => contract.issue(contract.draft(day(1)))
@@ -342,6 +344,15 @@ fn bill_of(order: Order) -> Bill {
   }
 }
 
+// The client reads just what they would if we had written nothing on any hours.
+fn expect_no_notes(order: Order, ledger: Ledger) {
+  var blank = copy order
+  for _, edit entry in blank.entries { entry.note = "" }
+  expect order_text.lines(order) == order_text.lines(blank)
+  expect order_text.plain(order_text.file(order, 0, ledger))
+    == order_text.plain(order_text.file(blank, 0, ledger))
+}
+
 fn expect_same_money(contract: Contract, model: Model) {
   entries = contract.ledger.entries
   expect entries.keys().sorted() == model.logged.map(it => it.id)
@@ -391,4 +402,8 @@ test "every kind of change does just what the model does" (
   }
 
   expect json.try_decode<Agency>(json.encode(agency)) == agency
+  contract = agency.accounts[0].contract
+  for order in contract.ledger.orders + [contract.draft(day(1))] {
+    expect_no_notes(order, contract.ledger)
+  }
 }
