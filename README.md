@@ -16,7 +16,7 @@ A first visit opens a sample contract. Choose **Start your own** for a real one,
 - **Hours.** Every entry is listed with its class, to filter or to export. One that's split, such as partly billed and partly held, has a row for each part.
 - **Change orders.** The draft has every billable hour that isn't billed yet or held, and the history behind it. Waive a line, print it, copy it as text, or issue it. Estimates are listed beside the orders.
 
-Contracts are saved in this browser only, in the area that outlasts a crash. The button at the top right downloads a backup. Earlier builds judge every request by their own rules, and may not find or be able to read what this one saves, so keep a backup from before an upgrade. One from before estimates would drop them, and bill held hours. One that puts our own ideas on orders would show them on every order, and once it has saved, they'd stay there. One from before agreed amounts would do the same with a reduced line's full price.
+Contracts are saved in this browser only, in the area that outlasts a crash. The button at the top right downloads a backup. Earlier builds judge every request by their own rules, and may not find or be able to read what this one saves, so keep a backup from before an upgrade. One from before estimates would drop them, and bill held hours. One that puts our own ideas on orders would show them on every order, and once it has saved, they'd stay there. One from before agreed amounts would do the same with our notes on hours, and with a reduced line's full price.
 
 ## How a change is judged
 
@@ -50,16 +50,17 @@ The brief left some things open, and these are the choices made here.
 - A press of Undo or Redo shows the contract that it changes, unless it archives or deletes it. Only a restore can change several, or one that stays archived. Undoing or redoing it shows one that it changed, if any is out of the archive, and keeps to the one that's showing if it can.
 - Undo starts afresh when you issue or void an order, restore a backup that brings one in, open or bring back another contract, reload, or change something in another tab.
 
-## Our own ideas stay off the order
+## Our own ideas and notes stay off the order
 
 The history on the draft, and on an order that's issued from it, is for the client. It's the same on the screen, in print and as text, and the draft follows a correction at once.
 
 - An Our idea request that didn't move the card is left out.
 - One that sent the card back keeps its date and its arrow, and says only "Back to Concept for our own work, at no charge", naming the stage that it went to.
 - Every other row stays, in the same order. That includes Our fix, whoever found the mistake.
+- A line lists each entry's date and hours, without its note. The copied text has only the line's total hours.
 - The board, the open card, Hours and its export are ours, and show everything. So does a backup, which has each order's cards in full.
 
-**An order that was issued before this rule still shows our ideas,** since an issued order is never rewritten. To send one without them, void it and issue the draft that replaces it.
+**An order that was issued before these rules still shows our ideas, or our notes on hours,** since an issued order is never rewritten. To send one without them, void it and issue the draft that replaces it.
 
 ## Estimates
 
@@ -130,7 +131,8 @@ These are about the estimates that a contract has at the time. Undo and a restor
 
 - **An order's lines add up to its total.** Each request that it bills has one line, with its card's title, its note and just its own hours, at its agreed rate or else the order's, rounded to the cent, and limited by any agreed amount.
 - **Each line is billable by the order's own copy of the terms and the card.** That copy includes our ideas, so the history that the client reads may not show why.
-- **No order that you issue shows the note or the name on one of our own ideas.** Its history's rows are the same whatever those say, and each line is for something that the client asked for. An idea that moved the card has just its fixed words, one that didn't is left out, and the other rows are whole, in order, and join up. This goes by the answers when the order was issued, and isn't so of an order from an earlier build. It doesn't cover our other notes: the client reads those on Our fix and on the hours that are billed.
+- **No order that you issue shows the note or the name on one of our own ideas.** Its history's rows are the same whatever those say, and each line is for something that the client asked for. An idea that moved the card has just its fixed words, one that didn't is left out, and the other rows are whole, in order, and join up. This goes by the answers when the order was issued, and isn't so of an order from an earlier build. The client does read the note on Our fix.
+- **On an order that you issue, the entries that a line lists have no notes.** That isn't so of an order from an earlier build. That nothing else on an order shows a note on hours is only tested.
 - **No order that you've issued is lost or rewritten,** even by deleting, Undo, Redo or a restore. Only its status can change. A void one stays void, but Undo or a restore can take Accepted back to Issued.
 
 **Contracts and backups**

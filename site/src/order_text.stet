@@ -5,7 +5,7 @@ import time { Date }
 import ./history_text
 import ./rules/deliverable { Deliverable }
 import ./rules/ledger { Ledger }
-import ./rules/order { Order, Work }
+import ./rules/order { Entry, Order, Work }
 import ./rules/terms { Hours, Money, Terms, cents_for, price }
 import ./words
 
@@ -147,8 +147,16 @@ fn limited(order: Order, work: Work) -> Text {
   "Limited to the {words.money(agreement.amount(), order.terms)} agreed, less {billed} already billed."
 }
 
+// Returns a line's entries, as the client may read them.
+fn entries_for_client(order: Order, work: Work) -> List<Entry> {
+  claim order.shows_notes_on_hours or every entry in result { entry.note.is_empty() }
+
+  entries = order.entries.values().filter(it => it.work == work).sorted_by(it => it.date)
+  if order.shows_notes_on_hours { entries } else { entries.map(it => Entry { ..it, note: "" }) }
+}
+
 fn logged(order: Order, work: Work) -> List<Text> {
-  order.entries.values().filter(it => it.work == work).sorted_by(it => it.date).map(entry => {
+  entries_for_client(order, work).map(entry => {
     when = "{words.day(entry.date)}, {words.hours(entry.hours)}"
     if entry.note.is_empty() { when } else { "{when}: {entry.note}" }
   })

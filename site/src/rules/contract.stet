@@ -274,7 +274,7 @@ pub fn Contract.draft(self, today: Date) -> Order {
   }
 
   claim result.is_justified() and result.terms == @terms and result.status == :issued
-  claim not result.shows_our_ideas
+  claim not result.shows_our_ideas and not result.shows_notes_on_hours
 
   entries = @ledger.due(work => @class_of(work) == :billable)
   ids = entries.values().map(entry => entry.work.deliverable)
@@ -296,6 +296,7 @@ pub fn Contract.draft(self, today: Date) -> Order {
     already_billed: @ledger.amounts_billed_under(agreements),
     beside,
     shows_our_ideas: false,
+    shows_notes_on_hours: false,
   }
 
   prove order.is_justified()
@@ -346,6 +347,9 @@ pub fn Contract.issue(edit self, seen: Order) {
   }
 
   claim if succeeds { not @ledger.orders[old @ledger.orders.size].shows_our_ideas }
+  claim if succeeds {
+    not @ledger.orders[old @ledger.orders.size].shows_notes_on_hours
+  }
 
   if seen.entries.is_empty() { fail Refusal.nothing_to_bill }
   draft = @draft(seen.date)

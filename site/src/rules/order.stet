@@ -62,6 +62,7 @@ pub data Order {
   beside: List<Size> = [],
   // Orders that were saved without this showed our own ideas in full, and still read as they did.
   shows_our_ideas: Bool = true,
+  shows_notes_on_hours: Bool = true,  // Likewise.
   status: Status = :issued,
 }
 
@@ -85,6 +86,7 @@ pub fn Order.is_same_as(self, other: Order) -> Bool {
     and @already_billed == other.already_billed
     and @beside == other.beside
     and @shows_our_ideas == other.shows_our_ideas
+    and @shows_notes_on_hours == other.shows_notes_on_hours
 }
 
 // Whether the order's own history has this work, and shows it to be beyond the order's own terms.

@@ -189,7 +189,7 @@ test "a line lists its own hours, on the days that they were logged for" {
 
   for step in ["Log hours", "Close", css(".to-bill")] { tab.click(step) }
   logged = tab.texts(css(".change small"))
-  expect logged.size == 4 and logged[1] == "May 4, 1.25 h: Press check"
+  expect logged.size == 4 and logged[1] == "May 4, 1.25 h"
   expect tab.texts(css(".charge .amount")) == ["$910.00", "$875.00", "$420.00"]
 }
 
