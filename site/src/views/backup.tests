@@ -1,6 +1,7 @@
 import test_tabs { BrowserTab, css, open_tab, role }
 import ../steps {
-  back_up, choose, click_all, delete_contract, figures, saved_accounts, start_contract, titles_in,
+  back_up, choose, click_all, delete_contract, figures, log, record, saved_accounts, start_contract,
+  start_new_scope, start_poster, titles_in, to_card, to_draft,
 }
 
 with test_tabs
@@ -193,4 +194,50 @@ test "Backups closes once a file is chosen to restore" {
   choose(tab, backup)
   tab.click("Restore it")
   expect not tab.is_visible("Download a backup")
+}
+
+fn projects(tab: BrowserTab) -> List<Text> {
+  saved_accounts(tab).map(it => it.contract.terms.project)
+}
+
+test "the question names each contract that the restore would remove" {
+  set_time_limit(2m)
+  laptop = open_tab("/", browser: "laptop")
+  start_new_scope(laptop)
+  log(laptop, "2")
+  to_draft(laptop)
+  click_all(laptop, ["Issue CO-001", "Issue it"])
+  backup = back_up(laptop)
+
+  tab = open_tab("/")
+  start_contract(tab, "Birch")
+  start_poster(tab, "Cedar")
+  tab.click("Close")
+  choose(tab, backup)
+  expect tab.texts(css("dialog.confirm p")) == [
+    "It replaces every contract in this browser. Birch and Cedar aren't in the backup, and will be removed. The backup brings in a change order, so this can't be undone. A contract that's replaced loses any estimates and answers that the backup lacks.",
+  ]
+  tab.click("Cancel")
+  expect projects(tab) == ["Spring launch", "Birch", "Cedar"]
+
+  to_card(tab)
+  record(tab, "New scope", "Stays in Brief", hours: "1")
+  to_draft(tab)
+  click_all(tab, ["Issue CO-001", "Issue it"])
+  choose(tab, backup)
+  expect tab.has_text(
+    css("dialog.confirm"),
+    "Cedar stays as it is, since it has a change order that the backup lacks. Every other contract in this browser is replaced. Birch isn't in the backup, and will be removed. The backup",
+  )
+  tab.click("Restore it")
+  expect projects(tab) == ["Spring launch", "Atlas", "Cedar"]
+}
+
+test "a restore doesn't remove a contract that another tab starts while it's asking" {
+  (first, second) = (open_tab("/"), open_tab("/"))
+  choose(first, back_up(first))
+  start_contract(second, "Birch")
+  first.click("Restore it")
+  expect projects(first) == ["Spring launch", "Birch"]
+  expect first.has_text(css(".toasts"), "Another tab has changed that")
 }
