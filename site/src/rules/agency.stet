@@ -258,13 +258,14 @@ fn Agency.after_restoring(self, backup: Agency) -> Agency {
   Agency { accounts }
 }
 
-// What someone is told before a restore: the projects that stay as they are, and whether it brings
-// in any order.
-pub data Outlook { staying: List<Text>, brings_orders: Bool }
+// What someone is told before a restore: the projects that stay as they are, those that are removed,
+// and whether it brings in any order.
+pub data Outlook { staying: List<Text>, removed: List<Text>, brings_orders: Bool }
 
 pub fn Agency.outlook(self, backup: Agency) -> Outlook {
   Outlook {
     staying: @kept_from(backup).map(it => it.contract.terms.project),
+    removed: [],
     brings_orders: not @has_orders_of(@after_restoring(backup)),
   }
 }
@@ -278,6 +279,15 @@ pub fn Agency.restore(edit self, backup: Agency, told: Outlook) {
     backup.accounts.any(it => it.first_id() == was.first_id() and it.has_orders_of(was))
       or not was.has_orders()
       or @accounts.has(was)
+  }
+
+  // A contract that isn't named as removed is still here, as it was or as the backup has it.
+  claim every was in old @accounts {
+    told.removed.has(was.contract.terms.project)
+      or @accounts.has(was)
+      or any saved in backup.accounts {
+        was.is_same_contract(saved) and any now in @accounts { is_with_voids(now, saved, old self) }
+      }
   }
 
   // Nothing comes in that would offer an order's hours again.

@@ -121,6 +121,8 @@ fn expect_restored(was: Agency, backup: Agency, now: Agency) {
 
   outlook = was.outlook(backup)
   expect outlook.staying == Agency(accounts: staying).projects()
+  gone = was.accounts.filter(it => now.named_as(it) is none)
+  expect outlook.removed == Agency(accounts: gone).projects()
   expect outlook.brings_orders == rest.any(it => lacks_an_order(was, it))
 }
 
