@@ -90,11 +90,12 @@ The ticket left some things open, and these are the choices made here.
 
 - A contract with an order, even a void one, is archived and not deleted. It's listed apart, goes into backups, and can't be changed until it's brought back.
 - A restore asks first, and names each contract that stays as it is because it has an order that the backup lacks. Nothing is taken from the backup's copy of that contract, not even an order that was issued in another browser. Every other contract is replaced by the backup's, but a void order stays void.
+- The question also names each contract that will be removed because the backup doesn't have it, even the sample. If another tab changes that list while it's asking, the restore is refused.
 - The order that the sample comes with isn't counted, even once the sample has a real client.
 
 **Which contracts are the same?** A new contract has a random id, so the page can always tell. The sample, and contracts from earlier builds, were numbered from 1 in each browser. Two of those are one contract if they have the same number, and also the same project and client, or some logged hours or an order in common.
 
-That rule has two limits. Different old contracts that match in this way are taken as one, so if the one here stays, the backup's isn't restored. And an old contract that has been renamed, and has no hours or order in common with its backup, comes back as a second contract.
+That rule has two limits. Different old contracts that match in this way are taken as one, so if the one here stays, the backup's isn't restored, and if it doesn't, it's replaced without being named as removed. (If two here match one in the backup, each that has no order is named.) And an old contract that has been renamed, and has no hours or order in common with its backup, comes back as a second contract.
 
 ## The rules, and how they're kept
 
@@ -138,6 +139,7 @@ These are about the estimates that a contract has at the time. Undo and a restor
 **Contracts and backups**
 
 - **A restore leaves a contract just as it is if the backup lacks one of its orders.** It never brings in a copy of that contract that has an order's hours without the order, unless that order is void.
+- **A restore removes only the contracts that were listed for its question.** Every other is still there, as it was or as the backup has it, going by "Which contracts are the same?". That the question shows that list, and that the list has no more than it should, are only tested.
 - **Undo and Redo put back just the state that they're given,** apart from void orders, and so does a restore for the contracts that it replaces.
 - **Archiving changes nothing else, and an archived contract can't be edited.** A restore can still replace it.
 - **The page deletes a contract or restores a backup only after a yes in a dialog.** Only seven short functions in desk.stet can change the saved contracts. That the yes is applied to what it asked about is only tested.

@@ -215,6 +215,18 @@ fn Agency.kept_from(self, backup: Agency) -> List<Account> {
   )
 }
 
+// Returns the contracts that neither stay nor have a copy of their own in a backup. An old one that
+// matches two contracts here can't be relied on to bring back either.
+fn Agency.removed_by(self, backup: Agency) -> List<Account> {
+  @accounts.filter(
+    own => not own.has_orders()
+      and not backup.accounts.any(
+        saved => own.is_same_contract(saved)
+          and not @accounts.any(other => other.id != own.id and other.is_same_contract(saved))
+      )
+  )
+}
+
 // Whether these are just the contracts that stay, and the rest of the backup's first `count`.
 spec fn is_restored(accounts: [Account], here: Agency, backup: Agency, count: Size) -> Bool {
   (every own in here.kept_from(backup) { accounts.has(own) })
@@ -258,14 +270,14 @@ fn Agency.after_restoring(self, backup: Agency) -> Agency {
   Agency { accounts }
 }
 
-// What someone is told before a restore: the projects that stay as they are, those that are removed,
-// and whether it brings in any order.
+// What someone is told before a restore: the projects that stay as they are, those that are
+// removed, and whether it brings in any order.
 pub data Outlook { staying: List<Text>, removed: List<Text>, brings_orders: Bool }
 
 pub fn Agency.outlook(self, backup: Agency) -> Outlook {
   Outlook {
     staying: @kept_from(backup).map(it => it.contract.terms.project),
-    removed: [],
+    removed: @removed_by(backup).map(it => it.contract.terms.project),
     brings_orders: not @has_orders_of(@after_restoring(backup)),
   }
 }
@@ -300,7 +312,9 @@ pub fn Agency.restore(edit self, backup: Agency, told: Outlook) {
     is_restored(@accounts, old self, backup, backup.accounts.size)
   }
 
-  if @outlook(backup) != told { fail Refusal.more_orders }
+  outlook = @outlook(backup)
+  if outlook.staying != told.staying or outlook.brings_orders != told.brings_orders { fail Refusal.more_orders }
+  if outlook.removed != told.removed { fail Refusal.outdated }
   self = @after_restoring(backup)
   prove every index, was in old @accounts {
     every at, order in was.contract.ledger.orders {

@@ -73,6 +73,27 @@ test "two new contracts are told apart though they read the same, and two old on
   expect here.accounts.size == contracts and here.accounts.count(it => it.has_orders()) == 1
 }
 
+test "a renamed contract isn't named as removed, and a new one that reads the same is" {
+  var here = with_one(first_random_id, "Atlas")
+  backup = copy here
+  here.rename(first_random_id, "Globe")
+  expect here.outlook(backup).removed.is_empty()
+  expect with_one(first_random_id + 7, "Atlas").outlook(backup).removed == ["Atlas"]
+}
+
+test "an old contract is named as removed if what matches it is another one's copy" {
+  var here = with_one(2, "Birch")
+  without_the_order = copy here
+  here.issue(2)
+  backup = each(without_the_order, here)
+  here.restore_as_told(with_one(2, "Atlas"))
+  here.rename(here.accounts[0].id, "Birch")
+  here.rename(2, "Cedar")
+  expect here.projects() == ["Birch", "Cedar"] and here.outlook(backup).removed == ["Birch"]
+  here.restore_as_told(backup)
+  expect here.accounts.map(it => it.has_orders()) == [true]
+}
+
 type Pick = Size where it <= 3
 
 type Action =

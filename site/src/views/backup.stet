@@ -17,11 +17,18 @@ fn download() {
 fn warning(outlook: Outlook) -> Text {
   names = locale.list(outlook.staying)
   others = "Every other contract in this browser is replaced."
-  text = match outlook.staying.size {
+  var text = match outlook.staying.size {
     0 => "It replaces every contract in this browser."
     1 => "{names} stays as it is, since it has a change order that the backup lacks. {others}"
     else =>
       "{names} stay as they are, since they have change orders that the backup lacks. {others}"
+  }
+
+  removed = locale.list(outlook.removed)
+  match outlook.removed.size {
+    0 => {}
+    1 => text.add(" {removed} isn't in the backup, and will be removed.")
+    else => text.add(" {removed} aren't in the backup, and will be removed.")
   }
 
   loses = "A contract that's replaced loses any estimates and answers that the backup lacks."
