@@ -66,6 +66,7 @@ test "an order that was issued with our ideas on it reads as it did" {
       Mar 1: Asked by Dan, Atlas (Our idea: Their logo is dreadful)
       Mar 1: Brief signed off
       Mar 1: Sent back to Brief by Jo, Atlas (Our idea: Add a mascot)
+        Reopened the signed-off brief
       Mar 1: Asked by Atlas (New scope: Add a banner)
 
     """)

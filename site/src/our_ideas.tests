@@ -131,6 +131,7 @@ test "only the open card says what an idea reopened" {
   open_draft(tab)
   expect tab.texts(css(".paper .stop:last-child p"))
     == ["Back to Client review for our own work, at no charge"]
+  expect copied_rows(tab).last() == "Mar 1: Back to Client review for our own work, at no charge"
 }
 
 test "our fix stays on the draft though our team found it, and our new scope doesn't" {

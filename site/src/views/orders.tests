@@ -33,6 +33,16 @@ test "the copied text has the lines, the total and the history" {
   expect text.contains("by Maya, Harbor Coffee (Our fix: The end card has the wrong date)\n")
 }
 
+test "the copied history says what each request reopened, on the draft and once it's issued" {
+  tab = open_orders()
+  if each(false, true) { issue(tab, "CO-002") }
+  tab.click("Copy as text")
+  text = tab.copied() else ""
+  expect text.contains("navy on all three)\n    Reopened the approved work\n")
+  expect text.ends_with("not the cafés)\n    Reopened the signed-off concept\n")
+  expect text.lines().count(line => line.contains("Reopened")) == 2
+}
+
 test "a printout has the order, and none of the agency's own figures" {
   tab = open_orders()
   expect tab.is_visible("Absorbed") and tab.is_visible("Print")
