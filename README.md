@@ -156,7 +156,7 @@ The rest is **only tested**:
 - saving, saves that fail, two tabs at once, when Undo starts afresh, and that Undo and Redo show the contract that they change
 - that what earlier builds saved is found, and keeps its verdicts and its orders' amounts
 
-Random histories of several cards, with late feedback, corrections, new terms, estimates, waivers and removed hours, are compared with a plain model after every step, and some begin under the earlier rules. Random runs of backups are passed between two browsers, and random runs of archiving and deleting are undone and redone on the page. Page tests read back the figures, lists and drawings. They only imitate a crash, and a real one was tried by hand.
+Random histories of several cards, with late feedback, corrections, new terms, estimates, waivers and removed hours, are compared with a plain model after every step, and some begin under the earlier rules. Random runs of backups are passed between two browsers, and random runs of archiving and deleting are undone and redone on the page. Page tests read back the figures, lists and drawings, and compare random histories on the screen with their copied text. They only imitate a crash, and a real one was tried by hand.
 
     stet prove --thorough
     stet test --thorough --scripts

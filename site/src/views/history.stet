@@ -32,9 +32,9 @@ view Stop(row: Row) {
       if row.detail is some(detail) {
         <p class="note"><Stamp verdict={detail.verdict}/>" {detail.note}"</p>
         <p class="what muted">{row.what}</p>
-        if not detail.reopened.is_empty() {
+        if detail.reopening() is some(line) {
           <p class="reopened">
-            <Icon name={icons.lock_open}/>"Reopened {words.reopened(detail.reopened)}"
+            <Icon name={icons.lock_open}/>{line}
           </p>
         }
       } else {

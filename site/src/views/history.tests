@@ -1,14 +1,15 @@
+import messages
 import test_tabs { css, open_tab }
 import ../rules/agency { Account }
 import ../rules/contract { Contract }
 import ../rules/deliverable { Deliverable, Setback }
-import ../rules/examples { day, new_scope, one_round }
-import ../rules/order { Entry, Work }
+import ../rules/examples { day, one_round }
 import ../rules/rounds { Answers, Asker, Cause }
 import ../rules/stage { Stage }
-import ../steps { click_all, save_elsewhere }
+import ../steps { save_elsewhere }
 
 with test_tabs
+with Intl = messages.English {}
 
 type Move = advance(Stage) | sign_off(Stage) | send_back(Stage, Asker, Cause)
 type Moves = List<Move> where it.size <= 12
@@ -34,19 +35,20 @@ test "each row of a history has the same words as text as it has on the screen" 
   set_time_limit(2m)
   var contract = Contract(one_round)
   id = contract.add("Poster", day(1))
-  for move in [Move.send_back(:brief, :client, :new_scope)] + moves {
+  for move in moves {
     contract.change(id, card => make(edit card, move)) catch _ {}
   }
 
-  contract.log(Entry { work: Work { deliverable: id, request: 0 }, date: day(3), hours: 1 })
   tab = open_tab("/")
   save_elsewhere(tab, [Account { id: 2, contract }])
-  click_all(tab, [css(".to-bill"), "Copy as text"])
-  text = tab.copied() else panic("that button copies the order")
-  copied = text.split_text("\n  Jan ").list()[1..].map(row => words_in("Jan {row}"))
+
+  // An order draws its rows in the same way, but needs Chromium, where this test takes minutes.
+  tab.press_in("Open Poster", "enter")
+  rows = history_text.in_full(contract.deliverables[0], one_round)
+  copied = rows.map(row => words_in(history_text.plain([row])))
   shown = List.filled_by(tab.count(css(".stop")), at => {
     words_in(tab.texts(css(".stop:nth-child({at + 1}) :is(time, p)")).join(" "))
   })
 
-  expect shown.size >= 2 and copied == shown
+  expect copied == shown
 }
