@@ -313,7 +313,10 @@ pub fn Agency.restore(edit self, backup: Agency, told: Outlook) {
   }
 
   outlook = @outlook(backup)
-  if outlook.staying != told.staying or outlook.brings_orders != told.brings_orders { fail Refusal.more_orders }
+  if outlook.staying != told.staying or outlook.brings_orders != told.brings_orders {
+    fail Refusal.more_orders
+  }
+
   if outlook.removed != told.removed { fail Refusal.outdated }
   self = @after_restoring(backup)
   prove every index, was in old @accounts {
