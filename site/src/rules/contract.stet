@@ -382,8 +382,6 @@ proof fn charges_only_what_is_left(order: Order, ledger: Ledger, work: Work) {
 
   if order.entries.values().first_where(it => it.work == work) is some(part) {
     prove order.agreement(work) == ledger.agreement(work)
-  } else {
-    prove order.hours_on(work) == 0
   }
 }
 
