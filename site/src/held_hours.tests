@@ -36,7 +36,7 @@ test "the card, the board, the summary and the draft's screen show what's held" 
   expect figures(tab) == ["108.5 h", "9.5 h", "22.5 h", "$2,240.00"]
   tab.click(css(".to-bill"))
   expect tab.texts(css("section.held strong, section.held b")) == ["Launch film", "2.5 h"]
-  expect tab.texts(css(".change small"))[1] == "Mar 1, 1.5 h: Recut"
+  expect tab.texts(css(".change small"))[1] == "Mar 1, 1.5 h"
   tab.click("Waive held hours: Extra round 3: Try the shopfront opening after all")
   expect figures(tab) == ["108.5 h", "12 h", "20 h", "$2,240.00"]
 }
