@@ -1,7 +1,7 @@
 // A client never pays more for a request than the amount that they agreed.
-import test_tabs { BrowserTab, css, open_tab, role }
+import test_tabs { BrowserTab, css, role }
 import ./steps {
-  agree, click_all, figures, log, send_estimate, set_term, start_new_scope, to_card, to_draft,
+  agree, click_all, figures, log, open_new_scope, send_estimate, set_term, to_card, to_draft,
 }
 
 with test_tabs
@@ -10,8 +10,7 @@ fn issue(tab: BrowserTab, number: Str) { click_all(tab, ["Issue {number}", "Issu
 
 // Agrees 5 hours and bills them for $500.00, and then changes the rate and opens the card.
 fn billed_and_then_at(rate: Str) -> BrowserTab {
-  tab = open_tab("/")
-  start_new_scope(tab)
+  tab = open_new_scope()
   agree(tab, "EST-001", "5")
   log(tab, "5")
   to_draft(tab)
@@ -83,8 +82,7 @@ test "an estimate can be for just what's already billed, but not for less" {
 
 test "rounding two halves doesn't take them past the agreed amount" {
   set_time_limit(2m)
-  tab = open_tab("/")
-  start_new_scope(tab)
+  tab = open_new_scope()
   tab.click("Close")
   set_term(tab, "Rate for an extra hour", "99.99")
   to_card(tab)

@@ -1,19 +1,13 @@
 // Whole stories of getting the client's go-ahead, from the estimate to the order.
 import test_tabs { BrowserTab, css, open_tab, role }
 import ./steps {
-  agree, answer, back_up, choose, click_all, figures, log, mark_agreed, record, send_estimate,
-  set_term, start_new_scope, start_poster, to_card, to_draft,
+  agree, back_up, choose, click_all, figures, log, mark_agreed, open_new_scope, open_poster, record,
+  send_estimate, set_term, to_card, to_draft,
 }
 
 with test_tabs
 
 const note = "Try it in blue"
-
-fn open_atlas() -> BrowserTab {
-  tab = open_tab("/")
-  start_new_scope(tab)
-  tab
-}
 
 fn held(tab: BrowserTab) -> Text { tab.texts(css(".summary .held")).first() else "none" }
 
@@ -22,7 +16,7 @@ fn owed(tab: BrowserTab) -> List<Text> { [held(tab), figures(tab)[3]] }
 
 test "hours are held until their estimate is agreed, and again if that's undone" {
   set_time_limit(2m)
-  tab = open_atlas()
+  tab = open_new_scope()
   send_estimate(tab, "EST-001", [(note, "5")])
   expect tab.texts(css(".answer, .answering p"))
     == ["EST-001, for 5 h: Sent", "EST-001, for $500.00, awaits an answer."]
@@ -44,7 +38,7 @@ test "hours are held until their estimate is agreed, and again if that's undone"
 
 test "an order takes part of an entry, and a higher estimate lets the rest follow" {
   set_time_limit(2m)
-  tab = open_atlas()
+  tab = open_new_scope()
   agree(tab, "EST-001", "5")
   log(tab, "3")
   tab.type("Hours", "4")
@@ -75,7 +69,7 @@ test "an order takes part of an entry, and a higher estimate lets the rest follo
 
 test "held hours are waived by themselves or with their line, and then use up nothing" {
   set_time_limit(2m)
-  tab = open_atlas()
+  tab = open_new_scope()
   agree(tab, "EST-001", "5")
   log(tab, "7")
   send_estimate(tab, "EST-002", [(note, "8")])
@@ -95,7 +89,7 @@ test "held hours are waived by themselves or with their line, and then use up no
 
 test "a declined estimate holds the hours, and a withdrawn one only keeps its number" {
   set_time_limit(2m)
-  tab = open_atlas()
+  tab = open_new_scope()
   log(tab, "2")
   send_estimate(tab, "EST-001", [(note, "5")])
   (button, hours, money) = each(
@@ -110,7 +104,7 @@ test "a declined estimate holds the hours, and a withdrawn one only keeps its nu
 
 test "agreed hours keep their rate and their currency when the terms change" {
   set_time_limit(2m)
-  tab = open_atlas()
+  tab = open_new_scope()
   agree(tab, "EST-001", "5")
   tab.click("Close")
   set_term(tab, "Rate for an extra hour", "120")
@@ -126,23 +120,16 @@ test "agreed hours keep their rate and their currency when the terms change" {
   expect tab.is_visible("The currency can't change while an estimate is Sent or Agreed.")
 }
 
-fn give_feedback(tab: BrowserTab, said: Str, button: Str) {
-  tab.click("Record a change")
-  answer(tab, "The client", "Feedback", said)
-  tab.click(button)
-}
-
 test "one estimate limits two requests apart, but not while the terms include them" {
   set_time_limit(2m)
-  tab = open_tab("/")
-  start_poster(tab)
+  tab = open_poster()
   tab.click("Close")
   set_term(tab, "Rounds per deliverable", "1")
   click_all(tab, ["Open Poster", "Move to Concept", "Move to Production", "Deliver v1"])
-  give_feedback(tab, "First", "Send back")
+  record(tab, "Feedback", "Production", note: "First")
   tab.click("Deliver v2")
-  give_feedback(tab, "A", "Send back")
-  give_feedback(tab, "B", "Record it")
+  record(tab, "Feedback", "Production", note: "A")
+  record(tab, "Feedback", "Stays in Production", note: "B")
   tab.click("Send an estimate")
   expect tab.count(css(".figure-for")) == 2
   tab.click("Cancel")
@@ -162,7 +149,7 @@ test "one estimate limits two requests apart, but not while the terms include th
 
 test "an estimate counts what's been billed, and outlasts a restore here and elsewhere" {
   set_time_limit(2m)
-  tab = open_atlas()
+  tab = open_new_scope()
   log(tab, "3")
   to_draft(tab)
   click_all(tab, ["Issue CO-001", "Issue it"])

@@ -1,15 +1,8 @@
 // Long or awkward text stays where it belongs, and keeps its shape.
 import test_tabs { BrowserTab, css, open_tab }
-import ./steps { answer, card, click_all, start_poster }
+import ./steps { card, click_all, open_poster, record }
 
 with test_tabs
-
-fn ask_for(tab: BrowserTab, note: Str) {
-  tab.click("Record a change")
-  answer(tab, "The client", "New scope", note)
-  tab.type("Hours spent so far", "1")
-  tab.click("Record it")
-}
 
 fn right_edge(tab: BrowserTab, target: Str) -> F64 {
   box = tab.bounding_box(target)
@@ -17,9 +10,14 @@ fn right_edge(tab: BrowserTab, target: Str) -> F64 {
 }
 
 test "a long link stays inside its card on the board" {
-  tab = open_tab("/")
-  start_poster(tab)
-  ask_for(tab, "https://example.com/{"a1b2c3".repeat(12)}")
+  tab = open_poster()
+  record(
+    tab,
+    "New scope",
+    "Stays in Brief",
+    hours: "1",
+    note: "https://example.com/{"a1b2c3".repeat(12)}",
+  )
   tab.click("Close")
   expect right_edge(tab, css(".request p")) <= right_edge(tab, card("Poster"))
   expect not tab.overflows_horizontally(css(".request p"))
@@ -36,9 +34,8 @@ test "a long title stays inside its toast" {
 }
 
 test "a note keeps its line breaks in the open card and on an order" {
-  tab = open_tab("/")
-  start_poster(tab)
-  ask_for(tab, "One\nTwo\nThree\nFour")
+  tab = open_poster()
+  record(tab, "New scope", "Stays in Brief", hours: "1", note: "One\nTwo\nThree\nFour")
 
   // A line of text is about 20 pixels high.
   for note in [".group li span", ".card-sheet .note"] {

@@ -1,4 +1,4 @@
-import test_tabs { css, open_tab, role }
+import test_tabs { css, open_tab }
 import ./steps { answer, card, drag_to, figures, titles_in }
 
 with test_tabs

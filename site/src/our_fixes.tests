@@ -1,12 +1,11 @@
 // What feedback counts as after one of our fixes, or after other feedback, as the page shows it.
 import test_tabs { BrowserTab, css, open_tab, role }
-import ./steps { answer, choose, click_all, figures, record, start_poster }
+import ./steps { answer, choose, click_all, figures, open_poster, record }
 
 with test_tabs
 
 fn with_v1_delivered() -> BrowserTab {
-  tab = open_tab("/")
-  start_poster(tab)
+  tab = open_poster()
   click_all(tab, ["Move to Concept", "Sign off concept", "Deliver v1"])
   tab
 }

@@ -1,39 +1,24 @@
 // What our own team asked for stays off the client's order, and stays on our own screens.
-import test_tabs { BrowserTab, css, open_tab, role }
-import ./steps { answer, card, click_all, start_poster }
+import test_tabs { BrowserTab, css, role }
+import ./steps { card, click_all, open_poster, record, to_draft }
 
 with test_tabs
 
-data Asked { asker: Text, cause: Text, name: Text = "", note: Text, hours: Text = "" }
-
-const idea = Asked {
-  asker: "Our team",
-  cause: "Feedback",
-  name: "Dan",
-  note: "Their logo is dreadful",
-  hours: "3",
+fn record_our_idea(tab: BrowserTab, to: Str = "Stays in Brief") {
+  note = "Their logo is dreadful"
+  record(tab, "Feedback", to, hours: "3", note: note, asker: "Our team", name: "Dan")
 }
 
-const banner = Asked { asker: "The client", cause: "New scope", note: "Add a banner", hours: "2" }
-
-fn record(tab: BrowserTab, asked: Asked, to: Str = "Stays in Brief") {
-  tab.click("Record a change")
-  answer(tab, asked.asker, asked.cause, asked.note)
-  tab.type("Their name", asked.name)
-  tab.type("Goes to", to)
-  tab.type("Hours spent so far", asked.hours)
-  tab.click(if to.starts_with("Stays") { "Record it" } else { "Send back" })
+fn record_a_banner(tab: BrowserTab, to: Str = "Stays in Brief") {
+  record(tab, "New scope", to, hours: "2", note: "Add a banner")
 }
 
-// Leaves the card open, with requests that stayed in Brief.
-fn poster_with(requests: [Asked]) -> BrowserTab {
-  tab = open_tab("/")
-  start_poster(tab)
-  for asked in requests { record(tab, asked) }
+fn with_an_idea_and_a_banner() -> BrowserTab {
+  tab = open_poster()
+  record_our_idea(tab)
+  record_a_banner(tab)
   tab
 }
-
-fn open_draft(tab: BrowserTab) { click_all(tab, ["Close", css(".to-bill")]) }
 
 fn total(tab: BrowserTab) -> List<Text> { tab.texts(css(".total strong")) }
 
@@ -64,8 +49,8 @@ fn leaks(tab: BrowserTab) -> List<Text> {
 }
 
 test "an idea that didn't move the card is off the draft, and off the order that's issued" {
-  tab = poster_with([idea, banner])
-  open_draft(tab)
+  tab = with_an_idea_and_a_banner()
+  to_draft(tab)
   if each(false, true) {
     click_all(tab, ["Issue CO-001", "Issue it"])
     tab.reload()
@@ -80,7 +65,7 @@ test "an idea that didn't move the card is off the draft, and off the order that
 }
 
 test "the open card, Hours and its export still have the idea" {
-  tab = poster_with([idea, banner])
+  tab = with_an_idea_and_a_banner()
   expect tab.texts(css(".card-sheet .told p")) == [
     "Briefed",
     "Our idea Their logo is dreadful",
@@ -95,13 +80,13 @@ test "the open card, Hours and its export still have the idea" {
 }
 
 test "an idea that sent the card back keeps just its date and its arrow" {
-  tab = poster_with([])
+  tab = open_poster()
   click_all(tab, ["Move to Concept", "Move to Production"])
-  record(tab, idea, to: "Concept")
+  record_our_idea(tab, to: "Concept")
   expect tab.has_text(card("Poster"), "Their logo is dreadful")
   click_all(tab, ["Move to Production", "Deliver v1"])
-  record(tab, banner, to: "Production")
-  open_draft(tab)
+  record_a_banner(tab, to: "Production")
+  to_draft(tab)
   expect rows_in(tab, ".paper").size == 7
   fourth = ".paper .stop.backward:nth-child(4)"
   expect tab.texts(css("{fourth} time, {fourth} .told"))
@@ -120,35 +105,35 @@ test "an idea that sent the card back keeps just its date and its arrow" {
 }
 
 test "only the open card says what an idea reopened" {
-  tab = poster_with([banner])
+  tab = open_poster()
+  record_a_banner(tab)
   click_all(tab, ["Move to Concept", "Move to Production", "Deliver v1", "Approve v1"])
-  record(tab, idea, to: "Client review")
+  record_our_idea(tab, to: "Client review")
   expect tab.texts(css(".card-sheet .stop:last-child p")) == [
     "Our idea Their logo is dreadful",
     "Sent back to Client review on v1 by Dan, Atlas",
     "Reopened the approved work",
   ]
-  open_draft(tab)
+  to_draft(tab)
   expect tab.texts(css(".paper .stop:last-child p"))
     == ["Back to Client review for our own work, at no charge"]
   expect copied_rows(tab).last() == "Mar 1: Back to Client review for our own work, at no charge"
 }
 
 test "our fix stays on the draft though our team found it, and our new scope doesn't" {
-  tab = poster_with([
-    banner,
-    Asked { asker: "Our team", cause: "Our mistake", note: "Wrong date" },
-    Asked { asker: "Our team", cause: "New scope", note: "Add a mascot" },
-  ])
-  open_draft(tab)
+  tab = open_poster()
+  record_a_banner(tab)
+  record(tab, "Our mistake", "Stays in Brief", note: "Wrong date", asker: "Our team")
+  record(tab, "New scope", "Stays in Brief", note: "Add a mascot", asker: "Our team")
+  to_draft(tab)
   expect rows_in(tab, ".paper") == ["Briefed", "New scope Add a banner", "Our fix Wrong date"]
 }
 
 test "the draft follows a correction of the idea, and its Undo" {
-  tab = poster_with([idea, banner])
+  tab = with_an_idea_and_a_banner()
   tab.click("Correct: Their logo is dreadful")
   click_all(tab, ["The client", "New scope", "Save"])
-  open_draft(tab)
+  to_draft(tab)
   expect total(tab) == ["$500.00"] and leaks(tab) == ["dreadful", "dan"]
   expect rows_in(tab, ".paper")
     == ["Briefed", "New scope Their logo is dreadful", "New scope Add a banner"]

@@ -1,13 +1,12 @@
 // Our notes on hours stay off the client's order, and stay on our own screens.
-import test_tabs { BrowserTab, css, open_tab, role }
-import ./steps { back_up, click_all, log, start_new_scope, to_draft }
+import test_tabs { BrowserTab, css, role }
+import ./steps { back_up, click_all, log, open_new_scope, to_draft }
 
 with test_tabs
 
 // Leaves the draft showing.
 fn draft_with_a_note() -> BrowserTab {
-  tab = open_tab("/")
-  start_new_scope(tab)
+  tab = open_new_scope()
   tab.type("Note", "Client is hopeless")
   log(tab, "1")
   to_draft(tab)

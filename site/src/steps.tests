@@ -1,6 +1,6 @@
 // What a person does on the page, for the page tests to share.
 import json
-import test_tabs { BrowserTab, css, role }
+import test_tabs { BrowserTab, css, open_tab, role }
 import ./rules/agency { Account, Agency }
 
 pub fn card(title: Str) -> Text { css(".deliverable[aria-label='{title}']") }
@@ -39,26 +39,48 @@ pub fn choose(tab: BrowserTab, text: Str) {
   tab.type(css("input[type=file]"), "backup.json")
 }
 
-pub fn start_contract(tab: BrowserTab, name: Str) {
-  click_all(tab, [css(".switcher"), "New contract"])
-  for field in ["Project", "Client", "Your agency"] { tab.type(field, name) }
-  tab.click("Save")
-}
-
-// Starts a contract with 2 rounds at $100 an hour, and opens its one card.
-pub fn start_poster(tab: BrowserTab, project: Str = "Atlas") {
+// Starts a contract with 2 rounds at $100 an hour.
+pub fn start_contract(tab: BrowserTab, project: Str) {
   click_all(tab, [css(".switcher"), "New contract"])
   for field in ["Project", "Client", "Your agency"] { tab.type(field, project) }
   tab.type("Rate for an extra hour", "100")
   tab.click("Save")
+}
+
+// Starts a contract, and opens its one card.
+pub fn start_poster(tab: BrowserTab, project: Str = "Atlas") {
+  start_contract(tab, project)
   tab.type("New deliverable", "Poster")
   click_all(tab, ["Add", "Open Poster"])
 }
 
-// Records what the client asked for on the open card. `to` is a choice under "Goes to".
-pub fn record(tab: BrowserTab, cause: Str, to: Str, hours: Str = "") {
+// A first visit, with Atlas started and its Poster open.
+pub fn open_poster() -> BrowserTab {
+  tab = open_tab("/")
+  start_poster(tab)
+  tab
+}
+
+// The same, once the client has asked for some new scope.
+pub fn open_new_scope() -> BrowserTab {
+  tab = open_poster()
+  record(tab, "New scope", "Stays in Brief")
+  tab
+}
+
+// Records a change on the open card. `to` is a choice under "Goes to".
+pub fn record(
+  tab: BrowserTab,
+  cause: Str,
+  to: Str,
+  hours: Str = "",
+  note: Str = "Try it in blue",
+  asker: Str = "The client",
+  name: Str = "",
+) {
   tab.click("Record a change")
-  answer(tab, "The client", cause)
+  answer(tab, asker, cause, note)
+  if name != "" { tab.type("Their name", name) }
   tab.type("Goes to", to)
   if hours != "" { tab.type("Hours spent so far", hours) }
   tab.click(if to.starts_with("Stays") { "Record it" } else { "Send back" })
@@ -75,12 +97,6 @@ pub fn save_elsewhere(tab: BrowserTab, accounts: List<Account>) {
 
 pub fn saved_accounts(tab: BrowserTab) -> List<Account> {
   json.decode<Agency>(tab.stored(:unsent, "agency") else "").accounts
-}
-
-// Starts that contract, and asks for some new scope on its card.
-pub fn start_new_scope(tab: BrowserTab) {
-  start_poster(tab)
-  record(tab, "New scope", "Stays in Brief")
 }
 
 // Fills in an estimate on the open card, with a figure for each request's note, and sends it.

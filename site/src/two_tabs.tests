@@ -8,7 +8,7 @@ import ./rules/order { Work }
 import ./rules/terms { Terms }
 import ./sample { sample_contract }
 import ./steps {
-  answer, click_all, delete_contract, save_elsewhere, saved_accounts, start_contract,
+  click_all, delete_contract, record, save_elsewhere, saved_accounts, start_contract,
 }
 
 with test_tabs
@@ -22,7 +22,8 @@ fn account(id: Int, project: Str, today: Int) -> Account {
 
 fn spring() -> Account { account(2, "Spring launch", 1) }
 
-fn open_atlas() -> BrowserTab {
+// Atlas is the one that's showing.
+fn open_two_samples() -> BrowserTab {
   tab = open_tab("/")
   save_elsewhere(tab, [spring(), account(3, "Atlas", 2)])
   tab
@@ -35,7 +36,7 @@ fn ask_to_void(tab: BrowserTab) {
 fn ask_to_delete(tab: BrowserTab) { click_all(tab, [css(".switcher"), "Delete this contract"]) }
 
 test "voiding an order whose contract has been deleted doesn't void another client's" {
-  first = open_atlas()
+  first = open_two_samples()
   ask_to_void(first)
   delete_contract(open_tab("/"))
   first.click("Void it")
@@ -44,7 +45,7 @@ test "voiding an order whose contract has been deleted doesn't void another clie
 }
 
 test "deleting a contract that has already gone doesn't delete the one that was started next" {
-  first = open_atlas()
+  first = open_two_samples()
   ask_to_delete(first)
   second = open_tab("/")
   delete_contract(second)
@@ -55,7 +56,7 @@ test "deleting a contract that has already gone doesn't delete the one that was 
 
 test "a yes changes nothing once what it was asked about has gone" {
   set_time_limit(2m)
-  tab = open_atlas()
+  tab = open_two_samples()
   yes = each("Void it", "Delete it", "Issue it")
   match yes {
     "Void it" => ask_to_void(tab)
@@ -73,7 +74,7 @@ test "a yes changes nothing once what it was asked about has gone" {
 }
 
 test "a contract isn't deleted if another tab has added to it since the question was asked" {
-  first = open_atlas()
+  first = open_two_samples()
   ask_to_delete(first)
   second = open_tab("/")
   second.type("New deliverable", "Cups")
@@ -100,9 +101,8 @@ test "hours that were typed against our fix aren't billed because another tab re
   first.click("Open Launch film")
   first.type("Spent on", "Our fix: The end card has the wrong date")
   first.type("Hours", "3")
-  click_all(second, ["Open Launch film", "Record a change"])
-  answer(second, "The client", "New scope")
-  second.click("Record it")
+  second.click("Open Launch film")
+  record(second, "New scope", "Stays in Production")
   first.click("Log hours")
   expect first.is_visible("Logged 3 h as absorbed.")
 }
@@ -145,7 +145,7 @@ fn fill_in(tab: BrowserTab, form: Form) -> Text {
 test "a form saves what was entered or says why not, and keeps all that another tab saved" {
   set_time_limit(2m)
   (form, other) = (each(Form.terms, :correction, :hours), each(Form.terms, :correction, :hours))
-  tab = open_atlas()
+  tab = open_two_samples()
   button = fill_in(tab, form)
   var theirs = account(3, "Atlas", 2).contract
   use_elsewhere(edit theirs, other)
@@ -167,7 +167,7 @@ test "a form saves what was entered or says why not, and keeps all that another 
 }
 
 test "a tab that has deleted a contract doesn't jump to the next one that's started" {
-  tab = open_atlas()
+  tab = open_two_samples()
   delete_contract(tab)
   click_all(tab, ["Open Launch film", "Record a change"])
   tab.type("What changed?", "A long note")
@@ -198,7 +198,7 @@ test "a tab keeps to the contract that it shows, as others come and go" (toggles
 }
 
 test "a yes changes nothing once another tab has archived its contract" {
-  tab = open_atlas()
+  tab = open_two_samples()
   yes = each("Void it", "Delete it")
   if yes == "Void it" { ask_to_void(tab) } else { ask_to_delete(tab) }
   left: List<Account> = [spring(), Account { ..account(3, "Atlas", 2), is_archived: true }]

@@ -7,8 +7,8 @@ import ./rules/examples { day, new_scope, one_round }
 import ./rules/order { Entry, Work }
 import ./rules/terms { Terms }
 import ./steps {
-  back_up, choose, click_all, delete_contract, figures, log, save_elsewhere, saved_accounts,
-  start_contract, start_new_scope, to_card, to_draft,
+  back_up, choose, click_all, delete_contract, figures, log, record, save_elsewhere, saved_accounts,
+  start_contract, start_poster, to_card, to_draft,
 }
 
 with test_tabs
@@ -17,7 +17,8 @@ with test_tabs
 fn birch_and_then_atlas() -> BrowserTab {
   tab = open_tab("/")
   start_contract(tab, "Birch")
-  start_new_scope(tab)
+  start_poster(tab)
+  record(tab, "New scope", "Stays in Brief")
   tab
 }
 

@@ -1,7 +1,7 @@
 import test_tabs { BrowserTab, css, open_tab, role }
 import ../steps {
   back_up, choose, click_all, delete_contract, figures, log, record, saved_accounts, start_contract,
-  start_new_scope, start_poster, titles_in, to_card, to_draft,
+  start_poster, titles_in, to_card, to_draft,
 }
 
 with test_tabs
@@ -203,7 +203,8 @@ fn projects(tab: BrowserTab) -> List<Text> {
 test "the question names each contract that the restore would remove" {
   set_time_limit(2m)
   laptop = open_tab("/", browser: "laptop")
-  start_new_scope(laptop)
+  start_poster(laptop)
+  record(laptop, "New scope", "Stays in Brief")
   log(laptop, "2")
   to_draft(laptop)
   click_all(laptop, ["Issue CO-001", "Issue it"])

@@ -1,6 +1,6 @@
 import test_tabs { BrowserTab, css, open_tab, role }
 import ../steps {
-  answer, back_up, choose, click_all, delete_contract, figures, saved_accounts, titles_in,
+  back_up, choose, click_all, delete_contract, figures, record, saved_accounts, titles_in,
 }
 
 with test_tabs
@@ -26,15 +26,8 @@ test "a new contract starts empty, goes by its own terms, and leaves the other a
   start_own(tab)
   expect figures(tab) == ["0 h", "0 h", "0 h", "€0.00"]
   tab.type("New deliverable", "Catalog")
-  for step in [
-    "Add", "Open Catalog", "Move to Concept", "Move to Production", "Deliver v1", "Record a change",
-  ] {
-    tab.click(step)
-  }
-
-  answer(tab, "The client", "Feedback")
-  tab.type("Hours spent so far", "2")
-  tab.click("Send back")
+  click_all(tab, ["Add", "Open Catalog", "Move to Concept", "Move to Production", "Deliver v1"])
+  record(tab, "Feedback", "Production", hours: "2")
   tab.reload()
   expect figures(tab) == ["0 h", "0 h", "2 h", "€199.00"]
   tab.click(css(".switcher"))

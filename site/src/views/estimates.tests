@@ -1,11 +1,10 @@
 import test_tabs { BrowserTab, css, open_tab }
-import ../steps { click_all, mark_agreed, record, send_estimate, start_new_scope, start_poster }
+import ../steps { click_all, mark_agreed, open_new_scope, open_poster, record, send_estimate }
 
 with test_tabs
 
 fn with_one_sent() -> BrowserTab {
-  tab = open_tab("/")
-  start_new_scope(tab)
+  tab = open_new_scope()
   send_estimate(tab, "EST-001", [("Try it in blue", "5")])
   tab
 }
@@ -27,8 +26,7 @@ test "a card shows each estimated request's answer, and its hours agreed, used a
 }
 
 test "an estimate needs a billable request, and a figure" {
-  tab = open_tab("/")
-  start_poster(tab)
+  tab = open_poster()
   expect not tab.is_visible("Send an estimate")
   record(tab, "New scope", "Stays in Brief")
   send_estimate(tab, "EST-001", [])

@@ -4,7 +4,7 @@ import ../rules/contract { Contract }
 import ../rules/deliverable { Setback }
 import ../rules/examples { day, new_scope, one_round }
 import ../rules/order { Work }
-import ../steps { answer, click_all, figures, record, save_elsewhere, saved_accounts, start_poster }
+import ../steps { click_all, figures, open_poster, record, save_elsewhere, saved_accounts }
 
 with test_tabs
 
@@ -33,9 +33,7 @@ test "hours go to the work that's chosen" {
 test "after a fix is recorded, new hours go to it and not to the billable round before it" {
   tab = open_tab("/")
   tab.click("Open Launch film")
-  tab.click("Record a change")
-  answer(tab, "Our team", "Our mistake")
-  tab.click("Record it")
+  record(tab, "Our mistake", "Stays in Production", asker: "Our team")
   log(tab, "2")
   expect tab.is_visible("Logged 2 h as absorbed.")
 }
@@ -50,8 +48,7 @@ test "a second press doesn't log the hours again" {
 }
 
 test "agreed work isn't billed because there was once some new scope" {
-  tab = open_tab("/")
-  start_poster(tab)
+  tab = open_poster()
   tab.click("Move to Concept")
   record(tab, "New scope", "Stays in Concept")
   click_all(tab, ["Move to Production", "Close", "Open Poster"])
@@ -122,8 +119,7 @@ test "hours go only to work that was chosen or recorded since the card was opene
 fn outlined(tab: BrowserTab) -> Int { tab.count(css(":user-invalid")) }
 
 test "the emptied Hours field has no red outline, until empty hours are refused" {
-  tab = open_tab("/")
-  start_poster(tab)
+  tab = open_poster()
   log(tab, "2")
   expect tab.value("Hours") == "" and outlined(tab) == 0
   tab.click("Log hours")
@@ -133,8 +129,7 @@ test "the emptied Hours field has no red outline, until empty hours are refused"
 }
 
 test "the work, the date and the focus stay for the next hours" {
-  tab = open_tab("/")
-  start_poster(tab)
+  tab = open_poster()
   record(tab, "New scope", "Stays in Brief")
   if each(false, true) {
     record(tab, "Feedback", "Stays in Brief")

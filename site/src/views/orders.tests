@@ -1,5 +1,5 @@
 import test_tabs { BrowserTab, css, open_tab, role }
-import ../steps { answer, click_all, figures }
+import ../steps { answer, click_all, figures, record }
 
 with test_tabs
 
@@ -176,9 +176,7 @@ test "waived hours are absorbed, until they're put back" {
 test "extra work isn't forgotten for having no hours" {
   tab = open_tab("/")
   tab.click("Open Window posters")
-  tab.click("Record a change")
-  answer(tab, "The client", "New scope")
-  tab.click("Send back")
+  record(tab, "New scope", "Production")
   tab.click("Close")
   tab.click(css(".to-bill"))
   expect tab.texts(css(".unlogged small")) == ["New scope: Try it in blue"]

@@ -1,5 +1,5 @@
 import test_tabs { css, open_tab }
-import ../steps { answer, card, titles_in }
+import ../steps { answer, card, click_all, open_poster, record, titles_in }
 
 with test_tabs
 
@@ -17,6 +17,21 @@ test "the history tells each step, and draws it in its lane" {
   expect tab.texts(css(".history .reopened")) == ["Reopened the approved work"]
   lane = tab.attribute(css(".stop.backward.billable"), "style") else ""
   expect lane.contains("--from: 4") and lane.contains("--to: 2")
+}
+
+test "Record a change sends delivered work to Production, and leaves other work where it is" {
+  tab = open_poster()
+  for (step, to) in [
+    ("Move to Concept", "brief"),
+    ("Move to Production", "concept"),
+    ("Deliver v1", "production"),
+    ("Approve v1", "production"),
+    ("Close", "production"),
+  ] {
+    tab.click("Record a change")
+    expect tab.value("Goes to") == to
+    click_all(tab, ["Cancel", step])
+  }
 }
 
 test "a card can go all the way, and back past a sign-off, without a drag" {
@@ -55,9 +70,7 @@ test "feedback on a concept that our own fix reopened costs no round and no mone
 test "more feedback on the same version stays in the same round" {
   tab = open_tab("/")
   tab.click("Open Launch film")
-  tab.click("Record a change")
-  answer(tab, "The client", "Feedback")
-  tab.click("Record it")
+  record(tab, "Feedback", "Stays in Production")
   expect tab.is_visible("Launch film: Extra round 3, billable.")
   expect tab.has_text(card("Launch film"), "3 of 2 rounds")
 }
