@@ -1,12 +1,11 @@
 // A client never pays more for a request than the amount that they agreed.
-import test_tabs { BrowserTab, css, role }
+import test_tabs { BrowserTab, css }
 import ./steps {
-  agree, click_all, figures, log, open_new_scope, send_estimate, set_term, to_card, to_draft,
+  agree, click_all, copied, figures, issue, log, open_new_scope, send_estimate, set_term, to_card,
+  to_draft, to_order, void_order,
 }
 
 with test_tabs
-
-fn issue(tab: BrowserTab, number: Str) { click_all(tab, ["Issue {number}", "Issue it"]) }
 
 // Agrees 5 hours and bills them for $500.00, and then changes the rate and opens the card.
 fn billed_and_then_at(rate: Str) -> BrowserTab {
@@ -25,11 +24,6 @@ fn charge(tab: BrowserTab) -> List<Text> {
   tab.texts(css(".limited, .line-hours, .charge .amount, .total strong"))
 }
 
-fn copied(tab: BrowserTab) -> Text {
-  tab.click("Copy as text")
-  tab.copied() else panic("that button copies the order")
-}
-
 test "a line is reduced to what's left of the agreed amount, and says so for good" {
   set_time_limit(2m)
   why = "Limited to the $640.00 agreed, less $500.00 already billed."
@@ -45,7 +39,7 @@ test "a line is reduced to what's left of the agreed amount, and says so for goo
   expect tab.has_text(css(".agreed"), "At $80.00 an hour, on EST-002.")
   issue(tab, "CO-002")
   tab.reload()
-  click_all(tab, [css(".to-bill"), "Show CO-002"])
+  to_order(tab, "CO-002")
   expect tab.is_visible("$640.00 billed so far")
   expect charge(tab) == [why, "3 h", "$140.00", "$140.00"]
   text = copied(tab)
@@ -54,7 +48,8 @@ test "a line is reduced to what's left of the agreed amount, and says so for goo
   expect tab.is_visible(why)
   tab.set_printing(false)
 
-  click_all(tab, ["Show CO-001", role(:button, "Void"), "Void it", "Show CO-002"])
+  void_order(tab, "CO-001")
+  tab.click("Show CO-002")
   expect charge(tab) == [why, "3 h", "$140.00", "$140.00"] and copied(tab) == text
   tab.click("Show Draft")
   expect charge(tab) == ["5 h", "$400.00", "$400.00"]

@@ -1,4 +1,5 @@
 import test_tabs { css, open_tab, role }
+import ./steps { add_card }
 
 with test_tabs
 
@@ -36,8 +37,7 @@ test "a stage is signed off from its card, which then moves on" {
 test "every screen fits a phone, even with a long word in a title" {
   tab = open_tab("/")
   tab.resize(360, 740)
-  tab.type("New deliverable", "W".repeat(80))
-  tab.click("Add")
+  add_card(tab, "W".repeat(80))
   for screen in ["Board", "Hours", "Change orders"] {
     tab.click(role(:tab, screen))
     expect not tab.overflows_horizontally(css("html"))

@@ -1,17 +1,12 @@
-import test_tabs { BrowserTab, css, open_tab, role }
-import ./steps { answer, click_all, drag_to, figures, titles_in }
+import test_tabs { open_tab, role }
+import ./steps { add_card, answer, drag_to, figures, issue, titles_in }
 
 with test_tabs
 
-fn add(tab: BrowserTab, title: Str) {
-  tab.type("New deliverable", title)
-  tab.press("enter")
-}
-
 test "a new deliverable starts in the brief, and needs a name" {
   tab = open_tab("/")
-  add(tab, "  ")
-  add(tab, " Menu boards ")
+  add_card(tab, "  ")
+  add_card(tab, " Menu boards ")
   expect titles_in(tab, "brief") == ["Welcome emails", "Menu boards"]
   expect tab.value("New deliverable") == ""
 }
@@ -32,8 +27,8 @@ test "a move and its hours are undone as one step, and can be redone" {
 
 test "two tabs keep each other's work, and neither can undo the other's" {
   (first, second) = (open_tab("/"), open_tab("/"))
-  add(first, "Menu boards")
-  add(second, "Cups")
+  add_card(first, "Menu boards")
+  add_card(second, "Cups")
   expect titles_in(first, "brief") == ["Welcome emails", "Menu boards", "Cups"]
   expect first.is_disabled("Undo")
   second.click("Undo")
@@ -44,13 +39,14 @@ test "work that can't be saved stays on the page with a warning, and goes with t
   tab = open_tab("/")
   warning = "Your changes couldn't be saved on this device."
   tab.set_storage_full(true)
-  add(tab, "Cups")
+  add_card(tab, "Cups")
 
   // Refusing an order doesn't take the unsaved work with it.
-  for step in [css(".to-bill"), "Issue CO-002", "Issue it", role(:tab, "Board")] { tab.click(step) }
+  issue(tab, "CO-002")
+  tab.click(role(:tab, "Board"))
   expect titles_in(tab, "brief") == ["Welcome emails", "Cups"] and tab.screen().contains(warning)
   tab.set_storage_full(false)
-  add(tab, "Lids")
+  add_card(tab, "Lids")
   expect not tab.screen().contains(warning)
   tab.reload()
   expect titles_in(tab, "brief") == ["Welcome emails", "Cups", "Lids"]
@@ -59,9 +55,9 @@ test "work that can't be saved stays on the page with a warning, and goes with t
 
 test "an order stays issued if the browser is killed just afterward" {
   tab = open_tab("/")
-  add(tab, "Cups")
+  add_card(tab, "Cups")
   on_disk = tab.stored(:local, "agency")
-  click_all(tab, [css(".to-bill"), "Issue CO-002", "Issue it"])
+  issue(tab, "CO-002")
 
   // A browser can take a minute to write this area to the disk, so a crash sets it back.
   tab.store(:local, "agency", on_disk)
@@ -71,13 +67,13 @@ test "an order stays issued if the browser is killed just afterward" {
 
 test "what an earlier build saved is kept, and is moved once there's room" {
   laptop = open_tab("/", browser: "laptop")
-  add(laptop, "Cups")
+  add_card(laptop, "Cups")
   tab = open_tab("/")
   tab.store(:local, "agency", laptop.stored(:unsent, "agency"))
   tab.set_storage_full(each(false, true))
   tab.reload()
   tab.set_storage_full(false)
-  add(tab, "Lids")
+  add_card(tab, "Lids")
   tab.reload()
   expect titles_in(tab, "brief") == ["Welcome emails", "Cups", "Lids"]
   expect tab.stored(:local, "agency") is none

@@ -1,8 +1,8 @@
 // Whole stories of getting the client's go-ahead, from the estimate to the order.
 import test_tabs { BrowserTab, css, open_tab, role }
 import ./steps {
-  agree, back_up, choose, click_all, figures, log, mark_agreed, open_new_scope, open_poster, record,
-  send_estimate, set_term, to_card, to_draft,
+  agree, back_up, choose_backup, click_all, figures, issue, log, mark_agreed, open_new_scope,
+  open_poster, record, restore, send_estimate, set_term, switch_to, to_card, to_draft, void_order,
 }
 
 with test_tabs
@@ -46,7 +46,7 @@ test "an order takes part of an entry, and a higher estimate lets the rest follo
   tab.click("Log hours")
   expect figures(tab)[2] == "7 h" and held(tab) == "2 h held"
   to_draft(tab)
-  click_all(tab, ["Issue CO-001", "Issue it"])
+  issue(tab, "CO-001")
   expect tab.texts(css(".seal, .agreed, .total > *")) == [
     "Issued",
     "At $100.00 an hour, on EST-001. Agreed by Maya on March 1, 2027.",
@@ -62,7 +62,8 @@ test "an order takes part of an entry, and a higher estimate lets the rest follo
   to_draft(tab)
   expect tab.texts(css(".paper h2, .replaces, .total > *"))
     == ["Change order CO-002", "Total for 2 h", "$200.00"]
-  click_all(tab, ["Show CO-001", role(:button, "Void"), "Void it", "Show Draft"])
+  void_order(tab, "CO-001")
+  tab.click("Show Draft")
   expect tab.texts(css(".replaces, .total > *"))
     == ["This replaces CO-001, now void.", "Total for 7 h", "$700.00"]
 }
@@ -152,7 +153,7 @@ test "an estimate counts what's been billed, and outlasts a restore here and els
   tab = open_new_scope()
   log(tab, "3")
   to_draft(tab)
-  click_all(tab, ["Issue CO-001", "Issue it"])
+  issue(tab, "CO-001")
   expect tab.texts(css(".total strong")) == ["$300.00"]
   to_card(tab)
   for hours in ["0", "2", "1000.01"] {
@@ -166,19 +167,15 @@ test "an estimate counts what's been billed, and outlasts a restore here and els
   expect owed(tab) == ["1 h held", "$100.00"]
   to_draft(tab)
   backup = back_up(tab)
-  click_all(tab, ["Issue CO-002", "Issue it"])
-  choose(tab, backup)
+  issue(tab, "CO-002")
+  choose_backup(tab, backup)
   expect tab.has_text(css("dialog.confirm"), "Atlas stays as it is")
   tab.click("Restore it")
   expect owed(tab) == ["1 h held", "$0.00"]
 
   laptop = open_tab("/", browser: "laptop")
-  choose(laptop, back_up(tab))
-  click_all(laptop, [
-    "Restore it",
-    css(".switcher"),
-    css("[role=menuitemradio][aria-label='Atlas']"),
-  ])
+  restore(laptop, back_up(tab))
+  switch_to(laptop, "Atlas")
   laptop.click(css(".to-bill"))
   expect owed(laptop) == ["1 h held", "$0.00"]
   expect laptop.texts(css(".estimate > *")) == ["EST-001", "$400.00", "Agreed · Poster", "4 h"]

@@ -1,6 +1,6 @@
 // Where the page says that hours are held.
 import test_tabs { BrowserTab, css, in_row, open_tab, role }
-import ./steps { answer, click_all, figures }
+import ./steps { answer, click_all, figures, set_term }
 
 with test_tabs
 
@@ -56,9 +56,9 @@ test "the Hours list and its export have a row for each part, and remove the who
 
 test "a correction previews the agreed rate, and frees the held hours" {
   tab = enter_hours("4")
-  click_all(tab, ["Log hours", "Close", "Edit the terms"])
-  tab.type("Rate for an extra hour", "200")
-  click_all(tab, ["Save", "Open Launch film", "Correct: Try the shopfront opening after all"])
+  click_all(tab, ["Log hours", "Close"])
+  set_term(tab, "Rate for an extra hour", "200")
+  click_all(tab, ["Open Launch film", "Correct: Try the shopfront opening after all"])
   expect tab.has_text(css(".verdict"), "It's billable at $140.00 an hour.")
   answer(tab, "The client", "Our mistake")
   tab.click("Save")

@@ -1,6 +1,9 @@
 // Each way that an issued order could be forgotten, and its hours billed again.
-import test_tabs { BrowserTab, css, open_tab, role }
-import ./steps { back_up, choose, click_all, delete_contract, record, start_poster }
+import test_tabs { BrowserTab, css, open_tab }
+import ./steps {
+  back_up, choose_backup, click_all, delete_contract, issue, log, record, restore, start_poster,
+  switch_to, to_card, to_draft,
+}
 
 with test_tabs
 
@@ -10,13 +13,9 @@ fn start_with_new_scope(tab: BrowserTab, project: Str) {
   tab.click("Close")
 }
 
-fn issue(tab: BrowserTab) {
-  click_all(tab, [css(".to-bill"), "Issue CO-001", "Issue it"])
-}
-
 // Returns what the draft and each order of a contract come to.
 fn orders_of(tab: BrowserTab, project: Str) -> List<Text> {
-  click_all(tab, [css(".switcher"), css("[role=menuitemradio][aria-label='{project}']")])
+  switch_to(tab, project)
   tab.click(css(".to-bill"))
   tab.texts(css(".order .sum, .order .state"))
 }
@@ -27,19 +26,18 @@ test "a contract with an order is archived and not deleted, and a restore leaves
   tab = open_tab("/")
   start_with_new_scope(tab, "Atlas")
   backup = back_up(tab)
-  issue(tab)
+  issue(tab, "CO-001")
   tab.click(css(".switcher"))
   expect not tab.is_visible("Delete this contract")
   tab.click("Archive this contract")
-  choose(tab, backup)
+  choose_backup(tab, backup)
   expect tab.has_text(css("dialog.confirm"), "Atlas stays as it is")
   click_all(tab, ["Restore it", css(".switcher"), "Bring back Atlas"])
   expect orders_of(tab, "Atlas") == billed_once
 
-  click_all(tab, [role(:tab, "Board"), "Open Poster"])
-  tab.type("Spent on", "New scope: Try it in blue")
-  tab.type("Hours", "1")
-  click_all(tab, ["Log hours", "Close", css(".to-bill")])
+  to_card(tab)
+  log(tab, "1")
+  to_draft(tab)
   expect tab.texts(css(".paper h2, .total strong")) == ["Change order CO-002", "$100.00"]
 }
 
@@ -48,10 +46,9 @@ test "an order outlasts a backup from before its contract, and then one from bef
   before_the_contract = back_up(tab)
   start_with_new_scope(tab, "Atlas")
   before_the_order = back_up(tab)
-  issue(tab)
+  issue(tab, "CO-001")
   for backup in [before_the_contract, before_the_order] {
-    choose(tab, backup)
-    tab.click("Restore it")
+    restore(tab, backup)
     expect orders_of(tab, "Atlas") == billed_once
   }
 }
@@ -61,10 +58,10 @@ test "another browser's contract comes in beside this one's, and its order can't
   (tab, laptop) = (open_tab("/"), open_tab("/", browser: "laptop"))
   for (browser, project) in [(tab, "Atlas"), (laptop, "Birch")] {
     start_with_new_scope(browser, project)
-    issue(browser)
+    issue(browser, "CO-001")
   }
 
-  choose(laptop, back_up(tab))
+  choose_backup(laptop, back_up(tab))
   expect laptop.has_text(css("dialog.confirm"), "can't be undone")
   laptop.click("Restore it")
   expect laptop.is_disabled("Undo")
@@ -74,7 +71,7 @@ test "another browser's contract comes in beside this one's, and its order can't
     expect laptop.texts(css(".paper dd"))[..2] == [project, project]
   }
 
-  click_all(laptop, [css(".switcher"), "Spring launch"])
+  switch_to(laptop, "Spring launch")
   delete_contract(laptop)
   laptop.click(css(".switcher"))
   expect laptop.texts(css(".names small")) == ["Atlas", "Birch"]
@@ -85,10 +82,10 @@ test "the dialog names every contract that stays" {
   backup = back_up(tab)
   for project in ["Atlas", "Birch"] {
     start_with_new_scope(tab, project)
-    issue(tab)
+    issue(tab, "CO-001")
   }
 
-  choose(tab, backup)
+  choose_backup(tab, backup)
   expect tab.texts(css("dialog.confirm p")) == [
     "Atlas and Birch stay as they are, since they have change orders that the backup lacks. Every other contract in this browser is replaced. A contract that's replaced loses any estimates and answers that the backup lacks.",
   ]

@@ -1,6 +1,6 @@
 // Long or awkward text stays where it belongs, and keeps its shape.
 import test_tabs { BrowserTab, css, open_tab }
-import ./steps { card, click_all, open_poster, record }
+import ./steps { card, open_poster, record, to_draft }
 
 with test_tabs
 
@@ -42,6 +42,6 @@ test "a note keeps its line breaks in the open card and on an order" {
     expect tab.bounding_box(css(note)).height > 60
   }
 
-  click_all(tab, ["Close", css(".to-bill")])
+  to_draft(tab)
   for note in [".change strong", ".paper .note"] { expect tab.bounding_box(css(note)).height > 60 }
 }

@@ -1,42 +1,20 @@
-import test_tabs { BrowserTab, css, open_tab, role }
-import ./steps { choose, click_all, figures }
+import test_tabs { css, open_tab, role }
+import ./steps { copied, figures, issue, open_with, to_order, void_order }
 
 with test_tabs
-
-// Tries it both as a backup and as what this browser had saved.
-fn open_with(saved: [u8]) -> BrowserTab {
-  tab = open_tab("/")
-  if each(false, true) {
-    choose(tab, saved.utf8_lossy())
-    tab.click("Restore it")
-  } else {
-    tab.store(:unsent, "agency", saved.utf8_lossy())
-  }
-
-  tab.reload()
-  tab
-}
 
 // The build before estimates saved this. Its new scope has had 3 hours on an order that was voided,
 // those and 1 more on the next, 1.5 waived, and 2 that aren't billed yet.
 const before_estimates: [u8] = embed "old_data/before_estimates.json"
 
 test "what was saved before estimates has the same figures and orders, and nothing held" {
-  tab = open_tab("/")
-  if each(false, true) {
-    choose(tab, before_estimates.utf8_lossy())
-    tab.click("Restore it")
-  } else {
-    tab.store(:unsent, "agency", before_estimates.utf8_lossy())
-    tab.reload()
-  }
-
+  tab = open_with(before_estimates)
   expect figures(tab) == ["8 h", "1.5 h", "6 h", "$200.00"]
   expect tab.count(css(".held")) == 0
   tab.click(role(:tab, "Hours"))
   expect tab.texts(css("tbody td:nth-child(5)"))
     == ["Not yet billed", "Waived", "CO-002", "CO-002", ""]
-  click_all(tab, [css(".to-bill"), "Show CO-002"])
+  to_order(tab, "CO-002")
   expect tab.texts(css(".order .sum, .order .state"))
     == ["$200.00", "Not yet billed", "$400.00", "Issued", "$300.00", "Void"]
   expect tab.texts(css(".replaces")) == ["This replaces CO-001, now void."]
@@ -48,7 +26,7 @@ const ideas_on_an_order: [u8] = embed "old_data/ideas_on_an_order.json"
 
 test "an order that was issued with our ideas on it reads as it did" {
   tab = open_with(ideas_on_an_order)
-  click_all(tab, [css(".to-bill"), "Show CO-001", "Copy as text"])
+  to_order(tab, "CO-001")
   expect tab.texts(css(".paper .told p")) == [
     "Briefed",
     "Our idea Their logo is dreadful",
@@ -60,7 +38,7 @@ test "an order that was issued with our ideas on it reads as it did" {
     "New scope Add a banner",
     "Asked by Atlas",
   ]
-  expect (tab.copied() else "").ends_with("""
+  expect copied(tab).ends_with("""
     History of Poster
       Mar 1: Briefed
       Mar 1: Asked by Dan, Atlas (Our idea: Their logo is dreadful)
@@ -75,10 +53,10 @@ test "an order that was issued with our ideas on it reads as it did" {
 test "the order that replaces that one leaves our ideas off, and the void one still has them" {
   tab = open_tab("/")
   tab.store(:unsent, "agency", ideas_on_an_order.utf8_lossy())
-  click_all(tab, [css(".to-bill"), "Show CO-001", role(:button, "Void"), "Void it"])
-  click_all(tab, ["Show Draft", "Issue CO-002", "Issue it"])
+  void_order(tab, "CO-001")
+  issue(tab, "CO-002")
   tab.reload()
-  click_all(tab, [css(".to-bill"), "Show CO-002"])
+  to_order(tab, "CO-002")
   expect tab.texts(css(".paper .told p")) == [
     "Briefed",
     "Brief signed off",
@@ -96,7 +74,7 @@ const past_the_agreed_amount: [u8] = embed "old_data/past_the_agreed_amount.json
 
 test "orders that were issued past the agreed amount keep their amounts" {
   tab = open_with(past_the_agreed_amount)
-  click_all(tab, [css(".to-bill"), "Show CO-002"])
+  to_order(tab, "CO-002")
   expect tab.texts(css(".order .sum")) == ["$0.00", "$240.00", "$500.00"]
   expect tab.texts(css(".limited, .charge .amount")) == ["$240.00"]
   expect tab.is_visible("$740.00 billed so far")
@@ -107,9 +85,9 @@ const note_on_an_order: [u8] = embed "old_data/note_on_an_order.json"
 
 test "an order that was issued with a note on hours keeps it, and the one in its place has none" {
   tab = open_with(note_on_an_order)
-  click_all(tab, [css(".to-bill"), "Show CO-001"])
+  to_order(tab, "CO-001")
   expect tab.texts(css(".seal, .change small")) == ["Issued", "Mar 1, 1 h: Client is hopeless"]
-  click_all(tab, [role(:button, "Void"), "Void it"])
+  void_order(tab, "CO-001")
   expect tab.texts(css(".seal, .change small")) == ["Void", "Mar 1, 1 h: Client is hopeless"]
   tab.click("Show Draft")
   expect tab.texts(css(".seal, .change small")) == ["Draft", "Mar 1, 1 h"]

@@ -1,6 +1,8 @@
 // What feedback counts as after one of our fixes, or after other feedback, as the page shows it.
-import test_tabs { BrowserTab, css, open_tab, role }
-import ./steps { answer, choose, click_all, figures, open_poster, record }
+import test_tabs { BrowserTab, css }
+import ./steps {
+  answer, click_all, figures, open_poster, open_with, record, to_card, to_draft, to_order,
+}
 
 with test_tabs
 
@@ -26,7 +28,7 @@ fn preview(tab: BrowserTab, version: Str = "") -> Text {
 }
 
 fn reasons(tab: BrowserTab) -> List<Text> {
-  click_all(tab, ["Close", css(".to-bill")])
+  to_draft(tab)
   tab.texts(css(".reason"))
 }
 
@@ -101,21 +103,13 @@ const old_backup: [u8] = embed "old_data/extra_round.json"
 
 test "what was saved before keeps its verdicts and its order, and v3 keeps its one round" {
   set_time_limit(2m)
-  tab = open_tab("/")
-  if each(false, true) {
-    choose(tab, old_backup.utf8_lossy())
-    tab.click("Restore it")
-  } else {
-    tab.store(:unsent, "agency", old_backup.utf8_lossy())
-    tab.reload()
-  }
-
+  tab = open_with(old_backup)
   verdicts: List<Text> = ["Round 1", "Round 2", "Our fix", "Extra round 3"]
-  click_all(tab, [css(".to-bill"), "Show CO-001"])
+  to_order(tab, "CO-001")
   expect stamps(tab) == verdicts
   expect tab.texts(css(".seal, .reason, .total strong"))
     == ["Issued", "Round 3 of feedback, on v3. Asked for by Acme.", "$300.00"]
-  click_all(tab, [role(:tab, "Board"), "Open Poster"])
+  to_card(tab)
   expect stamps(tab) == verdicts and cost(tab) == ["3 of 2 rounds", "$0.00"]
   expect preview(tab).starts_with("This joins the round that v3 already has")
 }

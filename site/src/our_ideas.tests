@@ -1,6 +1,6 @@
 // What our own team asked for stays off the client's order, and stays on our own screens.
 import test_tabs { BrowserTab, css, role }
-import ./steps { card, click_all, open_poster, record, to_draft }
+import ./steps { card, click_all, copied, issue, open_poster, record, to_draft, to_order }
 
 with test_tabs
 
@@ -27,11 +27,6 @@ fn rows_in(tab: BrowserTab, place: Str) -> List<Text> {
   tab.texts(css("{place} .told p:first-child"))
 }
 
-fn copied(tab: BrowserTab) -> Text {
-  tab.click("Copy as text")
-  tab.copied() else panic("that button copies the order")
-}
-
 fn copied_rows(tab: BrowserTab) -> List<Text> {
   text = copied(tab)
   rows = text.cut_text("History of Poster\n").1 else panic("an order has its card's history")
@@ -52,9 +47,9 @@ test "an idea that didn't move the card is off the draft, and off the order that
   tab = with_an_idea_and_a_banner()
   to_draft(tab)
   if each(false, true) {
-    click_all(tab, ["Issue CO-001", "Issue it"])
+    issue(tab, "CO-001")
     tab.reload()
-    click_all(tab, [css(".to-bill"), "Show CO-001"])
+    to_order(tab, "CO-001")
     expect tab.texts(css(".seal")) == ["Issued"]
   }
 

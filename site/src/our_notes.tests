@@ -1,6 +1,6 @@
 // Our notes on hours stay off the client's order, and stay on our own screens.
 import test_tabs { BrowserTab, css, role }
-import ./steps { back_up, click_all, log, open_new_scope, to_draft }
+import ./steps { back_up, click_all, copied, issue, log, open_new_scope, to_draft, to_order }
 
 with test_tabs
 
@@ -16,15 +16,14 @@ fn draft_with_a_note() -> BrowserTab {
 test "the draft, and the order that's issued, list an entry's date and hours without its note" {
   tab = draft_with_a_note()
   if each(false, true) {
-    click_all(tab, ["Issue CO-001", "Issue it"])
+    issue(tab, "CO-001")
     tab.reload()
-    click_all(tab, [css(".to-bill"), "Show CO-001"])
+    to_order(tab, "CO-001")
     expect tab.texts(css(".seal")) == ["Issued"]
   }
 
   expect tab.texts(css(".change small")) == ["Mar 1, 1 h"]
-  tab.click("Copy as text")
-  var shown = tab.screen() + (tab.copied() else panic("that button copies the order"))
+  var shown = copied(tab) + tab.screen()
   tab.set_printing(true)
   shown.add(tab.screen())
   expect not shown.contains("hopeless")
@@ -32,7 +31,8 @@ test "the draft, and the order that's issued, list an entry's date and hours wit
 
 test "Hours, its export and a backup keep the note on billed hours" {
   tab = draft_with_a_note()
-  click_all(tab, ["Issue CO-001", "Issue it", role(:tab, "Hours"), "CSV"])
+  issue(tab, "CO-001")
+  click_all(tab, [role(:tab, "Hours"), "CSV"])
   expect tab.has_text(css("tbody"), "Client is hopeless")
   expect tab.downloads()[0].text().contains("Client is hopeless,Billable,CO-001,1.00")
   expect back_up(tab).contains("Client is hopeless")

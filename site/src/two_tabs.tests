@@ -8,7 +8,8 @@ import ./rules/order { Work }
 import ./rules/terms { Terms }
 import ./sample { sample_contract }
 import ./steps {
-  click_all, delete_contract, record, save_elsewhere, saved_accounts, start_contract,
+  add_card, click_all, delete_contract, record, save_elsewhere, saved_accounts, start_contract,
+  to_order,
 }
 
 with test_tabs
@@ -30,7 +31,8 @@ fn open_two_samples() -> BrowserTab {
 }
 
 fn ask_to_void(tab: BrowserTab) {
-  click_all(tab, [css(".to-bill"), "Show CO-001", role(:button, "Void")])
+  to_order(tab, "CO-001")
+  tab.click(role(:button, "Void"))
 }
 
 fn ask_to_delete(tab: BrowserTab) { click_all(tab, [css(".switcher"), "Delete this contract"]) }
@@ -77,8 +79,7 @@ test "a contract isn't deleted if another tab has added to it since the question
   first = open_two_samples()
   ask_to_delete(first)
   second = open_tab("/")
-  second.type("New deliverable", "Cups")
-  second.click("Add")
+  add_card(second, "Cups")
   first.click("Delete it")
   expect first.has_text(css(".toasts"), "Another tab has changed that")
   expect first.texts(css(".switcher")) == ["Atlas"]

@@ -7,8 +7,8 @@ import ./rules/examples { day, new_scope, one_round }
 import ./rules/order { Entry, Work }
 import ./rules/terms { Terms }
 import ./steps {
-  back_up, choose, click_all, delete_contract, figures, log, record, save_elsewhere, saved_accounts,
-  start_contract, start_poster, to_card, to_draft,
+  add_card, archive, back_up, click_all, delete_contract, figures, issue, log, record, restore,
+  save_elsewhere, saved_accounts, start_contract, start_poster, switch_to, to_card, to_draft,
 }
 
 with test_tabs
@@ -30,11 +30,13 @@ test "Undo shows the contract that it takes out of the archive" {
   tab = birch_and_then_atlas()
   log(tab, "2")
   to_draft(tab)
-  click_all(tab, ["Issue CO-001", "Issue it"])
+  issue(tab, "CO-001")
   to_card(tab)
   log(tab, "5")
-  click_all(tab, ["Close", css(".switcher"), "Archive this contract"])
-  click_all(tab, [css(".switcher"), css("[role=menuitemradio][aria-label='Birch']"), "Undo"])
+  tab.click("Close")
+  archive(tab)
+  switch_to(tab, "Birch")
+  tab.click("Undo")
   expect shown(tab) == ["Atlas", "7 h", "$500.00"]
   tab.click("Undo")
   expect shown(tab) == ["Atlas", "2 h", "$0.00"]
@@ -100,14 +102,11 @@ test "Undo and Redo show each contract that they change, unless they put it away
       :undo => retrace(tab, "Undo")
       :redo => retrace(tab, "Redo")
       _ if project is none => continue
-      :add_card => {
-        tab.type("New deliverable", "Cups")
-        tab.press("enter")
-      }
+      :add_card => add_card(tab, "Cups")
       :choose_again => click_all(tab, [css(".switcher"), css("[aria-checked=true]")])
       :put_away => if saved_accounts(tab)
           .any(it => it.contract.terms.project == project and it.has_orders()) {
-        click_all(tab, [css(".switcher"), "Archive this contract"])
+        archive(tab)
       } else {
         delete_contract(tab)
       }
@@ -129,8 +128,7 @@ test "undoing a restore keeps to the contract that's showing, only if it changes
   _ = accounts[0].contract.add("Cups", day(3))
   if changes_the_shown { _ = accounts[2].contract.add("Cups", day(3)) }
   save_elsewhere(tab, accounts)
-  choose(tab, backup)
-  tab.click("Restore it")
+  restore(tab, backup)
   expect tab.texts(css(".switcher")) == ["Job 4"]
   for button in ["Undo", "Redo"] {
     tab.click(button)

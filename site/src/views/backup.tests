@@ -1,25 +1,24 @@
 import test_tabs { BrowserTab, css, open_tab, role }
 import ../steps {
-  back_up, choose, click_all, delete_contract, figures, log, record, saved_accounts, start_contract,
-  start_poster, titles_in, to_card, to_draft,
+  add_card, back_up, choose_backup, delete_contract, figures, issue, log, record, restore,
+  saved_accounts, set_term, start_contract, start_poster, switch_to, titles_in, to_card, to_draft,
+  void_order,
 }
 
 with test_tabs
 
 test "a backup carries the board to another browser" {
   tab = open_tab("/")
-  tab.type("New deliverable", "Cups")
-  tab.click("Add")
+  add_card(tab, "Cups")
   other = open_tab("/", browser: "laptop")
-  choose(other, back_up(tab))
-  other.click("Restore it")
+  restore(other, back_up(tab))
   other.reload()
   expect titles_in(other, "brief") == ["Welcome emails", "Cups"]
 }
 
 test "a file that isn't a backup, or that breaks the rules, changes nothing" {
   tab = open_tab("/")
-  choose(tab, each("\{}", "hello", back_up(tab).replace(`"new_scope"`, `"mistake"`)))
+  choose_backup(tab, each("\{}", "hello", back_up(tab).replace(`"new_scope"`, `"mistake"`)))
   expect tab.has_text(css(".toasts"), "That isn't a backup of this board")
   expect figures(tab)[3] == "$2,030.00"
 }
@@ -32,14 +31,14 @@ test "a backup is refused if two cards or two contracts have one id, or soon wou
     (`"next_id":8`, `"next_id":2`),
     ("\"id\":{saved_accounts(tab)[1].id},\"contract\"", `"id":1,"contract"`),
   )
-  choose(tab, back_up(tab).replace(whole, damaged))
+  choose_backup(tab, back_up(tab).replace(whole, damaged))
   expect tab.has_text(css(".toasts"), "That isn't a backup of this board")
 }
 
 test "a restore warns of losing estimates, even where there are none" {
   tab = open_tab("/")
   delete_contract(tab)
-  choose(tab, back_up(tab))
+  choose_backup(tab, back_up(tab))
   expect tab.texts(css("dialog.confirm p")) == [
     "It replaces every contract in this browser. A contract that's replaced loses any estimates and answers that the backup lacks.",
   ]
@@ -47,12 +46,10 @@ test "a restore warns of losing estimates, even where there are none" {
 
 test "restoring names the contract whose order the backup lacks" {
   tab = open_tab("/")
-  tab.click("Edit the terms")
-  tab.type("Client", "Map Museum")
-  tab.click("Save")
+  set_term(tab, "Client", "Map Museum")
   backup = back_up(tab)
-  for step in [css(".to-bill"), "Issue CO-002", "Issue it"] { tab.click(step) }
-  choose(tab, backup)
+  issue(tab, "CO-002")
+  choose_backup(tab, backup)
   expect tab.has_text(css("dialog.confirm"), "Spring launch stays as it is")
 }
 
@@ -61,9 +58,8 @@ fn states(tab: BrowserTab) -> List<Text> { tab.texts(css(".order .state"))[1..] 
 test "restoring a backup from before an order doesn't offer its hours again" {
   tab = open_tab("/")
   backup = back_up(tab)
-  click_all(tab, [css(".to-bill"), "Issue CO-002", "Issue it"])
-  choose(tab, backup)
-  tab.click("Restore it")
+  issue(tab, "CO-002")
+  restore(tab, backup)
   expect figures(tab)[3] == "$0.00" and states(tab) == ["Issued", "Accepted"]
 }
 
@@ -72,8 +68,8 @@ test "a backup brings back a deleted contract, and says which one it leaves alon
   start_contract(tab, "Atlas")
   backup = back_up(tab)
   delete_contract(tab)
-  click_all(tab, [css(".to-bill"), "Issue CO-002", "Issue it"])
-  choose(tab, backup)
+  issue(tab, "CO-002")
+  choose_backup(tab, backup)
   expect tab.has_text(
     css("dialog.confirm"),
     "Spring launch stays as it is, since it has a change order that the backup lacks. Every other contract in this browser is replaced. A contract that's replaced loses any estimates and answers that the backup lacks.",
@@ -86,11 +82,11 @@ test "a backup brings back a deleted contract, and says which one it leaves alon
 
 test "a void order stays void through a restore, and through its Undo and Redo" {
   tab = open_tab("/")
-  tab.type("New deliverable", "Cups")
-  tab.click("Add")
+  add_card(tab, "Cups")
   backup = back_up(tab)
-  click_all(tab, ["Undo", css(".to-bill"), "Show CO-001", role(:button, "Void"), "Void it"])
-  choose(tab, backup)
+  tab.click("Undo")
+  void_order(tab, "CO-001")
+  choose_backup(tab, backup)
   expect tab.texts(css("dialog.confirm p")) == [
     "It replaces every contract in this browser. A contract that's replaced loses any estimates and answers that the backup lacks.",
   ]
@@ -107,10 +103,11 @@ test "a void order stays void through a restore, and through its Undo and Redo" 
 
 test "an order isn't mistaken for the void one that it replaced, though they read the same" {
   tab = open_tab("/")
-  click_all(tab, [css(".to-bill"), "Issue CO-002", "Issue it"])
+  issue(tab, "CO-002")
   backup = back_up(tab)
-  click_all(tab, [role(:button, "Void"), "Void it", "Show Draft", "Issue CO-003", "Issue it"])
-  choose(tab, backup)
+  void_order(tab, "CO-002")
+  issue(tab, "CO-003")
+  choose_backup(tab, backup)
   expect tab.has_text(css("dialog.confirm"), "Spring launch stays as it is")
   tab.click("Restore it")
   expect states(tab) == ["Issued", "Void", "Accepted"] and figures(tab)[3] == "$0.00"
@@ -118,8 +115,8 @@ test "an order isn't mistaken for the void one that it replaced, though they rea
 
 test "a restore is refused if another tab issues an order while it's asking" {
   (first, second) = (open_tab("/"), open_tab("/"))
-  choose(first, back_up(first))
-  click_all(second, [css(".to-bill"), "Issue CO-002", "Issue it"])
+  choose_backup(first, back_up(first))
+  issue(second, "CO-002")
   first.click("Restore it")
   expect first.has_text(css(".toasts"), "Another change order has been issued")
   expect states(second) == ["Issued", "Accepted"]
@@ -128,16 +125,18 @@ test "a restore is refused if another tab issues an order while it's asking" {
 test "an order stays through a restore, its Undo and its Redo, though the backup lacks its hours" {
   set_time_limit(2m)
   tab = open_tab("/")
-  click_all(tab, [css(".to-bill"), "Issue CO-002", "Issue it", role(:tab, "Board")])
+  issue(tab, "CO-002")
+  tab.click(role(:tab, "Board"))
   backup = back_up(tab)
 
   tab.click("Open Launch film")
-  tab.type("Spent on", "Extra round 3: Try the shopfront opening after all")
-  tab.type("Hours", "1")
-  click_all(tab, ["Log hours", "Close", css(".to-bill"), "Issue CO-003", "Issue it"])
+  log(tab, "1", "Extra round 3: Try the shopfront opening after all")
+  to_draft(tab)
+  issue(tab, "CO-003")
   start_contract(tab, "Atlas")
-  click_all(tab, [css(".switcher"), "Spring launch", css(".to-bill")])
-  choose(tab, backup)
+  switch_to(tab, "Spring launch")
+  tab.click(css(".to-bill"))
+  choose_backup(tab, backup)
   spring = saved_accounts(tab)[0]
   for (step, contracts) in [("Restore it", 1), ("Undo", 2), ("Redo", 1)] {
     tab.click(step)
@@ -152,11 +151,10 @@ test "an order stays through a restore, its Undo and its Redo, though the backup
 
 test "a restore that brings in an order can't be undone, and nor can what came before it" {
   laptop = open_tab("/", browser: "laptop")
-  click_all(laptop, [css(".to-bill"), "Issue CO-002", "Issue it"])
+  issue(laptop, "CO-002")
   tab = open_tab("/")
-  tab.type("New deliverable", "Cups")
-  tab.click("Add")
-  choose(tab, back_up(laptop))
+  add_card(tab, "Cups")
+  choose_backup(tab, back_up(laptop))
   expect tab.texts(css("dialog.confirm p")) == [
     "It replaces every contract in this browser. The backup brings in a change order, so this can't be undone. A contract that's replaced loses any estimates and answers that the backup lacks.",
   ]
@@ -167,11 +165,10 @@ test "a restore that brings in an order can't be undone, and nor can what came b
 
 test "a backup's orders aren't shown if they can't be saved" {
   laptop = open_tab("/", browser: "laptop")
-  click_all(laptop, [css(".to-bill"), "Issue CO-002", "Issue it"])
+  issue(laptop, "CO-002")
   tab = open_tab("/")
   tab.set_storage_full(true)
-  choose(tab, back_up(laptop))
-  tab.click("Restore it")
+  restore(tab, back_up(laptop))
   expect tab.has_text(css(".toasts"), "couldn't save that")
   expect figures(tab)[3] == "$2,030.00" and tab.is_disabled("Undo")
 }
@@ -180,8 +177,7 @@ test "saved text that can't be read is reported, and is kept" {
   tab = open_tab("/")
   tab.store(:unsent, "agency", "damaged")
   expect tab.has_text(css(".alert"), "can't be read")
-  tab.type("New deliverable", "Cups")
-  tab.click("Add")
+  add_card(tab, "Cups")
   expect tab.stored(:unsent, "agency.unread") == "damaged"
 }
 
@@ -191,8 +187,7 @@ test "Backups closes once a file is chosen to restore" {
   tab.click("Backups")
   expect tab.is_visible("Download a backup")
   tab.press("escape")
-  choose(tab, backup)
-  tab.click("Restore it")
+  restore(tab, backup)
   expect not tab.is_visible("Download a backup")
 }
 
@@ -207,14 +202,14 @@ test "the question names each contract that the restore would remove" {
   record(laptop, "New scope", "Stays in Brief")
   log(laptop, "2")
   to_draft(laptop)
-  click_all(laptop, ["Issue CO-001", "Issue it"])
+  issue(laptop, "CO-001")
   backup = back_up(laptop)
 
   tab = open_tab("/")
   start_contract(tab, "Birch")
   start_poster(tab, "Cedar")
   tab.click("Close")
-  choose(tab, backup)
+  choose_backup(tab, backup)
   expect tab.texts(css("dialog.confirm p")) == [
     "It replaces every contract in this browser. Birch and Cedar aren't in the backup, and will be removed. The backup brings in a change order, so this can't be undone. A contract that's replaced loses any estimates and answers that the backup lacks.",
   ]
@@ -224,8 +219,8 @@ test "the question names each contract that the restore would remove" {
   to_card(tab)
   record(tab, "New scope", "Stays in Brief", hours: "1")
   to_draft(tab)
-  click_all(tab, ["Issue CO-001", "Issue it"])
-  choose(tab, backup)
+  issue(tab, "CO-001")
+  choose_backup(tab, backup)
   expect tab.has_text(
     css("dialog.confirm"),
     "Cedar stays as it is, since it has a change order that the backup lacks. Every other contract in this browser is replaced. Birch isn't in the backup, and will be removed. The backup",
@@ -236,7 +231,7 @@ test "the question names each contract that the restore would remove" {
 
 test "a restore doesn't remove a contract that another tab starts while it's asking" {
   (first, second) = (open_tab("/"), open_tab("/"))
-  choose(first, back_up(first))
+  choose_backup(first, back_up(first))
   start_contract(second, "Birch")
   first.click("Restore it")
   expect projects(first) == ["Spring launch", "Birch"]

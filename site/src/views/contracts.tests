@@ -1,6 +1,7 @@
-import test_tabs { BrowserTab, css, open_tab, role }
+import test_tabs { BrowserTab, css, open_tab }
 import ../steps {
-  back_up, choose, click_all, delete_contract, figures, record, saved_accounts, titles_in,
+  add_card, archive, back_up, choose_backup, click_all, delete_contract, figures, issue, record,
+  saved_accounts, set_term, switch_to, titles_in, to_order, void_order,
 }
 
 with test_tabs
@@ -59,7 +60,7 @@ test "terms that are blank or out of range aren't saved" {
 
 test "deleting the last contract leaves a way to start, and can be undone" {
   tab = open_tab("/")
-  for step in [css(".switcher"), "Delete this contract", "Delete it"] { tab.click(step) }
+  delete_contract(tab)
   expect tab.is_visible("No contracts yet")
   tab.click("Undo")
   expect titles_in(tab, "brief") == ["Welcome emails"]
@@ -67,10 +68,9 @@ test "deleting the last contract leaves a way to start, and can be undone" {
 
 test "a sheet whose card is undone doesn't open again for the next card" {
   tab = open_tab("/")
-  tab.type("New deliverable", "Cups")
-  for step in ["Add", "Open Cups", css(".card-sheet [aria-label=Undo]")] { tab.click(step) }
-  tab.type("New deliverable", "Lids")
-  tab.click("Add")
+  add_card(tab, "Cups")
+  click_all(tab, ["Open Cups", css(".card-sheet [aria-label=Undo]")])
+  add_card(tab, "Lids")
   expect tab.count(css(".card-sheet")) == 0
 }
 
@@ -83,52 +83,44 @@ test "a tab keeps its contract when another tab starts a new one" {
 test "Undo never reaches a contract that isn't showing" {
   tab = open_tab("/")
   start_own(tab)
-  tab.type("New deliverable", "Catalog")
-  tab.click("Add")
+  add_card(tab, "Catalog")
   expect not tab.is_disabled("Undo")
-  for step in [css(".switcher"), "Spring launch"] { tab.click(step) }
+  switch_to(tab, "Spring launch")
   expect tab.is_disabled("Undo")
 }
 
 test "another contract's orders open at its draft" {
   tab = open_tab("/")
   start_own(tab)
-  for step in [
-    css(".switcher"), "Spring launch", css(".to-bill"), "Show CO-001", css(".switcher"), "Atlas",
-  ] {
-    tab.click(step)
-  }
-
+  switch_to(tab, "Spring launch")
+  to_order(tab, "CO-001")
+  switch_to(tab, "Atlas")
   expect tab.attribute("Show Draft", "aria-current") == "true"
-}
-
-fn archive_the_sample(tab: BrowserTab) {
-  click_all(tab, [css(".switcher"), "Archive this contract"])
 }
 
 test "even a void order keeps a contract from being deleted, but the sample's own doesn't" {
   tab = open_tab("/")
-  click_all(tab, [
-    css(".to-bill"), "Show CO-001", role(:button, "Void"), "Void it", css(".switcher"),
-  ])
+  void_order(tab, "CO-001")
+  tab.click(css(".switcher"))
   expect tab.is_visible("Delete this contract") and not tab.is_visible("Archive this contract")
   tab.press("escape")
-  click_all(tab, ["Show Draft", "Issue CO-002", "Issue it", role(:button, "Void"), "Void it"])
+  issue(tab, "CO-002")
+  void_order(tab, "CO-002")
   tab.click(css(".switcher"))
   expect tab.is_visible("Archive this contract") and not tab.is_visible("Delete this contract")
 }
 
 test "an archived contract is listed apart, goes into backups, and comes back unchanged" {
   tab = open_tab("/")
-  click_all(tab, [css(".to-bill"), "Issue CO-002", "Issue it"])
+  issue(tab, "CO-002")
   before = saved_accounts(tab)[0]
   start_own(tab)
-  click_all(tab, [css(".switcher"), "Spring launch"])
-  archive_the_sample(tab)
+  switch_to(tab, "Spring launch")
+  archive(tab)
   expect tab.texts(css(".switcher")) == ["Atlas"]
 
   laptop = open_tab("/", browser: "laptop")
-  choose(laptop, back_up(tab))
+  choose_backup(laptop, back_up(tab))
   click_all(laptop, ["Restore it", css(".switcher")])
   expect laptop.texts(css("[role=menuitemradio] .names small")) == ["Map Museum"]
   expect laptop.texts(css(".archived .names small")) == ["Harbor Coffee"]
@@ -139,8 +131,8 @@ test "an archived contract is listed apart, goes into backups, and comes back un
 
 test "archiving the last contract leaves a way to bring it back, and can be undone" {
   tab = open_tab("/")
-  click_all(tab, [css(".to-bill"), "Issue CO-002", "Issue it"])
-  archive_the_sample(tab)
+  issue(tab, "CO-002")
+  archive(tab)
   expect tab.is_visible("Every contract is archived")
   tab.click(each("Undo", "Bring back Spring launch"))
   expect tab.texts(css(".switcher")) == ["Spring launch"] and figures(tab)[3] == "$0.00"
@@ -148,9 +140,7 @@ test "archiving the last contract leaves a way to bring it back, and can be undo
 
 test "the sample's own order doesn't count once it has been given a real client, either" {
   tab = open_tab("/")
-  tab.click("Edit the terms")
-  tab.type("Client", "Map Museum")
-  tab.click("Save")
+  set_term(tab, "Client", "Map Museum")
   expect tab.count(css(".banner")) == 0
   delete_contract(tab)
   expect tab.is_visible("No contracts yet")

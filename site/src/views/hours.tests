@@ -1,5 +1,5 @@
 import test_tabs { BrowserTab, css, in_row, open_tab, role }
-import ../steps { figures }
+import ../steps { click_all, figures }
 
 with test_tabs
 
@@ -40,14 +40,11 @@ test "hours can be removed until they're billed" {
 
 test "each hour says where its billing stands" {
   tab = open_tab("/")
-  for step in [
+  click_all(tab, [
     css(".to-bill"),
     "Waive: Change the green to navy on all three",
     role(:tab, "Hours"),
-  ] {
-    tab.click(step)
-  }
-
+  ])
   for (note, billing) in [
     ("New colors and print proofs", "Waived"),
     ("New wireframes", "Not yet billed"),

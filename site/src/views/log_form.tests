@@ -4,14 +4,11 @@ import ../rules/contract { Contract }
 import ../rules/deliverable { Setback }
 import ../rules/examples { day, new_scope, one_round }
 import ../rules/order { Work }
-import ../steps { click_all, figures, open_poster, record, save_elsewhere, saved_accounts }
+import ../steps {
+  click_all, figures, log_as_chosen, open_poster, record, save_elsewhere, saved_accounts,
+}
 
 with test_tabs
-
-fn log(tab: BrowserTab, hours: Str) {
-  tab.type("Hours", hours)
-  tab.click("Log hours")
-}
 
 test "hours go to the work that's chosen" {
   tab = open_tab("/")
@@ -19,13 +16,13 @@ test "hours go to the work that's chosen" {
   expect tab.texts(css(".counts-as")) == ["Choose what these hours were spent on."]
   tab.type("Spent on", "Extra round 3: Try the shopfront opening after all")
   expect tab.texts(css(".counts-as")) == ["These hours will be billable."]
-  log(tab, "0.25")
+  log_as_chosen(tab, "0.25")
   expect tab.is_visible("Logged 0.25 h as billable.")
   tab.type("Spent on", "Our fix: The end card has the wrong date")
-  log(tab, "1")
+  log_as_chosen(tab, "1")
   tab.type("Spent on", "Agreed work")
   expect tab.texts(css(".counts-as")) == ["These hours will be included."]
-  log(tab, "4")
+  log_as_chosen(tab, "4")
   expect figures(tab) == ["112.5 h", "10.5 h", "18.75 h", "$2,065.00"]
   expect tab.texts(css(".all-hours")) == ["57.25 h"]
 }
@@ -34,7 +31,7 @@ test "after a fix is recorded, new hours go to it and not to the billable round 
   tab = open_tab("/")
   tab.click("Open Launch film")
   record(tab, "Our mistake", "Stays in Production", asker: "Our team")
-  log(tab, "2")
+  log_as_chosen(tab, "2")
   expect tab.is_visible("Logged 2 h as absorbed.")
 }
 
@@ -42,7 +39,7 @@ test "a second press doesn't log the hours again" {
   tab = open_tab("/")
   tab.click("Open Launch film")
   tab.type("Spent on", "Agreed work")
-  log(tab, "1")
+  log_as_chosen(tab, "1")
   tab.click("Log hours")
   expect tab.texts(css(".all-hours")) == ["53 h"]
 }
@@ -52,7 +49,7 @@ test "agreed work isn't billed because there was once some new scope" {
   tab.click("Move to Concept")
   record(tab, "New scope", "Stays in Concept")
   click_all(tab, ["Move to Production", "Close", "Open Poster"])
-  log(tab, "4")
+  log_as_chosen(tab, "4")
   expect figures(tab) == ["0 h", "0 h", "0 h", "$0.00"] and tab.value("Spent on") == ""
   tab.type("Spent on", "Agreed work")
   tab.click("Log hours")
@@ -111,7 +108,7 @@ test "hours go only to work that was chosen or recorded since the card was opene
     }
   }
 
-  log(tab, "1")
+  log_as_chosen(tab, "1")
   logged = saved_accounts(tab)[0].contract.ledger.entries.values().map(it => it.work)
   expect logged.first() == if requests == 0 { agreed } else { chosen }
 }
@@ -120,11 +117,11 @@ fn outlined(tab: BrowserTab) -> Int { tab.count(css(":user-invalid")) }
 
 test "the emptied Hours field has no red outline, until empty hours are refused" {
   tab = open_poster()
-  log(tab, "2")
+  log_as_chosen(tab, "2")
   expect tab.value("Hours") == "" and outlined(tab) == 0
   tab.click("Log hours")
   expect outlined(tab) == 1 and tab.texts(css(".all-hours")) == ["2 h"]
-  log(tab, "2")
+  log_as_chosen(tab, "2")
   expect outlined(tab) == 0 and tab.texts(css(".all-hours")) == ["4 h"]
 }
 

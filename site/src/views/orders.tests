@@ -1,5 +1,7 @@
 import test_tabs { BrowserTab, css, open_tab, role }
-import ../steps { answer, click_all, figures, record }
+import ../steps {
+  answer, click_all, copied, figures, issue, log, record, set_term, to_draft, to_order, void_order,
+}
 
 with test_tabs
 
@@ -26,8 +28,7 @@ test "the draft has each unbilled change, with its reason, its price and its his
 
 test "the copied text has the lines, the total and the history" {
   tab = open_orders()
-  tab.click("Copy as text")
-  text = tab.copied() else ""
+  text = copied(tab)
   expect text.starts_with("Change order CO-002 (draft)\nSpring launch, for Harbor Coffee")
   expect text.contains("  6.5 h, $910.00\n") and text.contains("\nTotal: 14.5 h, $2,030.00\n")
   expect text.contains("by Maya, Harbor Coffee (Our fix: The end card has the wrong date)\n")
@@ -36,8 +37,7 @@ test "the copied text has the lines, the total and the history" {
 test "the copied history says what each request reopened, on the draft and once it's issued" {
   tab = open_orders()
   if each(false, true) { issue(tab, "CO-002") }
-  tab.click("Copy as text")
-  text = tab.copied() else ""
+  text = copied(tab)
   expect text.contains("navy on all three)\n    Reopened the approved work\n")
   expect text.ends_with("not the cafés)\n    Reopened the signed-off concept\n")
   expect text.lines().count(line => line.contains("Reopened")) == 2
@@ -51,11 +51,6 @@ test "a printout has the order, and none of the agency's own figures" {
   expect not tab.is_visible("Absorbed") and not tab.is_visible("Print")
 }
 
-fn issue(tab: BrowserTab, number: Str) {
-  tab.click("Issue {number}")
-  tab.click("Issue it")
-}
-
 test "issued hours leave the draft for good, and later ones start the next order" {
   tab = open_orders()
   issue(tab, "CO-002")
@@ -66,9 +61,7 @@ test "issued hours leave the draft for good, and later ones start the next order
   expect tab.texts(css(".order .state")) == ["Not yet billed", "Accepted", "Accepted"]
   tab.click(role(:tab, "Board"))
   tab.click("Open Launch film")
-  tab.type("Spent on", "Extra round 3: Try the shopfront opening after all")
-  tab.type("Hours", "1")
-  tab.click("Log hours")
+  log(tab, "1", "Extra round 3: Try the shopfront opening after all")
   tab.reload()
   tab.click(css(".to-bill"))
   expect tab.texts(css(".paper h2, .line-hours")) == ["Change order CO-003", "1 h"]
@@ -79,9 +72,9 @@ test "an issued order reads the same after its card is renamed and the terms cha
   tab.click("Open Logo refresh")
   tab.type("Title", "Cup lids")
   tab.press("enter")
-  for step in ["Close", "Edit the terms"] { tab.click(step) }
-  tab.type("Rate for an extra hour", "200")
-  for step in ["Save", css(".to-bill"), "Show CO-001"] { tab.click(step) }
+  tab.click("Close")
+  set_term(tab, "Rate for an extra hour", "200")
+  to_order(tab, "CO-001")
   expect tab.texts(css(".change strong, .reason, .line-hours, .charge .amount, .total strong")) == [
     "Logo refresh: Add a round version for the cup lids",
     "Not in the brief. Asked for by Maya, Harbor Coffee.",
@@ -103,9 +96,7 @@ test "two tabs that issue the same draft bill it once" {
 test "a void order's hours return to the draft, which says what it replaces" {
   tab = open_orders()
   expect tab.count(css(".replaces")) == 0
-  tab.click("Show CO-001")
-  tab.click(role(:button, "Void"))
-  tab.click("Void it")
+  void_order(tab, "CO-001")
   expect tab.is_visible("$0.00 billed so far")
   tab.click("Show Draft")
   expect tab.texts(css(".total strong, .replaces"))
@@ -115,9 +106,10 @@ test "a void order's hours return to the draft, which says what it replaces" {
 test "voiding can't be undone, but accepting can" {
   tab = open_orders()
   issue(tab, "CO-002")
-  for step in ["Mark as accepted", "Undo"] { tab.click(step) }
+  click_all(tab, ["Mark as accepted", "Undo"])
   expect tab.texts(css(".order .state")) == ["Not yet billed", "Issued", "Accepted"]
-  for step in ["Redo", "Show CO-001", role(:button, "Void"), "Void it"] { tab.click(step) }
+  tab.click("Redo")
+  void_order(tab, "CO-001")
   expect tab.is_disabled("Undo") and tab.is_disabled("Redo")
   tab.press("control+z")
   expect tab.texts(css(".order .state")) == ["Not yet billed", "Accepted", "Void"]
@@ -141,7 +133,7 @@ test "an order that can't be saved isn't issued, and can be once there's room" {
 test "an order isn't shown as void if that can't be saved" {
   tab = open_orders()
   tab.set_storage_full(true)
-  for step in ["Show CO-001", role(:button, "Void"), "Void it"] { tab.click(step) }
+  void_order(tab, "CO-001")
   expect tab.texts(css(".seal")) == ["Accepted"] and figures(tab)[3] == "$2,030.00"
 }
 
@@ -177,13 +169,10 @@ test "extra work isn't forgotten for having no hours" {
   tab = open_tab("/")
   tab.click("Open Window posters")
   record(tab, "New scope", "Production")
-  tab.click("Close")
-  tab.click(css(".to-bill"))
+  to_draft(tab)
   expect tab.texts(css(".unlogged small")) == ["New scope: Try it in blue"]
   tab.click("Add hours")
-  tab.type("Spent on", "New scope: Try it in blue")
-  tab.type("Hours", "2")
-  tab.click("Log hours")
+  log(tab, "2")
   expect tab.count(css(".unlogged")) == 0 and figures(tab)[3] == "$2,310.00"
 }
 
@@ -195,7 +184,8 @@ test "a line lists its own hours, on the days that they were logged for" {
     tab.type(field, text)
   }
 
-  for step in ["Log hours", "Close", css(".to-bill")] { tab.click(step) }
+  tab.click("Log hours")
+  to_draft(tab)
   logged = tab.texts(css(".change small"))
   expect logged.size == 4 and logged[1] == "May 4, 1.25 h"
   expect tab.texts(css(".charge .amount")) == ["$910.00", "$875.00", "$420.00"]
@@ -206,8 +196,7 @@ test "the sample's estimate is listed beside the orders, and its line names it" 
   expect tab.texts(css(".agreed"))
     == ["At $140.00 an hour, on EST-001. Agreed by Tom on February 26, 2027."]
   expect tab.texts(css(".estimate > *")) == ["EST-001", "$1,120.00", "Agreed · Launch film", "8 h"]
-  tab.click("Copy as text")
-  expect (tab.copied() else "").contains("\n  At $140.00 an hour, on EST-001. Agreed by Tom on")
+  expect copied(tab).contains("\n  At $140.00 an hour, on EST-001. Agreed by Tom on")
 }
 
 test "an estimate prints and copies, and reads the same after its card and the terms change" {
@@ -223,8 +212,8 @@ test "an estimate prints and copies, and reads the same after its card and the t
     tab.click("Save")
   }
 
-  click_all(tab, [css(".to-bill"), "Show EST-001", "Copy as text"])
-  text = tab.copied() else ""
+  click_all(tab, [css(".to-bill"), "Show EST-001"])
+  text = copied(tab)
   expect text.starts_with(
     "Estimate EST-001 (agreed)\nSpring launch, for Harbor Coffee, from Halftone Studio\nFebruary 26, 2027\n"
   )

@@ -37,10 +37,7 @@ test "Record a change sends delivered work to Production, and leaves other work 
 test "a card can go all the way, and back past a sign-off, without a drag" {
   tab = open_tab("/")
   tab.click("Open Welcome emails")
-  for step in ["Move to Concept", "Sign off concept", "Deliver v1", "Record a change"] {
-    tab.click(step)
-  }
-
+  click_all(tab, ["Move to Concept", "Sign off concept", "Deliver v1", "Record a change"])
   answer(tab, "The client", "Feedback")
   expect tab.texts(css(".verdict .stamp")) == ["Round 1"] and tab.count(css(".reopens")) == 0
   tab.type("Goes to", "Concept")
@@ -53,13 +50,10 @@ test "a card can go all the way, and back past a sign-off, without a drag" {
 test "feedback on a concept that our own fix reopened costs no round and no money" {
   tab = open_tab("/")
   tab.click("Open Welcome emails")
-  for step in ["Move to Concept", "Sign off concept", "Deliver v1", "Record a change"] {
-    tab.click(step)
-  }
-
+  click_all(tab, ["Move to Concept", "Sign off concept", "Deliver v1", "Record a change"])
   answer(tab, "The client", "Our mistake")
   tab.type("Goes to", "Concept")
-  for step in ["Send back", "Record a change"] { tab.click(step) }
+  click_all(tab, ["Send back", "Record a change"])
   answer(tab, "The client", "Feedback")
   expect tab.texts(css(".verdict h3, .verdict .stamp")) == ["Included", "After our fix"]
   tab.click("Record it")
