@@ -1,9 +1,6 @@
 // Each way that an issued order could be forgotten, and its hours billed again.
 import test_tabs { BrowserTab, css, open_tab }
-import ./steps {
-  back_up, choose_backup, click_all, delete_contract, issue, log, record, restore, start_poster,
-  switch_to, to_card, to_draft,
-}
+import ./steps { back_up, choose_backup, click_all, delete_contract, issue, log, record, restore, start_poster, switch_to, to_card, to_draft }
 
 with test_tabs
 

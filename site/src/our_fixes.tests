@@ -1,8 +1,6 @@
 // What feedback counts as after one of our fixes, or after other feedback, as the page shows it.
 import test_tabs { BrowserTab, css }
-import ./steps {
-  answer, click_all, figures, open_poster, open_with, record, to_card, to_draft, to_order,
-}
+import ./steps { answer, click_all, figures, open_poster, open_with, record, to_card, to_draft, to_order }
 
 with test_tabs
 

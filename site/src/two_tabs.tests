@@ -7,10 +7,7 @@ import ./rules/examples { day, mistake, new_scope, one_round }
 import ./rules/order { Work }
 import ./rules/terms { Terms }
 import ./sample { sample_contract }
-import ./steps {
-  add_card, click_all, delete_contract, record, save_elsewhere, saved_accounts, start_contract,
-  to_order,
-}
+import ./steps { add_card, click_all, delete_contract, record, save_elsewhere, saved_accounts, start_contract, to_order }
 
 with test_tabs
 

@@ -6,10 +6,7 @@ import ./rules/deliverable { Setback }
 import ./rules/examples { day, new_scope, one_round }
 import ./rules/order { Entry, Work }
 import ./rules/terms { Terms }
-import ./steps {
-  add_card, archive, back_up, click_all, delete_contract, figures, issue, log, record, restore,
-  save_elsewhere, saved_accounts, start_contract, start_poster, switch_to, to_card, to_draft,
-}
+import ./steps { add_card, archive, back_up, click_all, delete_contract, figures, issue, log, record, restore, save_elsewhere, saved_accounts, start_contract, start_poster, switch_to, to_card, to_draft }
 
 with test_tabs
 

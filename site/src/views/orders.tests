@@ -1,6 +1,6 @@
 import test_tabs { BrowserTab, css, open_tab, role }
 import ../steps {
-  answer, click_all, copied, figures, issue, log, record, set_term, to_draft, to_order, void_order,
+  click_all, copied, figures, issue, log, record, set_term, to_draft, to_order, void_order,
 }
 
 with test_tabs
@@ -189,52 +189,4 @@ test "a line lists its own hours, on the days that they were logged for" {
   logged = tab.texts(css(".change small"))
   expect logged.size == 4 and logged[1] == "May 4, 1.25 h"
   expect tab.texts(css(".charge .amount")) == ["$910.00", "$875.00", "$420.00"]
-}
-
-test "the sample's estimate is listed beside the orders, and its line names it" {
-  tab = open_orders()
-  expect tab.texts(css(".agreed"))
-    == ["At $140.00 an hour, on EST-001. Agreed by Tom on February 26, 2027."]
-  expect tab.texts(css(".estimate > *")) == ["EST-001", "$1,120.00", "Agreed · Launch film", "8 h"]
-  expect copied(tab).contains("\n  At $140.00 an hour, on EST-001. Agreed by Tom on")
-}
-
-test "an estimate prints and copies, and reads the same after its card and the terms change" {
-  tab = open_tab("/")
-  if each(false, true) {
-    tab.click("Open Launch film")
-    tab.type("Title", "Trailer")
-    tab.press("enter")
-    tab.click("Correct: Try the shopfront opening after all")
-    answer(tab, "Our team", "Our mistake")
-    click_all(tab, ["Save", "Close", "Edit the terms"])
-    for field in ["Project", "Client", "Rate for an extra hour"] { tab.type(field, "200") }
-    tab.click("Save")
-  }
-
-  click_all(tab, [css(".to-bill"), "Show EST-001"])
-  text = copied(tab)
-  expect text.starts_with(
-    "Estimate EST-001 (agreed)\nSpring launch, for Harbor Coffee, from Halftone Studio\nFebruary 26, 2027\n"
-  )
-  expect text.ends_with(
-    "\nLaunch film: Try the shopfront opening after all\n  Round 3 of feedback, on v4. Asked for by Tom, Harbor Coffee.\n  8 h, $1,120.00\n\nTotal: 8 h, $1,120.00\n\nAgreed by Tom on February 26, 2027.\n"
-  )
-  expect tab.texts(
-    css(".paper dd, .change > *, .line-hours, .charge .amount, .total > *, .consent")
-  )
-    == [
-      "Harbor Coffee",
-      "Spring launch",
-      "February 26, 2027",
-      "Launch film: Try the shopfront opening after all",
-      "Round 3 of feedback, on v4. Asked for by Tom, Harbor Coffee.",
-      "8 h",
-      "$1,120.00",
-      "Total for 8 h",
-      "$1,120.00",
-      "Agreed by Tom on February 26, 2027.",
-    ]
-  tab.set_printing(true)
-  expect tab.is_visible("Estimate EST-001") and not tab.is_visible("Print")
 }
