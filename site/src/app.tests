@@ -1,5 +1,5 @@
 import test_tabs { css, open_tab, role }
-import ./steps { add_card }
+import ./steps { add_card, titles_in }
 
 with test_tabs
 
@@ -24,6 +24,14 @@ test "a card shows its rounds, its hours and why it came back" {
   expect tab.texts(css(".deliverable .reopened")) == ["Reopened the signed-off concept"]
   expect tab.count(css(".warning-line")) == 1
   expect tab.has_text(css("[aria-label='Window posters']"), "Feedback now is extra")
+}
+
+test "a new deliverable starts in the brief, and needs a name" {
+  tab = open_tab("/")
+  add_card(tab, "  ")
+  add_card(tab, " Menu boards ")
+  expect titles_in(tab, "brief") == ["Welcome emails", "Menu boards"]
+  expect tab.value("New deliverable") == ""
 }
 
 test "a stage is signed off from its card, which then moves on" {

@@ -1,5 +1,5 @@
 import test_tabs { css, open_tab }
-import ./steps { answer, card, drag_to, figures, titles_in }
+import ./steps { answer, drag_to, titles_in }
 
 with test_tabs
 
@@ -9,42 +9,6 @@ test "a forward drag delivers a version without asking, and is saved" {
   expect tab.is_visible("Launch film v5 delivered.")
   tab.reload()
   expect titles_in(tab, "review").has("Launch film")
-}
-
-test "feedback past the included rounds is billable" {
-  tab = open_tab("/")
-  drag_to(tab, "Window posters", "production")
-  answer(tab, "The client", "Feedback")
-  expect tab.texts(css(".verdict h3, .verdict .stamp, .verdict p")) == [
-    "Billable",
-    "Extra round 3",
-    "This is the first feedback on v3, so it opens a round. The contract includes 2. It's billable at $140.00 an hour.",
-  ]
-  tab.type("Hours spent so far", "1.5")
-  tab.click("Send back")
-  expect tab.has_text(card("Window posters"), "3 of 2 rounds")
-  expect figures(tab) == ["108.5 h", "9.5 h", "20 h", "$2,240.00"]
-}
-
-test "the agency's mistake uses no round, even when the client found it" {
-  tab = open_tab("/")
-  drag_to(tab, "Window posters", "production")
-  answer(tab, "The client", "Our mistake")
-  tab.type("Hours spent so far", "2")
-  tab.click("Send back")
-  expect tab.is_visible("Window posters: Our fix, absorbed.")
-  expect tab.has_text(card("Window posters"), "2 of 2 rounds")
-  expect figures(tab) == ["108.5 h", "11.5 h", "18.5 h", "$2,030.00"]
-}
-
-test "late feedback on an earlier version joins that version's round" {
-  tab = open_tab("/")
-  drag_to(tab, "Window posters", "production")
-  answer(tab, "The client", "Feedback")
-  tab.type("About version", "v2")
-  expect tab.has_text(css(".verdict"), "This joins the round that v2 already has")
-  tab.click("Send back")
-  expect tab.is_visible("Window posters: Round 2, included.")
 }
 
 test "the page says what a move reopens before it's made" {

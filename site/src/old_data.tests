@@ -1,5 +1,8 @@
 import test_tabs { css, open_tab, role }
-import ./steps { copied, figures, issue, open_with, to_order, void_order }
+import ./steps {
+  add_card, copied, cost, figures, issue, open_with, preview, stamps, titles_in, to_card, to_order,
+  void_order,
+}
 
 with test_tabs
 
@@ -91,4 +94,35 @@ test "an order that was issued with a note on hours keeps it, and the one in its
   expect tab.texts(css(".seal, .change small")) == ["Void", "Mar 1, 1 h: Client is hopeless"]
   tab.click("Show Draft")
   expect tab.texts(css(".seal, .change small")) == ["Draft", "Mar 1, 1 h"]
+}
+
+// The build that gave a fix's version a round of its own saved this. Its v3 only delivers our fix,
+// and CO-001 bills the feedback on it.
+const extra_round: [u8] = embed "old_data/extra_round.json"
+
+test "a card that was judged by the earlier rules keeps its verdicts and its order, and v3 keeps its one round" {
+  set_time_limit(2m)
+  tab = open_with(extra_round)
+  verdicts: List<Text> = ["Round 1", "Round 2", "Our fix", "Extra round 3"]
+  to_order(tab, "CO-001")
+  expect stamps(tab) == verdicts
+  expect tab.texts(css(".seal, .reason, .total strong"))
+    == ["Issued", "Round 3 of feedback, on v3. Asked for by Acme.", "$300.00"]
+  to_card(tab)
+  expect stamps(tab) == verdicts and cost(tab) == ["3 of 2 rounds", "$0.00"]
+  expect preview(tab).starts_with("This joins the round that v3 already has")
+}
+
+test "what an earlier build saved is kept, and is moved once there's room" {
+  laptop = open_tab("/", browser: "laptop")
+  add_card(laptop, "Cups")
+  tab = open_tab("/")
+  tab.store(:local, "agency", laptop.stored(:unsent, "agency"))
+  tab.set_storage_full(each(false, true))
+  tab.reload()
+  tab.set_storage_full(false)
+  add_card(tab, "Lids")
+  tab.reload()
+  expect titles_in(tab, "brief") == ["Welcome emails", "Cups", "Lids"]
+  expect tab.stored(:local, "agency") is none
 }

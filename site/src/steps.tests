@@ -96,6 +96,21 @@ pub fn record(
   tab.click(if to.starts_with("Stays") { "Record it" } else { "Send back" })
 }
 
+// Returns what the dialog would say of more feedback.
+pub fn preview(tab: BrowserTab, version: Str = "") -> Text {
+  tab.click("Record a change")
+  answer(tab, "The client", "Feedback")
+  if version != "" { tab.type("About version", version) }
+  said = tab.texts(css(".verdict p")).join("")
+  tab.click("Cancel")
+  said
+}
+
+pub fn stamps(tab: BrowserTab) -> List<Text> { tab.texts(css(".history .stamp")) }
+
+// Returns the rounds that the open card has used, and the money that's not yet billed.
+pub fn cost(tab: BrowserTab) -> List<Text> { tab.texts(css(".card-sheet .rounds")) + [figures(tab)[3]] }
+
 pub fn log(tab: BrowserTab, hours: Str, work: Str = "New scope: Try it in blue") {
   tab.type("Spent on", work)
   log_as_chosen(tab, hours)

@@ -1,4 +1,4 @@
-// Undo and Redo, when their steps belong to more than one contract.
+// Undo and Redo: what a step is, when they start afresh, and which contract they show.
 import test_tabs { BrowserTab, css, open_tab }
 import ./rules/agency { Account }
 import ./rules/contract { Contract }
@@ -6,9 +6,46 @@ import ./rules/deliverable { Setback }
 import ./rules/examples { day, new_scope, one_round }
 import ./rules/order { Entry, Work }
 import ./rules/terms { Terms }
-import ./steps { add_card, archive, back_up, click_all, delete_contract, figures, issue, log, record, restore, save_elsewhere, saved_accounts, start_contract, start_poster, switch_to, to_card, to_draft }
+import ./steps {
+  add_card, answer, archive, back_up, click_all, delete_contract, drag_to, figures, issue, log,
+  record, restore, save_elsewhere, saved_accounts, start_contract, start_poster, switch_to,
+  titles_in, to_card, to_draft,
+}
 
 with test_tabs
+
+test "a move and its hours are undone as one step, and can be redone" {
+  tab = open_tab("/")
+  expect tab.is_disabled("Undo")
+  drag_to(tab, "Window posters", "production")
+  answer(tab, "The client", "Feedback")
+  tab.type("Hours spent so far", "1")
+  tab.click("Send back")
+  tab.click("Undo")
+  expect titles_in(tab, "review") == ["Coffee bags", "Window posters"]
+  expect figures(tab)[3] == "$2,030.00"
+  tab.press("control+shift+z")
+  expect figures(tab)[3] == "$2,170.00"
+}
+
+test "two tabs keep each other's work, and neither can undo the other's" {
+  (first, second) = (open_tab("/"), open_tab("/"))
+  add_card(first, "Menu boards")
+  add_card(second, "Cups")
+  expect titles_in(first, "brief") == ["Welcome emails", "Menu boards", "Cups"]
+  expect first.is_disabled("Undo")
+  second.click("Undo")
+  expect titles_in(first, "brief") == ["Welcome emails", "Menu boards"]
+}
+
+test "opening another contract turns Undo off" {
+  tab = open_tab("/")
+  start_contract(tab, "Atlas")
+  add_card(tab, "Catalog")
+  expect not tab.is_disabled("Undo")
+  switch_to(tab, "Spring launch")
+  expect tab.is_disabled("Undo")
+}
 
 // Leaves Atlas's card open.
 fn birch_and_then_atlas() -> BrowserTab {

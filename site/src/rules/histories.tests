@@ -1,5 +1,5 @@
 // Plays every kind of change to a contract against a plain model, and compares the two after each.
-// agency.tests plays longer histories of fewer kinds.
+// round_model.tests plays longer histories of fewer kinds.
 import json
 import messages
 import ../history_text

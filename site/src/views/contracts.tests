@@ -1,5 +1,8 @@
 import test_tabs { BrowserTab, css, open_tab }
-import ../steps { add_card, archive, back_up, choose_backup, click_all, delete_contract, figures, issue, record, saved_accounts, set_term, switch_to, titles_in, to_order, void_order }
+import ../steps {
+  add_card, archive, back_up, choose_backup, click_all, delete_contract, figures, issue, record,
+  saved_accounts, set_term, switch_to, titles_in, to_order, void_order,
+}
 
 with test_tabs
 
@@ -75,15 +78,6 @@ test "a tab keeps its contract when another tab starts a new one" {
   (first, second) = (open_tab("/"), open_tab("/"))
   start_own(second)
   expect first.texts(css(".switcher")) == ["Spring launch"]
-}
-
-test "Undo never reaches a contract that isn't showing" {
-  tab = open_tab("/")
-  start_own(tab)
-  add_card(tab, "Catalog")
-  expect not tab.is_disabled("Undo")
-  switch_to(tab, "Spring launch")
-  expect tab.is_disabled("Undo")
 }
 
 test "another contract's orders open at its draft" {

@@ -1,11 +1,7 @@
 // Estimates on the page: sending and answering them, the hours that they hold, and the amounts that
 // they limit.
 import test_tabs { BrowserTab, css, in_row, open_tab, role }
-import ../steps {
-  agree, answer, back_up, choose_backup, click_all, copied, figures, issue, log, mark_agreed,
-  open_new_scope, open_poster, record, restore, send_estimate, set_term, switch_to, to_card,
-  to_draft, to_order, void_order,
-}
+import ../steps { agree, answer, back_up, choose_backup, click_all, copied, figures, issue, log, mark_agreed, open_new_scope, open_poster, record, restore, send_estimate, set_term, switch_to, to_card, to_draft, to_order, void_order }
 
 with test_tabs
 

@@ -1,7 +1,5 @@
 import test_tabs { BrowserTab, css, open_tab, role }
-import ../steps {
-  click_all, copied, figures, issue, log, record, set_term, to_draft, to_order, void_order,
-}
+import ../steps { click_all, copied, figures, issue, log, record, set_term, to_draft, to_order, void_order }
 
 with test_tabs
 

@@ -1,5 +1,5 @@
 import test_tabs { css, open_tab }
-import ../steps { answer, card, click_all, open_poster, record, titles_in }
+import ../steps { answer, card, click_all, open_poster, titles_in }
 
 with test_tabs
 
@@ -45,28 +45,6 @@ test "a card can go all the way, and back past a sign-off, without a drag" {
   tab.click("Send back")
   expect tab.texts(css(".history .stamp")) == ["After approval"]
   expect tab.is_visible("Sign off concept")
-}
-
-test "feedback on a concept that our own fix reopened costs no round and no money" {
-  tab = open_tab("/")
-  tab.click("Open Welcome emails")
-  click_all(tab, ["Move to Concept", "Sign off concept", "Deliver v1", "Record a change"])
-  answer(tab, "The client", "Our mistake")
-  tab.type("Goes to", "Concept")
-  click_all(tab, ["Send back", "Record a change"])
-  answer(tab, "The client", "Feedback")
-  expect tab.texts(css(".verdict h3, .verdict .stamp")) == ["Included", "After our fix"]
-  tab.click("Record it")
-  expect tab.texts(css(".group .stamp")) == ["Our fix", "After our fix"]
-  expect tab.texts(css(".card-sheet .rounds")) == ["0 of 2 rounds"]
-}
-
-test "more feedback on the same version stays in the same round" {
-  tab = open_tab("/")
-  tab.click("Open Launch film")
-  record(tab, "Feedback", "Stays in Production")
-  expect tab.is_visible("Launch film: Extra round 3, billable.")
-  expect tab.has_text(card("Launch film"), "3 of 2 rounds")
 }
 
 test "a double click on Deliver doesn't approve the version too" {

@@ -1,6 +1,9 @@
-// What our own team asked for stays off the client's order, and stays on our own screens.
+// Our own ideas, and our notes on hours, stay off the client's order and stay on our own screens.
 import test_tabs { BrowserTab, css, role }
-import ./steps { card, click_all, copied, issue, open_poster, record, to_draft, to_order }
+import ./steps {
+  back_up, card, click_all, copied, issue, log, open_new_scope, open_poster, record, to_draft,
+  to_order,
+}
 
 with test_tabs
 
@@ -135,4 +138,38 @@ test "the draft follows a correction of the idea, and its Undo" {
   tab.click("Undo")
   expect total(tab) == ["$200.00"] and leaks(tab).is_empty()
   expect rows_in(tab, ".paper") == ["Briefed", "New scope Add a banner"]
+}
+
+// Leaves the draft showing.
+fn draft_with_a_note() -> BrowserTab {
+  tab = open_new_scope()
+  tab.type("Note", "Client is hopeless")
+  log(tab, "1")
+  to_draft(tab)
+  tab
+}
+
+test "the draft, and the order that's issued, list an entry's date and hours without its note" {
+  tab = draft_with_a_note()
+  if each(false, true) {
+    issue(tab, "CO-001")
+    tab.reload()
+    to_order(tab, "CO-001")
+    expect tab.texts(css(".seal")) == ["Issued"]
+  }
+
+  expect tab.texts(css(".change small")) == ["Mar 1, 1 h"]
+  var shown = copied(tab) + tab.screen()
+  tab.set_printing(true)
+  shown.add(tab.screen())
+  expect not shown.contains("hopeless")
+}
+
+test "Hours, its export and a backup keep the note on billed hours" {
+  tab = draft_with_a_note()
+  issue(tab, "CO-001")
+  click_all(tab, [role(:tab, "Hours"), "CSV"])
+  expect tab.has_text(css("tbody"), "Client is hopeless")
+  expect tab.downloads()[0].text().contains("Client is hopeless,Billable,CO-001,1.00")
+  expect back_up(tab).contains("Client is hopeless")
 }

@@ -1,6 +1,8 @@
-// What feedback counts as after one of our fixes, or after other feedback, as the page shows it.
-import test_tabs { BrowserTab, css }
-import ./steps { answer, click_all, figures, open_poster, open_with, record, to_card, to_draft, to_order }
+// What each request counts as, and what the page says of why.
+import test_tabs { BrowserTab, css, open_tab }
+import ./steps {
+  answer, card, click_all, cost, drag_to, figures, open_poster, preview, record, stamps, to_draft,
+}
 
 with test_tabs
 
@@ -10,24 +12,67 @@ fn with_v1_delivered() -> BrowserTab {
   tab
 }
 
-fn stamps(tab: BrowserTab) -> List<Text> { tab.texts(css(".history .stamp")) }
-
-// Returns the rounds that the open card has used, and the money that's not yet billed.
-fn cost(tab: BrowserTab) -> List<Text> { tab.texts(css(".card-sheet .rounds")) + [figures(tab)[3]] }
-
-// Returns what the dialog would say of more feedback.
-fn preview(tab: BrowserTab, version: Str = "") -> Text {
-  tab.click("Record a change")
-  answer(tab, "The client", "Feedback")
-  if version != "" { tab.type("About version", version) }
-  said = tab.texts(css(".verdict p")).join("")
-  tab.click("Cancel")
-  said
-}
-
 fn reasons(tab: BrowserTab) -> List<Text> {
   to_draft(tab)
   tab.texts(css(".reason"))
+}
+
+test "feedback past the included rounds is billable" {
+  tab = open_tab("/")
+  drag_to(tab, "Window posters", "production")
+  answer(tab, "The client", "Feedback")
+  expect tab.texts(css(".verdict h3, .verdict .stamp, .verdict p")) == [
+    "Billable",
+    "Extra round 3",
+    "This is the first feedback on v3, so it opens a round. The contract includes 2. It's billable at $140.00 an hour.",
+  ]
+  tab.type("Hours spent so far", "1.5")
+  tab.click("Send back")
+  expect tab.has_text(card("Window posters"), "3 of 2 rounds")
+  expect figures(tab) == ["108.5 h", "9.5 h", "20 h", "$2,240.00"]
+}
+
+test "the agency's mistake uses no round, even when the client found it" {
+  tab = open_tab("/")
+  drag_to(tab, "Window posters", "production")
+  answer(tab, "The client", "Our mistake")
+  tab.type("Hours spent so far", "2")
+  tab.click("Send back")
+  expect tab.is_visible("Window posters: Our fix, absorbed.")
+  expect tab.has_text(card("Window posters"), "2 of 2 rounds")
+  expect figures(tab) == ["108.5 h", "11.5 h", "18.5 h", "$2,030.00"]
+}
+
+test "late feedback on an earlier version joins that version's round" {
+  tab = open_tab("/")
+  drag_to(tab, "Window posters", "production")
+  answer(tab, "The client", "Feedback")
+  tab.type("About version", "v2")
+  expect tab.has_text(css(".verdict"), "This joins the round that v2 already has")
+  tab.click("Send back")
+  expect tab.is_visible("Window posters: Round 2, included.")
+}
+
+test "more feedback on the same version stays in the same round" {
+  tab = open_tab("/")
+  tab.click("Open Launch film")
+  record(tab, "Feedback", "Stays in Production")
+  expect tab.is_visible("Launch film: Extra round 3, billable.")
+  expect tab.has_text(card("Launch film"), "3 of 2 rounds")
+}
+
+test "feedback on a concept that our own fix reopened costs no round and no money" {
+  tab = open_tab("/")
+  tab.click("Open Welcome emails")
+  click_all(tab, ["Move to Concept", "Sign off concept", "Deliver v1", "Record a change"])
+  answer(tab, "The client", "Our mistake")
+  tab.type("Goes to", "Concept")
+  click_all(tab, ["Send back", "Record a change"])
+  answer(tab, "The client", "Feedback")
+  expect tab.texts(css(".verdict h3, .verdict .stamp")) == ["Included", "After our fix"]
+  tab.click("Record it")
+  expect tab.texts(css(".group .stamp")) == ["Our fix", "After our fix"]
+  expect tab.texts(css(".card-sheet .rounds")) == ["0 of 2 rounds"]
 }
 
 test "feedback on a version that only delivers our fix is in the round of the one before" {
@@ -94,20 +139,4 @@ test "two notes that go back on one sign-off are judged alike, until the next de
   expect stamps(tab).last() == "Round 1"
   line = "Changes the signed-off concept. Asked for by Atlas."
   expect reasons(tab) == List<Text>.filled(if is_fixed { 0 } else { 2 }, line)
-}
-
-// The build before this rule saved the first test's history, and billed its last request.
-const old_backup: [u8] = embed "old_data/extra_round.json"
-
-test "what was saved before keeps its verdicts and its order, and v3 keeps its one round" {
-  set_time_limit(2m)
-  tab = open_with(old_backup)
-  verdicts: List<Text> = ["Round 1", "Round 2", "Our fix", "Extra round 3"]
-  to_order(tab, "CO-001")
-  expect stamps(tab) == verdicts
-  expect tab.texts(css(".seal, .reason, .total strong"))
-    == ["Issued", "Round 3 of feedback, on v3. Asked for by Acme.", "$300.00"]
-  to_card(tab)
-  expect stamps(tab) == verdicts and cost(tab) == ["3 of 2 rounds", "$0.00"]
-  expect preview(tab).starts_with("This joins the round that v3 already has")
 }

@@ -1,9 +1,13 @@
-// Plays random weeks of work against a plain model, which keeps its own count as it goes.
+// Plays random weeks of work on one card against a plain model of its rounds, which keeps its own
+// count as it goes. histories.tests plays shorter histories of more kinds, against another model.
 import json
+import ./agency { Agency }
+import ./contract { Contract }
 import ./deliverable { Setback }
 import ./examples { day, one_round }
 import ./figures
 import ./order { Entry, Work }
+import ./refusal { Refusal }
 import ./rounds { Answers, Asker, Cause, Class }
 import ./stage { Stage }
 
@@ -114,7 +118,7 @@ fn play(edit contract: Contract, step: Action) fails Refusal {
 }
 
 test "rounds, classes and orders match the model, and survive being saved" (steps: List<Action>) {
-  var agency = Agency { accounts: [] }, model = Model {}
+  var agency = Agency(), model = Model {}
   agency.add(1, one_round)
   agency.change(1, contract => _ = contract.add("Poster", day(1)))
   for step in steps {
