@@ -83,6 +83,19 @@ test "orders that were issued past the agreed amount keep their amounts" {
   expect tab.is_visible("$740.00 billed so far")
 }
 
+test "the draft that replaces one of those is limited, and the void order keeps its amount" {
+  tab = open_with(past_the_agreed_amount)
+  void_order(tab, "CO-002")
+  expect tab.texts(css(".seal, .total strong")) == ["Void", "$240.00"]
+  tab.click("Show Draft")
+  expect tab.texts(css(".replaces, .limited, .total > *")) == [
+    "This replaces CO-002, now void.",
+    "Limited to the $640.00 agreed, less $500.00 already billed.",
+    "Total for 3 h",
+    "$140.00",
+  ]
+}
+
 // The build that put our notes on hours under an order's lines saved this.
 const note_on_an_order: [u8] = embed "old_data/note_on_an_order.json"
 

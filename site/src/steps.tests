@@ -14,7 +14,8 @@ pub fn figures(tab: BrowserTab) -> List<Text> {
 
 // Starts a contract with 2 rounds at $100 an hour.
 pub fn start_contract(tab: BrowserTab, project: Str) {
-  click_all(tab, [css(".switcher"), "New contract"])
+  if tab.count(css(".switcher")) > 0 { tab.click(css(".switcher")) }
+  tab.click("New contract")
   for field in ["Project", "Client", "Your agency"] { tab.type(field, project) }
   tab.type("Rate for an extra hour", "100")
   tab.click("Save")

@@ -7,9 +7,9 @@ import ./rules/examples { day, new_scope, one_round }
 import ./rules/order { Entry, Work }
 import ./rules/terms { Terms }
 import ./steps {
-  add_card, answer, archive, back_up, click_all, delete_contract, drag_to, figures, issue, log,
-  record, restore, save_elsewhere, saved_accounts, start_contract, start_poster, switch_to,
-  titles_in, to_card, to_draft,
+  add_card, answer, archive, back_up, choose_backup, click_all, delete_contract, drag_to, figures,
+  issue, log, record, restore, save_elsewhere, saved_accounts, send_estimate, start_contract,
+  start_poster, switch_to, titles_in, to_card, to_draft,
 }
 
 with test_tabs
@@ -167,5 +167,51 @@ test "undoing a restore keeps to the contract that's showing, only if it changes
   for button in ["Undo", "Redo"] {
     tab.click(button)
     expect tab.texts(css(".switcher")) == [if changes_the_shown { "Job 4" } else { "Job 2" }]
+  }
+}
+
+test "Undo frees an estimate's number, and brings back a sample that a restore removed" {
+  set_time_limit(2m)
+  tab = open_tab("/")
+  delete_contract(tab)
+  start_poster(tab)
+  record(tab, "New scope", "Stays in Brief")
+  send_estimate(tab, "EST-001", [("Try it in blue", "5")])
+  tab.click(css(".card-sheet [aria-label=Undo]"))
+  send_estimate(tab, "EST-001", [("Try it in blue", "9")])
+  to_draft(tab)
+  expect tab.texts(css(".estimate strong")) == ["EST-001", "$900.00"]
+
+  laptop = open_tab("/", browser: "laptop")
+  choose_backup(laptop, back_up(tab))
+  expect laptop.has_text(
+    css("dialog.confirm"),
+    "Spring launch isn't in the backup, and will be removed.",
+  )
+  laptop.click("Restore it")
+  expect shown(laptop) == ["Atlas", "0 h", "$0.00"]
+  laptop.click("Undo")
+  expect shown(laptop) == ["Spring launch", "18.5 h", "$2,030.00"]
+}
+
+test "undoing a restore that removed several contracts shows the one that was showing" {
+  set_time_limit(2m)
+  tab = open_tab("/")
+  backup = back_up(tab)
+  start_contract(tab, "Birch")
+  start_poster(tab)
+  record(tab, "New scope", "Stays in Brief")
+  log(tab, "5")
+  tab.click("Close")
+  restore(tab, backup)
+  expect shown(tab) == ["Spring launch", "18.5 h", "$2,030.00"]
+  for (button, project, hours, money) in [
+    ("Undo", "Atlas", "5 h", "$500.00"),
+    ("Undo", "Atlas", "0 h", "$0.00"),
+    ("Redo", "Atlas", "5 h", "$500.00"),
+    ("Redo", "Spring launch", "18.5 h", "$2,030.00"),
+  ] {
+    tab.click(button)
+    expect shown(tab) == [project, hours, money]
   }
 }

@@ -1,7 +1,8 @@
 // What each request counts as, and what the page says of why.
 import test_tabs { BrowserTab, css, open_tab }
 import ./steps {
-  answer, card, click_all, cost, drag_to, figures, open_poster, preview, record, stamps, to_draft,
+  answer, card, click_all, cost, drag_to, figures, open_poster, preview, record, set_term, stamps,
+  to_draft,
 }
 
 with test_tabs
@@ -139,4 +140,38 @@ test "two notes that go back on one sign-off are judged alike, until the next de
   expect stamps(tab).last() == "Round 1"
   line = "Changes the signed-off concept. Asked for by Atlas."
   expect reasons(tab) == List<Text>.filled(if is_fixed { 0 } else { 2 }, line)
+}
+
+test "feedback goes back on a sign-off only if new scope hasn't cleared it first" {
+  set_time_limit(2m)
+  tab = with_v1_delivered()
+  if each(false, true) {
+    record(tab, "Feedback", "Concept", hours: "3")
+    record(tab, "New scope", "Stays in Concept")
+    expect stamps(tab) == ["After approval", "New scope"]
+    expect cost(tab) == ["0 of 2 rounds", "$300.00"]
+  } else {
+    record(tab, "New scope", "Concept")
+    record(tab, "Feedback", "Stays in Concept", hours: "3")
+    expect stamps(tab) == ["New scope", "Round 1"]
+    expect cost(tab) == ["1 of 2 rounds", "$0.00"]
+  }
+}
+
+test "our own idea makes a fix's version count by itself, until it's corrected to a mistake" {
+  set_time_limit(2m)
+  tab = open_poster()
+  tab.click("Close")
+  set_term(tab, "Rounds per deliverable", "1")
+  click_all(tab, ["Open Poster", "Move to Concept", "Move to Production", "Deliver v1"])
+  record(tab, "Feedback", "Stays in Client review")
+  record(tab, "Our mistake", "Production")
+  record(tab, "Feedback", "Stays in Production", note: "Add a mascot", asker: "Our team")
+  tab.click("Deliver v2")
+  record(tab, "Feedback", "Production", hours: "2")
+  expect stamps(tab) == ["Round 1", "Our fix", "Our idea", "Extra round 2"]
+  expect figures(tab) == ["0 h", "0 h", "2 h", "$200.00"]
+  click_all(tab, ["Correct: Add a mascot", "Our mistake", "Save"])
+  expect stamps(tab) == ["Round 1", "Our fix", "Our fix", "Round 1"]
+  expect figures(tab) == ["2 h", "0 h", "0 h", "$0.00"]
 }

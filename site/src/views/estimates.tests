@@ -1,7 +1,11 @@
 // Estimates on the page: sending and answering them, the hours that they hold, and the amounts that
 // they limit.
 import test_tabs { BrowserTab, css, in_row, open_tab, role }
-import ../steps { agree, answer, back_up, choose_backup, click_all, copied, figures, issue, log, mark_agreed, open_new_scope, open_poster, record, restore, send_estimate, set_term, switch_to, to_card, to_draft, to_order, void_order }
+import ../steps {
+  agree, answer, back_up, choose_backup, click_all, copied, figures, issue, log, mark_agreed,
+  open_new_scope, open_poster, record, restore, send_estimate, set_term, switch_to, to_card,
+  to_draft, to_order, void_order,
+}
 
 with test_tabs
 
@@ -439,6 +443,49 @@ test "an estimate can be for just what's already billed, but not for less" {
   agree(tab, "EST-003", "8")
   to_draft(tab)
   expect charge(tab) == ["3 h", "$360.00", "$360.00"]
+}
+
+test "an estimate can't be agreed for less than was billed since it was sent, until that's void" {
+  set_time_limit(2m)
+  tab = open_new_scope()
+  agree(tab, "EST-001", "7")
+  log(tab, "7")
+  tab.click("Close")
+  set_term(tab, "Rate for an extra hour", "80")
+  to_card(tab)
+  send_estimate(tab, "EST-002", [(note, "8")])
+  tab.click("Close")
+  issue(tab, "CO-001")
+  expect charge(tab) == ["7 h", "$700.00", "$700.00"]
+  tab.click("Show EST-002")
+  mark_agreed(tab, "EST-002")
+  expect tab.is_visible(
+    "An estimate can't be for less than the amount that's already billed on its request."
+  )
+  tab.click("Cancel")
+  expect tab.texts(css(".seal")) == ["Sent"]
+  void_order(tab, "CO-001")
+  tab.click("Show EST-002")
+  mark_agreed(tab, "EST-002")
+  expect tab.texts(css(".seal")) == ["Agreed"] and figures(tab)[3] == "$560.00"
+}
+
+test "a line that's reduced to nothing is issued, and its hours count as billed" {
+  set_time_limit(2m)
+  tab = billed_and_then_at("62.50")
+  agree(tab, "EST-002", "8")
+  log(tab, "3")
+  tab.click("Close")
+  issue(tab, "CO-002")
+  expect tab.texts(css(".seal, .total > *")) == ["Issued", "Total for 3 h", "$0.00"]
+  expect tab.is_visible("$500.00 billed so far")
+  tab.click(role(:tab, "Hours"))
+  expect tab.texts(css("tbody td:nth-child(5)")) == ["CO-002", "CO-001"]
+  expect tab.count(css("tbody button")) == 0
+  void_order(tab, "CO-002")
+  tab.click("Show Draft")
+  expect tab.texts(css(".replaces, .total > *"))
+    == ["This replaces CO-002, now void.", "Total for 3 h", "$0.00"]
 }
 
 test "rounding two halves doesn't take them past the agreed amount" {

@@ -1,5 +1,8 @@
 import test_tabs { BrowserTab, css, open_tab, role }
-import ../steps { click_all, copied, figures, issue, log, record, set_term, to_draft, to_order, void_order }
+import ../steps {
+  click_all, copied, figures, issue, log, open_new_scope, record, set_term, to_card, to_draft,
+  to_order, void_order,
+}
 
 with test_tabs
 
@@ -99,6 +102,26 @@ test "a void order's hours return to the draft, which says what it replaces" {
   tab.click("Show Draft")
   expect tab.texts(css(".total strong, .replaces"))
     == ["This replaces CO-001, now void.", "$2,590.00"]
+}
+
+test "a void order's hours come back at today's rate, and hours that are typed again replace nothing" {
+  set_time_limit(2m)
+  tab = open_new_scope()
+  log(tab, "5")
+  tab.click("Close")
+  issue(tab, "CO-001")
+  expect tab.texts(css(".total strong")) == ["$500.00"]
+  set_term(tab, "Rate for an extra hour", "120")
+  void_order(tab, "CO-001")
+  tab.click("Show Draft")
+  expect tab.texts(css(".replaces, .total strong"))
+    == ["This replaces CO-001, now void.", "$600.00"]
+  click_all(tab, [role(:tab, "Hours"), "Remove these hours"])
+  to_card(tab)
+  log(tab, "2")
+  to_draft(tab)
+  expect tab.texts(css(".total strong")) == ["$240.00"]
+  expect not tab.has_text(css(".paper"), "CO-001")
 }
 
 test "voiding can't be undone, but accepting can" {
