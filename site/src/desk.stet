@@ -5,8 +5,9 @@ import storage
 import time { Date }
 import extra/undo
 import widgets/toasts
-import ./rules/agency { Account, Agency, Outlook, first_random_id }
+import ./rules/agency { Account, Agency, Outlook }
 import ./rules/contract { Contract }
+import ./rules/old_data { first_random_id }
 import ./rules/refusal { Refusal }
 import ./rules/terms { Terms }
 import ./sample { sample_contract }
@@ -31,8 +32,7 @@ var history = undo.History<Agency>.new(max_steps: 100)
 
 const storage_key = "agency"
 
-// Only the unsent area outlasts a crash. Earlier builds saved in the local one, so this moves what
-// they left, and returns where the contracts are. They stay there if there's no room for the copy.
+// Moves what earlier builds left, as rules/old_data.stet explains, and returns where it now is.
 fn settle_area() -> page.StorageArea {
   if Storage.get(:unsent, storage_key) is none and Storage.get(:local, storage_key) is some(text) {
     if not Storage.set(:unsent, storage_key, text) { return :local }

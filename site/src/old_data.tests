@@ -1,3 +1,4 @@
+// What earlier builds saved still opens as it did. rules/old_data.stet says what that relies on.
 import test_tabs { css, open_tab, role }
 import ./steps {
   add_card, copied, cost, figures, issue, open_with, preview, stamps, titles_in, to_card, to_order,

@@ -1,9 +1,9 @@
 // The contract that a first visit shows. It's played through the same rules as any other.
 import time { Date }
-import ./rules/agency { sample_terms }
 import ./rules/contract { Contract }
 import ./rules/deliverable { Setback }
 import ./rules/estimate { Consent }
+import ./rules/old_data { sample_terms }
 import ./rules/order { Entry, Work }
 import ./rules/rounds { Answers, Cause }
 import ./rules/stage { Stage }

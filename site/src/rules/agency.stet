@@ -1,21 +1,10 @@
 // All that the page saves.
 import json { Json }
 import ./contract { Contract }
+import ./old_data { first_random_id, sample_terms }
 import ./order { Entry, Order, Status }
 import ./refusal { Refusal }
 import ./terms { Terms }
-
-// A new contract's id is random, and is at least this. Earlier builds counted up from 1 in each
-// browser, and the sample's id is 1 in all of them.
-pub const first_random_id = 1_000_000
-
-pub const sample_terms = Terms {
-  agency: "Halftone Studio",
-  client: "Harbor Coffee",
-  project: "Spring launch",
-  included_rounds: 2,
-  rate: 140,
-}
 
 pub data Account {
   key id: Int,

@@ -14,6 +14,7 @@ pub data Entry {
   date: Date,
   hours: LoggedHours,
   note: Text = "",
+  // These two hold one waiver, so use `waived` and `with_waived`. See old_data.stet.
   is_waived: Bool = false,
   waived_part: Hours = 0,  // What's waived, if that isn't all of it.
 } where 0 <= waived_part < hours
@@ -54,15 +55,14 @@ pub data Order {
   entries: Map<Int, Entry>,  // Each has just the hours that this order bills.
   deliverables: List<Deliverable>,
   agreements: List<Agreement> = [],  // For each line whose work has an estimate.
-  // What earlier orders had charged for each of those lines. An order that was saved without this
-  // keeps its amounts, since its own hours were within the agreed ones.
+  // What earlier orders had charged for each of those lines. For its default, see old_data.stet.
   already_billed: Map<Work, Money> = Map(),
   // The positions of earlier orders that had other hours of the same entries. This doesn't replace
   // those, even once they're void.
   beside: List<Size> = [],
-  // Orders that were saved without this showed our own ideas in full, and still read as they did.
+  // These two are false on every new order, but their defaults mustn't change. See old_data.stet.
   shows_our_ideas: Bool = true,
-  shows_notes_on_hours: Bool = true,  // Likewise.
+  shows_notes_on_hours: Bool = true,
   status: Status = :issued,
 }
 

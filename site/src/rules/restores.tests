@@ -1,8 +1,9 @@
 // Two browsers that pass backups to each other, in any order, while orders are issued in both.
 import json
-import ./agency { Account, Agency, first_random_id }
+import ./agency { Account, Agency }
 import ./deliverable { Setback }
 import ./examples { day, new_scope, one_round }
+import ./old_data { first_random_id }
 import ./order { Entry, Work }
 import ./terms { Terms }
 
@@ -92,6 +93,25 @@ test "an old contract is named as removed if what matches it is another one's co
   expect here.projects() == ["Birch", "Cedar"] and here.outlook(backup).removed == ["Birch"]
   here.restore_as_told(backup)
   expect here.accounts.map(it => it.has_orders()) == [true]
+}
+
+// The terms are written out, so that this fails if `sample_terms` is edited.
+test "a saved sample is known by its first order's terms, after it's been given a real client" {
+  var agency = with_one(1, "Atlas")
+  agency.change(1, it => it.set_terms(Terms {
+    agency: "Halftone Studio",
+    client: "Harbor Coffee",
+    project: "Spring launch",
+    included_rounds: 2,
+    rate: 140,
+  }))
+
+  agency.issue(1)
+  agency.rename(1, "Globe")
+  expect not agency.accounts[0].has_orders()
+  agency.log(1, "More")
+  agency.issue(1)
+  expect agency.accounts[0].has_orders()
 }
 
 type Pick = Size where it <= 3

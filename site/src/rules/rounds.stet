@@ -13,10 +13,8 @@ pub data Request {
   answers: Answers,
   version: Size,  // The delivered version that it's about, or 0 if there hadn't been one.
   reopened: List<Stage> = [],  // The approvals that it goes back on.
-  // Where it sent the card. Requests that were saved without this keep the verdicts that they had.
-  to: Stage = :production,
-  // So do those that were saved without this. They're judged by their own version, even if it only
-  // delivers a fix, and take no verdict from earlier feedback.
+  // These two defaults mustn't change. See old_data.stet.
+  to: Stage = :production,  // Where it sent the card.
   is_old: Bool = true,
 }
 
