@@ -5,7 +5,8 @@ import storage
 import time { Date }
 import extra/undo
 import widgets/toasts
-import ./rules/agency { Account, Agency, Outlook }
+import ./rules/account { Account }
+import ./rules/agency { Agency, Outlook }
 import ./rules/contract { Contract }
 import ./rules/old_data { first_random_id }
 import ./rules/refusal { Refusal }

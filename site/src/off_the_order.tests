@@ -1,6 +1,9 @@
 // Our own ideas, and our notes on hours, stay off the client's order and stay on our own screens.
 import test_tabs { BrowserTab, css, role }
-import ./steps { back_up, card, click_all, copied, issue, log, open_new_scope, open_poster, record, to_draft, to_order }
+import ./steps {
+  back_up, card, click_all, copied, issue, log, open_new_scope, open_poster, record, to_draft,
+  to_order,
+}
 
 with test_tabs
 

@@ -1,7 +1,8 @@
 // What a person does on the page, for the page tests to share.
 import json
 import test_tabs { BrowserTab, css, open_tab, role }
-import ./rules/agency { Account, Agency }
+import ./rules/account { Account }
+import ./rules/agency { Agency }
 
 pub fn click_all(tab: BrowserTab, steps: [Str]) {
   for step in steps { tab.click(step) }
@@ -110,7 +111,9 @@ pub fn preview(tab: BrowserTab, version: Str = "") -> Text {
 pub fn stamps(tab: BrowserTab) -> List<Text> { tab.texts(css(".history .stamp")) }
 
 // Returns the rounds that the open card has used, and the money that's not yet billed.
-pub fn cost(tab: BrowserTab) -> List<Text> { tab.texts(css(".card-sheet .rounds")) + [figures(tab)[3]] }
+pub fn cost(tab: BrowserTab) -> List<Text> {
+  tab.texts(css(".card-sheet .rounds")) + [figures(tab)[3]]
+}
 
 pub fn log(tab: BrowserTab, hours: Str, work: Str = "New scope: Try it in blue") {
   tab.type("Spent on", work)

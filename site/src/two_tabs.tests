@@ -1,13 +1,16 @@
 // One tab has a question or a form open, while another changes what it's about.
 import test_tabs { BrowserTab, css, open_tab, role }
-import ./rules/agency { Account }
+import ./rules/account { Account }
 import ./rules/contract { Contract }
 import ./rules/deliverable { Setback }
 import ./rules/examples { day, mistake, new_scope, one_round }
 import ./rules/order { Work }
 import ./rules/terms { Terms }
 import ./sample { sample_contract }
-import ./steps { add_card, click_all, delete_contract, record, save_elsewhere, saved_accounts, start_contract, to_order }
+import ./steps {
+  add_card, click_all, delete_contract, record, save_elsewhere, saved_accounts, start_contract,
+  to_order,
+}
 
 with test_tabs
 

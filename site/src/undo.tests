@@ -1,6 +1,6 @@
 // Undo and Redo: what a step is, when they start afresh, and which contract they show.
 import test_tabs { BrowserTab, css, open_tab }
-import ./rules/agency { Account }
+import ./rules/account { Account }
 import ./rules/contract { Contract }
 import ./rules/deliverable { Setback }
 import ./rules/examples { day, new_scope, one_round }

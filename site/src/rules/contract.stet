@@ -76,13 +76,6 @@ pub fn Contract.keeps_orders_of(self, other: Contract) -> Bool {
   true
 }
 
-// Whether the two have the same project and client, or some hours or an order in common.
-pub fn Contract.resembles(self, other: Contract) -> Bool {
-  (@terms.project == other.terms.project and @terms.client == other.terms.client)
-    or @ledger.entries.any((id, entry) => other.ledger.has_entry(id, entry))
-    or (@ledger.orders.first() is some(order) and other.has_order(0, order))
-}
-
 pub fn Contract.deliverable(self, id: Int) -> read Deliverable? {
   @deliverables.first_where(it => it.id == id)
 }

@@ -1,6 +1,7 @@
 // Two browsers that pass backups to each other, in any order, while orders are issued in both.
 import json
-import ./agency { Account, Agency }
+import ./account { Account }
+import ./agency { Agency }
 import ./deliverable { Setback }
 import ./examples { day, new_scope, one_round }
 import ./old_data { first_random_id }

@@ -1,6 +1,10 @@
 // Backups and restores, and each way that one could forget an order and bill its hours again.
 import test_tabs { BrowserTab, css, open_tab, role }
-import ../steps { add_card, back_up, choose_backup, click_all, delete_contract, figures, issue, log, record, restore, saved_accounts, set_term, start_contract, start_poster, switch_to, titles_in, to_card, to_draft, void_order }
+import ../steps {
+  add_card, back_up, choose_backup, click_all, delete_contract, figures, issue, log, record,
+  restore, saved_accounts, set_term, start_contract, start_poster, switch_to, titles_in, to_card,
+  to_draft, void_order,
+}
 
 with test_tabs
 

@@ -4,7 +4,7 @@ import widgets/dialog
 import widgets/menus
 import ../desk
 import ../dialogs
-import ../rules/agency { Account }
+import ../rules/account { Account }
 import ../rules/terms { Terms }
 import ../words
 

@@ -1,5 +1,8 @@
 import test_tabs { BrowserTab, css, open_tab }
-import ../steps { add_card, archive, back_up, choose_backup, click_all, delete_contract, figures, issue, record, saved_accounts, set_term, switch_to, titles_in, to_order, void_order }
+import ../steps {
+  add_card, archive, back_up, choose_backup, click_all, delete_contract, figures, issue, record,
+  saved_accounts, set_term, switch_to, titles_in, to_order, void_order,
+}
 
 with test_tabs
 

@@ -1,6 +1,6 @@
 import messages
 import test_tabs { css, open_tab }
-import ../rules/agency { Account }
+import ../rules/account { Account }
 import ../rules/contract { Contract }
 import ../rules/deliverable { Deliverable, Setback }
 import ../rules/examples { day, one_round }

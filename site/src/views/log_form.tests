@@ -1,10 +1,12 @@
 import test_tabs { BrowserTab, css, open_tab }
-import ../rules/agency { Account }
+import ../rules/account { Account }
 import ../rules/contract { Contract }
 import ../rules/deliverable { Setback }
 import ../rules/examples { day, new_scope, one_round }
 import ../rules/order { Work }
-import ../steps { click_all, figures, log_as_chosen, open_poster, record, save_elsewhere, saved_accounts }
+import ../steps {
+  click_all, figures, log_as_chosen, open_poster, record, save_elsewhere, saved_accounts,
+}
 
 with test_tabs
 
