@@ -91,7 +91,7 @@ fn save(make_change: pure fn(edit Agency) fails Refusal) -> Agency? {
 
   // Other unsaved work stays on the page, to go with the next save. But nobody may see an order as
   // issued or void, and tell the client so, if a reload would take that back.
-  if @saved.has_failed and not before.keeps_orders_of(@saved.value) {
+  if @saved.has_failed and not before.has_all_orders_and_voids_of(@saved.value) {
     @saved.change(it => it = copy before)  // `set` would erase what another tab has saved.
     toasts.show(Refusal.not_saved.reason, kind: :error)
     return none
@@ -110,7 +110,7 @@ pub fn change(make_change: pure fn(edit Contract) fails Refusal) -> ignorable Bo
   before = save(it => it.change(id, make_change)) else return false
 
   // Issuing or voiding an order can't be undone, since the client may have been told by then.
-  if before.keeps_orders_of(@saved.value) { remember(before) } else { @history.clear() }
+  if before.has_all_orders_and_voids_of(@saved.value) { remember(before) } else { @history.clear() }
   true
 }
 

@@ -14,25 +14,30 @@ pub fn Account.first_id(self) -> Int { @former_id else @id }
 
 // Whether its first order came with the sample, which may have been given a real client since.
 // Nobody issued that one.
-pub fn Account.has_sample_order(self) -> Bool {
+fn Account.has_sample_order(self) -> Bool {
   @is_sample or (@first_id() == 1 and @contract.ledger.orders.first()?.terms == sample_terms)
 }
 
-// Whether any order has been issued on it, even a void one.
-pub fn Account.has_orders(self) -> Bool {
-  @contract.ledger.orders.size > if @has_sample_order() { 1 } else { 0 }
+// The one exception to the rules that keep orders, as the claims state it.
+pub spec fn Account.is_sample_order(self, at: Size) -> Bool { @has_sample_order() and at == 0 }
+
+// The same exception, as the code makes it. Returns the position where the issued orders begin.
+pub fn Account.first_issued(self) -> Size {
+  if @has_sample_order() { 1 } else { 0 }
 }
 
-// Whether this has every order that's been issued on the other.
-pub fn Account.has_orders_of(self, other: Account) -> Bool {
+// Whether any order has been issued on it, even a void one.
+pub fn Account.has_orders(self) -> Bool { @contract.ledger.orders.size > @first_issued() }
+
+// Whether this has every order that's been issued on the other, whatever its status here. So it
+// needn't have the sample's.
+pub fn Account.has_issued_orders_of(self, other: Account) -> Bool {
   claim result == every at, order in other.contract.ledger.orders {
-    (other.has_sample_order() and at == 0) or @contract.has_order(at, order)
+    other.is_sample_order(at) or @contract.has_order(at, order)
   }
 
   for at, order in other.contract.ledger.orders {
-    if not (other.has_sample_order() and at == 0) and not @contract.has_order(at, order) {
-      return false
-    }
+    if at >= other.first_issued() and not @contract.has_order(at, order) { return false }
   }
 
   true

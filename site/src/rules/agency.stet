@@ -11,9 +11,9 @@ part restoring, restoring_proofs
 pub type Agency { pub readonly accounts: List<Account> }
   claim have_their_own_ids(@accounts)
   // No order that you've issued is ever lost or rewritten, by any change at all.
-  claim every method { (old self).is_covered_by(self) }
+  claim every method { @spec_has_issued_orders_of(old self) }
   // No other change brings back a void order, or drops even the sample's.
-  claim every method except [delete, replace, restore] { @keeps_orders_of(old self) }
+  claim every method except [delete, replace, restore] { @has_all_orders_and_voids_of(old self) }
 
 pub Agency is Json
 
@@ -31,15 +31,6 @@ pub fn Agency.new(accounts: List<Account> = []) -> Agency {
   require have_their_own_ids(accounts)
 
   Agency { accounts }
-}
-
-pub fn Agency.keeps_orders_of(self, other: Agency) -> Bool {
-  other.accounts.all(
-    was => was.contract.ledger.orders.is_empty()
-      or @accounts.any(
-        it => it.first_id() == was.first_id() and it.contract.keeps_orders_of(was.contract)
-      )
-  )
 }
 
 // The id has to be drawn at random, so that no other browser gives it to another contract.
@@ -97,24 +88,36 @@ fn Agency.has_order(self, first_id: Int, position: Size, order: Order) -> Bool {
   @accounts.any(it => it.first_id() == first_id and it.contract.has_order(position, order))
 }
 
-// Whether the other has every order that's been issued here. Nobody issued the sample's first.
-spec fn Agency.is_covered_by(self, other: Agency) -> Bool {
-  every account in @accounts {
+spec fn Agency.spec_has_issued_orders_of(self, other: Agency) -> Bool {
+  every account in other.accounts {
     every at, order in account.contract.ledger.orders {
-      (account.has_sample_order() and at == 0) or other.has_order(account.first_id(), at, order)
+      account.is_sample_order(at) or @has_order(account.first_id(), at, order)
     }
   }
 }
 
-pub fn Agency.has_orders_of(self, other: Agency) -> Bool {
-  claim result == other.is_covered_by(self)
+// Whether this has every order that's been issued in the other. A void one needn't be void here,
+// and the sample's needn't be here at all.
+pub fn Agency.has_issued_orders_of(self, other: Agency) -> Bool {
+  claim result == @spec_has_issued_orders_of(other)
 
   for account in other.accounts {
     for at, order in account.contract.ledger.orders {
-      if account.has_sample_order() and at == 0 { continue }
+      if at < account.first_issued() { continue }
       if not @has_order(account.first_id(), at, order) { return false }
     }
   }
 
   true
+}
+
+// The stricter test: this has even the sample's order, and what's void in the other is void here.
+pub fn Agency.has_all_orders_and_voids_of(self, other: Agency) -> Bool {
+  other.accounts.all(
+    was => was.contract.ledger.orders.is_empty()
+      or @accounts.any(
+        it => it.first_id() == was.first_id()
+          and it.contract.has_all_orders_and_voids_of(was.contract)
+      )
+  )
 }

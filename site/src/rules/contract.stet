@@ -24,7 +24,7 @@ pub type Contract {
   claim is_sound(@terms, @deliverables, @ledger)
   claim keeps_to_its_estimates(@terms, @deliverables, @ledger)
   claim every order in @ledger.orders { order.is_justified() }
-  claim every pub method { @keeps_orders_of(old self) }
+  claim every pub method { @has_all_orders_and_voids_of(old self) }
   claim every pub method except [issue] { @ledger.orders.size == old @ledger.orders.size }
 
 pub Contract is Json
@@ -63,7 +63,7 @@ pub fn Contract.has_order(self, position: Size, order: Order) -> Bool {
 }
 
 // Whether all of the other's orders are here as they were written, and its void ones are void.
-pub fn Contract.keeps_orders_of(self, other: Contract) -> Bool {
+pub fn Contract.has_all_orders_and_voids_of(self, other: Contract) -> Bool {
   claim result == every at, order in other.ledger.orders {
     @has_order(at, order) and (order.status != :void or @ledger.orders[at].status == :void)
   }

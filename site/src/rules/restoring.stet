@@ -10,7 +10,7 @@ pub fn Agency.replace(edit self, other: Agency) {
     }
   }
 
-  if not other.has_orders_of(self) { fail Refusal.more_orders }
+  if not other.has_issued_orders_of(self) { fail Refusal.more_orders }
   var accounts = List<Account>()
   for account in other.accounts { accounts.push(with_voids(account, self)) }
   @accounts = accounts
@@ -66,7 +66,7 @@ pub fn Agency.outlook(self, backup: Agency) -> Outlook {
   Outlook {
     staying: @kept_from(backup).map(it => it.contract.terms.project),
     removed: @removed_by(backup).map(it => it.contract.terms.project),
-    brings_orders: not @has_orders_of(@after_restoring(backup)),
+    brings_orders: not @has_issued_orders_of(@after_restoring(backup)),
   }
 }
 
@@ -76,7 +76,7 @@ pub fn Agency.restore(edit self, backup: Agency, told: Outlook) {
 
   // A contract with an order that the backup lacks is left just as it is.
   claim every was in old @accounts {
-    backup.accounts.any(it => it.first_id() == was.first_id() and it.has_orders_of(was))
+    backup.accounts.any(it => it.first_id() == was.first_id() and it.has_issued_orders_of(was))
       or not was.has_orders()
       or @accounts.has(was)
   }
@@ -109,7 +109,7 @@ pub fn Agency.restore(edit self, backup: Agency, told: Outlook) {
   self = @after_restoring(backup)
   prove every index, was in old @accounts {
     every at, order in was.contract.ledger.orders {
-      (was.has_sample_order() and at == 0) or @has_order(was.first_id(), at, order)
+      was.is_sample_order(at) or @has_order(was.first_id(), at, order)
     }
   } by {
     restoring_keeps_an_order(self, old self, backup, index, at)
@@ -154,7 +154,7 @@ fn highest_id(accounts: [Account]) -> Int { accounts.map(it => it.id).max() else
 
 // Whether a backup's contract is here with an order that the backup lacks.
 fn Agency.is_ahead_of(self, saved: Account) -> Bool {
-  @accounts.any(own => own.is_same_contract(saved) and not saved.has_orders_of(own))
+  @accounts.any(own => own.is_same_contract(saved) and not saved.has_issued_orders_of(own))
 }
 
 // Returns the contracts whose orders a backup wouldn't bring back.

@@ -30,7 +30,7 @@ spec fn is_restored(accounts: [Account], here: Agency, backup: Agency, count: Si
 // Whether `now` lacks an order that stands on `was`, and has some of its hours.
 spec fn could_repeat_an_order(now: Account, was: Account) -> Bool {
   now.first_id() == was.first_id() and any at, order in was.contract.ledger.orders {
-    not (was.has_sample_order() and at == 0)
+    not was.is_sample_order(at)
       and order.status != :void
       and not now.contract.has_order(at, order)
       and any id, _ in order.entries {
@@ -52,9 +52,9 @@ proof fn restoring_keeps_an_order(
 
   spec was = here.accounts[index]
   spec order = was.contract.ledger.orders[at]
-  claim (was.has_sample_order() and at == 0) or after.has_order(was.first_id(), at, order)
+  claim was.is_sample_order(at) or after.has_order(was.first_id(), at, order)
 
-  if was.has_sample_order() and at == 0 { return }
+  if was.is_sample_order(at) { return }
   saved = backup.accounts.first_where(
     it => was.is_same_contract(it) and not here.is_ahead_of(it)
   ) else {
