@@ -1,7 +1,7 @@
 // What an estimate says to the client.
 import ./order_text { Line }
 import ./rules/estimate { Estimate }
-import ./rules/terms { LoggedHours, cents_for, price }
+import ./rules/terms { LoggedHours, price, spec_price }
 import ./words
 
 pub fn opening(estimate: Estimate) -> Text {
@@ -16,19 +16,19 @@ pub fn lines(estimate: Estimate) -> List<Line> {
   claim every line in result {
     line.work.request is some(index)
       and estimate.hours.get(index) == line.hours
-      and line.amount.units == cents_for(line.hours, estimate.terms.rate)
+      and line.amount.units == spec_price(line.hours, estimate.terms.rate)
   }
 
   var found = List<Line>()
   for index, hours in estimate.hours { found.push(line_for(index, hours, estimate)) }
   prove found.map(line => line.amount.units)
-    == estimate.hours.values().map(hours => cents_for(hours, estimate.terms.rate))
+    == estimate.hours.values().map(hours => spec_price(hours, estimate.terms.rate))
   found
 }
 
 fn line_for(index: Size, hours: LoggedHours, estimate: Estimate) -> Line {
   claim result.work == estimate.work(index) and result.hours == hours
-  claim result.amount.units == cents_for(hours, estimate.terms.rate)
+  claim result.amount.units == spec_price(hours, estimate.terms.rate)
 
   Line {
     work: estimate.work(index),

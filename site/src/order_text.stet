@@ -6,7 +6,7 @@ import ./history_text
 import ./rules/deliverable { Deliverable }
 import ./rules/ledger { Ledger }
 import ./rules/order { Entry, Order, Work }
-import ./rules/terms { Hours, Money, Terms, cents_for, price }
+import ./rules/terms { Hours, Money, Terms, price, spec_price }
 import ./words
 
 pub data Line {
@@ -57,12 +57,12 @@ pub fn lines(order: Order) -> List<Line> {
   claim every _, entry in order.entries { result.any(line => line.work == entry.work) }
   claim result.all_distinct(line => line.work)
   claim every line in result {
-    order.lines().get(line.work) == line.hours and line.amount.units == order.cents_on(line.work)
+    order.lines().get(line.work) == line.hours and line.amount.units == order.spec_amount_on(line.work)
   }
 
   // Just the lines that are reduced say so.
   claim every line in result {
-    line.limited.is_empty() == (line.amount.units == cents_for(line.hours, order.rate(line.work)))
+    line.limited.is_empty() == (line.amount.units == spec_price(line.hours, order.rate(line.work)))
   }
 
   claim every line in result { names_its_work(line, order) }
@@ -72,10 +72,10 @@ pub fn lines(order: Order) -> List<Line> {
     every line in result { is_the_clients(line.work, order) }
   }
 
-  hours_on = order.lines()
+  hours_by_work = order.lines()
   var found = List<Line>()
-  for work, hours in hours_on { found.push(line_for(work, hours, order)) }
-  prove found.sum(line => line.amount.units) == hours_on.keys().sum(work => order.cents_on(work))
+  for work, hours in hours_by_work { found.push(line_for(work, hours, order)) }
+  prove found.sum(line => line.amount.units) == hours_by_work.keys().sum(work => order.spec_amount_on(work))
   found.sort_by(
     line => (
       order.deliverables.find_where(it => it.id == line.work.deliverable) else 0,
@@ -100,9 +100,9 @@ spec fn is_the_clients(work: Work, order: Order) -> Bool {
 
 fn line_for(work: Work, hours: Hours, order: Order) -> Line {
   claim result.work == work and result.hours == hours
-  claim if hours == order.hours_on(work) {
-    result.amount.units == order.cents_on(work)
-      and result.limited.is_empty() == (result.amount.units == cents_for(hours, order.rate(work)))
+  claim if hours == order.spec_hours_on(work) {
+    result.amount.units == order.spec_amount_on(work)
+      and result.limited.is_empty() == (result.amount.units == spec_price(hours, order.rate(work)))
   }
 
   claim names_its_work(result, order)

@@ -7,7 +7,7 @@ import ./ledger { Ledger }
 import ./order { Entry, Order, Status, Work }
 import ./refusal { Refusal }
 import ./rounds { Class }
-import ./terms { Hours, LoggedHours, Terms, cents_for }
+import ./terms { Hours, LoggedHours, Terms, spec_price }
 
 pub type Contract {
   pub readonly terms: Terms,
@@ -234,7 +234,7 @@ spec fn Contract.keeps_to_what_was_agreed(self, order: Order) -> Bool {
 spec fn Contract.keeps_to_what_was_agreed_for(self, work: Work, order: Order) -> Bool {
   if @ledger.agreed_hours(work) is none { return order.rate(work) == @terms.rate }
   agreement = @ledger.agreement(work) else return false
-  @ledger.charged_on(work) + order.hours_on(work) <= agreement.hours
+  @ledger.spec_hours_billed_on(work) + order.spec_hours_on(work) <= agreement.hours
     and order.rate(work) == agreement.rate
 }
 
@@ -252,7 +252,7 @@ pub fn Contract.draft(self, today: Date) -> Order {
 
   // Each unbilled hour of billable work is either in the draft or held.
   claim every work: Work {
-    result.hours_on(work) + @held_on(work)
+    result.spec_hours_on(work) + @held_on(work)
       == if @class_of(work) == :billable { @ledger.unbilled_on(work) } else { 0 }
   }
 
@@ -263,7 +263,7 @@ pub fn Contract.draft(self, today: Date) -> Order {
 
   // What limits a line is all that's on the orders that stand, and no more.
   claim every agreed in result.agreements {
-    result.billed_before(agreed.work).units == @ledger.cents_charged_on(agreed.work)
+    result.billed_before(agreed.work).units == @ledger.spec_amount_billed_on(agreed.work)
   }
 
   claim result.is_justified() and result.terms == @terms and result.status == :issued
@@ -297,12 +297,12 @@ pub fn Contract.draft(self, today: Date) -> Order {
     order.agreement(part.work) == @ledger.agreement(part.work)
   }
 
-  prove every _, part in order.entries { order.hours_on(part.work) > 0 } by {
+  prove every _, part in order.entries { order.spec_hours_on(part.work) > 0 } by {
     prove order.entries.values().filter(it => it.work == part.work).has(part)
   }
 
   prove every _, part in order.entries {
-    order.hours_on(part.work) == @ledger.fitting_on(part.work)
+    order.spec_hours_on(part.work) == @ledger.fitting_on(part.work)
   }
 
   order
@@ -334,8 +334,8 @@ pub fn Contract.issue(edit self, seen: Order) {
   // past that, this one adds nothing.
   claim every work: Work {
     if (old @ledger).agreement(work) is some(agreed) {
-      @ledger.cents_charged_on(work)
-        <= max(cents_for(agreed.hours, agreed.rate), (old @ledger).cents_charged_on(work))
+      @ledger.spec_amount_billed_on(work)
+        <= max(spec_price(agreed.hours, agreed.rate), (old @ledger).spec_amount_billed_on(work))
     }
   }
 
@@ -349,8 +349,8 @@ pub fn Contract.issue(edit self, seen: Order) {
   if seen != draft { fail Refusal.draft_changed }
   prove every work: Work {
     if @ledger.agreement(work) is some(agreed) {
-      draft.cents_on(work)
-        <= max(cents_for(agreed.hours, agreed.rate) - @ledger.cents_charged_on(work), 0)
+      draft.spec_amount_on(work)
+        <= max(spec_price(agreed.hours, agreed.rate) - @ledger.spec_amount_billed_on(work), 0)
     }
   } by {
     charges_only_what_is_left(draft, @ledger, work)
@@ -365,12 +365,12 @@ proof fn charges_only_what_is_left(order: Order, ledger: Ledger, work: Work) {
   }
 
   require every agreed in order.agreements {
-    order.billed_before(agreed.work).units == ledger.cents_charged_on(agreed.work)
+    order.billed_before(agreed.work).units == ledger.spec_amount_billed_on(agreed.work)
   }
 
   claim if ledger.agreement(work) is some(agreed) {
-    order.cents_on(work)
-      <= max(cents_for(agreed.hours, agreed.rate) - ledger.cents_charged_on(work), 0)
+    order.spec_amount_on(work)
+      <= max(spec_price(agreed.hours, agreed.rate) - ledger.spec_amount_billed_on(work), 0)
   }
 
   if order.entries.values().first_where(it => it.work == work) is some(part) {

@@ -3,7 +3,7 @@ import json { Json }
 import time { Date }
 import ./deliverable { Deliverable }
 import ./order { Work }
-import ./terms { Hours, LoggedHours, Money, Rate, Terms, cents_for, price }
+import ./terms { Hours, LoggedHours, Money, Rate, Terms, price, spec_price }
 
 // Who agreed, and when.
 pub data Consent { name: Text, date: Date }
@@ -59,7 +59,7 @@ pub fn Estimate.total_hours(self) -> Hours { @hours.values().sum(hours => Hours(
 
 // Each line is rounded by itself, as an order's is.
 pub fn Estimate.total(self) -> Money {
-  claim result.units == @hours.values().sum(hours => cents_for(hours, @terms.rate))
+  claim result.units == @hours.values().sum(hours => spec_price(hours, @terms.rate))
 
   @hours.values().sum(hours => price(hours, @terms.rate))
 }

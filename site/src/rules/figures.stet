@@ -136,8 +136,9 @@ pub fn usage(contract: Contract, work: Work) -> Usage? {
 
   agreed = try contract.ledger.agreed_hours(work)
   if contract.class_of(work) != :billable { return none }
-  used =
-    contract.ledger.billed_on(work) + contract.ledger.unbilled_on(work) - contract.held_on(work)
+  used = contract.ledger.hours_billed_on(work)
+    + contract.ledger.unbilled_on(work)
+    - contract.held_on(work)
   Usage { agreed, used, left: max(agreed - used, 0) }
 }
 

@@ -1,10 +1,14 @@
 // A contract's hours, estimates and change orders. The claims here are what stop an hour being
 // billed twice.
+//
+// Here and in the other rules, `spec_x` is what claims say, and never runs. `x` is what runs, and
+// is proved to agree with it. They're written apart so that one slip can't change both, and since a
+// proof's sums can't overflow. A spec gives money in cents.
 import json { Json }
 import ./estimate { Agreement, Estimate, Outcome }
 import ./order { Entry, Order, Status, Work }
 import ./refusal { Refusal }
-import ./terms { Hours, Money, cents_for, price }
+import ./terms { Hours, Money, price, spec_price }
 
 pub type Ledger {
   pub readonly entries: Map<Int, Entry> = Map(),
@@ -140,30 +144,61 @@ pub fn Ledger.agreed_hours(self, work: Work) -> Hours? {
 // Returns the agreed hours that no order has used. Orders from before the first estimate may have
 // billed more than is agreed.
 pub fn Ledger.room(self, work: Work) -> Hours? {
-  claim result == @exact_room(work)
+  claim result == @spec_room(work)
 
-  max((try @agreed_hours(work)) - @billed_on(work), 0)
+  max((try @agreed_hours(work)) - @hours_billed_on(work), 0)
 }
 
-// A proof's sums can't overflow, so it has its own version of `room`.
-spec fn Ledger.exact_room(self, work: Work) -> Hours? {
-  max((try @agreed_hours(work)) - @charged_on(work), 0)
+spec fn Ledger.spec_room(self, work: Work) -> Hours? {
+  max((try @agreed_hours(work)) - @spec_hours_billed_on(work), 0)
 }
 
-// All the hours on some work that the client has been charged for.
-pub spec fn Ledger.charged_on(self, work: Work) -> Hours {
-  @orders.filter(order => order.status != :void).sum(order => order.hours_on(work))
+// Returns all the hours on some work that are on orders that aren't void.
+pub fn Ledger.hours_billed_on(self, work: Work) -> Hours {
+  claim result == @spec_hours_billed_on(work)
+
+  var hours: Hours = 0
+  for order in @orders {
+    if order.status != :void { hours += order.hours_on(work) }
+  }
+
+  hours
 }
 
-// And all the money, in cents.
-pub spec fn Ledger.cents_charged_on(self, work: Work) -> Int {
-  @orders.filter(order => order.status != :void).sum(order => order.cents_on(work))
+pub spec fn Ledger.spec_hours_billed_on(self, work: Work) -> Hours {
+  @orders.filter(order => order.status != :void).sum(order => order.spec_hours_on(work))
+}
+
+// Returns all that those orders charge for it.
+fn Ledger.amount_billed_on(self, work: Work) -> Money {
+  claim result.units == @spec_amount_billed_on(work)
+
+  var amount: Money = 0
+  for order in @orders {
+    if order.status != :void { amount += order.amount(work, order.hours_on(work)) }
+  }
+
+  amount
+}
+
+pub spec fn Ledger.spec_amount_billed_on(self, work: Work) -> Int {
+  @orders.filter(order => order.status != :void).sum(order => order.spec_amount_on(work))
+}
+
+pub fn Ledger.amounts_billed_under(self, agreements: [Agreement]) -> Map<Work, Money> {
+  claim every it in agreements {
+    result.get(it.work)?.units == @spec_amount_billed_on(it.work)
+  }
+
+  var amounts = Map<Work, Money>()
+  for it in agreements { amounts[it.work] = @amount_billed_on(it.work) }
+  amounts
 }
 
 // How much of an entry fits the room that's left by those that were logged before it.
 pub spec fn Ledger.fitting(self, id: Int) -> Hours {
   entry = @entries.get(id) else return 0
-  room = @exact_room(entry.work) else return @unbilled(id)
+  room = @spec_room(entry.work) else return @unbilled(id)
   earlier = @entries.keys().filter(it => it < id)
   min(@unbilled(id), max(room - earlier.sum(it => @unbilled_if(it, entry.work)), 0))
 }
@@ -171,7 +206,7 @@ pub spec fn Ledger.fitting(self, id: Int) -> Hours {
 // How many of some work's hours fit its room.
 pub spec fn Ledger.fitting_on(self, work: Work) -> Hours {
   unbilled = @entries.keys().sum(id => @unbilled_if(id, work))
-  min(unbilled, @exact_room(work) else unbilled)
+  min(unbilled, @spec_room(work) else unbilled)
 }
 
 // Returns the part of each entry that an order can have, on whatever work `is_wanted` picks.
@@ -202,7 +237,7 @@ pub fn Ledger.due(self, is_wanted: fn(Work) -> Bool) -> Map<Int, Entry> {
     invariant every work: Work {
       asked = if is_wanted(work) { ids[..at].sum(it => @unbilled_if(it, work)) } else { 0 }
       given = due.values().filter(it => it.work == work).sum(it => it.hours)
-      match @exact_room(work) {
+      match @spec_room(work) {
         none => given == asked and not rooms_left.has(work)
         some(room) => given == min(asked, room) and (rooms_left.get(work) else room) == room - given
       }
@@ -284,9 +319,9 @@ pub fn Ledger.issue(edit self, order: Order) {
   }
 
   claim every work: Work {
-    @cents_charged_on(work)
-      == (old self).cents_charged_on(work)
-        + if succeeds and order.status != :void { order.cents_on(work) } else { 0 }
+    @spec_amount_billed_on(work)
+      == (old self).spec_amount_billed_on(work)
+        + if succeeds and order.status != :void { order.spec_amount_on(work) } else { 0 }
   }
 
   if order.entries.any((id, part) => not @has_part(id, part)) { fail Refusal.gone }
@@ -301,36 +336,6 @@ pub fn Ledger.set_status(edit self, index: Size, status: Status) {
   @orders[index].status = status
 }
 
-pub fn Ledger.billed_on(self, work: Work) -> Hours {
-  claim result == @charged_on(work)
-
-  var hours: Hours = 0
-  for order in @orders {
-    if order.status != :void { hours += order.hours_for(work) }
-  }
-
-  hours
-}
-
-fn Ledger.amount_billed_on(self, work: Work) -> Money {
-  claim result.units == @cents_charged_on(work)
-
-  var amount: Money = 0
-  for order in @orders {
-    if order.status != :void { amount += order.amount(work, order.hours_for(work)) }
-  }
-
-  amount
-}
-
-pub fn Ledger.amounts_billed_under(self, agreements: [Agreement]) -> Map<Work, Money> {
-  claim every it in agreements { result.get(it.work)?.units == @cents_charged_on(it.work) }
-
-  var amounts = Map<Work, Money>()
-  for it in agreements { amounts[it.work] = @amount_billed_on(it.work) }
-  amounts
-}
-
 pub fn Ledger.awaits_answer_on(self, work: Work) -> Bool {
   @estimates.any(estimate => estimate.awaits_answer_on(work))
 }
@@ -338,8 +343,8 @@ pub fn Ledger.awaits_answer_on(self, work: Work) -> Bool {
 // Whether an estimate has at least the hours, and the money, that are billed on each request.
 spec fn Ledger.is_within(self, estimate: Estimate) -> Bool {
   every request, hours in estimate.hours {
-    hours >= @charged_on(estimate.work(request))
-      and cents_for(hours, estimate.terms.rate) >= @cents_charged_on(estimate.work(request))
+    hours >= @spec_hours_billed_on(estimate.work(request))
+      and spec_price(hours, estimate.terms.rate) >= @spec_amount_billed_on(estimate.work(request))
   }
 }
 
@@ -348,7 +353,7 @@ fn Ledger.refuse_if_billed_past(self, estimate: Estimate) {
 
   for request, hours in estimate.hours {
     work = estimate.work(request)
-    if hours < @billed_on(work) { fail Refusal.below_billed }
+    if hours < @hours_billed_on(work) { fail Refusal.below_billed }
     if price(hours, estimate.terms.rate) < @amount_billed_on(work) { fail Refusal.below_amount }
   }
 }

@@ -3,7 +3,7 @@ import json { Json }
 import time { Date }
 import ./deliverable { Deliverable }
 import ./estimate { Agreement }
-import ./terms { Hours, LoggedHours, Money, Rate, Terms, cents_for, price }
+import ./terms { Hours, LoggedHours, Money, Rate, Terms, price, spec_price }
 
 // What hours were spent on: one of a deliverable's requests, or else the work that was first
 // agreed.
@@ -119,13 +119,8 @@ pub fn Order.lines(self) -> Map<Work, Hours> {
   lines
 }
 
-pub spec fn Order.hours_on(self, work: Work) -> Hours {
-  @entries.values().filter(entry => entry.work == work).sum(entry => entry.hours)
-}
-
-// A proof's sums can't overflow, so the code has its own version of `hours_on`.
-pub fn Order.hours_for(self, work: Work) -> Hours {
-  claim result == @hours_on(work)
+pub fn Order.hours_on(self, work: Work) -> Hours {
+  claim result == @spec_hours_on(work)
 
   var hours: Hours = 0
   for _, entry in @entries {
@@ -133,6 +128,10 @@ pub fn Order.hours_for(self, work: Work) -> Hours {
   }
 
   hours
+}
+
+pub spec fn Order.spec_hours_on(self, work: Work) -> Hours {
+  @entries.values().filter(entry => entry.work == work).sum(entry => entry.hours)
 }
 
 pub fn Order.hours(self) -> Hours {
@@ -150,16 +149,16 @@ pub fn Order.rate(self, work: Work) -> Rate { @agreement(work)?.rate else @terms
 pub fn Order.billed_before(self, work: Work) -> Money { @already_billed.get(work) else 0 }
 
 // What it charges for some work, in cents. The order's total and its lines are proved to say this.
-pub spec fn Order.cents_on(self, work: Work) -> Int {
-  in_full = cents_for(@hours_on(work), @rate(work))
+pub spec fn Order.spec_amount_on(self, work: Work) -> Int {
+  in_full = spec_price(@spec_hours_on(work), @rate(work))
   agreed = @agreement(work) else return in_full
-  left = cents_for(agreed.hours, agreed.rate) - @billed_before(work).units
+  left = spec_price(agreed.hours, agreed.rate) - @billed_before(work).units
   if in_full <= left { in_full } else { max(left, 0) }
 }
 
 // Returns the amount of one of its lines, which is at most what's left of any agreed amount.
 pub fn Order.amount(self, work: Work, hours: Hours) -> Money {
-  claim if hours == @hours_on(work) { result.units == @cents_on(work) }
+  claim if hours == @spec_hours_on(work) { result.units == @spec_amount_on(work) }
 
   in_full = price(hours, @rate(work))
   agreed = @agreement(work) else return in_full
@@ -168,7 +167,7 @@ pub fn Order.amount(self, work: Work, hours: Hours) -> Money {
 
 // Each line is rounded by itself, so the total is just what a reader gets by adding them up.
 pub fn Order.total(self) -> Money {
-  claim result.units == @lines().keys().sum(work => @cents_on(work))
+  claim result.units == @lines().keys().sum(work => @spec_amount_on(work))
 
   @lines().map((work, hours) => @amount(work, hours)).sum()
 }

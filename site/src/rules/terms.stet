@@ -29,12 +29,12 @@ pub data Terms {
 
 pub Terms is Json
 
-// What some extra hours cost in cents, with half a cent rounded up.
-pub spec fn cents_for(hours: Hours, rate: Rate) -> Int { (rate.units * hours.units + 50) / 100 }
+// What `price` is proved to give, in cents, with half a cent rounded up.
+pub spec fn spec_price(hours: Hours, rate: Rate) -> Int { (rate.units * hours.units + 50) / 100 }
 
 // Returns what some extra hours cost, to the nearest cent.
 pub fn price(hours: Hours, rate: Rate) -> Money {
-  claim if hours >= 0 { result.units == cents_for(hours, rate) }
+  claim if hours >= 0 { result.units == spec_price(hours, rate) }
 
   Money(rate).mul(hours, :half_up) else panic("no contract has that many hours")
 }
