@@ -5,8 +5,8 @@ import time { Date }
 import ./history_text
 import ./rules/deliverable { Deliverable }
 import ./rules/ledger { Ledger }
-import ./rules/order { Entry, Order, Work }
-import ./rules/terms { Hours, Money, Terms, price, spec_price }
+import ./rules/order { Charge, Entry, Order, Work }
+import ./rules/terms { Hours, Money, Terms, spec_price }
 import ./words
 
 pub data Line {
@@ -57,7 +57,8 @@ pub fn lines(order: Order) -> List<Line> {
   claim every _, entry in order.entries { result.any(line => line.work == entry.work) }
   claim result.all_distinct(line => line.work)
   claim every line in result {
-    order.lines().get(line.work) == line.hours and line.amount.units == order.spec_amount_on(line.work)
+    order.lines().get(line.work) == line.hours
+      and line.amount.units == order.spec_amount_on(line.work)
   }
 
   // Just the lines that are reduced say so.
@@ -72,10 +73,9 @@ pub fn lines(order: Order) -> List<Line> {
     every line in result { is_the_clients(line.work, order) }
   }
 
-  hours_by_work = order.lines()
-  var found = List<Line>()
-  for work, hours in hours_by_work { found.push(line_for(work, hours, order)) }
-  prove found.sum(line => line.amount.units) == hours_by_work.keys().sum(work => order.spec_amount_on(work))
+  var found = order.charges().map(charge => line_for(charge, order))
+  prove found.sum(line => line.amount.units)
+    == order.lines().keys().sum(work => order.spec_amount_on(work))
   found.sort_by(
     line => (
       order.deliverables.find_where(it => it.id == line.work.deliverable) else 0,
@@ -98,29 +98,25 @@ spec fn is_the_clients(work: Work, order: Order) -> Bool {
   card.requests.get(index)?.answers.asker == :client
 }
 
-fn line_for(work: Work, hours: Hours, order: Order) -> Line {
-  claim result.work == work and result.hours == hours
-  claim if hours == order.spec_hours_on(work) {
-    result.amount.units == order.spec_amount_on(work)
-      and result.limited.is_empty() == (result.amount.units == spec_price(hours, order.rate(work)))
-  }
-
+fn line_for(charge: Charge, order: Order) -> Line {
+  claim (result.work, result.hours, result.amount) == (charge.work, charge.hours, charge.amount)
+  claim result.limited.is_empty() == not charge.is_reduced
   claim names_its_work(result, order)
 
+  work = charge.work
   card = order.deliverables.first_where(it => it.id == work.deliverable)
     else panic("a contract's orders have the history of all their work")
   index = work.request else panic("the work that was first agreed is never billed")
-  amount = order.amount(work, hours)
   Line {
     work,
     deliverable: card.title,
     change: card.requests[index].answers.note,
     reason: reason(card, index, order.terms),
     agreed: agreed(order, work),
-    limited: if amount < price(hours, order.rate(work)) { limited(order, work) } else { "" },
+    limited: if charge.is_reduced { limited(order, work) } else { "" },
     logged: logged(order, work),
-    hours,
-    amount,
+    hours: charge.hours,
+    amount: charge.amount,
   }
 }
 

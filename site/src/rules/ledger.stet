@@ -175,7 +175,7 @@ fn Ledger.amount_billed_on(self, work: Work) -> Money {
 
   var amount: Money = 0
   for order in @orders {
-    if order.status != :void { amount += order.amount(work, order.hours_on(work)) }
+    if order.status != :void { amount += order.amount_on(work) }
   }
 
   amount

@@ -148,7 +148,13 @@ pub fn Order.rate(self, work: Work) -> Rate { @agreement(work)?.rate else @terms
 
 pub fn Order.billed_before(self, work: Work) -> Money { @already_billed.get(work) else 0 }
 
-// What it charges for some work, in cents. The order's total and its lines are proved to say this.
+// Returns what it charges for some work.
+pub fn Order.amount_on(self, work: Work) -> Money {
+  claim result.units == @spec_amount_on(work)
+
+  @charge_for(work, @hours_on(work)).amount
+}
+
 pub spec fn Order.spec_amount_on(self, work: Work) -> Int {
   in_full = spec_price(@spec_hours_on(work), @rate(work))
   agreed = @agreement(work) else return in_full
@@ -156,18 +162,33 @@ pub spec fn Order.spec_amount_on(self, work: Work) -> Int {
   if in_full <= left { in_full } else { max(left, 0) }
 }
 
-// Returns the amount of one of its lines, which is at most what's left of any agreed amount.
-pub fn Order.amount(self, work: Work, hours: Hours) -> Money {
-  claim if hours == @spec_hours_on(work) { result.units == @spec_amount_on(work) }
+// The figures on one line. It's reduced if an agreed amount keeps it below its hours' full price.
+pub data Charge { work: Work, hours: Hours, amount: Money, is_reduced: Bool }
 
+// Returns every line's figures. This reads the entries once, where `amount_on` would for each line.
+pub fn Order.charges(self) -> List<Charge> {
+  claim result.map(it => it.work) == @lines().keys()
+  claim result.map(it => it.hours) == @lines().values()
+  claim every charge in result {
+    @lines().get(charge.work) == charge.hours
+      and charge.amount.units == @spec_amount_on(charge.work)
+      and charge.is_reduced == (charge.amount.units != spec_price(charge.hours, @rate(charge.work)))
+  }
+
+  @lines().map((work, hours) => @charge_for(work, hours))
+}
+
+// Prices some hours at their work's rate, but at no more than what's left of any agreed amount.
+fn Order.charge_for(self, work: Work, hours: Hours) -> Charge {
   in_full = price(hours, @rate(work))
-  agreed = @agreement(work) else return in_full
-  min(in_full, max(agreed.amount() - @billed_before(work), 0))
+  agreed = @agreement(work) else return Charge { work, hours, amount: in_full, is_reduced: false }
+  amount = min(in_full, max(agreed.amount() - @billed_before(work), 0))
+  Charge { work, hours, amount, is_reduced: amount < in_full }
 }
 
 // Each line is rounded by itself, so the total is just what a reader gets by adding them up.
 pub fn Order.total(self) -> Money {
   claim result.units == @lines().keys().sum(work => @spec_amount_on(work))
 
-  @lines().map((work, hours) => @amount(work, hours)).sum()
+  @charges().sum(it => it.amount)
 }

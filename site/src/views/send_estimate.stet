@@ -22,7 +22,8 @@ fn send(id: Int, hours: Map<Size, LoggedHours>) -> Bool {
 fn hint(card: Deliverable, index: Size, contract: Contract) -> Text {
   work = Work { deliverable: card.id, request: index }
   logged = words.hours(figures.requests_tally(contract, card.id, [index]).total())
-  so_far = "{logged} logged so far, and {words.hours(contract.ledger.hours_billed_on(work))} billed."
+  so_far =
+    "{logged} logged so far, and {words.hours(contract.ledger.hours_billed_on(work))} billed."
   if contract.ledger.awaits_answer_on(work) {
     "{so_far} It already awaits an answer."
   } else {
