@@ -27,7 +27,7 @@ pub Line is fields.Fields
 pub data Filed { order: Order, number: Text, status: Text, replaces: Text? }
 
 pub fn file(order: Order, position: Size, ledger: Ledger) -> Filed {
-  voided = ledger.replaced_by(order, position).map(words.order_number)
+  voided = ledger.orders_replaced_by(order, position).map(words.order_number)
   Filed {
     order,
     number: words.order_number(position),

@@ -279,7 +279,7 @@ pub fn Contract.draft(self, today: Date) -> Order {
   }
 
   agreements = @ledger.agreements_for(entries.values())
-  beside = @ledger.beside(entries)
+  does_not_replace = @ledger.orders_not_replaced_by(entries)
   order = Order {
     date: today,
     terms: @terms,
@@ -287,7 +287,7 @@ pub fn Contract.draft(self, today: Date) -> Order {
     deliverables,
     agreements,
     already_billed: @ledger.amounts_billed_under(agreements),
-    beside,
+    does_not_replace,
     shows_our_ideas: false,
     shows_notes_on_hours: false,
   }

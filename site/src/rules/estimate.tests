@@ -239,7 +239,7 @@ test "a draft isn't issued if its estimate has been revised since it was read" {
 // Returns the positions that each order, and then the draft, says that it replaces.
 fn replaced(contract: Contract) -> List<List<Size>> {
   orders = contract.ledger.orders + [contract.draft(day(6))]
-  List.filled_by(orders.size, at => contract.ledger.replaced_by(orders[at], at))
+  List.filled_by(orders.size, at => contract.ledger.orders_replaced_by(orders[at], at))
 }
 
 test "an order doesn't replace one that had other hours of the same entry" {
@@ -252,6 +252,7 @@ test "an order doesn't replace one that had other hours of the same entry" {
 
   contract.set_status(0, :void)
   expect replaced(contract) == [[], [], [0]]
+  expect json.encode(contract).contains(`"beside":[0]`)  // Earlier builds saved it by this name.
   issue(edit contract)
   agree(edit contract, 9)
   expect replaced(contract) == [[], [], [0], []] and drafted(contract) == ["1: 2.00"]

@@ -392,16 +392,22 @@ pub fn Ledger.answer(edit self, position: Size, seen: Estimate, outcome: Outcome
   @estimates[position].outcome = outcome
 }
 
-// Whether a void order had hours of an entry that the orders in its place haven't billed again.
-fn Ledger.has_freed(self, position: Size, id: Int) -> Bool {
-  order = @orders[position]
-  had = order.entries.get(id)?.hours else return false
-  successors = @orders[position + 1..].filter(it => not it.beside.has(position))
-  order.status == :void and had > successors.sum(it => it.billed(id))
+// Returns the positions that an order names in "This replaces CO-001, now void." They're the
+// earlier orders that share an entry with it, but for those that were ruled out when it was
+// drafted.
+pub fn Ledger.orders_replaced_by(self, order: Order, position: Size) -> List<Size> {
+  var found = List<Size>()
+  for at, earlier in @orders {
+    if at >= position or order.does_not_replace.has(at) { continue }
+    if earlier.entries.any((id, _) => order.entries.has(id)) { found.push(at) }
+  }
+
+  found
 }
 
-// Returns what a new order for these hours would be beside.
-pub fn Ledger.beside(self, parts: Map<Int, Entry>) -> List<Size> {
+// Returns the orders to rule out for a draft of these hours. Each shares an entry with it, but
+// either still stands, or has already been replaced as far as those entries go.
+pub fn Ledger.orders_not_replaced_by(self, parts: Map<Int, Entry>) -> List<Size> {
   // So an order never says that it replaces one that stands.
   claim every at, order in @orders {
     if order.status != :void and order.entries.keys().any(id => parts.has(id)) { result.has(at) }
@@ -410,19 +416,18 @@ pub fn Ledger.beside(self, parts: Map<Int, Entry>) -> List<Size> {
   var found = List<Size>()
   for at, order in @orders {
     shared = order.entries.keys().filter(id => parts.has(id))
-    if not shared.is_empty() and not shared.any(id => @has_freed(at, id)) { found.push(at) }
+    if not shared.is_empty() and not shared.any(id => @awaits_replacement(at, id)) {
+      found.push(at)
+    }
   }
 
   found
 }
 
-// Returns the positions of the earlier orders that had some of the same hours, and were voided.
-pub fn Ledger.replaced_by(self, order: Order, position: Size) -> List<Size> {
-  var found = List<Size>()
-  for at, earlier in @orders {
-    if at >= position or order.beside.has(at) { continue }
-    if earlier.entries.any((id, _) => order.entries.has(id)) { found.push(at) }
-  }
-
-  found
+// Whether a void order had hours of an entry that the orders in its place haven't billed again.
+fn Ledger.awaits_replacement(self, position: Size, id: Int) -> Bool {
+  order = @orders[position]
+  had = order.entries.get(id)?.hours else return false
+  successors = @orders[position + 1..].filter(it => not it.does_not_replace.has(position))
+  order.status == :void and had > successors.sum(it => it.billed(id))
 }

@@ -24,6 +24,9 @@
 // each waiver has one form, whichever build saved it. The defaults, false and 0, mustn't change
 // either. Read a waiver with `Entry.waived`, and write one with `Entry.with_waived`.
 //
+// A saved name:
+// `Order.does_not_replace` is saved as "beside", which is the name that earlier builds gave it.
+//
 // Where the contracts are saved:
 // Earlier builds saved in the browser's local area, which a crash can set back. As the page opens,
 // desk's `settle_area` moves what they left to the unsent area, which outlasts a crash. If there's

@@ -57,16 +57,16 @@ pub data Order {
   agreements: List<Agreement> = [],  // For each line whose work has an estimate.
   // What earlier orders had charged for each of those lines. For its default, see old_data.stet.
   already_billed: Map<Work, Money> = Map(),
-  // The positions of earlier orders that had other hours of the same entries. This doesn't replace
-  // those, even once they're void.
-  beside: List<Size> = [],
+  // The positions of earlier orders that had other hours of the same entries. It never says "This
+  // replaces" of those, even once they're void.
+  does_not_replace: List<Size> = [],
   // These two are false on every new order, but their defaults mustn't change. See old_data.stet.
   shows_our_ideas: Bool = true,
   shows_notes_on_hours: Bool = true,
   status: Status = :issued,
 }
 
-pub Order is Json
+pub Order is Json { does_not_replace as "beside" }
 
 pub fn Order.bills(self, entry_id: Int) -> Bool { @status != :void and @entries.has(entry_id) }
 
@@ -84,7 +84,7 @@ pub fn Order.is_same_as(self, other: Order) -> Bool {
     and @deliverables == other.deliverables
     and @agreements == other.agreements
     and @already_billed == other.already_billed
-    and @beside == other.beside
+    and @does_not_replace == other.does_not_replace
     and @shows_our_ideas == other.shows_our_ideas
     and @shows_notes_on_hours == other.shows_notes_on_hours
 }
