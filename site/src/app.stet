@@ -40,22 +40,14 @@ claim never uses agency.Agency.delete except [desk.delete_contract]
 claim before desk.restore(_, _) { dialog.confirm returned true }
 claim before desk.delete_contract(_) { dialog.confirm returned true }
 
-type Command = undo | redo
-
 view Page() {
   var listener = shortcuts.Listener()
   live commands = [
-    shortcuts.Command { id: Command.undo, label: "Undo", keys: "mod+z" },
-    shortcuts.Command { id: Command.redo, label: "Redo", keys: "mod+shift+z" },
+    shortcuts.Command { id: desk.Way.undo, label: "Undo", keys: "mod+z" },
+    shortcuts.Command { id: desk.Way.redo, label: "Redo", keys: "mod+shift+z" },
   ]
 
-  <div
-    class="page"
-    on.keydown={match @listener.press(event, @commands) else return {
-      :undo => desk.retrace(:undo)
-      :redo => desk.retrace(:redo)
-    }}
-  >
+  <div class="page" on.keydown={desk.retrace(@listener.press(event, @commands) else return)}>
     <header class="top-bar">
       <span class="logo"><Icon name={icons.iteration_cw}/>"Revision Rounds"</span>
       if desk.account is not none {

@@ -170,6 +170,17 @@ test "undoing a restore keeps to the contract that's showing, only if it changes
   }
 }
 
+test "a contract that this tab deleted shows again when a restore brings it back" {
+  tab = open_tab("/")
+  save_elsewhere(tab, [job(2, false), job(3, false), job(4, false)])
+  switch_to(tab, "Job 3")
+  backup = back_up(tab)
+  delete_contract(tab)
+  expect tab.texts(css(".switcher")) == ["Job 4"]
+  restore(tab, backup)
+  expect tab.texts(css(".switcher")) == ["Job 3"]
+}
+
 test "Undo frees an estimate's number, and brings back a sample that a restore removed" {
   set_time_limit(2m)
   tab = open_tab("/")

@@ -29,8 +29,9 @@
 //
 // Where the contracts are saved:
 // Earlier builds saved in the browser's local area, which a crash can set back. As the page opens,
-// desk's `settle_area` moves what they left to the unsent area, which outlasts a crash. If there's
-// no room for the copy, the page goes on using the local one, and tries again at its next opening.
+// `settle_area` in desk/saving.stet moves what they left to the unsent area, which outlasts a
+// crash. If there's no room for the copy, the page goes on using the local one, and tries again at
+// its next opening.
 import ./terms { Terms }
 
 // Earlier builds numbered contracts from 1 in each browser, and the sample is still 1 in all of
