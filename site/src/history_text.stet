@@ -20,10 +20,6 @@ pub data Row {
 // What a row tells of a request.
 pub data Detail { verdict: Verdict, note: Text, reopened: List<Stage> }
 
-pub fn Detail.reopening(self) -> Text? {
-  if @reopened.is_empty() { none } else { "Reopened {words.reopened(@reopened)}" }
-}
-
 pub fn in_full(card: Deliverable, terms: Terms) -> List<Row> {
   claim result.size == card.steps.size
   claim every at, row in result { row.at == at and tells_all(row, card, terms) }
@@ -115,7 +111,7 @@ pub fn plain(rows: [Row]) -> Text {
     text.add("  {words.day(row.step.date)}: {row.what}")
     if row.detail is some(detail) {
       text.add(" ({words.verdict_title(detail.verdict)}: {detail.note})")
-      if detail.reopening() is some(line) { text.add("\n    {line}") }
+      if words.reopening(detail.reopened) is some(line) { text.add("\n    {line}") }
     }
 
     text.add("\n")

@@ -35,6 +35,11 @@ pub fn reopened(stages: [Stage]) -> Text {
   }))
 }
 
+// The line that a card and a history put under a request, if it went back on any.
+pub fn reopening(stages: [Stage]) -> Text? {
+  if stages.is_empty() { none } else { "Reopened {reopened(stages)}" }
+}
+
 // Says why the versions from `first` to `last` count as one, if there are several.
 fn one_version(first: Size, last: Size) -> Text {
   fixes = locale.list(List.filled_by(last - first, at => "v{first + 1 + at}"))

@@ -80,7 +80,7 @@ pub fn Contract.deliverable(self, id: Int) -> read Deliverable? {
   @deliverables.first_where(it => it.id == id)
 }
 
-// An hour has the class of the work that it was spent on, unless the agency has waived the charge.
+// Returns who pays for some work, by its verdict, or none if there's no such work.
 pub fn Contract.class_of(self, work: Work) -> Class? {
   // The client never pays extra for the work that was first agreed, or for the agency's mistakes or
   // ideas.

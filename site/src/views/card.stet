@@ -24,10 +24,8 @@ pub view Card(card: Deliverable, contract: Contract) {
       <div class="request {verdict.class().name}">
         <Stamp verdict={verdict}/>
         <p>{request.answers.note}</p>
-        if not request.reopened.is_empty() {
-          <p class="reopened">
-            <Icon name={icons.lock_open}/>"Reopened {words.reopened(request.reopened)}"
-          </p>
+        if words.reopening(request.reopened) is some(line) {
+          <p class="reopened"><Icon name={icons.lock_open}/>{line}</p>
         }
       </div>
     }

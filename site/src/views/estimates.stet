@@ -8,8 +8,8 @@ import ../rules/order { Work }
 import ../screens
 import ../words
 import ./estimate_answer { AnswerButtons }
-import ./order_list { WaiveHeld }
 import ./send_estimate { SendEstimateDialog }
+import ./waivers { WaiveHeld }
 
 pub view Estimates(card: Deliverable, contract: Contract) {
   var is_sending = false

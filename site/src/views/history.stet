@@ -32,7 +32,7 @@ view Stop(row: Row) {
       if row.detail is some(detail) {
         <p class="note"><Stamp verdict={detail.verdict}/>" {detail.note}"</p>
         <p class="what muted">{row.what}</p>
-        if detail.reopening() is some(line) {
+        if words.reopening(detail.reopened) is some(line) {
           <p class="reopened">
             <Icon name={icons.lock_open}/>{line}
           </p>

@@ -6,17 +6,12 @@ import ../rules/contract { Contract }
 import ../rules/deliverable { Deliverable }
 import ../rules/figures
 import ../rules/order { Entry, Work }
-import ../rules/rounds { Class }
 import ../rules/terms { Hours, LoggedHours }
 import ../words
 
 // Returns all that a card's hours can be spent on.
 fn work_on(card: Deliverable) -> List<Work> {
   [Work { deliverable: card.id }] + card.requested_work()
-}
-
-fn class_of(work: Work, card: Deliverable, contract: Contract) -> Class {
-  card.verdict(work.request else return :included, contract.terms.included_rounds).class()
 }
 
 pub view LogForm(card: Deliverable, contract: Contract) {
@@ -57,7 +52,8 @@ pub view LogForm(card: Deliverable, contract: Contract) {
     held = figures.would_hold(contract, entry.work, entry.hours)
     if not desk.change(it => it.log(entry)) { return false }
     (@hours, @note) = (none, "")
-    logged = "Logged {words.hours(entry.hours)} as {class_of(entry.work, card, contract).name}"
+    class = contract.class_of(entry.work) else panic("every logged hour has a class")
+    logged = "Logged {words.hours(entry.hours)} as {class.name}"
     toasts.show(if held > 0 { "{logged}, with {words.hours(held)} held." } else { "{logged}." })
     true
   }
@@ -77,8 +73,7 @@ pub view LogForm(card: Deliverable, contract: Contract) {
         }
       </select>
     </label>
-    if @choice is some(at) {
-      class = class_of(@choices[at], card, contract)
+    if @choice is some(at) and contract.class_of(@choices[at]) is some(class) {
       <p class="counts-as {class.name}">"These hours will be " <strong>{class.name}</strong>"."</p>
     } else {
       <p class="counts-as">"Choose what these hours were spent on."</p>

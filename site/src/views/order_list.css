@@ -10,5 +10,5 @@ small { display: block; color: var(--muted-foreground); }
 section { display: grid; gap: 0.5rem; padding: 0.7rem 0.8rem; border-radius: var(--radius); background: var(--wash); }
 h2 { margin: 0; color: var(--tone); font: 700 0.8rem var(--font-sans); }
 p { display: flex; align-items: start; justify-content: space-between; gap: 0.5rem; margin: 0; overflow-wrap: anywhere; }
-p button { flex: none; background: var(--card); }
+p :global(button) { flex: none; background: var(--card); }
 p b { margin-left: auto; white-space: nowrap; }

@@ -1,5 +1,4 @@
 // The side of the change orders' screen.
-import ../desk
 import ../dialogs
 import ../rules/contract { Contract }
 import ../rules/estimate { Estimate }
@@ -8,21 +7,7 @@ import ../rules/order { Order, Work }
 import ../rules/terms { Hours }
 import ../screens { Paper }
 import ../words
-
-pub fn set_waived(work: Work, is_waived: Bool) {
-  desk.change(contract => contract.set_waived(work, is_waived))
-}
-
-pub view WaiveHeld(work: Work, label: Str) {
-  fn waive() {
-    chosen = work
-    desk.change(contract => contract.waive_held(chosen))
-  }
-
-  <button class="small" aria-label="Waive held hours: {label}" on.click={waive()}>
-    "Waive held"
-  </button>
-}
+import ./waivers { WaiveHeld, set_waived }
 
 pub view OrderList(draft: Order, orders: [Order]) {
   <nav aria-label="Change orders">

@@ -12,8 +12,9 @@ import ../rules/order { Order, Status }
 import ../screens
 import ../words
 import ./estimate_answer { AnswerButtons }
-import ./order_list { EstimateList, OrderList, Reminders, set_waived }
+import ./order_list { EstimateList, OrderList, Reminders }
 import ./order_paper { EstimatePaper, OrderPaper }
+import ./waivers { set_waived }
 
 pub view OrdersScreen(contract: Contract) {
   live ledger = contract.ledger
