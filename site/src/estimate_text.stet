@@ -1,5 +1,5 @@
 // What an estimate says to the client.
-import ./order_text { Line }
+import ./paper_text { Line }
 import ./rules/estimate { Estimate }
 import ./rules/terms { LoggedHours, price, spec_price }
 import ./words
@@ -34,7 +34,7 @@ fn line_for(index: Size, hours: LoggedHours, estimate: Estimate) -> Line {
     work: estimate.work(index),
     deliverable: estimate.card.title,
     change: estimate.card.requests[index].answers.note,
-    reason: order_text.reason(estimate.card, index, estimate.terms),
+    reason: paper_text.reason(estimate.card, index, estimate.terms),
     hours,
     amount: price(hours, estimate.terms.rate),
   }
@@ -45,8 +45,8 @@ pub fn plain(estimate: Estimate, position: Size) -> Text {
   terms = estimate.terms
   status = words.outcome_title(estimate.outcome).lower_ascii()
   var text = "Estimate {words.estimate_number(position)} ({status})\n"
-  text.add(order_text.plain_heading(terms, estimate.date, opening(estimate)))
-  text.add(order_text.plain_lines(lines(estimate), estimate.total(), terms))
+  text.add(paper_text.plain_heading(terms, estimate.date, opening(estimate)))
+  text.add(paper_text.plain_lines(lines(estimate), estimate.total(), terms))
   if estimate.outcome is :agreed(consent) { text.add("\n{words.consent(consent)}.\n") }
   text
 }

@@ -1,27 +1,11 @@
 // What a change order says to the client.
-import fields
 import locale
-import time { Date }
 import ./history_text
-import ./rules/deliverable { Deliverable }
+import ./paper_text { Line }
 import ./rules/ledger { Ledger }
 import ./rules/order { Charge, Entry, Order, Work }
-import ./rules/terms { Hours, Money, Terms, spec_price }
+import ./rules/terms { spec_price }
 import ./words
-
-pub data Line {
-  work: Work,
-  deliverable: Text,
-  change: Text,
-  reason: Text,
-  agreed: Text = "",
-  limited: Text = "",
-  logged: List<Text> = [],
-  hours: Hours,
-  amount: Money,
-}
-
-pub Line is fields.Fields
 
 // An order with what its place in the ledger adds. A draft has the place after the last order.
 pub data Filed { order: Order, number: Text, status: Text, replaces: Text? }
@@ -111,24 +95,13 @@ fn line_for(charge: Charge, order: Order) -> Line {
     work,
     deliverable: card.title,
     change: card.requests[index].answers.note,
-    reason: reason(card, index, order.terms),
+    reason: paper_text.reason(card, index, order.terms),
     agreed: agreed(order, work),
     limited: if charge.is_reduced { limited(order, work) } else { "" },
     logged: logged(order, work),
     hours: charge.hours,
     amount: charge.amount,
   }
-}
-
-pub fn reason(card: Deliverable, index: Size, terms: Terms) -> Text {
-  request = card.requests[index]
-  why = match card.verdict(index, terms.included_rounds) {
-    :extra_round(number) => "Round {number} of feedback, on v{request.version}"
-    :reopened => "Changes {words.reopened(card.approvals_changed_by(index))}"
-    else => "Not in the brief"
-  }
-
-  "{why}. Asked for by {words.asker(request.answers, terms)}."
 }
 
 fn agreed(order: Order, work: Work) -> Text {
@@ -158,30 +131,13 @@ fn logged(order: Order, work: Work) -> List<Text> {
   })
 }
 
-pub fn plain_heading(terms: Terms, date: Date, paragraph: Str) -> Text {
-  parties = "{terms.project}, for {terms.client}, from {terms.agency}"
-  "{parties}\n{locale.date(date, :long)}\n\n{paragraph}\n"
-}
-
-pub fn plain_lines(listed: [Line], total: Money, terms: Terms) -> Text {
-  var text = ""
-  for line in listed {
-    text.add("\n{line.deliverable}: {line.change}\n  {line.reason}\n")
-    if not line.agreed.is_empty() { text.add("  {line.agreed}\n") }
-    if not line.limited.is_empty() { text.add("  {line.limited}\n") }
-    text.add("  {words.hours(line.hours)}, {words.money(line.amount, terms)}\n")
-  }
-
-  "{text}\nTotal: {words.hours(listed.sum(line => line.hours))}, {words.money(total, terms)}\n"
-}
-
 // The same order as plain text, to paste into an email.
 pub fn plain(filed: Filed) -> Text {
   order = filed.order
   var text = "Change order {filed.number} ({filed.status.lower_ascii()})\n"
-  text.add(plain_heading(order.terms, order.date, opening(order)))
+  text.add(paper_text.plain_heading(order.terms, order.date, opening(order)))
   if filed.replaces is some(note) { text.add("{note}\n") }
-  text.add(plain_lines(lines(order), order.total(), order.terms))
+  text.add(paper_text.plain_lines(lines(order), order.total(), order.terms))
   for card in order.deliverables {
     rows = history_text.on_order(card, order)
     text.add("\nHistory of {card.title}\n{history_text.plain(rows)}")

@@ -12,8 +12,9 @@ import ../rules/order { Order, Status }
 import ../screens
 import ../words
 import ./estimate_answer { AnswerButtons }
+import ./estimate_paper { EstimatePaper }
 import ./order_list { EstimateList, OrderList, Reminders }
-import ./order_paper { EstimatePaper, OrderPaper }
+import ./order_paper { OrderPaper }
 import ./waivers { set_waived }
 
 pub view OrdersScreen(contract: Contract) {

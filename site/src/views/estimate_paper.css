@@ -1,0 +1,1 @@
+.consent { margin: 2rem 0 0; font-weight: 600; }
