@@ -6,7 +6,14 @@ import ../paper_text { Line }
 import ../rules/terms { Money, Terms }
 import ../words
 
-pub view Paper(title: Str, seal: Str, is_accepted: Bool, terms: Terms, date: Date, children: view()) {
+pub view Paper(
+  title: Str,
+  seal: Str,
+  is_accepted: Bool,
+  terms: Terms,
+  date: Date,
+  children: view(),
+) {
   <article class="paper" aria-label={title}>
     <header>
       <hgroup>
