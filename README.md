@@ -1,168 +1,161 @@
 # Revision Rounds Board
 
-A board for an agency's account managers, on which the backward moves are the ones that matter. Drag a card back, say what changed and who asked, and the page decides who pays: an **included** revision, the agency's own fix to be **absorbed**, or **billable** extra work. It drafts the change order as you go.
+This is a board for an agency's account managers, who lose money when work keeps coming back from the client. When you move a card backward, the page asks what changed and who asked, and decides who pays. The hours are *included* in the fee, *absorbed* by the agency, or *billable* as extra work. The page drafts a change order for the billable ones as you go.
 
 It's a web page with no server, written in Stet. Stet's pages are experimental, and this one has only been tried in Chromium.
 
-    stet run --watch    # serves it at http://127.0.0.1:8080 (needs Node 22.15 or later)
-    stet release        # writes the site to site/dist
+## From a new contract to an issued order
 
-## Using it
+You need Stet, and Node 22.15 or later. Run this, and open http://127.0.0.1:8080.
 
-A first visit opens a sample contract. Choose **Start your own** for a real one, and use the project's title to switch between them, or to archive one or bring it back.
+    stet run --watch
 
-- **Board.** Drag a card, or focus its handle and use Space and the arrow keys. Reaching Client review delivers a new version. The arrows above the columns show where work has gone back, and the hours logged against those moves.
-- **A card.** Click it to see its rounds and its history, log hours, send an estimate, record more feedback, sign off a stage, or correct an earlier answer. Once it has a request, Spent on is blank each time it's opened, and hours are refused until you choose, or record a change there.
-- **Hours.** Every entry is listed with its class, to filter or to export. One that's split, such as partly billed and partly held, has a row for each part.
-- **Change orders.** The draft has every billable hour that isn't billed yet or held, and the history behind it. Waive a line, print it, copy it as text, or issue it. Estimates are listed beside the orders.
+1. A first visit shows a sample contract. Choose "Start your own". Enter Atlas as the project, Map Museum as the client and Northlight as your agency, with 1 round per deliverable and a rate of 100. Choose "Save".
+2. Type Poster in "New deliverable", press Enter, and click the new card. Choose "Move to Concept", "Move to Production" and "Deliver v1".
+3. Choose "Record a change", and type "Make it warmer". Pick "The client" and "Feedback", enter 3 in "Hours spent so far", and choose "Send back". That's Round 1, which is included.
+4. Choose "Deliver v2". Record "The date is wrong" from the client in the same way, but as "Our mistake", with 1 hour. That's Our fix, which is absorbed.
+5. Choose "Deliver v3". Record the client's feedback "Try it in blue", with 2 hours. That's Extra round 2, which is billable.
+6. Close the card. The top of the page shows 3 h included, 1 h absorbed, 2 h billable and $200.00 not yet billed.
+7. Choose "Not yet billed" to see the draft. It has one line, "Poster: Try it in blue", for 2 h and $200.00, with the card's history below it.
+8. Choose "Issue CO-001", and then "Issue it". The page now shows $200.00 billed so far, and $0.00 not yet billed. The page sends nothing itself, so print the order or copy it as text for the client.
 
-Contracts are saved in this browser only, in the area that outlasts a crash. The button at the top right downloads a backup. Earlier builds judge every request by their own rules, and may not find or be able to read what this one saves, so keep a backup from before an upgrade. One from before estimates would drop them, and bill held hours. One that puts our own ideas on orders would show them on every order, and once it has saved, they'd stay there. One from before agreed amounts would do the same with our notes on hours, and with a reduced line's full price.
+## Finding your way around
 
-## How a change is judged
+- On the Board, drag a card, or focus its handle and use Space and the arrow keys. The arrows above the columns show where work has gone back, and the hours logged against those moves.
+- Open a card to see its rounds and history, log hours, send an estimate, sign off a stage or correct an answer.
+- Hours lists every entry with its class, to filter or export. An entry that's split, such as partly billed and partly held, has a row for each part.
+- Change orders has the draft, the issued orders and the estimates.
+- The project's title is a menu that switches between contracts, and archives one or brings it back.
+- Contracts are saved only in this browser, in an area that outlasts a crash. The button at the top right downloads or restores a backup.
 
-The first row that fits decides.
+## The rules
+
+What's in **bold** is proved, and the rest is [only tested](#what-is-proved-and-what-is-only-tested). "We" and "our" mean the agency, and a *request* is one recorded change.
+
+### How a request is judged
+
+The first row that fits decides. **A request is billable exactly when this table says so.**
 
 | What happened | It counts as | Its hours are |
 |-|-|-|
-| The agency made a mistake, whoever found it | Our fix | absorbed |
-| The agency's own team asked | Our idea | absorbed |
+| We made a mistake, whoever found it | Our fix | absorbed |
+| Our own team asked | Our idea | absorbed |
 | The client asked for something outside the brief | New scope | billable |
 | The client went back on a sign-off, or on an approved version or one before it | After approval | billable |
 | The client gave feedback before anything was delivered | Early feedback | included |
 | The client gave feedback on a stage whose sign-off our fix had cleared | After our fix | included |
 | The client gave feedback on a delivered version | That version's round | included while the contract's rounds last, and then billable |
 
-- **A version that only delivers our fix counts as the one before it.** That's when every request since the previous delivery that went to, or stayed in, Brief, Concept or Production was Our fix. It keeps its number, but the two share one round, or it's After approval if that one was approved. This carries through several in a row.
-- **A sign-off's verdict stands for the rest of the client's feedback.** Once feedback is After approval or After our fix because of a stage's sign-off, so is further feedback to that stage or before it, until the next delivery or that stage's next sign-off. Where a note goes back on several, each stage keeps its own verdict, and After approval wins. After our fix waits for its first feedback, however many versions that takes, unless new scope or our own idea goes back to that stage first.
-- **Requests that were saved before those two rules are judged without them,** even after a correction. New requests on the same card follow them. But if saved feedback gave a fix's version a round of its own, more feedback on that version joins it, so that one version never has two rounds.
+- Reaching Client review delivers a new version. Rounds are counted for each card, and only the table's last row uses one.
+- **All feedback on one version is at most one round.** Late feedback can name an earlier version, and joins its round unless it or a later one has been approved.
+- **Our fix never uses a round. A card has just the rounds that it would have had without its fixes, even after a correction.**†
+- So a version that only delivers our fix keeps its number, but counts as the one before it, even through several in a row. That's when every request since the previous delivery that went to, or stayed in, Brief, Concept or Production was Our fix. Feedback on it is After approval if the one before was approved. **Two versions share a round just when they count as one.**†
+- The brief and the concept are approved only when someone signs them off. Going back to that stage, or before it, clears the sign-off, but an approved version stays approved. **A request records each sign-off and approval that it goes back on.**
+- Once a stage's sign-off makes feedback After approval or After our fix, further feedback to that stage or before it is judged alike, until the next delivery or that stage's next sign-off. Where feedback goes back on several stages, each keeps its own verdict, and After approval wins. After our fix waits for its first feedback, however many versions that takes, unless new scope or our idea goes back to that stage first.
+- **A card counts just the rounds that its requests are in, never more than its versions, and lists each request once, under its own verdict. Its history has a row for every step, with each request's verdict, note and what it reopened. Every request has a step.**†
+- **A correction edits only that request's answers.** Like new terms, it classes past hours again, and can change later verdicts or give a round back. Either is refused if it would make billed hours free, until their order is voided.
 
-The brief left some things open, and these are the choices made here.
+### Hours
 
-- Rounds are counted for each deliverable, and only the last row uses one.
-- The brief and the concept are approved only when someone signs them off. Going back to that stage, or before it, reopens it and clears the sign-off. A version that was once approved stays approved.
-- Late feedback can name an earlier version, and joins that version's round, unless it or a later one has been approved.
-- Correcting an answer or the terms classes past hours again, and can give a round back. That's refused if it would make billed hours free, until their order is voided.
-- Waiving absorbs the hours that are on a line now, and any that are held behind them. Later hours on the same change are billable.
-- An issued order keeps its own rate and history, and each line is rounded to the cent. It can be voided, and neither issuing nor voiding can be undone. Its hours then return to the draft, as far as any estimate allows, and the draft names the order that it replaces.
-- If the browser can't save, an order isn't issued, voided or restored. Other work stays on the page with a warning, and goes with the next save. If another tab saves first, that work can't be saved, and this tab has to be reloaded. Download a backup first to keep a record of it.
+- **Every logged hour has one class, and a contract's and a card's totals are the sums of their hours. The work that was first agreed is included, and a waived charge is absorbed.**
+- **No hour is billed twice in a contract, or both billed and waived. Each billable hour is either held, in the draft, or on one order that isn't void. The draft has exactly those that aren't billed, waived or held.**
+- Once a card has a request, "Spent on" is blank each time that you open it. Hours are refused until you choose, or record a change there.
+- Waiving a line absorbs the hours that are on it now, and any that are held behind them. Later hours are billable. Taking a waiver back takes back all that's waived on that request.
+- **Only an entry's waiver can be edited. Removing an entry removes all of it and no other, and is refused if any of it is billed.** Undo and a restore can also take away unbilled hours.
+
+### Estimates
+
+An estimate quotes hours for one or more of a card's requests, for you to print or copy for the client. Each figure is for the request's whole work, including hours already logged or billed. Estimates are numbered from EST-001 in each contract.
+
+- **An estimate is only for billable requests, and its lines add up to its total, at that day's rate. A request is on only one Sent estimate at a time,** so revise a figure by answering that one and sending another.
+- **Only an estimate's answer ever changes, and only once.** It becomes Agreed, with who agreed and when, or Declined, or Withdrawn. A withdrawn one keeps its number and its page, but counts as never sent.
+- **It can't be sent or agreed for fewer hours, or less money, than a request has been billed.**
+- **Sending or answering one leaves the terms, cards, logged hours and orders as they were, and so changes no verdict or round.**
+- **A request's agreed hours, rate and amount are those on its latest Agreed estimate. If it only has Sent or Declined ones, it has no agreed hours.**
+- **No new order takes a request with an estimate past its agreed hours. Billed hours use those up first, and then unbilled ones, in the order that they were entered, whatever their dates.** Waived hours use up nothing, and voiding an order frees its room. The card calls hours *used* if they're billed or in the draft.
+- Hours that don't fit are *held* until there's room, even if that's part of an entry. They're still billable, but are outside "Not yet billed", and can be waived by themselves. The form for hours says how many would be held, and never refuses them for that.
+- **A new order charges the agreed rate for all of a request's hours on it, or the contract's rate if the request has no estimate.** An agreed line names the rate, the estimate and who agreed.
+- **No new order takes what's billed on a request past its agreed amount. A line is reduced no more than that needs, and never below zero, and just the reduced lines give a reason,** such as "Limited to the $640.00 agreed, less $500.00 already billed." Its hours and rate stay the same. A line that's reduced to nothing is still issued, and its hours count as billed.
+- While a correction or new terms make a request free, its estimates have no effect on its hours, though a Sent one can still be answered. They apply again if it becomes billable.
+- A card with an estimate can't be deleted, and the currency can't change while one is Sent or Agreed.
+
+### Change orders
+
+- **Issuing files just the draft that you read. Each request on it has one line, with its card's title, its note and its own hours. Each line is rounded to the cent, and they add up to the total.**
+- **Each line is billable by the order's own copy of the terms and the card.**
+- **No order that you've issued is lost or rewritten, even by deleting, Undo, Redo or a restore. Only its status can change, and a void one stays void.** Undo or a restore can take Accepted back to Issued.
+- Voiding an order returns its hours to the draft, as far as any estimate allows, and the draft names the order that it replaces.
+
+An order is for the client, and its history is the same on the screen, in print and as text. The draft follows a correction at once, and an issued order goes by the answers when it was issued.
+
+- **No new order shows the note or the name on one of our ideas, and each line is for something that the client asked for.**
+- **An idea that didn't move the card is left out. One that did keeps its date and its arrow, and says only "Back to Concept for our own work, at no charge", with the stage that it went to. The other rows are whole, in order, and join up.** So the client does read the note on Our fix, whoever found the mistake.
+- **The entries that a new order's line lists have no notes.** They show their dates and hours, and the copied text has only the line's total.
+- The board, the open card, Hours, its export and a backup are ours, and show everything. A backup has each order's cards in full.
+
+### Contracts and backups
+
+- **No two contracts have one id, and nor do two cards in a contract.**
+- A contract with an order, even a void one, is archived and not deleted. The order that the sample comes with never counts, here or in a restore, even once the sample has a real client.
+- **Archiving changes nothing else, and an archived contract can't be edited.** It's listed apart until it's brought back, and goes into backups. A restore can still replace it.
+- **The page deletes a contract or restores a backup only after a yes in a dialog.**
+- **A restore leaves a contract just as it is if the backup lacks one of its orders. It never brings in a copy that has an order's hours without the order, unless that order is void.** Nothing is taken from the backup's copy, not even an order that was issued in another browser.
+- **Every other contract becomes just what the backup has, apart from void orders. One that the backup doesn't have is removed, but only if it was listed for the question.**
+- The question names each contract that stays, and each that will be removed, even the sample. If another tab changes those lists while it's asking, the restore is refused.
+- A new contract has a random id, by which a restore knows it. The sample is number 1 in every browser, so two samples are one contract only if they have the same project and client, or some logged hours or an order in common.
+
+### Undo, saving and other tabs
+
+- **Undo and Redo put back just the state that they're given, apart from void orders.** They cover sending and answering an estimate.
+- A press of either shows the contract that it changes, unless it archives or deletes it. Only a restore can change several, or one that stays archived. Undoing or redoing that shows one that it changed, if any is out of the archive, and keeps to the one that's showing if it can.
+- Undo starts afresh when you issue or void an order, or restore a backup that brings one in, so none of those can be undone. It also does when you start, open or bring back another contract, reload, or change something in another tab.
+- If the browser can't save, an order isn't issued, voided or restored. Other work stays on the page with a warning, and goes with the next save. If another tab saves first, that work can't be saved, so download a backup as a record of it, and then reload.
 - Voiding, answering an estimate, deleting a contract, correcting an answer and editing the terms are refused if another tab has changed that same thing since you opened it.
-- Saved text that can't be read is reported until the next save. It's then kept in the browser as `agency.unread`, which the page has no way to show.
-- A press of Undo or Redo shows the contract that it changes, unless it archives or deletes it. Only a restore can change several, or one that stays archived. Undoing or redoing it shows one that it changed, if any is out of the archive, and keeps to the one that's showing if it can.
-- Undo starts afresh when you issue or void an order, restore a backup that brings one in, open or bring back another contract, reload, or change something in another tab.
 
-## Our own ideas and notes stay off the order
+## Limits
 
-The history on the draft, and on an order that's issued from it, is for the client. It's the same on the screen, in print and as text, and the draft follows a correction at once.
+- Our idea can cost the client a round, since a version that delivers it along with our fix counts by itself. The order hides the idea, so its history may not show why that round is extra.
+- The order in which you record two notes can decide who pays. Feedback that goes back to a signed-off concept is After approval. If new scope has sent the card there first, the same feedback is in an ordinary round.
+- Once Undo has started afresh, you can't take back an approval that you gave by accident, or change the version that feedback is about. Either slip can charge the client.
+- Voiding can change a price without warning, since hours with no estimate return at today's rate. It doesn't change a later order that was reduced, so a request can come to less than was agreed.
+- If you void an order, remove its hours and type them again, the next order doesn't say that it replaces the first.
+- Estimates aren't kept as orders are. Undo or a restore can take one away without a record, or its answer, and its number is then used again. A restore's question always warns of that.
+- A restore voids an order that's void in the backup. The question doesn't say so, and Undo doesn't bring it back.
+- Two real contracts that began as the sample can be taken as one. If the one here stays, the backup's isn't restored. Otherwise it's replaced without being named as removed, unless two here match it. And one that's been renamed, and shares no hours or order with its backup, comes back as a second contract.
+- Full storage can't be cleared of contracts with orders, since they can't be deleted and archiving frees nothing. It took about 350 of the sample's size to fill Chromium's.
+- Saved text that can't be read is reported until the next save. It's then kept in the browser as `agency.unread`, which the page can't show.
+- The page can't know if the same afternoon is typed in twice, or billed from another browser. If two tabs save within a few milliseconds of each other, one change can be lost.
 
-- An Our idea request that didn't move the card is left out.
-- One that sent the card back keeps its date and its arrow, and says only "Back to Concept for our own work, at no charge", naming the stage that it went to.
-- Every other row stays, in the same order. That includes Our fix, whoever found the mistake.
-- A line lists each entry's date and hours, without its note. The copied text has only the line's total hours.
-- The board, the open card, Hours and its export are ours, and show everything. So does a backup, which has each order's cards in full.
+## Earlier builds
 
-**An order that was issued before these rules still shows our ideas, or our notes on hours,** since an issued order is never rewritten. To send one without them, void it and issue the draft that replaces it.
+What an earlier build saved still opens, with these differences.
 
-## Estimates
+- Its requests keep their own rules, even after a correction. For them, a fix's version counts by itself, and a sign-off's verdict doesn't stand for further feedback. New requests on the same card follow today's rules. But if old feedback gave a fix's version a round of its own, more feedback on that version joins it.
+- Its orders keep their amounts, and still show our ideas or our notes on hours if they did. To send one without them, void it and issue the draft that replaces it. **If its orders went past an agreed amount, a new one adds nothing.**
+- Its contracts were numbered from 1 in each browser. Two with the same number are matched as two samples are, with the same limits.
 
-An estimate quotes hours for one or more of a card's billable requests. Each figure is for that request's whole work, including hours already logged or billed. It's numbered from EST-001 in each contract, is priced at that day's rate, and reads the same whatever changes later. The page sends nothing itself, so print it or copy it for the client.
+Going back to an earlier build isn't safe, so keep a backup from before an upgrade. It may not find or be able to read what this one saves, and it judges every request by its own rules. One from before estimates drops them, and bills held hours. One that showed our ideas, our notes on hours or a reduced line's full price shows them on every order, and once it has saved, they stay there.
 
-- **Answers.** A Sent estimate becomes Agreed, with who agreed and when, or Declined, or Withdrawn. A request can be on only one Sent estimate, so to revise a figure, send another. It can't be sent or agreed if its hours or its amount for a request are below what's already billed on that request. Undo takes back sending or answering.
-- **Agreed hours** are those on a request's latest Agreed estimate, or zero if it only has Sent or Declined ones. Its billed hours use them up first, and then its unbilled hours, in the order they were logged. Waived hours use up nothing, and voiding an order frees its room.
-- **Held hours** are those that don't fit, even if that's part of an entry. They're still billable, but are on no order and outside Not yet billed, until there's room. They can be waived by themselves. The form for hours says how many would be held, and never refuses them for that.
-- **Agreed hours are billed at their estimate's rate,** and the order's line names the rate, the estimate and who agreed. The currency can't change while an estimate is Sent or Agreed.
-- **The agreed amount** is the one on a request's latest Agreed estimate. Its line in the draft is at most that, less its lines on orders that aren't void, and never below zero. Its hours and rate stay the same, and a line that's reduced says why: "Limited to the $640.00 agreed, less $500.00 already billed."
-- **While a request is free,** after a correction or new terms, its estimates have no effect on its hours. They apply again if it becomes billable.
-- An entry that's billed even in part can't be removed, and a card with an estimate can't be deleted.
+## What is proved, and what is only tested
 
-The ticket left some things open, and these are the choices made here.
+The rules in bold are proved for every input, for calls that finish. Those on estimates are about the estimates that a contract has at the time, and those on restores rely on the page's way of matching contracts. A sentence marked † is proved of cards that today's code has made and changed. It doesn't cover a card with a request from an earlier build, and isn't checked when a saved card is read back.
 
-- A withdrawn estimate keeps its number and its page, but counts as never sent, so it doesn't stop its card being deleted.
-- "The order they were logged" is the order they were entered in, whatever their dates.
-- A revised estimate's rate applies to all of the request's hours that aren't billed yet. Issued orders keep theirs.
-- Voiding an order doesn't change a later one that was reduced because of it. The hours that come back are priced at the agreed rate, so the request can come to less than was agreed.
-- A line that's reduced to nothing is still issued, and its hours count as billed.
-- A request's **used** hours are those that are billed or in the draft.
-- An estimate for a request that has become free still awaits its answer, and can be given one.
-- Taking a waiver back takes back all that's waived on that request. Removing an entry removes all of its parts.
-- An estimate is saved, undone and restored like any other work, and not kept as an order is. So restoring an older backup loses later estimates and answers, unless the contract stays for an order, and their numbers are used again. A restore's question always warns of that loss.
+Three rules are checked on every change, which is refused if it breaks one. Every billed hour is still billable, every hour belongs to some work, and an estimate keeps its card and its currency. Saved text and backups get those checks too. They're also checked for repeated ids, hours on two orders, a request on two Sent estimates, and an order whose history doesn't bear it out.
 
-## No order is forgotten
+The proofs stop short of the screen. Besides the rules that aren't in bold, these things are only tested:
 
-- A contract with an order, even a void one, is archived and not deleted. It's listed apart, goes into backups, and can't be changed until it's brought back.
-- A restore asks first, and names each contract that stays as it is because it has an order that the backup lacks. Nothing is taken from the backup's copy of that contract, not even an order that was issued in another browser. Every other contract is replaced by the backup's, but a void order stays void.
-- The question also names each contract that will be removed because the backup doesn't have it, even the sample. If another tab changes that list while it's asking, the restore is refused.
-- The order that the sample comes with isn't counted, even once the sample has a real client.
+- Each button calls the right rule, a yes is applied to what it asked about, and the page draws, prints and copies what the rules give it.
+- The other figures are right. Those are the hours on an arrow or a group of requests, the totals of held and used hours, the money billed so far, and the class on each row of Hours.
+- A line's reason and dates are right, as are its words about a limit and who a history says asked. Nothing else on an order shows a note on hours.
+- Fair changes and restores are accepted. A restore keeps a contract, or lists it as removed, only when it must.
 
-**Which contracts are the same?** A new contract has a random id, so the page can always tell. The sample, and contracts from earlier builds, were numbered from 1 in each browser. Two of those are one contract if they have the same number, and also the same project and client, or some logged hours or an order in common.
-
-That rule has two limits. Different old contracts that match in this way are taken as one, so if the one here stays, the backup's isn't restored, and if it doesn't, it's replaced without being named as removed. (If two here match one in the backup, each that has no order is named.) And an old contract that has been renamed, and has no hours or order in common with its backup, comes back as a second contract.
-
-## The rules, and how they're kept
-
-The rules are in site/src/rules, and what an order or a history says is in the files site/src/*_text.stet. The rules below are **proved**, for calls that finish. The proofs stop short of the screen: that a button calls the right rule, and all that the page draws, prints or copies, are only tested.
-
-**Rounds**
-
-- **Our own fix never uses a round, and is never billable.** A version that only delivers it counts as the one before, so a card has just the rounds that it would have had without its fixes, even after a correction.†
-- **All feedback on one delivered version is at most one round.** Two versions share a round only if they count as one. If they do count as one, they always share it.† A card counts just the rounds that its requests are in, never more than its versions, and lists each request once, under its own verdict.
-- **A request is billable exactly when "How a change is judged" says so.**
-- **A reopening is noticed.** Sending a card back records each sign-off and approval that it goes back on.
-- **A correction edits only that request's answers.** Its verdict, and those of later requests, can change as a result.
-- **The open card's history has a row for every step,** with each request's verdict, note and what it reopened. Every request has a step.†
-
-† This sentence is proved of cards that today's code has made and changed. It doesn't cover a card with a request from an earlier build, and isn't checked when a saved card is read back.
-
-**Hours**
-
-- **Every logged hour has one class,** and a contract's and a card's totals for each class are the sums of their hours. Agreed work is included, and a waived charge is absorbed.
-- **No hour is billed twice in a contract.** Orders that aren't void, and any waiver, never take more of an entry than was logged. The draft has exactly the billable hours that aren't billed, waived or held, and issuing files just the draft that you read.
-- **Every billable hour is in just one place:** held, in the draft, or on one order that isn't void. The draft takes what fits, in the order it was logged, and the rest is held.
-- **Only an entry's waiver can be edited.** Removing an entry removes no other, and is refused if any of it is billed. Undo and a restore can also take away hours that aren't billed.
-
-**Estimates**
-
-These are about the estimates that a contract has at the time. Undo and a restore can take one away, or its answer.
-
-- **Once a request has an estimate, no new order takes it past its agreed hours, or charges any rate but the agreed one.** Both come from its latest Agreed estimate, and until it has one it's on no new order. A request with no estimate, or only withdrawn ones, is charged the contract's rate.
-- **Once a request has an agreed amount, no new order takes what's billed on it past that amount.** If an earlier build's orders had already gone past it, a new one adds nothing. A line is reduced no more than that needs, and just the lines that are reduced give a reason.
-- **Sending or answering an estimate changes no verdict and no count of rounds.** It leaves the terms, the cards, the logged hours and the orders as they were.
-- **An estimate can be sent only for billable requests, and only its answer ever changes.** It's answered once, no request is on two Sent ones, and one for fewer hours or less money than a request has been billed can't be sent or agreed. Its lines add up to its total, at its own rate.
-
-**Orders**
-
-- **An order's lines add up to its total.** Each request that it bills has one line, with its card's title, its note and just its own hours, at its agreed rate or else the order's, rounded to the cent, and limited by any agreed amount.
-- **Each line is billable by the order's own copy of the terms and the card.** That copy includes our ideas, so the history that the client reads may not show why.
-- **No order that you issue shows the note or the name on one of our own ideas.** Its history's rows are the same whatever those say, and each line is for something that the client asked for. An idea that moved the card has just its fixed words, one that didn't is left out, and the other rows are whole, in order, and join up. This goes by the answers when the order was issued, and isn't so of an order from an earlier build. The client does read the note on Our fix.
-- **On an order that you issue, the entries that a line lists have no notes.** That isn't so of an order from an earlier build. That nothing else on an order shows a note on hours is only tested.
-- **No order that you've issued is lost or rewritten,** even by deleting, Undo, Redo or a restore. Only its status can change. A void one stays void, but Undo or a restore can take Accepted back to Issued.
-
-**Contracts and backups**
-
-- **A restore leaves a contract just as it is if the backup lacks one of its orders.** It never brings in a copy of that contract that has an order's hours without the order, unless that order is void.
-- **A restore removes only the contracts that were listed for its question.** Every other is still there, as it was or as the backup has it, going by "Which contracts are the same?". That the question shows that list, and that the list has no more than it should, are only tested.
-- **Undo and Redo put back just the state that they're given,** apart from void orders, and so does a restore for the contracts that it replaces.
-- **Archiving changes nothing else, and an archived contract can't be edited.** A restore can still replace it.
-- **The page deletes a contract or restores a backup only after a yes in a dialog.** Only seven short functions in desk.stet can change the saved contracts. That the yes is applied to what it asked about is only tested.
-- **No two contracts have one id,** and nor do two cards in a contract.
-
-Three rules are **checked on every change**, which is refused if it breaks one: every billed hour is still billable, every hour belongs to some work, and an estimate keeps its card and its currency. Saved text and backups get those checks too, and those for repeated ids, for hours that are on two orders, for a request on two Sent estimates, and for an order whose history doesn't bear it out.
-
-The rest is **only tested**:
-
-- the hours on an arrow or a group of requests, the totals of held and used hours, the money billed so far, and the class on each row of Hours
-- a line's reason, dates and words about its estimate and its limit, who a history says asked, and which void orders an order says it replaces
-- that fair changes and restores are accepted, and that a restore keeps a contract only when it must
-- waiving, which work the form for hours offers, and its warning about held hours
-- saving, saves that fail, two tabs at once, when Undo starts afresh, and that Undo and Redo show the contract that they change
-- that what earlier builds saved is found, and keeps its verdicts and its orders' amounts
-
-Random histories of several cards, with late feedback, corrections, new terms, estimates, waivers and removed hours, are compared with a plain model after every step, and some begin under the earlier rules. Random runs of backups are passed between two browsers, and random runs of archiving and deleting are undone and redone on the page. Page tests read back the figures, lists and drawings, and compare random histories on the screen with their copied text. They only imitate a crash, and a real one was tried by hand.
+Random histories are compared with two plain models, one of a card's rounds and one of a whole contract, and some begin under the earlier rules. Random backups are passed between two browsers, and random runs of archiving and deleting are undone and redone. Page tests read back the figures, lists, drawings and copied text, and follow the example above. They only imitate a crash, and a real one was tried by hand. These commands run the proofs and the tests.
 
     stet prove --thorough
     stet test --thorough --scripts
 
-The page can't know if the same afternoon is typed in twice, or billed from another browser. If two tabs save within a few milliseconds of each other, one change can be lost.
+## The code
 
-## Stet's parts
+It's all in site/src, and `stet release` builds it into site/dist. The rules and their claims are in rules/, and the screens are in views/. The files *_text.stet word what the client reads. **Only seven short functions in desk.stet can change the saved contracts.** Read rules/old_data.stet before you change a saved type, and steps.tests before you write a page test.
 
-It uses the look, icons, sortable, data_table, undo, uploads' file button, dialogs, menus, tabs, toasts, tooltips and shortcuts. The combobox is left out, since every list to pick from is short enough for a plain select. Stet has no part for charts, so the bars, the arrows and the history's map are drawn in CSS.
+The page uses Stet's look, icons, sortable, data_table, undo, uploads' file button, dialogs, menus, tabs, toasts, tooltips and shortcuts. It leaves out the combobox, since every list to pick from is short enough for a plain select. Stet has no part for charts, so the bars, the arrows and the history's map are drawn in CSS.

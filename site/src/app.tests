@@ -1,5 +1,5 @@
 import test_tabs { css, open_tab, role }
-import ./steps { add_card, titles_in }
+import ./steps { add_card, click_all, figures, issue, record, stamps, titles_in, to_draft }
 
 with test_tabs
 
@@ -24,6 +24,38 @@ test "a card shows its rounds, its hours and why it came back" {
   expect tab.texts(css(".deliverable .reopened")) == ["Reopened the signed-off concept"]
   expect tab.count(css(".warning-line")) == 1
   expect tab.has_text(css("[aria-label='Window posters']"), "Feedback now is extra")
+}
+
+test "README.md's example runs as shown, from a new contract to an issued order" {
+  set_time_limit(2m)
+  tab = open_tab("/")
+  tab.click("Start your own")
+  for (field, text) in [
+    ("Project", "Atlas"),
+    ("Client", "Map Museum"),
+    ("Your agency", "Northlight"),
+    ("Rounds per deliverable", "1"),
+    ("Rate for an extra hour", "100"),
+  ] {
+    tab.type(field, text)
+  }
+
+  tab.click("Save")
+  add_card(tab, "Poster")
+  click_all(tab, ["Open Poster", "Move to Concept", "Move to Production", "Deliver v1"])
+  record(tab, "Feedback", "Production", hours: "3", note: "Make it warmer")
+  tab.click("Deliver v2")
+  record(tab, "Our mistake", "Production", hours: "1", note: "The date is wrong")
+  tab.click("Deliver v3")
+  record(tab, "Feedback", "Production", hours: "2", note: "Try it in blue")
+  expect stamps(tab) == ["Round 1", "Our fix", "Extra round 2"]
+  to_draft(tab)
+  expect figures(tab) == ["3 h", "1 h", "2 h", "$200.00"]
+  expect tab.texts(css(".change strong, .line-hours, .charge .amount, .paper h4"))
+    == ["Poster: Try it in blue", "2 h", "$200.00", "Poster"]
+  issue(tab, "CO-001")
+  expect tab.texts(css(".seal")) == ["Issued"]
+  expect tab.is_visible("$200.00 billed so far") and figures(tab)[3] == "$0.00"
 }
 
 test "a new deliverable starts in the brief, and needs a name" {
